@@ -81,3 +81,6 @@ pub fn Area.union(self, other: Area) -> Area {
   height = max(@bottom + @height, other.bottom + other.height) - bottom
   Area { left, bottom, width, height }
 }
+
+// What the map says about a cell.
+pub type Ground = unknown | open | blocked

@@ -35,6 +35,7 @@ pub type Spot {
   beam_y: i8 = 0,
 }
 
+pub const unseen = Spot {}
 const clear = Spot { ground: :open, evidence: least_evidence }
 
 // Returns true if another miss would change nothing.

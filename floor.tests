@@ -1,0 +1,50 @@
+// Simulated floors, for the other tests.
+
+import math { pi, tau }
+import random
+import ./geometry { Point, Pose, unit_vector }
+import ./mapping/scan { Beam, Scan }
+
+// A rectangle, in meters. A beam stops at its outline, so it can be a room as well as a shelf.
+pub data Block { left: F64, bottom: F64, right: F64, top: F64 }
+
+pub const room = Block { left: -2.02, bottom: -1.53, right: 3.01, top: 2.48 }
+
+const beam_count = 180
+
+pub data Sensor { max_range: F64 = 6.0, noise: F64 = 0.01, rng: random.Rng = random.new(1) }
+
+pub fn Sensor.ranges(edit self, floor: [Block], pose: Pose) -> List<F64> {
+  List.filled_by(beam_count, index => {
+    direction = unit_vector(pose.heading - pi + tau * F64(index) / F64(beam_count))
+    var nearest = F64.infinity()
+    for block in floor {
+      nearest = min(nearest, block.distance_along(pose.position(), direction))
+    }
+
+    nearest + @noise * @rng.normal()
+  })
+}
+
+pub fn Sensor.scan_of(self, ranges: [F64]) -> Scan {
+  Scan { first_angle: -pi, angle_step: tau / F64(beam_count), max_range: @max_range, ranges }
+}
+
+pub fn Sensor.beams(edit self, floor: [Block], pose: Pose) -> List<Beam> {
+  ranges = @ranges(floor, pose)
+  @scan_of(ranges).beams() else panic("the sensor's settings are valid")
+}
+
+fn Block.distance_along(self, origin: Point, direction: Point) -> F64 {
+  (x1, x2) = ((@left - origin.x) / direction.x, (@right - origin.x) / direction.x)
+  (y1, y2) = ((@bottom - origin.y) / direction.y, (@top - origin.y) / direction.y)
+  enters = max(min(x1, x2), min(y1, y2))
+  leaves = min(max(x1, x2), max(y1, y2))
+  if enters > leaves or leaves < 0.0 {
+    F64.infinity()
+  } else if enters > 0.0 {
+    enters
+  } else {
+    leaves
+  }
+}

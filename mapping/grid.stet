@@ -1,0 +1,130 @@
+// A map that scans are drawn on. It grows as they reach further, and its copies share the tiles
+// that they haven't changed, which is what lets every particle have its own.
+
+import ../geometry { Area, Cell, Point, Pose, cell_size, unit_vector }
+import ../raster { Raster }
+import ./scan { Beam }
+import ./spot { Spot, unseen }
+
+const tile_bits = 4
+const tile_side = 1 << tile_bits
+
+type Tile = [Spot; tile_side * tile_side]
+
+pub type Grid { tiles: Raster<Frozen<Tile>> }
+
+pub fn Grid.new() -> Grid {
+  Grid { tiles: Raster.filled(Area.around(Cell { x: 0, y: 0 }, 0), blank_tile()) }
+}
+
+fn blank_tile() -> Frozen<Tile> { Frozen.of([unseen; tile_side * tile_side]) }
+
+fn tile_of(cell: Cell) -> Cell { Cell { x: cell.x >> tile_bits, y: cell.y >> tile_bits } }
+
+fn place_in_tile(cell: Cell) -> Int {
+  (cell.y & (tile_side - 1)) * tile_side + (cell.x & (tile_side - 1))
+}
+
+// Returns an area outside which every cell is unknown.
+pub fn Grid.area(self) -> Area {
+  Area { left, bottom, width, height } = @tiles.area
+  Area {
+    left: left * tile_side,
+    bottom: bottom * tile_side,
+    width: width * tile_side,
+    height: height * tile_side,
+  }
+}
+
+pub inline fn Grid.spot(self, cell: Cell) -> Spot {
+  tile = @tiles.get(tile_of(cell)) else return unseen
+  tile.value[place_in_tile(cell)]
+}
+
+inline fn Grid.edit_spot(edit self, cell: Cell, change: nonblocking fn(edit Spot)) {
+  @tiles.at(tile_of(cell)).edit_value((edit tile) => change(edit tile[place_in_tile(cell)]))
+}
+
+fn Grid.cover(edit self, area: Area) {
+  first = tile_of(Cell { x: area.left, y: area.bottom })
+  last = tile_of(Cell { x: area.left + area.width - 1, y: area.bottom + area.height - 1 })
+  @tiles.cover(Area.around(first, 0).union(Area.around(last, 0)), blank_tile())
+}
+
+// Adds what a scan from `pose` saw.
+pub fn Grid.draw(edit self, pose: Pose, beams: [Beam]) {
+  origin = pose.position()
+  facing = unit_vector(pose.heading)
+  rays = beams.map(beam => Beam { ..beam, direction: beam.direction.turned(facing) })
+
+  var area = Area.around(origin.cell(), 0)
+  for ray in rays {
+    area = area.union(Area.around(origin.plus(ray.end()).cell(), 0))
+  }
+
+  @cover(area)
+
+  // A scan counts once for each cell, however many beams reach it, and hits come first.
+  var is_counted = Raster.filled(area, false)
+  for ray in rays {
+    if not ray.is_hit { continue }
+    end = origin.plus(ray.end())
+    cell = end.cell()
+    is_first = not replace(edit is_counted.at(cell), true)
+    @edit_spot(cell, (edit spot) => {
+      spot.add_surface_point(end.minus(cell.center()), ray.direction)
+      if is_first { spot.add_hit() }
+    })
+  }
+
+  for ray in rays { @draw_misses(origin, ray, edit is_counted) }
+}
+
+fn Grid.draw_misses(edit self, origin: Point, ray: Beam, edit is_counted: Raster<Bool>) {
+  for_cells_before_end(origin, ray, cell => {
+    if is_counted.at(cell) { return }
+    spot = @spot(cell)
+    surface = cell.center().plus(spot.surface_offset()).minus(origin)
+    if spot.has_surface() and not pierces(ray, surface) { return }
+
+    is_counted.at(cell) = true
+    if not spot.is_clear() { @edit_spot(cell, (edit changed) => changed.add_miss()) }
+  })
+}
+
+// A ray only counts against a surface that it goes right through, and well beyond. Otherwise rays
+// that graze a wall on their way to a later part of it would wear it away.
+fn pierces(ray: Beam, surface: Point) -> Bool {
+  ray.direction.cross(surface).abs() <= 0.025 and ray.direction.dot(surface) <= 0.85 * ray.length
+}
+
+// Visits each cell that a ray crosses, in order, apart from the one that it ends in.
+inline fn for_cells_before_end(origin: Point, ray: Beam, visit: fn(Cell)) {
+  start = origin.cell()
+  end = origin.plus(ray.end()).cell()
+  offset = origin.minus(start.center())
+  var across = Crossings.new(offset.x, ray.direction.x)
+  var up = Crossings.new(offset.y, ray.direction.y)
+  var cell = copy start
+  while cell != end {
+    visit(cell)
+
+    // Rounding can't lead it past the end, since it stays in the end's row or column once it's
+    // there.
+    if cell.y == end.y or (cell.x != end.x and across.next < up.next) {
+      cell.x += (end.x - start.x).sign()
+      across.next += across.spacing
+    } else {
+      cell.y += (end.y - start.y).sign()
+      up.next += up.spacing
+    }
+  }
+}
+
+// The distances along a ray at which it enters the next column, or the next row.
+type Crossings { next: F64, spacing: F64 }
+
+fn Crossings.new(offset: F64, slope: F64) -> Crossings {
+  to_border = cell_size / 2.0 - offset * slope.sign()
+  Crossings { next: to_border / slope.abs(), spacing: cell_size / slope.abs() }
+}

@@ -1,0 +1,78 @@
+import ../floor { Block, Sensor, room }
+import ../geometry { Ground }
+
+fn Grid.look(edit self, floor: [Block], pose: Pose, times: Int) {
+  var sensor = Sensor {}
+  for _ in 0..times { @draw(pose, sensor.beams(floor, pose)) }
+}
+
+fn Grid.ground_at(self, x: F64, y: F64) -> Ground { @spot(Point { x, y }.cell()).ground }
+
+test "scans show the floor, the wall and nothing behind it" {
+  var grid = Grid.new()
+  grid.look([room], Pose { x: 0.5, y: 0.3, heading: 2.0 }, 3)
+  expect grid.ground_at(0.5, 0.3) == :open and grid.ground_at(-1.9, 0.3) == :open
+  expect grid.ground_at(-2.0, 0.3) == :blocked
+  expect grid.ground_at(-2.1, 0.3) == :unknown and grid.ground_at(-99.0, 0.3) == :unknown
+}
+
+test "beams that meet nothing clear the floor and leave no wall" {
+  var grid = Grid.new()
+  grid.look([], Pose {}, 3)
+  expect grid.ground_at(5.9, 0.0) == :open and grid.ground_at(6.0, 0.0) == :unknown
+}
+
+test "drawing on a copy leaves the original alone" {
+  var original = Grid.new()
+  original.look([room], Pose {}, 1)
+  var other = copy original
+  other.look([room], Pose {}, 2)
+  expect original.ground_at(1.0, 0.0) == :unknown and other.ground_at(1.0, 0.0) == :open
+}
+
+fn worker_at(y: F64) -> Block {
+  Block { left: 1.0, bottom: y - 0.2, right: 1.4, top: y + 0.2 }
+}
+
+test "a worker who walks past never shows on known floor" {
+  var grid = Grid.new()
+  grid.look([room], Pose {}, 12)
+  for step in -10..=10 {
+    grid.look([room, worker_at(0.1 * F64(step))], Pose {}, 1)
+    expect grid.ground_at(1.0, 0.0) == :open
+  }
+}
+
+test "a worker who stands still shows, and fades after leaving" {
+  var grid = Grid.new()
+  grid.look([room, worker_at(0.0)], Pose {}, 30)
+  expect grid.ground_at(1.0, 0.0) == :blocked
+  grid.look([room], Pose {}, 20)
+  expect grid.ground_at(1.0, 0.0) == :open
+}
+
+test "beams that graze a wall don't wear it away" {
+  wall = Block { left: -9.0, bottom: 0.33, right: 9.0, top: 1.0 }
+  var grid = Grid.new()
+  grid.look([wall], Pose { x: 4.0 }, 3)
+  grid.look([wall], Pose {}, 30)
+  for x in 32..=48 { expect grid.spot(Cell { x, y: 3 }).ground == :blocked }
+}
+
+test "a ray visits the cells that it crosses, and no others" (x: i8, y: i8, angle: u8, length: u8) {
+  origin = Point { x: F64(x) / 100.0, y: F64(y) / 100.0 }
+  ray = Beam { direction: unit_vector(F64(angle)), length: F64(length) / 100.0, is_hit: true }
+  var cells = List<Cell>()
+  for_cells_before_end(origin, ray, cell => cells.push(cell))
+  cells.push(origin.plus(ray.end()).cell())
+
+  expect cells[0] == origin.cell()
+  for i in 1..cells.size {
+    expect (cells[i].x - cells[i - 1].x).abs() + (cells[i].y - cells[i - 1].y).abs() == 1
+  }
+
+  half_width = cell_size / 2.0 * (ray.direction.x.abs() + ray.direction.y.abs())
+  expect cells.all(
+    cell => ray.direction.cross(cell.center().minus(origin)).abs() <= half_width + 1e-9
+  )
+}

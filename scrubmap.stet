@@ -1,1 +1,56 @@
 // Maps a floor from a robot's range scans, tracks the robot, and suggests where to explore next.
+// Positions are in meters and radians. The robot starts at (0, 0), facing along x, with y to its
+// left.
+
+import ./geometry { Area, Cell, Ground, Motion, Point, Pose, normalized }
+import ./mapping/grid { Grid }
+import ./mapping/scan { Scan }
+
+// How far from its start the robot may go along each axis, in meters. It bounds the map's memory.
+export const max_distance: F64 = 200.0
+
+pub type Refusal =
+  // One of the scan's angles, or its `max_range`, is out of range.
+  | bad_scan
+  // The motion has a number that isn't finite.
+  | bad_motion
+  // The motion would take the robot beyond `max_distance`.
+  | too_far
+
+// The map, and where the robot is on it.
+pub type Mapper { pose: Pose, grid: Grid }
+
+export fn Mapper.new() -> Mapper { Mapper { pose: Pose {}, grid: Grid.new() } }
+
+// Takes a scan, and the wheels' estimate of the motion since the last scan that was accepted.
+// Returns where the robot is.
+export fn Mapper.update(edit self, scan: Scan, wheels: Motion) -> Pose fails Refusal {
+  // A scan that's refused changes nothing.
+  claim if fails { identical(self, old self) }
+
+  beams = scan.beams() else fail :bad_scan
+  if not [wheels.forward, wheels.left, wheels.turn].all(n => n.is_finite()) { fail :bad_motion }
+  motion = Motion { ..wheels, turn: normalized(wheels.turn) }
+  expected = @pose.after(motion)
+  if not (expected.x.abs() <= max_distance and expected.y.abs() <= max_distance) { fail :too_far }
+
+  @pose = expected
+  @grid.draw(@pose, beams)
+  @pose
+}
+
+// Returns an area outside which every cell is unknown.
+export fn Mapper.area(self) -> Area { @grid.area() }
+
+export fn Mapper.ground(self, cell: Cell) -> Ground { @grid.spot(cell).ground }
+
+// Returns how likely a cell is to be blocked, from 0 to 1. It's 0.5 for one that's never been seen.
+export fn Mapper.blocked_chance(self, cell: Cell) -> F64 { @grid.spot(cell).blocked_chance() }
+
+// Returns the position of a cell's center.
+export fn center_of(cell: Cell) -> Point { cell.center() }
+
+// Returns the cell that a position is in, or none if no scan could ever be that far away.
+export fn cell_at(position: Point) -> Cell? {
+  if position.length() <= 1e9 { position.cell() } else { none }
+}

@@ -1,0 +1,110 @@
+#include "robot.h"
+
+#include <math.h>
+#include <stdio.h>
+#include <stdlib.h>
+
+#define MAX_STEP 0.15
+#define MAX_TURN 0.4
+
+// Returns a number from 0 up to 1. The same seed gives the same night on any machine.
+static double uniform(Robot *robot) {
+  robot->random_state = robot->random_state * 6364136223846793005u + 1442695040888963407u;
+  return (double)(robot->random_state >> 11) / 9007199254740992.0;
+}
+
+static double normal(Robot *robot) {
+  double radius = sqrt(-2 * log(1 - uniform(robot)));
+  return radius * cos(2 * M_PI * uniform(robot));
+}
+
+static scrubmap_Pose moved(scrubmap_Pose pose, double turn, double forward) {
+  double heading = pose.heading + turn;
+  return (scrubmap_Pose){pose.x + forward * cos(heading), pose.y + forward * sin(heading), heading};
+}
+
+Robot robot_new(Store *store, Sensor sensor, uint64_t seed) {
+  Robot robot = {.store = store, .sensor = sensor, .random_state = seed, .least_clearance = INFINITY};
+  uniform(&robot);
+  robot.start = (scrubmap_Pose){.x = 1.3, .y = 3.0, .heading = 2 * M_PI * uniform(&robot)};
+  robot.truth = robot.wheels_only = robot.start;
+  scrubmap_Mapper_new(&robot.mapper);
+  robot_step(&robot, 0, 0);
+  return robot;
+}
+
+void robot_free(Robot *robot) { scrubmap_drop_Mapper(&robot->mapper); }
+
+// The wheels always lose a little and pull to the left. Now and then they spin on a wet patch.
+static void turn_wheels(Robot *robot, double turn, double forward) {
+  robot->wheels_only = moved(robot->wheels_only, turn, forward);
+  turn = turn * (0.95 + 0.05 * normal(robot)) + forward * (0.02 + 0.04 * normal(robot));
+  forward *= 0.97 + 0.04 * normal(robot);
+  if (forward > 0 && uniform(robot) < 0.01) {
+    forward *= uniform(robot);
+    turn += 0.3 * (uniform(robot) - 0.5);
+  }
+  robot->truth = moved(robot->truth, turn, forward);
+  robot->distance_driven += fabs(forward);
+}
+
+// A few beams get no reading, and a few bounce off dust.
+static double measure(Robot *robot, double angle) {
+  double range = store_range(robot->store, robot->truth.x, robot->truth.y, robot->truth.heading + angle);
+  double luck = uniform(robot);
+  if (luck < 0.01) return NAN;
+  if (luck < 0.012) return fmin(range, robot->sensor.max_range) * uniform(robot);
+  return range + 0.02 * normal(robot);
+}
+
+static void keep_score(Robot *robot) {
+  scrubmap_Pose at = robot->truth;
+  Worker worker = robot->store->worker;
+  double clearance = store_clearance(robot->store, at.x, at.y);
+  if (worker.is_present) clearance = fmin(clearance, hypot(worker.x - at.x, worker.y - at.y) - WORKER_RADIUS);
+  robot->least_clearance = fmin(robot->least_clearance, clearance - BODY_RADIUS_MM / 1000.0);
+  robot->worst_error = fmax(robot->worst_error, robot_error(robot));
+  robot->scan_count++;
+}
+
+void robot_step(Robot *robot, double turn, double forward) {
+  turn_wheels(robot, turn, forward);
+  store_move_worker(robot->store, robot->truth.x, robot->truth.y);
+
+  double ranges[360];
+  scrubmap_Scan scan = {
+    .first_angle = -robot->sensor.field_of_view * M_PI / 360,
+    .angle_step = M_PI / 180,
+    .max_range = robot->sensor.max_range,
+    .ranges = {ranges, (size_t)robot->sensor.field_of_view},
+  };
+  for (size_t i = 0; i < scan.ranges.size; i++) ranges[i] = measure(robot, scan.first_angle + i * scan.angle_step);
+
+  scrubmap_Motion wheels = {.forward = forward * cos(turn), .left = forward * sin(turn), .turn = turn};
+  scrubmap_PoseOrRefusal answer = scrubmap_Mapper_update(&robot->mapper, &scan, &wheels);
+  if (answer.kind != scrubmap_PoseOrRefusal_ok) {
+    fprintf(stderr, "The library refused a scan, with reason %d.\n", answer.failed);
+    exit(1);
+  }
+  robot->estimate = answer.ok;
+  keep_score(robot);
+}
+
+double robot_step_toward(Robot *robot, scrubmap_Point target) {
+  double dx = target.x - robot->estimate.x, dy = target.y - robot->estimate.y;
+  double distance = hypot(dx, dy), turn = remainder(atan2(dy, dx) - robot->estimate.heading, 2 * M_PI);
+  if (fabs(turn) > MAX_TURN) robot_step(robot, copysign(MAX_TURN, turn), 0);
+  else robot_step(robot, turn, fmin(distance, MAX_STEP));
+  return distance;
+}
+
+scrubmap_Point robot_to_map(const Robot *robot, double x, double y) {
+  double dx = x - robot->start.x, dy = y - robot->start.y;
+  double c = cos(robot->start.heading), s = sin(robot->start.heading);
+  return (scrubmap_Point){.x = dx * c + dy * s, .y = dy * c - dx * s};
+}
+
+double robot_error(const Robot *robot) {
+  scrubmap_Point truth = robot_to_map(robot, robot->truth.x, robot->truth.y);
+  return hypot(truth.x - robot->estimate.x, truth.y - robot->estimate.y);
+}

@@ -1,0 +1,46 @@
+// A simulated robot, with a noisy range sensor and wheels that slip. It reports to the library
+// after each step.
+#ifndef ROBOT_H
+#define ROBOT_H
+
+#include "scrubmap.h"
+#include "store.h"
+
+enum { BODY_RADIUS_MM = 300 };
+
+typedef struct {
+  double max_range;      // In meters.
+  double field_of_view;  // In degrees, with one beam for each.
+} Sensor;
+
+typedef struct {
+  Store *store;
+  Sensor sensor;
+  uint64_t random_state;
+  scrubmap_Mapper mapper;
+  scrubmap_Pose estimate;     // Where the library says it is. Driving uses only this.
+  scrubmap_Pose start;        // Where it began in the store, which is the map's origin.
+  scrubmap_Pose truth;        // Where it is in the store.
+  scrubmap_Pose wheels_only;  // Where it would think it was in the store without the library.
+  long scan_count;
+  double distance_driven;
+  double worst_error;
+  double least_clearance;  // Between its body and a fixture or the worker.
+} Robot;
+
+Robot robot_new(Store *store, Sensor sensor, uint64_t seed);
+void robot_free(Robot *robot);
+
+// Turns, then drives, and then scans.
+void robot_step(Robot *robot, double turn, double forward);
+
+// Takes one step toward a point on the map, and returns how far away that was.
+double robot_step_toward(Robot *robot, scrubmap_Point target);
+
+// Returns where a point in the store should be on the robot's map.
+scrubmap_Point robot_to_map(const Robot *robot, double x, double y);
+
+// Returns how far the library's estimate is from the truth.
+double robot_error(const Robot *robot);
+
+#endif

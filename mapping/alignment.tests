@@ -1,0 +1,33 @@
+import ../floor { Block, Sensor, room }
+import ./patch { find_patches }
+
+// Maps the floor from the origin, and returns where a scan from `truth` is then aligned.
+fn aligned_pose(floor: [Block], truth: Pose, expected: Pose, spread: F64) -> Pose {
+  var grid = Grid.new(), sensor = Sensor {}
+  for _ in 0..5 { grid.draw(Pose {}, sensor.beams(floor, Pose {})) }
+  guess = Guess { pose: expected, position_spread: spread, heading_spread: spread }
+  align(grid, find_patches(sensor.beams(floor, truth)), guess, expected).best_pose()
+}
+
+test "a room's walls correct a guess to within a centimeter" {
+  truth = Pose { x: 0.4, y: -0.3, heading: each(0.0, 3.14) }
+  wrong = Pose {
+    x: truth.x + each(-0.15, 0.15),
+    y: -0.2,
+    heading: truth.heading + each(-0.06, 0.06),
+  }
+
+  error = truth.motion_to(aligned_pose([room], truth, wrong, 0.1))
+  expect error.distance() < 0.01 and error.turn.abs() < 0.003
+}
+
+test "a plain aisle corrects the guess across it, and not along it" {
+  aisle = Block { left: -50.0, bottom: -0.93, right: 50.0, top: 0.88 }
+  pose = aligned_pose([aisle], Pose { x: 0.3 }, Pose { x: 0.5, y: 0.1 }, 0.03)
+  expect pose.x.is_near(0.5, 0.01) and pose.y.is_near(0.0, 0.01)
+}
+
+test "the back of a thin wall isn't pulled onto its front" {
+  partition = Block { left: 1.0, bottom: -2.0, right: 1.12, top: 2.0 }
+  expect aligned_pose([partition], Pose { x: 2.0 }, Pose { x: 2.0 }, 0.03).x.is_near(2.0, 1e-9)
+}

@@ -3,7 +3,7 @@
 // left.
 
 import ./geometry { Area, Cell, Ground, Motion, Point, Pose, normalized }
-import ./mapping/grid { Grid }
+import ./mapping/filter { Filter }
 import ./mapping/scan { Scan }
 
 // How far from its start the robot may go along each axis, in meters. It bounds the map's memory.
@@ -17,10 +17,23 @@ pub type Refusal =
   // The motion would take the robot beyond `max_distance`.
   | too_far
 
-// The map, and where the robot is on it.
-pub type Mapper { pose: Pose, grid: Grid }
+pub data Settings {
+  // How many guesses at the robot's path to keep, from 1 to 1,000. Time and memory grow with it.
+  // 30 suits a supermarket.
+  particle_count: Int,
+  // The same seed and the same scans give the same answers.
+  seed: u64,
+}
 
-export fn Mapper.new() -> Mapper { Mapper { pose: Pose {}, grid: Grid.new() } }
+pub type BadSettings = particle_count
+
+// The map, and where the robot is on it.
+pub type Mapper { filter: Filter }
+
+export fn Mapper.new(settings: Settings) -> Mapper fails BadSettings {
+  if not 1 <= settings.particle_count <= 1000 { fail :particle_count }
+  Mapper { filter: Filter.new(settings.particle_count, settings.seed) }
+}
 
 // Takes a scan, and the wheels' estimate of the motion since the last scan that was accepted.
 // Returns where the robot is.
@@ -31,21 +44,22 @@ export fn Mapper.update(edit self, scan: Scan, wheels: Motion) -> Pose fails Ref
   beams = scan.beams() else fail :bad_scan
   if not [wheels.forward, wheels.left, wheels.turn].all(n => n.is_finite()) { fail :bad_motion }
   motion = Motion { ..wheels, turn: normalized(wheels.turn) }
-  expected = @pose.after(motion)
+  expected = @filter.leader().pose.after(motion)
   if not (expected.x.abs() <= max_distance and expected.y.abs() <= max_distance) { fail :too_far }
 
-  @pose = expected
-  @grid.draw(@pose, beams)
-  @pose
+  @filter.update(beams, motion)
+  @filter.leader().pose
 }
 
 // Returns an area outside which every cell is unknown.
-export fn Mapper.area(self) -> Area { @grid.area() }
+export fn Mapper.area(self) -> Area { @filter.leader().grid.area() }
 
-export fn Mapper.ground(self, cell: Cell) -> Ground { @grid.spot(cell).ground }
+export fn Mapper.ground(self, cell: Cell) -> Ground { @filter.leader().grid.spot(cell).ground }
 
 // Returns how likely a cell is to be blocked, from 0 to 1. It's 0.5 for one that's never been seen.
-export fn Mapper.blocked_chance(self, cell: Cell) -> F64 { @grid.spot(cell).blocked_chance() }
+export fn Mapper.blocked_chance(self, cell: Cell) -> F64 {
+  @filter.leader().grid.spot(cell).blocked_chance()
+}
 
 // Returns the position of a cell's center.
 export fn center_of(cell: Cell) -> Point { cell.center() }

@@ -1,15 +1,23 @@
 import ./floor { Sensor, room }
 
+const settings = Settings { particle_count: 3, seed: 1 }
 const nan = F64.nan()
 const no_readings = Scan { first_angle: 0.0, angle_step: 0.1, max_range: 6.0, ranges: [] }
 
+test "settings that are out of range are refused" {
+  expect Mapper.new(Settings {
+    ..settings,
+    particle_count: each(-1, 0, 1001),
+  }) fails :particle_count
+}
+
 test "a new map knows nothing" (cell: Cell) {
-  mapper = Mapper.new()
+  mapper = Mapper.new(settings)
   expect mapper.ground(cell) == :unknown and mapper.blocked_chance(cell) == 0.5
 }
 
 test "a wall is likely blocked, and the floor isn't" {
-  var mapper = Mapper.new(), sensor = Sensor {}
+  var mapper = Mapper.new(settings), sensor = Sensor {}
   for _ in 0..12 {
     ranges = sensor.ranges([room], Pose {})
     _ = mapper.update(sensor.scan_of(ranges), Motion {})
@@ -20,14 +28,14 @@ test "a wall is likely blocked, and the floor isn't" {
 }
 
 test "impossible input is refused, with the reason" {
-  var mapper = Mapper.new()
+  var mapper = Mapper.new(settings)
   expect mapper.update(Scan { ..no_readings, max_range: nan }, Motion {}) fails :bad_scan
   expect mapper.update(no_readings, Motion { turn: each(nan, F64.infinity()) }) fails :bad_motion
   expect mapper.update(no_readings, Motion { left: each(-200.1, 1e308) }) fails :too_far
 }
 
 test "no numbers make it panic" (ranges: List<F64>, angles: (F64, F64), moves: List<Motion>) {
-  var mapper = Mapper.new()
+  var mapper = Mapper.new(settings)
   scan = Scan { first_angle: angles.0, angle_step: angles.1, max_range: 6.0, ranges }
   for motion in moves {
     _ = mapper.update(scan, motion) catch _ {}

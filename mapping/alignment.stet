@@ -13,7 +13,7 @@ pub type Alignment {
   // The last pose that was tried, and how far from it the robot probably is.
   tried: Pose,
   correction: Gaussian,
-  // About how many patches lie on a surface.
+  // About how many patches agree with the map.
   pub readonly score: F64,
 }
 
@@ -60,7 +60,11 @@ fn measure(grid: Grid, patches: [Patch], guess: Guess, pose: Pose, reach: Int) -
   for patch in patches {
     arm = patch.center.turned(facing)
     normal = patch.normal.turned(facing)
-    gap = gap_to_surface(grid, pose.position().plus(arm), normal, reach) else continue
+    center = pose.position().plus(arm)
+    gap = gap_to_surface(grid, center, normal, reach) else {
+      if is_new_surface(grid, center, normal) { score += usual_closeness }
+      continue
+    }
 
     // A patch that's far from its surface may be a worker, so it counts for less.
     closeness = 1.0 / (1.0 + (gap / tolerance).powi(2))
@@ -73,6 +77,16 @@ fn measure(grid: Grid, patches: [Patch], guess: Guess, pose: Pose, reach: Int) -
   }
 
   Alignment { tried: pose, correction, score }
+}
+
+// A new surface scores about as well as one that matches. Otherwise the best pose would be the one
+// that sees the least that's new, and the robot would be held back at the edge of its map.
+const usual_closeness = 0.9
+
+// Returns true unless the map has open floor at `point`, or has that surface a little way off.
+fn is_new_surface(grid: Grid, point: Point, normal: Point) -> Bool {
+  behind = point.minus(normal.times(cell_size))
+  grid.spot(behind.cell()).ground != :open and gap_to_surface(grid, point, normal, 8) is none
 }
 
 // Returns how far along `normal` the surface is from `point`, if there's one that faces that way.

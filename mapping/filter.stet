@@ -1,0 +1,134 @@
+// A particle filter in which each particle is a guess at the robot's whole path, with the map that
+// follows from it. When the robot comes back to a place, those whose maps agree with it take over.
+
+import random { Rng }
+import ../geometry { Motion, Pose }
+import ./alignment { Alignment, Guess, align }
+import ./grid { Grid }
+import ./patch { Patch, find_patches }
+import ./scan { Beam }
+
+pub type Particle { pub readonly pose: Pose, pub readonly grid: Grid, log_weight: F64 }
+
+pub type Filter { particles: List<Particle>, leader_index: Size, rng: Rng }
+  where leader_index < particles.size
+
+pub fn Filter.new(particle_count: Size, seed: u64) -> Filter {
+  require particle_count > 0
+
+  first = Particle { pose: Pose {}, grid: Grid.new(), log_weight: 0.0 }
+  Filter { particles: List.filled(particle_count, first), leader_index: 0, rng: random.new(seed) }
+}
+
+// Returns the most likely particle.
+pub fn Filter.leader(self) -> read Particle { @particles[@leader_index] }
+
+// Scans from nearly the same place repeat each other's errors, so a scan's weight grows with the
+// motion before it. This is the log-weight that one matching patch earns in a meter or a radian.
+const weight_per_patch = 0.3
+
+pub fn Filter.update(edit self, beams: [Beam], wheels: Motion) {
+  patches = find_patches(beams)
+  slip = @leader().find_slip(patches, wheels)
+  for edit particle in @particles { particle.advance(patches, wheels, slip, edit @rng) }
+  @choose_survivors()
+  for edit particle in @particles { particle.grid.draw(particle.pose, beams) }
+}
+
+fn Particle.advance(edit self, patches: [Patch], wheels: Motion, slip: Motion?, edit rng: Rng) {
+  var alignment = @align_after(patches, wheels)
+
+  // What looks like a slip may be drift in the leader's map, so each particle judges for itself,
+  // and those that don't need the excuse gain on those that do.
+  if slip is some(motion) {
+    slipped = @align_after(patches, motion)
+    if slipped.score > alignment.score + slip_margin {
+      alignment = slipped
+      @log_weight -= 1.0
+    }
+  }
+
+  @pose = alignment.sample_pose(edit rng)
+  @log_weight += weight_per_patch * min(wheels.distance() + wheels.turn.abs(), 1.0)
+    * alignment.score
+}
+
+fn Particle.align_after(self, patches: [Patch], motion: Motion) -> Alignment {
+  guess = guess_after(@pose, motion)
+  align(@grid, patches, guess, guess.pose)
+}
+
+// How far to trust wheels that are gripping the floor.
+fn guess_after(pose: Pose, motion: Motion) -> Guess {
+  Guess {
+    pose: pose.after(motion),
+    position_spread: 0.002 + 0.1 * motion.distance() + 0.02 * motion.turn.abs(),
+    heading_spread: 0.002 + 0.1 * motion.distance() + 0.1 * motion.turn.abs(),
+  }
+}
+
+// How many more patches a slip has to explain than the wheels do, before it's believed. A worker
+// can account for one or two.
+const slip_margin = 3.0
+
+// Returns how the robot really moved, if the scan shows that its wheels slipped or it was pushed.
+fn Particle.find_slip(self, patches: [Patch], wheels: Motion) -> Motion? {
+  guess = guess_after(@pose, wheels)
+  loose = Guess {
+    ..guess,
+    position_spread: guess.position_spread + 0.1,
+    heading_spread: guess.heading_spread + 0.2,
+  }
+
+  var motion: Motion? = none
+  var score_to_beat = @align_after(patches, wheels).score + slip_margin
+  for grip in [1.0, 0.5, 0.0] {
+    for skid in [0.0, 0.15, -0.15] {
+      start = @pose.after(Motion {
+        forward: wheels.forward * grip,
+        left: wheels.left * grip,
+        turn: wheels.turn * grip + skid,
+      })
+
+      alignment = align(@grid, patches, loose, start)
+      if alignment.score > score_to_beat {
+        motion = @pose.motion_to(alignment.best_pose())
+        score_to_beat = alignment.score
+      }
+    }
+  }
+
+  motion
+}
+
+// Picks the leader. If a few particles have most of the weight, copies of them replace the rest.
+fn Filter.choose_survivors(edit self) {
+  @leader_index =
+    @particles.find_max_by(particle => particle.log_weight) else panic("there's a particle")
+  top = @leader().log_weight
+  weights = @particles.map(particle => (particle.log_weight - top).exp())
+  effective_count = weights.sum().powi(2) / weights.sum(weight => weight * weight)
+  if effective_count >= F64(weights.size) / 2.0 { return }
+
+  parents = resample(weights, @rng.float())
+  leader_index = parents.find(@leader_index) else panic("the heaviest particle survives")
+  @particles = parents.map(parent => Particle { ..@particles[parent], log_weight: 0.0 })
+  @leader_index = leader_index
+}
+
+// Picks as many indexes as there are weights, at even steps through their running total. `phase`,
+// from 0 up to 1, says where in the first step to begin.
+fn resample(weights: [F64], phase: F64) -> List<Size> {
+  step = weights.sum() / F64(weights.size)
+  var parents = List<Size>(), index = 0, running_total = weights[0]
+  for pick in 0..weights.size {
+    while running_total <= (F64(pick) + phase) * step and index + 1 < weights.size {
+      index += 1
+      running_total += weights[index]
+    }
+
+    parents.push(index)
+  }
+
+  parents
+}

@@ -10,8 +10,14 @@ import ./scan { Beam }
 
 pub type Particle { pub readonly pose: Pose, pub readonly grid: Grid, log_weight: F64 }
 
-pub type Filter { particles: List<Particle>, leader_index: Size, rng: Rng }
-  where leader_index < particles.size
+pub type Filter {
+  particles: List<Particle>,
+  leader_index: Size,
+  // The share of the wheels' distance that the robot really covers. It's learned where scans can
+  // tell, and keeps the error small down a plain aisle, where they can't.
+  wheel_scale: F64 = 1.0,
+  rng: Rng,
+} where leader_index < particles.size
 
 pub fn Filter.new(particle_count: Size, seed: u64) -> Filter {
   require particle_count > 0
@@ -27,12 +33,25 @@ pub fn Filter.leader(self) -> read Particle { @particles[@leader_index] }
 // motion before it. This is the log-weight that one matching patch earns in a meter or a radian.
 const weight_per_patch = 0.3
 
-pub fn Filter.update(edit self, beams: [Beam], wheels: Motion) {
+pub fn Filter.update(edit self, beams: [Beam], reported: Motion) {
   patches = find_patches(beams)
+  wheels = Motion { ..reported, forward: reported.forward * @wheel_scale }
   slip = @leader().find_slip(patches, wheels)
+  if slip is none { @learn_wheel_scale(patches, wheels) }
   for edit particle in @particles { particle.advance(patches, wheels, slip, edit @rng) }
   @choose_survivors()
   for edit particle in @particles { particle.grid.draw(particle.pose, beams) }
+}
+
+// The wheels' scale follows about this many meters of driving.
+const learning_distance = 8.0
+
+fn Filter.learn_wheel_scale(edit self, patches: [Patch], wheels: Motion) {
+  measured = @leader().pose.motion_to(@leader().align_after(patches, wheels).best_pose())
+  surplus = (measured.forward - wheels.forward) * wheels.forward.sign()
+
+  // Wheels that seem further off than this are stuck or spinning, which won't last.
+  @wheel_scale = (@wheel_scale + surplus / learning_distance).clamp(0.8, 1.2)
 }
 
 fn Particle.advance(edit self, patches: [Patch], wheels: Motion, slip: Motion?, edit rng: Rng) {

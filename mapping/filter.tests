@@ -53,3 +53,15 @@ test "a worker who walks down a plain aisle doesn't drag the robot along" {
 
   expect filter.leader().pose.position().length() < 0.05
 }
+
+test "it learns that the wheels lose a tenth of the way" {
+  var sensor = Sensor {}
+  var filter = settled_filter(edit sensor), x = 0.0
+  for step in 0..96 {
+    forward = if step % 16 < 8 { 0.25 } else { -0.25 }
+    x += 0.9 * forward
+    filter.update(sensor.beams([room], Pose { x }), Motion { forward })
+  }
+
+  expect filter.wheel_scale.is_near(0.9, 0.015)
+}

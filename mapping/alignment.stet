@@ -1,52 +1,34 @@
 // Finds the pose from which a scan's patches best lie on a map's surfaces.
 
-import random { Rng }
-import ../geometry { Point, Pose, cell_size, normalized, unit_vector }
-import ./gaussian { Gaussian, Vector }
+import ../geometry { Pose, cell_size, normalized, unit_vector }
+import ./gaussian { Gaussian }
 import ./grid { Grid }
 import ./patch { Patch }
+import ./spot { Spot }
 
 // Where the robot is expected to be, with standard deviations in meters and radians.
 pub data Guess { pose: Pose, position_spread: F64, heading_spread: F64 }
 
-pub type Alignment {
-  // The last pose that was tried, and how far from it the robot probably is.
-  tried: Pose,
-  correction: Gaussian,
-  // About how many patches agree with the map.
-  pub readonly score: F64,
-}
-
-pub fn Alignment.best_pose(self) -> Pose { shifted(@tried, @correction.mean()) }
-
-// Returns a pose at random, which strays furthest in a direction that the scan says little about.
-pub fn Alignment.sample_pose(self, edit rng: Rng) -> Pose {
-  shifted(@tried, @correction.sample(edit rng))
-}
-
-fn shifted(pose: Pose, change: Vector) -> Pose {
-  Pose {
-    x: pose.x + change[0],
-    y: pose.y + change[1],
-    heading: normalized(pose.heading + change[2]),
-  }
-}
+// The misfit is about how many patches contradict the map. A surface that's new to it doesn't, or
+// the robot would be held back at the edge of what it has seen.
+pub data Alignment { pose: Pose, misfit: F64 }
 
 // The standard deviation of a patch's distance from its surface at the true pose, in meters.
-const patch_noise = 0.025
+const patch_noise = 0.015
 
 // Improves on `start` by a few Gauss-Newton steps, each of which looks less far for surfaces.
 pub fn align(grid: Grid, patches: [Patch], guess: Guess, start: Pose) -> Alignment {
-  var alignment = measure(grid, patches, guess, start, 3)
-  for reach in [2, 1, 1] {
-    alignment = measure(grid, patches, guess, alignment.best_pose(), reach)
+  var pose = start
+  for reach in [3, 2, 1, 1] { pose = improved_pose(grid, patches, guess, pose, reach) }
+  facing = unit_vector(pose.heading)
+  Alignment {
+    pose,
+    misfit: patches.sum(patch => misfit_of(grid, patch.placed(pose.position(), facing))),
   }
-
-  alignment
 }
 
-// Compares each patch with the surface that's within `reach` cells of it.
-fn measure(grid: Grid, patches: [Patch], guess: Guess, pose: Pose, reach: Int) -> Alignment {
+// Pulls each patch toward the surface that's within `reach` cells of it.
+fn improved_pose(grid: Grid, patches: [Patch], guess: Guess, pose: Pose, reach: Int) -> Pose {
   to_guess = [
     guess.pose.x - pose.x,
     guess.pose.y - pose.y,
@@ -54,54 +36,62 @@ fn measure(grid: Grid, patches: [Patch], guess: Guess, pose: Pose, reach: Int) -
   ]
   var correction =
     Gaussian.new(to_guess, [guess.position_spread, guess.position_spread, guess.heading_spread])
-  var score = 0.0
   facing = unit_vector(pose.heading)
   tolerance = F64(reach) * cell_size / 2.0
-  for patch in patches {
-    arm = patch.center.turned(facing)
-    normal = patch.normal.turned(facing)
-    center = pose.position().plus(arm)
-    gap = gap_to_surface(grid, center, normal, reach) else {
-      if is_new_surface(grid, center, normal) { score += usual_closeness }
-      continue
-    }
+  for seen in patches {
+    patch = seen.placed(pose.position(), facing)
+    gap = gap_to_surface(grid, patch, reach) else continue
 
     // A patch that's far from its surface may be a worker, so it counts for less.
-    closeness = 1.0 / (1.0 + (gap / tolerance).powi(2))
-    correction.observe(
-      [normal.x, normal.y, arm.cross(normal)],
-      gap,
-      closeness / (patch_noise * patch_noise),
-    )
-    score += closeness
+    variance = patch_noise.powi(2) * (1.0 + (gap / tolerance).powi(2))
+    leverage = patch.center.minus(pose.position()).cross(patch.normal)
+    correction.observe([patch.normal.x, patch.normal.y, leverage], gap, 1.0 / variance)
   }
 
-  Alignment { tried: pose, correction, score }
+  [x, y, turn] = correction.mean()
+  Pose { x: pose.x + x, y: pose.y + y, heading: normalized(pose.heading + turn) }
 }
 
-// A new surface scores about as well as one that matches. Otherwise the best pose would be the one
-// that sees the least that's new, and the robot would be held back at the edge of its map.
-const usual_closeness = 0.9
-
-// Returns true unless the map has open floor at `point`, or has that surface a little way off.
-fn is_new_surface(grid: Grid, point: Point, normal: Point) -> Bool {
-  behind = point.minus(normal.times(cell_size))
-  grid.spot(behind.cell()).ground != :open and gap_to_surface(grid, point, normal, 8) is none
-}
-
-// Returns how far along `normal` the surface is from `point`, if there's one that faces that way.
-fn gap_to_surface(grid: Grid, point: Point, normal: Point, reach: Int) -> F64? {
+// Returns how far in front of the patch the map's surface is. Noise spreads a wall's hits over the
+// cells on both sides of it, so they're all averaged.
+fn gap_to_surface(grid: Grid, patch: Patch, reach: Int) -> F64? {
   var total = 0.0, hits = 0.0, has_surface = false
-  for step in -reach..=reach {
-    cell = point.plus(normal.times(F64(step) * cell_size)).cell()
-    spot = grid.spot(cell)
-    if spot.hits == 0 or not spot.faces(normal) { continue }
-
-    // Noise spreads a wall's hits over the cells on both sides of it, so they're all averaged.
-    total += F64(spot.hits) * normal.dot(cell.center().plus(spot.surface_offset()).minus(point))
+  for_hits_in_line(grid, patch, reach, (spot, gap) => {
+    total += F64(spot.hits) * gap
     hits += F64(spot.hits)
     has_surface = has_surface or spot.has_surface()
-  }
+  })
 
   if has_surface { total / hits } else { none }
+}
+
+// A surface within this many cells of a patch is taken for the same wall.
+const same_wall_reach = 8
+
+// A gap of this many meters is a complete misfit.
+const misfit_gap = 0.15
+
+// Returns from 0 to 1. The furthest surface decides, so a map that has drawn a wall twice goes on
+// paying for it, whichever of the two the patch lies on.
+fn misfit_of(grid: Grid, patch: Patch) -> F64 {
+  var widest_gap: F64? = none
+  for_hits_in_line(grid, patch, same_wall_reach, (spot, gap) => {
+    if spot.has_surface() { widest_gap = max(widest_gap else 0.0, gap.abs()) }
+  })
+
+  if widest_gap is some(gap) { return min(gap / misfit_gap, 1.0).powi(3) }
+  behind = patch.center.minus(patch.normal.times(cell_size))
+  if grid.spot(behind.cell()).ground == :open { 1.0 } else { 0.0 }
+}
+
+// Visits the cells in front of the patch and behind it that have been hit from its side, and says
+// how far in front of it those hits were.
+inline fn for_hits_in_line(grid: Grid, patch: Patch, reach: Int, visit: fn(Spot, F64)) {
+  for step in -reach..=reach {
+    cell = patch.center.plus(patch.normal.times(F64(step) * cell_size)).cell()
+    spot = grid.spot(cell)
+    if spot.hits > 0 and spot.faces(patch.normal) {
+      visit(spot, patch.normal.dot(cell.center().plus(spot.surface_offset()).minus(patch.center)))
+    }
+  }
 }

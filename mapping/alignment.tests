@@ -1,4 +1,5 @@
 import ../floor { Block, Sensor, room }
+import ../geometry { Point }
 import ./patch { find_patches }
 
 // Maps the floor from the origin, and returns where a scan from `truth` is then aligned.
@@ -6,7 +7,7 @@ fn aligned_pose(floor: [Block], truth: Pose, expected: Pose, spread: F64) -> Pos
   var grid = Grid.new(), sensor = Sensor {}
   for _ in 0..5 { grid.draw(Pose {}, sensor.beams(floor, Pose {})) }
   guess = Guess { pose: expected, position_spread: spread, heading_spread: spread }
-  align(grid, find_patches(sensor.beams(floor, truth)), guess, expected).best_pose()
+  align(grid, find_patches(sensor.beams(floor, truth)), guess, expected).pose
 }
 
 test "a room's walls correct a guess to within a centimeter" {
@@ -30,4 +31,21 @@ test "a plain aisle corrects the guess across it, and not along it" {
 test "the back of a thin wall isn't pulled onto its front" {
   partition = Block { left: 1.0, bottom: -2.0, right: 1.12, top: 2.0 }
   expect aligned_pose([partition], Pose { x: 2.0 }, Pose { x: 2.0 }, 0.03).x.is_near(2.0, 1e-9)
+}
+
+// Returns the misfit of a patch at x, on a map that has seen a wall at each of `walls` in turn.
+fn misfit_at(x: F64, walls: [F64]) -> F64 {
+  var grid = Grid.new(), sensor = Sensor {}
+  for left in walls {
+    wall = Block { left, bottom: -2.0, right: left + 0.1, top: 2.0 }
+    for _ in 0..6 { grid.draw(Pose {}, sensor.beams([wall], Pose {})) }
+  }
+
+  misfit_of(grid, Patch { center: Point { x, y: 0.0 }, normal: Point { x: -1.0, y: 0.0 } })
+}
+
+test "a patch fits one wall or unseen floor, but not open floor or a wall that's drawn twice" {
+  expect misfit_at(2.0, [2.0]) < 0.01 and misfit_at(2.0, []) == 0.0
+  expect misfit_at(each(0.5, 1.7, 2.4), [2.0]) == 1.0
+  expect misfit_at(1.6, [2.0, 1.6]) == 1.0
 }

@@ -30,15 +30,20 @@ pub fn Filter.new(particle_count: Size, seed: u64) -> Filter {
 pub fn Filter.leader(self) -> read Particle { @particles[@leader_index] }
 
 // Scans from nearly the same place repeat each other's errors, so a scan's weight grows with the
-// motion before it. This is the log-weight that one matching patch earns in a meter or a radian.
-const weight_per_patch = 0.3
+// motion before it. This is the log-weight that one misfit patch costs in a meter or a radian.
+const weight_per_patch = 0.6
 
 pub fn Filter.update(edit self, beams: [Beam], reported: Motion) {
   patches = find_patches(beams)
   wheels = Motion { ..reported, forward: reported.forward * @wheel_scale }
   slip = @leader().find_slip(patches, wheels)
   if slip is none { @learn_wheel_scale(patches, wheels) }
-  for edit particle in @particles { particle.advance(patches, wheels, slip, edit @rng) }
+  for index in 0..@particles.size {
+    // The leader keeps to the likeliest path, and the others try what else could have happened.
+    motion = if index == @leader_index { wheels } else { jittered(wheels, edit @rng) }
+    @particles[index].advance(patches, motion, slip)
+  }
+
   @choose_survivors()
   for edit particle in @particles { particle.grid.draw(particle.pose, beams) }
 }
@@ -47,29 +52,39 @@ pub fn Filter.update(edit self, beams: [Beam], reported: Motion) {
 const learning_distance = 8.0
 
 fn Filter.learn_wheel_scale(edit self, patches: [Patch], wheels: Motion) {
-  measured = @leader().pose.motion_to(@leader().align_after(patches, wheels).best_pose())
+  measured = @leader().pose.motion_to(@leader().align_after(patches, wheels).pose)
   surplus = (measured.forward - wheels.forward) * wheels.forward.sign()
 
   // Wheels that seem further off than this are stuck or spinning, which won't last.
   @wheel_scale = (@wheel_scale + surplus / learning_distance).clamp(0.8, 1.2)
 }
 
-fn Particle.advance(edit self, patches: [Patch], wheels: Motion, slip: Motion?, edit rng: Rng) {
+// Particles differ by this noise. The scan takes it out again in each direction that it can judge.
+fn jittered(motion: Motion, edit rng: Rng) -> Motion {
+  guess = guess_after(Pose {}, motion)
+  Motion {
+    forward: motion.forward + guess.position_spread * rng.normal(),
+    left: motion.left + guess.position_spread * rng.normal(),
+    turn: motion.turn + 0.3 * guess.heading_spread * rng.normal(),
+  }
+}
+
+fn Particle.advance(edit self, patches: [Patch], wheels: Motion, slip: Motion?) {
   var alignment = @align_after(patches, wheels)
 
   // What looks like a slip may be drift in the leader's map, so each particle judges for itself,
   // and those that don't need the excuse gain on those that do.
   if slip is some(motion) {
     slipped = @align_after(patches, motion)
-    if slipped.score > alignment.score + slip_margin {
+    if slipped.misfit < alignment.misfit - slip_margin {
       alignment = slipped
       @log_weight -= 1.0
     }
   }
 
-  @pose = alignment.sample_pose(edit rng)
-  @log_weight += weight_per_patch * min(wheels.distance() + wheels.turn.abs(), 1.0)
-    * alignment.score
+  @pose = alignment.pose
+  @log_weight -= weight_per_patch * min(wheels.distance() + wheels.turn.abs(), 1.0)
+    * alignment.misfit
 }
 
 fn Particle.align_after(self, patches: [Patch], motion: Motion) -> Alignment {
@@ -100,7 +115,9 @@ fn Particle.find_slip(self, patches: [Patch], wheels: Motion) -> Motion? {
   }
 
   var motion: Motion? = none
-  var score_to_beat = @align_after(patches, wheels).score + slip_margin
+  var misfit_to_beat = @align_after(patches, wheels).misfit - slip_margin
+  if misfit_to_beat <= 0.0 { return none }
+
   for grip in [1.0, 0.5, 0.0] {
     for skid in [0.0, 0.15, -0.15] {
       start = @pose.after(Motion {
@@ -110,9 +127,9 @@ fn Particle.find_slip(self, patches: [Patch], wheels: Motion) -> Motion? {
       })
 
       alignment = align(@grid, patches, loose, start)
-      if alignment.score > score_to_beat {
-        motion = @pose.motion_to(alignment.best_pose())
-        score_to_beat = alignment.score
+      if alignment.misfit < misfit_to_beat {
+        motion = @pose.motion_to(alignment.pose)
+        misfit_to_beat = alignment.misfit
       }
     }
   }
@@ -120,17 +137,25 @@ fn Particle.find_slip(self, patches: [Patch], wheels: Motion) -> Motion? {
   motion
 }
 
+// How far the leader's log-weight may trail before it's replaced. Without this, noise would keep
+// switching the map that the firmware sees.
+const leader_margin = 2.0
+
 // Picks the leader. If a few particles have most of the weight, copies of them replace the rest.
 fn Filter.choose_survivors(edit self) {
-  @leader_index =
+  heaviest =
     @particles.find_max_by(particle => particle.log_weight) else panic("there's a particle")
-  top = @leader().log_weight
+  top = @particles[heaviest].log_weight
+  if @leader().log_weight < top - leader_margin { @leader_index = heaviest }
+
   weights = @particles.map(particle => (particle.log_weight - top).exp())
   effective_count = weights.sum().powi(2) / weights.sum(weight => weight * weight)
   if effective_count >= F64(weights.size) / 2.0 { return }
 
   parents = resample(weights, @rng.float())
-  leader_index = parents.find(@leader_index) else panic("the heaviest particle survives")
+  leader_index = parents.find(@leader_index)
+    else parents.find(heaviest)
+    else panic("the heaviest particle survives")
   @particles = parents.map(parent => Particle { ..@particles[parent], log_weight: 0.0 })
   @leader_index = leader_index
 }

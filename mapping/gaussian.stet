@@ -1,7 +1,5 @@
 // A normal distribution over a small change of pose: x, y and heading.
 
-import random { Rng }
-
 pub type Vector = [F64; 3]
 
 // It's kept as an information matrix and vector, so that adding a measurement is a sum.
@@ -27,14 +25,8 @@ pub fn Gaussian.observe(edit self, slope: Vector, value: F64, weight: F64) {
   }
 }
 
-pub fn Gaussian.mean(self) -> Vector { @solve([0.0; 3]) }
-
-pub fn Gaussian.sample(self, edit rng: Rng) -> Vector {
-  @solve([rng.normal(), rng.normal(), rng.normal()])
-}
-
-// Returns the change that's `deviations` from the mean, by Cholesky's method.
-fn Gaussian.solve(self, deviations: Vector) -> Vector {
+// Solves for the mean by Cholesky's method.
+pub fn Gaussian.mean(self) -> Vector {
   var lower = [[0.0; 3]; 3], change = [0.0; 3]
   for i in 0..3 {
     for j in 0..=i {
@@ -49,7 +41,7 @@ fn Gaussian.solve(self, deviations: Vector) -> Vector {
   }
 
   for i in reverse 0..3 {
-    var rest = change[i] + deviations[i]
+    var rest = change[i]
     for k in i + 1..3 { rest -= lower[k][i] * change[k] }
     change[i] = rest / lower[i][i]
   }

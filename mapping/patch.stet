@@ -8,6 +8,11 @@ import ./scan { Beam }
 // The normal is one unit long, and points to the sensor's side of the surface.
 pub data Patch { center: Point, normal: Point }
 
+// Returns where the patch is on the floor, if the robot is at `position` and faces along `facing`.
+pub fn Patch.placed(self, position: Point, facing: Point) -> Patch {
+  Patch { center: position.plus(@center.turned(facing)), normal: @normal.turned(facing) }
+}
+
 // Lengths are in meters.
 const least_length = 0.3
 const least_hits = 4

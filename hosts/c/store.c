@@ -3,6 +3,9 @@
 #include <assert.h>
 #include <math.h>
 
+#define STOCKROOM_WIDTH 4
+#define CLOSET_DEPTH 2.2
+
 static void add_box(Store *store, double left, double bottom, double right, double top) {
   assert(store->box_count < MAX_BOXES);
   store->boxes[store->box_count++] = (Box){left, bottom, right, top};
@@ -16,12 +19,12 @@ Store store_new(double width, double depth) {
   add_box(&store, width, 0, width + 0.3, depth);
 
   // A thin partition with a doorway, and behind it a pallet and the closet.
-  double partition = width - 4;
-  add_box(&store, partition, 0, partition + 0.12, depth / 2);
-  add_box(&store, partition, depth / 2 + 1.3, partition + 0.12, depth);
+  double partition = width - STOCKROOM_WIDTH, closet = depth - CLOSET_DEPTH;
+  add_box(&store, partition, 0, partition + PARTITION_THICKNESS, depth / 2);
+  add_box(&store, partition, depth / 2 + 1.3, partition + PARTITION_THICKNESS, depth);
   add_box(&store, width - 1.2, 2, width, 3.1);
-  add_box(&store, partition, depth - 2.2, width - 2.25, depth - 2.08);
-  add_box(&store, width - 1.75, depth - 2.2, width, depth - 2.08);
+  add_box(&store, partition, closet, width - 2.25, closet + PARTITION_THICKNESS);
+  add_box(&store, width - 1.75, closet, width, closet + PARTITION_THICKNESS);
 
   for (double x = 4; x < partition - 3; x += 3.3) add_box(&store, x, 0, x + 0.8, 1.9);
 
@@ -36,6 +39,10 @@ Store store_new(double width, double depth) {
 
   store.worker = (Worker){true, .x = 5, .y = 5.7, .from_x = 1, .to_x = partition - 1, .pace = 0.25};
   return store;
+}
+
+bool store_is_closet(const Store *store, double x, double y) {
+  return x > store->width - STOCKROOM_WIDTH && y > store->depth - CLOSET_DEPTH;
 }
 
 double store_clearance(const Store *store, double x, double y) {

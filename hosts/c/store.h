@@ -7,6 +7,7 @@
 enum { MAX_BOXES = 512 };
 
 #define WORKER_RADIUS 0.22
+#define PARTITION_THICKNESS 0.12
 
 typedef struct {
   double left, bottom, right, top;
@@ -28,6 +29,8 @@ typedef struct {
 // Builds a store with checkouts, rows of shelves and a stockroom. In the stockroom is a closet,
 // whose doorway is too narrow for the robot. It can be from 16 by 12 to 150 by 100.
 Store store_new(double width, double depth);
+
+bool store_is_closet(const Store *store, double x, double y);
 
 // Returns the distance to the nearest fixture's surface, which is negative inside one.
 double store_clearance(const Store *store, double x, double y);

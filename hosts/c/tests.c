@@ -3,7 +3,7 @@
 #include <stdio.h>
 #include <stdlib.h>
 
-#include "robot.h"
+#include "report.h"
 
 #define EXPECT(condition) \
   do { \
@@ -14,12 +14,6 @@
   } while (0)
 
 static const Sensor usual_sensor = {.max_range = 8, .field_of_view = 360};
-
-static scrubmap_Ground ground_in_store(const Robot *robot, double x, double y) {
-  scrubmap_Point point = robot_to_map(robot, x, y);
-  scrubmap_Cell cell = scrubmap_cell_at(&point).value;
-  return scrubmap_Mapper_ground(&robot->mapper, &cell);
-}
 
 static void a_parked_robot_maps_only_what_it_sees(void) {
   Store store = store_new(16, 12);
@@ -45,8 +39,45 @@ static void bad_input_is_refused(void) {
   robot_free(&robot);
 }
 
+// Drives to a point in the store as a person with a joystick would, whatever the robot believes.
+static void steer_to(Robot *robot, double x, double y) {
+  while (hypot(x - robot->truth.x, y - robot->truth.y) > 0.2) {
+    double bearing = atan2(y - robot->truth.y, x - robot->truth.x) - robot->truth.heading + robot->estimate.heading;
+    robot_step_toward(robot, (scrubmap_Point){robot->estimate.x + cos(bearing), robot->estimate.y + sin(bearing)});
+  }
+}
+
+// Along the back wall, the sensor sees nothing for 10 m that says how far the robot has come.
+static void one_wall_is_still_one_after_a_lap(uint64_t seed) {
+  Store store = store_new(30, 20);
+  Robot robot = robot_new(&store, usual_sensor, seed);
+  double corners[][2] = {{24.8, 3}, {24.8, 19}, {1.2, 19}, {1.3, 3}, {8, 3}};
+  for (int i = 0; i < 5; i++) steer_to(&robot, corners[i][0], corners[i][1]);
+
+  Comparison counts = compare_with_truth(&robot);
+  EXPECT(hypot(robot.wheels_only.x - robot.truth.x, robot.wheels_only.y - robot.truth.y) > 5);
+  EXPECT(robot_error(&robot) < 0.05);
+  EXPECT(counts.doubled_walls == 0 && counts.single_walls > 700);
+  robot_free(&robot);
+}
+
+// Shows that the comparison can see the fault that the test above rules out.
+static void a_board_in_front_of_a_mapped_wall_counts_as_two(void) {
+  Store store = store_new(16, 12);
+  Robot robot = robot_new(&store, usual_sensor, 1);
+  for (int i = 0; i < 20; i++) {
+    if (i == 10) store.boxes[store.box_count++] = (Box){0.3, 2, 0.4, 4};
+    robot_step(&robot, 0, 0);
+  }
+
+  EXPECT(compare_with_truth(&robot).doubled_walls >= 4);
+  robot_free(&robot);
+}
+
 int main(void) {
   a_parked_robot_maps_only_what_it_sees();
   bad_input_is_refused();
+  a_board_in_front_of_a_mapped_wall_counts_as_two();
+  for (uint64_t seed = 1; seed <= 3; seed++) one_wall_is_still_one_after_a_lap(seed);
   puts("All passed.");
 }

@@ -5,6 +5,10 @@
 import ./geometry { Area, Cell, Ground, Motion, Point, Pose, normalized }
 import ./mapping/filter { Filter }
 import ./mapping/scan { Scan }
+import ./planning/chart { Chart, Footprint, Radius }
+import ./planning/planner { Plan }
+import ./planning/ranking { Visits }
+import ./raster { Raster }
 
 // How far from its start the robot may go along each axis, in meters. It bounds the map's memory.
 export const max_distance: F64 = 200.0
@@ -18,6 +22,9 @@ pub type Refusal =
   | too_far
 
 pub data Settings {
+  // The radius of a circle around the sensor that holds the whole robot, from 1 to 2,000 mm. Add
+  // any margin that the driving needs.
+  body_radius_mm: Int,
   // How many guesses at the robot's path to keep, from 1 to 1,000. Time and memory grow with it.
   // 30 suits a supermarket.
   particle_count: Int,
@@ -25,14 +32,24 @@ pub data Settings {
   seed: u64,
 }
 
-pub type BadSettings = particle_count
+pub type BadSettings = body_radius | particle_count
 
 // The map, and where the robot is on it.
-pub type Mapper { filter: Filter }
+pub type Mapper {
+  filter: Filter,
+  footprint: Footprint,
+  // The cells where the latest scan hit something.
+  in_view: List<Cell> = [],
+  visits: Visits = Visits.new(),
+}
 
 export fn Mapper.new(settings: Settings) -> Mapper fails BadSettings {
+  radius = Radius.of(settings.body_radius_mm) else fail :body_radius
   if not 1 <= settings.particle_count <= 1000 { fail :particle_count }
-  Mapper { filter: Filter.new(settings.particle_count, settings.seed) }
+  Mapper {
+    filter: Filter.new(settings.particle_count, settings.seed),
+    footprint: Footprint.new(radius),
+  }
 }
 
 // Takes a scan, and the wheels' estimate of the motion since the last scan that was accepted.
@@ -48,7 +65,22 @@ export fn Mapper.update(edit self, scan: Scan, wheels: Motion) -> Pose fails Ref
   if not (expected.x.abs() <= max_distance and expected.y.abs() <= max_distance) { fail :too_far }
 
   @filter.update(beams, motion)
-  @filter.leader().pose
+  pose = @filter.leader().pose
+  @in_view = beams.filter(beam => beam.is_hit).map(beam => beam.end_from(pose).cell())
+  @visits.add(pose.position().cell())
+  pose
+}
+
+// Says where to explore next, or why there's nowhere to go. A plan is for the map as it is now, so
+// ask again as the robot drives.
+export fn Mapper.plan(self) -> Plan {
+  planner.plan(@chart(), @in_view, @footprint, @cell(), @visits)
+}
+
+fn Mapper.cell(self) -> Cell { @filter.leader().pose.position().cell() }
+
+fn Mapper.chart(self) -> Chart {
+  Chart { grounds: Raster.filled_by(@area(), cell => @ground(cell)) }
 }
 
 // Returns an area outside which every cell is unknown.

@@ -1,10 +1,11 @@
-import ./floor { Sensor, room }
+import ./floor { Block, Sensor, room }
 
-const settings = Settings { particle_count: 3, seed: 1 }
+const settings = Settings { body_radius_mm: 300, particle_count: 3, seed: 1 }
 const nan = F64.nan()
 const no_readings = Scan { first_angle: 0.0, angle_step: 0.1, max_range: 6.0, ranges: [] }
 
 test "settings that are out of range are refused" {
+  expect Mapper.new(Settings { ..settings, body_radius_mm: each(0, 2001) }) fails :body_radius
   expect Mapper.new(Settings {
     ..settings,
     particle_count: each(-1, 0, 1001),
@@ -16,13 +17,20 @@ test "a new map knows nothing" (cell: Cell) {
   expect mapper.ground(cell) == :unknown and mapper.blocked_chance(cell) == 0.5
 }
 
-test "a wall is likely blocked, and the floor isn't" {
-  var mapper = Mapper.new(settings), sensor = Sensor {}
-  for _ in 0..12 {
-    ranges = sensor.ranges([room], Pose {})
-    _ = mapper.update(sensor.scan_of(ranges), Motion {})
+// Scans the floor while turning on the spot.
+fn Mapper.look(edit self, floor: [Block], times: Int) {
+  var sensor = Sensor {}
+  for _ in 0..times {
+    ranges = sensor.ranges(floor, Pose { heading: @filter.leader().pose.heading + 0.01 })
+    _ = @update(sensor.scan_of(ranges), Motion { turn: 0.01 }) catch _ {
+      panic("the scan is valid")
+    }
   }
+}
 
+test "a wall is likely blocked, and the floor isn't" {
+  var mapper = Mapper.new(settings)
+  mapper.look([room], 12)
   expect mapper.blocked_chance(Cell { x: 30, y: 0 }) > 0.95
   expect mapper.blocked_chance(Cell { x: 15, y: 0 }) < 0.05
 }
@@ -42,4 +50,23 @@ test "no numbers make it panic" (ranges: List<F64>, angles: (F64, F64), moves: L
     pose = mapper.update(Scan { ..no_readings, ranges }, motion) catch _ { continue }
     expect cell_at(pose.position()) is not none and pose.heading.abs() < 3.15
   }
+}
+
+test "a room that's all in view is finished, but not before it's been seen" {
+  var mapper = Mapper.new(settings)
+  expect mapper.plan() == :cramped
+  mapper.look([room], 12)
+  expect mapper.plan() == :finished
+}
+
+test "a worker who steps into the only way on stops the robot at once, until they leave" {
+  aisle = Block { left: -1.0, bottom: -0.6, right: 50.0, top: 0.6 }
+  worker = Block { left: 1.0, bottom: -0.2, right: 1.3, top: 0.2 }
+  var mapper = Mapper.new(settings)
+  mapper.look([aisle], 12)
+  expect mapper.plan() is :explore(_)
+  mapper.look([aisle, worker], 1)
+  expect mapper.plan() == :wait
+  mapper.look([aisle], 1)
+  expect mapper.plan() is :explore(_)
 }

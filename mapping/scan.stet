@@ -1,7 +1,7 @@
 // A range scan as the firmware hands it over, and the beams that the library works with.
 
 import math { tau }
-import ../geometry { Point, unit_vector }
+import ../geometry { Point, Pose, unit_vector }
 
 // The largest `max_range` that a scan may have, in meters. It bounds the work for one beam.
 export const longest_range: F64 = 50.0
@@ -23,6 +23,11 @@ pub data Scan {
 pub data Beam { direction: Point, length: F64, is_hit: Bool }
 
 pub fn Beam.end(self) -> Point { @direction.times(@length) }
+
+// Returns where on the floor the beam ends, if the robot is at `pose`.
+pub fn Beam.end_from(self, pose: Pose) -> Point {
+  pose.position().plus(@end().turned(unit_vector(pose.heading)))
+}
 
 // Returns none if an angle or `max_range` is out of range.
 pub fn Scan.beams(self) -> List<Beam>? {

@@ -11,6 +11,16 @@ pub data Chart { grounds: Raster<Ground> }
 
 pub fn Chart.ground(self, cell: Cell) -> Ground { @grounds.get(cell) else :unknown }
 
+// Returns a copy in which none of `cells` is open.
+pub fn Chart.with_blocked(self, cells: [Cell]) -> Chart {
+  var grounds = copy @grounds
+  for cell in cells {
+    if grounds.area.has(cell) { grounds.at(cell) = :blocked }
+  }
+
+  Chart { grounds }
+}
+
 // The cells that the body can overlap while its center is anywhere in one cell.
 pub type Footprint {
   pub readonly radius: Radius,

@@ -29,7 +29,7 @@ Robot robot_new(Store *store, Sensor sensor, uint64_t seed) {
   uniform(&robot);
   robot.start = (scrubmap_Pose){.x = 1.3, .y = 3.0, .heading = 2 * M_PI * uniform(&robot)};
   robot.truth = robot.wheels_only = robot.start;
-  scrubmap_Settings settings = {.particle_count = 30, .seed = seed};
+  scrubmap_Settings settings = {.body_radius_mm = BODY_RADIUS_MM, .particle_count = 30, .seed = seed};
   scrubmap_MapperOrBadSettings made = scrubmap_Mapper_new(&settings);
   assert(made.kind == scrubmap_MapperOrBadSettings_ok);
   robot.mapper = made.ok;

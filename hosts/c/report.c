@@ -28,6 +28,10 @@ static void probe_wall(const Robot *robot, double x, double y, double nx, double
                        Comparison *counts) {
   if (!is_in_the_open(robot->store, x + PROBE_REACH * nx, y + PROBE_REACH * ny, PROBE_REACH - 0.01)) return;
 
+  // A probe can't judge a partition where another wall joins it from behind.
+  bool is_partition = thickness < 2 * PARTITION_THICKNESS;
+  if (is_partition && store_clearance(robot->store, x - 0.5 * nx, y - 0.5 * ny) < 0.3) return;
+
   // A shelf's far face is another wall, so the probe stops halfway there.
   double depth = thickness > PROBE_REACH ? thickness / 2 : PROBE_REACH, first = NAN, last = NAN;
   for (double out = PROBE_REACH; out > -depth; out -= 0.02) {
@@ -37,7 +41,6 @@ static void probe_wall(const Robot *robot, double x, double y, double nx, double
   }
 
   // A partition's two faces run together on the map.
-  bool is_partition = thickness < 2 * PARTITION_THICKNESS;
   if (isnan(first)) counts->missing_walls++;
   else if (first - last > THICKEST_WALL + (is_partition ? PARTITION_THICKNESS : 0)) counts->doubled_walls++;
   else counts->single_walls++;

@@ -61,6 +61,18 @@ static double measure(Robot *robot, double angle) {
   return range + 0.02 * normal(robot);
 }
 
+// Dust stops only one beam, so this goes by pairs of them.
+static void find_nearest(Robot *robot, const scrubmap_Scan *scan) {
+  robot->nearest_range = INFINITY;
+  for (size_t i = 1; i < scan->ranges.size; i++) {
+    double range = scan->ranges.data[i], previous = scan->ranges.data[i - 1];
+    if (range < robot->nearest_range && previous < robot->nearest_range) {
+      robot->nearest_range = fmax(range, previous);
+      robot->nearest_bearing = scan->first_angle + i * scan->angle_step;
+    }
+  }
+}
+
 static void keep_score(Robot *robot) {
   scrubmap_Pose at = robot->truth;
   Worker worker = robot->store->worker;
@@ -91,6 +103,7 @@ void robot_step(Robot *robot, double turn, double forward) {
     exit(1);
   }
   robot->estimate = answer.ok;
+  find_nearest(robot, &scan);
   keep_score(robot);
 }
 

@@ -18,7 +18,11 @@ typedef struct {
   Sensor sensor;
   uint64_t random_state;
   scrubmap_Mapper mapper;
-  scrubmap_Pose estimate;     // Where the library says it is. Driving uses only this.
+
+  // What driving may use: where the library says it is, and the nearest thing in the latest scan.
+  scrubmap_Pose estimate;
+  double nearest_range, nearest_bearing;
+
   scrubmap_Pose start;        // Where it began in the store, which is the map's origin.
   scrubmap_Pose truth;        // Where it is in the store.
   scrubmap_Pose wheels_only;  // Where it would think it was in the store without the library.

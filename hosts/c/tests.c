@@ -3,6 +3,7 @@
 #include <stdio.h>
 #include <stdlib.h>
 
+#include "driver.h"
 #include "report.h"
 
 #define EXPECT(condition) \
@@ -66,11 +67,26 @@ static void a_board_in_front_of_a_mapped_wall_counts_as_two(void) {
   Store store = store_new(16, 12);
   Robot robot = robot_new(&store, usual_sensor, 1);
   for (int i = 0; i < 20; i++) {
-    if (i == 10) store.boxes[store.box_count++] = (Box){0.3, 2, 0.4, 4};
+    if (i == 10) store.boxes[store.box_count++] = (Box){0.1, 2, 0.4, 4};
     robot_step(&robot, 0, 0);
   }
 
   EXPECT(compare_with_truth(&robot).doubled_walls >= 4);
+  robot_free(&robot);
+}
+
+static void it_maps_all_that_it_can_reach_and_touches_nothing(Sensor sensor, uint64_t seed) {
+  Store store = store_new(16, 12);
+  Robot robot = robot_new(&store, sensor, seed);
+  EXPECT(explore(&robot, 2000));
+
+  // That includes the aisle where the worker walked, and the stockroom behind its doorway.
+  Comparison counts = compare_with_truth(&robot);
+  EXPECT(counts.unknown_floor == 0 && counts.blocked_floor == 0 && counts.doubled_walls == 0);
+  EXPECT(robot.least_clearance > 0 && robot.worst_error < 0.15);
+
+  // The closet is too narrow to enter, so its corner stays unseen.
+  EXPECT(ground_in_store(&robot, 12.3, 10.2) == scrubmap_Ground_unknown);
   robot_free(&robot);
 }
 
@@ -79,5 +95,7 @@ int main(void) {
   bad_input_is_refused();
   a_board_in_front_of_a_mapped_wall_counts_as_two();
   for (uint64_t seed = 1; seed <= 3; seed++) one_wall_is_still_one_after_a_lap(seed);
+  it_maps_all_that_it_can_reach_and_touches_nothing(usual_sensor, 2);
+  it_maps_all_that_it_can_reach_and_touches_nothing((Sensor){.max_range = 5, .field_of_view = 240}, 3);
   puts("All passed.");
 }

@@ -1,0 +1,26 @@
+// Leaves the robot in a store overnight, and prints its map against the truth.
+#include <stdio.h>
+#include <stdlib.h>
+
+#include "driver.h"
+#include "report.h"
+
+// Eight hours, at three scans a second.
+enum { SCANS_PER_NIGHT = 8 * 3600 * 3 };
+
+int main(int argc, char **argv) {
+  double width = argc == 4 ? atof(argv[2]) : 30, depth = argc == 4 ? atof(argv[3]) : 20;
+  if (argc == 3 || argc > 4 || !(width >= 16 && width <= 150 && depth >= 12 && depth <= 100)) {
+    fputs("usage: scrubber [SEED [WIDTH DEPTH]], for a store from 16 by 12 to 150 by 100 meters\n", stderr);
+    return 2;
+  }
+
+  Store store = store_new(width, depth);
+  Sensor sensor = {.max_range = 8, .field_of_view = 360};
+  Robot robot = robot_new(&store, sensor, argc > 1 ? strtoull(argv[1], NULL, 10) : 1);
+  bool is_finished = explore(&robot, SCANS_PER_NIGHT);
+  print_report(&robot);
+  puts(is_finished ? "The map is finished." : "The night ended before the map was finished.");
+  robot_free(&robot);
+  return is_finished ? 0 : 1;
+}

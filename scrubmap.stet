@@ -34,6 +34,13 @@ pub data Settings {
 
 pub type BadSettings = body_radius | particle_count
 
+pub data Estimate {
+  pose: Pose,
+  // If this is true, the scan contradicted the map and wasn't added to it, and the pose has only
+  // followed the wheels.
+  is_lost: Bool,
+}
+
 // The map, and where the robot is on it.
 pub type Mapper {
   filter: Filter,
@@ -54,7 +61,7 @@ export fn Mapper.new(settings: Settings) -> Mapper fails BadSettings {
 
 // Takes a scan, and the wheels' estimate of the motion since the last scan that was accepted.
 // Returns where the robot is.
-export fn Mapper.update(edit self, scan: Scan, wheels: Motion) -> Pose fails Refusal {
+export fn Mapper.update(edit self, scan: Scan, wheels: Motion) -> Estimate fails Refusal {
   // A scan that's refused changes nothing.
   claim if fails { identical(self, old self) }
 
@@ -68,12 +75,13 @@ export fn Mapper.update(edit self, scan: Scan, wheels: Motion) -> Pose fails Ref
   pose = @filter.leader().pose
   @in_view = beams.filter(beam => beam.is_hit).map(beam => beam.end_from(pose).cell())
   @visits.add(pose.position().cell())
-  pose
+  Estimate { pose, is_lost: @filter.is_lost }
 }
 
 // Says where to explore next, or why there's nowhere to go. A plan is for the map as it is now, so
 // ask again as the robot drives.
 export fn Mapper.plan(self) -> Plan {
+  if @filter.is_lost { return :lost }
   planner.plan(@chart(), @in_view, @footprint, @cell(), @visits)
 }
 

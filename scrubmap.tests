@@ -47,8 +47,8 @@ test "no numbers make it panic" (ranges: List<F64>, angles: (F64, F64), moves: L
   scan = Scan { first_angle: angles.0, angle_step: angles.1, max_range: 6.0, ranges }
   for motion in moves {
     _ = mapper.update(scan, motion) catch _ {}
-    pose = mapper.update(Scan { ..no_readings, ranges }, motion) catch _ { continue }
-    expect cell_at(pose.position()) is not none and pose.heading.abs() < 3.15
+    estimate = mapper.update(Scan { ..no_readings, ranges }, motion) catch _ { continue }
+    expect cell_at(estimate.pose.position()) is not none and estimate.pose.heading.abs() < 3.15
   }
 }
 
@@ -69,4 +69,14 @@ test "a worker who steps into the only way on stops the robot at once, until the
   expect mapper.plan() == :wait
   mapper.look([aisle], 1)
   expect mapper.plan() is :explore(_)
+}
+
+test "a robot that's carried off is sent nowhere and spoils nothing, until it's put back" {
+  var mapper = Mapper.new(settings)
+  mapper.look([room], 12)
+  before = mapper.chart()
+  mapper.look([Block { left: -0.9, bottom: -0.8, right: 1.7, top: 1.2 }], 12)
+  expect mapper.plan() == :lost and mapper.chart() == before
+  mapper.look([room], 1)
+  expect mapper.plan() == :finished
 }

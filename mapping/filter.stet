@@ -16,6 +16,8 @@ pub type Filter {
   // The share of the wheels' distance that the robot really covers. It's learned where scans can
   // tell, and keeps the error small down a plain aisle, where they can't.
   wheel_scale: F64 = 1.0,
+  // This is true if the latest scan contradicted every particle's map.
+  pub readonly is_lost: Bool = false,
   rng: Rng,
 } where leader_index < particles.size
 
@@ -29,30 +31,47 @@ pub fn Filter.new(particle_count: Size, seed: u64) -> Filter {
 // Returns the most likely particle.
 pub fn Filter.leader(self) -> read Particle { @particles[@leader_index] }
 
-// Scans from nearly the same place repeat each other's errors, so a scan's weight grows with the
-// motion before it. This is the log-weight that one misfit patch costs in a meter or a radian.
-const weight_per_patch = 0.6
-
 pub fn Filter.update(edit self, beams: [Beam], reported: Motion) {
   patches = find_patches(beams)
   wheels = Motion { ..reported, forward: reported.forward * @wheel_scale }
   slip = @leader().find_slip(patches, wheels)
-  if slip is none { @learn_wheel_scale(patches, wheels) }
-  for index in 0..@particles.size {
+  var steps = List<Step>()
+  for index, particle in @particles {
     // The leader keeps to the likeliest path, and the others try what else could have happened.
     motion = if index == @leader_index { wheels } else { jittered(wheels, edit @rng) }
-    @particles[index].advance(patches, motion, slip)
+    steps.push(particle.propose(patches, motion, slip))
+  }
+
+  // Drawing a scan that fits nowhere would spoil the map.
+  @is_lost = steps.all(step => fits_nowhere(step.alignment, patches))
+  if @is_lost {
+    for edit particle in @particles { particle.pose = particle.pose.after(wheels) }
+    return
+  }
+
+  if slip is none {
+    @learn_wheel_scale(steps[@leader_index].alignment.pose, wheels)
+  }
+
+  for index, step in steps {
+    @particles[index].pose = step.alignment.pose
+    @particles[index].log_weight -= step.cost
   }
 
   @choose_survivors()
   for edit particle in @particles { particle.grid.draw(particle.pose, beams) }
 }
 
+// A worker or a pallet can spoil a few patches, or half of them, but not most of many.
+fn fits_nowhere(alignment: Alignment, patches: [Patch]) -> Bool {
+  alignment.misfit > max(8.0, 0.6 * F64(patches.size))
+}
+
 // The wheels' scale follows about this many meters of driving.
 const learning_distance = 8.0
 
-fn Filter.learn_wheel_scale(edit self, patches: [Patch], wheels: Motion) {
-  measured = @leader().pose.motion_to(@leader().align_after(patches, wheels).pose)
+fn Filter.learn_wheel_scale(edit self, aligned: Pose, wheels: Motion) {
+  measured = @leader().pose.motion_to(aligned)
   surplus = (measured.forward - wheels.forward) * wheels.forward.sign()
 
   // Wheels that seem further off than this are stuck or spinning, which won't last.
@@ -69,22 +88,29 @@ fn jittered(motion: Motion, edit rng: Rng) -> Motion {
   }
 }
 
-fn Particle.advance(edit self, patches: [Patch], wheels: Motion, slip: Motion?) {
-  var alignment = @align_after(patches, wheels)
+// Where a scan puts a particle, and what that takes off its log-weight.
+type Step { alignment: Alignment, cost: F64 }
+
+// Scans from nearly the same place repeat each other's errors, so a scan's weight grows with the
+// motion before it. This is the log-weight that one misfit patch costs in a meter or a radian.
+const weight_per_patch = 0.6
+
+const slip_cost = 1.0
+
+fn Particle.propose(self, patches: [Patch], wheels: Motion, slip: Motion?) -> Step {
+  weight = weight_per_patch * min(wheels.distance() + wheels.turn.abs(), 1.0)
+  gripped = @align_after(patches, wheels)
 
   // What looks like a slip may be drift in the leader's map, so each particle judges for itself,
   // and those that don't need the excuse gain on those that do.
   if slip is some(motion) {
     slipped = @align_after(patches, motion)
-    if slipped.misfit < alignment.misfit - slip_margin {
-      alignment = slipped
-      @log_weight -= 1.0
+    if slipped.misfit < gripped.misfit - slip_margin {
+      return Step { alignment: slipped, cost: weight * slipped.misfit + slip_cost }
     }
   }
 
-  @pose = alignment.pose
-  @log_weight -= weight_per_patch * min(wheels.distance() + wheels.turn.abs(), 1.0)
-    * alignment.misfit
+  Step { alignment: gripped, cost: weight * gripped.misfit }
 }
 
 fn Particle.align_after(self, patches: [Patch], motion: Motion) -> Alignment {

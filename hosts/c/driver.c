@@ -46,7 +46,8 @@ bool explore(Robot *robot, long max_scans) {
     scrubmap_Plan plan = scrubmap_Mapper_plan(&robot->mapper);
     switch (plan.kind) {
       case scrubmap_Plan_explore: follow(robot, plan.explore.data[0].cells); break;
-      case scrubmap_Plan_wait: look_around(robot); break;
+      case scrubmap_Plan_wait:
+      case scrubmap_Plan_lost: look_around(robot); break;
       case scrubmap_Plan_cramped: make_room(robot); break;
       case scrubmap_Plan_finished: return true;
     }

@@ -97,12 +97,13 @@ void robot_step(Robot *robot, double turn, double forward) {
   for (size_t i = 0; i < scan.ranges.size; i++) ranges[i] = measure(robot, scan.first_angle + i * scan.angle_step);
 
   scrubmap_Motion wheels = {.forward = forward * cos(turn), .left = forward * sin(turn), .turn = turn};
-  scrubmap_PoseOrRefusal answer = scrubmap_Mapper_update(&robot->mapper, &scan, &wheels);
-  if (answer.kind != scrubmap_PoseOrRefusal_ok) {
+  scrubmap_EstimateOrRefusal answer = scrubmap_Mapper_update(&robot->mapper, &scan, &wheels);
+  if (answer.kind != scrubmap_EstimateOrRefusal_ok) {
     fprintf(stderr, "The library refused a scan, with reason %d.\n", answer.failed);
     exit(1);
   }
-  robot->estimate = answer.ok;
+  robot->estimate = answer.ok.pose;
+  robot->lost_count += answer.ok.is_lost;
   find_nearest(robot, &scan);
   keep_score(robot);
 }

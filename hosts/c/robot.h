@@ -26,7 +26,7 @@ typedef struct {
   scrubmap_Pose start;        // Where it began in the store, which is the map's origin.
   scrubmap_Pose truth;        // Where it is in the store.
   scrubmap_Pose wheels_only;  // Where it would think it was in the store without the library.
-  long scan_count;
+  long scan_count, lost_count;
   double distance_driven;
   double worst_error;
   double least_clearance;  // Between its body and a fixture or the worker.

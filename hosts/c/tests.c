@@ -32,9 +32,9 @@ static void bad_input_is_refused(void) {
   Robot robot = robot_new(&store, usual_sensor, 1);
   scrubmap_Scan scan = {.angle_step = 0.1, .max_range = 8};
   scrubmap_Motion wheels = {.forward = NAN};
-  scrubmap_PoseOrRefusal answer = scrubmap_Mapper_update(&robot.mapper, &scan, &wheels);
+  scrubmap_EstimateOrRefusal answer = scrubmap_Mapper_update(&robot.mapper, &scan, &wheels);
 
-  EXPECT(answer.kind == scrubmap_PoseOrRefusal_failed && answer.failed == scrubmap_Refusal_bad_motion);
+  EXPECT(answer.kind == scrubmap_EstimateOrRefusal_failed && answer.failed == scrubmap_Refusal_bad_motion);
   robot_step(&robot, 0, 0);
   EXPECT(robot_error(&robot) < 0.03);
   robot_free(&robot);
@@ -83,7 +83,7 @@ static void it_maps_all_that_it_can_reach_and_touches_nothing(Sensor sensor, uin
   // That includes the aisle where the worker walked, and the stockroom behind its doorway.
   Comparison counts = compare_with_truth(&robot);
   EXPECT(counts.unknown_floor == 0 && counts.blocked_floor == 0 && counts.doubled_walls == 0);
-  EXPECT(robot.least_clearance > 0 && robot.worst_error < 0.15);
+  EXPECT(robot.least_clearance > 0 && robot.worst_error < 0.15 && robot.lost_count == 0);
 
   // The closet is too narrow to enter, so its corner stays unseen.
   EXPECT(ground_in_store(&robot, 12.3, 10.2) == scrubmap_Ground_unknown);

@@ -62,6 +62,7 @@ fn cell_number(meters: F64) -> Int {
 
 // A rectangle of cells, which includes its left column and its bottom row.
 pub data Area { left: Int, bottom: Int, width: Size, height: Size }
+  where -1_000_000 <= left <= 1_000_000 - width and -1_000_000 <= bottom <= 1_000_000 - height
 
 // Returns the square that reaches `reach` cells to each side of `center`.
 pub fn Area.around(center: Cell, reach: Size) -> Area {

@@ -55,3 +55,62 @@ proof fn at_least_the_gap(offset: Int, millimeters: Int) {
   require -100 <= millimeters - offset * 100 <= 100
   claim millimeters_between(offset) * millimeters_between(offset) <= millimeters * millimeters
 }
+
+pub spec fn touches(a: Cell, b: Cell) -> Bool { -1 <= a.x - b.x <= 1 and -1 <= a.y - b.y <= 1 }
+
+// The cells lead from `start`, with no jumps.
+pub spec fn is_walk(cells: [Cell], start: Cell) -> Bool {
+  cells.size > 0
+    and cells[0] == start
+    and every i in 1..cells.size { touches(cells[i - 1], cells[i]) }
+}
+
+// Only unknown floor stops the robot from taking some step from here.
+pub spec fn is_at_edge(chart: Chart, radius: Int, cell: Cell) -> Bool {
+  any next: Cell {
+    touches(cell, next) and might_fit(chart, radius, next) and not fits(chart, radius, next)
+  }
+}
+
+// Whatever the unknown floor is like, there's no way to drive the robot onto any of it.
+pub spec fn is_fully_explored(chart: Chart, radius: Int, start: Cell) -> Bool {
+  every walk: Walk {
+    if is_walk(walk.cells, start) and every cell in walk.cells { might_fit(chart, radius, cell) } {
+      every cell in walk.cells { fits(chart, radius, cell) }
+    }
+  }
+}
+
+// Unlike a list in the code, this can be of any length.
+pub spec data Walk { cells: List<Cell> }
+
+pub proof fn explored_from_next(chart: Chart, radius: Int, cell: Cell, next: Cell) {
+  require is_fully_explored(chart, radius, cell), fits(chart, radius, cell), touches(cell, next)
+  claim is_fully_explored(chart, radius, next)
+
+  prove every walk: Walk {
+    if is_walk(walk.cells, next)
+        and every passed in walk.cells { might_fit(chart, radius, passed) } {
+      every passed in walk.cells { fits(chart, radius, passed) }
+    }
+  } by {
+    stays_on_open_floor(chart, radius, cell, Walk { cells: [cell] + walk.cells })
+  }
+}
+
+pub proof fn explored_is_not_at_edge(chart: Chart, radius: Int, cell: Cell) {
+  require is_fully_explored(chart, radius, cell), fits(chart, radius, cell)
+  claim not is_at_edge(chart, radius, cell)
+
+  prove every next: Cell {
+    if touches(cell, next) and might_fit(chart, radius, next) { fits(chart, radius, next) }
+  } by {
+    stays_on_open_floor(chart, radius, cell, Walk { cells: [cell, next] })
+  }
+}
+
+proof fn stays_on_open_floor(chart: Chart, radius: Int, start: Cell, walk: Walk) {
+  require is_fully_explored(chart, radius, start), is_walk(walk.cells, start)
+  require every cell in walk.cells { might_fit(chart, radius, cell) }
+  claim every cell in walk.cells { fits(chart, radius, cell) }
+}

@@ -10,10 +10,14 @@ pub fn Raster.filled(area: Area, item: T) -> Raster<T> {
 }
 
 pub fn Raster.filled_by(area: Area, item_at: fn(Cell) -> T) -> Raster<T> {
-  var items = List<T>()
-  for y in area.bottom..area.bottom + area.height {
-    for x in area.left..area.left + area.width { items.push(item_at(Cell { x, y })) }
+  claim result.area == area
+  claim every cell: Cell {
+    if area.has(cell) { identical(result.at(cell), item_at(cell)) }
   }
+
+  items = List.filled_by(area.width * area.height, index => {
+    item_at(Cell { x: area.left + index % area.width, y: area.bottom + index / area.width })
+  })
 
   Raster { area, items }
 }

@@ -8,6 +8,7 @@ import ./mapping/scan { Scan }
 import ./planning/chart { Chart, Footprint, Radius }
 import ./planning/planner { Plan }
 import ./planning/ranking { Visits }
+import ./planning/rules { fits, is_fully_explored, is_good_route }
 import ./raster { Raster }
 
 // How far from its start the robot may go along each axis, in meters. It bounds the map's memory.
@@ -49,8 +50,11 @@ pub type Mapper {
   in_view: List<Cell> = [],
   visits: Visits = Visits.new(),
 }
+  claim every method { @footprint.radius == old @footprint.radius }
 
 export fn Mapper.new(settings: Settings) -> Mapper fails BadSettings {
+  claim if succeeds { result.footprint.radius == settings.body_radius_mm }
+
   radius = Radius.of(settings.body_radius_mm) else fail :body_radius
   if not 1 <= settings.particle_count <= 1000 { fail :particle_count }
   Mapper {
@@ -81,6 +85,23 @@ export fn Mapper.update(edit self, scan: Scan, wheels: Motion) -> Estimate fails
 // Says where to explore next, or why there's nowhere to go. A plan is for the map as it is now, so
 // ask again as the robot drives.
 export fn Mapper.plan(self) -> Plan {
+  spec chart = @chart()
+  spec radius = @footprint.radius
+
+  // The robot is only sent to an edge, through known open floor that's wide enough for its body,
+  // and never through something that the latest scan saw.
+  claim if result is :explore(routes) {
+    routes.size > 0
+      and every route in routes { is_good_route(route.cells, chart, @in_view, radius, @cell()) }
+  }
+
+  // The map is finished just when the robot has room, and no edge that it can reach remains.
+  claim (result is :finished)
+    == (not @filter.is_lost
+      and fits(chart, radius, @cell())
+      and is_fully_explored(chart, radius, @cell()))
+  claim (result is :lost) == @filter.is_lost
+
   if @filter.is_lost { return :lost }
   planner.plan(@chart(), @in_view, @footprint, @cell(), @visits)
 }
@@ -88,6 +109,9 @@ export fn Mapper.plan(self) -> Plan {
 fn Mapper.cell(self) -> Cell { @filter.leader().pose.position().cell() }
 
 fn Mapper.chart(self) -> Chart {
+  // Plans are made on the same map that the caller sees.
+  claim every cell: Cell { result.ground(cell) == @ground(cell) }
+
   Chart { grounds: Raster.filled_by(@area(), cell => @ground(cell)) }
 }
 

@@ -3,6 +3,7 @@
 import ../geometry { Cell, cell_size }
 import ./chart { Chart, Footprint }
 import ./ranking { Visits, rank }
+import ./rules { fits, is_at_edge, is_clear_of, is_fully_explored, is_good_route, might_fit }
 import ./search { Search, search }
 import ./tolls { tolls_for }
 
@@ -41,7 +42,21 @@ pub fn plan(
   start: Cell,
   visits: Visits,
 ) -> Plan {
+  spec radius = footprint.radius
+
+  claim if result is :explore(routes) {
+    1 <= routes.size <= max_routes
+      and every route in routes { is_good_route(route.cells, chart, in_view, radius, start) }
+  }
+
+  claim (result is :finished)
+    == (fits(chart, radius, start) and is_fully_explored(chart, radius, start))
+  claim (result is :cramped) == not fits(chart, radius, start)
+  claim if result is :wait { not can_explore(chart.with_blocked(in_view), radius, start) }
+  claim result is not :lost
+
   obstructed = chart.with_blocked(in_view)
+  proof blocking_only_narrows(chart, obstructed, in_view, radius, start)
   tolls = tolls_for(obstructed, footprint.radius)
   if search(obstructed, footprint, tolls, start) is some(found) and not found.edges.is_empty() {
     return :explore(best_routes(found, visits))
@@ -51,9 +66,52 @@ pub fn plan(
   if unobstructed.edges.is_empty() { :finished } else { :wait }
 }
 
+spec fn can_explore(chart: Chart, radius: Int, start: Cell) -> Bool {
+  fits(chart, radius, start) and not is_fully_explored(chart, radius, start)
+}
+
 fn best_routes(found: Search, visits: Visits) -> List<Route> {
+  claim result.size <= max_routes and result.is_empty() == found.edges.is_empty()
+  claim every route in result {
+    rules.is_walk(route.cells, found.start)
+      and every cell in route.cells { found.reaches(cell) }
+      and any edge in found.edges { edge.cell == route.cells[route.cells.size - 1] }
+  }
+
   rank(found.edges, visits).first_items(max_routes).map(destination => Route {
     cells: found.route_to(destination.edge),
     edge_width: F64(destination.size) * cell_size,
   })
+}
+
+// What the search finds with `in_view` blocked is true of the chart without it too.
+proof fn blocking_only_narrows(
+  chart: Chart,
+  obstructed: Chart,
+  in_view: [Cell],
+  radius: Int,
+  start: Cell,
+) {
+  require every cell: Cell {
+    obstructed.ground(cell) == chart.ground(cell) or obstructed.ground(cell) == :blocked
+  }
+
+  require every cell in in_view { obstructed.ground(cell) != :open }
+  claim every cell: Cell {
+    if fits(obstructed, radius, cell) {
+      fits(chart, radius, cell) and is_clear_of(in_view, radius, cell)
+    }
+  }
+
+  claim every cell: Cell {
+    if is_at_edge(obstructed, radius, cell) { is_at_edge(chart, radius, cell) }
+  }
+
+  claim if is_fully_explored(chart, radius, start) { is_fully_explored(obstructed, radius, start) }
+
+  prove every cell: Cell {
+    if might_fit(obstructed, radius, cell) {
+      might_fit(chart, radius, cell) and fits(chart, radius, cell) == fits(obstructed, radius, cell)
+    }
+  }
 }

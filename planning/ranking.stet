@@ -20,6 +20,9 @@ const destination_radius = 20
 
 // Returns the best first. `edges` has the cheapest first.
 pub fn rank(edges: [Edge], visits: Visits) -> List<Destination> {
+  claim result.is_empty() == edges.is_empty()
+  claim every destination in result { edges.has(destination.edge) }
+
   var destinations = List<Destination>()
   for edge in edges {
     if destinations.find_where(other => is_near(other.edge.cell, edge.cell)) is some(index) {

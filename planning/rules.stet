@@ -72,6 +72,28 @@ pub spec fn is_at_edge(chart: Chart, radius: Int, cell: Cell) -> Bool {
   }
 }
 
+// A route that the robot may be sent on: from where it is to an edge, on open floor all the way,
+// and clear of each cell in `in_view`.
+pub spec fn is_good_route(
+  cells: [Cell],
+  chart: Chart,
+  in_view: [Cell],
+  radius: Int,
+  start: Cell,
+) -> Bool {
+  is_walk(cells, start)
+    and is_at_edge(chart, radius, cells[cells.size - 1])
+    and every cell in cells {
+      fits(chart, radius, cell) and is_clear_of(in_view, radius, cell)
+    }
+}
+
+pub spec fn is_clear_of(cells: [Cell], radius: Int, center: Cell) -> Bool {
+  every cell in cells {
+    not can_overlap(radius, cell.x - center.x, cell.y - center.y)
+  }
+}
+
 // Whatever the unknown floor is like, there's no way to drive the robot onto any of it.
 pub spec fn is_fully_explored(chart: Chart, radius: Int, start: Cell) -> Bool {
   every walk: Walk {

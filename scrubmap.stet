@@ -72,7 +72,7 @@ export fn Mapper.update(edit self, scan: Scan, wheels: Motion) -> Estimate fails
   beams = scan.beams() else fail :bad_scan
   if not [wheels.forward, wheels.left, wheels.turn].all(n => n.is_finite()) { fail :bad_motion }
   motion = Motion { ..wheels, turn: normalized(wheels.turn) }
-  expected = @filter.leader().pose.after(motion)
+  expected = @filter.expected_pose(motion)
   if not (expected.x.abs() <= max_distance and expected.y.abs() <= max_distance) { fail :too_far }
 
   @filter.update(beams, motion)

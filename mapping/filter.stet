@@ -31,9 +31,18 @@ pub fn Filter.new(particle_count: Size, seed: u64) -> Filter {
 // Returns the most likely particle.
 pub fn Filter.leader(self) -> read Particle { @particles[@leader_index] }
 
+// Returns where the robot would be if there were only the wheels to go by.
+pub fn Filter.expected_pose(self, reported: Motion) -> Pose {
+  @leader().pose.after(@scaled(reported))
+}
+
+fn Filter.scaled(self, reported: Motion) -> Motion {
+  Motion { ..reported, forward: reported.forward * @wheel_scale }
+}
+
 pub fn Filter.update(edit self, beams: [Beam], reported: Motion) {
   patches = find_patches(beams)
-  wheels = Motion { ..reported, forward: reported.forward * @wheel_scale }
+  wheels = @scaled(reported)
   slip = @leader().find_slip(patches, wheels)
   var steps = List<Step>()
   for index, particle in @particles {
@@ -118,12 +127,14 @@ fn Particle.align_after(self, patches: [Patch], motion: Motion) -> Alignment {
   align(@grid, patches, guess, guess.pose)
 }
 
-// How far to trust wheels that are gripping the floor.
+// How far to trust wheels that are gripping the floor. Doubt stops growing after 2 m, since by then
+// it's as much as aligning a scan can correct.
 fn guess_after(pose: Pose, motion: Motion) -> Guess {
+  distance = min(motion.distance(), 2.0)
   Guess {
     pose: pose.after(motion),
-    position_spread: 0.002 + 0.1 * motion.distance() + 0.02 * motion.turn.abs(),
-    heading_spread: 0.002 + 0.1 * motion.distance() + 0.1 * motion.turn.abs(),
+    position_spread: 0.002 + 0.1 * distance + 0.02 * motion.turn.abs(),
+    heading_spread: 0.002 + 0.1 * distance + 0.1 * motion.turn.abs(),
   }
 }
 

@@ -10,8 +10,8 @@ enum { SCANS_PER_NIGHT = 8 * 3600 * 3 };
 
 int main(int argc, char **argv) {
   double width = argc == 4 ? atof(argv[2]) : 30, depth = argc == 4 ? atof(argv[3]) : 20;
-  if (argc == 3 || argc > 4 || !(width >= 16 && width <= 150 && depth >= 12 && depth <= 100)) {
-    fputs("usage: scrubber [SEED [WIDTH DEPTH]], for a store from 16 by 12 to 150 by 100 meters\n", stderr);
+  if (argc == 3 || argc > 4 || !(width >= 16 && width <= 100 && depth >= 12 && depth <= 60)) {
+    fputs("usage: scrubber [SEED [WIDTH DEPTH]], for a store from 16 by 12 to 100 by 60 meters\n", stderr);
     return 2;
   }
 

@@ -27,7 +27,7 @@ typedef struct {
 } Store;
 
 // Builds a store with checkouts, rows of shelves and a stockroom. In the stockroom is a closet,
-// whose doorway is too narrow for the robot. It can be from 16 by 12 to 150 by 100.
+// whose doorway is too narrow for the robot. It can be from 16 by 12 to 100 by 60.
 Store store_new(double width, double depth);
 
 bool store_is_closet(const Store *store, double x, double y);

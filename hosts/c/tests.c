@@ -90,7 +90,31 @@ static void it_maps_all_that_it_can_reach_and_touches_nothing(Sensor sensor, uin
   robot_free(&robot);
 }
 
+// The longest and densest scans, from the furthest corners, make the largest map there can be.
+static void the_largest_map_can_be_planned_on(void) {
+  enum { BEAMS = 7200 };
+  static double ranges[BEAMS];
+  for (int i = 0; i < BEAMS; i++) ranges[i] = INFINITY;
+  scrubmap_Scan scan = {.angle_step = 2 * M_PI / BEAMS, .max_range = scrubmap_longest_range, .ranges = {ranges, BEAMS}};
+  scrubmap_Settings settings = {.body_radius_mm = 2000, .particle_count = 4};
+  scrubmap_Mapper mapper = scrubmap_Mapper_new(&settings).ok;
+
+  double corner = scrubmap_max_distance - 1, moves[] = {-corner, 0, 2 * corner, 0};
+  for (int i = 0; i < 4; i++) {
+    scrubmap_Motion wheels = {.forward = moves[i], .left = moves[i]};
+    EXPECT(scrubmap_Mapper_update(&mapper, &scan, &wheels).kind == scrubmap_EstimateOrRefusal_ok);
+  }
+
+  scrubmap_Area area = scrubmap_Mapper_area(&mapper);
+  EXPECT(area.width > 4900 && area.height > 4900);
+  scrubmap_Plan plan = scrubmap_Mapper_plan(&mapper);
+  EXPECT(plan.kind == scrubmap_Plan_explore && plan.explore.data[0].cells.size > 300);
+  scrubmap_drop_Plan(&plan);
+  scrubmap_drop_Mapper(&mapper);
+}
+
 int main(void) {
+  the_largest_map_can_be_planned_on();
   a_parked_robot_maps_only_what_it_sees();
   bad_input_is_refused();
   a_board_in_front_of_a_mapped_wall_counts_as_two();

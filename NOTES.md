@@ -5,6 +5,9 @@
   passing worker. Someone who stands still can't be told from a pallet, so they're mapped as one
   until the robot sees that spot again. If they close off the only way into a room, the map can be
   called finished without that room.
+- **What should happen at an edge that the sensor can never settle,** such as glass that gives no
+  reading? It goes to the back of the ranking, so the rest of the store is mapped. But it's still an
+  unexplored edge, so the map is never called finished, and the firmware has to decide when to stop.
 
 ## Rules that must always hold
 1. The robot is only sent to places that it can reach through known open floor, wide enough for its
@@ -14,3 +17,21 @@
 4. After a lap around the shelves, one wall still shows as one wall.
 5. A worker who walks past doesn't stay on the map, and a wall doesn't fade from it.
 6. A scan that's refused changes neither the map nor the robot's position.
+
+## Other rules
+- The body is a circle, with the sensor at its center. A scan is taken as made at one instant, with
+  noise of up to about 2 cm.
+- An edge is a place where only unknown floor stops the robot's next step. Unknown floor behind a gap
+  that's too narrow for it isn't one.
+- A gap has to be wider than the body by 10 to 30 cm on the map, since cells are counted whole.
+- A new cell is open after 2 scans see through it, and blocked after 3 hit it. It never goes back to
+  unknown.
+- Well-known floor is blocked after 7 scans in a row hit it. An obstacle that has gone fades within 20
+  scans that see right through where it was.
+- A range of `max_range` or more clears the floor that far. NaN, zero or less is ignored.
+- Routes keep about half a meter between the body and obstacles where there's room.
+- Near edges rank above far ones, and wide ones above narrow ones, with distance counting for more. An
+  edge's worth halves for every 10 scans that the robot has taken in its square meter.
+- The robot is lost when over 60% of the flat surface in a scan, and more than about 2.5 m of it,
+  contradicts the map. That scan isn't drawn. The library doesn't search the map for where it might be.
+- The map and the position are those of the likeliest particle, so both can shift when a lap closes.

@@ -1,3 +1,105 @@
 # scrubmap
 
-A library, called from C, that maps a floor from a scrubbing robot's range scans.
+A library, called from C, that maps a floor from a scrubbing robot's noisy range scans, tracks the
+robot with a particle filter, and returns routes to the unexplored edges most worth visiting.
+
+## Try it
+
+    hosts/c/build.sh
+    dist/scrubber            # or: dist/scrubber SEED WIDTH DEPTH
+
+This leaves a simulated robot in a 30 by 20 m supermarket, with slipping wheels, a dusty sensor and a
+worker in one aisle. After about half a minute it prints its map over the truth, and then:
+
+    Drove 278 m, with 2372 scans, and stayed 0.20 m clear of everything.
+    Position error: 0.00 m now, 0.10 m at worst, and 27.9 m by the wheels alone.
+    Floor: 100.00% open, 0.00% wrongly blocked, 0.00% unseen.
+    Points on walls: 1273 drawn once, 0 drawn twice, 0 not drawn.
+    The map is finished.
+
+## Call it
+
+    stet build --lib c scrubmap.stet -o dist/c
+    cc -O2 -Idist/c firmware.c dist/c/scrubmap_rt.c dist/c/libscrubmap.a -pthread -lm
+
+```c
+#include <math.h>
+#include <stdio.h>
+#include "scrubmap.h"
+
+int main(void) {
+  scrubmap_Settings settings = {.body_radius_mm = 300, .particle_count = 30, .seed = 1};
+  scrubmap_MapperOrBadSettings made = scrubmap_Mapper_new(&settings);
+  if (made.kind != scrubmap_MapperOrBadSettings_ok) return 1;
+  scrubmap_Mapper mapper = made.ok;
+
+  // Hand over each scan, with what the wheels say has happened since the last one.
+  double ranges[360];
+  for (int i = 0; i < 360; i++) ranges[i] = INFINITY;  // Nothing is within range.
+  scrubmap_Scan scan = {.first_angle = -M_PI, .angle_step = M_PI / 180, .max_range = 4, .ranges = {ranges, 360}};
+  scrubmap_Motion wheels = {.forward = 0.1, .left = 0, .turn = 0};
+  for (int i = 0; i < 3; i++) {
+    scrubmap_EstimateOrRefusal answer = scrubmap_Mapper_update(&mapper, &scan, &wheels);
+    if (answer.kind != scrubmap_EstimateOrRefusal_ok) return 1;
+    printf("At (%.1f, %.1f)\n", answer.ok.pose.x, answer.ok.pose.y);
+  }
+
+  // Ask where to go, every few steps.
+  scrubmap_Plan plan = scrubmap_Mapper_plan(&mapper);
+  if (plan.kind == scrubmap_Plan_explore) {
+    scrubmap_CellList route = plan.explore.data[0].cells;
+    scrubmap_Point goal = scrubmap_center_of(&route.data[route.size - 1]);
+    printf("Go to (%.1f, %.1f), through %zu cells\n", goal.x, goal.y, route.size);
+  }
+
+  scrubmap_drop_Plan(&plan);
+  scrubmap_drop_Mapper(&mapper);
+}
+```
+
+Positions are in meters and radians from where the robot started, with x ahead and y to its left. The
+map has 10 cm cells and grows as needed, for a robot that stays within 200 m along each axis. Read it
+with `Mapper_area`, `Mapper_ground` and `Mapper_blocked_chance`. dist/c/scrubmap.h describes every
+call, and hosts/c/driver.c handles each kind of plan:
+
+| Plan | It means | The firmware should |
+|-|-|-|
+| `explore` | Here are up to five routes, best first | Follow one, and ask again soon |
+| `finished` | No edge that the robot can reach is unexplored | Stop |
+| `wait` | Something that was just seen is in the way | Scan again |
+| `cramped` | The robot isn't on enough known open floor | Scan again, turn or edge away |
+| `lost` | The latest scan doesn't fit the map | Turn and scan again |
+
+On one desktop core, with 30 particles and 360 beams, an update takes about 8 ms, and a plan about
+25 ms for each 1,000 m² of open floor. A 100 by 60 m store took about 60 MB. Running out of memory
+aborts the process, unless the call is inside `scrubmap_TRY`.
+
+## What's proved
+These are about the map as the library has it, and where it believes the robot is. They cover every
+call that returns.
+
+- **Routes are safe.** Each one starts in the robot's cell, has no jumps and ends at an unexplored edge.
+  Wherever in a route's cells the robot's center is, its whole body is on cells that the map calls open,
+  and on none that was noted as hit by the latest scan. Noting those cells is only tested.
+- **Finished means finished.** The plan is `finished` exactly when the robot isn't lost, has room where
+  it stands, and couldn't get any part of itself onto an unknown cell, even if all of them were open.
+  Room is counted in whole cells, so a gap with less than 10 to 30 cm to spare counts as closed.
+- **A refused scan changes nothing.**
+
+## What's only tested
+- That the map and the position match the real floor, and that one wall is still one wall after a lap.
+  test/hosts.sh and slow/nights.sh compare them with the simulated store. No real sensor has been tried.
+- That a passing worker fades and a wall doesn't, and that a robot that's carried off is noticed.
+- That routes are the cheapest and are ranked well, that exploring comes to an end, and that no input
+  makes a call panic.
+
+Down a plain aisle that's longer than the sensor can see, only the wheels say how far the robot has
+come. So the far end of a large store can be drawn out of place, by up to 0.8 m in 100 m in our runs.
+
+## Where things are
+| Path | What it has |
+|-|-|
+| scrubmap.stet | What C calls |
+| mapping/ | Scans, the grid, alignment and the particle filter |
+| planning/ | The search for edges and their ranking. rules.stet defines the words in the claims |
+| hosts/c/ | The simulated store and robot, the driving, the printout and the C tests |

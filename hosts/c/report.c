@@ -51,8 +51,8 @@ Comparison compare_with_truth(const Robot *robot) {
   Comparison counts = {0};
 
   // Near a box's corner, a probe would run along its other face.
-  for (int i = 0; i < store->box_count; i++) {
-    Box box = store->boxes[i];
+  for (int i = 0; i < store->fixture_count; i++) {
+    Box box = store->fixtures[i].outline;
     for (double x = box.left + 0.5; x <= box.right - 0.5; x += 0.25) {
       probe_wall(robot, x, box.bottom, 0, -1, box.top - box.bottom, &counts);
       probe_wall(robot, x, box.top, 0, 1, box.top - box.bottom, &counts);

@@ -5,18 +5,14 @@
 #include <stdio.h>
 #include <stdlib.h>
 
+#include "chance.h"
+
 #define MAX_STEP 0.15
 #define MAX_TURN 0.4
 
-// Returns a number from 0 up to 1. The same seed gives the same night on any machine.
-static double uniform(Robot *robot) {
-  robot->random_state = robot->random_state * 6364136223846793005u + 1442695040888963407u;
-  return (double)(robot->random_state >> 11) / 9007199254740992.0;
-}
-
 static double normal(Robot *robot) {
-  double radius = sqrt(-2 * log(1 - uniform(robot)));
-  return radius * cos(2 * M_PI * uniform(robot));
+  double radius = sqrt(-2 * log(1 - uniform(&robot->random_state)));
+  return radius * cos(2 * M_PI * uniform(&robot->random_state));
 }
 
 static scrubmap_Pose moved(scrubmap_Pose pose, double turn, double forward) {
@@ -26,8 +22,8 @@ static scrubmap_Pose moved(scrubmap_Pose pose, double turn, double forward) {
 
 Robot robot_new(Store *store, Sensor sensor, uint64_t seed) {
   Robot robot = {.store = store, .sensor = sensor, .random_state = seed, .least_clearance = INFINITY};
-  uniform(&robot);
-  robot.start = (scrubmap_Pose){.x = 1.3, .y = 3.0, .heading = 2 * M_PI * uniform(&robot)};
+  uniform(&robot.random_state);
+  robot.start = (scrubmap_Pose){.x = 1.3, .y = 3.0, .heading = 2 * M_PI * uniform(&robot.random_state)};
   robot.truth = robot.wheels_only = robot.start;
   scrubmap_Settings settings = {.body_radius_mm = BODY_RADIUS_MM, .particle_count = 30, .seed = seed};
   scrubmap_MapperOrBadSettings made = scrubmap_Mapper_new(&settings);
@@ -44,9 +40,9 @@ static void turn_wheels(Robot *robot, double turn, double forward) {
   robot->wheels_only = moved(robot->wheels_only, turn, forward);
   turn = turn * (0.95 + 0.05 * normal(robot)) + forward * (0.02 + 0.04 * normal(robot));
   forward *= 0.97 + 0.04 * normal(robot);
-  if (forward > 0 && uniform(robot) < 0.01) {
-    forward *= uniform(robot);
-    turn += 0.3 * (uniform(robot) - 0.5);
+  if (forward > 0 && uniform(&robot->random_state) < 0.01) {
+    forward *= uniform(&robot->random_state);
+    turn += 0.3 * (uniform(&robot->random_state) - 0.5);
   }
   robot->truth = moved(robot->truth, turn, forward);
   robot->distance_driven += fabs(forward);
@@ -55,9 +51,9 @@ static void turn_wheels(Robot *robot, double turn, double forward) {
 // A few beams get no reading, and a few bounce off dust.
 static double measure(Robot *robot, double angle) {
   double range = store_range(robot->store, robot->truth.x, robot->truth.y, robot->truth.heading + angle);
-  double luck = uniform(robot);
+  double luck = uniform(&robot->random_state);
   if (luck < 0.01) return NAN;
-  if (luck < 0.012) return fmin(range, robot->sensor.max_range) * uniform(robot);
+  if (luck < 0.012) return fmin(range, robot->sensor.max_range) * uniform(&robot->random_state);
   return range + 0.02 * normal(robot);
 }
 

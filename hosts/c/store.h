@@ -3,8 +3,9 @@
 #define STORE_H
 
 #include <stdbool.h>
+#include <stdint.h>
 
-enum { MAX_BOXES = 512 };
+enum { MAX_FIXTURES = 256, MAX_BOXES = 4096 };
 
 #define WORKER_RADIUS 0.22
 #define PARTITION_THICKNESS 0.12
@@ -12,6 +13,20 @@ enum { MAX_BOXES = 512 };
 typedef struct {
   double left, bottom, right, top;
 } Box;
+
+// A wall, a checkout or a shelf. It's one of the store's boxes, or if it's stocked, a row of them.
+typedef struct {
+  Box outline;
+  bool is_shelf;
+  int first_box, box_count;
+} Fixture;
+
+// How far goods are set back from a shelf's long faces, in each half meter of it.
+typedef enum {
+  GOODS_NONE,       // The faces are flat.
+  GOODS_REPEATING,  // Both faces of every shelf follow one pattern, which repeats after 5.5 m.
+  GOODS_RANDOM,     // Each has its own amount, from 0 to 15 cm.
+} Goods;
 
 // Someone who walks up and down the first aisle.
 typedef struct {
@@ -21,14 +36,20 @@ typedef struct {
 
 typedef struct {
   double width, depth;
+  Fixture fixtures[MAX_FIXTURES];
   Box boxes[MAX_BOXES];
-  int box_count;
+  int fixture_count, box_count;
   Worker worker;
 } Store;
 
 // Builds a store with checkouts, rows of shelves and a stockroom. In the stockroom is a closet,
 // whose doorway is too narrow for the robot. It can be from 16 by 12 to 100 by 60.
 Store store_new(double width, double depth);
+
+// Puts goods on the flat shelves of a new store. Only random goods depend on the seed.
+void store_stock(Store *store, Goods goods, uint64_t seed);
+
+void store_add_fixture(Store *store, double left, double bottom, double right, double top);
 
 bool store_is_closet(const Store *store, double x, double y);
 

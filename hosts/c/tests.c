@@ -27,6 +27,31 @@ static void a_parked_robot_maps_only_what_it_sees(void) {
   robot_free(&robot);
 }
 
+// The front shelf of a 30 by 20 m store starts at x = 2.5, and is 1.05 m deep from y = 4.2.
+static double setback_of_front(const Store *store, int place) {
+  return store_range(store, 2.75 + 0.5 * place, 3.2, M_PI / 2) - 1;
+}
+
+static double setback_of_back(const Store *store, int place) {
+  return store_range(store, 2.75 + 0.5 * place, 5.35, -M_PI / 2) - 0.1;
+}
+
+static void goods_are_set_back_from_both_faces_of_a_shelf(void) {
+  Store repeating = store_new(30, 20), random = store_new(30, 20);
+  store_stock(&repeating, GOODS_REPEATING, 1);
+  store_stock(&random, GOODS_RANDOM, 1);
+
+  double centimeters[] = {0, 1.5, 6, 13.5, 7.5, 4.5, 4.5, 7.5, 13.5, 6, 1.5};
+  for (int place = 0; place < 42; place++) {
+    EXPECT(fabs(100 * setback_of_front(&repeating, place) - centimeters[place % 11]) < 1e-6);
+    EXPECT(fabs(100 * setback_of_back(&repeating, place) - centimeters[place % 11]) < 1e-6);
+
+    double front = setback_of_front(&random, place), back = setback_of_back(&random, place);
+    EXPECT(front > 0 && front < 0.15 && back > 0 && back < 0.15 && fabs(front - back) > 1e-6);
+    EXPECT(fabs(store_clearance(&random, 2.75 + 0.5 * place, 4.2) - front) < 1e-6);
+  }
+}
+
 static void bad_input_is_refused(void) {
   Store store = store_new(16, 12);
   Robot robot = robot_new(&store, usual_sensor, 1);
@@ -67,7 +92,7 @@ static void a_board_in_front_of_a_mapped_wall_counts_as_two(void) {
   Store store = store_new(16, 12);
   Robot robot = robot_new(&store, usual_sensor, 1);
   for (int i = 0; i < 20; i++) {
-    if (i == 10) store.boxes[store.box_count++] = (Box){0.1, 2, 0.4, 4};
+    if (i == 10) store_add_fixture(&store, 0.1, 2, 0.4, 4);
     robot_step(&robot, 0, 0);
   }
 
@@ -116,6 +141,7 @@ static void the_largest_map_can_be_planned_on(void) {
 int main(void) {
   the_largest_map_can_be_planned_on();
   a_parked_robot_maps_only_what_it_sees();
+  goods_are_set_back_from_both_faces_of_a_shelf();
   bad_input_is_refused();
   a_board_in_front_of_a_mapped_wall_counts_as_two();
   for (uint64_t seed = 1; seed <= 3; seed++) one_wall_is_still_one_after_a_lap(seed);

@@ -6,7 +6,7 @@ hosts/c/build.sh
 for night in "1" "2" "3" "4" "5" "6" "1 55 35"; do
   echo "scrubber $night"
   dist/scrubber $night > dist/report.txt
-  tail -n 5 dist/report.txt
+  tail -n 6 dist/report.txt
   grep -q ' 0 drawn twice' dist/report.txt
   grep -q 'Floor: 100.00% open' dist/report.txt
   grep -q 'and stayed 0\.' dist/report.txt

@@ -5,14 +5,14 @@
 #include "robot.h"
 
 typedef struct {
-  // Points on the fixtures' faces, 25 cm apart, by what the map has on the line straight out from each.
+  // Points on the fixtures' faces, by how many lines of blocked cells the map has for each.
   int single_walls, doubled_walls, missing_walls;
+  // How many of the single ones are out of place, and how far the worst of them is, in meters.
+  int displaced_walls;
+  double widest_displacement;
   // Points of floor that the robot could stand on, outside the closet, by what the map calls them.
   int open_floor, blocked_floor, unknown_floor;
 } Comparison;
-
-// Returns what the map says about a point in the store.
-scrubmap_Ground ground_in_store(const Robot *robot, double x, double y);
 
 Comparison compare_with_truth(const Robot *robot);
 

@@ -118,6 +118,12 @@ scrubmap_Point robot_to_map(const Robot *robot, double x, double y) {
   return (scrubmap_Point){.x = dx * c + dy * s, .y = dy * c - dx * s};
 }
 
+scrubmap_Ground robot_ground_at(const Robot *robot, double x, double y) {
+  scrubmap_Point point = robot_to_map(robot, x, y);
+  scrubmap_Cell cell = scrubmap_cell_at(&point).value;
+  return scrubmap_Mapper_ground(&robot->mapper, &cell);
+}
+
 double robot_error(const Robot *robot) {
   scrubmap_Point truth = robot_to_map(robot, robot->truth.x, robot->truth.y);
   return hypot(truth.x - robot->estimate.x, truth.y - robot->estimate.y);

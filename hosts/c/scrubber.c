@@ -27,7 +27,9 @@ int main(int argc, char **argv) {
 
   uint64_t seed = argc > 1 ? strtoull(argv[1], NULL, 10) : 1;
   double width = argc == 4 ? atof(argv[2]) : 30, depth = argc == 4 ? atof(argv[3]) : 20;
-  if (argc == 3 || argc > 4 || !(width >= 16 && width <= 100 && depth >= 12 && depth <= 60)) return usage();
+  if (argc == 3 || argc > 4 || !(width >= 16 && width <= MAX_WIDTH && depth >= 12 && depth <= MAX_DEPTH)) {
+    return usage();
+  }
 
   Store store = store_new(width, depth);
   store_stock(&store, goods, seed);

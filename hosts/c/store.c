@@ -81,8 +81,10 @@ void store_stock(Store *store, Goods goods, uint64_t seed) {
   }
 }
 
-bool store_is_closet(const Store *store, double x, double y) {
-  return x > store->width - STOCKROOM_WIDTH && y > store->depth - CLOSET_DEPTH;
+bool store_is_in_the_open(const Store *store, double x, double y, double clearance) {
+  bool is_inside = x > 0 && x < store->width && y > 0 && y < store->depth;
+  bool is_closet = x > store->width - STOCKROOM_WIDTH && y > store->depth - CLOSET_DEPTH;
+  return is_inside && !is_closet && store_clearance(store, x, y) > clearance;
 }
 
 static double box_clearance(Box box, double x, double y) {

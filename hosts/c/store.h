@@ -5,7 +5,7 @@
 #include <stdbool.h>
 #include <stdint.h>
 
-enum { MAX_FIXTURES = 256, MAX_BOXES = 4096 };
+enum { MAX_WIDTH = 100, MAX_DEPTH = 60, MAX_FIXTURES = 256, MAX_BOXES = 4096 };
 
 #define WORKER_RADIUS 0.22
 #define PARTITION_THICKNESS 0.12
@@ -51,7 +51,8 @@ void store_stock(Store *store, Goods goods, uint64_t seed);
 
 void store_add_fixture(Store *store, double left, double bottom, double right, double top);
 
-bool store_is_closet(const Store *store, double x, double y);
+// Returns true if a point is in the store, outside the closet, and over `clearance` from any fixture.
+bool store_is_in_the_open(const Store *store, double x, double y, double clearance);
 
 // Returns the distance to the nearest fixture's surface, which is negative inside one.
 double store_clearance(const Store *store, double x, double y);

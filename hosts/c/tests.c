@@ -21,9 +21,9 @@ static void a_parked_robot_maps_only_what_it_sees(void) {
   Robot robot = robot_new(&store, usual_sensor, 1);
   for (int i = 0; i < 10; i++) robot_step(&robot, 0, 0);
 
-  EXPECT(ground_in_store(&robot, 0.5, 3) == scrubmap_Ground_open);
-  EXPECT(ground_in_store(&robot, 0, 3) == scrubmap_Ground_blocked);
-  EXPECT(ground_in_store(&robot, -0.3, 3) == scrubmap_Ground_unknown);
+  EXPECT(robot_ground_at(&robot, 0.5, 3) == scrubmap_Ground_open);
+  EXPECT(robot_ground_at(&robot, 0, 3) == scrubmap_Ground_blocked);
+  EXPECT(robot_ground_at(&robot, -0.3, 3) == scrubmap_Ground_unknown);
   robot_free(&robot);
 }
 
@@ -100,6 +100,32 @@ static void a_board_in_front_of_a_mapped_wall_counts_as_two(void) {
   robot_free(&robot);
 }
 
+// To have a face drawn twice, it moves the right side of a checkout that's already on the map.
+static void a_doubled_face_is_told_from_one_that_is_out_of_place(bool is_doubled) {
+  Store store = store_new(16, 12);
+  store_stock(&store, GOODS_RANDOM, 1);
+  Robot robot = robot_new(&store, usual_sensor, 1);
+  steer_to(&robot, 6, 3);
+  steer_to(&robot, 6, 1.2);
+  if (is_doubled) {
+    Fixture *checkout = store.fixtures;
+    while (checkout->outline.left != 4) checkout++;
+    store.boxes[checkout->first_box].right = checkout->outline.right += 0.3;
+  }
+  EXPECT(explore(&robot, 2000));
+
+  Comparison in_place = compare_with_truth(&robot);
+  EXPECT(in_place.doubled_walls == (is_doubled ? 4 : 0) && in_place.displaced_walls == 0);
+
+  robot.start.x += 0.8;
+  robot.start.y -= 0.8;
+  Comparison shifted = compare_with_truth(&robot);
+  EXPECT(shifted.doubled_walls == in_place.doubled_walls);
+  EXPECT(shifted.displaced_walls == shifted.single_walls && shifted.single_walls > 250);
+  EXPECT(fabs(shifted.widest_displacement - 0.8) < 0.15);
+  robot_free(&robot);
+}
+
 static void it_maps_all_that_it_can_reach_and_touches_nothing(Sensor sensor, uint64_t seed) {
   Store store = store_new(16, 12);
   Robot robot = robot_new(&store, sensor, seed);
@@ -111,7 +137,7 @@ static void it_maps_all_that_it_can_reach_and_touches_nothing(Sensor sensor, uin
   EXPECT(robot.least_clearance > 0 && robot.worst_error < 0.15 && robot.lost_count == 0);
 
   // The closet is too narrow to enter, so its corner stays unseen.
-  EXPECT(ground_in_store(&robot, 12.3, 10.2) == scrubmap_Ground_unknown);
+  EXPECT(robot_ground_at(&robot, 12.3, 10.2) == scrubmap_Ground_unknown);
   robot_free(&robot);
 }
 
@@ -144,6 +170,8 @@ int main(void) {
   goods_are_set_back_from_both_faces_of_a_shelf();
   bad_input_is_refused();
   a_board_in_front_of_a_mapped_wall_counts_as_two();
+  a_doubled_face_is_told_from_one_that_is_out_of_place(false);
+  a_doubled_face_is_told_from_one_that_is_out_of_place(true);
   for (uint64_t seed = 1; seed <= 3; seed++) one_wall_is_still_one_after_a_lap(seed);
   it_maps_all_that_it_can_reach_and_touches_nothing(usual_sensor, 2);
   it_maps_all_that_it_can_reach_and_touches_nothing((Sensor){.max_range = 5, .field_of_view = 240}, 3);

@@ -1,13 +1,27 @@
 #!/bin/sh
-# Runs the demo for several whole nights, which takes a few minutes. Run it from the package's folder.
+# Runs the demo for whole nights, one on each core. That takes about 20 minutes on four. Run it from
+# the package's folder. Each night's printout is left in dist/nights/.
 set -e
 
+if [ $# -gt 0 ]; then
+  report="dist/nights/$(echo "$*" | tr ' ' _ | sed 's/^--//').txt"
+  dist/scrubber "$@" > "$report" &&
+    grep -q ' 0 drawn twice' "$report" &&
+    grep -q 'Floor: 100.00% open' "$report" &&
+    grep -q 'and stayed 0\.' "$report" &&
+    verdict=passed || verdict=FAILED
+  printf '%s: scrubber %s\n%s\n' $verdict "$*" "$(tail -n 6 "$report")"
+  [ $verdict = passed ]
+  exit
+fi
+
 hosts/c/build.sh
-for night in "1" "2" "3" "4" "5" "6" "1 55 35"; do
-  echo "scrubber $night"
-  dist/scrubber $night > dist/report.txt
-  tail -n 6 dist/report.txt
-  grep -q ' 0 drawn twice' dist/report.txt
-  grep -q 'Floor: 100.00% open' dist/report.txt
-  grep -q 'and stayed 0\.' dist/report.txt
-done
+mkdir -p dist/nights
+{
+  for seed in $(seq 1 8); do echo "--stocked $seed 55 35"; done
+  for seed in $(seq 9001 9004); do echo "--random-goods $seed 55 35"; done
+  for seed in $(seq 1 8); do echo "$seed 55 35"; done
+  for seed in $(seq 1 12); do echo "--stocked $seed"; done
+  seq 1 6
+} | xargs -L 1 -P "$(nproc)" "$0"
+echo "All passed."

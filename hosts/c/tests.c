@@ -2,6 +2,7 @@
 #include <math.h>
 #include <stdio.h>
 #include <stdlib.h>
+#include <string.h>
 
 #include "driver.h"
 #include "report.h"
@@ -87,7 +88,21 @@ static void one_wall_is_still_one_after_a_lap(uint64_t seed) {
   robot_free(&robot);
 }
 
-// Shows that the comparison can see the fault that the test above rules out.
+// The lap ends among the checkouts that it began by, so any bend in the map draws them twice.
+static void one_wall_is_still_one_after_a_lap_of_stocked_shelves(uint64_t seed) {
+  Store store = store_new(55, 35);
+  store_stock(&store, GOODS_REPEATING, seed);
+  Robot robot = robot_new(&store, usual_sensor, seed);
+  double corners[][2] = {{17.5, 3}, {17.5, 29.3}, {49.7, 29.3}, {49.7, 3}, {14, 3}};
+  for (int i = 0; i < 5; i++) steer_to(&robot, corners[i][0], corners[i][1]);
+
+  Comparison counts = compare_with_truth(&robot);
+  EXPECT(counts.doubled_walls == 0 && counts.single_walls > 1000);
+  EXPECT(counts.displaced_walls == 0 && robot.lost_count == 0);
+  robot_free(&robot);
+}
+
+// Shows that the comparison can see the fault that the tests above rule out.
 static void a_board_in_front_of_a_mapped_wall_counts_as_two(void) {
   Store store = store_new(16, 12);
   Robot robot = robot_new(&store, usual_sensor, 1);
@@ -164,7 +179,12 @@ static void the_largest_map_can_be_planned_on(void) {
   scrubmap_drop_Mapper(&mapper);
 }
 
-int main(void) {
+static void run_laps(void) {
+  for (uint64_t seed = 1; seed <= 3; seed++) one_wall_is_still_one_after_a_lap(seed);
+  one_wall_is_still_one_after_a_lap_of_stocked_shelves(3);
+}
+
+static void run_the_rest(void) {
   the_largest_map_can_be_planned_on();
   a_parked_robot_maps_only_what_it_sees();
   goods_are_set_back_from_both_faces_of_a_shelf();
@@ -172,8 +192,12 @@ int main(void) {
   a_board_in_front_of_a_mapped_wall_counts_as_two();
   a_doubled_face_is_told_from_one_that_is_out_of_place(false);
   a_doubled_face_is_told_from_one_that_is_out_of_place(true);
-  for (uint64_t seed = 1; seed <= 3; seed++) one_wall_is_still_one_after_a_lap(seed);
   it_maps_all_that_it_can_reach_and_touches_nothing(usual_sensor, 2);
   it_maps_all_that_it_can_reach_and_touches_nothing((Sensor){.max_range = 5, .field_of_view = 240}, 3);
+}
+
+int main(int argc, char **argv) {
+  if (argc > 1 && strcmp(argv[1], "laps") == 0) run_laps();
+  else run_the_rest();
   puts("All passed.");
 }

@@ -48,3 +48,18 @@ fn Block.distance_along(self, origin: Point, direction: Point) -> F64 {
     leaves
   }
 }
+
+// How far the goods on half a meter of shelf are set back, in centimeters.
+pub type Setback = Int where 0 <= it <= 15
+
+// The setbacks along a shelf, which repeat.
+pub type Goods = List<Setback> where 1 <= it.size <= 48
+
+// Returns a shelf that runs along x, from -8 to 20 m, with goods on both faces.
+pub fn stocked_shelf(bottom: F64, goods: Goods) -> List<Block> {
+  List.filled_by(56, index => {
+    left = 0.5 * F64(index) - 8.0
+    setback = F64(goods[index % goods.size]) / 100.0
+    Block { left, bottom: bottom + setback, right: left + 0.5, top: bottom + 1.05 - setback }
+  })
+}

@@ -1,4 +1,4 @@
-import ../floor { Block, Sensor, room }
+import ../floor { Block, Goods, Sensor, room, stocked_shelf }
 
 test "each particle gets its share of copies, to within one" (
   first: u8,
@@ -64,4 +64,51 @@ test "it learns that the wheels lose a tenth of the way" {
   }
 
   expect filter.wheel_scale.is_near(0.9, 0.015)
+}
+
+// Drives 12 m down a stocked aisle, and returns how the estimate then differs from the truth. With
+// one particle, nothing can make up for a lean in aligning scans.
+fn drift_down_aisle(left: Goods, right: Goods, is_clockwise: Bool, seed: u64) -> Motion {
+  floor = stocked_shelf(0.9, left) + stocked_shelf(-2.0, right)
+  var sensor = Sensor { max_range: 8.0, noise: 0.02, rng: random.new(seed) }
+  var filter = Filter.new(1, seed), truth = Pose {}
+
+  // This sets the shelves at an angle to the map's cells.
+  filter.update([], Motion { turn: 1.6 * sensor.rng.float() })
+  start = filter.leader().pose
+  for step in 0..=80 {
+    forward = if step == 0 { 0.0 } else { 0.15 }
+    truth.x += forward
+    var beams = sensor.beams(floor, truth)
+    if is_clockwise { beams.reverse() }
+    filter.update(beams, Motion { forward })
+  }
+
+  truth.motion_to(Pose {}.after(start.motion_to(filter.leader().pose)))
+}
+
+// A bend of 0.005 radians puts a wall that's 40 m on out by 20 cm, which is when it starts to be
+// drawn as a second line.
+fn is_true_to_the_aisle(drift: Motion) -> Bool {
+  drift.turn.abs() < 0.005 and drift.left.abs() < 0.06 and drift.forward.abs() < 0.15
+}
+
+test "a straight aisle is mapped straight, whatever its goods and whichever way the sensor sweeps" (
+  left: Goods,
+  right: Goods,
+  is_clockwise: Bool,
+  seed: u64,
+) {
+  set_time_limit(120s)
+  expect is_true_to_the_aisle(drift_down_aisle(left, right, is_clockwise, seed))
+}
+
+test "goods that rise in steps, or go in and out, don't bend an aisle" {
+  (left, right): (Goods, Goods) = each(
+    ([0, 2, 6, 14, 8, 5, 5, 8, 14, 6, 2], [0, 2, 6, 14, 8, 5, 5, 8, 14, 6, 2]),
+    ([0, 5, 10, 15], [15, 10, 5, 0]),
+    ([0, 5, 10, 15], [0]),
+    ([0, 15], [0, 15]),
+  )
+  expect is_true_to_the_aisle(drift_down_aisle(left, right, each(false, true), 1))
 }

@@ -21,6 +21,9 @@ const most_evidence = 18
 // Positions inside a cell are kept in this many parts of its side, measured from its center.
 const parts_per_cell = 32768.0
 
+// A direction is kept at this length.
+const direction_length = 16384.0
+
 // Every particle has one of these for each cell, so it's kept small.
 pub type Spot {
   pub readonly ground: Ground = :unknown,
@@ -30,9 +33,10 @@ pub type Spot {
   // The mean of where they ended, which places a surface far more exactly than its cell does.
   mean_x: i16 = 0,
   mean_y: i16 = 0,
-  // The direction of the first of them, which tells the two faces of a thin wall apart.
-  beam_x: i8 = 0,
-  beam_y: i8 = 0,
+  // The mean of their directions, which tells the two faces of a thin wall apart. One beam wouldn't
+  // do, since it may have all but run along the wall.
+  beam_x: i16 = 0,
+  beam_y: i16 = 0,
 }
 
 pub const unseen = Spot {}
@@ -76,15 +80,17 @@ pub fn Spot.add_surface_point(edit self, offset: Point, beam_direction: Point) {
   // By now another point wouldn't move the mean.
   if @hits == u16.max_value() { return }
 
-  if @hits == 0 {
-    @beam_x = i8(rounded(beam_direction.x * 100.0))
-    @beam_y = i8(rounded(beam_direction.y * 100.0))
-  }
-
   @hits += 1
   parts = offset.times(parts_per_cell / cell_size)
-  @mean_x = i16(@mean_x + (rounded(parts.x) - @mean_x) / @hits)
-  @mean_y = i16(@mean_y + (rounded(parts.y) - @mean_y) / @hits)
+  @mean_x = @mean_with(@mean_x, parts.x)
+  @mean_y = @mean_with(@mean_y, parts.y)
+  @beam_x = @mean_with(@beam_x, beam_direction.x * direction_length)
+  @beam_y = @mean_with(@beam_y, beam_direction.y * direction_length)
+}
+
+// Returns the mean over all the hits, from the mean over the earlier ones and the latest's value.
+fn Spot.mean_with(self, mean: i16, latest: F64) -> i16 {
+  i16(mean + (rounded(latest) - mean) / @hits)
 }
 
 fn rounded(number: F64) -> Int { number.round().to_int() else panic("beams are finite") }

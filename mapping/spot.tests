@@ -1,3 +1,5 @@
+import ../geometry { unit_vector }
+
 // Each x is a scan that hits the cell, and each dot is one that sees through it.
 fn ground_after(scans: Str) -> Ground {
   var spot = Spot {}
@@ -38,4 +40,15 @@ test "a robot can be parked by a wall for longer than hits can be counted" {
   }
 
   expect spot.surface_offset().x.is_near(0.01, 1e-4)
+}
+
+test "a wall that's first seen at a graze still faces the floor, and not what's behind it" {
+  var spot = Spot {}
+  for angle in [0.05, 0.3, 1.0, 1.6] {
+    spot.add_surface_point(Point { x: 0.0, y: 0.0 }, unit_vector(angle))
+  }
+
+  // A normal that's measured from a scan is a little off.
+  front = unit_vector(-1.57 + each(-0.3, 0.3))
+  expect spot.faces(front) and not spot.faces(front.times(-1.0))
 }

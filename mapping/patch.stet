@@ -2,7 +2,8 @@
 // averages out the sensor's noise, and lets a plain shelf say nothing about how far along it the
 // robot is.
 
-import ../geometry { Point, unit_vector }
+import ../geometry { Point }
+import ./line { LineFit }
 import ./scan { Beam }
 
 // The normal is one unit long, and points to the sensor's side of the surface.
@@ -35,20 +36,15 @@ pub fn find_patches(beams: [Beam]) -> List<Patch> {
   patches
 }
 
-// Fits a line by least squares, and returns none if the hits aren't close to it.
+// Returns none if the hits aren't close to a line.
 fn fit_patch(hits: [Point]) -> Patch? {
-  count = F64(hits.size)
-  center = Point { x: hits.sum(hit => hit.x), y: hits.sum(hit => hit.y) }.times(1.0 / count)
-  var xx = 0.0, xy = 0.0, yy = 0.0
-  for hit in hits {
-    Point { x, y } = hit.minus(center)
-    (xx, xy, yy) = (xx + x * x, xy + x * y, yy + y * y)
-  }
+  var fit = LineFit.new()
+  for hit in hits { fit.add(hit, 1.0) }
+  line = try fit.line()
+  if line.variance_across > most_roughness.powi(2) { return none }
+  facing_sensor(line.center, line.normal)
+}
 
-  along = unit_vector((2.0 * xy).atan2(xx - yy) / 2.0)
-  roughness = (hits.sum(hit => along.cross(hit.minus(center)).powi(2)) / count).sqrt()
-  if roughness > most_roughness { return none }
-
-  normal = Point { x: -along.y, y: along.x }
+fn facing_sensor(center: Point, normal: Point) -> Patch {
   Patch { center, normal: if normal.dot(center) < 0.0 { normal } else { normal.times(-1.0) } }
 }

@@ -1,9 +1,10 @@
-// Finds the pose from which a scan's patches best lie on a map's surfaces.
+// Finds the pose from which a scan best lies on a map's surfaces.
 
-import ../geometry { Pose, cell_size, normalized, unit_vector }
+import ../geometry { Cell, Point, Pose, cell_size, normalized, unit_vector }
 import ./gaussian { Gaussian }
 import ./grid { Grid }
-import ./patch { Patch }
+import ./line { LineFit }
+import ./patch { Patch, View }
 import ./spot { Spot }
 
 // Where the robot is expected to be, with standard deviations in meters and radians.
@@ -13,22 +14,37 @@ pub data Guess { pose: Pose, position_spread: F64, heading_spread: F64 }
 // the robot would be held back at the edge of what it has seen.
 pub data Alignment { pose: Pose, misfit: F64 }
 
-// The standard deviation of a patch's distance from its surface at the true pose, in meters.
-const patch_noise = 0.015
-
 // Improves on `start` by a few Gauss-Newton steps, each of which looks less far for surfaces.
-pub fn align(grid: Grid, patches: [Patch], guess: Guess, start: Pose) -> Alignment {
+//
+// Patches bring the pose within a few centimeters, but mustn't have the last word. One that spans a
+// step in the goods is tilted and off the surface, and those errors don't cancel, so the map would
+// bend a little with every scan.
+pub fn align(grid: Grid, view: View, guess: Guess, start: Pose) -> Alignment {
   var pose = start
-  for reach in [3, 2, 1, 1] { pose = improved_pose(grid, patches, guess, pose, reach) }
+  for reach in [3, 2, 1] {
+    pose = improved_pose(view.patches, guess, pose, patch => pull_on_patch(grid, patch, reach))
+  }
+
+  for _ in 0..2 {
+    pose = improved_pose(view.hits, guess, pose, hit => pull_on_hit(grid, hit))
+  }
+
   facing = unit_vector(pose.heading)
   Alignment {
     pose,
-    misfit: patches.sum(patch => misfit_of(grid, patch.placed(pose.position(), facing))),
+    misfit: view.patches.sum(patch => misfit_of(grid, patch.placed(pose.position(), facing))),
   }
 }
 
-// Pulls each patch toward the surface that's within `reach` cells of it.
-fn improved_pose(grid: Grid, patches: [Patch], guess: Guess, pose: Pose, reach: Int) -> Pose {
+// Says that a patch or a hit belongs `gap` meters along `normal`, and how unsure that is.
+type Pull { normal: Point, gap: F64, variance: F64 }
+
+inline fn improved_pose(
+  patches: [Patch],
+  guess: Guess,
+  pose: Pose,
+  pull_on: fn(Patch) -> Pull?,
+) -> Pose {
   to_guess = [
     guess.pose.x - pose.x,
     guess.pose.y - pose.y,
@@ -37,19 +53,64 @@ fn improved_pose(grid: Grid, patches: [Patch], guess: Guess, pose: Pose, reach: 
   var correction =
     Gaussian.new(to_guess, [guess.position_spread, guess.position_spread, guess.heading_spread])
   facing = unit_vector(pose.heading)
-  tolerance = F64(reach) * cell_size / 2.0
   for seen in patches {
     patch = seen.placed(pose.position(), facing)
-    gap = gap_to_surface(grid, patch, reach) else continue
-
-    // A patch that's far from its surface may be a worker, so it counts for less.
-    variance = patch_noise.powi(2) * (1.0 + (gap / tolerance).powi(2))
-    leverage = patch.center.minus(pose.position()).cross(patch.normal)
-    correction.observe([patch.normal.x, patch.normal.y, leverage], gap, 1.0 / variance)
+    Pull { normal, gap, variance } = pull_on(patch) else continue
+    leverage = patch.center.minus(pose.position()).cross(normal)
+    correction.observe([normal.x, normal.y, leverage], gap, 1.0 / variance)
   }
 
   [x, y, turn] = correction.mean()
   Pose { x: pose.x + x, y: pose.y + y, heading: normalized(pose.heading + turn) }
+}
+
+// What's far from its surface may be a worker, so its variance is multiplied by this.
+fn doubt(gap: F64, reach: Int) -> F64 { 1.0 + (gap / (F64(reach) * cell_size / 2.0)).powi(2) }
+
+// The standard deviations of a patch's and a hit's distance from a flat surface at the true pose,
+// in meters.
+const patch_noise = 0.015
+const hit_noise = 0.02
+
+// Pulls a patch toward the surface that's within `reach` cells of it.
+fn pull_on_patch(grid: Grid, patch: Patch, reach: Int) -> Pull? {
+  gap = try gap_to_surface(grid, patch, reach)
+  Pull { normal: patch.normal, gap, variance: patch_noise.powi(2) * doubt(gap, reach) }
+}
+
+// A cell counts for less the further it is from a hit, and for nothing at this many meters.
+const hit_radius = 0.17
+
+// A line whose cells spread less than this many meters along it could point anywhere.
+const least_spread = 0.02
+
+// Cells that stray from their line are at a corner, where the line is a poor guide. Their variance
+// counts this many times.
+const corner_penalty = 3.0
+
+// Pulls a hit toward the line that the map's surface follows in the cells around it.
+fn pull_on_hit(grid: Grid, hit: Patch) -> Pull? {
+  home = hit.center.cell()
+  var fit = LineFit.new(), has_surface = false
+  for y in home.y - 1..=home.y + 1 {
+    for x in home.x - 1..=home.x + 1 {
+      cell = Cell { x, y }
+      spot = grid.spot(cell)
+      if spot.hits == 0 or not spot.faces(hit.normal) { continue }
+
+      offset = cell.center().plus(spot.surface_offset()).minus(hit.center)
+      nearness = max(1.0 - offset.dot(offset) / hit_radius.powi(2), 0.0)
+      fit.add(offset, F64(spot.hits) * nearness.powi(2))
+      has_surface = has_surface or spot.has_surface()
+    }
+  }
+
+  line = try fit.line()
+  if not has_surface or line.variance_along < least_spread.powi(2) { return none }
+
+  gap = line.normal.dot(line.center)
+  variance = hit_noise.powi(2) + corner_penalty * line.variance_across
+  Pull { normal: line.normal, gap, variance: variance * doubt(gap, 1) }
 }
 
 // Returns how far in front of the patch the map's surface is. Noise spreads a wall's hits over the

@@ -1,13 +1,11 @@
 import ../floor { Block, Sensor, room }
-import ../geometry { Point }
-import ./patch { find_patches }
 
 // Maps the floor from the origin, and returns where a scan from `truth` is then aligned.
 fn aligned_pose(floor: [Block], truth: Pose, expected: Pose, spread: F64) -> Pose {
   var grid = Grid.new(), sensor = Sensor {}
   for _ in 0..5 { grid.draw(Pose {}, sensor.beams(floor, Pose {})) }
   guess = Guess { pose: expected, position_spread: spread, heading_spread: spread }
-  align(grid, find_patches(sensor.beams(floor, truth)), guess, expected).pose
+  align(grid, View.new(sensor.beams(floor, truth)), guess, expected).pose
 }
 
 test "a room's walls correct a guess to within a centimeter" {

@@ -5,7 +5,7 @@ import random { Rng }
 import ../geometry { Motion, Pose }
 import ./alignment { Alignment, Guess, align }
 import ./grid { Grid }
-import ./patch { Patch, find_patches }
+import ./patch { Patch, View }
 import ./scan { Beam }
 
 pub type Particle { pub readonly pose: Pose, pub readonly grid: Grid, log_weight: F64 }
@@ -41,18 +41,18 @@ fn Filter.scaled(self, reported: Motion) -> Motion {
 }
 
 pub fn Filter.update(edit self, beams: [Beam], reported: Motion) {
-  patches = find_patches(beams)
+  view = View.new(beams)
   wheels = @scaled(reported)
-  slip = @leader().find_slip(patches, wheels)
+  slip = @leader().find_slip(view, wheels)
   var steps = List<Step>()
   for index, particle in @particles {
     // The leader keeps to the likeliest path, and the others try what else could have happened.
     motion = if index == @leader_index { wheels } else { jittered(wheels, edit @rng) }
-    steps.push(particle.propose(patches, motion, slip))
+    steps.push(particle.propose(view, motion, slip))
   }
 
   // Drawing a scan that fits nowhere would spoil the map.
-  @is_lost = steps.all(step => fits_nowhere(step.alignment, patches))
+  @is_lost = steps.all(step => fits_nowhere(step.alignment, view.patches))
   if @is_lost {
     for edit particle in @particles { particle.pose = particle.pose.after(wheels) }
     return
@@ -106,14 +106,14 @@ const weight_per_patch = 0.6
 
 const slip_cost = 1.0
 
-fn Particle.propose(self, patches: [Patch], wheels: Motion, slip: Motion?) -> Step {
+fn Particle.propose(self, view: View, wheels: Motion, slip: Motion?) -> Step {
   weight = weight_per_patch * min(wheels.distance() + wheels.turn.abs(), 1.0)
-  gripped = @align_after(patches, wheels)
+  gripped = @align_after(view, wheels)
 
   // What looks like a slip may be drift in the leader's map, so each particle judges for itself,
   // and those that don't need the excuse gain on those that do.
   if slip is some(motion) {
-    slipped = @align_after(patches, motion)
+    slipped = @align_after(view, motion)
     if slipped.misfit < gripped.misfit - slip_margin {
       return Step { alignment: slipped, cost: weight * slipped.misfit + slip_cost }
     }
@@ -122,9 +122,9 @@ fn Particle.propose(self, patches: [Patch], wheels: Motion, slip: Motion?) -> St
   Step { alignment: gripped, cost: weight * gripped.misfit }
 }
 
-fn Particle.align_after(self, patches: [Patch], motion: Motion) -> Alignment {
+fn Particle.align_after(self, view: View, motion: Motion) -> Alignment {
   guess = guess_after(@pose, motion)
-  align(@grid, patches, guess, guess.pose)
+  align(@grid, view, guess, guess.pose)
 }
 
 // How far to trust wheels that are gripping the floor. Doubt stops growing after 2 m, since by then
@@ -143,7 +143,7 @@ fn guess_after(pose: Pose, motion: Motion) -> Guess {
 const slip_margin = 3.0
 
 // Returns how the robot really moved, if the scan shows that its wheels slipped or it was pushed.
-fn Particle.find_slip(self, patches: [Patch], wheels: Motion) -> Motion? {
+fn Particle.find_slip(self, view: View, wheels: Motion) -> Motion? {
   guess = guess_after(@pose, wheels)
   loose = Guess {
     ..guess,
@@ -152,7 +152,7 @@ fn Particle.find_slip(self, patches: [Patch], wheels: Motion) -> Motion? {
   }
 
   var motion: Motion? = none
-  var misfit_to_beat = @align_after(patches, wheels).misfit - slip_margin
+  var misfit_to_beat = @align_after(view, wheels).misfit - slip_margin
   if misfit_to_beat <= 0.0 { return none }
 
   for grip in [1.0, 0.5, 0.0] {
@@ -163,7 +163,7 @@ fn Particle.find_slip(self, patches: [Patch], wheels: Motion) -> Motion? {
         turn: wheels.turn * grip + skid,
       })
 
-      alignment = align(@grid, patches, loose, start)
+      alignment = align(@grid, view, loose, start)
       if alignment.misfit < misfit_to_beat {
         motion = @pose.motion_to(alignment.pose)
         misfit_to_beat = alignment.misfit

@@ -75,13 +75,17 @@ fn drift_down_aisle(left: Goods, right: Goods, is_clockwise: Bool, seed: u64) ->
 
   // This sets the shelves at an angle to the map's cells.
   filter.update([], Motion { turn: 1.6 * sensor.rng.float() })
-  start = filter.leader().pose
-  for step in 0..=80 {
-    forward = if step == 0 { 0.0 } else { 0.15 }
+  var start = Pose {}
+  for step in -8..=80 {
+    forward = if step > 0 { 0.15 } else { 0.0 }
     truth.x += forward
     var beams = sensor.beams(floor, truth)
     if is_clockwise { beams.reverse() }
     filter.update(beams, Motion { forward })
+
+    // The first scans' noise turns the whole map a little, which isn't a bend, so it waits for
+    // them.
+    if step == 0 { start = filter.leader().pose }
   }
 
   truth.motion_to(Pose {}.after(start.motion_to(filter.leader().pose)))

@@ -1,6 +1,6 @@
-// Finds the short, flat stretches of surface in a scan. Aligning these, and not single hits,
-// averages out the sensor's noise, and lets a plain shelf say nothing about how far along it the
-// robot is.
+// Finds the surfaces in a scan, in two forms. Patches are short, flat stretches, whose normals are
+// good enough to look along for a wall that's some way off. Single hits follow a surface of any
+// shape, such as a shelf with goods on it.
 
 import ../geometry { Point }
 import ./line { LineFit }
@@ -14,26 +14,66 @@ pub fn Patch.placed(self, position: Point, facing: Point) -> Patch {
   Patch { center: position.plus(@center.turned(facing)), normal: @normal.turned(facing) }
 }
 
+// A hit's normal is rough, and only says which side of the surface the sensor is on.
+pub data View { patches: List<Patch>, hits: List<Patch> }
+
+pub fn View.new(beams: [Beam]) -> View {
+  ends = beams.filter(beam => beam.is_hit).map(beam => beam.end())
+  span = max(ends.size / spans_per_scan, least_span)
+  View {
+    patches: runs_of(ends, widest_patch_gap).flat_map(run => patches_along(run)),
+    hits: runs_of(ends, widest_hit_gap).flat_map(run => hits_along(run, span)),
+  }
+}
+
+// Cuts a row of hits wherever two neighbors are more than `widest_gap` apart.
+fn runs_of(hits: [Point], widest_gap: F64) -> List<[Point]> {
+  var runs = List<[Point]>(), start = 0
+  for stop in 1..=hits.size {
+    if stop == hits.size or hits[stop].minus(hits[stop - 1]).length() > widest_gap {
+      runs.push(hits[start..stop])
+      start = stop
+    }
+  }
+
+  runs
+}
+
 // Lengths are in meters.
 const least_length = 0.3
 const least_hits = 4
-const widest_gap = 0.4
+const widest_patch_gap = 0.4
 const most_roughness = 0.035
 
-pub fn find_patches(beams: [Beam]) -> List<Patch> {
-  var patches = List<Patch>(), run = List<Point>()
-  for beam in beams {
-    if not beam.is_hit { continue }
-    hit = beam.end()
-    if run.last() is some(last) and hit.minus(last).length() > widest_gap { run.clear() }
-    run.push(hit)
-    if run.size >= least_hits and hit.minus(run[0]).length() >= least_length {
-      if fit_patch(run) is some(patch) { patches.push(patch) }
-      run.clear()
+// Hits far down an aisle are well apart, but they say the most about the heading.
+const widest_hit_gap = 1.0
+
+// A hit's normal comes from those that are a span before and after it. That's a few degrees,
+// however dense the beams are.
+const spans_per_scan = 120
+const least_span = 3
+
+fn patches_along(run: [Point]) -> List<Patch> {
+  var patches = List<Patch>(), start = 0
+  for index, hit in run {
+    if index + 1 - start >= least_hits and hit.minus(run[start]).length() >= least_length {
+      if fit_patch(run[start..index + 1]) is some(patch) { patches.push(patch) }
+      start = index + 1
     }
   }
 
   patches
+}
+
+fn hits_along(run: [Point], span: Size) -> List<Patch> {
+  var hits = List<Patch>()
+  for index, hit in run {
+    along = run[min(index + span, run.size - 1)].minus(run[max(index - span, 0)])
+    if along.length() == 0.0 { continue }
+    hits.push(facing_sensor(hit, Point { x: -along.y, y: along.x }.times(1.0 / along.length())))
+  }
+
+  hits
 }
 
 // Returns none if the hits aren't close to a line.

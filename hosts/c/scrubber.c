@@ -11,17 +11,20 @@ enum { SCANS_PER_NIGHT = 8 * 3600 * 3 };
 
 static int usage(void) {
   fputs("usage: scrubber [OPTIONS] [SEED [WIDTH DEPTH]], for a store from 16 by 12 to 100 by 60 meters\n"
-        "  --stocked       put goods on the shelves, in a pattern that repeats\n"
-        "  --random-goods  put goods on the shelves, each set back by its own amount\n",
+        "  --stocked          put goods on the shelves, in a pattern that repeats\n"
+        "  --random-goods     put goods on the shelves, each set back by its own amount\n"
+        "  --no-cross-aisles  leave each row of shelves in one piece\n",
         stderr);
   return 2;
 }
 
 int main(int argc, char **argv) {
   Goods goods = GOODS_NONE;
+  bool has_cross_aisles = true;
   for (; argc > 1 && strncmp(argv[1], "--", 2) == 0; argc--, argv++) {
     if (strcmp(argv[1], "--stocked") == 0) goods = GOODS_REPEATING;
     else if (strcmp(argv[1], "--random-goods") == 0) goods = GOODS_RANDOM;
+    else if (strcmp(argv[1], "--no-cross-aisles") == 0) has_cross_aisles = false;
     else return usage();
   }
 
@@ -31,7 +34,7 @@ int main(int argc, char **argv) {
     return usage();
   }
 
-  Store store = store_new(width, depth);
+  Store store = has_cross_aisles ? store_new(width, depth) : store_without_cross_aisles(width, depth);
   store_stock(&store, goods, seed);
   Sensor sensor = {.max_range = 8, .field_of_view = 360};
   Robot robot = robot_new(&store, sensor, seed);

@@ -22,7 +22,7 @@ void store_add_fixture(Store *store, double left, double bottom, double right, d
   add_box(store, outline);
 }
 
-Store store_new(double width, double depth) {
+static Store lay_out(double width, double depth, bool has_cross_aisles) {
   Store store = {.width = width, .depth = depth};
   store_add_fixture(&store, -0.3, -0.3, width + 0.3, 0);
   store_add_fixture(&store, -0.3, depth, width + 0.3, depth + 0.3);
@@ -42,7 +42,7 @@ Store store_new(double width, double depth) {
   // Long rows are split by cross aisles. Until they're stocked, the shelves' faces are plain, so they
   // don't tell the robot how far along an aisle it is.
   double row_length = partition - 5;
-  int sections = (int)ceil(row_length / 22);
+  int sections = has_cross_aisles ? (int)ceil(row_length / 22) : 1;
   double pitch = (row_length + 2) / sections;
   for (double y = 4.2; y + 3 <= depth; y += 2.9) {
     for (int i = 0; i < sections; i++) {
@@ -54,6 +54,10 @@ Store store_new(double width, double depth) {
   store.worker = (Worker){true, .x = 5, .y = 5.7, .from_x = 1, .to_x = partition - 1, .pace = 0.25};
   return store;
 }
+
+Store store_new(double width, double depth) { return lay_out(width, depth, true); }
+
+Store store_without_cross_aisles(double width, double depth) { return lay_out(width, depth, false); }
 
 static double setback(Goods goods, int place, uint64_t *random_state) {
   static const double centimeters[] = {0, 1.5, 6, 13.5, 7.5, 4.5, 4.5, 7.5, 13.5, 6, 1.5};

@@ -46,6 +46,9 @@ typedef struct {
 // whose doorway is too narrow for the robot. It can be from 16 by 12 to 100 by 60.
 Store store_new(double width, double depth);
 
+// Builds the same store with each row in one piece, which is 9 m shorter than the store is wide.
+Store store_without_cross_aisles(double width, double depth);
+
 // Puts goods on the flat shelves of a new store. Only random goods depend on the seed.
 void store_stock(Store *store, Goods goods, uint64_t seed);
 

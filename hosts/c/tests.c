@@ -53,6 +53,12 @@ static void goods_are_set_back_from_both_faces_of_a_shelf(void) {
   }
 }
 
+static void a_row_with_no_cross_aisle_is_in_one_piece(void) {
+  Store split = store_new(55, 35), whole = store_without_cross_aisles(55, 35);
+  EXPECT(store_clearance(&split, 17.5, 4.7) > 0);
+  for (double x = 2.6; x < 48.5; x += 0.5) EXPECT(store_clearance(&whole, x, 4.7) < 0);
+}
+
 static void bad_input_is_refused(void) {
   Store store = store_new(16, 12);
   Robot robot = robot_new(&store, usual_sensor, 1);
@@ -188,6 +194,7 @@ static void run_the_rest(void) {
   the_largest_map_can_be_planned_on();
   a_parked_robot_maps_only_what_it_sees();
   goods_are_set_back_from_both_faces_of_a_shelf();
+  a_row_with_no_cross_aisle_is_in_one_piece();
   bad_input_is_refused();
   a_board_in_front_of_a_mapped_wall_counts_as_two();
   a_doubled_face_is_told_from_one_that_is_out_of_place(false);

@@ -1,20 +1,15 @@
 # Notes
 
 ## Open questions
-- **Should the robot go back to check on an obstacle that may have left?** The spec speaks only of a
-  passing worker. Someone who stands still can't be told from a pallet, so they're mapped as one
-  until the robot sees that spot again. If they close off the only way into a room, the map can be
-  called finished without that room.
-- **What should happen at an edge that the sensor can never settle,** such as glass that gives no
-  reading? It goes to the back of the ranking, so the rest of the store is mapped. But it's still an
-  unexplored edge, so the map is never called finished, and the firmware has to decide when to stop.
+None.
 
 ## Rules that must always hold
 1. The robot is only sent to places that it can reach through known open floor, wide enough for its
    body.
 2. The robot is never sent through something that its latest scan saw.
 3. The map is called finished only when no unexplored edge that the robot can reach remains.
-4. After a lap around the shelves, one wall still shows as one wall.
+4. After a lap around the shelves, one wall still shows as one wall, whatever goods are on them.
+   README.md gives the limit for long, plain rows.
 5. A worker who walks past doesn't stay on the map, and a wall doesn't fade from it.
 6. A scan that's refused changes neither the map nor the robot's position.
 
@@ -35,3 +30,5 @@
 - The robot is lost when over 60% of the flat surface in a scan, and more than about 2.5 m of it,
   contradicts the map. That scan isn't drawn. The library doesn't search the map for where it might be.
 - The map and the position are those of the likeliest particle, so both can shift when a lap closes.
+- In the demo's printout, a face is drawn twice if its blocked cells have a gap of over 15 cm between
+  them, or are over 35 cm thick. One line that's over 30 cm from the truth is out of place.

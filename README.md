@@ -6,16 +6,26 @@ robot with a particle filter, and returns routes to the unexplored edges most wo
 ## Try it
 
     hosts/c/build.sh
-    dist/scrubber            # or: dist/scrubber SEED WIDTH DEPTH
+    dist/scrubber            # or: dist/scrubber [OPTIONS] SEED WIDTH DEPTH
 
 This leaves a simulated robot in a 30 by 20 m supermarket, with slipping wheels, a dusty sensor and a
 worker in one aisle. After about half a minute it prints its map over the truth, and then:
 
-    Drove 278 m, with 2372 scans, and stayed 0.20 m clear of everything.
-    Position error: 0.00 m now, 0.10 m at worst, and 27.9 m by the wheels alone.
+    Drove 237 m, with 1989 scans, and stayed 0.20 m clear of everything.
+    Position error: 0.01 m now, 0.21 m at worst, and 17.3 m by the wheels alone.
     Floor: 100.00% open, 0.00% wrongly blocked, 0.00% unseen.
-    Points on walls: 1273 drawn once, 0 drawn twice, 0 not drawn.
+    Points on walls: 1289 drawn once, 0 drawn twice, 27 not drawn.
+    Of those drawn once, 0 are over 0.3 m out of place, and the worst is 0.11 m out.
     The map is finished.
+
+A face is drawn twice if the map has two lines of blocked cells for it, and the picture marks it with
+a `2`. One line in the wrong place is only out of place.
+
+| Option | What it does |
+|-|-|
+| `--stocked` | Puts goods on the shelves. Each half meter is set back by up to 13.5 cm, in a pattern that repeats |
+| `--random-goods` | Sets each face of each half meter back by its own amount, from 0 to 15 cm |
+| `--no-cross-aisles` | Leaves each row in one piece, 9 m shorter than the store is wide |
 
 ## Call it
 
@@ -70,8 +80,14 @@ call, and hosts/c/driver.c handles each kind of plan:
 | `cramped` | The robot isn't on enough known open floor | Scan again, turn or edge away |
 | `lost` | The latest scan doesn't fit the map | Turn and scan again |
 
-On one desktop core, with 30 particles and 360 beams, an update takes about 8 ms, and a plan about
-25 ms for each 1,000 m² of open floor. A 100 by 60 m store took about 60 MB. Running out of memory
+Someone who stands still is an obstacle until the robot sees that they've gone, even in the only
+doorway. So the map can be finished without the room behind them.
+
+An edge that the sensor can never settle, such as glass, goes to the back of the ranking, but keeps
+the map unfinished. The firmware decides when to stop.
+
+On one desktop core, with 30 particles and 360 beams, an update takes about 14 ms, and a plan about
+25 ms for each 1,000 m² of open floor. A 100 by 60 m store took about 80 MB. Running out of memory
 aborts the process, unless the call is inside `scrubmap_TRY`.
 
 ## What's proved
@@ -88,13 +104,16 @@ call that returns.
 
 ## What's only tested
 - That the map and the position match the real floor, and that one wall is still one wall after a lap.
-  test/hosts.sh and slow/nights.sh compare them with the simulated store. No real sensor has been tried.
+  The scripts in test/ and slow/nights.sh compare them with the simulated store, with flat shelves and
+  with stocked ones. No real sensor has been tried.
+- That a straight aisle is mapped straight, for goods that the test draws at random.
 - That a passing worker fades and a wall doesn't, and that a robot that's carried off is noticed.
 - That routes are the cheapest and are ranked well, that exploring comes to an end, and that no input
   makes a call panic.
 
+## Limits
 Down a plain aisle that's longer than the sensor can see, only the wheels say how far the robot has
-come. So the far end of a large store can be drawn out of place, by up to 0.8 m in 100 m in our runs.
+come. So long, plain rows can be drawn out of place, or twice.
 
 ## Where things are
 | Path | What it has |

@@ -1,5 +1,5 @@
 #!/bin/sh
-# Runs the demo for whole nights, one on each core. That takes about 20 minutes on four. Run it from
+# Runs the demo for whole nights, one on each core. That takes about half an hour on four. Run it from
 # the package's folder. Each night's printout is left in dist/nights/.
 set -e
 

@@ -113,7 +113,17 @@ call that returns.
 
 ## Limits
 Down a plain aisle that's longer than the sensor can see, only the wheels say how far the robot has
-come. So long, plain rows can be drawn out of place, or twice.
+come. So long, plain rows can be drawn out of place, or twice. With the 8 m sensor and flat shelves:
+
+| Rows | Store | Nights with a doubled wall |
+|-|-|-|
+| 14 m | 55 by 35 m | 0 of 8 |
+| 21 m | 30 by 20 m | 0 of 6 |
+| 17 m | 100 by 60 m | 1 of 1, at 11 of about 13,400 points |
+| 30 m | 39 by 35 m | 2 of 4, with walls up to 0.7 m out of place |
+| 46 m | 55 by 35 m | 1 of 4, with walls up to 0.9 m out of place |
+
+Walls that were only seen from afar can keep some unknown cells, at up to 5% of their points.
 
 ## Where things are
 | Path | What it has |

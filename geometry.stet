@@ -57,6 +57,9 @@ pub fn Cell.center(self) -> Point { Point { x: F64(@x) * cell_size, y: F64(@y) *
 pub fn Point.cell(self) -> Cell { Cell { x: cell_number(@x), y: cell_number(@y) } }
 
 fn cell_number(meters: F64) -> Int {
+  // It's the nearest cell, to within a nanometer.
+  claim if meters.abs() <= 1000.0 { (meters - F64(result) * 0.1).abs() <= 0.050000001 }
+
   (meters / cell_size + 0.5).floor().to_int() else panic("positions are checked as they come in")
 }
 

@@ -69,6 +69,19 @@ export fn Mapper.update(edit self, scan: Scan, wheels: Motion) -> Estimate fails
   // A scan that's refused changes nothing.
   claim if fails { identical(self, old self) }
 
+  // Plans go by the estimate that the caller was given, and by every hit in this scan.
+  claim if succeeds {
+    @cell() == result.pose.position().cell() and @filter.is_lost == result.is_lost
+  }
+
+  claim if succeeds {
+    every index in 0..scan.ranges.size {
+      if scan.is_hit(index) {
+        @in_view.has(scan.hit_at(index).end_from(result.pose).cell())
+      }
+    }
+  }
+
   beams = scan.beams() else fail :bad_scan
   if not [wheels.forward, wheels.left, wheels.turn].all(n => n.is_finite()) { fail :bad_motion }
   motion = Motion { ..wheels, turn: normalized(wheels.turn) }
@@ -105,6 +118,9 @@ export fn Mapper.plan(self) -> Plan {
   if @filter.is_lost { return :lost }
   planner.plan(@chart(), @in_view, @footprint, @cell(), @visits)
 }
+
+// The body's radius in millimeters, as the settings gave it.
+pub spec fn Mapper.radius(self) -> Int { @footprint.radius }
 
 fn Mapper.cell(self) -> Cell { @filter.leader().pose.position().cell() }
 

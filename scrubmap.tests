@@ -71,6 +71,19 @@ test "a worker who steps into the only way on stops the robot at once, until the
   expect mapper.plan() is :explore(_)
 }
 
+test "a worker who's meters off stops the robot too, whichever way it faces" {
+  aisle = Block { left: -1.0, bottom: -0.6, right: 50.0, top: 0.6 }
+  var mapper = Mapper.new(settings), sensor = Sensor {}
+  mapper.look([aisle], 12)
+
+  move = Motion { forward: 0.5, left: -0.07, turn: each(0.0, 1.0, -2.5) }
+  truth = Pose { heading: 0.12 }.after(move)
+  left = each(2.2, 4.0)
+  ranges = sensor.ranges([aisle, Block { left, bottom: -0.2, right: left + 0.3, top: 0.2 }], truth)
+  _ = mapper.update(sensor.scan_of(ranges), move)
+  expect mapper.plan() == :wait
+}
+
 test "a robot that's carried off is sent nowhere and spoils nothing, until it's put back" {
   var mapper = Mapper.new(settings)
   mapper.look([room], 12)

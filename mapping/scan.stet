@@ -29,8 +29,27 @@ pub fn Beam.end_from(self, pose: Pose) -> Point {
   pose.position().plus(@end().turned(unit_vector(pose.heading)))
 }
 
+// The beam at `index` measured a distance to something.
+pub spec fn Scan.is_hit(self, index: Size) -> Bool {
+  index < @ranges.size and 0.0 < @ranges[index] < @max_range
+}
+
+pub spec fn Scan.hit_at(self, index: Size) -> Beam {
+  direction = unit_vector(@first_angle + F64(index) * @angle_step)
+  Beam { direction, length: @ranges.get(index) else 0.0, is_hit: true }
+}
+
 // Returns none if an angle or `max_range` is out of range.
 pub fn Scan.beams(self) -> List<Beam>? {
+  // No hit is dropped, shortened or turned.
+  claim if result is some(beams) {
+    every index in 0..@ranges.size {
+      if @is_hit(index) {
+        any beam in beams { identical(beam, @hit_at(index)) }
+      }
+    }
+  }
+
   has_valid_angles = @first_angle.abs() <= tau and 0.0 < @angle_step.abs() <= tau
   if not has_valid_angles or not 0.0 < @max_range <= longest_range { return none }
 

@@ -1,0 +1,34 @@
+// Rules about a scan and the plan that follows it, in terms of what the firmware gave and was told.
+
+import ./geometry { Motion }
+import ./mapping/scan { Scan }
+import ./planning/planner { Plan }
+import ./planning/rules { can_overlap }
+import ./scrubmap { Estimate, Mapper }
+
+pub fn update_and_plan(edit mapper: Mapper, scan: Scan, wheels: Motion) -> (Estimate, Plan) {
+  // The robot is held as lost just when it was told that it is.
+  claim if succeeds { (result.1 is :lost) == result.0.is_lost }
+
+  // Routes start where the robot was told that it is.
+  claim if succeeds and result is (estimate, :explore(routes)) {
+    every route in routes { route.cells[0] == estimate.pose.position().cell() }
+  }
+
+  // Nowhere on a route is the body on a cell that the scan hit, however far away.
+  claim if succeeds and result is (estimate, :explore(routes)) {
+    every index in 0..scan.ranges.size {
+      if scan.is_hit(index) {
+        hit = scan.hit_at(index).end_from(estimate.pose).cell()
+        every route in routes {
+          every cell in route.cells {
+            not can_overlap(mapper.radius(), hit.x - cell.x, hit.y - cell.y)
+          }
+        }
+      }
+    }
+  }
+
+  estimate = mapper.update(scan, wheels)
+  (estimate, mapper.plan())
+}

@@ -82,6 +82,11 @@ export fn Mapper.update(edit self, scan: Scan, wheels: Motion) -> Estimate fails
     }
   }
 
+  // The scan counts as a visit to where the robot is.
+  claim if succeeds {
+    @visits.count_at(@cell()) == (old @visits).count_at(@cell()) + 1
+  }
+
   beams = scan.beams() else fail :bad_scan
   if not [wheels.forward, wheels.left, wheels.turn].all(n => n.is_finite()) { fail :bad_motion }
   motion = Motion { ..wheels, turn: normalized(wheels.turn) }

@@ -84,6 +84,26 @@ test "a worker who's meters off stops the robot too, whichever way it faces" {
   expect mapper.plan() == :wait
 }
 
+// Returns where each route ends, with the best first.
+fn Mapper.goals(self) -> List<Point> {
+  :explore(routes) = @plan() else return []
+  routes.map(route => route.cells[route.cells.size - 1].center())
+}
+
+test "an edge that gives no readings, like glass, drops behind another but isn't forgotten" {
+  var mapper = Mapper.new(settings)
+  _ = mapper.update(no_readings, Motion { forward: 3.0, left: -7.0, turn: each(0.0, 2.0) })
+  mapper.look([Block { left: -50.0, bottom: -0.6, right: 50.0, top: 0.6 }], 12)
+  glass = mapper.goals()[0]
+
+  here = mapper.update(no_readings, Motion {}).pose
+  _ = mapper.update(no_readings, here.motion_to(Pose { x: glass.x, y: glass.y }))
+  expect mapper.goals()[0] == glass
+
+  for _ in 0..60 { _ = mapper.update(no_readings, Motion {}) }
+  expect mapper.goals()[1..].has(glass)
+}
+
 test "a robot that's carried off is sent nowhere and spoils nothing, until it's put back" {
   var mapper = Mapper.new(settings)
   mapper.look([room], 12)

@@ -7,8 +7,18 @@ import ./search { Edge, straight_cost }
 pub type Visits { counts: Map<Cell, Int> }
 
 pub fn Visits.new() -> Visits { Visits { counts: Map() } }
-pub fn Visits.add(edit self, cell: Cell) { @counts.increment(square_of(cell)) }
-fn Visits.count_at(self, cell: Cell) -> Int { @counts.get(square_of(cell)) else 0 }
+
+pub fn Visits.add(edit self, cell: Cell) {
+  claim every other: Cell {
+    is_same_square = other.x.floor_div(10) == cell.x.floor_div(10)
+      and other.y.floor_div(10) == cell.y.floor_div(10)
+    @count_at(other) == (old self).count_at(other) + if is_same_square { 1 } else { 0 }
+  }
+
+  @counts.get_or_insert(square_of(cell), 0) += 1
+}
+
+pub fn Visits.count_at(self, cell: Cell) -> Int { @counts.get(square_of(cell)) else 0 }
 
 fn square_of(cell: Cell) -> Cell { Cell { x: cell.x.floor_div(10), y: cell.y.floor_div(10) } }
 

@@ -22,6 +22,25 @@ test "the heaviest particle leads, and replaces those that are far lighter" {
   expect filter.particles.all(particle => particle.pose.x == 7.0)
 }
 
+// Returns the standard deviation.
+fn spread_of(numbers: [F64]) -> F64 {
+  mean = numbers.sum() / F64(numbers.size)
+  (numbers.sum(number => (number - mean).powi(2)) / F64(numbers.size)).sqrt()
+}
+
+test "particles spread out along a plain aisle, where the wheels may be wrong, and not across it" {
+  aisle = Block { left: -50.0, bottom: -0.93, right: 50.0, top: 0.88 }
+  var filter = Filter.new(20, each(1, 2)), sensor = Sensor {}
+  for _ in 0..4 { filter.update(sensor.beams([aisle], Pose {}), Motion {}) }
+  for step in 1..=40 {
+    filter.update(sensor.beams([aisle], Pose { x: 0.15 * F64(step) }), Motion { forward: 0.15 })
+  }
+
+  // Each of the 40 steps is in doubt by 1.7 cm, which makes 11 cm in all.
+  expect 0.05 < spread_of(filter.particles.map(particle => particle.pose.x)) < 0.2
+  expect spread_of(filter.particles.map(particle => particle.pose.y)) < 0.02
+}
+
 fn settled_filter(edit sensor: Sensor) -> Filter {
   var filter = Filter.new(4, 1)
   for _ in 0..4 { filter.update(sensor.beams([room], Pose {}), Motion {}) }

@@ -12,7 +12,7 @@ pub data Guess { pose: Pose, position_spread: F64, heading_spread: F64 }
 
 // The misfit is about how many patches contradict the map. A surface that's new to it doesn't, or
 // the robot would be held back at the edge of what it has seen.
-pub data Alignment { pose: Pose, misfit: F64 }
+pub data Alignment { pose: Pose, heading_spread: F64, misfit: F64 }
 
 // Improves on `start` by a few Gauss-Newton steps, each of which looks less far for surfaces.
 //
@@ -22,16 +22,19 @@ pub data Alignment { pose: Pose, misfit: F64 }
 pub fn align(grid: Grid, view: View, guess: Guess, start: Pose) -> Alignment {
   var pose = start
   for reach in [3, 2, 1] {
-    pose = improved_pose(view.patches, guess, pose, patch => pull_on_patch(grid, patch, reach))
+    _ = improve(edit pose, view.patches, guess, patch => pull_on_patch(grid, patch, reach))
   }
 
+  var heading_spread = guess.heading_spread
   for _ in 0..2 {
-    pose = improved_pose(view.hits, guess, pose, hit => pull_on_hit(grid, hit))
+    sensor = pose.position()
+    heading_spread = improve(edit pose, view.hits, guess, hit => pull_on_hit(grid, sensor, hit))
   }
 
   facing = unit_vector(pose.heading)
   Alignment {
     pose,
+    heading_spread,
     misfit: view.patches.sum(patch => misfit_of(grid, patch.placed(pose.position(), facing))),
   }
 }
@@ -39,12 +42,13 @@ pub fn align(grid: Grid, view: View, guess: Guess, start: Pose) -> Alignment {
 // Says that a patch or a hit belongs `gap` meters along `normal`, and how unsure that is.
 type Pull { normal: Point, gap: F64, variance: F64 }
 
-inline fn improved_pose(
+// Takes one step, and returns the standard deviation of the heading after it.
+inline fn improve(
+  edit pose: Pose,
   patches: [Patch],
   guess: Guess,
-  pose: Pose,
   pull_on: fn(Patch) -> Pull?,
-) -> Pose {
+) -> F64 {
   to_guess = [
     guess.pose.x - pose.x,
     guess.pose.y - pose.y,
@@ -61,7 +65,8 @@ inline fn improved_pose(
   }
 
   [x, y, turn] = correction.mean()
-  Pose { x: pose.x + x, y: pose.y + y, heading: normalized(pose.heading + turn) }
+  pose = Pose { x: pose.x + x, y: pose.y + y, heading: normalized(pose.heading + turn) }
+  correction.heading_spread()
 }
 
 // What's far from its surface may be a worker, so its variance is multiplied by this.
@@ -79,7 +84,7 @@ fn pull_on_patch(grid: Grid, patch: Patch, reach: Int) -> Pull? {
 }
 
 // A cell counts for less the further it is from a hit, and for nothing at this many meters.
-const hit_radius = 0.17
+const hit_radius = 0.14
 
 // A line whose cells spread less than this many meters along it could point anywhere.
 const least_spread = 0.02
@@ -88,8 +93,12 @@ const least_spread = 0.02
 // counts this many times.
 const corner_penalty = 3.0
 
+// Near hits crowd into a few cells and share those cells' errors. So a hit's weight grows with its
+// range, and is 1 at this many meters.
+const usual_range = 2.0
+
 // Pulls a hit toward the line that the map's surface follows in the cells around it.
-fn pull_on_hit(grid: Grid, hit: Patch) -> Pull? {
+fn pull_on_hit(grid: Grid, sensor: Point, hit: Patch) -> Pull? {
   home = hit.center.cell()
   var fit = LineFit.new(), has_surface = false
   for y in home.y - 1..=home.y + 1 {
@@ -110,7 +119,8 @@ fn pull_on_hit(grid: Grid, hit: Patch) -> Pull? {
 
   gap = line.normal.dot(line.center)
   variance = hit_noise.powi(2) + corner_penalty * line.variance_across
-  Pull { normal: line.normal, gap, variance: variance * doubt(gap, 1) }
+  weight = hit.center.minus(sensor).length() / usual_range
+  Pull { normal: line.normal, gap, variance: variance * doubt(gap, 1) / weight }
 }
 
 // Returns how far in front of the patch the map's surface is. Noise spreads a wall's hits over the

@@ -2,9 +2,11 @@
 // follows from it. When the robot comes back to a place, those whose maps agree with it take over.
 
 import random { Rng }
-import ../geometry { Motion, Pose }
+import ../geometry { Motion, Pose, normalized }
 import ./alignment { Alignment, Guess, align }
+import ./compass { Compass }
 import ./grid { Grid }
+import ./move { Move }
 import ./patch { Patch, View }
 import ./scan { Beam }
 
@@ -18,6 +20,7 @@ pub type Filter {
   wheel_scale: F64 = 1.0,
   // This is true if the latest scan contradicted every particle's map.
   pub readonly is_lost: Bool = false,
+  compass: Compass = Compass.new(),
   rng: Rng,
 } where leader_index < particles.size
 
@@ -43,12 +46,16 @@ fn Filter.scaled(self, reported: Motion) -> Motion {
 pub fn Filter.update(edit self, beams: [Beam], reported: Motion) {
   view = View.new(beams)
   wheels = @scaled(reported)
-  slip = @leader().find_slip(view, wheels)
+  gripped = @leader().align_after(view, Move.new(wheels))
+  slip = @leader().find_slip(view, wheels, gripped)
+  measured = @compass.measure_turn(beams, view, slip else wheels)
+  turn = @trusted_turn(measured, slip else @leader().pose.motion_to(gripped.pose))
   var steps = List<Step>()
   for index, particle in @particles {
     // The leader keeps to the likeliest path, and the others try what else could have happened.
-    motion = if index == @leader_index { wheels } else { jittered(wheels, edit @rng) }
-    steps.push(particle.propose(view, motion, slip))
+    move = Move.new(wheels, turn)
+    tried = if index == @leader_index { move } else { move.jittered(edit @rng) }
+    steps.push(particle.propose(view, tried, slip.map(motion => Move.new(motion, turn))))
   }
 
   // Drawing a scan that fits nowhere would spoil the map.
@@ -71,6 +78,15 @@ pub fn Filter.update(edit self, beams: [Beam], reported: Motion) {
   for edit particle in @particles { particle.grid.draw(particle.pose, beams) }
 }
 
+// A seam in the map turns a scan by less than this many radians.
+const widest_seam_turn = 0.025
+
+// The compass only tells how the heading has changed. It's no help if the last heading was wrong.
+fn Filter.trusted_turn(self, measured: F64?, on_map: Motion) -> F64? {
+  turn = try measured
+  if @is_lost or normalized(turn - on_map.turn).abs() > widest_seam_turn { none } else { turn }
+}
+
 // A worker or a pallet can spoil a few patches, or half of them, but not most of many.
 fn fits_nowhere(alignment: Alignment, patches: [Patch]) -> Bool {
   alignment.misfit > max(8.0, 0.6 * F64(patches.size))
@@ -87,16 +103,6 @@ fn Filter.learn_wheel_scale(edit self, aligned: Pose, wheels: Motion) {
   @wheel_scale = (@wheel_scale + surplus / learning_distance).clamp(0.8, 1.2)
 }
 
-// Particles differ by this noise. The scan takes it out again in each direction that it can judge.
-fn jittered(motion: Motion, edit rng: Rng) -> Motion {
-  guess = guess_after(Pose {}, motion)
-  Motion {
-    forward: motion.forward + guess.position_spread * rng.normal(),
-    left: motion.left + guess.position_spread * rng.normal(),
-    turn: motion.turn + 0.3 * guess.heading_spread * rng.normal(),
-  }
-}
-
 // Where a scan puts a particle, and what that takes off its log-weight.
 type Step { alignment: Alignment, cost: F64 }
 
@@ -106,8 +112,8 @@ const weight_per_patch = 0.6
 
 const slip_cost = 1.0
 
-fn Particle.propose(self, view: View, wheels: Motion, slip: Motion?) -> Step {
-  weight = weight_per_patch * min(wheels.distance() + wheels.turn.abs(), 1.0)
+fn Particle.propose(self, view: View, wheels: Move, slip: Move?) -> Step {
+  weight = weight_per_patch * min(wheels.motion.distance() + wheels.motion.turn.abs(), 1.0)
   gripped = @align_after(view, wheels)
 
   // What looks like a slip may be drift in the leader's map, so each particle judges for itself,
@@ -122,20 +128,9 @@ fn Particle.propose(self, view: View, wheels: Motion, slip: Motion?) -> Step {
   Step { alignment: gripped, cost: weight * gripped.misfit }
 }
 
-fn Particle.align_after(self, view: View, motion: Motion) -> Alignment {
-  guess = guess_after(@pose, motion)
+fn Particle.align_after(self, view: View, move: Move) -> Alignment {
+  guess = move.guess_from(@pose)
   align(@grid, view, guess, guess.pose)
-}
-
-// How far to trust wheels that are gripping the floor. Doubt stops growing after 2 m, since by then
-// it's as much as aligning a scan can correct.
-fn guess_after(pose: Pose, motion: Motion) -> Guess {
-  distance = min(motion.distance(), 2.0)
-  Guess {
-    pose: pose.after(motion),
-    position_spread: 0.002 + 0.1 * distance + 0.02 * motion.turn.abs(),
-    heading_spread: 0.002 + 0.1 * distance + 0.1 * motion.turn.abs(),
-  }
 }
 
 // How many more patches a slip has to explain than the wheels do, before it's believed. A worker
@@ -143,8 +138,8 @@ fn guess_after(pose: Pose, motion: Motion) -> Guess {
 const slip_margin = 3.0
 
 // Returns how the robot really moved, if the scan shows that its wheels slipped or it was pushed.
-fn Particle.find_slip(self, view: View, wheels: Motion) -> Motion? {
-  guess = guess_after(@pose, wheels)
+fn Particle.find_slip(self, view: View, wheels: Motion, gripped: Alignment) -> Motion? {
+  guess = Move.new(wheels).guess_from(@pose)
   loose = Guess {
     ..guess,
     position_spread: guess.position_spread + 0.1,
@@ -152,7 +147,7 @@ fn Particle.find_slip(self, view: View, wheels: Motion) -> Motion? {
   }
 
   var motion: Motion? = none
-  var misfit_to_beat = @align_after(view, wheels).misfit - slip_margin
+  var misfit_to_beat = gripped.misfit - slip_margin
   if misfit_to_beat <= 0.0 { return none }
 
   for grip in [1.0, 0.5, 0.0] {

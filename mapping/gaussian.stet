@@ -48,3 +48,8 @@ pub fn Gaussian.mean(self) -> Vector {
 
   change
 }
+
+// Returns the heading's standard deviation, with x and y unknown too.
+pub fn Gaussian.heading_spread(self) -> F64 {
+  Gaussian { ..self, pull: [0.0, 0.0, 1.0] }.mean()[2].sqrt()
+}

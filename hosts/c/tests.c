@@ -108,6 +108,21 @@ static void one_wall_is_still_one_after_a_lap_of_stocked_shelves(uint64_t seed) 
   robot_free(&robot);
 }
 
+// The lap's two ends meet by the first aisle. If that turns the robot at all, the aisle is drawn
+// askew, and its far end lands on the shelves beside it.
+static void a_long_aisle_that_starts_where_a_lap_closes_is_drawn_true(Goods goods, uint64_t seed) {
+  Store store = store_without_cross_aisles(55, 35);
+  store_stock(&store, goods, seed);
+  Robot robot = robot_new(&store, usual_sensor, seed);
+  double corners[][2] = {{49.7, 3}, {49.7, 33}, {1.3, 33}, {1.3, 6.25}, {49.7, 6.25}};
+  for (int i = 0; i < 5; i++) steer_to(&robot, corners[i][0], corners[i][1]);
+
+  Comparison counts = compare_with_truth(&robot);
+  EXPECT(counts.doubled_walls == 0 && counts.single_walls > 1000);
+  EXPECT(counts.displaced_walls == 0 && robot.lost_count == 0);
+  robot_free(&robot);
+}
+
 // Shows that the comparison can see the fault that the tests above rule out.
 static void a_board_in_front_of_a_mapped_wall_counts_as_two(void) {
   Store store = store_new(16, 12);
@@ -190,6 +205,10 @@ static void run_laps(void) {
   one_wall_is_still_one_after_a_lap_of_stocked_shelves(3);
 }
 
+static void run_long_rows(void) {
+  a_long_aisle_that_starts_where_a_lap_closes_is_drawn_true(GOODS_REPEATING, 2);
+}
+
 static void run_the_rest(void) {
   the_largest_map_can_be_planned_on();
   a_parked_robot_maps_only_what_it_sees();
@@ -205,6 +224,7 @@ static void run_the_rest(void) {
 
 int main(int argc, char **argv) {
   if (argc > 1 && strcmp(argv[1], "laps") == 0) run_laps();
+  else if (argc > 1 && strcmp(argv[1], "long-rows") == 0) run_long_rows();
   else run_the_rest();
   puts("All passed.");
 }

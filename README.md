@@ -94,26 +94,33 @@ aborts the process, unless the call is inside `scrubmap_TRY`.
 These are about the map as the library has it, and where it believes the robot is. They cover every
 call that returns.
 
-- **Routes are safe.** Each one starts in the robot's cell, has no jumps and ends at an unexplored edge.
+- **Routes are safe.** Each one starts in the cell of the pose that the latest update returned, has no
+  jumps and ends at an unexplored edge.
   Wherever in a route's cells the robot's center is, its whole body is on cells that the map calls open,
-  and on none that was noted as hit by the latest scan. Noting those cells is only tested.
+  and on none that the latest scan hit, however far away. The trigonometry that places a hit is only
+  tested.
 - **Finished means finished.** The plan is `finished` exactly when the robot isn't lost, has room where
   it stands, and couldn't get any part of itself onto an unknown cell, even if all of them were open.
   Room is counted in whole cells, so a gap with less than 10 to 30 cm to spare counts as closed.
 - **A refused scan changes nothing.**
+- **Each scan counts as a visit** to the square meter that the robot is in. That this lowers an edge's
+  rank is only tested.
 
 ## What's only tested
 - That the map and the position match the real floor, and that one wall is still one wall after a lap.
   The scripts in test/ and slow/nights.sh compare them with the simulated store, with flat shelves and
   with stocked ones. No real sensor has been tried.
 - That a straight aisle is mapped straight, for goods that the test draws at random.
-- That a passing worker fades and a wall doesn't, and that a robot that's carried off is noticed.
+- That a passing worker fades and a wall doesn't, and that particles differ where a scan can't tell
+  them apart.
+- That a robot that's carried to a different room is noticed. One that's moved within an aisle may not be.
 - That routes are the cheapest and are ranked well, that exploring comes to an end, and that no input
   makes a call panic.
 
 ## Limits
 Down a plain aisle that's longer than the sensor can see, only the wheels say how far the robot has
-come. So long, plain rows can be drawn out of place, or twice. With the 8 m sensor and flat shelves:
+come. So long, plain rows can be drawn out of place, or twice. These nights had the 8 m sensor and
+flat shelves. They were run before mapping/compass.stet was added, as were the printout and times above:
 
 | Rows | Store | Nights with a doubled wall |
 |-|-|-|
@@ -122,6 +129,8 @@ come. So long, plain rows can be drawn out of place, or twice. With the 8 m sens
 | 17 m | 100 by 60 m | 1 of 1, at 11 of about 13,400 points |
 | 30 m | 39 by 35 m | 2 of 4, with walls up to 0.7 m out of place |
 | 46 m | 55 by 35 m | 1 of 4, with walls up to 0.9 m out of place |
+
+With goods on 46 m rows, 0 of 8 nights had a doubled wall, and walls were up to 0.4 m out of place.
 
 Walls that were only seen from afar can keep some unknown cells, at up to 5% of their points.
 

@@ -3,7 +3,7 @@
 import ../geometry { Cell, Point, Pose, cell_size, normalized, unit_vector }
 import ./gaussian { Gaussian }
 import ./grid { Grid }
-import ./line { LineFit }
+import ./line { Line, LineFit }
 import ./patch { Patch, View }
 import ./spot { Spot }
 
@@ -25,18 +25,24 @@ pub fn align(grid: Grid, view: View, guess: Guess, start: Pose) -> Alignment {
     _ = improve(edit pose, view.patches, guess, patch => pull_on_patch(grid, patch, reach))
   }
 
-  var heading_spread = guess.heading_spread
-  for _ in 0..2 {
-    sensor = pose.position()
-    heading_spread = improve(edit pose, view.hits, guess, hit => pull_on_hit(grid, sensor, hit))
-  }
-
+  heading_spread = fit_hits(edit pose, grid, view, guess)
   facing = unit_vector(pose.heading)
   Alignment {
     pose,
     heading_spread,
     misfit: view.patches.sum(patch => misfit_of(grid, patch.placed(pose.position(), facing))),
   }
+}
+
+// Improves a pose that's already within a few centimeters, and returns its heading's spread.
+pub fn fit_hits(edit pose: Pose, grid: Grid, view: View, guess: Guess) -> F64 {
+  var heading_spread = guess.heading_spread
+  for _ in 0..2 {
+    sensor = pose.position()
+    heading_spread = improve(edit pose, view.hits, guess, hit => pull_on_hit(grid, sensor, hit))
+  }
+
+  heading_spread
 }
 
 // Says that a patch or a hit belongs `gap` meters along `normal`, and how unsure that is.
@@ -99,6 +105,15 @@ const usual_range = 2.0
 
 // Pulls a hit toward the line that the map's surface follows in the cells around it.
 fn pull_on_hit(grid: Grid, sensor: Point, hit: Patch) -> Pull? {
+  line = try surface_near(grid, hit, hit_radius)
+  gap = line.normal.dot(line.center)
+  variance = hit_noise.powi(2) + corner_penalty * line.variance_across
+  weight = hit.center.minus(sensor).length() / usual_range
+  Pull { normal: line.normal, gap, variance: variance * doubt(gap, 1) / weight }
+}
+
+// Returns that line, with its center measured from the hit.
+pub inline fn surface_near(grid: Grid, hit: Patch, radius: F64) -> Line? {
   home = hit.center.cell()
   var fit = LineFit.new(), has_surface = false
   for y in home.y - 1..=home.y + 1 {
@@ -108,19 +123,14 @@ fn pull_on_hit(grid: Grid, sensor: Point, hit: Patch) -> Pull? {
       if spot.hits == 0 or not spot.faces(hit.normal) { continue }
 
       offset = cell.center().plus(spot.surface_offset()).minus(hit.center)
-      nearness = max(1.0 - offset.dot(offset) / hit_radius.powi(2), 0.0)
+      nearness = max(1.0 - offset.dot(offset) / radius.powi(2), 0.0)
       fit.add(offset, F64(spot.hits) * nearness.powi(2))
       has_surface = has_surface or spot.has_surface()
     }
   }
 
   line = try fit.line()
-  if not has_surface or line.variance_along < least_spread.powi(2) { return none }
-
-  gap = line.normal.dot(line.center)
-  variance = hit_noise.powi(2) + corner_penalty * line.variance_across
-  weight = hit.center.minus(sensor).length() / usual_range
-  Pull { normal: line.normal, gap, variance: variance * doubt(gap, 1) / weight }
+  if not has_surface or line.variance_along < least_spread.powi(2) { none } else { line }
 }
 
 // Returns how far in front of the patch the map's surface is. Noise spreads a wall's hits over the

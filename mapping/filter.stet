@@ -4,11 +4,13 @@
 import random { Rng }
 import ../geometry { Motion, Pose, normalized }
 import ./alignment { Alignment, Guess, align }
+import ./clash { Clash, clash_of }
 import ./compass { Compass }
 import ./grid { Grid }
 import ./move { Move }
 import ./patch { Patch, View }
 import ./scan { Beam }
+import ./shove { clash_per_meter, likeliest_pose }
 
 pub type Particle { pub readonly pose: Pose, pub readonly grid: Grid, log_weight: F64 }
 
@@ -20,6 +22,8 @@ pub type Filter {
   wheel_scale: F64 = 1.0,
   // This is true if the latest scan contradicted every particle's map.
   pub readonly is_lost: Bool = false,
+  // How much the latest scan that was drawn contradicted the leader's map.
+  usual_clash: Clash = Clash {},
   compass: Compass = Compass.new(),
   rng: Rng,
 } where leader_index < particles.size
@@ -48,14 +52,22 @@ pub fn Filter.update(edit self, beams: [Beam], reported: Motion) {
   wheels = @scaled(reported)
   gripped = @leader().align_after(view, Move.new(wheels))
   slip = @leader().find_slip(view, wheels, gripped)
-  measured = @compass.measure_turn(beams, view, slip else wheels)
-  turn = @trusted_turn(measured, slip else @leader().pose.motion_to(gripped.pose))
+  aligned = slip else @leader().pose.motion_to(gripped.pose)
+  clash = @new_clash(view, aligned)
+  shove = if clash.total() > slight_clash { @find_shove(view, wheels) } else { none }
+  measured = @compass.measure_turn(beams, view, shove else slip else wheels)
+  turn = @trusted_turn(measured, shove else aligned)
   var steps = List<Step>()
   for index, particle in @particles {
     // The leader keeps to the likeliest path, and the others try what else could have happened.
     move = Move.new(wheels, turn)
     tried = if index == @leader_index { move } else { move.jittered(edit @rng) }
-    steps.push(particle.propose(view, tried, slip.map(motion => Move.new(motion, turn))))
+    var step = particle.propose(view, tried, slip.map(motion => Move.new(motion, turn)))
+    if shove is some(motion) {
+      step = particle.reconsider(view, step, wheels, Move.new(motion, turn))
+    }
+
+    steps.push(step)
   }
 
   // Drawing a scan that fits nowhere would spoil the map.
@@ -65,7 +77,7 @@ pub fn Filter.update(edit self, beams: [Beam], reported: Motion) {
     return
   }
 
-  if slip is none {
+  if slip is none and shove is none {
     @learn_wheel_scale(steps[@leader_index].alignment.pose, wheels)
   }
 
@@ -75,7 +87,26 @@ pub fn Filter.update(edit self, beams: [Beam], reported: Motion) {
   }
 
   @choose_survivors()
+  if not view.hits.is_empty() {
+    @usual_clash = clash_of(@leader().grid, view, @leader().pose)
+  }
+
   for edit particle in @particles { particle.grid.draw(particle.pose, beams) }
+}
+
+// Noise or a worker can add this many meters of clash from one scan to the next.
+const slight_clash = 0.8
+
+// Returns how much worse than the last scan this one fits, if the leader has made `motion`.
+fn Filter.new_clash(self, view: View, motion: Motion) -> Clash {
+  clash_of(@leader().grid, view, @leader().pose.after(motion)).above(@usual_clash)
+}
+
+// Returns how the robot really moved, if there's a pose nearby where the scan fits.
+fn Filter.find_shove(self, view: View, wheels: Motion) -> Motion? {
+  leader = @leader()
+  shove = leader.pose.motion_to(likeliest_pose(leader.grid, view, leader.pose.after(wheels)))
+  if @new_clash(view, shove).total() <= slight_clash { shove } else { none }
 }
 
 // A seam in the map turns a scan by less than this many radians.
@@ -110,10 +141,14 @@ type Step { alignment: Alignment, cost: F64 }
 // motion before it. This is the log-weight that one misfit patch costs in a meter or a radian.
 const weight_per_patch = 0.6
 
+fn weight_after(wheels: Motion) -> F64 {
+  weight_per_patch * min(wheels.distance() + wheels.turn.abs(), 1.0)
+}
+
 const slip_cost = 1.0
 
 fn Particle.propose(self, view: View, wheels: Move, slip: Move?) -> Step {
-  weight = weight_per_patch * min(wheels.motion.distance() + wheels.motion.turn.abs(), 1.0)
+  weight = weight_after(wheels.motion)
   gripped = @align_after(view, wheels)
 
   // What looks like a slip may be drift in the leader's map, so each particle judges for itself,
@@ -127,6 +162,19 @@ fn Particle.propose(self, view: View, wheels: Move, slip: Move?) -> Step {
 
   Step { alignment: gripped, cost: weight * gripped.misfit }
 }
+
+// Returns the step after a shove, if that explains the scan better on this particle's own map.
+fn Particle.reconsider(self, view: View, step: Step, wheels: Motion, shove: Move) -> Step {
+  shoved = @align_after(view, shove)
+  gain =
+    clash_of(@grid, view, step.alignment.pose).total() - clash_of(@grid, view, shoved.pose).total()
+  distance = @pose.after(wheels).motion_to(shoved.pose).distance()
+  if gain <= shove_margin + clash_per_meter * distance { return step }
+  Step { alignment: shoved, cost: weight_after(wheels) * shoved.misfit + slip_cost }
+}
+
+// How many meters of clash even the shortest shove has to explain.
+const shove_margin = 0.3
 
 fn Particle.align_after(self, view: View, move: Move) -> Alignment {
   guess = move.guess_from(@pose)

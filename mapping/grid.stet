@@ -3,6 +3,7 @@
 
 import ../geometry { Area, Cell, Point, Pose, cell_size, unit_vector }
 import ../raster { Raster }
+import ./patch { Patch }
 import ./scan { Beam }
 import ./spot { Spot, unseen }
 
@@ -90,6 +91,48 @@ fn Grid.draw_misses(edit self, origin: Point, ray: Beam, edit is_counted: Raster
     is_counted.at(cell) = true
     if not spot.is_clear() { @edit_spot(cell, (edit changed) => changed.add_miss()) }
   })
+}
+
+// Returns true if a beam from `sensor` would have to go right through a wall to reach the patch.
+// The patch's own wall doesn't count, nor do goods that stand up to 15 cm in front of it.
+pub fn Grid.hides(self, patch: Patch, sensor: Point) -> Bool {
+  end = patch.center.minus(sensor)
+  if end.length() < cell_size { return false }
+
+  ray = Beam { direction: end.times(1.0 / end.length()), length: end.length(), is_hit: true }
+  var is_hidden = false
+  for_cells_before_end(sensor, ray, cell => {
+    surface = @wall_in(cell) else return
+    if surface.minus(patch.center).dot(patch.normal) > 0.15 and @is_astride(cell, sensor, ray) {
+      is_hidden = true
+    }
+  })
+
+  is_hidden
+}
+
+// Returns where on the floor a blocked cell's surface is.
+fn Grid.wall_in(self, cell: Cell) -> Point? {
+  spot = @spot(cell)
+  if spot.ground == :blocked { cell.center().plus(spot.surface_offset()) } else { none }
+}
+
+// Returns true if there's wall on both sides of the ray at this cell. At a corner, a ray can cross
+// a blocked cell and miss what's in it.
+fn Grid.is_astride(self, cell: Cell, origin: Point, ray: Beam) -> Bool {
+  var has_left = false, has_right = false
+  for y in cell.y - 1..=cell.y + 1 {
+    for x in cell.x - 1..=cell.x + 1 {
+      surface = @wall_in(Cell { x, y }) else continue
+      if ray.direction.cross(surface.minus(origin)) > 0.0 {
+        has_left = true
+      } else {
+        has_right = true
+      }
+    }
+  }
+
+  has_left and has_right
 }
 
 // A ray only counts against a surface that it goes right through, and well beyond. Otherwise rays

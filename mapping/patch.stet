@@ -14,8 +14,13 @@ pub fn Patch.placed(self, position: Point, facing: Point) -> Patch {
   Patch { center: position.plus(@center.turned(facing)), normal: @normal.turned(facing) }
 }
 
-// A hit's normal is rough, and only says which side of the surface the sensor is on.
-pub data View { patches: List<Patch>, hits: List<Patch> }
+pub data View {
+  patches: List<Patch>,
+  // A hit's normal is rough, and only says which side of the surface the sensor is on.
+  hits: List<Patch>,
+  // About how many radians it is from one beam to the next.
+  beam_angle: F64,
+}
 
 pub fn View.new(beams: [Beam]) -> View {
   ends = beams.filter(beam => beam.is_hit).map(beam => beam.end())
@@ -23,7 +28,18 @@ pub fn View.new(beams: [Beam]) -> View {
   View {
     patches: runs_of(ends, widest_patch_gap).flat_map(run => patches_along(run)),
     hits: runs_of(ends, widest_hit_gap).flat_map(run => hits_along(run, span)),
+    beam_angle: least_angle_between(beams),
   }
+}
+
+// Beams that had no reading are missing, so some neighbors are further apart.
+fn least_angle_between(beams: [Beam]) -> F64 {
+  var least = 1.0
+  for i in 1..beams.size {
+    least = min(least, beams[i].direction.minus(beams[i - 1].direction).length())
+  }
+
+  least
 }
 
 // Cuts a row of hits wherever two neighbors are more than `widest_gap` apart.

@@ -123,6 +123,43 @@ static void a_long_aisle_that_starts_where_a_lap_closes_is_drawn_true(Goods good
   robot_free(&robot);
 }
 
+// In meters along the store's aisles and across them, and radians to the left.
+typedef struct {
+  double along, across, turn;
+} Shove;
+
+// Drives partway down a stocked aisle. With an odd seed, it's the one where the worker walks.
+static Robot robot_in_an_aisle(Store *store, Goods goods, uint64_t seed) {
+  *store = store_new(20, 14);
+  store_stock(store, goods, seed);
+  Robot robot = robot_new(store, usual_sensor, seed);
+  double y = seed % 2 ? 6.25 : 9.07;
+  steer_to(&robot, 1.3, y);
+  steer_to(&robot, 6 + 0.7 * (seed % 5), y);
+  return robot;
+}
+
+// Moves the robot with its wheels reporting nothing, and then lets it scan.
+static void push(Robot *robot, Shove shove, int scan_count) {
+  robot->truth.x += shove.along;
+  robot->truth.y += shove.across;
+  robot->truth.heading += shove.turn;
+  for (int i = 0; i < scan_count; i++) robot_step(robot, 0, 0);
+}
+
+static bool knows_its_pose(const Robot *robot) {
+  double turn = robot->start.heading + robot->estimate.heading - robot->truth.heading;
+  return robot_error(robot) < 0.1 && fabs(remainder(turn, 2 * M_PI)) < 0.02;
+}
+
+static void it_recovers_from_a_shove(Shove shove, Goods goods, uint64_t seed) {
+  Store store;
+  Robot robot = robot_in_an_aisle(&store, goods, seed);
+  push(&robot, shove, 20);
+  EXPECT(knows_its_pose(&robot));
+  robot_free(&robot);
+}
+
 // Shows that the comparison can see the fault that the tests above rule out.
 static void a_board_in_front_of_a_mapped_wall_counts_as_two(void) {
   Store store = store_new(16, 12);
@@ -209,6 +246,17 @@ static void run_long_rows(void) {
   a_long_aisle_that_starts_where_a_lap_closes_is_drawn_true(GOODS_REPEATING, 2);
 }
 
+static void run_shoves(void) {
+  for (uint64_t seed = 1; seed <= 10; seed++) {
+    it_recovers_from_a_shove((Shove){.turn = 0.6}, GOODS_REPEATING, seed);
+    it_recovers_from_a_shove((Shove){0.5, 0.5, 0.5}, GOODS_REPEATING, seed);
+  }
+  for (uint64_t seed = 1; seed <= 2; seed++) {
+    it_recovers_from_a_shove((Shove){.turn = -0.8}, GOODS_RANDOM, seed);
+    it_recovers_from_a_shove((Shove){.along = 1}, GOODS_RANDOM, seed);
+  }
+}
+
 static void run_the_rest(void) {
   the_largest_map_can_be_planned_on();
   a_parked_robot_maps_only_what_it_sees();
@@ -225,6 +273,7 @@ static void run_the_rest(void) {
 int main(int argc, char **argv) {
   if (argc > 1 && strcmp(argv[1], "laps") == 0) run_laps();
   else if (argc > 1 && strcmp(argv[1], "long-rows") == 0) run_long_rows();
+  else if (argc > 1 && strcmp(argv[1], "shoves") == 0) run_shoves();
   else run_the_rest();
   puts("All passed.");
 }

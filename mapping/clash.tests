@@ -1,0 +1,23 @@
+import ../floor { Block, Sensor, room }
+
+const pallet = Block { left: 1.5, bottom: -0.5, right: 2.0, top: 0.5 }
+
+fn clash_between(mapped: [Block], seen: [Block]) -> Clash {
+  var grid = Grid.new(), sensor = Sensor {}
+  for _ in 0..5 { grid.draw(Pose {}, sensor.beams(mapped, Pose {})) }
+  clash_of(grid, View.new(sensor.beams(seen, Pose {})), Pose {})
+}
+
+test "a room doesn't clash with its own map" {
+  expect clash_between([room, pallet], [room, pallet]).total() == 0.0
+}
+
+test "a pallet that arrives is nearer than the map, by its width" {
+  clash = clash_between([room], [room, pallet])
+  expect clash.nearer.is_near(1.0, 0.1) and clash.further == 0.0
+}
+
+test "the wall behind a pallet that has left is further than the map" {
+  clash = clash_between([room, pallet], [room])
+  expect clash.nearer == 0.0 and 0.5 < clash.further < 2.0
+}

@@ -38,7 +38,7 @@ pub type BadSettings = body_radius | particle_count
 pub data Estimate {
   pose: Pose,
   // If this is true, the scan contradicted the map and wasn't added to it, and the pose has only
-  // followed the wheels.
+  // followed the robot's own driving and turning.
   is_lost: Bool,
 }
 

@@ -1,22 +1,42 @@
 // Measures how much of a scan contradicts a map, hit by hit. That's fine enough to tell one stretch
 // of a stocked aisle from another, which patches can't.
 
+import math { pi, tau }
 import ../geometry { Point, Pose, cell_size, unit_vector }
 import ./alignment { surface_near }
 import ./grid { Grid }
 import ./patch { Patch, View }
 
-// How many meters of surface were seen nearer than the map has it, and how many further. Something
-// that arrives only adds to the first, and something that leaves to the second.
-pub data Clash { nearer: F64 = 0.0, further: F64 = 0.0 }
+// Each is in meters of surface.
+pub data Clash {
+  // What was seen nearer than the map has it, and what further. Something that arrives only adds
+  // to the first, and something that leaves to the second.
+  nearer: F64 = 0.0,
+  further: F64 = 0.0,
+  // How much of those is outside the worst third of the circle, which one thing that moves is in.
+  scattered: F64 = 0.0,
+}
 
 pub fn Clash.total(self) -> F64 { @nearer + @further }
+
+// Returns true if noise or a worker could add this much from one scan to the next.
+pub fn Clash.is_slight(self) -> Bool { @total() <= 0.8 }
+
+// Returns true if one thing that moves could account for it.
+pub fn Clash.is_on_one_side(self) -> Bool { @scattered <= 0.5 }
+
+// Returns true if the robot may well be where it seems to be: one thing has moved, or things have
+// only arrived or only left, and not all around it.
+pub fn Clash.could_be_a_change(self) -> Bool {
+  @is_on_one_side() or (min(@nearer, @further) <= 0.5 and @scattered <= 3.0)
+}
 
 // Returns what's left after allowing for the usual amount, and half as much again.
 pub fn Clash.above(self, usual: Clash) -> Clash {
   Clash {
     nearer: max(@nearer - 1.5 * usual.nearer, 0.0),
     further: max(@further - 1.5 * usual.further, 0.0),
+    scattered: max(@scattered - 1.5 * usual.scattered, 0.0),
   }
 }
 
@@ -25,17 +45,37 @@ const surest_range = 4.0
 
 pub fn clash_of(grid: Grid, view: View, pose: Pose) -> Clash {
   facing = unit_vector(pose.heading)
-  var clash = Clash {}
+  var clash = Clash {}, sectors = [0.0; sector_count]
   for hit in view.hits {
     width = min(hit.center.length(), surest_range) * view.beam_angle
     match side_of(grid, pose.position(), hit.placed(pose.position(), facing)) {
       :nearer => clash.nearer += width
       :further => clash.further += width
-      :neither => {}
+      :neither => continue
     }
+
+    sectors[sector_of(hit.center)] += width
   }
 
-  clash
+  Clash { ..clash, scattered: sectors.sum() - most_in_a_third(sectors) }
+}
+
+const sector_count = 24
+
+fn sector_of(point: Point) -> Int {
+  turns = (point.y.atan2(point.x) + pi) / tau
+  (turns * F64(sector_count)).floor().to_int_clamped(0, sector_count - 1)
+}
+
+fn most_in_a_third(sectors: [F64; sector_count]) -> F64 {
+  var most = 0.0
+  for first in 0..sector_count {
+    var total = 0.0
+    for index in first..first + sector_count / 3 { total += sectors[index % sector_count] }
+    most = max(most, total)
+  }
+
+  most
 }
 
 // A hit is neither if it's on a surface, or on floor that's new to the map.

@@ -21,3 +21,19 @@ test "the wall behind a pallet that has left is further than the map" {
   clash = clash_between([room, pallet], [room])
   expect clash.nearer == 0.0 and 0.5 < clash.further < 2.0
 }
+
+test "a pallet that moves is both nearer and further, but only on one side" {
+  moved = Block { ..pallet, bottom: 0.5, top: 1.5 }
+  clash = clash_between([room, pallet], [room, moved])
+  expect clash.nearer > 0.5 and clash.further > 0.5 and clash.scattered == 0.0
+}
+
+test "a room that has shifted can't be put down to a change" {
+  shifted = Block { ..room, left: room.left + 0.4, right: room.right + 0.4 }
+  expect not clash_between([room], [shifted]).could_be_a_change()
+}
+
+test "nor can every wall being further off, as it is from inside a shelf" {
+  larger = Block { left: -2.5, bottom: -2.0, right: 3.5, top: 3.0 }
+  expect not clash_between([room], [larger]).could_be_a_change()
+}

@@ -53,9 +53,9 @@ pub fn Filter.update(edit self, beams: [Beam], reported: Motion) {
   gripped = @leader().align_after(view, Move.new(wheels))
   slip = @leader().find_slip(view, wheels, gripped)
   aligned = slip else @leader().pose.motion_to(gripped.pose)
-  clash = @new_clash(view, aligned)
-  shove = if clash.total() > slight_clash { @find_shove(view, wheels) } else { none }
-  measured = @compass.measure_turn(beams, view, shove else slip else wheels)
+  shove = @find_shove(view, wheels, aligned)
+  likely = if @is_lost { wheels } else { shove else slip else wheels }
+  measured = @compass.measure_turn(beams, view, likely)
   turn = @trusted_turn(measured, shove else aligned)
   var steps = List<Step>()
   for index, particle in @particles {
@@ -71,9 +71,13 @@ pub fn Filter.update(edit self, beams: [Beam], reported: Motion) {
   }
 
   // Drawing a scan that fits nowhere would spoil the map.
-  @is_lost = steps.all(step => fits_nowhere(step.alignment, view.patches))
+  was_lost = @is_lost
+  @set_lost(not @fits_some_map(view, steps))
   if @is_lost {
-    for edit particle in @particles { particle.pose = particle.pose.after(wheels) }
+    // A lost robot turns on the spot. By the wheels, its heading would drift until the aisle fitted
+    // the other way round.
+    motion = if was_lost { Motion { ..wheels, turn: measured else wheels.turn } } else { wheels }
+    for edit particle in @particles { particle.pose = particle.pose.after(motion) }
     return
   }
 
@@ -94,19 +98,26 @@ pub fn Filter.update(edit self, beams: [Beam], reported: Motion) {
   for edit particle in @particles { particle.grid.draw(particle.pose, beams) }
 }
 
-// Noise or a worker can add this many meters of clash from one scan to the next.
-const slight_clash = 0.8
+// The compass's own map is no use once the robot has been picked up, or put back.
+fn Filter.set_lost(edit self, is_lost: Bool) {
+  if is_lost != @is_lost { @compass = Compass.new() }
+  @is_lost = is_lost
+}
 
 // Returns how much worse than the last scan this one fits, if the leader has made `motion`.
 fn Filter.new_clash(self, view: View, motion: Motion) -> Clash {
   clash_of(@leader().grid, view, @leader().pose.after(motion)).above(@usual_clash)
 }
 
-// Returns how the robot really moved, if there's a pose nearby where the scan fits.
-fn Filter.find_shove(self, view: View, wheels: Motion) -> Motion? {
+// Returns how the robot really moved, if the scan doesn't fit after `aligned` but does fit nearby.
+fn Filter.find_shove(self, view: View, wheels: Motion, aligned: Motion) -> Motion? {
+  // In a plain aisle, a pallet that's pushed one way looks like the robot being pushed the other.
+  clash = @new_clash(view, aligned)
+  if clash.is_slight() or (clash.is_on_one_side() and not @is_lost) { return none }
+
   leader = @leader()
   shove = leader.pose.motion_to(likeliest_pose(leader.grid, view, leader.pose.after(wheels)))
-  if @new_clash(view, shove).total() <= slight_clash { shove } else { none }
+  if @new_clash(view, shove).is_slight() { shove } else { none }
 }
 
 // A seam in the map turns a scan by less than this many radians.
@@ -116,6 +127,17 @@ const widest_seam_turn = 0.025
 fn Filter.trusted_turn(self, measured: F64?, on_map: Motion) -> F64? {
   turn = try measured
   if @is_lost or normalized(turn - on_map.turn).abs() > widest_seam_turn { none } else { turn }
+}
+
+// A robot that's lost tries scan after scan, so it takes one that fits well to find it again.
+fn Filter.fits_some_map(self, view: View, steps: [Step]) -> Bool {
+  for index, step in steps {
+    if fits_nowhere(step.alignment, view.patches) { continue }
+    clash = clash_of(@particles[index].grid, view, step.alignment.pose).above(@usual_clash)
+    if clash.is_slight() or (not @is_lost and clash.could_be_a_change()) { return true }
+  }
+
+  false
 }
 
 // A worker or a pallet can spoil a few patches, or half of them, but not most of many.

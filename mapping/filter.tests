@@ -135,3 +135,45 @@ test "goods that rise in steps, or go in and out, don't bend an aisle" {
   )
   expect is_true_to_the_aisle(drift_down_aisle(left, right, each(false, true), 1))
 }
+
+// Where along the aisle a pallet is, in decimeters from the robot.
+type Parking = Int where -25 <= it <= 25
+
+fn pallet_at(place: Parking?) -> List<Block> {
+  left = F64(place else return []) / 10.0
+  [Block { left, bottom: 0.6, right: left + 1.2, top: 1.4 }]
+}
+
+// Parks the robot while a pallet is pushed by at 40 cm a scan. Returns how far it then thinks that
+// it has moved, or none if it was ever lost.
+fn drift_beside_pallet(floor: [Block], from: Parking?, to: Parking?) -> F64? {
+  var filter = Filter.new(2, 1), sensor = Sensor {}, place = from
+  for step in 0..18 {
+    filter.update(sensor.beams(floor + pallet_at(place), Pose {}), Motion {})
+    if filter.is_lost { return none }
+    if step < 3 { continue }
+    place = if (place, to) is (some(here), some(goal)) {
+      goal.clamp(here - 4, here + 4)
+    } else {
+      to
+    }
+  }
+
+  filter.leader().pose.position().length()
+}
+
+test "a pallet that comes, goes or is pushed along doesn't lose the robot" (
+  from: Parking?,
+  to: Parking?,
+  goods: Goods,
+) {
+  set_time_limit(120s)
+  shelves = stocked_shelf(1.6, goods) + stocked_shelf(-1.7, goods)
+  expect drift_beside_pallet(shelves, from, to) is not none
+}
+
+test "a pallet that's pushed down a plain aisle isn't taken for a shove" {
+  aisle = Block { left: -50.0, bottom: -0.71, right: 50.0, top: 1.66 }
+  (from, to): (Parking, Parking) = each((-1, -5), (25, 0))
+  expect drift_beside_pallet([aisle], from, to) is some(drift) and drift < 0.1
+}

@@ -160,6 +160,32 @@ static void it_recovers_from_a_shove(Shove shove, Goods goods, uint64_t seed) {
   robot_free(&robot);
 }
 
+// Returns a number that changes if any cell of the map does.
+static uint64_t digest_of_map(const Robot *robot) {
+  scrubmap_Area area = scrubmap_Mapper_area(&robot->mapper);
+  uint64_t digest = 0;
+  for (scrubmap_Cell cell = {.y = area.bottom}; cell.y < area.bottom + (int64_t)area.height; cell.y++) {
+    for (cell.x = area.left; cell.x < area.left + (int64_t)area.width; cell.x++) {
+      digest = 31 * digest + (uint64_t)(1e6 * scrubmap_Mapper_blocked_chance(&robot->mapper, &cell));
+    }
+  }
+  return digest;
+}
+
+// The driver goes on as usual for `scan_count` scans, so it turns the robot on the spot.
+static void it_is_lost_and_spoils_nothing_until_it_is_put_back(Shove carry, Goods goods, uint64_t seed, int scan_count) {
+  Store store;
+  Robot robot = robot_in_an_aisle(&store, goods, seed);
+  uint64_t before = digest_of_map(&robot);
+  push(&robot, carry, 1);
+  EXPECT(!explore(&robot, robot.scan_count + scan_count));
+  EXPECT(robot.lost_count == 1 + scan_count && digest_of_map(&robot) == before);
+
+  push(&robot, (Shove){-carry.along, -carry.across, -carry.turn}, 5);
+  EXPECT(robot.lost_count == 1 + scan_count && knows_its_pose(&robot));
+  robot_free(&robot);
+}
+
 // Shows that the comparison can see the fault that the tests above rule out.
 static void a_board_in_front_of_a_mapped_wall_counts_as_two(void) {
   Store store = store_new(16, 12);
@@ -257,6 +283,21 @@ static void run_shoves(void) {
   }
 }
 
+static void run_carries(void) {
+  for (uint64_t seed = 1; seed <= 2; seed++) {
+    Goods goods = seed == 1 ? GOODS_REPEATING : GOODS_RANDOM;
+    it_is_lost_and_spoils_nothing_until_it_is_put_back((Shove){.along = 3}, goods, seed, 5);
+    it_is_lost_and_spoils_nothing_until_it_is_put_back((Shove){.along = -2}, goods, seed, 5);
+    it_is_lost_and_spoils_nothing_until_it_is_put_back((Shove){.turn = M_PI / 2}, goods, seed, 5);
+  }
+  it_is_lost_and_spoils_nothing_until_it_is_put_back((Shove){.turn = M_PI / 2}, GOODS_NONE, 1, 5);
+
+  // These goods look the same the other way round. One of these runs once drifted into that, and
+  // the other slid into a shelf.
+  it_is_lost_and_spoils_nothing_until_it_is_put_back((Shove){.turn = -1.57}, GOODS_REPEATING, 3, 60);
+  it_is_lost_and_spoils_nothing_until_it_is_put_back((Shove){.turn = 1.57}, GOODS_REPEATING, 5, 160);
+}
+
 static void run_the_rest(void) {
   the_largest_map_can_be_planned_on();
   a_parked_robot_maps_only_what_it_sees();
@@ -274,6 +315,7 @@ int main(int argc, char **argv) {
   if (argc > 1 && strcmp(argv[1], "laps") == 0) run_laps();
   else if (argc > 1 && strcmp(argv[1], "long-rows") == 0) run_long_rows();
   else if (argc > 1 && strcmp(argv[1], "shoves") == 0) run_shoves();
+  else if (argc > 1 && strcmp(argv[1], "carries") == 0) run_carries();
   else run_the_rest();
   puts("All passed.");
 }

@@ -216,7 +216,7 @@ fn Particle.find_slip(self, view: View, wheels: Motion, gripped: Alignment) -> M
     heading_spread: guess.heading_spread + 0.2,
   }
 
-  var motion: Motion? = none
+  var best: Pose? = none
   var misfit_to_beat = gripped.misfit - slip_margin
   if misfit_to_beat <= 0.0 { return none }
 
@@ -230,13 +230,16 @@ fn Particle.find_slip(self, view: View, wheels: Motion, gripped: Alignment) -> M
 
       alignment = align(@grid, view, loose, start)
       if alignment.misfit < misfit_to_beat {
-        motion = @pose.motion_to(alignment.pose)
+        best = alignment.pose
         misfit_to_beat = alignment.misfit
       }
     }
   }
 
-  motion
+  // A near pallet has more patches than a far wall, so a slip mustn't make the hits fit worse.
+  slipped = try best
+  harm = clash_of(@grid, view, slipped).total() - clash_of(@grid, view, gripped.pose).total()
+  if harm > 0.0 { none } else { @pose.motion_to(slipped) }
 }
 
 // How far the leader's log-weight may trail before it's replaced. Without this, noise would keep

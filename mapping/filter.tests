@@ -162,18 +162,29 @@ fn drift_beside_pallet(floor: [Block], from: Parking?, to: Parking?) -> F64? {
   filter.leader().pose.position().length()
 }
 
-test "a pallet that comes, goes or is pushed along doesn't lose the robot" (
+const aisle_end = Block { left: 5.0, bottom: -5.0, right: 5.2, top: 5.0 }
+
+test "a pallet that comes, goes or is pushed along neither loses the robot nor moves it" (
   from: Parking?,
   to: Parking?,
   goods: Goods,
 ) {
   set_time_limit(120s)
   shelves = stocked_shelf(1.6, goods) + stocked_shelf(-1.7, goods)
+
+  // If the pallet is the only landmark, a shove can give the very same scans. So it may move the
+  // robot then, but not once the aisle's end is in view.
   expect drift_beside_pallet(shelves, from, to) is not none
+  expect drift_beside_pallet(shelves + [aisle_end], from, to) is some(drift) and drift < 0.1
 }
 
 test "a pallet that's pushed down a plain aisle isn't taken for a shove" {
   aisle = Block { left: -50.0, bottom: -0.71, right: 50.0, top: 1.66 }
   (from, to): (Parking, Parking) = each((-1, -5), (25, 0))
   expect drift_beside_pallet([aisle], from, to) is some(drift) and drift < 0.1
+}
+
+test "a pallet that's pushed a little way isn't taken for a slip, when the aisle's end says no" {
+  shelves = stocked_shelf(1.6, [3, 0]) + stocked_shelf(-1.7, [3, 0])
+  expect drift_beside_pallet(shelves + [aisle_end], 2, 16) is some(drift) and drift < 0.1
 }

@@ -8,9 +8,10 @@ if [ $# -gt 0 ]; then
   dist/scrubber "$@" > "$report" &&
     grep -q ' 0 drawn twice' "$report" &&
     grep -q 'Floor: 100.00% open' "$report" &&
+    grep -q '^Lost for 0 scans' "$report" &&
     grep -q 'and stayed 0\.' "$report" &&
     verdict=passed || verdict=FAILED
-  printf '%s: scrubber %s\n%s\n' $verdict "$*" "$(tail -n 6 "$report")"
+  printf '%s: scrubber %s\n%s\n' $verdict "$*" "$(tail -n 7 "$report")"
   [ $verdict = passed ]
   exit
 fi

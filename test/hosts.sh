@@ -9,4 +9,5 @@ for goods in "" --stocked; do
   dist/scrubber $goods 1 16 12 > dist/report.txt
   grep -q '^The map is finished' dist/report.txt
   grep -q ' 0 drawn twice' dist/report.txt
+  grep -q '^Lost for 0 scans' dist/report.txt
 done

@@ -84,6 +84,7 @@ void print_report(const Robot *robot) {
          robot->scan_count, robot->least_clearance);
   printf("Position error: %.2f m now, %.2f m at worst, and %.1f m by the wheels alone.\n", robot_error(robot),
          robot->worst_error, hypot(robot->wheels_only.x - robot->truth.x, robot->wheels_only.y - robot->truth.y));
+  printf("Lost for %ld scans.\n", robot->lost_count);
   printf("Floor: %.2f%% open, %.2f%% wrongly blocked, %.2f%% unseen.\n", 100 * counts.open_floor / floor_count,
          100 * counts.blocked_floor / floor_count, 100 * counts.unknown_floor / floor_count);
   printf("Points on walls: %d drawn once, %d drawn twice, %d not drawn.\n", counts.single_walls,

@@ -89,7 +89,7 @@ static void one_wall_is_still_one_after_a_lap(uint64_t seed) {
 
   Comparison counts = compare_with_truth(&robot);
   EXPECT(hypot(robot.wheels_only.x - robot.truth.x, robot.wheels_only.y - robot.truth.y) > 5);
-  EXPECT(robot_error(&robot) < 0.05);
+  EXPECT(robot_error(&robot) < 0.05 && robot.lost_count == 0);
   EXPECT(counts.doubled_walls == 0 && counts.single_walls > 700);
   robot_free(&robot);
 }

@@ -69,6 +69,14 @@ export fn Mapper.update(edit self, scan: Scan, wheels: Motion) -> Estimate fails
   // A scan that's refused changes nothing.
   claim if fails { identical(self, old self) }
 
+  // A robot that's lost leaves the map as it was.
+  claim if succeeds and result.is_lost {
+    every cell: Cell {
+      @ground(cell) == (old self).ground(cell)
+        and identical(@blocked_chance(cell), (old self).blocked_chance(cell))
+    }
+  }
+
   // Plans go by the estimate that the caller was given, and by every hit in this scan.
   claim if succeeds {
     @cell() == result.pose.position().cell() and @filter.is_lost == result.is_lost

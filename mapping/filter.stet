@@ -48,6 +48,8 @@ fn Filter.scaled(self, reported: Motion) -> Motion {
 }
 
 pub fn Filter.update(edit self, beams: [Beam], reported: Motion) {
+  claim if @is_lost { identical(@leader().grid, (old self).leader().grid) }
+
   view = View.new(beams)
   wheels = @scaled(reported)
   gripped = @leader().align_after(view, Move.new(wheels))

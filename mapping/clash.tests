@@ -26,6 +26,7 @@ test "a pallet that moves is both nearer and further, but only on one side" {
   moved = Block { ..pallet, bottom: 0.5, top: 1.5 }
   clash = clash_between([room, pallet], [room, moved])
   expect clash.nearer > 0.5 and clash.further > 0.5 and clash.scattered == 0.0
+  expect clash.could_be_a_change()
 }
 
 test "a room that has shifted can't be put down to a change" {

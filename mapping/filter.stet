@@ -74,7 +74,7 @@ pub fn Filter.update(edit self, beams: [Beam], reported: Motion) {
 
   // Drawing a scan that fits nowhere would spoil the map.
   was_lost = @is_lost
-  @set_lost(not @fits_some_map(view, steps))
+  @set_lost(not @fits_some_map(view, steps, aligned))
   if @is_lost {
     // A lost robot turns on the spot. By the wheels, its heading would drift until the aisle fitted
     // the other way round.
@@ -132,9 +132,13 @@ fn Filter.trusted_turn(self, measured: F64?, on_map: Motion) -> F64? {
 }
 
 // A robot that's lost tries scan after scan, so it takes one that fits well to find it again.
-fn Filter.fits_some_map(self, view: View, steps: [Step]) -> Bool {
+fn Filter.fits_some_map(self, view: View, steps: [Step], aligned: Motion) -> Bool {
+  // The compass can hold every step a little askew, so the leader's own alignment counts too.
+  is_in_place = not @is_lost and @new_clash(view, aligned).is_slight()
   for index, step in steps {
     if fits_nowhere(step.alignment, view.patches) { continue }
+    if is_in_place { return true }
+
     clash = clash_of(@particles[index].grid, view, step.alignment.pose).above(@usual_clash)
     if clash.is_slight() or (not @is_lost and clash.could_be_a_change()) { return true }
   }
@@ -209,6 +213,9 @@ fn Particle.align_after(self, view: View, move: Move) -> Alignment {
 // can account for one or two.
 const slip_margin = 3.0
 
+// Two poses that fit equally well can differ by a far hit or two, which is this much clash.
+const clash_noise = 0.15
+
 // Returns how the robot really moved, if the scan shows that its wheels slipped or it was pushed.
 fn Particle.find_slip(self, view: View, wheels: Motion, gripped: Alignment) -> Motion? {
   guess = Move.new(wheels).guess_from(@pose)
@@ -241,7 +248,7 @@ fn Particle.find_slip(self, view: View, wheels: Motion, gripped: Alignment) -> M
   // A near pallet has more patches than a far wall, so a slip mustn't make the hits fit worse.
   slipped = try best
   harm = clash_of(@grid, view, slipped).total() - clash_of(@grid, view, gripped.pose).total()
-  if harm > 0.0 { none } else { @pose.motion_to(slipped) }
+  if harm > clash_noise { none } else { @pose.motion_to(slipped) }
 }
 
 // How far the leader's log-weight may trail before it's replaced. Without this, noise would keep

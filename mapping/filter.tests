@@ -188,3 +188,15 @@ test "a pallet that's pushed a little way isn't taken for a slip, when the aisle
   shelves = stocked_shelf(1.6, [3, 0]) + stocked_shelf(-1.7, [3, 0])
   expect drift_beside_pallet(shelves + [aisle_end], 2, 16) is some(drift) and drift < 0.1
 }
+
+test "a compass that's a little off for one scan doesn't lose the robot" {
+  hall = Block { left: -5.02, bottom: -4.53, right: 5.01, top: 4.48 }
+  var filter = Filter.new(2, 1), sensor = Sensor { max_range: 8.0, noise: 0.02 }
+  for _ in 0..6 { filter.update(sensor.beams([hall], Pose {}), Motion {}) }
+
+  // Only the compass sees this turn, so it will report a turn back.
+  turned = sensor.beams([hall], Pose { heading: 0.022 })
+  _ = filter.compass.measure_turn(turned, View.new(turned), Motion { turn: 0.022 })
+  filter.update(sensor.beams([hall], Pose {}), Motion {})
+  expect not filter.is_lost
+}

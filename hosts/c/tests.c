@@ -265,8 +265,9 @@ static void the_largest_map_can_be_planned_on(void) {
 
 static void run_laps(void) {
   for (uint64_t seed = 1; seed <= 3; seed++) one_wall_is_still_one_after_a_lap(seed);
-  one_wall_is_still_one_after_a_lap_of_stocked_shelves(3);
 }
+
+static void run_stocked_lap(void) { one_wall_is_still_one_after_a_lap_of_stocked_shelves(3); }
 
 static void run_long_rows(void) {
   a_long_aisle_that_starts_where_a_lap_closes_is_drawn_true(GOODS_REPEATING, 2);
@@ -311,11 +312,14 @@ static void run_the_rest(void) {
   it_maps_all_that_it_can_reach_and_touches_nothing((Sensor){.max_range = 5, .field_of_view = 240}, 3);
 }
 
+// Each group has a script in test/.
 int main(int argc, char **argv) {
-  if (argc > 1 && strcmp(argv[1], "laps") == 0) run_laps();
-  else if (argc > 1 && strcmp(argv[1], "long-rows") == 0) run_long_rows();
-  else if (argc > 1 && strcmp(argv[1], "shoves") == 0) run_shoves();
-  else if (argc > 1 && strcmp(argv[1], "carries") == 0) run_carries();
+  const char *group = argc > 1 ? argv[1] : "";
+  if (strcmp(group, "laps") == 0) run_laps();
+  else if (strcmp(group, "stocked-lap") == 0) run_stocked_lap();
+  else if (strcmp(group, "long-rows") == 0) run_long_rows();
+  else if (strcmp(group, "shoves") == 0) run_shoves();
+  else if (strcmp(group, "carries") == 0) run_carries();
   else run_the_rest();
   puts("All passed.");
 }

@@ -9,9 +9,10 @@ None.
 2. The robot is never sent through something that its latest scan saw.
 3. The map is called finished only when no unexplored edge that the robot can reach remains.
 4. After a lap around the shelves, one wall still shows as one wall, whatever goods are on them.
-   README.md gives the limit for long, plain rows.
+   README.md gives the limits for long rows, both plain and with goods.
 5. A worker who walks past doesn't stay on the map, and a wall doesn't fade from it.
 6. A scan that's refused changes neither the map nor the robot's position.
+7. A robot that's lost is sent nowhere, and its scans don't change the map.
 
 ## Other rules
 - The body is a circle, with the sensor at its center. A scan is taken as made at one instant, with
@@ -27,8 +28,13 @@ None.
 - Routes keep about half a meter between the body and obstacles where there's room.
 - Near edges rank above far ones, and wide ones above narrow ones, with distance counting for more. An
   edge's worth halves for every 10 scans that the robot has taken in its square meter.
-- The robot is lost when over 60% of the flat surface in a scan, and more than about 2.5 m of it,
-  contradicts the map. That scan isn't drawn. The library doesn't search the map for where it might be.
+- When a scan suddenly contradicts the map on more than one side, the library looks for a pose where
+  it fits, within 1.2 m and 0.9 radians. It doesn't search the rest of the map.
+- If there's none, the robot is lost, unless things that only arrived or only left could explain the
+  scan. It's also lost when over 60% of the flat surface in a scan, and more than about 2.5 m of it,
+  contradicts the map.
+- It stays lost until a scan fits about as well as the last one that was drawn. So put it back facing
+  the way that it now believes it does, with nothing large changed nearby.
 - The map and the position are those of the likeliest particle, so both can shift when a lap closes.
 - In the demo's printout, a face is drawn twice if its blocked cells have a gap of over 15 cm between
   them, or are over 35 cm thick. One line that's over 30 cm from the truth is out of place.

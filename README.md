@@ -11,11 +11,12 @@ robot with a particle filter, and returns routes to the unexplored edges most wo
 This leaves a simulated robot in a 30 by 20 m supermarket, with slipping wheels, a dusty sensor and a
 worker in one aisle. After about half a minute it prints its map over the truth, and then:
 
-    Drove 237 m, with 1989 scans, and stayed 0.20 m clear of everything.
-    Position error: 0.01 m now, 0.21 m at worst, and 17.3 m by the wheels alone.
+    Drove 228 m, with 1876 scans, and stayed 0.20 m clear of everything.
+    Position error: 0.01 m now, 0.20 m at worst, and 20.4 m by the wheels alone.
+    Lost for 0 scans.
     Floor: 100.00% open, 0.00% wrongly blocked, 0.00% unseen.
-    Points on walls: 1289 drawn once, 0 drawn twice, 27 not drawn.
-    Of those drawn once, 0 are over 0.3 m out of place, and the worst is 0.11 m out.
+    Points on walls: 1313 drawn once, 0 drawn twice, 3 not drawn.
+    Of those drawn once, 0 are over 0.3 m out of place, and the worst is 0.08 m out.
     The map is finished.
 
 A face is drawn twice if the map has two lines of blocked cells for it, and the picture marks it with
@@ -78,7 +79,7 @@ call, and hosts/c/driver.c handles each kind of plan:
 | `finished` | No edge that the robot can reach is unexplored | Stop |
 | `wait` | Something that was just seen is in the way | Scan again |
 | `cramped` | The robot isn't on enough known open floor | Scan again, turn or edge away |
-| `lost` | The latest scan doesn't fit the map | Turn and scan again |
+| `lost` | The latest scan doesn't fit the map | Turn and scan again. If that goes on, have it put back, or start a new map |
 
 Someone who stands still is an obstacle until the robot sees that they've gone, even in the only
 doorway. So the map can be finished without the room behind them.
@@ -86,9 +87,10 @@ doorway. So the map can be finished without the room behind them.
 An edge that the sensor can never settle, such as glass, goes to the back of the ranking, but keeps
 the map unfinished. The firmware decides when to stop.
 
-On one desktop core, with 30 particles and 360 beams, an update takes about 14 ms, and a plan about
-25 ms for each 1,000 m² of open floor. A 100 by 60 m store took about 80 MB. Running out of memory
-aborts the process, unless the call is inside `scrubmap_TRY`.
+On one desktop core, with 30 particles and 360 beams, an update takes about 17 ms, or 75 ms while the
+robot is lost or just after a shove. A plan takes about 25 ms for each 1,000 m² of open floor. A 100 by
+60 m store took about 80 MB. Running out of memory aborts the process, unless the call is inside
+`scrubmap_TRY`.
 
 ## What's proved
 These are about the map as the library has it, and where it believes the robot is. They cover every
@@ -102,7 +104,9 @@ call that returns.
 - **Finished means finished.** The plan is `finished` exactly when the robot isn't lost, has room where
   it stands, and couldn't get any part of itself onto an unknown cell, even if all of them were open.
   Room is counted in whole cells, so a gap with less than 10 to 30 cm to spare counts as closed.
-- **A refused scan changes nothing.**
+- **A refused scan changes nothing.** Which scans are refused is only tested.
+- **A robot that's lost is sent nowhere, and its scan doesn't change the map.** Noticing that it's lost
+  is only tested.
 - **Each scan counts as a visit** to the square meter that the robot is in. That this lowers an edge's
   rank is only tested.
 
@@ -113,31 +117,58 @@ call that returns.
 - That a straight aisle is mapped straight, for goods that the test draws at random.
 - That a passing worker fades and a wall doesn't, and that particles differ where a scan can't tell
   them apart.
-- That a robot that's carried to a different room is noticed. One that's moved within an aisle may not be.
+- That the robot finds its pose again after a shove in a stocked aisle, and is lost when it's carried
+  further or to a different room, until it's put back. The sizes are under Limits.
+- That a pallet that comes, goes or is pushed by doesn't make the robot lost, and nor does an ordinary
+  night.
 - That routes are the cheapest and are ranked well, that exploring comes to an end, and that no input
   makes a call panic.
 
 ## Limits
+### Long rows
 Down a plain aisle that's longer than the sensor can see, only the wheels say how far the robot has
-come. So long, plain rows can be drawn out of place, or twice. These nights had the 8 m sensor and
-flat shelves. They were run before mapping/compass.stet was added, as were the printout and times above:
+come. So long, plain rows can be drawn out of place, or twice. Goods on the shelves help. These nights
+had the 8 m sensor:
 
-| Rows | Store | Nights with a doubled wall |
-|-|-|-|
-| 14 m | 55 by 35 m | 0 of 8 |
-| 21 m | 30 by 20 m | 0 of 6 |
-| 17 m | 100 by 60 m | 1 of 1, at 11 of about 13,400 points |
-| 30 m | 39 by 35 m | 2 of 4, with walls up to 0.7 m out of place |
-| 46 m | 55 by 35 m | 1 of 4, with walls up to 0.9 m out of place |
+| Rows | Store | Shelves | Nights with a doubled wall | Walls were out of place by up to |
+|-|-|-|-|-|
+| 14 m | 55 by 35 m | Flat | 0 of 8 | 0.3 m |
+| 21 m | 30 by 20 m | Flat | 0 of 6 | 0.1 m |
+| 30 m | 39 by 35 m | Flat | 0 of 4 | 0.2 m |
+| 46 m | 55 by 35 m | Flat | 6 of 8 | 1.9 m |
+| 14 m | 55 by 35 m | Goods | 0 of 12 | 0.3 m |
+| 30 m | 39 by 35 m | Goods | 0 of 8 | 0.3 m |
+| 46 m | 55 by 35 m | Goods | 0 of 8 | 0.3 m |
 
-With goods on 46 m rows, 0 of 8 nights had a doubled wall, and walls were up to 0.4 m out of place.
+A plain corridor counts too. On one night of an earlier build, the 33 m stockroom came out 0.5 m out
+of place. A flat 100 by 60 m store was last run before mapping/compass.stet was added, and had 11 of
+about 13,400 points doubled.
 
 Walls that were only seen from afar can keep some unknown cells, at up to 5% of their points.
+
+### Shoves
+The robot was moved in an aisle of a 20 by 14 m store, with its wheels reporting nothing. Each kind of
+shelf had 10 runs. It has found its pose if that's right to 10 cm and 0.02 radians.
+
+| Move | Repeating goods | Random goods | Flat shelves |
+|-|-|-|-|
+| Turned 0.6 radians left, or 0.8 right | Found | Found | Found |
+| 0.5 m along, 0.5 m across and 0.5 radians | Found | Found | 7 found |
+| 1 m along | 9 found, and 1 about 11 cm out | Found | Not noticed |
+| 3 m along | Lost | Lost | Not noticed |
+| A quarter turn | Lost | Lost | Lost |
+| A half turn | 6 lost | Lost | Not noticed |
+| To the next aisle | Not noticed | 8 lost | Not noticed |
+
+Where there's a count, the other runs went on with a wrong pose, which spoils the map. In a flat aisle,
+a move along it looks like the far wall coming or going. A half turn, or a move to the next aisle, can
+leave the view much as it was. And if a pallet is the only landmark in a plain aisle, pushing it can
+move the robot's position with it.
 
 ## Where things are
 | Path | What it has |
 |-|-|
 | scrubmap.stet | What C calls |
-| mapping/ | Scans, the grid, alignment and the particle filter |
+| mapping/ | Scans, the grid, alignment, shoves and the particle filter |
 | planning/ | The search for edges and their ranking. rules.stet defines the words in the claims |
 | hosts/c/ | The simulated store and robot, the driving, the printout and the C tests |

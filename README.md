@@ -160,7 +160,7 @@ shelf had 10 runs. It has found its pose if that's right to 10 cm and 0.02 radia
 | A half turn | 6 lost | Lost | Not noticed |
 | To the next aisle | Not noticed | 8 lost | Not noticed |
 
-Where there's a count, the other runs went on with a wrong pose, which spoils the map. In a flat aisle,
+A run that's neither found nor lost goes on with a wrong pose, which spoils the map. In a flat aisle,
 a move along it looks like the far wall coming or going. A half turn, or a move to the next aisle, can
 leave the view much as it was. And if a pallet is the only landmark in a plain aisle, pushing it can
 move the robot's position with it.

@@ -85,6 +85,37 @@ test "it learns that the wheels lose a tenth of the way" {
   expect filter.wheel_scale.is_near(0.9, 0.015)
 }
 
+// A plain aisle whose only landmark is the end that the robot starts by.
+const dead_end = Block { left: -1.02, bottom: -0.93, right: 90.0, top: 0.88 }
+
+// Drives up and down near the aisle's end for 24 m, and then 45 m away from it. Returns how far
+// along the aisle the estimate is then out. The robot covers `grip` of what its wheels report, and
+// slides a further `slides[step]` meters on some steps by the end.
+fn drift_from_dead_end(grip: F64, slides: Map<Int, F64>, seed: u64) -> F64 {
+  var sensor = Sensor { max_range: 8.0, noise: 0.02, rng: random.new(seed) }
+  var filter = Filter.new(1, seed), truth = Pose {}
+
+  // This sets the walls at an angle to the map's cells.
+  filter.update([], Motion { turn: 1.6 * sensor.rng.float() })
+  for _ in 0..8 { filter.update(sensor.beams([dead_end], truth), Motion {}) }
+  start = filter.leader().pose
+  for step in 0..460 {
+    forward = if step < 160 and step % 40 >= 20 { -0.15 } else { 0.15 }
+    truth.x += grip * forward + (slides.get(step) else 0.0)
+    filter.update(sensor.beams([dead_end], truth), Motion { forward })
+  }
+
+  start.motion_to(filter.leader().pose).forward - truth.x
+}
+
+test "wheels that are exact aren't made worse by a plain aisle" {
+  expect drift_from_dead_end(1.0, Map(), each(1, 2, 3)).abs() < 0.15
+}
+
+test "one slide isn't held against the wheels all down the next plain aisle" {
+  expect drift_from_dead_end(1.0, Map.of_pairs([(170, each(-0.12, 0.12))]), 1).abs() < 0.15
+}
+
 // Drives 12 m down a stocked aisle, and returns how the estimate then differs from the truth. With
 // one particle, nothing can make up for a lean in aligning scans.
 fn drift_down_aisle(left: Goods, right: Goods, is_clockwise: Bool, seed: u64) -> Motion {

@@ -24,6 +24,7 @@ mkdir -p dist/nights
       for seed in $(seq 1 4); do echo "$goods --no-cross-aisles $seed $width 35"; done
     done
   done
+  for seed in $(seq 1 8); do echo "--no-cross-aisles $seed 55 35"; done
   for seed in $(seq 1 8); do echo "--stocked $seed 55 35"; done
   for seed in $(seq 9001 9004); do echo "--random-goods $seed 55 35"; done
   for seed in $(seq 1 8); do echo "$seed 55 35"; done

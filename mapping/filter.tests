@@ -116,6 +116,14 @@ test "one slide isn't held against the wheels all down the next plain aisle" {
   expect drift_from_dead_end(1.0, Map.of_pairs([(170, each(-0.12, 0.12))]), 1).abs() < 0.15
 }
 
+// A wall that's 30 cm out is out of place. Each run is too long to try hundreds of.
+test "a plain aisle comes out the right length, whatever the wheels' grip and earlier slides" {
+  seed = u64(each(1..=10))
+  var rng = random.new(seed), slides = Map<Int, F64>()
+  for _ in 0..rng.below(6) { slides[rng.below(180)] = 0.3 * rng.float() - 0.15 }
+  expect drift_from_dead_end(0.9 + 0.15 * rng.float(), slides, seed).abs() < 0.3
+}
+
 // Drives 12 m down a stocked aisle, and returns how the estimate then differs from the truth. With
 // one particle, nothing can make up for a lean in aligning scans.
 fn drift_down_aisle(left: Goods, right: Goods, is_clockwise: Bool, seed: u64) -> Motion {

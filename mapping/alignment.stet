@@ -45,6 +45,19 @@ pub fn fit_hits(edit pose: Pose, grid: Grid, view: View, guess: Guess) -> F64 {
   heading_spread
 }
 
+// In meters. Goods or an aisle's end leave less doubt than this. Noise makes a plain wall seem
+// rough, but still leaves 3 cm or more.
+const most_distance_doubt = 0.02
+
+// Returns true if the scan alone shows how far forward the robot is, when it's aligned at `pose`.
+pub fn shows_distance(grid: Grid, view: View, pose: Pose) -> Bool {
+  anywhere = Guess { pose, position_spread: 1.0, heading_spread: 1.0 }
+  correction =
+    correction_for(pose, view.hits, anywhere, hit => pull_on_hit(grid, pose.position(), hit))
+  facing = unit_vector(pose.heading)
+  correction.spread_along([facing.x, facing.y, 0.0]) < most_distance_doubt
+}
+
 // Says that a patch or a hit belongs `gap` meters along `normal`, and how unsure that is.
 type Pull { normal: Point, gap: F64, variance: F64 }
 
@@ -55,6 +68,19 @@ inline fn improve(
   guess: Guess,
   pull_on: fn(Patch) -> Pull?,
 ) -> F64 {
+  correction = correction_for(pose, patches, guess, pull_on)
+  [x, y, turn] = correction.mean()
+  pose = Pose { x: pose.x + x, y: pose.y + y, heading: normalized(pose.heading + turn) }
+  correction.spread_along([0.0, 0.0, 1.0])
+}
+
+// Returns what the guess and the pulls say about how the pose should change.
+inline fn correction_for(
+  pose: Pose,
+  patches: [Patch],
+  guess: Guess,
+  pull_on: fn(Patch) -> Pull?,
+) -> Gaussian {
   to_guess = [
     guess.pose.x - pose.x,
     guess.pose.y - pose.y,
@@ -70,9 +96,7 @@ inline fn improve(
     correction.observe([normal.x, normal.y, leverage], gap, 1.0 / variance)
   }
 
-  [x, y, turn] = correction.mean()
-  pose = Pose { x: pose.x + x, y: pose.y + y, heading: normalized(pose.heading + turn) }
-  correction.heading_spread()
+  correction
 }
 
 // What's far from its surface may be a worker, so its variance is multiplied by this.

@@ -3,7 +3,7 @@
 
 import random { Rng }
 import ../geometry { Motion, Pose, normalized }
-import ./alignment { Alignment, Guess, align }
+import ./alignment { Alignment, Guess, align, shows_distance }
 import ./clash { Clash, clash_of }
 import ./compass { Compass }
 import ./grid { Grid }
@@ -11,15 +11,14 @@ import ./move { Move }
 import ./patch { Patch, View }
 import ./scan { Beam }
 import ./shove { clash_per_meter, likeliest_pose }
+import ./wheels { WheelScale }
 
 pub type Particle { pub readonly pose: Pose, pub readonly grid: Grid, log_weight: F64 }
 
 pub type Filter {
   particles: List<Particle>,
   leader_index: Size,
-  // The share of the wheels' distance that the robot really covers. It's learned where scans can
-  // tell, and keeps the error small down a plain aisle, where they can't.
-  wheel_scale: F64 = 1.0,
+  wheel_scale: WheelScale = WheelScale.new(),
   // This is true if the latest scan contradicted every particle's map.
   pub readonly is_lost: Bool = false,
   // How much the latest scan that was drawn contradicted the leader's map.
@@ -40,18 +39,14 @@ pub fn Filter.leader(self) -> read Particle { @particles[@leader_index] }
 
 // Returns where the robot would be if there were only the wheels to go by.
 pub fn Filter.expected_pose(self, reported: Motion) -> Pose {
-  @leader().pose.after(@scaled(reported))
-}
-
-fn Filter.scaled(self, reported: Motion) -> Motion {
-  Motion { ..reported, forward: reported.forward * @wheel_scale }
+  @leader().pose.after(@wheel_scale.applied_to(reported))
 }
 
 pub fn Filter.update(edit self, beams: [Beam], reported: Motion) {
   claim if @is_lost { identical(@leader().grid, (old self).leader().grid) }
 
   view = View.new(beams)
-  wheels = @scaled(reported)
+  wheels = @wheel_scale.applied_to(reported)
   gripped = @leader().align_after(view, Move.new(wheels))
   slip = @leader().find_slip(view, wheels, gripped)
   aligned = slip else @leader().pose.motion_to(gripped.pose)
@@ -84,7 +79,7 @@ pub fn Filter.update(edit self, beams: [Beam], reported: Motion) {
   }
 
   if slip is none and shove is none {
-    @learn_wheel_scale(steps[@leader_index].alignment.pose, wheels)
+    @learn_wheel_scale(view, steps[@leader_index].alignment.pose, wheels)
   }
 
   for index, step in steps {
@@ -151,15 +146,11 @@ fn fits_nowhere(alignment: Alignment, patches: [Patch]) -> Bool {
   alignment.misfit > max(8.0, 0.6 * F64(patches.size))
 }
 
-// The wheels' scale follows about this many meters of driving.
-const learning_distance = 8.0
-
-fn Filter.learn_wheel_scale(edit self, aligned: Pose, wheels: Motion) {
-  measured = @leader().pose.motion_to(aligned)
-  surplus = (measured.forward - wheels.forward) * wheels.forward.sign()
-
-  // Wheels that seem further off than this are stuck or spinning, which won't last.
-  @wheel_scale = (@wheel_scale + surplus / learning_distance).clamp(0.8, 1.2)
+// In a plain aisle, an alignment only gives back the wheels' own distance, with a slight lean.
+// Learning from that would add the lean up.
+fn Filter.learn_wheel_scale(edit self, view: View, aligned: Pose, wheels: Motion) {
+  if not shows_distance(@leader().grid, view, aligned) { return }
+  @wheel_scale.learn(wheels.forward, @leader().pose.motion_to(aligned).forward)
 }
 
 // Where a scan puts a particle, and what that takes off its log-weight.

@@ -82,7 +82,7 @@ test "it learns that the wheels lose a tenth of the way" {
     filter.update(sensor.beams([room], Pose { x }), Motion { forward })
   }
 
-  expect filter.wheel_scale.is_near(0.9, 0.015)
+  expect filter.wheel_scale.applied_to(Motion { forward: 1.0 }).forward.is_near(0.9, 0.015)
 }
 
 // A plain aisle whose only landmark is the end that the robot starts by.

@@ -49,7 +49,8 @@ pub fn Gaussian.mean(self) -> Vector {
   change
 }
 
-// Returns the heading's standard deviation, with x and y unknown too.
-pub fn Gaussian.heading_spread(self) -> F64 {
-  Gaussian { ..self, pull: [0.0, 0.0, 1.0] }.mean()[2].sqrt()
+// Returns the standard deviation along a direction that's one unit long, with the rest unknown too.
+pub fn Gaussian.spread_along(self, direction: Vector) -> F64 {
+  [x, y, turn] = Gaussian { ..self, pull: direction }.mean()
+  (x * direction[0] + y * direction[1] + turn * direction[2]).sqrt()
 }

@@ -113,3 +113,12 @@ test "a robot that's carried off is sent nowhere and spoils nothing, until it's 
   mapper.look([room], 1)
   expect mapper.plan() == :finished
 }
+
+test "a robot that's carried to open floor is lost, and doesn't wipe out the room" {
+  var mapper = Mapper.new(settings)
+  mapper.look([room], 12)
+  before = mapper.chart()
+  mapper.look([], 25)
+  expect mapper.plan() is :lost
+  expect mapper.chart() == before
+}

@@ -122,3 +122,17 @@ test "a robot that's carried to open floor is lost, and doesn't wipe out the roo
   expect mapper.plan() is :lost
   expect mapper.chart() == before
 }
+
+test "a robot that's carried to a larger room is lost, whichever of its walls are out of range" {
+  larger = Block {
+    left: room.left - each(1.5, 20.0),
+    bottom: room.bottom - each(1.5, 20.0),
+    right: room.right + each(1.5, 20.0),
+    top: room.top + each(1.5, 20.0),
+  }
+
+  var mapper = Mapper.new(settings)
+  mapper.look([room], 4)
+  mapper.look([larger], 2)
+  expect mapper.plan() is :lost
+}

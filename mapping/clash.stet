@@ -1,5 +1,5 @@
-// Measures how much of a scan contradicts a map, hit by hit. That's fine enough to tell one stretch
-// of a stocked aisle from another, which patches can't.
+// Measures how much of a scan contradicts a map, beam by beam. That's fine enough to tell one
+// stretch of a stocked aisle from another, which patches can't.
 
 import math { pi, tau }
 import ../geometry { Point, Pose, cell_size, unit_vector }
@@ -55,6 +55,14 @@ pub fn clash_of(grid: Grid, view: View, pose: Pose) -> Clash {
     }
 
     sectors[sector_of(hit.center)] += width
+  }
+
+  // A beam that meets nothing has seen further than any wall that the map has in its way.
+  for beam in view.clear_beams {
+    distance = grid.wall_across(pose.position(), beam.turned(facing)) else continue
+    width = min(distance, surest_range) * view.beam_angle
+    clash.further += width
+    sectors[sector_of(beam.direction)] += width
   }
 
   Clash { ..clash, scattered: sectors.sum() - most_in_a_third(sectors) }

@@ -22,6 +22,13 @@ test "the wall behind a pallet that has left is further than the map" {
   expect clash.nearer == 0.0 and 0.5 < clash.further < 2.0
 }
 
+test "beams that meet nothing clash with a wall that they cross, and not one that they graze" {
+  expect clash_between([pallet], []).further.is_near(1.0, 0.15)
+
+  aisle = Block { left: -50.0, bottom: -each(0.33, 0.9), right: 50.0, top: 0.88 }
+  expect clash_between([aisle], [aisle]).total() == 0.0
+}
+
 test "a pallet that moves is both nearer and further, but only on one side" {
   moved = Block { ..pallet, bottom: 0.5, top: 1.5 }
   clash = clash_between([room, pallet], [room, moved])

@@ -88,7 +88,7 @@ pub fn Filter.update(edit self, beams: [Beam], reported: Motion) {
   }
 
   @choose_survivors()
-  if not view.hits.is_empty() {
+  if not view.hits.is_empty() or not view.clear_beams.is_empty() {
     @usual_clash = clash_of(@leader().grid, view, @leader().pose)
   }
 

@@ -56,7 +56,7 @@ fn Grid.cover(edit self, area: Area) {
 pub fn Grid.draw(edit self, pose: Pose, beams: [Beam]) {
   origin = pose.position()
   facing = unit_vector(pose.heading)
-  rays = beams.map(beam => Beam { ..beam, direction: beam.direction.turned(facing) })
+  rays = beams.map(beam => beam.turned(facing))
 
   var area = Area.around(origin.cell(), 0)
   for ray in rays {
@@ -111,6 +111,18 @@ pub fn Grid.hides(self, patch: Patch, sensor: Point) -> Bool {
   is_hidden
 }
 
+// Returns how far it is to the first wall that a ray goes right through, and well beyond.
+pub fn Grid.wall_across(self, origin: Point, ray: Beam) -> F64? {
+  var distance: F64? = none
+  for_cells_before_end(origin, Beam { ..ray, length: ungrazed_share * ray.length }, cell => {
+    if distance is none and @wall_in(cell) is some(surface) and @is_astride(cell, origin, ray) {
+      distance = surface.minus(origin).length()
+    }
+  })
+
+  distance
+}
+
 // Returns where on the floor a blocked cell's surface is.
 fn Grid.wall_in(self, cell: Cell) -> Point? {
   spot = @spot(cell)
@@ -135,10 +147,14 @@ fn Grid.is_astride(self, cell: Cell, origin: Point, ray: Beam) -> Bool {
   has_left and has_right
 }
 
+// Beyond this share of its length, a ray may be grazing the wall that it's about to meet.
+const ungrazed_share = 0.85
+
 // A ray only counts against a surface that it goes right through, and well beyond. Otherwise rays
 // that graze a wall on their way to a later part of it would wear it away.
 fn pierces(ray: Beam, surface: Point) -> Bool {
-  ray.direction.cross(surface).abs() <= 0.025 and ray.direction.dot(surface) <= 0.85 * ray.length
+  ray.direction.cross(surface).abs() <= 0.025
+    and ray.direction.dot(surface) <= ungrazed_share * ray.length
 }
 
 // Visits each cell that a ray crosses, in order, apart from the one that it ends in.

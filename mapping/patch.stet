@@ -18,6 +18,8 @@ pub data View {
   patches: List<Patch>,
   // A hit's normal is rough, and only says which side of the surface the sensor is on.
   hits: List<Patch>,
+  // The beams that met nothing within the sensor's range.
+  clear_beams: List<Beam>,
   // About how many radians it is from one beam to the next.
   beam_angle: F64,
 }
@@ -28,6 +30,7 @@ pub fn View.new(beams: [Beam]) -> View {
   View {
     patches: runs_of(ends, widest_patch_gap).flat_map(run => patches_along(run)),
     hits: runs_of(ends, widest_hit_gap).flat_map(run => hits_along(run, span)),
+    clear_beams: beams.filter(beam => not beam.is_hit),
     beam_angle: least_angle_between(beams),
   }
 }

@@ -24,6 +24,11 @@ pub data Beam { direction: Point, length: F64, is_hit: Bool }
 
 pub fn Beam.end(self) -> Point { @direction.times(@length) }
 
+// Returns the beam as it lies on the floor, if the robot faces along `facing`.
+pub fn Beam.turned(self, facing: Point) -> Beam {
+  Beam { ..self, direction: @direction.turned(facing) }
+}
+
 // Returns where on the floor the beam ends, if the robot is at `pose`.
 pub fn Beam.end_from(self, pose: Pose) -> Point {
   pose.position().plus(@end().turned(unit_vector(pose.heading)))

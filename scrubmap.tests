@@ -104,11 +104,13 @@ test "an edge that gives no readings, like glass, drops behind another but isn't
   expect mapper.goals()[1..].has(glass)
 }
 
+const closet = Block { left: -0.9, bottom: -0.8, right: 1.7, top: 1.2 }
+
 test "a robot that's carried off is sent nowhere and spoils nothing, until it's put back" {
   var mapper = Mapper.new(settings)
   mapper.look([room], 12)
   before = mapper.chart()
-  mapper.look([Block { left: -0.9, bottom: -0.8, right: 1.7, top: 1.2 }], 12)
+  mapper.look([closet], 12)
   expect mapper.plan() == :lost and mapper.chart() == before
   mapper.look([room], 1)
   expect mapper.plan() == :finished
@@ -134,5 +136,13 @@ test "a robot that's carried to a larger room is lost, whichever of its walls ar
   var mapper = Mapper.new(settings)
   mapper.look([room], 4)
   mapper.look([larger], 2)
+  expect mapper.plan() is :lost
+}
+
+test "a scan with no readings doesn't find a robot that's lost" {
+  var mapper = Mapper.new(settings)
+  mapper.look([room], 12)
+  mapper.look([closet], 1)
+  expect mapper.update(no_readings, Motion {}).is_lost
   expect mapper.plan() is :lost
 }

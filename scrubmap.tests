@@ -146,3 +146,19 @@ test "a scan with no readings doesn't find a robot that's lost" {
   expect mapper.update(no_readings, Motion {}).is_lost
   expect mapper.plan() is :lost
 }
+
+test "a robot that's lost isn't found by a glimpse, whatever hides the rest" {
+  var mapper = Mapper.new(Settings { ..settings, particle_count: 1 }), sensor = Sensor {}
+  mapper.look([room], 4)
+  mapper.look([closet], 1)
+
+  // A beam can get no reading, meet nothing, or hit a hand that's over the sensor.
+  hidden = each(nan, F64.infinity(), 0.03)
+  (first, count) = (each(0, 45, 80, 120), each(0, 10, 30, 50))
+  var ranges = sensor.ranges([closet], Pose {})
+  for index, edit range in ranges {
+    if not first <= index < first + count { range = hidden }
+  }
+
+  expect mapper.update(sensor.scan_of(ranges), Motion {}).is_lost
+}

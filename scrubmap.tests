@@ -162,3 +162,14 @@ test "a robot that's lost isn't found by a glimpse, whatever hides the rest" {
 
   expect mapper.update(sensor.scan_of(ranges), Motion {}).is_lost
 }
+
+test "a robot that's put back is found, though a few of its beams get no reading" {
+  var mapper = Mapper.new(settings), sensor = Sensor {}
+  mapper.look([room], 4)
+  mapper.look([closet], 1)
+
+  var ranges = sensor.ranges([room], Pose { heading: 0.05 })
+  first = each(0, 45, 80, 120)
+  for index in first..first + 30 { ranges[index] = nan }
+  expect not mapper.update(sensor.scan_of(ranges), Motion {}).is_lost
+}

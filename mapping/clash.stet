@@ -15,6 +15,8 @@ pub data Clash {
   further: F64 = 0.0,
   // How much of those is outside the worst third of the circle, which one thing that moves is in.
   scattered: F64 = 0.0,
+  // What was seen just as the map has it.
+  agreed: F64 = 0.0,
 }
 
 pub fn Clash.total(self) -> F64 { @nearer + @further }
@@ -31,9 +33,19 @@ pub fn Clash.could_be_a_change(self) -> Bool {
   @is_on_one_side() or (min(@nearer, @further) <= 0.5 and @scattered <= 3.0)
 }
 
+// Returns true if the scan bears the map out about as well as usual. One that shows little has
+// little clash wherever the robot is.
+pub fn Clash.confirms_the_map(self, usual: Clash) -> Bool {
+  @agreed >= max(least_agreed, usual.agreed * 2.0 / 3.0)
+}
+
+// A hand over the sensor has less surface than this.
+const least_agreed = 1.0
+
 // Returns what's left after allowing for the usual amount, and half as much again.
 pub fn Clash.above(self, usual: Clash) -> Clash {
   Clash {
+    ..self,
     nearer: max(@nearer - 1.5 * usual.nearer, 0.0),
     further: max(@further - 1.5 * usual.further, 0.0),
     scattered: max(@scattered - 1.5 * usual.scattered, 0.0),
@@ -45,27 +57,40 @@ const surest_range = 4.0
 
 pub fn clash_of(grid: Grid, view: View, pose: Pose) -> Clash {
   facing = unit_vector(pose.heading)
-  var clash = Clash {}, sectors = [0.0; sector_count]
+  var tally = Tally { beam_angle: view.beam_angle }
   for hit in view.hits {
-    width = min(hit.center.length(), surest_range) * view.beam_angle
-    match side_of(grid, pose.position(), hit.placed(pose.position(), facing)) {
-      :nearer => clash.nearer += width
-      :further => clash.further += width
-      :neither => continue
-    }
-
-    sectors[sector_of(hit.center)] += width
+    tally.add(side_of(grid, pose.position(), hit.placed(pose.position(), facing)), hit.center)
   }
 
   // A beam that meets nothing has seen further than any wall that the map has in its way.
   for beam in view.clear_beams {
-    distance = grid.wall_across(pose.position(), beam.turned(facing)) else continue
-    width = min(distance, surest_range) * view.beam_angle
-    clash.further += width
-    sectors[sector_of(beam.direction)] += width
+    match grid.wall_across(pose.position(), beam.turned(facing)) {
+      some(distance) => tally.add(:further, beam.direction.times(distance))
+      none => tally.add(:same, beam.end())
+    }
   }
 
-  Clash { ..clash, scattered: sectors.sum() - most_in_a_third(sectors) }
+  Clash { ..tally.clash, scattered: tally.sectors.sum() - most_in_a_third(tally.sectors) }
+}
+
+// The clash so far, and how much of it is in each direction.
+type Tally {
+  beam_angle: F64,
+  clash: Clash = Clash {},
+  sectors: [F64; sector_count] = [0.0; sector_count],
+}
+
+// Counts one beam, whose width is measured at `place`, as the robot sees it.
+fn Tally.add(edit self, side: Side, place: Point) {
+  width = min(place.length(), surest_range) * @beam_angle
+  match side {
+    :nearer => @clash.nearer += width
+    :further => @clash.further += width
+    :same => @clash.agreed += width
+    :unmapped => {}
+  }
+
+  if side is :nearer | :further { @sectors[sector_of(place)] += width }
 }
 
 const sector_count = 24
@@ -86,8 +111,8 @@ fn most_in_a_third(sectors: [F64; sector_count]) -> F64 {
   most
 }
 
-// A hit is neither if it's on a surface, or on floor that's new to the map.
-type Side = nearer | further | neither
+// Where a beam ended, compared with where the map would have it end.
+type Side = nearer | further | same | unmapped
 
 // How far from a flat surface noise can put a hit, in meters.
 const widest_gap = 0.05
@@ -98,15 +123,19 @@ const surface_radius = 0.17
 fn side_of(grid: Grid, sensor: Point, hit: Patch) -> Side {
   if surface_near(grid, hit, surface_radius) is some(line) {
     gap = line.normal.dot(line.center)
-    if gap * gap <= widest_gap.powi(2) + 4.0 * line.variance_across { return :neither }
+    if gap * gap <= widest_gap.powi(2) + 4.0 * line.variance_across { return :same }
     return if gap * line.normal.dot(hit.normal) > 0.0 { :further } else { :nearer }
   }
 
   spot = grid.spot(hit.center.cell())
-  if spot.has_surface() { return :neither }
+  if spot.has_surface() { return :same }
   if grid.hides(hit, sensor) { return :further }
 
   // Beams that graze a wall can open its cells before any hits them, but not the cells behind it.
   behind = hit.center.minus(hit.normal.times(cell_size))
-  if spot.ground == :open and grid.spot(behind.cell()).ground == :open { :nearer } else { :neither }
+  if spot.ground == :open and grid.spot(behind.cell()).ground == :open {
+    :nearer
+  } else {
+    :unmapped
+  }
 }

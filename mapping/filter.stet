@@ -135,7 +135,13 @@ fn Filter.fits_some_map(self, view: View, steps: [Step], aligned: Motion) -> Boo
     if is_in_place { return true }
 
     clash = clash_of(@particles[index].grid, view, step.alignment.pose).above(@usual_clash)
-    if clash.is_slight() or (not @is_lost and clash.could_be_a_change()) { return true }
+    fits = if @is_lost {
+      clash.is_slight() and clash.confirms_the_map(@usual_clash)
+    } else {
+      clash.is_slight() or clash.could_be_a_change()
+    }
+
+    if fits { return true }
   }
 
   false

@@ -84,6 +84,19 @@ test "a worker who's meters off stops the robot too, whichever way it faces" {
   expect mapper.plan() == :wait
 }
 
+test "a worker who has left the end of an aisle doesn't keep it closed" {
+  floor = [
+    Block { left: -1.0, bottom: -9.0, right: 5.72, top: 9.0 },
+    Block { left: -1.0, bottom: 0.52, right: 4.8, top: 9.0 },
+    Block { left: -1.0, bottom: -9.0, right: 4.8, top: -0.52 },
+  ]
+
+  var mapper = Mapper.new(Settings { ..settings, body_radius_mm: 200, particle_count: 1 })
+  mapper.look(floor + [Block { left: 4.9, bottom: -0.4, right: 5.2, top: 0.4 }], 60)
+  mapper.look(floor, 150)
+  expect mapper.goals().any(goal => goal.x > 4.9)
+}
+
 // Returns where each route ends, with the best first.
 fn Mapper.goals(self) -> List<Point> {
   :explore(routes) = @plan() else return []

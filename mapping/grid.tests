@@ -51,6 +51,37 @@ test "a worker who stands still shows, and fades after leaving" {
   expect grid.ground_at(1.0, 0.0) == :open
 }
 
+// Turns between scans, so that the beams fall in new places.
+fn Grid.look_around(edit self, floor: [Block], position: Point, times: Int) {
+  var sensor = Sensor { noise: 0.02 }
+  for turn in 0..times {
+    pose = Pose { x: position.x, y: position.y, heading: F64(turn) }
+    @draw(pose, sensor.beams(floor, pose))
+  }
+}
+
+// Each is in centimeters.
+type Distance = Int where 50 <= it <= 500
+type Backdrop = Int where 30 <= it <= 200
+
+test "whatever has gone fades, however far off it was, and the wall behind it stays" (
+  distance: Distance,
+  backdrop: Backdrop,
+) {
+  set_time_limit(120s)
+  front = F64(distance) / 100.0
+  left = front + F64(backdrop) / 100.0
+  wall = Block { left, bottom: -9.0, right: left + 1.0, top: 9.0 }
+  crate = Block { left: front, bottom: -0.25, right: left, top: 0.25 }
+  var grid = Grid.new()
+  grid.look_around([wall, crate], Point { x: 0.0, y: 0.0 }, 20)
+  grid.look_around([wall], Point { x: 0.0, y: 0.0 }, 100)
+  for y in [-0.2, -0.1, 0.0, 0.1, 0.2] {
+    expect [front - 0.04, front + 0.04].all(x => grid.ground_at(x, y) == :open)
+    expect left > 5.9 or [left - 0.04, left + 0.04].any(x => grid.ground_at(x, y) == :blocked)
+  }
+}
+
 test "beams that graze a wall don't wear it away" {
   wall = Block { left: -9.0, bottom: 0.33, right: 9.0, top: 1.0 }
   var grid = Grid.new()

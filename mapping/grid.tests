@@ -90,6 +90,17 @@ test "beams that graze a wall don't wear it away" {
   for x in 32..=48 { expect grid.spot(Cell { x, y: 3 }).ground == :blocked }
 }
 
+type Standoff = Int where 30 <= it <= 300
+
+test "a wall stays on the map, from wherever it's then seen" (along: Distance, out: Standoff) {
+  set_time_limit(120s)
+  wall = Block { left: -9.0, bottom: 0.02, right: 9.0, top: 1.0 }
+  var grid = Grid.new()
+  grid.look_around([wall], Point { x: 0.0, y: -1.0 }, 10)
+  grid.look_around([wall], Point { x: F64(along) / 100.0, y: -F64(out) / 100.0 }, 40)
+  for x in -10..=10 { expect grid.spot(Cell { x, y: 0 }).ground == :blocked }
+}
+
 test "a ray visits the cells that it crosses, and no others" (x: i8, y: i8, angle: u8, length: u8) {
   origin = Point { x: F64(x) / 100.0, y: F64(y) / 100.0 }
   ray = Beam { direction: unit_vector(F64(angle)), length: F64(length) / 100.0, is_hit: true }

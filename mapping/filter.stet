@@ -45,6 +45,14 @@ pub fn Filter.expected_pose(self, reported: Motion) -> Pose {
 pub fn Filter.update(edit self, beams: [Beam], reported: Motion) {
   claim if @is_lost { identical(@leader().grid, (old self).leader().grid) }
 
+  // Any of the others may be the leader later, so their maps mustn't be spoiled either.
+  claim if @is_lost {
+    @particles.size == (old @particles).size
+      and every index in 0..@particles.size {
+        identical(@particles[index].grid, (old @particles)[index].grid)
+      }
+  }
+
   view = View.new(beams)
   wheels = @wheel_scale.applied_to(reported)
   gripped = @leader().align_after(view, Move.new(wheels))

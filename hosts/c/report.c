@@ -10,6 +10,12 @@
 
 static Mark marks[MAX_MARKS];
 
+// The robot can hem the worker in, so that they stand for long enough to be drawn.
+static bool worker_has_just_stood_at(const Store *store, double x, double y) {
+  Worker worker = store->worker;
+  return worker.fade_scans > 0 && hypot(x - worker.stop_x, y - worker.y) < WORKER_RADIUS + scrubmap_cell_size;
+}
+
 static Comparison compare(const Robot *robot, int mark_count) {
   const Store *store = robot->store;
   Comparison counts = {0};
@@ -23,7 +29,7 @@ static Comparison compare(const Robot *robot, int mark_count) {
 
   for (double y = 0; y < store->depth; y += 0.2) {
     for (double x = 0; x < store->width; x += 0.2) {
-      if (!store_is_in_the_open(store, x, y, 0.45)) continue;
+      if (!store_is_in_the_open(store, x, y, 0.45) || worker_has_just_stood_at(store, x, y)) continue;
       scrubmap_Ground ground = robot_ground_at(robot, x, y);
       counts.open_floor += ground == scrubmap_Ground_open;
       counts.blocked_floor += ground == scrubmap_Ground_blocked;

@@ -11,6 +11,7 @@ typedef struct {
   int displaced_walls;
   double widest_displacement;
   // Points of floor that the robot could stand on, outside the closet, by what the map calls them.
+  // They leave out where the worker has only just stood, which hasn't had time to fade.
   int open_floor, blocked_floor, unknown_floor;
 } Comparison;
 

@@ -9,6 +9,7 @@
 #define CLOSET_DEPTH 2.2
 #define GOODS_LENGTH 0.5
 #define DEEPEST_SETBACK 0.15
+#define SCANS_TO_FADE 20
 
 static void add_box(Store *store, Box box) {
   assert(store->box_count < MAX_BOXES);
@@ -142,6 +143,12 @@ void store_move_worker(Store *store, double robot_x, double robot_y) {
   Worker *worker = &store->worker;
   double next = worker->x + worker->pace;
   bool nears_robot = (robot_x - worker->x) * worker->pace > 0 && hypot(next - robot_x, worker->y - robot_y) < 0.9;
-  if (nears_robot || next < worker->from_x || next > worker->to_x) worker->pace = -worker->pace;
-  else worker->x = next;
+  if (nears_robot || next < worker->from_x || next > worker->to_x) {
+    worker->pace = -worker->pace;
+    worker->stop_x = worker->x;
+    worker->fade_scans = SCANS_TO_FADE;
+  } else {
+    worker->x = next;
+    if (worker->fade_scans > 0) worker->fade_scans--;
+  }
 }

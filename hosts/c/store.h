@@ -32,6 +32,8 @@ typedef enum {
 typedef struct {
   bool is_present;
   double x, y, from_x, to_x, pace;
+  double stop_x;   // Where they last stood still.
+  int fade_scans;  // For how many more scans the map may still show them there.
 } Worker;
 
 typedef struct {

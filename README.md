@@ -103,10 +103,11 @@ call that returns.
   tested.
 - **Finished means finished.** The plan is `finished` exactly when the robot isn't lost, has room where
   it stands, and couldn't get any part of itself onto an unknown cell, even if all of them were open.
-  Room is counted in whole cells, so a gap with less than 10 to 30 cm to spare counts as closed.
+  Room is counted in whole cells, so a gap with less than 10 to 30 cm to spare on the map counts as
+  closed. A real doorway needs more (see Limits).
 - **A refused scan changes nothing.** Which scans are refused is only tested.
-- **A robot that's lost is sent nowhere, and its scan doesn't change the map.** Noticing that it's lost
-  is only tested.
+- **A robot that's lost is sent nowhere, and its scan doesn't change the map,** nor any other
+  particle's. Noticing that it's lost, and that it's been put back, is only tested.
 - **Each scan counts as a visit** to the square meter that the robot is in. That this lowers an edge's
   rank is only tested.
 
@@ -114,11 +115,13 @@ call that returns.
 - That the map and the position match the real floor, and that one wall is still one wall after a lap.
   The scripts in test/ and slow/nights.sh compare them with the simulated store, with flat shelves and
   with stocked ones. No real sensor has been tried.
-- That a straight aisle is mapped straight, for goods that the test draws at random.
+- That a straight aisle is mapped straight, for goods that the test draws at random, and a plain one
+  comes out the right length.
 - That a passing worker fades and a wall doesn't, and that particles differ where a scan can't tell
   them apart.
 - That the robot finds its pose again after a shove in a stocked aisle, and is lost when it's carried
-  further or to a different room, until it's put back. The sizes are under Limits.
+  further, to a different room or to open floor, until it's put back. A scan that's blank or mostly
+  hidden doesn't end that. The sizes are under Limits.
 - That a pallet that comes, goes or is pushed by doesn't make the robot lost, and nor does an ordinary
   night.
 - That routes are the cheapest and are ranked well, that exploring comes to an end, and that no input
@@ -146,24 +149,35 @@ about 13,400 points doubled.
 
 Walls that were only seen from afar can keep some unknown cells, at up to 5% of their points.
 
+### Doorways
+A wall's cells reach a little beyond the wall, by an amount that depends on how it lies across the
+grid. A body 0.6 m wide was started at 12 headings, with a second room behind each of these doorways.
+When it didn't go through, the map was called finished without that room.
+
+| Doorway | 0.8 m | 0.9 m | 1.0 m | 1.1 m | 1.2 m |
+|-|-|-|-|-|-|
+| Runs that went through | 1 | 6 | 10 | 12 | 12 |
+
 ### Shoves
 The robot was moved in an aisle of a 20 by 14 m store, with its wheels reporting nothing. Each kind of
-shelf had 10 runs. It has found its pose if that's right to 10 cm and 0.02 radians.
+shelf had 10 runs, with the sensor that sees all around. It has found its pose if that's right to 10 cm
+and 0.02 radians.
 
 | Move | Repeating goods | Random goods | Flat shelves |
 |-|-|-|-|
 | Turned 0.6 radians left, or 0.8 right | Found | Found | Found |
 | 0.5 m along, 0.5 m across and 0.5 radians | Found | Found | 7 found |
 | 1 m along | 9 found, and 1 about 11 cm out | Found | Not noticed |
-| 3 m along | Lost | Lost | Not noticed |
+| 3 m along | Lost | Lost | 2 lost |
 | A quarter turn | Lost | Lost | Lost |
-| A half turn | 6 lost | Lost | Not noticed |
-| To the next aisle | Not noticed | 8 lost | Not noticed |
+| A half turn | 6 lost | Lost | 3 lost |
+| To the next aisle | Not noticed | 9 lost | Not noticed |
 
 A run that's neither found nor lost goes on with a wrong pose, which spoils the map. In a flat aisle,
 a move along it looks like the far wall coming or going. A half turn, or a move to the next aisle, can
 leave the view much as it was. And if a pallet is the only landmark in a plain aisle, pushing it can
-move the robot's position with it.
+move the robot's position with it. A sensor that sees 240 degrees or less notices a quarter turn, but
+missed 3 m along random goods on 6 runs of 6.
 
 ## Where things are
 | Path | What it has |

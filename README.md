@@ -11,12 +11,12 @@ robot with a particle filter, and returns routes to the unexplored edges most wo
 This leaves a simulated robot in a 30 by 20 m supermarket, with slipping wheels, a dusty sensor and a
 worker in one aisle. After about half a minute it prints its map over the truth, and then:
 
-    Drove 228 m, with 1876 scans, and stayed 0.20 m clear of everything.
-    Position error: 0.01 m now, 0.20 m at worst, and 20.4 m by the wheels alone.
+    Drove 237 m, with 1972 scans, and stayed 0.20 m clear of everything.
+    Position error: 0.00 m now, 0.16 m at worst, and 14.0 m by the wheels alone.
     Lost for 0 scans.
     Floor: 100.00% open, 0.00% wrongly blocked, 0.00% unseen.
-    Points on walls: 1313 drawn once, 0 drawn twice, 3 not drawn.
-    Of those drawn once, 0 are over 0.3 m out of place, and the worst is 0.08 m out.
+    Points on walls: 1300 drawn once, 0 drawn twice, 16 not drawn.
+    Of those drawn once, 0 are over 0.3 m out of place, and the worst is 0.11 m out.
     The map is finished.
 
 A face is drawn twice if the map has two lines of blocked cells for it, and the picture marks it with
@@ -138,14 +138,17 @@ had the 8 m sensor:
 | 14 m | 55 by 35 m | Flat | 0 of 8 | 0.3 m |
 | 21 m | 30 by 20 m | Flat | 0 of 6 | 0.1 m |
 | 30 m | 39 by 35 m | Flat | 0 of 4 | 0.2 m |
-| 46 m | 55 by 35 m | Flat | 6 of 8 | 1.9 m |
-| 14 m | 55 by 35 m | Goods | 0 of 12 | 0.3 m |
+| 46 m | 55 by 35 m | Flat | 2 of 16 | 1.2 m |
+| 14 m | 55 by 35 m | Goods | 0 of 12 | 0.4 m |
 | 30 m | 39 by 35 m | Goods | 0 of 8 | 0.3 m |
-| 46 m | 55 by 35 m | Goods | 0 of 8 | 0.3 m |
+| 46 m | 55 by 35 m | Goods | 1 of 8 | 0.3 m |
 
-A plain corridor counts too. On one night of an earlier build, the 33 m stockroom came out 0.5 m out
-of place. A flat 100 by 60 m store was last run before mapping/compass.stet was added, and had 11 of
-about 13,400 points doubled.
+A plain corridor, such as the stockroom, counts too. One night in a flat 100 by 60 m store doubled
+nothing, and had walls up to 0.4 m out of place.
+
+On the two flat nights that doubled, seeds 15 and 16, a particle that was about a meter out took the
+lead where a lap closed. On the one with goods, an aisle was entered 0.004 radians askew, which is 20 cm
+at its far end. That's `--stocked --no-cross-aisles 4 55 35`, and slow/nights.sh fails on it.
 
 Walls that were only seen from afar can keep some unknown cells, at up to 5% of their points.
 

@@ -47,10 +47,9 @@ pub fn Filter.update(edit self, beams: [Beam], reported: Motion) {
 
   // Any of the others may be the leader later, so their maps mustn't be spoiled either.
   claim if @is_lost {
-    @particles.size == (old @particles).size
-      and every index in 0..@particles.size {
-        identical(@particles[index].grid, (old @particles)[index].grid)
-      }
+    @particles.size == (old @particles).size and every index in 0..@particles.size {
+      identical(@particles[index].grid, (old @particles)[index].grid)
+    }
   }
 
   view = View.new(beams)

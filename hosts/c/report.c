@@ -13,7 +13,7 @@ static Mark marks[MAX_MARKS];
 // The robot can hem the worker in, so that they stand for long enough to be drawn.
 static bool worker_has_just_stood_at(const Store *store, double x, double y) {
   Worker worker = store->worker;
-  return worker.fade_scans > 0 && hypot(x - worker.stop_x, y - worker.y) < WORKER_RADIUS + scrubmap_cell_size;
+  return worker.fade_scans > 0 && hypot(x - worker.stop_x, y - worker.y) < worker.radius + scrubmap_cell_size;
 }
 
 static Comparison compare(const Robot *robot, int mark_count) {

@@ -21,10 +21,18 @@ static scrubmap_Pose moved(scrubmap_Pose pose, double turn, double forward) {
 }
 
 Robot robot_new(Store *store, Sensor sensor, uint64_t seed) {
+  uint64_t random_state = seed;
+  uniform(&random_state);
+  scrubmap_Pose start = {.x = 1.3, .y = 3.0, .heading = 2 * M_PI * uniform(&random_state)};
+  return robot_new_at(store, sensor, seed, start);
+}
+
+Robot robot_new_at(Store *store, Sensor sensor, uint64_t seed, scrubmap_Pose start) {
   Robot robot = {.store = store, .sensor = sensor, .random_state = seed, .least_clearance = INFINITY};
+  // The noise goes on from the two numbers that robot_new draws.
   uniform(&robot.random_state);
-  robot.start = (scrubmap_Pose){.x = 1.3, .y = 3.0, .heading = 2 * M_PI * uniform(&robot.random_state)};
-  robot.truth = robot.wheels_only = robot.start;
+  uniform(&robot.random_state);
+  robot.start = robot.truth = robot.wheels_only = start;
   scrubmap_Settings settings = {.body_radius_mm = BODY_RADIUS_MM, .particle_count = 30, .seed = seed};
   scrubmap_MapperOrBadSettings made = scrubmap_Mapper_new(&settings);
   assert(made.kind == scrubmap_MapperOrBadSettings_ok);
@@ -73,7 +81,7 @@ static void keep_score(Robot *robot) {
   scrubmap_Pose at = robot->truth;
   Worker worker = robot->store->worker;
   double clearance = store_clearance(robot->store, at.x, at.y);
-  if (worker.is_present) clearance = fmin(clearance, hypot(worker.x - at.x, worker.y - at.y) - WORKER_RADIUS);
+  if (worker.is_present) clearance = fmin(clearance, hypot(worker.x - at.x, worker.y - at.y) - worker.radius);
   robot->least_clearance = fmin(robot->least_clearance, clearance - BODY_RADIUS_MM / 1000.0);
   robot->worst_error = fmax(robot->worst_error, robot_error(robot));
   robot->scan_count++;
@@ -102,6 +110,7 @@ void robot_step(Robot *robot, double turn, double forward) {
   robot->lost_count += answer.ok.is_lost;
   find_nearest(robot, &scan);
   keep_score(robot);
+  if (robot->after_scan) robot->after_scan(robot);
 }
 
 double robot_step_toward(Robot *robot, scrubmap_Point target) {

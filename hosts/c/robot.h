@@ -13,7 +13,7 @@ typedef struct {
   double field_of_view;  // In degrees, with one beam for each.
 } Sensor;
 
-typedef struct {
+typedef struct Robot {
   Store *store;
   Sensor sensor;
   uint64_t random_state;
@@ -30,9 +30,13 @@ typedef struct {
   double distance_driven;
   double worst_error;
   double least_clearance;  // Between its body and a fixture or the worker.
+
+  void (*after_scan)(struct Robot *robot);  // A test can set this, to watch or to change the store.
 } Robot;
 
+// Starts a robot by the checkouts, facing a way that depends on the seed. It takes one scan.
 Robot robot_new(Store *store, Sensor sensor, uint64_t seed);
+Robot robot_new_at(Store *store, Sensor sensor, uint64_t seed, scrubmap_Pose start);
 void robot_free(Robot *robot);
 
 // Turns, then drives, and then scans.

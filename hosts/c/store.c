@@ -23,12 +23,17 @@ void store_add_fixture(Store *store, double left, double bottom, double right, d
   add_box(store, outline);
 }
 
-static Store lay_out(double width, double depth, bool has_cross_aisles) {
+Store store_empty(double width, double depth) {
   Store store = {.width = width, .depth = depth};
   store_add_fixture(&store, -0.3, -0.3, width + 0.3, 0);
   store_add_fixture(&store, -0.3, depth, width + 0.3, depth + 0.3);
   store_add_fixture(&store, -0.3, 0, 0, depth);
   store_add_fixture(&store, width, 0, width + 0.3, depth);
+  return store;
+}
+
+static Store lay_out(double width, double depth, bool has_cross_aisles) {
+  Store store = store_empty(width, depth);
 
   // A thin partition with a doorway, and behind it a pallet and the closet.
   double partition = width - STOCKROOM_WIDTH, closet = depth - CLOSET_DEPTH;
@@ -52,7 +57,7 @@ static Store lay_out(double width, double depth, bool has_cross_aisles) {
     }
   }
 
-  store.worker = (Worker){true, .x = 5, .y = 5.7, .from_x = 1, .to_x = partition - 1, .pace = 0.25};
+  store.worker = (Worker){true, .radius = 0.22, .x = 5, .y = 5.7, .from_x = 1, .to_x = partition - 1, .pace = 0.25};
   return store;
 }
 
@@ -133,8 +138,8 @@ double store_range(const Store *store, double x, double y, double angle) {
   Worker worker = store->worker;
   double along = (worker.x - x) * dx + (worker.y - y) * dy;
   double aside = (worker.x - x) * dy - (worker.y - y) * dx;
-  if (worker.is_present && along > 0 && fabs(aside) < WORKER_RADIUS) {
-    nearest = fmin(nearest, along - sqrt(WORKER_RADIUS * WORKER_RADIUS - aside * aside));
+  if (worker.is_present && along > 0 && fabs(aside) < worker.radius) {
+    nearest = fmin(nearest, along - sqrt(worker.radius * worker.radius - aside * aside));
   }
   return nearest;
 }

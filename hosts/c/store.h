@@ -7,7 +7,6 @@
 
 enum { MAX_WIDTH = 100, MAX_DEPTH = 60, MAX_FIXTURES = 256, MAX_BOXES = 4096 };
 
-#define WORKER_RADIUS 0.22
 #define PARTITION_THICKNESS 0.12
 
 typedef struct {
@@ -31,6 +30,7 @@ typedef enum {
 // Someone who walks up and down the first aisle.
 typedef struct {
   bool is_present;
+  double radius;
   double x, y, from_x, to_x, pace;
   double stop_x;   // Where they last stood still.
   int fade_scans;  // For how many more scans the map may still show them there.
@@ -43,6 +43,9 @@ typedef struct {
   int fixture_count, box_count;
   Worker worker;
 } Store;
+
+// Builds four walls, with nothing and nobody inside.
+Store store_empty(double width, double depth);
 
 // Builds a store with checkouts, rows of shelves and a stockroom. In the stockroom is a closet,
 // whose doorway is too narrow for the robot. It can be from 16 by 12 to 100 by 60.

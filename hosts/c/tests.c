@@ -1,19 +1,11 @@
 // Runs the library through its C interface, in the simulated store.
 #include <math.h>
 #include <stdio.h>
-#include <stdlib.h>
 #include <string.h>
 
 #include "driver.h"
+#include "expect.h"
 #include "report.h"
-
-#define EXPECT(condition) \
-  do { \
-    if (!(condition)) { \
-      printf("%s:%d: %s: failed: %s\n", __FILE__, __LINE__, __func__, #condition); \
-      exit(1); \
-    } \
-  } while (0)
 
 static const Sensor usual_sensor = {.max_range = 8, .field_of_view = 360};
 

@@ -186,3 +186,92 @@ test "a robot that's put back is found, though a few of its beams get no reading
   for index in first..first + 30 { ranges[index] = nan }
   expect not mapper.update(sensor.scan_of(ranges), Motion {}).is_lost
 }
+
+// A robot that goes where its plans say, with perfect wheels.
+type Rover { mapper: Mapper, truth: Pose, estimate: Pose = Pose {}, sensor: Sensor = Sensor {} }
+
+fn Rover.new(truth: Pose) -> Rover {
+  mapper = Mapper.new(Settings { ..settings, body_radius_mm: 200, particle_count: 1 }) catch _ {
+    panic("the settings are valid")
+  }
+
+  Rover { mapper, truth }
+}
+
+fn Rover.step(edit self, floor: [Block], motion: Motion) {
+  @truth = @truth.after(motion)
+  ranges = @sensor.ranges(floor, @truth)
+  estimate = @mapper.update(@sensor.scan_of(ranges), motion) catch _ { panic("the scan is valid") }
+  @estimate = estimate.pose
+}
+
+fn Rover.turn(edit self, floor: [Block], times: Int) {
+  for _ in 0..times { @step(floor, Motion { turn: 0.3 }) }
+}
+
+// Follows the plans until the map is finished.
+fn Rover.explore(edit self, floor: [Block]) {
+  for _ in 0..100 {
+    match @mapper.plan() {
+      :finished => return
+      :explore([route, ..]) if route.cells.size > 1 => @drive(floor, route.cells)
+      else => @turn(floor, 4)
+    }
+  }
+
+  panic("the map is never finished")
+}
+
+// Drives up to a meter of a route.
+fn Rover.drive(edit self, floor: [Block], cells: [Cell]) {
+  for stretch in cells[1..].first_items(9).chunks(3) {
+    Point { x, y } = stretch[stretch.size - 1].center()
+    @step(floor, @estimate.motion_to(Pose { x, y, heading: @estimate.heading + 0.1 }))
+  }
+}
+
+// Returns what the map says about a point on the floor.
+fn Rover.ground_at(self, x: F64, y: F64) -> Ground {
+  @mapper.ground(@estimate.after(@truth.motion_to(Pose { x, y })).position().cell())
+}
+
+// A floor of 6 by 4 m, with a doorway 1 m wide in a wall at x = 3.
+fn two_rooms(doorway_y: F64) -> List<Block> {
+  [
+    Block { left: 0.0, bottom: 0.0, right: 6.0, top: 4.0 },
+    Block { left: 3.0, bottom: 0.0, right: 3.15, top: doorway_y - 0.5 },
+    Block { left: 3.0, bottom: doorway_y + 0.5, right: 3.15, top: 4.0 },
+  ]
+}
+
+// Returns something that stands in that doorway, or at a width of 1 m, seals it.
+fn in_doorway(doorway_y: F64, width: F64) -> Block {
+  Block { left: 2.95, bottom: doorway_y - width / 2.0, right: 3.2, top: doorway_y + width / 2.0 }
+}
+
+// From none of a range to all of it.
+type Percent = Int where 0 <= it <= 100
+
+fn between(low: F64, high: F64, percent: Percent) -> F64 {
+  low + (high - low) * F64(percent) / 100.0
+}
+
+test "no room that was seen into is lost to something that has left its doorway" (
+  place: Percent,
+  width: Percent,
+  start: (Percent, Percent, Percent),
+) {
+  set_time_limit(300s)
+  doorway_y = between(1.0, 3.0, place)
+  floor = two_rooms(doorway_y)
+  var rover = Rover.new(Pose {
+    x: between(0.6, 1.8, start.0),
+    y: between(1.5, 2.5, start.1),
+    heading: between(-3.0, 3.0, start.2),
+  })
+
+  rover.turn(floor, 4)
+  rover.turn(floor + [in_doorway(doorway_y, between(0.3, 1.0, width))], 12)
+  rover.explore(floor)
+  expect [0.5, 2.0, 3.5].all(y => rover.ground_at(3.6, y) == :open)
+}

@@ -1,33 +1,20 @@
 # Notes
 
 ## Open questions
-1. Should someone who stands in the only doorway keep the map unfinished? Today they're an obstacle
-   like any other, so the map is called finished without the room behind them, even if they've since
-   left unseen. The alternative is to go back and look again at whatever has closed a way, which needs
-   a rule for how long to wait before taking it for a pallet.
-2. How narrow a doorway must the robot go through? A 0.6 m body always got through 1.1 m, but through
-   0.9 m on only half the runs, and the map was then called finished without the room. Cells of 5 cm
-   would about halve the room that's wasted, for four times the memory and slower updates.
-3. Does "one wall still shows as one wall" have to hold for rows of 46 m with no cross aisle? It
-   doesn't on every night (README.md, Long rows). Making sure would take correcting the whole path when
-   a lap closes, which a particle filter doesn't do.
-4. Can the firmware tell when the robot is lifted or pushed? Some moves leave the scan as it was, so
-   they spoil the map unnoticed (README.md, Shoves), and a lost robot isn't looked for beyond 1.2 m. A
-   signal from the firmware would settle the first, and a search of the whole map the second, at the
-   risk of choosing the wrong aisle.
-5. Should an edge that can never be settled, such as glass, be given up on? Today it keeps the map
-   unfinished, and the firmware decides when to stop.
+None.
 
 ## Rules that must always hold
 1. The robot is only sent to places that it can reach through known open floor, wide enough for its
    body.
 2. The robot is never sent through something that its latest scan saw.
-3. The map is called finished only when no unexplored edge that the robot can reach remains.
-4. After a lap around the shelves, one wall still shows as one wall, whatever goods are on them.
-   README.md gives the limits for long rows, both plain and with goods.
+3. The map is called finished only when no unexplored edge that the robot can reach remains, and the
+   way to each cut-off patch has had its second look.
+4. After a lap around the shelves, one wall still shows as one wall, for rows of up to 30 m, whatever
+   goods are on them. For longer rows, README.md's measured rate is the limit.
 5. A worker who walks past doesn't stay on the map, and a wall doesn't fade from it.
 6. A scan that's refused changes neither the map nor the robot's position.
 7. A robot that's lost is sent nowhere, and its scans don't change the map.
+8. A way that stays closed never keeps the robot from finishing.
 
 ## Other rules
 - The body is a circle, with the sensor at its center. A scan is taken as made at one instant, with
@@ -35,6 +22,12 @@
 - An edge is a place where only unknown floor stops the robot's next step. Unknown floor behind a gap
   that's too narrow for it isn't one.
 - A gap has to be wider than the body by 10 to 30 cm on the map, since cells are counted whole.
+- An open cell is cut off if it's further than the body's radius plus half a meter from every cell that
+  the robot can reach, between centers. Those that touch, by a side or a corner, make a patch. A patch
+  of under half a square meter doesn't count.
+- A second look only begins once no reachable edge remains, and lasts long enough for something that
+  has gone to fade. Scans that are refused, or taken while the robot is lost, aren't part of it.
+- The robot isn't sent back to a way that has had its look, even if that showed more floor beyond it.
 - A new cell is open after 2 scans see through it, and blocked after 3 hit it. It never goes back to
   unknown.
 - Well-known floor is blocked after 7 scans in a row hit it. An obstacle that has gone fades within 20

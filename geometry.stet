@@ -54,6 +54,21 @@ pub data Cell { x: Int, y: Int }
 
 pub fn Cell.center(self) -> Point { Point { x: F64(@x) * cell_size, y: F64(@y) * cell_size } }
 
+// Returns the square of the distance between two cells' centers, in cells.
+pub fn Cell.squared_distance(self, other: Cell) -> Int {
+  (@x - other.x) * (@x - other.x) + (@y - other.y) * (@y - other.y)
+}
+
+// Returns the four cells that share a side with this one.
+pub fn Cell.sides(self) -> [Cell; 4] {
+  [
+    Cell { x: @x - 1, y: @y },
+    Cell { x: @x + 1, y: @y },
+    Cell { x: @x, y: @y - 1 },
+    Cell { x: @x, y: @y + 1 },
+  ]
+}
+
 pub fn Point.cell(self) -> Cell { Cell { x: cell_number(@x), y: cell_number(@y) } }
 
 fn cell_number(meters: F64) -> Int {

@@ -122,7 +122,7 @@ export fn Mapper.plan(self) -> Plan {
   }
 
   // The map is finished just when the robot has room, and no edge that it can reach remains.
-  claim (result is :finished)
+  claim (result is :finished(_))
     == (not @filter.is_lost
       and fits(chart, radius, @cell())
       and is_fully_explored(chart, radius, @cell()))

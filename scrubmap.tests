@@ -56,7 +56,7 @@ test "a room that's all in view is finished, but not before it's been seen" {
   var mapper = Mapper.new(settings)
   expect mapper.plan() == :cramped
   mapper.look([room], 12)
-  expect mapper.plan() == :finished
+  expect mapper.plan() == :finished([])
 }
 
 test "a worker who steps into the only way on stops the robot at once, until they leave" {
@@ -126,7 +126,7 @@ test "a robot that's carried off is sent nowhere and spoils nothing, until it's 
   mapper.look([closet], 12)
   expect mapper.plan() == :lost and mapper.chart() == before
   mapper.look([room], 1)
-  expect mapper.plan() == :finished
+  expect mapper.plan() == :finished([])
 }
 
 test "a robot that's carried to open floor is lost, and doesn't wipe out the room" {
@@ -213,7 +213,7 @@ fn Rover.turn(edit self, floor: [Block], times: Int) {
 fn Rover.explore(edit self, floor: [Block]) {
   for _ in 0..100 {
     match @mapper.plan() {
-      :finished => return
+      :finished(_) => return
       :explore([route, ..]) if route.cells.size > 1 => @drive(floor, route.cells)
       else => @turn(floor, 4)
     }

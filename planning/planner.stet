@@ -2,6 +2,7 @@
 
 import ../geometry { Cell, cell_size }
 import ./chart { Chart, Footprint }
+import ./cut_off { CutOffPatch }
 import ./ranking { Visits, rank }
 import ./rules { fits, is_at_edge, is_clear_of, is_fully_explored, is_good_route, might_fit }
 import ./search { Search, search }
@@ -21,8 +22,9 @@ pub data Route {
 pub type Plan =
   // Routes to the edges that are most worth visiting, with the best first. There's at least one.
   | explore(List<Route>)
-  // No unexplored edge that the robot can reach remains.
-  | finished
+  // No unexplored edge that the robot can reach remains. It lists the floor that's cut off, with
+  // the largest patch first.
+  | finished(List<CutOffPatch>)
   // Something that was just seen is in the way of every edge. Scan again, and it will move on or
   // become part of the map.
   | wait
@@ -49,7 +51,7 @@ pub fn plan(
       and every route in routes { is_good_route(route.cells, chart, in_view, radius, start) }
   }
 
-  claim (result is :finished)
+  claim (result is :finished(_))
     == (fits(chart, radius, start) and is_fully_explored(chart, radius, start))
   claim (result is :cramped) == not fits(chart, radius, start)
   claim if result is :wait { not can_explore(chart.with_blocked(in_view), radius, start) }
@@ -63,7 +65,8 @@ pub fn plan(
   }
 
   unobstructed = search(chart, footprint, tolls, start) else return :cramped
-  if unobstructed.edges.is_empty() { :finished } else { :wait }
+  if not unobstructed.edges.is_empty() { return :wait }
+  :finished(cut_off.patches(chart, unobstructed, footprint.radius).map(cut_off.summary_of))
 }
 
 spec fn can_explore(chart: Chart, radius: Int, start: Cell) -> Bool {

@@ -18,7 +18,9 @@ test "the robot is sent to the open end of a corridor" {
   expect plan_for(corridor) == :explore([Route { cells, edge_width: 0.1 }])
 }
 
-test "a closed corridor is finished" { expect plan_for(corridor.replace("?", "#")) == :finished }
+test "a closed corridor is finished" {
+  expect plan_for(corridor.replace("?", "#")) == :finished([])
+}
 
 test "a worker in the way makes the robot wait, and doesn't finish the map" {
   expect plan_for(corridor, [Cell { x: each(3, 8), y: 1 }]) == :wait

@@ -37,6 +37,14 @@ pub type Search {
 
 pub spec fn Search.reaches(self, cell: Cell) -> Bool { is_reached(@nodes, cell) }
 
+// Returns what the cheapest route to a cell costs, or none if the robot can't reach it.
+pub fn Search.cost_to(self, cell: Cell) -> Int? {
+  claim (result is not none) == @reaches(cell)
+
+  node = node_at(@nodes, cell)
+  if node.state is :queued | :settled { Int(node.cost) } else { none }
+}
+
 // Runs Dijkstra's algorithm, in which a step onto a cell costs `1 + toll` times the usual. Returns
 // none if the body doesn't fit at the start.
 pub fn search(chart: Chart, footprint: Footprint, tolls: Raster<u8>, start: Cell) -> Search? {

@@ -49,7 +49,7 @@ bool explore(Robot *robot, long max_scans) {
       case scrubmap_Plan_wait:
       case scrubmap_Plan_lost: look_around(robot); break;
       case scrubmap_Plan_cramped: make_room(robot); break;
-      case scrubmap_Plan_finished: return true;
+      case scrubmap_Plan_finished: scrubmap_drop_Plan(&plan); return true;
     }
     scrubmap_drop_Plan(&plan);
   }

@@ -6,6 +6,7 @@ import ./cut_off { CutOffPatch }
 import ./ranking { Visits, rank }
 import ./rules { fits, is_at_edge, is_clear_of, is_fully_explored, is_good_route, might_fit }
 import ./search { Search, search }
+import ./survey { survey }
 import ./tolls { tolls_for }
 
 // The most routes that a plan has.
@@ -64,9 +65,11 @@ pub fn plan(
     return :explore(best_routes(found, visits))
   }
 
-  unobstructed = search(chart, footprint, tolls, start) else return :cramped
-  if not unobstructed.edges.is_empty() { return :wait }
-  :finished(cut_off.patches(chart, unobstructed, footprint.radius).map(cut_off.summary_of))
+  match survey(chart, footprint, start) {
+    :cramped => :cramped
+    :unexplored => :wait
+    :explored(leftovers) => :finished(leftovers.map(leftover => leftover.patch))
+  }
 }
 
 spec fn can_explore(chart: Chart, radius: Int, start: Cell) -> Bool {

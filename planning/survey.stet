@@ -1,0 +1,85 @@
+// Works out what's left once no edge remains: the floor that's cut off, and the ways to it.
+
+import ../geometry { Cell }
+import ../raster { Raster }
+import ./chart { Chart, Footprint }
+import ./cut_off { CutOffPatch, rim_of, summary_of }
+import ./rules { fits, is_fully_explored }
+import ./search { Search, search }
+
+pub type Survey =
+  // The body doesn't fit where it is.
+  | cramped
+  // There's an edge that the robot can reach.
+  | unexplored
+  // The largest patch comes first.
+  | explored(List<Leftover>)
+
+// A way is given as the cell that the robot can reach, and where that way is closed to it.
+pub data Leftover { patch: CutOffPatch, ways: List<Cell> }
+
+pub fn survey(chart: Chart, footprint: Footprint, start: Cell) -> Survey {
+  spec radius = footprint.radius
+
+  claim (result is :cramped) == not fits(chart, radius, start)
+  claim (result is :explored(_))
+    == (fits(chart, radius, start) and is_fully_explored(chart, radius, start))
+  claim if result is :explored(leftovers) {
+    every leftover in leftovers { not leftover.ways.is_empty() }
+  }
+
+  no_tolls = Raster.filled(chart.grounds.area, u8(0))
+  reach = search(chart, footprint, no_tolls, start) else return :cramped
+  if not reach.edges.is_empty() { return :unexplored }
+
+  patches = cut_off.patches(chart, reach, footprint.radius)
+  ways = ways_to(patches, chart, reach)
+  :explored(List.filled_by(patches.size, index => Leftover {
+    patch: summary_of(patches[index]),
+    ways: ways[index].keys(),
+  }))
+}
+
+// A cell that the flood has come to, and the one in the robot's reach that it came from.
+type Probe { cell: Cell, source: Cell }
+
+// Returns the ways to each patch. What's nearest to a patch is often a plain wall, so this floods
+// out from the robot's reach, through gaps of any width. Each source that the patch fills from is a
+// way. If some patch is sealed off, the flood goes one cell further through whatever isn't open,
+// and so on, which finds where the seal is thinnest.
+fn ways_to(patches: [List<Cell>], chart: Chart, reach: Search) -> List<Set<Cell>> {
+  claim result.size == patches.size and every ways in result { not ways.is_empty() }
+
+  if patches.is_empty() { return [] }
+
+  area = chart.grounds.area
+  var patch_at = Raster<u32?>.filled(area, none)
+  for index, cells in patches {
+    for cell in cells { patch_at.at(cell) = u32(index) }
+  }
+
+  var ways = List.filled(patches.size, Set<Cell>())
+  var is_flooded = Raster.filled_by(area, cell => reach.cost_to(cell) is not none)
+  var front = Deque.of(rim_of(chart, reach).map(cell => Probe { cell, source: cell }))
+  while ways.any(found => found.is_empty()) {
+    if front.is_empty() { panic("the flood comes to every cell") }
+
+    is_sought = ways.map(found => found.is_empty())
+    var held_back = Deque<Probe>()
+    while front.pop_front() is some(probe) {
+      if patch_at.at(probe.cell) is some(index) and is_sought[index] {
+        ways[index].add(probe.source)
+      }
+
+      for cell in probe.cell.sides() {
+        if not area.has(cell) or replace(edit is_flooded.at(cell), true) { continue }
+        next = Probe { cell, source: probe.source }
+        if chart.ground(cell) == :open { front.push_back(next) } else { held_back.push_back(next) }
+      }
+    }
+
+    front = held_back
+  }
+
+  ways
+}

@@ -1,0 +1,121 @@
+// Keeps track of second looks. Before the map is finished, the robot stays for a while by each way
+// that's closed, so that whatever has gone from there can fade.
+
+import ../geometry { Cell }
+import ./chart { Chart }
+import ./search { Search }
+
+// These are distances in cells. The robot is sent this near to a way.
+const arrival_radius = 5
+
+// It has stayed in one place while it's this near to where it stopped.
+const stay_radius = 5
+
+// Ways that are this near are one, as are the gaps on each side of a worker. It also allows for a
+// way that shifts as the map is redrawn.
+const same_way_radius = 10
+
+// A look takes in each way that's this near, so that none is left on the border of being the same.
+const look_radius = arrival_radius + same_way_radius
+
+// How many times a look sees all around. It takes 20 scans for an obstacle to fade, and some beams
+// get no reading.
+const sweeps_per_look = 30.0
+
+// Asking for a plan changes nothing, so it's an update that has to find out that no edge remains.
+// That takes a search of the whole map, so it waits until the robot has stayed for this many scans.
+const first_wait = 16
+
+// If there's nothing to look at, the wait doubles, up to this.
+const longest_wait = 128
+
+pub type Looks {
+  // The ways that have had their look.
+  done: List<Cell> = [],
+  // Where the robot stopped.
+  place: Cell = Cell { x: 0, y: 0 },
+  activity: Activity = arrived,
+}
+
+type Activity = waiting(Wait) | looking(Look)
+type Wait { length: Int, scans: Int = 0 }
+type Look { ways: List<Cell>, sweeps: F64 = 0.0 }
+
+const arrived = Activity.waiting(Wait { length: first_wait })
+
+pub fn Looks.new() -> Looks { Looks {} }
+
+// Counts a scan that was added to the map. `share` is how much of a full circle it measured.
+pub fn Looks.add_scan(edit self, cell: Cell, share: F64) {
+  if not is_within(stay_radius, cell, @place) {
+    @place = cell
+    @activity = arrived
+  }
+
+  match edit @activity {
+    :waiting(wait) => wait.scans += 1
+    :looking(look) => look.sweeps += share
+  }
+
+  if @activity is :looking(look) and look.sweeps >= sweeps_per_look {
+    @done.extend(look.ways)
+    @activity = arrived
+  }
+}
+
+// Returns true if the robot has stayed long enough that it may have been sent to look.
+pub fn Looks.is_due(self) -> Bool { @activity is :waiting(wait) and wait.scans >= wait.length }
+
+// Begins a look from `cell`, if one of the `ways` that are near it needs one.
+pub fn Looks.try_to_begin(edit self, chart: Chart, ways: [Cell], cell: Cell) {
+  :waiting(wait) = @activity else return
+  near = ways.filter(way => is_in_sight(chart, look_radius, cell, way))
+  if near.all(way => @has_covered(chart, way)) {
+    @activity = :waiting(Wait { length: min(2 * wait.length, longest_wait) })
+  } else {
+    @place = cell
+    @activity = :looking(Look { ways: near })
+  }
+}
+
+// Returns true if a way has had its look.
+pub fn Looks.has_covered(self, chart: Chart, way: Cell) -> Bool {
+  @done.any(other => is_in_sight(chart, same_way_radius, other, way))
+}
+
+// Returns the cheapest cell to look at one of the ways from, or none if they're all out of reach.
+pub fn viewpoint(chart: Chart, ways: [Cell], found: Search) -> Cell? {
+  var best: Cell? = none, least_cost = Int.max_value()
+  for way in ways {
+    for y in way.y - arrival_radius..way.y + arrival_radius + 1 {
+      for x in way.x - arrival_radius..way.x + arrival_radius + 1 {
+        cell = Cell { x, y }
+        cost = found.cost_to(cell) else continue
+        if cost < least_cost and is_in_sight(chart, arrival_radius, cell, way) {
+          best = cell
+          least_cost = cost
+        }
+      }
+    }
+  }
+
+  best
+}
+
+fn is_within(radius: Size, a: Cell, b: Cell) -> Bool { a.squared_distance(b) <= radius * radius }
+
+// Returns true if two cells are near, and there's only open floor between them.
+fn is_in_sight(chart: Chart, radius: Size, from: Cell, to: Cell) -> Bool {
+  if not is_within(radius, from, to) { return false }
+
+  // It steps by sides, so as not to slip between the corners of a slanting wall.
+  (dx, dy) = (to.x - from.x, to.y - from.y)
+  var across = 0, up = 0
+  while across + up < dx.abs() + dy.abs() {
+    if (2 * across + 1) * dy.abs() < (2 * up + 1) * dx.abs() { across += 1 } else { up += 1 }
+    cell = Cell { x: from.x + across * dx.sign(), y: from.y + up * dy.sign() }
+    if chart.ground(cell) != :open { return false }
+  }
+
+  true
+}

@@ -2,13 +2,16 @@
 // Positions are in meters and radians. The robot starts at (0, 0), facing along x, with y to its
 // left.
 
+import math { tau }
 import ./geometry { Area, Cell, Ground, Motion, Point, Pose, normalized }
 import ./mapping/filter { Filter }
 import ./mapping/scan { Scan }
 import ./planning/chart { Chart, Footprint, Radius }
+import ./planning/looks { Looks }
 import ./planning/planner { Plan }
 import ./planning/ranking { Visits }
 import ./planning/rules { fits, is_fully_explored, is_good_route }
+import ./planning/survey { survey }
 import ./raster { Raster }
 
 // How far from its start the robot may go along each axis, in meters. It bounds the map's memory.
@@ -49,6 +52,7 @@ pub type Mapper {
   // The cells where the latest scan hit something.
   in_view: List<Cell> = [],
   visits: Visits = Visits.new(),
+  looks: Looks = Looks.new(),
 }
   claim every method { @footprint.radius == old @footprint.radius }
 
@@ -105,7 +109,20 @@ export fn Mapper.update(edit self, scan: Scan, wheels: Motion) -> Estimate fails
   pose = @filter.leader().pose
   @in_view = beams.filter(beam => beam.is_hit).map(beam => beam.end_from(pose).cell())
   @visits.add(pose.position().cell())
+  if not @filter.is_lost {
+    @count_toward_look(min(F64(beams.size) * scan.angle_step.abs() / tau, 1.0))
+  }
+
   Estimate { pose, is_lost: @filter.is_lost }
+}
+
+// `share` is how much of a full circle the latest scan measured.
+fn Mapper.count_toward_look(edit self, share: F64) {
+  @looks.add_scan(@cell(), share)
+  if not @looks.is_due() { return }
+
+  chart = @chart()
+  @looks.try_to_begin(chart, survey(chart, @footprint, @cell()).ways(), @cell())
 }
 
 // Says where to explore next, or why there's nowhere to go. A plan is for the map as it is now, so
@@ -129,7 +146,7 @@ export fn Mapper.plan(self) -> Plan {
   claim (result is :lost) == @filter.is_lost
 
   if @filter.is_lost { return :lost }
-  planner.plan(@chart(), @in_view, @footprint, @cell(), @visits)
+  planner.plan(@chart(), @in_view, @footprint, @cell(), @visits, @looks)
 }
 
 // The body's radius in millimeters, as the settings gave it.

@@ -209,17 +209,19 @@ fn Rover.turn(edit self, floor: [Block], times: Int) {
   for _ in 0..times { @step(floor, Motion { turn: 0.3 }) }
 }
 
-// Follows the plans until the map is finished.
-fn Rover.explore(edit self, floor: [Block]) {
+// Follows the plans until the map is finished, or the robot has got as far as wanted.
+fn Rover.explore(edit self, floor: [Block], is_enough: fn(Rover) -> Bool) {
   for _ in 0..100 {
+    if is_enough(self) { return }
     match @mapper.plan() {
       :finished(_) => return
       :explore([route, ..]) if route.cells.size > 1 => @drive(floor, route.cells)
+      :cramped => @edge_away(floor)
       else => @turn(floor, 4)
     }
   }
 
-  panic("the map is never finished")
+  panic("the robot gets nowhere")
 }
 
 // Drives up to a meter of a route.
@@ -228,6 +230,14 @@ fn Rover.drive(edit self, floor: [Block], cells: [Cell]) {
     Point { x, y } = stretch[stretch.size - 1].center()
     @step(floor, @estimate.motion_to(Pose { x, y, heading: @estimate.heading + 0.1 }))
   }
+}
+
+fn Rover.edge_away(edit self, floor: [Block]) {
+  (chart, here) = (@mapper.chart(), @mapper.cell())
+  around =
+    List.filled_by(25, index => Cell { x: here.x + index % 5 - 2, y: here.y + index / 5 - 2 })
+  roomy = around.filter(cell => chart.room_at(cell, @mapper.footprint) == :open)
+  @drive(floor, [here, roomy.min_by(cell => cell.squared_distance(here)) else here])
 }
 
 // Returns what the map says about a point on the floor.
@@ -247,6 +257,11 @@ fn two_rooms(doorway_y: F64) -> List<Block> {
 // Returns something that stands in that doorway, or at a width of 1 m, seals it.
 fn in_doorway(doorway_y: F64, width: F64) -> Block {
   Block { left: 2.95, bottom: doorway_y - width / 2.0, right: 3.2, top: doorway_y + width / 2.0 }
+}
+
+// Not all of these places can be seen from the near room.
+fn has_mapped_the_far_room(rover: Rover) -> Bool {
+  [0.5, 2.0, 3.5].all(y => rover.ground_at(3.6, y) == :open)
 }
 
 // From none of a range to all of it.
@@ -272,6 +287,6 @@ test "no room that was seen into is lost to something that has left its doorway"
 
   rover.turn(floor, 4)
   rover.turn(floor + [in_doorway(doorway_y, between(0.3, 1.0, width))], 12)
-  rover.explore(floor)
-  expect [0.5, 2.0, 3.5].all(y => rover.ground_at(3.6, y) == :open)
+  rover.explore(floor, has_mapped_the_far_room)
+  expect has_mapped_the_far_room(rover)
 }

@@ -3,6 +3,7 @@
 import ../geometry { Cell, cell_size }
 import ./chart { Chart, Footprint }
 import ./cut_off { CutOffPatch }
+import ./looks { Looks, viewpoint }
 import ./ranking { Visits, rank }
 import ./rules { fits, is_at_edge, is_clear_of, is_fully_explored, is_good_route, might_fit }
 import ./search { Search, search }
@@ -14,19 +15,20 @@ export const max_routes: Int = 5
 
 pub data Route {
   // The first is the cell that the robot is in, and each touches the one before. The body fits
-  // while its center is anywhere in any of them. At the last, face the unknown floor and scan.
+  // while its center is anywhere in any of them. At the last, turn on the spot and scan.
   cells: List<Cell>,
-  // About how wide the unexplored edge is, in meters.
+  // About how wide the unexplored edge is, in meters. It's 0 for a second look.
   edge_width: F64,
 }
 
 pub type Plan =
   // Routes to the edges that are most worth visiting, with the best first. There's at least one.
+  // Once no edge remains, it's a route for a second look at whatever cuts some floor off.
   | explore(List<Route>)
-  // No unexplored edge that the robot can reach remains. It lists the floor that's cut off, with
-  // the largest patch first.
+  // No unexplored edge that the robot can reach remains, and each way that's closed has had its
+  // second look. It lists the floor that's still cut off, with the largest patch first.
   | finished(List<CutOffPatch>)
-  // Something that was just seen is in the way of every edge. Scan again, and it will move on or
+  // Something that was just seen is in the way of every route. Scan again, and it will move on or
   // become part of the map.
   | wait
   // The robot is too close to something, or hasn't yet seen the floor all around it. Scan again,
@@ -44,6 +46,7 @@ pub fn plan(
   footprint: Footprint,
   start: Cell,
   visits: Visits,
+  looks: Looks,
 ) -> Plan {
   spec radius = footprint.radius
 
@@ -61,15 +64,19 @@ pub fn plan(
   obstructed = chart.with_blocked(in_view)
   proof blocking_only_narrows(chart, obstructed, in_view, radius, start)
   tolls = tolls_for(obstructed, footprint.radius)
-  if search(obstructed, footprint, tolls, start) is some(found) and not found.edges.is_empty() {
+  passable = search(obstructed, footprint, tolls, start)
+  if passable is some(found) and not found.edges.is_empty() {
     return :explore(best_routes(found, visits))
   }
 
-  match survey(chart, footprint, start) {
-    :cramped => :cramped
-    :unexplored => :wait
-    :explored(leftovers) => :finished(leftovers.map(leftover => leftover.patch))
-  }
+  left = survey(chart, footprint, start)
+  :explored(leftovers) = left else return if left is :cramped { :cramped } else { :wait }
+  ways = left.ways().filter(way => not looks.has_covered(chart, way))
+  if ways.is_empty() { return :finished(leftovers.map(leftover => leftover.patch)) }
+
+  found = passable else return :wait
+  end = viewpoint(chart, ways, found) else return :wait
+  :explore([Route { cells: found.route_to(end), edge_width: 0.0 }])
 }
 
 spec fn can_explore(chart: Chart, radius: Int, start: Cell) -> Bool {
@@ -85,7 +92,7 @@ fn best_routes(found: Search, visits: Visits) -> List<Route> {
   }
 
   rank(found.edges, visits).first_items(max_routes).map(destination => Route {
-    cells: found.route_to(destination.edge),
+    cells: found.route_to(destination.edge.cell),
     edge_width: F64(destination.size) * cell_size,
   })
 }

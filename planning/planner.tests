@@ -10,7 +10,7 @@ const corridor = """
 
 // The body covers three cells by three.
 fn plan_for(picture: Str, in_view: [Cell] = [], start: Cell = Cell { x: 2, y: 2 }) -> Plan {
-  plan(sketch(picture), in_view, Footprint.new(100), start, Visits.new())
+  plan(sketch(picture), in_view, Footprint.new(100), start, Visits.new(), Looks.new())
 }
 
 test "the robot is sent to the open end of a corridor" {

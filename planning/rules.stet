@@ -72,8 +72,8 @@ pub spec fn is_at_edge(chart: Chart, radius: Int, cell: Cell) -> Bool {
   }
 }
 
-// A route that the robot may be sent on: from where it is to an edge, on open floor all the way,
-// and clear of each cell in `in_view`.
+// A route that the robot may be sent on: from where it is, on open floor all the way, and clear of
+// each cell in `in_view`. It ends at an edge, unless there's none left.
 pub spec fn is_good_route(
   cells: [Cell],
   chart: Chart,
@@ -82,7 +82,8 @@ pub spec fn is_good_route(
   start: Cell,
 ) -> Bool {
   is_walk(cells, start)
-    and is_at_edge(chart, radius, cells[cells.size - 1])
+    and (is_at_edge(chart, radius, cells[cells.size - 1])
+      or is_fully_explored(chart, radius, start))
     and every cell in cells {
       fits(chart, radius, cell) and is_clear_of(in_view, radius, cell)
     }

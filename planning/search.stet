@@ -224,15 +224,15 @@ table first_state(room: Ground) -> State {
   :unknown => :unknown
 }
 
-// Returns the cells from the start to one of the edges.
-pub fn Search.route_to(self, edge: Edge) -> List<Cell> {
-  proved require @reaches(edge.cell)
-  claim is_walk(result, @start) and result[result.size - 1] == edge.cell
+// Returns the cells from the start to one that the robot can reach.
+pub fn Search.route_to(self, end: Cell) -> List<Cell> {
+  proved require @reaches(end)
+  claim is_walk(result, @start) and result[result.size - 1] == end
   claim every cell in result { @reaches(cell) }
 
-  var route: List<Cell> = [edge.cell], cell = edge.cell
+  var route: List<Cell> = [end], cell = end
   while cell != @start {
-    invariant is_walk(route, edge.cell) and route[route.size - 1] == cell
+    invariant is_walk(route, end) and route[route.size - 1] == cell
     invariant every passed in route { @reaches(passed) }
 
     node = node_at(@nodes, cell)

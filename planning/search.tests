@@ -20,7 +20,7 @@ const bend = """
 test "a route goes round a corner to the edge of what's known" {
   found = search_from(bend, Cell { x: 2, y: 2 }) else panic("there's room")
   expect found.edges.map(edge => edge.cell) == [Cell { x: 6, y: 4 }]
-  expect found.route_to(found.edges[0]).map(cell => (cell.x, cell.y))
+  expect found.route_to(found.edges[0].cell).map(cell => (cell.x, cell.y))
     == [(2, 2), (3, 2), (4, 2), (5, 2), (6, 3), (6, 4)]
 }
 
@@ -44,7 +44,7 @@ test "a route leaves the wall for the middle of an aisle" {
   wall = "#".repeat(40)
   picture = "{wall}\n" + "#{".".repeat(38)}?\n".repeat(11) + wall
   found = search_from(picture, Cell { x: 2, y: 2 }) else panic("there's room")
-  expect found.route_to(found.edges[0])[8..].all(cell => cell.y == 6)
+  expect found.route_to(found.edges[0].cell)[8..].all(cell => cell.y == 6)
 }
 
 // The cheapest cost to each cell, by trying every step until nothing changes. The body covers three
@@ -93,7 +93,7 @@ test "each route is the cheapest, and the search reaches what a plain one does" 
 
   expect found.edges.map(edge => edge.cost).is_sorted()
   for edge in found.edges {
-    route = found.route_to(edge)
+    route = found.route_to(edge.cell)
     var total = 0
     for i in 1..route.size {
       is_diagonal = route[i].x != route[i - 1].x and route[i].y != route[i - 1].y

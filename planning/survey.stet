@@ -18,6 +18,12 @@ pub type Survey =
 // A way is given as the cell that the robot can reach, and where that way is closed to it.
 pub data Leftover { patch: CutOffPatch, ways: List<Cell> }
 
+// Returns the ways to all the patches. There are none until no edge remains.
+pub fn Survey.ways(self) -> List<Cell> {
+  :explored(leftovers) = self else return []
+  leftovers.flat_map(leftover => leftover.ways)
+}
+
 pub fn survey(chart: Chart, footprint: Footprint, start: Cell) -> Survey {
   spec radius = footprint.radius
 

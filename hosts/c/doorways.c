@@ -39,6 +39,19 @@ static bool is_mapped(const Robot *robot, double left, double right) {
   return true;
 }
 
+// Returns how many patches the finished plan lists. They all have to be in the second of two rooms.
+static size_t count_listed(const Robot *robot) {
+  scrubmap_Plan plan = scrubmap_Mapper_plan(&robot->mapper);
+  EXPECT(plan.kind == scrubmap_Plan_finished);
+  size_t count = plan.finished.size;
+  for (size_t i = 0; i < count; i++) {
+    scrubmap_Point at = robot_to_store(robot, scrubmap_center_of(&plan.finished.data[i].cell));
+    EXPECT(at.x > 8.15 && at.x < 16 && at.y > 0 && at.y < 8);
+  }
+  scrubmap_drop_Plan(&plan);
+  return count;
+}
+
 static void worker_goes_after_9_scans(Robot *robot) {
   if (robot->scan_count == 9) robot->store->worker.is_present = false;
 }
@@ -50,7 +63,7 @@ static void a_worker_who_left_the_doorway_early_costs_no_room(int run) {
   robot.after_scan = worker_goes_after_9_scans;
 
   EXPECT(explore(&robot, MAX_SCANS) && robot.least_clearance > 0);
-  EXPECT(is_mapped(&robot, 0, 16));
+  EXPECT(is_mapped(&robot, 0, 16) && count_listed(&robot) == 0);
   robot_free(&robot);
 }
 
@@ -66,7 +79,7 @@ static void it_comes_back_for_a_worker_who_left_unseen(int run) {
   robot.after_scan = worker_goes_once_out_of_sight;
 
   EXPECT(explore(&robot, MAX_SCANS) && robot.least_clearance > 0);
-  EXPECT(is_mapped(&robot, 0, 6.15));
+  EXPECT(is_mapped(&robot, 0, 6.15) && count_listed(&robot) == 0);
   robot_free(&robot);
 }
 
@@ -78,16 +91,14 @@ static const struct {
   {"left-unseen", it_comes_back_for_a_worker_who_left_unseen},
 };
 
-// Runs the test that's named, from each heading.
+// Runs one test from one heading, or with no arguments, lists the tests.
 int main(int argc, char **argv) {
-  for (size_t i = 0; argc == 2 && i < sizeof tests / sizeof *tests; i++) {
-    if (strcmp(argv[1], tests[i].name) != 0) continue;
-    for (int run = 0; run < HEADINGS; run++) {
-      printf("%s, run %d\n", tests[i].name, run);
-      tests[i].test(run);
-    }
+  for (size_t i = 0; i < sizeof tests / sizeof *tests; i++) {
+    if (argc == 1) puts(tests[i].name);
+    if (argc != 3 || strcmp(argv[1], tests[i].name) != 0) continue;
+    printf("%s, run %s\n", argv[1], argv[2]);
+    tests[i].test(atoi(argv[2]));
     return 0;
   }
-  fputs("usage: doorways TEST\n", stderr);
-  return 2;
+  return argc == 1 ? 0 : 2;
 }

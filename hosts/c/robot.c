@@ -127,6 +127,11 @@ scrubmap_Point robot_to_map(const Robot *robot, double x, double y) {
   return (scrubmap_Point){.x = dx * c + dy * s, .y = dy * c - dx * s};
 }
 
+scrubmap_Point robot_to_store(const Robot *robot, scrubmap_Point point) {
+  double c = cos(robot->start.heading), s = sin(robot->start.heading);
+  return (scrubmap_Point){robot->start.x + point.x * c - point.y * s, robot->start.y + point.x * s + point.y * c};
+}
+
 scrubmap_Ground robot_ground_at(const Robot *robot, double x, double y) {
   scrubmap_Point point = robot_to_map(robot, x, y);
   scrubmap_Cell cell = scrubmap_cell_at(&point).value;

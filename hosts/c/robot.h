@@ -48,6 +48,9 @@ double robot_step_toward(Robot *robot, scrubmap_Point target);
 // Returns where a point in the store should be on the robot's map.
 scrubmap_Point robot_to_map(const Robot *robot, double x, double y);
 
+// Returns where a point on the robot's map is in the store.
+scrubmap_Point robot_to_store(const Robot *robot, scrubmap_Point point);
+
 // Returns what the map says about a point in the store.
 scrubmap_Ground robot_ground_at(const Robot *robot, double x, double y);
 

@@ -39,17 +39,26 @@ static bool is_mapped(const Robot *robot, double left, double right) {
   return true;
 }
 
-// Returns how many patches the finished plan lists. They all have to be in the second of two rooms.
-static size_t count_listed(const Robot *robot) {
+typedef struct {
+  size_t total, in_second_room;
+} Listed;
+
+// Counts the patches in the plan, which has to be `finished`.
+static Listed listed(const Robot *robot) {
   scrubmap_Plan plan = scrubmap_Mapper_plan(&robot->mapper);
   EXPECT(plan.kind == scrubmap_Plan_finished);
-  size_t count = plan.finished.size;
-  for (size_t i = 0; i < count; i++) {
+  Listed counts = {.total = plan.finished.size};
+  for (size_t i = 0; i < counts.total; i++) {
     scrubmap_Point at = robot_to_store(robot, scrubmap_center_of(&plan.finished.data[i].cell));
-    EXPECT(at.x > 8.15 && at.x < 16 && at.y > 0 && at.y < 8);
+    counts.in_second_room += at.x > 8.15 && at.x < 16 && at.y > 0 && at.y < 8;
   }
   scrubmap_drop_Plan(&plan);
-  return count;
+  return counts;
+}
+
+static bool lists_just_the_second_room(const Robot *robot) {
+  Listed counts = listed(robot);
+  return counts.total > 0 && counts.in_second_room == counts.total;
 }
 
 static void worker_goes_after_9_scans(Robot *robot) {
@@ -63,7 +72,7 @@ static void a_worker_who_left_the_doorway_early_costs_no_room(int run) {
   robot.after_scan = worker_goes_after_9_scans;
 
   EXPECT(explore(&robot, MAX_SCANS) && robot.least_clearance > 0);
-  EXPECT(is_mapped(&robot, 0, 16) && count_listed(&robot) == 0);
+  EXPECT(is_mapped(&robot, 0, 16) && listed(&robot).total == 0);
   robot_free(&robot);
 }
 
@@ -79,7 +88,120 @@ static void it_comes_back_for_a_worker_who_left_unseen(int run) {
   robot.after_scan = worker_goes_once_out_of_sight;
 
   EXPECT(explore(&robot, MAX_SCANS) && robot.least_clearance > 0);
-  EXPECT(is_mapped(&robot, 0, 6.15) && count_listed(&robot) == 0);
+  EXPECT(is_mapped(&robot, 0, 6.15) && listed(&robot).total == 0);
+  robot_free(&robot);
+}
+
+static double distance_to_worker(const Robot *robot) {
+  return hypot(robot->truth.x - robot->store->worker.x, robot->truth.y - robot->store->worker.y);
+}
+
+static void a_worker_who_stays_is_looked_at_and_the_room_is_listed(int run) {
+  Store store = two_rooms(1.2);
+  store.worker = standing_at(8.07, 4);
+  Robot robot = robot_at(&store, 3, 3, run);
+
+  EXPECT(explore(&robot, MAX_SCANS) && robot.least_clearance > 0);
+  EXPECT(distance_to_worker(&robot) < 2 && lists_just_the_second_room(&robot));
+  for (int i = 0; i < 100; i++) {
+    robot_step(&robot, 0, 0);
+    EXPECT(lists_just_the_second_room(&robot));
+  }
+  robot_free(&robot);
+}
+
+static void expect_no_route_through_the_doorway(Robot *robot) {
+  scrubmap_Plan plan = scrubmap_Mapper_plan(&robot->mapper);
+  for (size_t i = 0; plan.kind == scrubmap_Plan_explore && i < plan.explore.size; i++) {
+    scrubmap_CellList cells = plan.explore.data[i].cells;
+    for (size_t k = 0; k < cells.size; k++) EXPECT(robot_to_store(robot, scrubmap_center_of(&cells.data[k])).x < 8);
+  }
+  scrubmap_drop_Plan(&plan);
+}
+
+static void a_room_behind_a_narrow_doorway_is_listed(int run) {
+  Store store = two_rooms(0.55);
+  Robot robot = robot_at(&store, 3, 3, run);
+  robot.after_scan = expect_no_route_through_the_doorway;
+
+  EXPECT(explore(&robot, MAX_SCANS) && robot.least_clearance > 0);
+  EXPECT(lists_just_the_second_room(&robot));
+  robot_free(&robot);
+}
+
+static void a_room_behind_a_tight_doorway_is_mapped_or_listed(int run) {
+  Store store = two_rooms(0.9);
+  Robot robot = robot_at(&store, 3, 3, run);
+
+  EXPECT(explore(&robot, MAX_SCANS) && robot.least_clearance > 0);
+  EXPECT(is_mapped(&robot, 8.15, 16) || listed(&robot).in_second_room > 0);
+  robot_free(&robot);
+}
+
+static void an_empty_room_needs_no_second_look(int run) {
+  // These are from the library as it was before it had second looks.
+  static const long scan_counts[HEADINGS] = {183, 200, 98, 79, 139, 107, 135, 87, 102, 284, 169, 186};
+  Store store = store_empty(10, 8);
+  Robot robot = robot_at(&store, 3, 3, run);
+
+  EXPECT(explore(&robot, MAX_SCANS) && listed(&robot).total == 0);
+  EXPECT(robot.scan_count == scan_counts[run]);
+  robot_free(&robot);
+}
+
+static int kind_of_plan(const Robot *robot) {
+  scrubmap_Plan plan = scrubmap_Mapper_plan(&robot->mapper);
+  int kind = plan.kind;
+  scrubmap_drop_Plan(&plan);
+  return kind;
+}
+
+static bool has_arrived_to_look(const Robot *robot) {
+  scrubmap_Plan plan = scrubmap_Mapper_plan(&robot->mapper);
+  bool has_arrived =
+    plan.kind == scrubmap_Plan_explore && plan.explore.data[0].edge_width == 0 && plan.explore.data[0].cells.size == 1;
+  scrubmap_drop_Plan(&plan);
+  return has_arrived;
+}
+
+static void explore_until_it_arrives_to_look(Robot *robot) {
+  while (!has_arrived_to_look(robot)) {
+    EXPECT(robot->scan_count < MAX_SCANS && kind_of_plan(robot) != scrubmap_Plan_finished);
+    explore(robot, robot->scan_count + 1);
+  }
+}
+
+static void refused_and_lost_scans_are_no_part_of_a_look(int run) {
+  Store store = two_rooms(1.2);
+  store.worker = standing_at(8.07, 4);
+  Robot robot = robot_at(&store, 3, 3, run);
+  explore_until_it_arrives_to_look(&robot);
+
+  scrubmap_Scan bad_scan = {.max_range = NAN};
+  for (int i = 0; i < 100; i++) {
+    EXPECT(scrubmap_Mapper_update(&robot.mapper, &bad_scan, &(scrubmap_Motion){0}).kind == scrubmap_EstimateOrRefusal_failed);
+    EXPECT(has_arrived_to_look(&robot));
+  }
+
+  Store closet = store_empty(2.6, 2);
+  scrubmap_Pose arrival = robot.truth;
+  robot.store = &closet;
+  robot.truth = (scrubmap_Pose){0.9, 0.8, 0};
+  for (int i = 0; i < 100; i++) {
+    robot_step(&robot, 0, 0);
+    EXPECT(kind_of_plan(&robot) == scrubmap_Plan_lost);
+  }
+
+  // Dust beside the robot can make it wait for a scan.
+  robot.store = &store;
+  robot.truth = arrival;
+  long resumed_at = robot.scan_count;
+  do robot_step(&robot, 0, 0);
+  while (kind_of_plan(&robot) == scrubmap_Plan_wait);
+  EXPECT(kind_of_plan(&robot) == scrubmap_Plan_explore);
+
+  EXPECT(explore(&robot, MAX_SCANS) && robot.scan_count > resumed_at + 20);
+  EXPECT(lists_just_the_second_room(&robot));
   robot_free(&robot);
 }
 
@@ -89,6 +211,11 @@ static const struct {
 } tests[] = {
   {"left-early", a_worker_who_left_the_doorway_early_costs_no_room},
   {"left-unseen", it_comes_back_for_a_worker_who_left_unseen},
+  {"stays", a_worker_who_stays_is_looked_at_and_the_room_is_listed},
+  {"narrow", a_room_behind_a_narrow_doorway_is_listed},
+  {"tight", a_room_behind_a_tight_doorway_is_mapped_or_listed},
+  {"empty", an_empty_room_needs_no_second_look},
+  {"interrupted", refused_and_lost_scans_are_no_part_of_a_look},
 };
 
 // Runs one test from one heading, or with no arguments, lists the tests.

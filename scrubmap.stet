@@ -122,7 +122,7 @@ fn Mapper.count_toward_look(edit self, share: F64) {
   if not @looks.is_due() { return }
 
   chart = @chart()
-  @looks.try_to_begin(chart, survey(chart, @footprint, @cell()).ways(), @cell())
+  @looks.try_to_begin(chart, survey(chart, @footprint, @cell(), @looks.trail).ways(), @cell())
 }
 
 // Says where to explore next, or why there's nowhere to go. A plan is for the map as it is now, so

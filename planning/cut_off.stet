@@ -78,14 +78,11 @@ fn take_patch(edit marks: Raster<Bool>, first: Cell) -> List<Cell> {
   var cells: List<Cell> = [first], next = 0
   marks.at(first) = false
   while next < cells.size {
-    from = cells[next]
-    next += 1
-    for y in from.y - 1..from.y + 2 {
-      for x in from.x - 1..from.x + 2 {
-        cell = Cell { x, y }
-        if marks.area.has(cell) and replace(edit marks.at(cell), false) { cells.push(cell) }
-      }
+    for cell in cells[next].block() {
+      if marks.area.has(cell) and replace(edit marks.at(cell), false) { cells.push(cell) }
     }
+
+    next += 1
   }
 
   cells

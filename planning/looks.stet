@@ -30,6 +30,8 @@ const first_wait = 16
 const longest_wait = 128
 
 pub type Looks {
+  // The cells that the robot has scanned from, which show where there has been a way.
+  pub readonly trail: Set<Cell> = Set(),
   // The ways that have had their look.
   done: List<Cell> = [],
   // Where the robot stopped.
@@ -47,6 +49,7 @@ pub fn Looks.new() -> Looks { Looks {} }
 
 // Counts a scan that was added to the map. `share` is how much of a full circle it measured.
 pub fn Looks.add_scan(edit self, cell: Cell, share: F64) {
+  @trail.add(cell)
   if not is_within(stay_radius, cell, @place) {
     @place = cell
     @activity = arrived

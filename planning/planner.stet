@@ -69,7 +69,7 @@ pub fn plan(
     return :explore(best_routes(found, visits))
   }
 
-  left = survey(chart, footprint, start)
+  left = survey(chart, footprint, start, looks.trail)
   :explored(leftovers) = left else return if left is :cramped { :cramped } else { :wait }
   ways = left.ways().filter(way => not looks.has_covered(chart, way))
   if ways.is_empty() { return :finished(leftovers.map(leftover => leftover.patch)) }

@@ -24,7 +24,8 @@ pub fn Survey.ways(self) -> List<Cell> {
   leftovers.flat_map(leftover => leftover.ways)
 }
 
-pub fn survey(chart: Chart, footprint: Footprint, start: Cell) -> Survey {
+// `trail` has the cells that the robot has scanned from.
+pub fn survey(chart: Chart, footprint: Footprint, start: Cell, trail: Set<Cell>) -> Survey {
   spec radius = footprint.radius
 
   claim (result is :cramped) == not fits(chart, radius, start)
@@ -39,7 +40,7 @@ pub fn survey(chart: Chart, footprint: Footprint, start: Cell) -> Survey {
   if not reach.edges.is_empty() { return :unexplored }
 
   patches = cut_off.patches(chart, reach, footprint.radius)
-  ways = ways_to(patches, chart, reach)
+  ways = ways_to(patches, chart, reach, trail)
   :explored(List.filled_by(patches.size, index => Leftover {
     patch: summary_of(patches[index]),
     ways: ways[index].keys(),
@@ -51,9 +52,14 @@ type Probe { cell: Cell, source: Cell }
 
 // Returns the ways to each patch. What's nearest to a patch is often a plain wall, so this floods
 // out from the robot's reach, through gaps of any width. Each source that the patch fills from is a
-// way. If some patch is sealed off, the flood goes one cell further through whatever isn't open,
+// way. If some patch is sealed off, the flood goes one cell further through whatever isn't floor,
 // and so on, which finds where the seal is thinnest.
-fn ways_to(patches: [List<Cell>], chart: Chart, reach: Search) -> List<Set<Cell>> {
+fn ways_to(
+  patches: [List<Cell>],
+  chart: Chart,
+  reach: Search,
+  trail: Set<Cell>,
+) -> List<Set<Cell>> {
   claim result.size == patches.size and every ways in result { not ways.is_empty() }
 
   if patches.is_empty() { return [] }
@@ -64,6 +70,7 @@ fn ways_to(patches: [List<Cell>], chart: Chart, reach: Search) -> List<Set<Cell>
     for cell in cells { patch_at.at(cell) = u32(index) }
   }
 
+  is_floor = floor_of(chart, trail)
   var ways = List.filled(patches.size, Set<Cell>())
   var is_flooded = Raster.filled_by(area, cell => reach.cost_to(cell) is not none)
   var front = Deque.of(rim_of(chart, reach).map(cell => Probe { cell, source: cell }))
@@ -80,7 +87,7 @@ fn ways_to(patches: [List<Cell>], chart: Chart, reach: Search) -> List<Set<Cell>
       for cell in probe.cell.sides() {
         if not area.has(cell) or replace(edit is_flooded.at(cell), true) { continue }
         next = Probe { cell, source: probe.source }
-        if chart.ground(cell) == :open { front.push_back(next) } else { held_back.push_back(next) }
+        if is_floor.at(cell) { front.push_back(next) } else { held_back.push_back(next) }
       }
     }
 
@@ -88,4 +95,17 @@ fn ways_to(patches: [List<Cell>], chart: Chart, reach: Search) -> List<Set<Cell>
   }
 
   ways
+}
+
+// With both sides mapped, a door that has shut looks just like the wall that it's in. But where the
+// robot has been is floor, whatever is on it now. Taking in the neighbors joins its steps up.
+fn floor_of(chart: Chart, trail: Set<Cell>) -> Raster<Bool> {
+  var is_floor = Raster.filled_by(chart.grounds.area, cell => chart.ground(cell) == :open)
+  for center in trail {
+    for cell in center.block() {
+      if is_floor.area.has(cell) { is_floor.at(cell) = true }
+    }
+  }
+
+  is_floor
 }

@@ -205,6 +205,18 @@ static void refused_and_lost_scans_are_no_part_of_a_look(int run) {
   robot_free(&robot);
 }
 
+// Both sides of the wall are mapped, so the map doesn't show where the doorway was.
+static void a_door_that_shuts_behind_the_robot_is_looked_at(int run) {
+  Store store = split_floor(12, 10, 5, 1.2);
+  Robot robot = robot_at(&store, 2, 3, run);
+  while (robot.truth.x < 7.5) EXPECT(!explore(&robot, robot.scan_count + 1));
+  store_add_fixture(&store, 5, 4.4, 5.15, 5.6);
+
+  EXPECT(explore(&robot, MAX_SCANS) && robot.least_clearance > 0);
+  EXPECT(hypot(robot.truth.x - 5.15, robot.truth.y - 5) < 1.5 && listed(&robot).total == 1);
+  robot_free(&robot);
+}
+
 static const struct {
   const char *name;
   void (*test)(int run);
@@ -216,6 +228,7 @@ static const struct {
   {"tight", a_room_behind_a_tight_doorway_is_mapped_or_listed},
   {"empty", an_empty_room_needs_no_second_look},
   {"interrupted", refused_and_lost_scans_are_no_part_of_a_look},
+  {"shut", a_door_that_shuts_behind_the_robot_is_looked_at},
 };
 
 // Runs one test from one heading, or with no arguments, lists the tests.

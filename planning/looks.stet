@@ -8,6 +8,9 @@ import ./search { Search }
 // These are distances in cells. The robot is sent this near to a way.
 const arrival_radius = 5
 
+// A look can begin from this near, which allows for a robot that stops short.
+const close_radius = 8
+
 // It has stayed in one place while it's this near to where it stopped.
 const stay_radius = 5
 
@@ -73,11 +76,11 @@ pub fn Looks.is_due(self) -> Bool { @activity is :waiting(wait) and wait.scans >
 pub fn Looks.try_to_begin(edit self, chart: Chart, ways: [Cell], cell: Cell) {
   :waiting(wait) = @activity else return
   near = ways.filter(way => is_in_sight(chart, look_radius, cell, way))
-  if near.all(way => @has_covered(chart, way)) {
-    @activity = :waiting(Wait { length: min(2 * wait.length, longest_wait) })
-  } else {
+  if near.any(way => is_within(close_radius, cell, way) and not @has_covered(chart, way)) {
     @place = cell
     @activity = :looking(Look { ways: near })
+  } else {
+    @activity = :waiting(Wait { length: min(2 * wait.length, longest_wait) })
   }
 }
 
@@ -87,14 +90,16 @@ pub fn Looks.has_covered(self, chart: Chart, way: Cell) -> Bool {
 }
 
 // Returns the cheapest cell to look at one of the ways from, or none if they're all out of reach.
-pub fn viewpoint(chart: Chart, ways: [Cell], found: Search) -> Cell? {
+pub fn Looks.viewpoint(self, chart: Chart, ways: [Cell], found: Search) -> Cell? {
+  // A way shifts if the worker in it does. Following it about would keep breaking off the look.
+  radius = if @activity is :looking(_) { look_radius } else { arrival_radius }
   var best: Cell? = none, least_cost = Int.max_value()
   for way in ways {
-    for y in way.y - arrival_radius..way.y + arrival_radius + 1 {
-      for x in way.x - arrival_radius..way.x + arrival_radius + 1 {
+    for y in way.y - radius..way.y + radius + 1 {
+      for x in way.x - radius..way.x + radius + 1 {
         cell = Cell { x, y }
         cost = found.cost_to(cell) else continue
-        if cost < least_cost and is_in_sight(chart, arrival_radius, cell, way) {
+        if cost < least_cost and is_in_sight(chart, radius, cell, way) {
           best = cell
           least_cost = cost
         }

@@ -63,9 +63,20 @@ test "the robot is sent to half a meter from the nearest way that it can see" {
   chart = aisles()
   found =
     search(chart, Footprint.new(100), tolls_for(chart, 100), at(10, 1)) else panic("there's room")
-  expect viewpoint(chart, [at(50, 1), at(30, 1), at(10, 7)], found) == at(25, 1)
-  expect viewpoint(chart, [at(13)], found) == at(10, 1)
-  expect viewpoint(chart, [at(10, 7)], found) is none
+  expect Looks.new().viewpoint(chart, [at(50, 1), at(30, 1), at(10, 7)], found) == at(25, 1)
+  expect Looks.new().viewpoint(chart, [at(13)], found) == at(10, 1)
+  expect Looks.new().viewpoint(chart, [at(10, 7)], found) is none
+}
+
+test "a look doesn't begin from afar, and once it has begun the robot stays put" {
+  chart = aisles()
+  found =
+    search(chart, Footprint.new(100), tolls_for(chart, 100), at(20)) else panic("there's room")
+  var looks = Looks.new()
+  looks.stay(at(20), 16, [at(30)])
+  expect looks.viewpoint(chart, [at(30)], found) != at(20)
+  looks.stay(at(20), 32, [at(24)])
+  expect looks.viewpoint(chart, [at(30)], found) == at(20)
 }
 
 type Offset = Int where -9 <= it <= 9

@@ -3,7 +3,7 @@
 import ../geometry { Cell, cell_size }
 import ./chart { Chart, Footprint }
 import ./cut_off { CutOffPatch }
-import ./looks { Looks, viewpoint }
+import ./looks { Looks }
 import ./ranking { Visits, rank }
 import ./rules { fits, is_at_edge, is_clear_of, is_fully_explored, is_good_route, might_fit }
 import ./search { Search, search }
@@ -75,7 +75,7 @@ pub fn plan(
   if ways.is_empty() { return :finished(leftovers.map(leftover => leftover.patch)) }
 
   found = passable else return :wait
-  end = viewpoint(chart, ways, found) else return :wait
+  end = looks.viewpoint(chart, ways, found) else return :wait
   :explore([Route { cells: found.route_to(end), edge_width: 0.0 }])
 }
 

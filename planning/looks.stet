@@ -14,12 +14,9 @@ const close_radius = 8
 // It has stayed in one place while it's this near to where it stopped.
 const stay_radius = 5
 
-// Ways that are this near are one, as are the gaps on each side of a worker. It also allows for a
-// way that shifts as the map is redrawn.
-const same_way_radius = 10
-
-// A look takes in each way that's this near, so that none is left on the border of being the same.
-const look_radius = arrival_radius + same_way_radius
+// A look covers every way that's this near. That takes in the gaps on both sides of a worker, which
+// come and go, and allows for a way that shifts as the map is redrawn.
+const look_radius = 20
 
 // How many times a look sees all around. It takes 20 scans for an obstacle to fade, and some beams
 // get no reading.
@@ -35,7 +32,7 @@ const longest_wait = 128
 pub type Looks {
   // The cells that the robot has scanned from, which show where there has been a way.
   pub readonly trail: Set<Cell> = Set(),
-  // The ways that have had their look.
+  // Where each look that has ended was taken from.
   done: List<Cell> = [],
   // Where the robot stopped.
   place: Cell = Cell { x: 0, y: 0 },
@@ -44,7 +41,7 @@ pub type Looks {
 
 type Activity = waiting(Wait) | looking(Look)
 type Wait { length: Int, scans: Int = 0 }
-type Look { ways: List<Cell>, sweeps: F64 = 0.0 }
+type Look { sweeps: F64 = 0.0 }
 
 const arrived = Activity.waiting(Wait { length: first_wait })
 
@@ -64,7 +61,7 @@ pub fn Looks.add_scan(edit self, cell: Cell, share: F64) {
   }
 
   if @activity is :looking(look) and look.sweeps >= sweeps_per_look {
-    @done.extend(look.ways)
+    @done.push(@place)
     @activity = arrived
   }
 }
@@ -75,10 +72,9 @@ pub fn Looks.is_due(self) -> Bool { @activity is :waiting(wait) and wait.scans >
 // Begins a look from `cell`, if one of the `ways` that are near it needs one.
 pub fn Looks.try_to_begin(edit self, chart: Chart, ways: [Cell], cell: Cell) {
   :waiting(wait) = @activity else return
-  near = ways.filter(way => is_in_sight(chart, look_radius, cell, way))
-  if near.any(way => is_within(close_radius, cell, way) and not @has_covered(chart, way)) {
+  if ways.any(way => is_in_sight(chart, close_radius, cell, way) and not @has_covered(chart, way)) {
     @place = cell
-    @activity = :looking(Look { ways: near })
+    @activity = :looking(Look {})
   } else {
     @activity = :waiting(Wait { length: min(2 * wait.length, longest_wait) })
   }
@@ -86,7 +82,7 @@ pub fn Looks.try_to_begin(edit self, chart: Chart, ways: [Cell], cell: Cell) {
 
 // Returns true if a way has had its look.
 pub fn Looks.has_covered(self, chart: Chart, way: Cell) -> Bool {
-  @done.any(other => is_in_sight(chart, same_way_radius, other, way))
+  @done.any(place => is_in_sight(chart, look_radius, place, way))
 }
 
 // Returns the cheapest cell to look at one of the ways from, or none if they're all out of reach.

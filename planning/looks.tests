@@ -43,7 +43,7 @@ test "a robot that shuffles about still finishes its look" {
 }
 
 test "a look covers the ways that are near, and not one that's far or behind a wall" {
-  ways = [at(24), at(8), at(40), at(24, 7)]
+  ways = [at(24), at(0), at(41), at(24, 7)]
   var looks = Looks.new()
   looks.stay(at(20), 200, ways)
   expect ways.map(way => looks.has_covered(aisles(), way)) == [true, true, false, false]

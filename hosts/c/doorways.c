@@ -92,17 +92,20 @@ static void it_comes_back_for_a_worker_who_left_unseen(int run) {
   robot_free(&robot);
 }
 
-static double distance_to_worker(const Robot *robot) {
-  return hypot(robot->truth.x - robot->store->worker.x, robot->truth.y - robot->store->worker.y);
+static bool has_come_near;
+
+static void watch_for_coming_near(Robot *robot) {
+  has_come_near |= hypot(robot->truth.x - robot->store->worker.x, robot->truth.y - robot->store->worker.y) < 2;
 }
 
 static void a_worker_who_stays_is_looked_at_and_the_room_is_listed(int run) {
   Store store = two_rooms(1.2);
   store.worker = standing_at(8.07, 4);
   Robot robot = robot_at(&store, 3, 3, run);
+  robot.after_scan = watch_for_coming_near;
 
   EXPECT(explore(&robot, MAX_SCANS) && robot.least_clearance > 0);
-  EXPECT(distance_to_worker(&robot) < 2 && lists_just_the_second_room(&robot));
+  EXPECT(has_come_near && lists_just_the_second_room(&robot));
   for (int i = 0; i < 100; i++) {
     robot_step(&robot, 0, 0);
     EXPECT(lists_just_the_second_room(&robot));
@@ -205,6 +208,34 @@ static void refused_and_lost_scans_are_no_part_of_a_look(int run) {
   robot_free(&robot);
 }
 
+static void worker_sways(Robot *robot) { robot->store->worker.y = 4 + 0.25 * sin(0.15 * robot->scan_count); }
+
+static void a_worker_who_sways_does_not_keep_the_robot(int run) {
+  Store store = two_rooms(1.2);
+  store.worker = standing_at(8.07, 4);
+  Robot robot = robot_at(&store, 3, 3, run);
+  robot.after_scan = worker_sways;
+
+  EXPECT(explore(&robot, MAX_SCANS) && robot.least_clearance > 0);
+  EXPECT(lists_just_the_second_room(&robot));
+  robot_free(&robot);
+}
+
+// The robot is parked by the worker at first. That isn't a look, since there are edges left.
+static void a_look_is_long_enough_for_a_narrow_sensor(int run) {
+  Store store = split_floor(18, 8, 14, 1.2);
+  store.worker = standing_at(14.07, 4);
+  Sensor sensor = {.max_range = 8, .field_of_view = 180};
+  Robot robot = robot_new_at(&store, sensor, 1 + run, (scrubmap_Pose){13, 4, run * 2 * M_PI / HEADINGS});
+  for (int i = 0; i < 120; i++) robot_step(&robot, 0.3, 0);
+  explore_until_it_arrives_to_look(&robot);
+  store.worker.is_present = false;
+
+  EXPECT(explore(&robot, MAX_SCANS) && robot.least_clearance > 0);
+  EXPECT(is_mapped(&robot, 14.15, 18) && listed(&robot).total == 0);
+  robot_free(&robot);
+}
+
 // Both sides of the wall are mapped, so the map doesn't show where the doorway was.
 static void a_door_that_shuts_behind_the_robot_is_looked_at(int run) {
   Store store = split_floor(12, 10, 5, 1.2);
@@ -228,6 +259,8 @@ static const struct {
   {"tight", a_room_behind_a_tight_doorway_is_mapped_or_listed},
   {"empty", an_empty_room_needs_no_second_look},
   {"interrupted", refused_and_lost_scans_are_no_part_of_a_look},
+  {"sways", a_worker_who_sways_does_not_keep_the_robot},
+  {"narrow-sensor", a_look_is_long_enough_for_a_narrow_sensor},
   {"shut", a_door_that_shuts_behind_the_robot_is_looked_at},
 };
 

@@ -11,7 +11,7 @@ if [ $# -gt 0 ]; then
     grep -q '^Lost for 0 scans' "$report" &&
     grep -q 'and stayed 0\.' "$report" &&
     verdict=passed || verdict=FAILED
-  printf '%s: scrubber %s\n%s\n' $verdict "$*" "$(tail -n 7 "$report")"
+  printf '%s: scrubber %s\n%s\n' $verdict "$*" "$(sed -n '/^Drove/,$p' "$report")"
   [ $verdict = passed ]
   exit
 fi

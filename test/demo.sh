@@ -9,4 +9,8 @@ for goods in "" --stocked; do
   grep -q '^The map is finished' dist/demo/report.txt
   grep -q ' 0 drawn twice' dist/demo/report.txt
   grep -q '^Lost for 0 scans' dist/demo/report.txt
+
+  # The robot sees into the closet, which is from (12, 9.8) to (16, 12).
+  grep -q '^Cut off: ' dist/demo/report.txt
+  awk -F '[(,)]' '/^Cut off: / && !($3 > 12 && $3 < 16 && $4 > 9.8 && $4 < 12) { exit 1 }' dist/demo/report.txt
 done

@@ -1,5 +1,6 @@
 #include "report.h"
 
+#include <assert.h>
 #include <math.h>
 #include <stdio.h>
 
@@ -97,4 +98,15 @@ void print_report(const Robot *robot) {
          counts.doubled_walls, counts.missing_walls);
   printf("Of those drawn once, %d are over %.1f m out of place, and the worst is %.2f m out.\n", counts.displaced_walls,
          TOLERANCE, counts.widest_displacement);
+}
+
+void print_cut_off(const Robot *robot) {
+  scrubmap_Plan plan = scrubmap_Mapper_plan(&robot->mapper);
+  assert(plan.kind == scrubmap_Plan_finished);
+  if (plan.finished.size == 0) puts("Nothing is cut off.");
+  for (size_t i = 0; i < plan.finished.size; i++) {
+    scrubmap_Point at = robot_to_store(robot, scrubmap_center_of(&plan.finished.data[i].cell));
+    printf("Cut off: %.2f square meters, at (%.1f, %.1f).\n", plan.finished.data[i].area, at.x, at.y);
+  }
+  scrubmap_drop_Plan(&plan);
 }

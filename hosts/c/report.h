@@ -20,4 +20,7 @@ Comparison compare_with_truth(const Robot *robot);
 // Prints the map over the truth, and then the comparison.
 void print_report(const Robot *robot);
 
+// Prints the floor that a finished map leaves out, by its place in the store.
+void print_cut_off(const Robot *robot);
+
 #endif

@@ -40,6 +40,7 @@ int main(int argc, char **argv) {
   Robot robot = robot_new(&store, sensor, seed);
   bool is_finished = explore(&robot, SCANS_PER_NIGHT);
   print_report(&robot);
+  if (is_finished) print_cut_off(&robot);
   puts(is_finished ? "The map is finished." : "The night ended before the map was finished.");
   robot_free(&robot);
   return is_finished ? 0 : 1;

@@ -1,7 +1,6 @@
 // Positions on the floor, in meters and radians, and the square cells that the map divides it into.
 // The robot starts at (0, 0), facing along x, with y to its left.
 
-import arrays
 import math { pi, tau }
 
 pub const cell_millimeters = 100
@@ -68,11 +67,6 @@ pub fn Cell.sides(self) -> [Cell; 4] {
     Cell { x: @x, y: @y - 1 },
     Cell { x: @x, y: @y + 1 },
   ]
-}
-
-// Returns this cell and the eight that touch it.
-pub fn Cell.block(self) -> [Cell; 9] {
-  arrays.map([0, 1, 2, 3, 4, 5, 6, 7, 8], i => Cell { x: @x + i % 3 - 1, y: @y + i / 3 - 1 })
 }
 
 pub fn Point.cell(self) -> Cell { Cell { x: cell_number(@x), y: cell_number(@y) } }

@@ -13,22 +13,26 @@ pub data CutOffPatch {
   cell: Cell,
 }
 
+// The cells of a patch. It can be most of the store, so they're kept as runs along its rows.
+pub type Region { runs: List<Run> }
+type Run { y: Int, left: Int, size: Int }
+
 const margin_millimeters = 500
 const cells_per_square_meter = (1000 / cell_millimeters).pow(2)
 
-// Returns the cells of each patch of half a square meter or more, with the largest first.
-pub fn patches(chart: Chart, reach: Search, radius: Radius) -> List<List<Cell>> {
-  var is_left = cut_off_cells(chart, reach, radius), patches = List<List<Cell>>()
+// Returns each patch of half a square meter or more, with the largest first.
+pub fn patches(chart: Chart, reach: Search, radius: Radius) -> List<Region> {
+  var is_left = cut_off_cells(chart, reach, radius), patches = List<Region>()
   area = is_left.area
   for y in area.bottom..area.bottom + area.height {
     for x in area.left..area.left + area.width {
       if not is_left.at(Cell { x, y }) { continue }
-      cells = take_patch(edit is_left, Cell { x, y })
-      if 2 * cells.size >= cells_per_square_meter { patches.push(cells) }
+      patch = take_patch(edit is_left, Cell { x, y })
+      if 2 * patch.size() >= cells_per_square_meter { patches.push(patch) }
     }
   }
 
-  patches.sort_by(cells => -cells.size)
+  patches.sort_by(patch => -patch.size())
   patches
 }
 
@@ -74,30 +78,49 @@ fn clear_disc(edit marks: Raster<Bool>, center: Cell, millimeters: Size) {
 }
 
 // Returns the marked cells that are joined to `first` by sides or corners, and clears them.
-fn take_patch(edit marks: Raster<Bool>, first: Cell) -> List<Cell> {
-  var cells: List<Cell> = [first], next = 0
-  marks.at(first) = false
-  while next < cells.size {
-    for cell in cells[next].block() {
-      if marks.area.has(cell) and replace(edit marks.at(cell), false) { cells.push(cell) }
-    }
-
+fn take_patch(edit marks: Raster<Bool>, first: Cell) -> Region {
+  var runs: List<Run> = [take_run(edit marks, first)], next = 0
+  while next < runs.size {
+    run = runs[next]
     next += 1
+    for y in [run.y - 1, run.y + 1] {
+      for x in run.left - 1..run.left + run.size + 1 {
+        if is_marked(marks, Cell { x, y }) { runs.push(take_run(edit marks, Cell { x, y })) }
+      }
+    }
   }
 
-  cells
+  Region { runs }
 }
 
-pub fn summary_of(cells: [Cell]) -> CutOffPatch {
-  require not cells.is_empty()
+fn take_run(edit marks: Raster<Bool>, cell: Cell) -> Run {
+  var left = cell.x, right = cell.x
+  while is_marked(marks, Cell { ..cell, x: left - 1 }) { left -= 1 }
+  while is_marked(marks, Cell { ..cell, x: right + 1 }) { right += 1 }
+  for x in left..right + 1 { marks.at(Cell { ..cell, x }) = false }
+  Run { y: cell.y, left, size: right + 1 - left }
+}
 
+inline fn is_marked(marks: Raster<Bool>, cell: Cell) -> Bool { marks.get(cell) else false }
+
+fn Region.size(self) -> Int { @runs.sum(run => run.size) }
+
+pub fn Region.for_cells(self, visit: fn(Cell)) {
+  for run in @runs {
+    for x in run.left..run.left + run.size { visit(Cell { x, y: run.y }) }
+  }
+}
+
+pub fn Region.summary(self) -> CutOffPatch {
   middle = Cell {
-    x: cells.sum(cell => cell.x) / cells.size,
-    y: cells.sum(cell => cell.y) / cells.size,
+    x: @runs.sum(run => run.size * (2 * run.left + run.size - 1) / 2) / @size(),
+    y: @runs.sum(run => run.size * run.y) / @size(),
   }
 
+  nearest =
+    @runs.map(run => Cell { x: middle.x.clamp(run.left, run.left + run.size - 1), y: run.y })
   CutOffPatch {
-    area: F64(cells.size) / F64(cells_per_square_meter),
-    cell: cells.min_by(cell => cell.squared_distance(middle)) else panic("there's a cell"),
+    area: F64(@size()) / F64(cells_per_square_meter),
+    cell: nearest.min_by(cell => cell.squared_distance(middle)) else panic("there's a run"),
   }
 }

@@ -28,7 +28,7 @@ fn reach_on(chart: Chart, radius: Radius) -> Search {
 
 fn listed(floors: [Box], radius: Radius = 100) -> List<CutOffPatch> {
   chart = chart_of(floors)
-  patches(chart, reach_on(chart, radius), radius).map(cells => summary_of(cells))
+  patches(chart, reach_on(chart, radius), radius).map(patch => patch.summary())
 }
 
 test "floor is cut off once it's more than the radius and half a meter from the robot's reach" {
@@ -86,6 +86,12 @@ fn plain_patches(chart: Chart, reach: Search, radius: Int) -> List<Set<Cell>> {
   groups.filter(group => group.size >= 50)
 }
 
+fn Region.cells(self) -> List<Cell> {
+  var cells = List<Cell>()
+  @for_cells(cell => cells.push(cell))
+  cells
+}
+
 type Place = Int where 0 <= it < 38
 type Length = Int where 0 <= it < 16
 type SmallRadius = Int where 1 <= it <= 500
@@ -102,8 +108,12 @@ test "the patches are those that a plain search finds, largest first" (
   }))
 
   reach = reach_on(chart, radius)
-  found = patches(chart, reach, radius)
+  found = patches(chart, reach, radius).map(patch => patch.cells())
   expected = plain_patches(chart, reach, radius)
   expect found.map(cells => cells.size) == expected.map(cells => cells.size).sorted().reversed()
   expect found.all(cells => expected.has(Set.of(cells)))
+  for index, patch in patches(chart, reach, radius) {
+    expect found[index].has(patch.summary().cell)
+    expect patch.summary().area == F64(found[index].size) / 100.0
+  }
 }

@@ -3,7 +3,7 @@
 import ../geometry { Cell }
 import ../raster { Raster }
 import ./chart { Chart, Footprint }
-import ./cut_off { CutOffPatch, rim_of, summary_of }
+import ./cut_off { CutOffPatch, Region, rim_of }
 import ./rules { fits, is_fully_explored }
 import ./search { Search, search }
 
@@ -42,7 +42,7 @@ pub fn survey(chart: Chart, footprint: Footprint, start: Cell, trail: Set<Cell>)
   patches = cut_off.patches(chart, reach, footprint.radius)
   ways = ways_to(patches, chart, reach, trail)
   :explored(List.filled_by(patches.size, index => Leftover {
-    patch: summary_of(patches[index]),
+    patch: patches[index].summary(),
     ways: ways[index].keys(),
   }))
 }
@@ -51,23 +51,18 @@ pub fn survey(chart: Chart, footprint: Footprint, start: Cell, trail: Set<Cell>)
 type Probe { cell: Cell, source: Cell }
 
 // Returns the ways to each patch. What's nearest to a patch is often a plain wall, so this floods
-// out from the robot's reach, through gaps of any width. Each source that the patch fills from is a
-// way. If some patch is sealed off, the flood goes one cell further through whatever isn't floor,
+// out from the robot's reach, through gaps of any width. Each source that it enters a patch from is
+// a way. If some patch is sealed off, the flood goes one cell further through whatever isn't floor,
 // and so on, which finds where the seal is thinnest.
-fn ways_to(
-  patches: [List<Cell>],
-  chart: Chart,
-  reach: Search,
-  trail: Set<Cell>,
-) -> List<Set<Cell>> {
+fn ways_to(patches: [Region], chart: Chart, reach: Search, trail: Set<Cell>) -> List<Set<Cell>> {
   claim result.size == patches.size and every ways in result { not ways.is_empty() }
 
   if patches.is_empty() { return [] }
 
   area = chart.grounds.area
   var patch_at = Raster<u32?>.filled(area, none)
-  for index, cells in patches {
-    for cell in cells { patch_at.at(cell) = u32(index) }
+  for index, patch in patches {
+    patch.for_cells(cell => { patch_at.at(cell) = u32(index) })
   }
 
   is_floor = floor_of(chart, trail)
@@ -82,6 +77,10 @@ fn ways_to(
     while front.pop_front() is some(probe) {
       if patch_at.at(probe.cell) is some(index) and is_sought[index] {
         ways[index].add(probe.source)
+
+        // A patch can be most of the store, so it's only flooded if another is still to be found.
+        held_back.push_back(probe)
+        continue
       }
 
       for cell in probe.cell.sides() {
@@ -102,8 +101,10 @@ fn ways_to(
 fn floor_of(chart: Chart, trail: Set<Cell>) -> Raster<Bool> {
   var is_floor = Raster.filled_by(chart.grounds.area, cell => chart.ground(cell) == :open)
   for center in trail {
-    for cell in center.block() {
-      if is_floor.area.has(cell) { is_floor.at(cell) = true }
+    for y in center.y - 1..=center.y + 1 {
+      for x in center.x - 1..=center.x + 1 {
+        if is_floor.area.has(Cell { x, y }) { is_floor.at(Cell { x, y }) = true }
+      }
     }
   }
 

@@ -99,6 +99,16 @@ export fn Mapper.update(edit self, scan: Scan, wheels: Motion) -> Estimate fails
     @visits.count_at(@cell()) == (old @visits).count_at(@cell()) + 1
   }
 
+  // A lost robot's scan is no part of a look, and a look that has ended is never forgotten.
+  claim if succeeds and result.is_lost { identical(@looks, old @looks) }
+  claim every place in old @looks.done { @looks.done.has(place) }
+
+  // No look is done without having begun, and none begins while there's an edge in reach.
+  claim (old @looks).is_under_way() or @looks.done == old @looks.done
+  claim if @looks.is_under_way() and not (old @looks).is_under_way() {
+    is_fully_explored(@chart(), @footprint.radius, @cell())
+  }
+
   beams = scan.beams() else fail :bad_scan
   if not [wheels.forward, wheels.left, wheels.turn].all(n => n.is_finite()) { fail :bad_motion }
   motion = Motion { ..wheels, turn: normalized(wheels.turn) }
@@ -138,11 +148,16 @@ export fn Mapper.plan(self) -> Plan {
       and every route in routes { is_good_route(route.cells, chart, @in_view, radius, @cell()) }
   }
 
-  // The map is finished just when the robot has room, and no edge that it can reach remains.
+  // The map is finished just when the robot has room, no edge that it can reach remains, and each
+  // way to floor that's cut off has had its look.
   claim (result is :finished(_))
     == (not @filter.is_lost
       and fits(chart, radius, @cell())
-      and is_fully_explored(chart, radius, @cell()))
+      and is_fully_explored(chart, radius, @cell())
+      and every way in survey(chart, @footprint, @cell(), @looks.trail).ways() {
+        @looks.has_covered(chart, way)
+      })
+
   claim (result is :lost) == @filter.is_lost
 
   if @filter.is_lost { return :lost }

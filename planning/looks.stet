@@ -3,6 +3,7 @@
 
 import ../geometry { Cell }
 import ./chart { Chart }
+import ./rules { is_within_2_m }
 import ./search { Search }
 
 // These are distances in cells. The robot is sent this near to a way.
@@ -33,7 +34,7 @@ pub type Looks {
   // The cells that the robot has scanned from, which show where there has been a way.
   pub readonly trail: Set<Cell> = Set(),
   // Where each look that has ended was taken from.
-  done: List<Cell> = [],
+  pub readonly done: List<Cell> = [],
   // Where the robot stopped.
   place: Cell = Cell { x: 0, y: 0 },
   activity: Activity = arrived,
@@ -47,8 +48,17 @@ const arrived = Activity.waiting(Wait { length: first_wait })
 
 pub fn Looks.new() -> Looks { Looks {} }
 
+pub spec fn Looks.is_under_way(self) -> Bool { @activity is :looking(_) }
+
 // Counts a scan that was added to the map. `share` is how much of a full circle it measured.
 pub fn Looks.add_scan(edit self, cell: Cell, share: F64) {
+  // It takes `try_to_begin` to begin a look, and one ends only after its 30 sweeps.
+  claim if @is_under_way() { (old self).is_under_way() }
+  claim @done == old @done
+    or (@done == old @done + [old @place]
+      and (old @activity) is :looking(look)
+      and look.sweeps + share >= 30.0)
+
   @trail.add(cell)
   if not is_within(stay_radius, cell, @place) {
     @place = cell
@@ -71,6 +81,9 @@ pub fn Looks.is_due(self) -> Bool { @activity is :waiting(wait) and wait.scans >
 
 // Begins a look from `cell`, if one of the `ways` that are near it needs one.
 pub fn Looks.try_to_begin(edit self, chart: Chart, ways: [Cell], cell: Cell) {
+  claim @done == old @done
+  claim if ways.is_empty() { @is_under_way() == (old self).is_under_way() }
+
   :waiting(wait) = @activity else return
   if ways.any(way => is_in_sight(chart, close_radius, cell, way) and not @has_covered(chart, way)) {
     @place = cell
@@ -82,11 +95,19 @@ pub fn Looks.try_to_begin(edit self, chart: Chart, ways: [Cell], cell: Cell) {
 
 // Returns true if a way has had its look.
 pub fn Looks.has_covered(self, chart: Chart, way: Cell) -> Bool {
+  claim if result {
+    any place in @done { is_within_2_m(place, way) }
+  }
+
   @done.any(place => is_in_sight(chart, look_radius, place, way))
 }
 
 // Returns the cheapest cell to look at one of the ways from, or none if they're all out of reach.
 pub fn Looks.viewpoint(self, chart: Chart, ways: [Cell], found: Search) -> Cell? {
+  claim if result is some(cell) {
+    found.reaches(cell) and any way in ways { is_within_2_m(cell, way) }
+  }
+
   // A way shifts if the worker in it does. Following it about would keep breaking off the look.
   radius = if @activity is :looking(_) { look_radius } else { arrival_radius }
   var best: Cell? = none, least_cost = Int.max_value()
@@ -110,6 +131,8 @@ fn is_within(radius: Size, a: Cell, b: Cell) -> Bool { a.squared_distance(b) <= 
 
 // Returns true if two cells are near, and there's only open floor between them.
 fn is_in_sight(chart: Chart, radius: Size, from: Cell, to: Cell) -> Bool {
+  claim if result and radius <= 20 { is_within_2_m(from, to) }
+
   if not is_within(radius, from, to) { return false }
 
   // It steps by sides, so as not to slip between the corners of a slanting wall.

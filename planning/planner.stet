@@ -5,7 +5,9 @@ import ./chart { Chart, Footprint }
 import ./cut_off { CutOffPatch }
 import ./looks { Looks }
 import ./ranking { Visits, rank }
-import ./rules { fits, is_at_edge, is_clear_of, is_fully_explored, is_good_route, might_fit }
+import ./rules {
+  fits, is_at_edge, is_clear_of, is_fully_explored, is_good_route, is_within_2_m, might_fit,
+}
 import ./search { Search, search }
 import ./survey { survey }
 import ./tolls { tolls_for }
@@ -49,6 +51,7 @@ pub fn plan(
   looks: Looks,
 ) -> Plan {
   spec radius = footprint.radius
+  spec surveyed = survey(chart, footprint, start, looks.trail)
 
   claim if result is :explore(routes) {
     1 <= routes.size <= max_routes
@@ -56,7 +59,31 @@ pub fn plan(
   }
 
   claim (result is :finished(_))
-    == (fits(chart, radius, start) and is_fully_explored(chart, radius, start))
+    == (fits(chart, radius, start)
+      and is_fully_explored(chart, radius, start)
+      and every way in surveyed.ways() { looks.has_covered(chart, way) })
+
+  // Each patch that the survey finds is listed, and has a way, and each of its ways had a look.
+  claim if result is :finished(listed) {
+    surveyed is :explored(leftovers)
+      and listed.size == leftovers.size
+      and every index, leftover in leftovers {
+        identical(listed[index], leftover.patch)
+          and not leftover.ways.is_empty()
+          and every way in leftover.ways { looks.has_covered(chart, way) }
+      }
+  }
+
+  // A route that doesn't end at an edge is for a look at a way that hasn't had one.
+  claim if result is :explore(routes) {
+    every route in routes {
+      end = route.cells[route.cells.size - 1]
+      is_at_edge(chart, radius, end) or any way in surveyed.ways() {
+        is_within_2_m(end, way) and not looks.has_covered(chart, way)
+      }
+    }
+  }
+
   claim (result is :cramped) == not fits(chart, radius, start)
   claim if result is :wait { not can_explore(chart.with_blocked(in_view), radius, start) }
   claim result is not :lost

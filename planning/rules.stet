@@ -95,6 +95,10 @@ pub spec fn is_clear_of(cells: [Cell], radius: Int, center: Cell) -> Bool {
   }
 }
 
+pub spec fn is_within_2_m(a: Cell, b: Cell) -> Bool {
+  (a.x - b.x) * (a.x - b.x) + (a.y - b.y) * (a.y - b.y) <= 20 * 20
+}
+
 // Whatever the unknown floor is like, there's no way to drive the robot onto any of it.
 pub spec fn is_fully_explored(chart: Chart, radius: Int, start: Cell) -> Bool {
   every walk: Walk {

@@ -20,6 +20,14 @@ pub data Leftover { patch: CutOffPatch, ways: List<Cell> }
 
 // Returns the ways to all the patches. There are none until no edge remains.
 pub fn Survey.ways(self) -> List<Cell> {
+  claim if self is :explored(leftovers) {
+    every leftover in leftovers {
+      every way in leftover.ways { result.has(way) }
+    }
+  } else {
+    result.is_empty()
+  }
+
   :explored(leftovers) = self else return []
   leftovers.flat_map(leftover => leftover.ways)
 }

@@ -10,7 +10,7 @@ import ./planning/chart { Chart, Footprint, Radius }
 import ./planning/looks { Looks }
 import ./planning/planner { Plan }
 import ./planning/ranking { Visits }
-import ./planning/rules { fits, is_fully_explored, is_good_route }
+import ./planning/rules { fits, is_cut_off, is_fully_explored, is_good_route }
 import ./planning/survey { survey }
 import ./raster { Raster }
 
@@ -157,6 +157,18 @@ export fn Mapper.plan(self) -> Plan {
       and every way in survey(chart, @footprint, @cell(), @looks.trail).ways() {
         @looks.has_covered(chart, way)
       })
+
+  // The cell that's given for a patch is cut off. If no floor is, there's nothing to look at.
+  claim if result is :finished(patches) {
+    every patch in patches { is_cut_off(chart, radius, @cell(), patch.cell) }
+  }
+
+  claim if every cell: Cell { not is_cut_off(chart, radius, @cell(), cell) } {
+    (result is :finished([]))
+      == (not @filter.is_lost
+        and fits(chart, radius, @cell())
+        and is_fully_explored(chart, radius, @cell()))
+  }
 
   claim (result is :lost) == @filter.is_lost
 

@@ -108,6 +108,20 @@ pub spec fn is_fully_explored(chart: Chart, radius: Int, start: Cell) -> Bool {
   }
 }
 
+// The cells' centers are further apart than the body's radius and half a meter.
+pub spec fn is_out_of_range(radius: Int, a: Cell, b: Cell) -> Bool {
+  ((a.x - b.x) * (a.x - b.x) + (a.y - b.y) * (a.y - b.y)) * 10_000 > (radius + 500) * (radius + 500)
+}
+
+// The cell is open, and however the robot is driven, it stays out of range.
+pub spec fn is_cut_off(chart: Chart, radius: Int, start: Cell, cell: Cell) -> Bool {
+  chart.ground(cell) == :open and every walk: Walk {
+    if is_walk(walk.cells, start) and every passed in walk.cells { fits(chart, radius, passed) } {
+      every passed in walk.cells { is_out_of_range(radius, cell, passed) }
+    }
+  }
+}
+
 // Unlike a list in the code, this can be of any length.
 pub spec data Walk { cells: List<Cell> }
 

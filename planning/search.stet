@@ -60,6 +60,15 @@ pub fn search(chart: Chart, footprint: Footprint, tolls: Raster<u8>, start: Cell
       and found.edges.is_empty() == is_fully_explored(chart, radius, start)
   }
 
+  // If there's no edge, it has found everywhere that the robot can go.
+  claim if result is some(found) and found.edges.is_empty() {
+    every walk: Walk {
+      if is_walk(walk.cells, start) and every cell in walk.cells { fits(chart, radius, cell) } {
+        every cell in walk.cells { found.reaches(cell) }
+      }
+    }
+  }
+
   if chart.room_at(start, footprint) != :open { return none }
 
   var nodes = Raster.filled(chart.grounds.area, Node {})
@@ -88,7 +97,9 @@ pub fn search(chart: Chart, footprint: Footprint, tolls: Raster<u8>, start: Cell
     }
   }
 
-  prove if edges.is_empty() { is_fully_explored(chart, radius, start) } by {
+  prove if edges.is_empty() {
+    is_fully_explored(chart, radius, start) and holds_every_walk(nodes, chart, radius, start)
+  } by {
     no_way_out(nodes, chart, radius, start)
   }
 

@@ -65,6 +65,14 @@ spec fn is_settled_from(before: Raster<Node>, after: Raster<Node>, settled: Cell
   }
 }
 
+spec fn holds_every_walk(nodes: Raster<Node>, chart: Chart, radius: Int, start: Cell) -> Bool {
+  every walk: Walk {
+    if is_walk(walk.cells, start) and every cell in walk.cells { fits(chart, radius, cell) } {
+      every cell in walk.cells { is_reached(nodes, cell) }
+    }
+  }
+}
+
 // If every cell that's reached is enclosed, a walk can't leave them without meeting an obstacle.
 proof fn no_way_out(nodes: Raster<Node>, chart: Chart, radius: Int, start: Cell) {
   require is_sound(nodes, chart, radius, start), is_reached(nodes, start)
@@ -72,7 +80,7 @@ proof fn no_way_out(nodes: Raster<Node>, chart: Chart, radius: Int, start: Cell)
     if is_reached(nodes, cell) { is_enclosed(nodes, cell) }
   }
 
-  claim is_fully_explored(chart, radius, start)
+  claim is_fully_explored(chart, radius, start), holds_every_walk(nodes, chart, radius, start)
 
   prove every walk: Walk {
     if is_walk(walk.cells, start) and every cell in walk.cells { might_fit(chart, radius, cell) } {

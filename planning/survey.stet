@@ -4,7 +4,7 @@ import ../geometry { Cell }
 import ../raster { Raster }
 import ./chart { Chart, Footprint }
 import ./cut_off { CutOffPatch, Region, rim_of }
-import ./rules { fits, is_fully_explored }
+import ./rules { fits, is_cut_off, is_fully_explored }
 import ./search { Search, search }
 
 pub type Survey =
@@ -28,6 +28,8 @@ pub fn Survey.ways(self) -> List<Cell> {
     result.is_empty()
   }
 
+  claim if self is :explored([]) { result.is_empty() }
+
   :explored(leftovers) = self else return []
   leftovers.flat_map(leftover => leftover.ways)
 }
@@ -40,7 +42,15 @@ pub fn survey(chart: Chart, footprint: Footprint, start: Cell, trail: Set<Cell>)
   claim (result is :explored(_))
     == (fits(chart, radius, start) and is_fully_explored(chart, radius, start))
   claim if result is :explored(leftovers) {
-    every leftover in leftovers { not leftover.ways.is_empty() }
+    every leftover in leftovers {
+      not leftover.ways.is_empty() and is_cut_off(chart, radius, start, leftover.patch.cell)
+    }
+  }
+
+  claim if result is :explored(leftovers) and not leftovers.is_empty() {
+    any cell: Cell { is_cut_off(chart, radius, start, cell) }
+  } by {
+    prove result is :explored([first, ..]) and is_cut_off(chart, radius, start, first.patch.cell)
   }
 
   no_tolls = Raster.filled(chart.grounds.area, u8(0))

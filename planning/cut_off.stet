@@ -135,10 +135,6 @@ pub fn rim_of(chart: Chart, reach: Search) -> List<Cell> {
   area = chart.grounds.area
   var rim = List<Cell>()
   for y in area.bottom..area.bottom + area.height {
-    invariant every other: Cell {
-      if area.has(other) and other.y < y and is_on_rim(reach, other) { rim.has(other) }
-    }
-
     for x in area.left..area.left + area.width {
       invariant every other: Cell {
         if area.has(other) and comes_before(other, x, y) and is_on_rim(reach, other) {
@@ -178,11 +174,6 @@ fn clear_range(edit marks: Raster<Bool>, center: Cell, radius: Radius) {
   }
 
   for y in center.y - cells..center.y + cells + 1 {
-    invariant every cell: Cell {
-      is_marked(marks, cell)
-        == (is_marked(old marks, cell) and (cell.y >= y or is_out_of_range(radius, cell, center)))
-    }
-
     for x in center.x - cells..center.x + cells + 1 {
       invariant every cell: Cell {
         is_marked(marks, cell)

@@ -1,7 +1,10 @@
 # Notes
 
 ## Open questions
-None.
+1. May an edge beside a plain wall be settled sooner? A cell that noise has hit once or twice stays
+   unknown until it's hit again, which can hold the robot there for hundreds of scans. With 1 cm of
+   noise, the drawn tests meet it on a few runs in a thousand. Mending it would change plans where no
+   floor is cut off, which have to stay as they are, so it's left.
 
 ## Rules that must always hold
 1. The robot is only sent to places that it can reach through known open floor, wide enough for its

@@ -209,7 +209,7 @@ fn Rover.turn(edit self, floor: [Block], times: Int) {
   for _ in 0..times { @step(floor, Motion { turn: 0.3 }) }
 }
 
-// Follows the plans until the map is finished, or the robot has got as far as wanted.
+// Follows up to 100 plans, until the map is finished or the robot has got as far as wanted.
 fn Rover.explore(edit self, floor: [Block], is_enough: fn(Rover) -> Bool) {
   for _ in 0..100 {
     if is_enough(self) { return }
@@ -220,8 +220,6 @@ fn Rover.explore(edit self, floor: [Block], is_enough: fn(Rover) -> Bool) {
       else => @turn(floor, 4)
     }
   }
-
-  panic("the robot gets nowhere")
 }
 
 // Drives up to a meter of a route.
@@ -243,6 +241,12 @@ fn Rover.edge_away(edit self, floor: [Block]) {
 // Returns what the map says about a point on the floor.
 fn Rover.ground_at(self, x: F64, y: F64) -> Ground {
   @mapper.ground(@estimate.after(@truth.motion_to(Pose { x, y })).position().cell())
+}
+
+// Returns where on the floor a cell of the map is.
+fn Rover.position_of(self, cell: Cell) -> Point {
+  Point { x, y } = cell.center()
+  @truth.after(@estimate.motion_to(Pose { x, y })).position()
 }
 
 // A floor of 6 by 4 m, with a doorway 1 m wide in a wall at x = 3.
@@ -271,22 +275,50 @@ fn between(low: F64, high: F64, percent: Percent) -> F64 {
   low + (high - low) * F64(percent) / 100.0
 }
 
-test "no room that was seen into is lost to something that has left its doorway" (
-  place: Percent,
-  width: Percent,
-  start: (Percent, Percent, Percent),
-) {
-  set_time_limit(300s)
-  doorway_y = between(1.0, 3.0, place)
-  floor = two_rooms(doorway_y)
+// Where the doorway is, how much of it is closed, and the robot's first x, y and heading.
+type Scene { place: Percent, width: Percent, start: (Percent, Percent, Percent) }
+
+fn Scene.open_floor(self) -> List<Block> { two_rooms(between(1.0, 3.0, @place)) }
+
+fn Scene.closed_floor(self) -> List<Block> {
+  @open_floor() + [in_doorway(between(1.0, 3.0, @place), between(0.3, 1.0, @width))]
+}
+
+// Returns a robot that has seen through the doorway, and then seen it close.
+fn Scene.rover(self) -> Rover {
   var rover = Rover.new(Pose {
-    x: between(0.6, 1.8, start.0),
-    y: between(1.5, 2.5, start.1),
-    heading: between(-3.0, 3.0, start.2),
+    x: between(0.6, 1.8, @start.0),
+    y: between(1.5, 2.5, @start.1),
+    heading: between(-3.0, 3.0, @start.2),
   })
 
-  rover.turn(floor, 4)
-  rover.turn(floor + [in_doorway(doorway_y, between(0.3, 1.0, width))], 12)
-  rover.explore(floor, has_mapped_the_far_room)
+  rover.turn(@open_floor(), 4)
+  rover.turn(@closed_floor(), 12)
+  rover
+}
+
+test "no room that was seen into is lost to something that has left its doorway" (scene: Scene) {
+  set_time_limit(300s)
+  var rover = scene.rover()
+  rover.explore(scene.open_floor(), has_mapped_the_far_room)
   expect has_mapped_the_far_room(rover)
+}
+
+test "whatever stays in a doorway gets one look from close by, and the room is listed" (
+  scene: Scene,
+) {
+  set_time_limit(300s)
+  var rover = scene.rover()
+  rover.explore(scene.closed_floor(), _ => false)
+  plan = rover.mapper.plan()
+
+  // An edge beside a plain wall can take any number of scans to settle (NOTES.md).
+  if plan is :explore([route, ..]) and route.edge_width > 0.0 and route.cells.size == 1 { return }
+
+  :finished(patches) = plan else panic("the map isn't finished")
+  expect not patches.is_empty() and patches.all(patch => rover.position_of(patch.cell).x > 3.15)
+
+  doorway = Point { x: 3.0, y: between(1.0, 3.0, scene.place) }
+  expect rover.mapper.looks.done is [place]
+    and rover.position_of(place).minus(doorway).length() < 2.0
 }

@@ -17,7 +17,8 @@ export const max_routes: Int = 5
 
 pub data Route {
   // The first is the cell that the robot is in, and each touches the one before. The body fits
-  // while its center is anywhere in any of them. At the last, turn on the spot and scan.
+  // while its center is anywhere in any of them. At the last, face the unknown floor and scan, or
+  // for a second look, turn on the spot and scan.
   cells: List<Cell>,
   // About how wide the unexplored edge is, in meters. It's 0 for a second look.
   edge_width: F64,

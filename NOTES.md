@@ -30,6 +30,10 @@
   of under half a square meter doesn't count.
 - A second look only begins once no reachable edge remains, and lasts long enough for something that
   has gone to fade. Scans that are refused, or taken while the robot is lost, aren't part of it.
+- A look is one route, to the nearest way that needs one. It begins once the robot has stayed within
+  half a meter of one place for 16 scans, and lasts for 30 more, or in proportion longer if scans
+  measure less than a full circle. If the robot leaves that place, it starts again.
+- A robot that was already parked by a way can wait up to 128 scans for its look to begin.
 - The robot isn't sent back to a way that has had its look, even if that showed more floor beyond it.
 - A new cell is open after 2 scans see through it, and blocked after 3 hit it. It never goes back to
   unknown.

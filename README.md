@@ -17,10 +17,12 @@ worker in one aisle. After about half a minute it prints its map over the truth,
     Floor: 100.00% open, 0.00% wrongly blocked, 0.00% unseen.
     Points on walls: 1300 drawn once, 0 drawn twice, 16 not drawn.
     Of those drawn once, 0 are over 0.3 m out of place, and the worst is 0.11 m out.
+    Nothing is cut off.
     The map is finished.
 
-A face is drawn twice if the map has two lines of blocked cells for it, and the picture marks it with
-a `2`. One line in the wrong place is only out of place.
+A face is drawn twice if the map has two lines of blocked cells for it, and the picture marks it with a
+`2`. One line in the wrong place is only out of place. On nights when the robot sees far enough into the
+closet, that's listed by its place in the store, as in `Cut off: 3.25 square meters, at (14.3, 11.1).`
 
 | Option | What it does |
 |-|-|
@@ -76,35 +78,52 @@ call, and hosts/c/driver.c handles each kind of plan:
 | Plan | It means | The firmware should |
 |-|-|-|
 | `explore` | Here are up to five routes, best first | Follow one, and ask again soon |
-| `finished` | No edge that the robot can reach is unexplored | Stop |
+| `finished` | No edge that the robot can reach is unexplored, and each closed way has had a second look. It lists the floor that's cut off | Stop, and report the list |
 | `wait` | Something that was just seen is in the way | Scan again |
 | `cramped` | The robot isn't on enough known open floor | Scan again, turn or edge away |
 | `lost` | The latest scan doesn't fit the map | Turn and scan again. If that goes on, have it put back, or start a new map |
 
-Someone who stands still is an obstacle until the robot sees that they've gone, even in the only
-doorway. So the map can be finished without the room behind them.
+Someone who stands still is an obstacle until the robot sees that they've gone. So once no edge
+remains, the robot is sent for a second look at whatever closes the way to floor that it has seen.
+That's an `explore` plan with one route, whose `edge_width` is 0. At its end, keep turning on the spot
+and scanning until the plan changes, which takes about 46 scans with a sensor that sees all around. If
+the way opens, exploring goes on. If not, the robot isn't sent there again.
+
+`plan.finished` lists the patches that are still cut off, largest first, each with its `area` in square
+meters and a `cell` near its middle. Floor is cut off if it's further than the body's radius and half a
+meter from anywhere that the robot can reach, and a patch of under half a square meter doesn't count.
+The area is only what was seen, so the room may be much larger. Drop a `finished` plan like any other.
 
 An edge that the sensor can never settle, such as glass, goes to the back of the ranking, but keeps
 the map unfinished. The firmware decides when to stop.
 
 On one desktop core, with 30 particles and 360 beams, an update takes about 17 ms, or 75 ms while the
-robot is lost or just after a shove. A plan takes about 25 ms for each 1,000 m² of open floor. A 100 by
-60 m store took about 80 MB. Running out of memory aborts the process, unless the call is inside
-`scrubmap_TRY`.
+robot is lost or just after a shove. A plan takes about 25 ms for each 1,000 m² of open floor. Listing
+what's cut off adds about a tenth to that, or doubles it if the robot is shut out of most of the floor.
+When the robot has stayed in one place for 16 scans, one update also takes up to a plan's time, to see
+whether a look should begin, and then at longer intervals of up to 128 scans. A 100 by 60 m store took
+about 80 MB. Running out of memory aborts the process, unless the call is inside `scrubmap_TRY`.
 
 ## What's proved
 These are about the map as the library has it, and where it believes the robot is. They cover every
 call that returns.
 
-- **Routes are safe.** Each one starts in the cell of the pose that the latest update returned, has no
-  jumps and ends at an unexplored edge.
+- **Routes are safe.** Each one starts in the cell of the pose that the latest update returned, and has
+  no jumps. It ends at an unexplored edge, or once none is left, within 2 m of a way that needs a look.
   Wherever in a route's cells the robot's center is, its whole body is on cells that the map calls open,
   and on none that the latest scan hit, however far away. The trigonometry that places a hit is only
   tested.
 - **Finished means finished.** The plan is `finished` exactly when the robot isn't lost, has room where
-  it stands, and couldn't get any part of itself onto an unknown cell, even if all of them were open.
-  Room is counted in whole cells, so a gap with less than 10 to 30 cm to spare on the map counts as
-  closed. A real doorway needs more (see Limits).
+  it stands, couldn't get any part of itself onto an unknown cell, even if all of them were open, and
+  has had a look at each way that was found. Every listed patch has at least one way, and a look from
+  within 2 m of each. Finding the patches and their ways is only tested. Room is counted in whole cells,
+  so a gap with less than 10 to 30 cm to spare on the map counts as closed. A real doorway needs more
+  (see Limits).
+- **A look only begins once no edge remains,** and one that has ended is never forgotten. Scans that
+  are refused, or taken while the robot is lost, are no part of it. That it's long enough for something
+  to fade, and that it ends, are only tested.
+- **The cell that's given for a patch is cut off.** Where no floor is cut off, there's no look, and the
+  map is finished as soon as no edge remains. The areas, and that no patch is left out, are only tested.
 - **A refused scan changes nothing.** Which scans are refused is only tested.
 - **A robot that's lost is sent nowhere, and its scan doesn't change the map,** nor any other
   particle's. Noticing that it's lost, and that it's been put back, is only tested.
@@ -124,6 +143,9 @@ call that returns.
   hidden doesn't end that. The sizes are under Limits.
 - That a pallet that comes, goes or is pushed by doesn't make the robot lost, and nor does an ordinary
   night.
+- That a room is mapped if whatever closed its doorway has gone, and listed if that stays or the doorway
+  is too narrow. slow/doorways.sh tries that from 12 headings, and the patches are compared with a plain
+  search on drawn maps.
 - That routes are the cheapest and are ranked well, that exploring comes to an end, and that no input
   makes a call panic.
 
@@ -148,18 +170,31 @@ nothing, and had walls up to 0.4 m out of place.
 
 On the two flat nights that doubled, seeds 15 and 16, a particle that was about a meter out took the
 lead where a lap closed. On the one with goods, an aisle was entered 0.004 radians askew, which is 20 cm
-at its far end. That's `--stocked --no-cross-aisles 4 55 35`, and slow/nights.sh fails on it.
+at its far end. That's `--stocked --no-cross-aisles 4 55 35`. slow/nights.sh lets up to 4 of its 16
+nights with 46 m rows have doubled walls or misplaced floor, and names them.
 
 Walls that were only seen from afar can keep some unknown cells, at up to 5% of their points.
 
 ### Doorways
 A wall's cells reach a little beyond the wall, by an amount that depends on how it lies across the
 grid. A body 0.6 m wide was started at 12 headings, with a second room behind each of these doorways.
-When it didn't go through, the map was called finished without that room.
+When it doesn't go through, that room is listed as cut off.
 
 | Doorway | 0.8 m | 0.9 m | 1.0 m | 1.1 m | 1.2 m |
 |-|-|-|-|-|-|
 | Runs that went through | 1 | 6 | 10 | 12 | 12 |
+
+### What a second look can miss
+- A room that was never seen into, or of which less than half a square meter of cut-off floor was seen,
+  gets no look and isn't listed. The closet is like that on the demo's usual night.
+- A worker who leaves after the look, or in about its last 20 scans, still closes the way. The room is
+  listed, but not mapped.
+- One look covers every way that's in sight within 2 m, for the rest of the night. That includes one
+  that only closes later, or that it sees from too far to the side for an obstacle to fade.
+- A door that has shut with no gap looks like wall, unless the robot had driven through it. Then the
+  look is at any gap that leads to the same floor, or if there's none, where the wall seems thinnest.
+- A narrow sensor's look goes by the number of scans, so it counts on the robot turning. Scans with no
+  readings don't count at all.
 
 ### Shoves
 The robot was moved in an aisle of a 20 by 14 m store, with its wheels reporting nothing. Each kind of
@@ -187,5 +222,5 @@ missed 3 m along random goods on 6 runs of 6.
 |-|-|
 | scrubmap.stet | What C calls |
 | mapping/ | Scans, the grid, alignment, shoves and the particle filter |
-| planning/ | The search for edges and their ranking. rules.stet defines the words in the claims |
+| planning/ | The search for edges and their ranking, floor that's cut off, and second looks. rules.stet defines the words in the claims |
 | hosts/c/ | The simulated store and robot, the driving, the printout and the C tests |

@@ -77,15 +77,15 @@ fn ways_to(patches: [Region], chart: Chart, reach: Search, trail: Set<Cell>) -> 
 
   if patches.is_empty() { return [] }
 
-  area = chart.grounds.area
-  var patch_at = Raster<u32?>.filled(area, none)
+  var marks = marks_of(chart, reach, trail), patch_at = Raster.filled(chart.grounds.area, u32(0))
   for index, patch in patches {
-    patch.for_cells(cell => { patch_at.at(cell) = u32(index) })
+    patch.for_cells(cell => {
+      marks.at(cell) = :patch
+      patch_at.at(cell) = u32(index)
+    })
   }
 
-  is_floor = floor_of(chart, trail)
   var ways = List.filled(patches.size, Set<Cell>())
-  var is_flooded = Raster.filled_by(area, cell => reach.cost_to(cell) is not none)
   var front = Deque.of(rim_of(chart, reach).map(cell => Probe { cell, source: cell }))
   while ways.any(found => found.is_empty()) {
     if front.is_empty() { panic("the flood comes to every cell") }
@@ -93,18 +93,19 @@ fn ways_to(patches: [Region], chart: Chart, reach: Search, trail: Set<Cell>) -> 
     is_sought = ways.map(found => found.is_empty())
     var held_back = Deque<Probe>()
     while front.pop_front() is some(probe) {
-      if patch_at.at(probe.cell) is some(index) and is_sought[index] {
-        ways[index].add(probe.source)
-
-        // A patch can be most of the store, so it's only flooded if another is still to be found.
-        held_back.push_back(probe)
-        continue
-      }
-
       for cell in probe.cell.sides() {
-        if not area.has(cell) or replace(edit is_flooded.at(cell), true) { continue }
+        if not marks.area.has(cell) { continue }
         next = Probe { cell, source: probe.source }
-        if is_floor.at(cell) { front.push_back(next) } else { held_back.push_back(next) }
+        match replace(edit marks.at(cell), :flooded) {
+          :flooded => {}
+          :closed => held_back.push_back(next)
+          // A patch can be most of the store, so it's only flooded if another is still to be found.
+          :patch if is_sought[patch_at.at(cell)] => {
+            ways[patch_at.at(cell)].add(probe.source)
+            held_back.push_back(next)
+          }
+          :patch | :floor => front.push_back(next)
+        }
       }
     }
 
@@ -114,17 +115,23 @@ fn ways_to(patches: [Region], chart: Chart, reach: Search, trail: Set<Cell>) -> 
   ways
 }
 
+type Mark = flooded | closed | floor | patch
+
 // With both sides mapped, a door that has shut looks just like the wall that it's in. But where the
 // robot has been is floor, whatever is on it now. Taking in the neighbors joins its steps up.
-fn floor_of(chart: Chart, trail: Set<Cell>) -> Raster<Bool> {
-  var is_floor = Raster.filled_by(chart.grounds.area, cell => chart.ground(cell) == :open)
+fn marks_of(chart: Chart, reach: Search, trail: Set<Cell>) -> Raster<Mark> {
+  var marks = Raster.filled_by(chart.grounds.area, cell => {
+    if chart.ground(cell) != :open { return Mark.closed }
+    if reach.cost_to(cell) is none { :floor } else { :flooded }
+  })
+
   for center in trail {
     for y in center.y - 1..=center.y + 1 {
       for x in center.x - 1..=center.x + 1 {
-        if is_floor.area.has(Cell { x, y }) { is_floor.at(Cell { x, y }) = true }
+        if marks.get(Cell { x, y }) is some(:closed) { marks.at(Cell { x, y }) = :floor }
       }
     }
   }
 
-  is_floor
+  marks
 }

@@ -40,7 +40,8 @@
 - Well-known floor is blocked after 7 scans in a row hit it. An obstacle that has gone fades within 20
   scans that see right through where it was, and at least 15 cm beyond.
 - A range of `max_range` or more clears the floor that far. NaN, zero or less is ignored.
-- Routes keep about half a meter between the body and obstacles where there's room.
+- Routes keep about half a meter between the body and obstacles where there's room, or 0.7 m
+  on the way to a second look.
 - Near edges rank above far ones, and wide ones above narrow ones, with distance counting for more. An
   edge's worth halves for every 10 scans that the robot has taken in its square meter.
 - When a scan suddenly contradicts the map on more than one side, the library looks for a pose where

@@ -10,7 +10,7 @@ import ./rules {
 }
 import ./search { Search, search }
 import ./survey { survey }
-import ./tolls { tolls_for }
+import ./tolls { roomy_margin, tolls_for }
 
 // The most routes that a plan has.
 export const max_routes: Int = 5
@@ -92,8 +92,7 @@ pub fn plan(
   obstructed = chart.with_blocked(in_view)
   proof blocking_only_narrows(chart, obstructed, in_view, radius, start)
   tolls = tolls_for(obstructed, footprint.radius)
-  passable = search(obstructed, footprint, tolls, start)
-  if passable is some(found) and not found.edges.is_empty() {
+  if search(obstructed, footprint, tolls, start) is some(found) and not found.edges.is_empty() {
     return :explore(best_routes(found, visits))
   }
 
@@ -102,7 +101,8 @@ pub fn plan(
   ways = left.ways().filter(way => not looks.has_covered(chart, way))
   if ways.is_empty() { return :finished(leftovers.map(leftover => leftover.patch)) }
 
-  found = passable else return :wait
+  roomy_tolls = tolls_for(obstructed, footprint.radius, roomy_margin)
+  found = search(obstructed, footprint, roomy_tolls, start) else return :wait
   end = looks.viewpoint(chart, ways, found) else return :wait
   :explore([Route { cells: found.route_to(end), edge_width: 0.0 }])
 }

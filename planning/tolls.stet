@@ -7,13 +7,16 @@ import ./chart { Chart, Radius }
 // How much room a route should leave beside the body where it can, in cells.
 const comfortable_margin = 5
 
+// With nothing left to explore, a route may as well keep to the roomier aisles.
+pub const roomy_margin = 7
+
 // Distances are in halves of a cell, which makes a diagonal step about three.
 const straight_step = 2
 const diagonal_step = 3
 
-pub fn tolls_for(chart: Chart, radius: Radius) -> Raster<u8> {
+pub fn tolls_for(chart: Chart, radius: Radius, margin: Size = comfortable_margin) -> Raster<u8> {
   area = chart.grounds.area
-  highest = u8((radius.ceil_div(cell_millimeters) + 1 + comfortable_margin) * straight_step)
+  highest = u8((radius.ceil_div(cell_millimeters) + 1 + margin) * straight_step)
   var tolls =
     Raster.filled_by(area, cell => if chart.ground(cell) == :blocked { highest } else { u8(0) })
 

@@ -195,6 +195,8 @@ When it doesn't go through, that room is listed as cut off.
   look is at any gap that leads to the same floor, or if there's none, where the wall seems thinnest.
 - A narrow sensor's look goes by the number of scans, so it counts on the robot turning. Scans with no
   readings don't count at all.
+- Someone who was drawn where they close no way gets no look. They stay on the map until the robot
+  happens to see through the place.
 
 ### Shoves
 The robot was moved in an aisle of a 20 by 14 m store, with its wheels reporting nothing. Each kind of

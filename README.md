@@ -22,7 +22,7 @@ worker in one aisle. After about half a minute it prints its map over the truth,
 
 A face is drawn twice if the map has two lines of blocked cells for it, and the picture marks it with a
 `2`. One line in the wrong place is only out of place. On nights when the robot sees far enough into the
-closet, that's listed by its place in the store, as in `Cut off: 3.25 square meters, at (14.3, 11.1).`
+closet, that's listed by its place in the store, as in `Cut off: 3.02 square meters, at (14.3, 11.2).`
 
 | Option | What it does |
 |-|-|

@@ -1,10 +1,7 @@
 # Notes
 
 ## Open questions
-1. May an edge beside a plain wall be settled sooner? A cell that noise has hit once or twice stays
-   unknown until it's hit again, which can hold the robot there for hundreds of scans. With 1 cm of
-   noise, the drawn tests meet it on a few runs in a thousand. Mending it would change plans where no
-   floor is cut off, which have to stay as they are, so it's left.
+None.
 
 ## Rules that must always hold
 1. The robot is only sent to places that it can reach through known open floor, wide enough for its
@@ -18,6 +15,10 @@
 6. A scan that's refused changes neither the map nor the robot's position.
 7. A robot that's lost is sent nowhere, and its scans don't change the map.
 8. A way that stays closed never keeps the robot from finishing.
+9. A saved map comes back exactly as it was, or is refused. No bytes make loading crash or hang.
+10. After a load or a placing, the robot is sent nowhere and the map doesn't change, until a scan has
+    borne out where it is.
+11. Walls don't creep from night to night. At most 1 run in 16 of ten restocked nights ends spoiled.
 
 ## Other rules
 - The body is a circle, with the sensor at its center. A scan is taken as made at one instant, with
@@ -34,7 +35,10 @@
   half a meter of one place for 16 scans, and lasts for 30 more, or in proportion longer if scans
   measure less than a full circle. If the robot leaves that place, it starts again.
 - A robot that was already parked by a way can wait up to 128 scans for its look to begin.
-- The robot isn't sent back to a way that has had its look, even if that showed more floor beyond it.
+- The robot isn't sent back to a way that has had its look that night, even if that showed more floor
+  beyond it. Placing keeps the looks that have ended, and one that's under way starts again.
+- A load begins a new night, with no looks and no visits. Where the robot has driven is kept from every
+  night, so a door that it once drove through gets a look whenever it's shut.
 - A new cell is open after 2 scans see through it, and blocked after 3 hit it. It never goes back to
   unknown.
 - Well-known floor is blocked after 7 scans in a row hit it. An obstacle that has gone fades within 20
@@ -43,7 +47,7 @@
 - Routes keep about half a meter between the body and obstacles where there's room, or 0.7 m
   on the way to a second look.
 - Near edges rank above far ones, and wide ones above narrow ones, with distance counting for more. An
-  edge's worth halves for every 10 scans that the robot has taken in its square meter.
+  edge's worth halves for every 10 scans that the robot has taken in its square meter that night.
 - When a scan suddenly contradicts the map on more than one side, the library looks for a pose where
   it fits, within 1.2 m and 0.9 radians. It doesn't search the rest of the map.
 - If there's none, the robot is lost, unless things that only arrived or only left could explain the
@@ -53,6 +57,8 @@
 - It stays lost until a scan fits about as well as the last one that was drawn, and bears out at least
   two thirds as much of the map, and a meter of it. So put it back facing the way that it now believes
   it does, with the sensor uncovered and nothing large changed nearby.
+- A placed robot finds its pose from 0.3 m and 0.3 radians out, though the goods have been restocked,
+  one pallet has gone and another has come. A blank scan doesn't find it, nor does one of unmapped floor.
 - The wheels' steady error is learned over about the last 40 m for which scans showed the distance. A
   step that's off by over a quarter is left out.
 - A route can lead to an edge that's beyond 200 m, where scans are refused.

@@ -184,6 +184,10 @@ When it doesn't go through, that room is listed as cut off.
 |-|-|-|-|-|-|
 | Runs that went through | 1 | 6 | 10 | 12 | 12 |
 
+### An edge beside a plain wall
+A cell that noise has hit once or twice stays unknown until it's hit again, which can hold the robot
+there for hundreds of scans. With 1 cm of noise, the drawn tests meet it on a few runs in a thousand.
+
 ### What a second look can miss
 - A room that was never seen into, or of which less than half a square meter of cut-off floor was seen,
   gets no look and isn't listed. The closet is like that on the demo's usual night.

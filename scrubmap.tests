@@ -312,7 +312,7 @@ test "whatever stays in a doorway gets one look from close by, and the room is l
   rover.explore(scene.closed_floor(), _ => false)
   plan = rover.mapper.plan()
 
-  // An edge beside a plain wall can take any number of scans to settle (NOTES.md).
+  // An edge beside a plain wall can take any number of scans to settle (README.md).
   if plan is :explore([route, ..]) and route.edge_width > 0.0 and route.cells.size == 1 { return }
 
   :finished(patches) = plan else panic("the map isn't finished")

@@ -1,9 +1,12 @@
 // A value for each cell of a rectangle.
 
+import bytes { Bytes }
 import ./geometry { Area, Cell }
 
 pub type Raster<T: Copy + Owned> { pub readonly area: Area, items: List<T> }
   where items.size == area.width * area.height
+
+pub Raster<T: Bytes<For> + Copy + Owned> is Bytes
 
 pub fn Raster.filled(area: Area, item: T) -> Raster<T> {
   Raster { area, items: List.filled(area.width * area.height, item) }

@@ -13,6 +13,7 @@ import ./planning/ranking { Visits }
 import ./planning/rules { fits, is_cut_off, is_fully_explored, is_good_route }
 import ./planning/survey { survey }
 import ./raster { Raster }
+import ./saved_map { SavedMap }
 
 // How far from its start the robot may go along each axis, in meters. It bounds the map's memory.
 export const max_distance: F64 = 200.0
@@ -174,6 +175,11 @@ export fn Mapper.plan(self) -> Plan {
 
   if @filter.is_lost { return :lost }
   planner.plan(@chart(), @in_view, @footprint, @cell(), @visits, @looks)
+}
+
+// Returns the map as bytes, for the firmware to store. It can be called at any time.
+export fn Mapper.save(self) -> List<u8> {
+  SavedMap { grid: @filter.leader().grid.packed(), trail: @looks.trail }.to_bytes()
 }
 
 // The body's radius in millimeters, as the settings gave it.

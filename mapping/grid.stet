@@ -1,6 +1,7 @@
 // A map that scans are drawn on. It grows as they reach further, and its copies share the tiles
 // that they haven't changed, which is what lets every particle have its own.
 
+import arrays
 import ../geometry { Area, Cell, Point, Pose, cell_size, unit_vector }
 import ../raster { Raster }
 import ./patch { Patch }
@@ -9,8 +10,9 @@ import ./spot { Spot, unseen }
 
 const tile_bits = 4
 const tile_side = 1 << tile_bits
+const tile_size = tile_side * tile_side
 
-type Tile = [Spot; tile_side * tile_side]
+type Tile = [Spot; tile_size]
 
 pub type Grid { tiles: Raster<Frozen<Tile>> }
 
@@ -18,7 +20,7 @@ pub fn Grid.new() -> Grid {
   Grid { tiles: Raster.filled(Area.around(Cell { x: 0, y: 0 }, 0), blank_tile()) }
 }
 
-fn blank_tile() -> Frozen<Tile> { Frozen.of([unseen; tile_side * tile_side]) }
+fn blank_tile() -> Frozen<Tile> { Frozen.of([unseen; tile_size]) }
 
 fn tile_of(cell: Cell) -> Cell { Cell { x: cell.x >> tile_bits, y: cell.y >> tile_bits } }
 
@@ -50,6 +52,48 @@ fn Grid.cover(edit self, area: Area) {
   first = tile_of(Cell { x: area.left, y: area.bottom })
   last = tile_of(Cell { x: area.left + area.width - 1, y: area.bottom + area.height - 1 })
   @tiles.cover(Area.around(first, 0).union(Area.around(last, 0)), blank_tile())
+}
+
+// A grid as it's saved. A tile that no scan has reached is none.
+pub data PackedGrid { tiles: Raster<PackedTile?> }
+
+// Most of a tile's cells are alike, so each kind is kept once, and a cell says which kind it is.
+pub data PackedTile { kinds: List<Spot>, cells: List<u8> }
+  where kinds.size <= tile_size and cells.size == tile_size and cells.all(kind => kind < kinds.size)
+
+pub fn Grid.packed(self) -> PackedGrid {
+  PackedGrid { tiles: Raster.filled_by(@tiles.area, cell => packed_tile(@tiles.at(cell).value)) }
+}
+
+fn packed_tile(tile: Tile) -> PackedTile? {
+  if tile.all(spot => spot == unseen) { return none }
+
+  var kinds = List<Spot>(), cells = List<u8>()
+  for spot in tile {
+    kind = kinds.find(spot) else kinds.size
+    if kind == kinds.size { kinds.push(spot) }
+    cells.push(u8(kind))
+  }
+
+  PackedTile { kinds, cells }
+}
+
+pub fn PackedGrid.unpacked(self) -> Grid {
+  blank = blank_tile()
+  tiles = Raster.filled_by(@tiles.area, cell => match @tiles.at(cell) {
+    some(tile) => Frozen.of(tile.unpacked())
+    none => blank
+  })
+
+  Grid { tiles }
+}
+
+fn PackedTile.unpacked(self) -> Tile { arrays.filled_by(index => @kinds[@cells[index]]) }
+
+// Returns true if it's all within `reach` cells of the origin, along each axis.
+pub fn PackedGrid.is_within(self, reach: Size) -> Bool {
+  Area { left, bottom, width, height } = @tiles.area
+  [left, bottom, left + width, bottom + height].all(side => side.abs() * tile_side <= reach)
 }
 
 // Adds what a scan from `pose` saw.

@@ -1,5 +1,6 @@
 // What the scans have said about one cell.
 
+import bytes { Bytes }
 import ../geometry { Ground, Point, cell_size }
 
 // Evidence is the log-odds that a cell is blocked, in steps of this size. A cell gets at most one
@@ -38,6 +39,8 @@ pub type Spot {
   beam_x: i16 = 0,
   beam_y: i16 = 0,
 }
+
+pub Spot is Bytes
 
 pub const unseen = Spot {}
 const clear = Spot { ground: :open, evidence: least_evidence }

@@ -63,3 +63,9 @@ pub fn stocked_shelf(bottom: F64, goods: Goods) -> List<Block> {
     Block { left, bottom: bottom + setback, right: left + 0.5, top: bottom + 1.05 - setback }
   })
 }
+
+// Returns an aisle 2.5 m wide along the x axis, with goods that the seed draws at random.
+pub fn stocked_aisle(seed: u64) -> List<Block> {
+  var rng = random.new(seed)
+  [-2.3, 1.25].flat_map(bottom => stocked_shelf(bottom, List.filled_by(48, _ => rng.below(16))))
+}

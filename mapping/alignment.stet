@@ -21,9 +21,7 @@ pub data Alignment { pose: Pose, heading_spread: F64, misfit: F64 }
 // bend a little with every scan.
 pub fn align(grid: Grid, view: View, guess: Guess, start: Pose) -> Alignment {
   var pose = start
-  for reach in [3, 2, 1] {
-    _ = improve(edit pose, view.patches, guess, patch => pull_on_patch(grid, patch, reach))
-  }
+  for reach in [3, 2, 1] { fit_patches(edit pose, grid, view.patches, guess, reach) }
 
   heading_spread = fit_hits(edit pose, grid, view, guess)
   facing = unit_vector(pose.heading)
@@ -32,6 +30,11 @@ pub fn align(grid: Grid, view: View, guess: Guess, start: Pose) -> Alignment {
     heading_spread,
     misfit: view.patches.sum(patch => misfit_of(grid, patch.placed(pose.position(), facing))),
   }
+}
+
+// Takes one step toward the surfaces that are within `reach` cells of the patches.
+pub fn fit_patches(edit pose: Pose, grid: Grid, patches: [Patch], guess: Guess, reach: Int) {
+  _ = improve(edit pose, patches, guess, patch => pull_on_patch(grid, patch, reach))
 }
 
 // Improves a pose that's already within a few centimeters, and returns its heading's spread.

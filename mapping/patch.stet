@@ -46,7 +46,7 @@ fn least_angle_between(beams: [Beam]) -> F64 {
 }
 
 // Cuts a row of hits wherever two neighbors are more than `widest_gap` apart.
-fn runs_of(hits: [Point], widest_gap: F64) -> List<[Point]> {
+pub fn runs_of(hits: [Point], widest_gap: F64) -> List<[Point]> {
   var runs = List<[Point]>(), start = 0
   for stop in 1..=hits.size {
     if stop == hits.size or hits[stop].minus(hits[stop - 1]).length() > widest_gap {
@@ -61,7 +61,7 @@ fn runs_of(hits: [Point], widest_gap: F64) -> List<[Point]> {
 // Lengths are in meters.
 const least_length = 0.3
 const least_hits = 4
-const widest_patch_gap = 0.4
+pub const widest_patch_gap = 0.4
 const most_roughness = 0.035
 
 // Hits far down an aisle are well apart, but they say the most about the heading.
@@ -72,7 +72,7 @@ const widest_hit_gap = 1.0
 const spans_per_scan = 120
 const least_span = 3
 
-fn patches_along(run: [Point]) -> List<Patch> {
+pub fn patches_along(run: [Point]) -> List<Patch> {
   var patches = List<Patch>(), start = 0
   for index, hit in run {
     if index + 1 - start >= least_hits and hit.minus(run[start]).length() >= least_length {
@@ -104,6 +104,6 @@ fn fit_patch(hits: [Point]) -> Patch? {
   facing_sensor(line.center, line.normal)
 }
 
-fn facing_sensor(center: Point, normal: Point) -> Patch {
+pub fn facing_sensor(center: Point, normal: Point) -> Patch {
   Patch { center, normal: if normal.dot(center) < 0.0 { normal } else { normal.times(-1.0) } }
 }

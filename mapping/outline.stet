@@ -1,0 +1,83 @@
+// Lines a scan up with a map whose goods may since have been restocked.
+//
+// Matched hit by hit, tonight's goods would catch on last night's and drag the robot along the
+// aisle. So a shelf is taken as one straight face, which says how far off it is and nothing else.
+
+import ../geometry { Point, Pose }
+import ./alignment { Guess, fit_patches }
+import ./grid { Grid }
+import ./line { LineFit }
+import ./patch { Patch, facing_sensor, patches_along, runs_of, widest_patch_gap }
+import ./scan { Beam }
+
+// A scan's patches, each with the normal of the whole face that it's on.
+pub type Outline {
+  patches: List<Patch> = [],
+  // Those that are on a face which is too long to be a pallet's.
+  on_long_faces: List<Patch> = [],
+}
+
+// In meters. Goods are set back by up to 15 cm, and there's noise besides.
+pub const most_relief = 0.2
+
+// A shorter face than this may be just a step or two in the goods.
+const shortest_face = 0.6
+const shortest_long_face = 1.5
+
+pub fn Outline.new(beams: [Beam]) -> Outline {
+  ends = beams.filter(beam => beam.is_hit).map(beam => beam.end())
+  var outline = Outline {}, runs = runs_of(ends, widest_patch_gap)
+  while runs.pop() is some(run) {
+    if corner_in(run) is some(corner) {
+      runs.push(run[..corner + 1])
+      runs.push(run[corner..])
+    } else {
+      outline.add_face(run)
+    }
+  }
+
+  outline
+}
+
+// Returns the hit that's furthest from the straight way between the run's ends, if goods can't
+// account for that.
+fn corner_in(run: [Point]) -> Size? {
+  (first, last) = (run[0], run[run.size - 1])
+  corner = try run.find_max_by(hit => distance_from_segment(hit, first, last))
+  if distance_from_segment(run[corner], first, last) > most_relief { corner } else { none }
+}
+
+fn distance_from_segment(point: Point, start: Point, end: Point) -> F64 {
+  (along, offset) = (end.minus(start), point.minus(start))
+  if offset.dot(along) <= 0.0 { return offset.length() }
+  if offset.dot(along) >= along.dot(along) { return point.minus(end).length() }
+  offset.cross(along).abs() / along.length()
+}
+
+fn Outline.add_face(edit self, hits: [Point]) {
+  length = hits[hits.size - 1].minus(hits[0]).length()
+  if length < shortest_face { return }
+
+  // Near hits crowd together, so each counts for the width of its beam.
+  var fit = LineFit.new()
+  for hit in hits { fit.add(hit, hit.length()) }
+  line = fit.line() else return
+  normal = facing_sensor(line.center, line.normal).normal
+  patches = patches_along(hits).map(patch => Patch { ..patch, normal })
+  @patches.extend(patches)
+  if length >= shortest_long_face { @on_long_faces.extend(patches) }
+}
+
+// How firmly a pose is held where the faces say little, in meters. It's small beside how far a wall
+// can move the pose, since patches are weighed as if they were on flat walls.
+const position_spread = 0.02
+
+// Returns the pose near `start` from which the outline lies on the map's surfaces. Only long faces
+// are looked for from afar, so that a pallet isn't taken for one that stood near there before.
+pub fn Outline.lined_up(self, grid: Grid, start: Pose, heading_spread: F64) -> Pose {
+  guess = Guess { pose: start, position_spread, heading_spread }
+  var pose = start
+  for reach in [5, 3] { fit_patches(edit pose, grid, @on_long_faces, guess, reach) }
+  for reach in [2, 2] { fit_patches(edit pose, grid, @patches, guess, reach) }
+  pose
+}

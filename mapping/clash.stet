@@ -2,10 +2,12 @@
 // stretch of a stocked aisle from another, which patches can't.
 
 import math { pi, tau }
-import ../geometry { Point, Pose, cell_size, unit_vector }
+import ../geometry { Cell, Point, Pose, cell_size, unit_vector }
 import ./alignment { surface_near }
 import ./grid { Grid }
+import ./outline { most_relief }
 import ./patch { Patch, View }
+import ./scan { Beam }
 
 // Each is in meters of surface.
 pub data Clash {
@@ -17,6 +19,8 @@ pub data Clash {
   scattered: F64 = 0.0,
   // What was seen just as the map has it.
   agreed: F64 = 0.0,
+  // What was seen where the map has nothing to say.
+  unmapped: F64 = 0.0,
 }
 
 pub fn Clash.total(self) -> F64 { @nearer + @further }
@@ -70,7 +74,34 @@ pub fn clash_of(grid: Grid, view: View, pose: Pose) -> Clash {
     }
   }
 
-  Clash { ..tally.clash, scattered: tally.sectors.sum() - most_in_a_third(tally.sectors) }
+  tally.total()
+}
+
+// Measures the same for a map whose goods may since have been restocked. Only surfaces count as
+// agreed, since open floor looks the same anywhere.
+pub fn rough_clash_of(grid: Grid, view: View, pose: Pose) -> Clash {
+  (sensor, facing) = (pose.position(), unit_vector(pose.heading))
+  var tally = Tally { beam_angle: view.beam_angle }
+  for hit in view.hits {
+    side = rough_side_of(grid, sensor, hit.placed(sensor, facing))
+    length = hit.center.length()
+    beam = Beam { direction: hit.center.times(1.0 / length), length, is_hit: true }
+
+    // What has gone counts for its own width, and the wall that it hid counts as unmapped.
+    if side is :further and grid.wall_across(sensor, beam.turned(facing)) is some(distance) {
+      tally.add(:further, beam.direction.times(distance))
+      tally.add(:unmapped, hit.center)
+    } else {
+      tally.add(side, hit.center)
+    }
+  }
+
+  for beam in view.clear_beams {
+    distance = grid.wall_across(sensor, beam.turned(facing)) else continue
+    tally.add(:further, beam.direction.times(distance))
+  }
+
+  tally.total()
 }
 
 // The clash so far, and how much of it is in each direction.
@@ -87,10 +118,14 @@ fn Tally.add(edit self, side: Side, place: Point) {
     :nearer => @clash.nearer += width
     :further => @clash.further += width
     :same => @clash.agreed += width
-    :unmapped => {}
+    :unmapped => @clash.unmapped += width
   }
 
   if side is :nearer | :further { @sectors[sector_of(place)] += width }
+}
+
+fn Tally.total(self) -> Clash {
+  Clash { ..@clash, scattered: @sectors.sum() - most_in_a_third(@sectors) }
 }
 
 const sector_count = 24
@@ -127,13 +162,31 @@ fn side_of(grid: Grid, sensor: Point, hit: Patch) -> Side {
     return if gap * line.normal.dot(hit.normal) > 0.0 { :further } else { :nearer }
   }
 
-  spot = grid.spot(hit.center.cell())
-  if spot.has_surface() { return :same }
+  if grid.spot(hit.center.cell()).has_surface() { :same } else { side_of_stray(grid, sensor, hit) }
+}
+
+fn rough_side_of(grid: Grid, sensor: Point, hit: Patch) -> Side {
+  home = hit.center.cell()
+  for y in home.y - 2..=home.y + 2 {
+    for x in home.x - 2..=home.x + 2 {
+      cell = Cell { x, y }
+      spot = grid.spot(cell)
+      if not spot.has_surface() or not spot.faces(hit.normal) { continue }
+      surface = cell.center().plus(spot.surface_offset())
+      if surface.minus(hit.center).length() <= most_relief { return :same }
+    }
+  }
+
+  side_of_stray(grid, sensor, hit)
+}
+
+// Takes a hit that's on none of the map's surfaces.
+fn side_of_stray(grid: Grid, sensor: Point, hit: Patch) -> Side {
   if grid.hides(hit, sensor) { return :further }
 
   // Beams that graze a wall can open its cells before any hits them, but not the cells behind it.
   behind = hit.center.minus(hit.normal.times(cell_size))
-  if spot.ground == :open and grid.spot(behind.cell()).ground == :open {
+  if grid.spot(hit.center.cell()).ground == :open and grid.spot(behind.cell()).ground == :open {
     :nearer
   } else {
     :unmapped

@@ -7,10 +7,10 @@ import ../geometry { Point, Pose }
 import ./alignment { Guess, fit_patches }
 import ./grid { Grid }
 import ./line { LineFit }
-import ./patch { Patch, facing_sensor, patches_along, runs_of, widest_patch_gap }
+import ./patch { Patch, facing_sensor, runs_of, widest_hit_gap }
 import ./scan { Beam }
 
-// A scan's patches, each with the normal of the whole face that it's on.
+// Patches along a scan's faces. Each has the normal of its whole face.
 pub type Outline {
   patches: List<Patch> = [],
   // Those that are on a face which is too long to be a pallet's.
@@ -23,10 +23,14 @@ pub const most_relief = 0.2
 // A shorter face than this may be just a step or two in the goods.
 const shortest_face = 0.6
 const shortest_long_face = 1.5
+const patch_length = 0.3
+
+// With fewer hits than this, a face may be only the gap between one thing and what's behind it.
+const least_hits = 5
 
 pub fn Outline.new(beams: [Beam]) -> Outline {
   ends = beams.filter(beam => beam.is_hit).map(beam => beam.end())
-  var outline = Outline {}, runs = runs_of(ends, widest_patch_gap)
+  var outline = Outline {}, runs = runs_of(ends, widest_hit_gap)
   while runs.pop() is some(run) {
     if corner_in(run) is some(corner) {
       runs.push(run[..corner + 1])
@@ -56,16 +60,33 @@ fn distance_from_segment(point: Point, start: Point, end: Point) -> F64 {
 
 fn Outline.add_face(edit self, hits: [Point]) {
   length = hits[hits.size - 1].minus(hits[0]).length()
-  if length < shortest_face { return }
+  if length < shortest_face or hits.size < least_hits { return }
 
   // Near hits crowd together, so each counts for the width of its beam.
   var fit = LineFit.new()
   for hit in hits { fit.add(hit, hit.length()) }
   line = fit.line() else return
   normal = facing_sensor(line.center, line.normal).normal
-  patches = patches_along(hits).map(patch => Patch { ..patch, normal })
+  patches = centers_along(hits[1..hits.size - 1]).map(center => Patch { center, normal })
   @patches.extend(patches)
   if length >= shortest_long_face { @on_long_faces.extend(patches) }
+}
+
+// Returns the mean of each patch's hits. Far down an aisle, that's a single hit.
+fn centers_along(hits: [Point]) -> List<Point> {
+  var centers = List<Point>(), start = 0, sum = Point { x: 0.0, y: 0.0 }
+  for index, hit in hits {
+    sum = sum.plus(hit)
+    if hits.get(index + 1) is some(next) and next.minus(hits[start]).length() < patch_length {
+      continue
+    }
+
+    centers.push(sum.times(1.0 / F64(index + 1 - start)))
+    start = index + 1
+    sum = Point { x: 0.0, y: 0.0 }
+  }
+
+  centers
 }
 
 // How firmly a pose is held where the faces say little, in meters. It's small beside how far a wall

@@ -61,18 +61,18 @@ pub fn runs_of(hits: [Point], widest_gap: F64) -> List<[Point]> {
 // Lengths are in meters.
 const least_length = 0.3
 const least_hits = 4
-pub const widest_patch_gap = 0.4
+const widest_patch_gap = 0.4
 const most_roughness = 0.035
 
 // Hits far down an aisle are well apart, but they say the most about the heading.
-const widest_hit_gap = 1.0
+pub const widest_hit_gap = 1.0
 
 // A hit's normal comes from those that are a span before and after it. That's a few degrees,
 // however dense the beams are.
 const spans_per_scan = 120
 const least_span = 3
 
-pub fn patches_along(run: [Point]) -> List<Patch> {
+fn patches_along(run: [Point]) -> List<Patch> {
   var patches = List<Patch>(), start = 0
   for index, hit in run {
     if index + 1 - start >= least_hits and hit.minus(run[start]).length() >= least_length {

@@ -46,7 +46,7 @@ fn fitted_by_hits(grid: Grid, view: View, guess: Guess, start: Pose) -> Pose {
 }
 
 // Returns a square of poses, with `count` to each side of the center.
-fn poses_around(center: Pose, count: Int, spacing: F64) -> List<Pose> {
+pub fn poses_around(center: Pose, count: Int, spacing: F64) -> List<Pose> {
   var poses = List<Pose>()
   for y in -count..=count {
     for x in -count..=count {

@@ -39,10 +39,16 @@ pub data Settings {
 
 pub type BadSettings = body_radius | particle_count
 
+pub type BadPlace =
+  // The pose has a number that isn't finite.
+  | not_finite
+  // The position is beyond `max_distance`.
+  | too_far
+
 pub data Estimate {
   pose: Pose,
-  // If this is true, the scan contradicted the map and wasn't added to it, and the pose has only
-  // followed the robot's own driving and turning.
+  // If this is true, the scan contradicted the map, or didn't bear out where the robot was placed.
+  // It wasn't added to the map, and the pose has only followed the robot's own driving and turning.
   is_lost: Bool,
 }
 
@@ -113,8 +119,7 @@ export fn Mapper.update(edit self, scan: Scan, wheels: Motion) -> Estimate fails
   beams = scan.beams() else fail :bad_scan
   if not [wheels.forward, wheels.left, wheels.turn].all(n => n.is_finite()) { fail :bad_motion }
   motion = Motion { ..wheels, turn: normalized(wheels.turn) }
-  expected = @filter.expected_pose(motion)
-  if not (expected.x.abs() <= max_distance and expected.y.abs() <= max_distance) { fail :too_far }
+  if not is_within_limit(@filter.expected_pose(motion)) { fail :too_far }
 
   @filter.update(beams, motion)
   pose = @filter.leader().pose
@@ -125,6 +130,20 @@ export fn Mapper.update(edit self, scan: Scan, wheels: Motion) -> Estimate fails
   }
 
   Estimate { pose, is_lost: @filter.is_lost }
+}
+
+fn is_within_limit(pose: Pose) -> Bool {
+  pose.x.abs() <= max_distance and pose.y.abs() <= max_distance
+}
+
+// Says where on the map the robot has been put, to within 0.3 m and 0.3 radians. The next scan's
+// motion counts from there. The robot is lost until a scan bears the map out.
+export fn Mapper.place(edit self, pose: Pose) fails BadPlace {
+  if not [pose.x, pose.y, pose.heading].all(n => n.is_finite()) { fail :not_finite }
+  if not is_within_limit(pose) { fail :too_far }
+
+  @filter.place(Pose { ..pose, heading: normalized(pose.heading) })
+  @looks.break_off()
 }
 
 // `share` is how much of a full circle the latest scan measured.

@@ -187,6 +187,50 @@ test "a robot that's put back is found, though a few of its beams get no reading
   expect not mapper.update(sensor.scan_of(ranges), Motion {}).is_lost
 }
 
+test "a place that's impossible is refused, and changes nothing" {
+  var mapper = Mapper.new(settings)
+  mapper.look([room], 12)
+  bad = each(nan, F64.infinity())
+  expect mapper.place(
+    each(Pose { x: bad }, Pose { y: bad }, Pose { heading: bad })
+  ) fails :not_finite
+  expect mapper.place(each(Pose { x: 201.0 }, Pose { y: -200.1 })) fails :too_far
+  expect mapper.plan() == :finished([])
+}
+
+test "no place makes it panic" (place: Pose, ranges: List<F64>) {
+  var mapper = Mapper.new(settings)
+  mapper.look([room], 1)
+  mapper.place(place) catch _ { return }
+  estimate = mapper.update(Scan { ..no_readings, ranges }, Motion {})
+  expect cell_at(estimate.pose.position()) is not none and estimate.pose.heading.abs() < 3.15
+}
+
+test "a robot that's placed is lost until a scan bears the map out, and moves from that place" {
+  var mapper = Mapper.new(settings), sensor = Sensor {}
+  mapper.look([room], 12)
+  if each(false, true) { mapper.look([closet], 1) }
+  before = mapper.save()
+
+  mapper.place(Pose { x: 1.2, y: 0.2, heading: 2.0 + 3.0 * tau })
+  expect mapper.plan() == :lost
+  expect mapper.update(no_readings, Motion {}).is_lost
+  for floor in [List<Block>(), [closet]] {
+    elsewhere = sensor.ranges(floor, Pose {})
+    expect mapper.update(sensor.scan_of(elsewhere), Motion {}).is_lost
+  }
+
+  expect mapper.plan() == :lost and mapper.save() == before
+
+  move = Motion { forward: 1.0, turn: 1.0 }
+  truth = Pose { x: 1.0, heading: 1.8 }.after(move)
+  ranges = sensor.ranges([room], truth)
+  estimate = mapper.update(sensor.scan_of(ranges), move)
+  error = truth.motion_to(estimate.pose)
+  expect not estimate.is_lost and error.distance() < 0.05 and error.turn.abs() < 0.02
+  expect mapper.plan() == :finished([])
+}
+
 // A robot that goes where its plans say, with perfect wheels.
 type Rover { mapper: Mapper, truth: Pose, estimate: Pose = Pose {}, sensor: Sensor = Sensor {} }
 

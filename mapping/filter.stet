@@ -9,6 +9,7 @@ import ./compass { Compass }
 import ./grid { Grid }
 import ./move { Move }
 import ./patch { Patch, View }
+import ./placing { find_placed }
 import ./scan { Beam }
 import ./shove { clash_per_meter, likeliest_pose }
 import ./wheels { WheelScale }
@@ -19,8 +20,10 @@ pub type Filter {
   particles: List<Particle>,
   leader_index: Size,
   wheel_scale: WheelScale = WheelScale.new(),
-  // This is true if the latest scan contradicted every particle's map.
+  // This is true if the latest scan contradicted every particle's map, or if `is_placed` is.
   pub readonly is_lost: Bool = false,
+  // This is true if the robot has been put down, and no scan has yet borne out where.
+  pub readonly is_placed: Bool = false,
   // How much the latest scan that was drawn contradicted the leader's map.
   usual_clash: Clash = Clash {},
   compass: Compass = Compass.new(),
@@ -42,6 +45,17 @@ pub fn Filter.expected_pose(self, reported: Motion) -> Pose {
   @leader().pose.after(@wheel_scale.applied_to(reported))
 }
 
+// Puts the robot at a pose on the leader's map. The other maps go, since on them that pose may be
+// somewhere else.
+pub fn Filter.place(edit self, pose: Pose) {
+  placed = Particle { pose, grid: @leader().grid, log_weight: 0.0 }
+  for edit particle in @particles { particle = placed }
+  @is_lost = true
+  @is_placed = true
+  @usual_clash = Clash {}
+  @compass = Compass.new()
+}
+
 pub fn Filter.update(edit self, beams: [Beam], reported: Motion) {
   claim if @is_lost { identical(@leader().grid, (old self).leader().grid) }
 
@@ -54,6 +68,11 @@ pub fn Filter.update(edit self, beams: [Beam], reported: Motion) {
 
   view = View.new(beams)
   wheels = @wheel_scale.applied_to(reported)
+  if @is_placed {
+    @seek_pose(beams, view, wheels)
+    return
+  }
+
   gripped = @leader().align_after(view, Move.new(wheels))
   slip = @leader().find_slip(view, wheels, gripped)
   aligned = slip else @leader().pose.motion_to(gripped.pose)
@@ -100,6 +119,16 @@ pub fn Filter.update(edit self, beams: [Beam], reported: Motion) {
   }
 
   for edit particle in @particles { particle.grid.draw(particle.pose, beams) }
+}
+
+// Follows a robot that has been placed, until a scan bears the map out near where it should be.
+fn Filter.seek_pose(edit self, beams: [Beam], view: View, wheels: Motion) {
+  turn = @compass.measure_turn(beams, view, wheels) else wheels.turn
+  expected = @leader().pose.after(Motion { ..wheels, turn })
+  found = find_placed(@leader().grid, beams, expected)
+  for edit particle in @particles { particle.pose = found else expected }
+  @is_placed = found is none
+  @set_lost(found is none)
 }
 
 // The compass's own map is no use once the robot has been picked up, or put back.

@@ -76,6 +76,9 @@ pub fn Looks.add_scan(edit self, cell: Cell, share: F64) {
   }
 }
 
+// Takes note that the robot has been picked up, so that a look that's under way starts again.
+pub fn Looks.break_off(edit self) { @activity = arrived }
+
 // Returns true if the robot has stayed long enough that it may have been sent to look.
 pub fn Looks.is_due(self) -> Bool { @activity is :waiting(wait) and wait.scans >= wait.length }
 

@@ -36,6 +36,17 @@ test "a look that's broken off starts again" {
   expect not looks.has_covered(aisles(), at(24))
 }
 
+test "picking the robot up starts a look again, and doesn't undo one that has ended" {
+  var looks = Looks.new()
+  looks.stay(at(20), 45, [at(24)])
+  looks.break_off()
+  looks.stay(at(20), 45, [at(24)])
+  expect not looks.has_covered(aisles(), at(24))
+  looks.stay(at(20), 1, [at(24)])
+  looks.break_off()
+  expect looks.has_covered(aisles(), at(24))
+}
+
 test "a robot that shuffles about still finishes its look" {
   var looks = Looks.new()
   for scan in 0..46 { looks.stay(at(20 + scan % 4), 1, [at(24)]) }

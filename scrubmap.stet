@@ -1,6 +1,6 @@
 // Maps a floor from a robot's range scans, tracks the robot, and suggests where to explore next.
-// Positions are in meters and radians. The robot starts at (0, 0), facing along x, with y to its
-// left.
+// Positions are in meters and radians. The robot starts its first night at (0, 0), facing along x,
+// with y to its left.
 
 import math { tau }
 import ./geometry { Area, Cell, Ground, Motion, Point, Pose, normalized }
@@ -39,6 +39,14 @@ pub data Settings {
 
 pub type BadSettings = body_radius | particle_count
 
+pub type BadLoad =
+  // The settings are out of range, as they would be for a new map.
+  | bad_settings(BadSettings)
+  // The bytes are cut short, lengthened or changed, or aren't a saved map.
+  | damaged
+  // The bytes are whole, but a later version of the library saved them.
+  | later_format
+
 pub type BadPlace =
   // The pose has a number that isn't finite.
   | not_finite
@@ -72,6 +80,22 @@ export fn Mapper.new(settings: Settings) -> Mapper fails BadSettings {
     filter: Filter.new(settings.particle_count, settings.seed),
     footprint: Footprint.new(radius),
   }
+}
+
+// Starts a new night on a map that `save` returned. The robot is placed where the first night
+// began, so it's lost until a scan bears that out.
+export fn Mapper.load(settings: Settings, stored: [u8]) -> Mapper fails BadLoad {
+  var mapper = Mapper.new(settings) catch reason { fail :bad_settings(reason) }
+  saved = SavedMap.from_bytes(stored) catch reason {
+    fail match reason {
+      :damaged => BadLoad.damaged
+      :later_format => BadLoad.later_format
+    }
+  }
+
+  mapper.filter.place(saved.grid.unpacked(), Pose {})
+  mapper.looks = Looks.new(saved.trail)
+  mapper
 }
 
 // Takes a scan, and the wheels' estimate of the motion since the last scan that was accepted.
@@ -142,7 +166,7 @@ export fn Mapper.place(edit self, pose: Pose) fails BadPlace {
   if not [pose.x, pose.y, pose.heading].all(n => n.is_finite()) { fail :not_finite }
   if not is_within_limit(pose) { fail :too_far }
 
-  @filter.place(Pose { ..pose, heading: normalized(pose.heading) })
+  @filter.place(@filter.leader().grid, Pose { ..pose, heading: normalized(pose.heading) })
   @looks.break_off()
 }
 

@@ -1,3 +1,4 @@
+import crc
 import ./floor { Block, Sensor, room }
 
 const settings = Settings { body_radius_mm: 300, particle_count: 3, seed: 1 }
@@ -229,6 +230,58 @@ test "a robot that's placed is lost until a scan bears the map out, and moves fr
   error = truth.motion_to(estimate.pose)
   expect not estimate.is_lost and error.distance() < 0.05 and error.turn.abs() < 0.02
   expect mapper.plan() == :finished([])
+}
+
+test "a map is saved at any time, and loads as it was with other settings" {
+  var mapper = Mapper.new(settings)
+  mapper.look([room], each(0, 1, 12))
+  if each(false, true) { mapper.look([closet], 1) }
+
+  stored = mapper.save()
+  loaded = Mapper.load(Settings { body_radius_mm: 450, particle_count: 5, seed: 9 }, stored)
+  expect loaded.filter.leader().grid == mapper.filter.leader().grid and loaded.save() == stored
+  expect loaded.plan() == :lost
+}
+
+test "a load says whether it's the bytes or the settings that are wrong" {
+  stored = Mapper.new(settings).save()
+  expect Mapper.load(settings, stored[1..]) fails :damaged
+  expect Mapper.load(Settings { ..settings, body_radius_mm: 0 }, stored) fails :bad_settings(
+    :body_radius
+  )
+
+  // The format's number follows the signature.
+  var later = copy stored[..stored.size - 4]
+  later[8] += 1
+  later.put_le32(crc.crc32(0, later))
+  expect Mapper.load(settings, later) fails :later_format
+}
+
+test "a map that's been changed, and given a new checksum, is refused or can be used" (
+  changes: List<(u16, u8)>,
+) {
+  set_time_limit(120s)
+  var mapper = Mapper.new(Settings { ..settings, particle_count: 1 })
+  mapper.look([closet], 3)
+  var stored = mapper.save()
+  stored.truncate(stored.size - 4)
+  for (at, byte) in changes.first_items(3) { stored[Int(at) % stored.size] = byte }
+  stored.put_le32(crc.crc32(0, stored))
+
+  var loaded = Mapper.load(settings, stored) catch _ { return }
+  loaded.look([closet], 2)
+  _ = loaded.plan()
+}
+
+test "a new night begins at the first one's start, with its floor and without its visits" {
+  var mapper = Mapper.new(settings)
+  mapper.look([room], 12)
+  _ = mapper.update(no_readings, Motion { forward: 2.0, turn: 1.0 })
+
+  var loaded = Mapper.load(settings, mapper.save())
+  expect loaded.visits.count_at(Cell { x: 0, y: 0 }) == 0
+  loaded.look([room], 1)
+  expect loaded.plan() == :finished([]) and loaded.cell() == Cell { x: 0, y: 0 }
 }
 
 // A robot that goes where its plans say, with perfect wheels.

@@ -45,10 +45,10 @@ pub fn Filter.expected_pose(self, reported: Motion) -> Pose {
   @leader().pose.after(@wheel_scale.applied_to(reported))
 }
 
-// Puts the robot at a pose on the leader's map. The other maps go, since on them that pose may be
-// somewhere else.
-pub fn Filter.place(edit self, pose: Pose) {
-  placed = Particle { pose, grid: @leader().grid, log_weight: 0.0 }
+// Puts the robot at a pose on `grid`. That replaces every particle's map, since on the others the
+// same pose may be somewhere else.
+pub fn Filter.place(edit self, grid: Grid, pose: Pose) {
+  placed = Particle { pose, grid, log_weight: 0.0 }
   for edit particle in @particles { particle = placed }
   @is_lost = true
   @is_placed = true

@@ -46,7 +46,8 @@ type Look { sweeps: F64 = 0.0 }
 
 const arrived = Activity.waiting(Wait { length: first_wait })
 
-pub fn Looks.new() -> Looks { Looks {} }
+// `trail` is from earlier nights.
+pub fn Looks.new(trail: Set<Cell> = Set()) -> Looks { Looks { trail } }
 
 pub spec fn Looks.is_under_way(self) -> Bool { @activity is :looking(_) }
 

@@ -55,3 +55,11 @@ bool explore(Robot *robot, long max_scans) {
   }
   return false;
 }
+
+bool get_bearings(Robot *robot, int scan_count) {
+  for (int i = 0; i < scan_count; i++) {
+    look_around(robot);
+    if (!robot->is_lost) return true;
+  }
+  return false;
+}

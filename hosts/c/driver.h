@@ -7,4 +7,8 @@
 // Returns true once the map is finished, or false if the robot has taken `max_scans` before then.
 bool explore(Robot *robot, long max_scans);
 
+// Turns on the spot after a load or a placing. Returns true once a scan has borne out where the robot
+// is, or false if `scan_count` scans haven't.
+bool get_bearings(Robot *robot, int scan_count);
+
 #endif

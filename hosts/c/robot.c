@@ -33,8 +33,8 @@ Robot robot_new_at(Store *store, Sensor sensor, uint64_t seed, scrubmap_Pose sta
   uniform(&robot.random_state);
   uniform(&robot.random_state);
   robot.start = robot.truth = robot.wheels_only = start;
-  scrubmap_Settings settings = {.body_radius_mm = BODY_RADIUS_MM, .particle_count = 30, .seed = seed};
-  scrubmap_MapperOrBadSettings made = scrubmap_Mapper_new(&settings);
+  robot.settings = (scrubmap_Settings){.body_radius_mm = BODY_RADIUS_MM, .particle_count = 30, .seed = seed};
+  scrubmap_MapperOrBadSettings made = scrubmap_Mapper_new(&robot.settings);
   assert(made.kind == scrubmap_MapperOrBadSettings_ok);
   robot.mapper = made.ok;
   robot_step(&robot, 0, 0);
@@ -42,6 +42,19 @@ Robot robot_new_at(Store *store, Sensor sensor, uint64_t seed, scrubmap_Pose sta
 }
 
 void robot_free(Robot *robot) { scrubmap_drop_Mapper(&robot->mapper); }
+
+bool robot_load(Robot *robot, scrubmap_Bytes stored, scrubmap_BadLoad *reason) {
+  scrubmap_MapperOrBadLoad loaded = scrubmap_Mapper_load(&robot->settings, stored);
+  if (loaded.kind != scrubmap_MapperOrBadLoad_ok) {
+    *reason = loaded.failed;
+    return false;
+  }
+  scrubmap_drop_Mapper(&robot->mapper);
+  robot->mapper = loaded.ok;
+  robot->is_lost = true;
+  robot->scan_count = robot->lost_count = 0;
+  return true;
+}
 
 // The wheels always lose a little and pull to the left. Now and then they spin on a wet patch.
 static void turn_wheels(Robot *robot, double turn, double forward) {
@@ -107,6 +120,7 @@ void robot_step(Robot *robot, double turn, double forward) {
     exit(1);
   }
   robot->estimate = answer.ok.pose;
+  robot->is_lost = answer.ok.is_lost;
   robot->lost_count += answer.ok.is_lost;
   find_nearest(robot, &scan);
   keep_score(robot);

@@ -17,10 +17,12 @@ typedef struct Robot {
   Store *store;
   Sensor sensor;
   uint64_t random_state;
+  scrubmap_Settings settings;
   scrubmap_Mapper mapper;
 
   // What driving may use: where the library says it is, and the nearest thing in the latest scan.
   scrubmap_Pose estimate;
+  bool is_lost;
   double nearest_range, nearest_bearing;
 
   scrubmap_Pose start;        // Where it began in the store, which is the map's origin.
@@ -38,6 +40,10 @@ typedef struct Robot {
 Robot robot_new(Store *store, Sensor sensor, uint64_t seed);
 Robot robot_new_at(Store *store, Sensor sensor, uint64_t seed, scrubmap_Pose start);
 void robot_free(Robot *robot);
+
+// Starts a new night on a saved map, and takes no scan. If the bytes are refused, it returns false and
+// says why.
+bool robot_load(Robot *robot, scrubmap_Bytes stored, scrubmap_BadLoad *reason);
 
 // Turns, then drives, and then scans.
 void robot_step(Robot *robot, double turn, double forward);

@@ -52,7 +52,8 @@ None.
   it fits, within 1.2 m and 0.9 radians. It doesn't search the rest of the map.
 - If there's none, the robot is lost, unless things that only arrived or only left could explain the
   scan. It's also lost when over 60% of the flat surface in a scan, and more than about 2.5 m of it,
-  contradicts the map.
+  contradicts the map, or when over 3 m of new surface, on more than one side, suddenly leaves nothing
+  in view beyond 4 m.
 - A beam that meets nothing contradicts any wall that the map has in its way.
 - It stays lost until a scan fits about as well as the last one that was drawn, and bears out at least
   two thirds as much of the map, and a meter of it. So put it back facing the way that it now believes

@@ -130,6 +130,15 @@ test "a robot that's carried off is sent nowhere and spoils nothing, until it's 
   expect mapper.plan() == :finished([])
 }
 
+test "a robot that's carried from a corner to a small room is lost, though two walls fit" {
+  hall = Block { left: -1.2, bottom: -1.4, right: 20.0, top: 20.0 }
+  var mapper = Mapper.new(settings)
+  mapper.look([hall], 12)
+  before = mapper.chart()
+  mapper.look([Block { ..hall, right: 1.8, top: 1.6 }], 12)
+  expect mapper.plan() == :lost and mapper.chart() == before
+}
+
 test "a robot that's carried to open floor is lost, and doesn't wipe out the room" {
   var mapper = Mapper.new(settings)
   mapper.look([room], 12)

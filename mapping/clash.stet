@@ -37,6 +37,15 @@ pub fn Clash.could_be_a_change(self) -> Bool {
   @is_on_one_side() or (min(@nearer, @further) <= 0.5 and @scattered <= 3.0)
 }
 
+// Returns true if walls have come up on more than one side and left nothing far in view, as when
+// the robot is carried from a corner of the store to a small room. Two pallets have less surface.
+pub fn Clash.has_shut_in(self, view: View) -> Bool {
+  @nearer > 3.0
+    and not @is_on_one_side()
+    and view.clear_beams.is_empty()
+    and view.hits.all(hit => hit.center.length() <= surest_range)
+}
+
 // Returns true if the scan bears the map out about as well as usual. One that shows little has
 // little clash wherever the robot is.
 pub fn Clash.confirms_the_map(self, usual: Clash) -> Bool {

@@ -174,7 +174,7 @@ fn Filter.fits_some_map(self, view: View, steps: [Step], aligned: Motion) -> Boo
     fits = if @is_lost {
       clash.is_slight() and clash.confirms_the_map(@usual_clash)
     } else {
-      clash.is_slight() or clash.could_be_a_change()
+      clash.is_slight() or (clash.could_be_a_change() and not clash.has_shut_in(view))
     }
 
     if fits { return true }

@@ -63,3 +63,10 @@ bool get_bearings(Robot *robot, int scan_count) {
   }
   return false;
 }
+
+void steer_to(Robot *robot, double x, double y) {
+  while (hypot(x - robot->truth.x, y - robot->truth.y) > 0.2) {
+    double bearing = atan2(y - robot->truth.y, x - robot->truth.x) - robot->truth.heading + robot->estimate.heading;
+    robot_step_toward(robot, (scrubmap_Point){robot->estimate.x + cos(bearing), robot->estimate.y + sin(bearing)});
+  }
+}

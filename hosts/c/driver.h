@@ -11,4 +11,7 @@ bool explore(Robot *robot, long max_scans);
 // is, or false if `scan_count` scans haven't.
 bool get_bearings(Robot *robot, int scan_count);
 
+// Drives to a point in the store as a person with a joystick would, whatever the robot believes.
+void steer_to(Robot *robot, double x, double y);
+
 #endif

@@ -110,3 +110,14 @@ void print_cut_off(const Robot *robot) {
   }
   scrubmap_drop_Plan(&plan);
 }
+
+uint64_t digest_of_map(const Robot *robot) {
+  scrubmap_Area area = scrubmap_Mapper_area(&robot->mapper);
+  uint64_t digest = 0;
+  for (scrubmap_Cell cell = {.y = area.bottom}; cell.y < area.bottom + (int64_t)area.height; cell.y++) {
+    for (cell.x = area.left; cell.x < area.left + (int64_t)area.width; cell.x++) {
+      digest = 31 * digest + (uint64_t)(1e6 * scrubmap_Mapper_blocked_chance(&robot->mapper, &cell));
+    }
+  }
+  return digest;
+}

@@ -105,9 +105,10 @@ void robot_step(Robot *robot, double turn, double forward) {
   store_move_worker(robot->store, robot->truth.x, robot->truth.y);
 
   double ranges[360];
+  double sense = robot->sensor.is_clockwise ? -1 : 1;
   scrubmap_Scan scan = {
-    .first_angle = -robot->sensor.field_of_view * M_PI / 360,
-    .angle_step = M_PI / 180,
+    .first_angle = -sense * robot->sensor.field_of_view * M_PI / 360,
+    .angle_step = sense * M_PI / 180,
     .max_range = robot->sensor.max_range,
     .ranges = {ranges, (size_t)robot->sensor.field_of_view},
   };

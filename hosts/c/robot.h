@@ -11,6 +11,7 @@ enum { BODY_RADIUS_MM = 300 };
 typedef struct {
   double max_range;      // In meters.
   double field_of_view;  // In degrees, with one beam for each.
+  bool is_clockwise;
 } Sensor;
 
 typedef struct Robot {

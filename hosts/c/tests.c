@@ -64,14 +64,6 @@ static void bad_input_is_refused(void) {
   robot_free(&robot);
 }
 
-// Drives to a point in the store as a person with a joystick would, whatever the robot believes.
-static void steer_to(Robot *robot, double x, double y) {
-  while (hypot(x - robot->truth.x, y - robot->truth.y) > 0.2) {
-    double bearing = atan2(y - robot->truth.y, x - robot->truth.x) - robot->truth.heading + robot->estimate.heading;
-    robot_step_toward(robot, (scrubmap_Point){robot->estimate.x + cos(bearing), robot->estimate.y + sin(bearing)});
-  }
-}
-
 // Along the back wall, the sensor sees nothing for 10 m that says how far the robot has come.
 static void one_wall_is_still_one_after_a_lap(uint64_t seed) {
   Store store = store_new(30, 20);
@@ -150,18 +142,6 @@ static void it_recovers_from_a_shove(Shove shove, Goods goods, uint64_t seed) {
   push(&robot, shove, 20);
   EXPECT(knows_its_pose(&robot));
   robot_free(&robot);
-}
-
-// Returns a number that changes if any cell of the map does.
-static uint64_t digest_of_map(const Robot *robot) {
-  scrubmap_Area area = scrubmap_Mapper_area(&robot->mapper);
-  uint64_t digest = 0;
-  for (scrubmap_Cell cell = {.y = area.bottom}; cell.y < area.bottom + (int64_t)area.height; cell.y++) {
-    for (cell.x = area.left; cell.x < area.left + (int64_t)area.width; cell.x++) {
-      digest = 31 * digest + (uint64_t)(1e6 * scrubmap_Mapper_blocked_chance(&robot->mapper, &cell));
-    }
-  }
-  return digest;
 }
 
 // The driver goes on as usual for `scan_count` scans, so it turns the robot on the spot.

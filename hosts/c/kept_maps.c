@@ -1,0 +1,300 @@
+// Tests of saving, loading and placing, through the library's C interface.
+#include <math.h>
+#include <stdio.h>
+#include <string.h>
+
+#include "chance.h"
+#include "driver.h"
+#include "expect.h"
+#include "report.h"
+
+enum { HEADINGS = 16, SCANS_TO_FIND = 20, MAX_SCANS = 4000 };
+
+static const Sensor usual_sensor = {.max_range = 8, .field_of_view = 360};
+
+// Each run starts a little further round than the last.
+static scrubmap_Pose facing_for_run(double x, double y, int run) {
+  return (scrubmap_Pose){x, y, run * 2 * M_PI / HEADINGS};
+}
+
+static Store three_rows(uint64_t stocking) {
+  Store store = store_empty(30, 14);
+  for (int row = 0; row < 3; row++) {
+    store_add_fixture(&store, 2.4, 2.8 + 3.6 * row, 27.6, 3.9 + 3.6 * row);
+    store.fixtures[store.fixture_count - 1].is_shelf = true;
+  }
+  store_stock(&store, GOODS_RANDOM, stocking);
+  return store;
+}
+
+static void add_pallet(Store *store, double left, double bottom) {
+  store_add_fixture(store, left, bottom, left + 1.2, bottom + 0.8);
+}
+
+static Robot robot_at_dock(Store *store, int run) {
+  return robot_new_at(store, usual_sensor, 1 + run, facing_for_run(1.2, 1.4, run));
+}
+
+static void tour(Robot *robot) {
+  double corners[][2] = {{28.8, 1.4},  {28.8, 5.55}, {1.2, 5.55}, {1.2, 9.15},
+                         {28.8, 9.15}, {28.8, 12.6}, {1.2, 12.6}, {1.2, 1.4}};
+  for (int i = 0; i < 8; i++) steer_to(robot, corners[i][0], corners[i][1]);
+}
+
+static scrubmap_Bytes bytes_of(scrubmap_U8List list) { return (scrubmap_Bytes){list.data, list.size}; }
+
+// Saves the map and loads it, with the robot where its first night began.
+static void begin_next_night(Robot *robot) {
+  scrubmap_U8List stored = scrubmap_Mapper_save(&robot->mapper);
+  EXPECT(robot_load(robot, bytes_of(stored), &(scrubmap_BadLoad){0}));
+  scrubmap_drop_U8List(&stored);
+  robot->truth = robot->start;
+}
+
+// Tells the library that the robot is at a pose in the store.
+static void place(Robot *robot, scrubmap_Pose pose) {
+  scrubmap_Point at = robot_to_map(robot, pose.x, pose.y);
+  scrubmap_Pose on_map = {at.x, at.y, pose.heading - robot->start.heading};
+  EXPECT(scrubmap_Mapper_place(&robot->mapper, &on_map).kind == scrubmap_NothingOrBadPlace_ok);
+}
+
+// Returns a pose that's `distance` away in a direction, and turned.
+static scrubmap_Pose beside(scrubmap_Pose pose, double distance, double direction, double turn) {
+  return (scrubmap_Pose){pose.x + distance * cos(direction), pose.y + distance * sin(direction), pose.heading + turn};
+}
+
+static int kind_of_plan(const scrubmap_Mapper *mapper) {
+  scrubmap_Plan plan = scrubmap_Mapper_plan(mapper);
+  int kind = plan.kind;
+  scrubmap_drop_Plan(&plan);
+  return kind;
+}
+
+static bool is_found_by_turning(Robot *robot) {
+  if (!get_bearings(robot, SCANS_TO_FIND)) return false;
+  double turn = robot->start.heading + robot->estimate.heading - robot->truth.heading;
+  return robot_error(robot) < 0.1 && fabs(remainder(turn, 2 * M_PI)) < 0.03;
+}
+
+static void expect_to_stay_lost(Robot *robot, int scan_count) {
+  uint64_t before = digest_of_map(robot);
+  for (int i = 0; i < scan_count; i++) {
+    robot_step(robot, 0.3, 0);
+    EXPECT(kind_of_plan(&robot->mapper) == scrubmap_Plan_lost);
+  }
+  EXPECT(digest_of_map(robot) == before);
+}
+
+static void expect_same_cells(const scrubmap_Mapper *a, const scrubmap_Mapper *b) {
+  scrubmap_Area area = scrubmap_Mapper_area(a), other = scrubmap_Mapper_area(b);
+  EXPECT(memcmp(&area, &other, sizeof area) == 0);
+  for (scrubmap_Cell cell = {.y = area.bottom}; cell.y < area.bottom + (int64_t)area.height; cell.y++) {
+    for (cell.x = area.left; cell.x < area.left + (int64_t)area.width; cell.x++) {
+      EXPECT(scrubmap_Mapper_ground(a, &cell) == scrubmap_Mapper_ground(b, &cell));
+      EXPECT(scrubmap_Mapper_blocked_chance(a, &cell) == scrubmap_Mapper_blocked_chance(b, &cell));
+    }
+  }
+}
+
+static bool is_refused(scrubmap_Settings settings, const uint8_t *data, size_t size, int reason) {
+  scrubmap_MapperOrBadLoad loaded = scrubmap_Mapper_load(&settings, (scrubmap_Bytes){data, size});
+  return loaded.kind == scrubmap_MapperOrBadLoad_failed && loaded.failed.kind == reason;
+}
+
+static void the_usual_night_comes_back_exactly_or_is_refused(int run) {
+  Store store = store_new(30, 20);
+  Robot robot = robot_new(&store, usual_sensor, 1 + run);
+  EXPECT(explore(&robot, MAX_SCANS));
+  scrubmap_U8List stored = scrubmap_Mapper_save(&robot.mapper);
+  size_t size = stored.size;
+
+  scrubmap_Settings other = {.body_radius_mm = 450, .particle_count = 5, .seed = 77};
+  scrubmap_MapperOrBadLoad loaded = scrubmap_Mapper_load(&other, bytes_of(stored));
+  EXPECT(loaded.kind == scrubmap_MapperOrBadLoad_ok && kind_of_plan(&loaded.ok) == scrubmap_Plan_lost);
+  expect_same_cells(&robot.mapper, &loaded.ok);
+  EXPECT(is_refused((scrubmap_Settings){.particle_count = 5}, stored.data, size, scrubmap_BadLoad_bad_settings));
+
+  uint8_t *spoiled = calloc(size + 1, 1);
+  memcpy(spoiled, stored.data, size);
+  EXPECT(is_refused(other, NULL, 0, scrubmap_BadLoad_damaged));
+  EXPECT(is_refused(other, spoiled, size + 1, scrubmap_BadLoad_damaged));
+  for (size_t i = 0; i < 100; i++) {
+    size_t at = i * (size - 1) / 99;
+    EXPECT(is_refused(other, spoiled, at, scrubmap_BadLoad_damaged));
+    spoiled[at] ^= 1 << i % 8;
+    EXPECT(is_refused(other, spoiled, size, scrubmap_BadLoad_damaged));
+    spoiled[at] = stored.data[at];
+  }
+  for (int i = 0; i < 1000; i++) spoiled[i] = 256 * uniform(&robot.random_state);
+  EXPECT(is_refused(other, spoiled, 1000, scrubmap_BadLoad_damaged));
+
+  free(spoiled);
+  scrubmap_drop_U8List(&stored);
+  scrubmap_drop_Mapper(&loaded.ok);
+  robot_free(&robot);
+}
+
+// Maps three rows with one pallet, and then restocks them and has another pallet instead.
+static Robot robot_in_a_changed_store(Store *store, int run) {
+  *store = three_rows(run);
+  add_pallet(store, 4, 0.05);
+  Robot robot = robot_at_dock(store, run);
+  tour(&robot);
+  *store = three_rows(100 + run);
+  add_pallet(store, 0.05, 4);
+  return robot;
+}
+
+static void it_is_found_near_its_dock_in_a_changed_store(int run) {
+  Store store;
+  Robot robot = robot_in_a_changed_store(&store, run);
+  for (int hour = 0; hour < 12; hour++) {
+    begin_next_night(&robot);
+    robot.truth = beside(robot.start, 0.3, hour * M_PI / 6, hour % 2 ? 0.3 : -0.3);
+    EXPECT(is_found_by_turning(&robot));
+  }
+  EXPECT(robot.least_clearance > 0);
+  robot_free(&robot);
+}
+
+static void it_is_lost_in_a_strange_room_until_it_is_placed_in_the_store(int run) {
+  Store store, room = store_empty(3, 3);
+  Robot robot = robot_in_a_changed_store(&store, run);
+  begin_next_night(&robot);
+
+  // On even runs, the room's corner is just where the store's should be.
+  robot.store = &room;
+  if (run % 2) robot.truth = facing_for_run(1.5, 1.5, run);
+  expect_to_stay_lost(&robot, 100);
+  EXPECT(scrubmap_Mapper_place(&robot.mapper, &(scrubmap_Pose){100, 100, 0}).kind == scrubmap_NothingOrBadPlace_ok);
+  expect_to_stay_lost(&robot, 100);
+
+  scrubmap_NothingOrBadPlace answer = scrubmap_Mapper_place(&robot.mapper, &(scrubmap_Pose){.x = 201});
+  EXPECT(answer.kind == scrubmap_NothingOrBadPlace_failed && answer.failed == scrubmap_BadPlace_too_far);
+  answer = scrubmap_Mapper_place(&robot.mapper, &(scrubmap_Pose){.heading = NAN});
+  EXPECT(answer.kind == scrubmap_NothingOrBadPlace_failed && answer.failed == scrubmap_BadPlace_not_finite);
+
+  robot.store = &store;
+  robot.truth = (scrubmap_Pose){28.8, 12.6, run};
+  place(&robot, beside(robot.truth, 0.2, 2 * run, 0));
+  EXPECT(is_found_by_turning(&robot) && robot.least_clearance > 0);
+  robot_free(&robot);
+}
+
+static void a_robot_that_was_carried_off_is_placed_and_keeps_its_map(int run) {
+  Store store = three_rows(run), room = store_empty(3, 3);
+  Robot robot = robot_at_dock(&store, run);
+  tour(&robot);
+  uint64_t before = digest_of_map(&robot);
+  robot.store = &room;
+  robot.truth = facing_for_run(1.5, 1.5, run);
+  expect_to_stay_lost(&robot, 30);
+
+  robot.store = &store;
+  robot.truth = (scrubmap_Pose){1.2, 12.6, run};
+  place(&robot, robot.truth);
+  EXPECT(is_found_by_turning(&robot) && digest_of_map(&robot) == before && robot.least_clearance > 0);
+  robot_free(&robot);
+}
+
+static void an_unfinished_map_is_carried_on(int run) {
+  Store store = three_rows(run);
+  Robot robot = robot_at_dock(&store, run);
+  EXPECT(!explore(&robot, 300));
+  scrubmap_Pose stop = robot.truth;
+  begin_next_night(&robot);
+  robot.truth = stop;
+  place(&robot, stop);
+  EXPECT(is_found_by_turning(&robot));
+  EXPECT(explore(&robot, MAX_SCANS) && robot.least_clearance > 0);
+
+  for (double y = 0; y < store.depth; y += 0.1) {
+    for (double x = 0; x < store.width; x += 0.1) {
+      EXPECT(store_clearance(&store, x, y) < 0.45 || robot_ground_at(&robot, x, y) == scrubmap_Ground_open);
+    }
+  }
+  EXPECT(compare_with_truth(&robot).doubled_walls == 0);
+  robot_free(&robot);
+}
+
+static Store floor_with_a_door(bool is_shut) {
+  Store store = store_empty(26, 10);
+  store_add_fixture(&store, 6, 0, 6.15, 4.4);
+  store_add_fixture(&store, 6, 5.6, 6.15, 10);
+  store_add_fixture(&store, 9, 0, 9.2, 7.6);
+  if (is_shut) store_add_fixture(&store, 6, 4.4, 6.15, 5.6);
+  return store;
+}
+
+static double nearest_to_the_door;
+
+static void watch_the_door(Robot *robot) {
+  nearest_to_the_door = fmin(nearest_to_the_door, hypot(robot->truth.x - 6.15, robot->truth.y - 5));
+}
+
+// The plan has to be `finished`, and to list nothing but the room behind the door.
+static bool lists_the_room(const Robot *robot) {
+  scrubmap_Plan plan = scrubmap_Mapper_plan(&robot->mapper);
+  EXPECT(plan.kind == scrubmap_Plan_finished);
+  size_t count = plan.finished.size;
+  for (size_t i = 0; i < count; i++) EXPECT(robot_to_store(robot, scrubmap_center_of(&plan.finished.data[i].cell)).x < 6);
+  scrubmap_drop_Plan(&plan);
+  return count > 0;
+}
+
+static void finish_the_next_night(Robot *robot) {
+  begin_next_night(robot);
+  nearest_to_the_door = INFINITY;
+  robot->after_scan = watch_the_door;
+  EXPECT(explore(robot, MAX_SCANS));
+}
+
+static void a_shut_door_gets_a_fresh_look_each_night(int run) {
+  Store store = floor_with_a_door(false);
+  Sensor sensor = {.max_range = 8, .field_of_view = 360, .is_clockwise = true};
+  Robot robot = robot_new_at(&store, sensor, 1 + run, facing_for_run(24, 2, run));
+  double corners[][2] = {{10.5, 8.8}, {7.5, 8.8}, {7.5, 5}, {3, 5}};
+  for (int i = 0; i < 4; i++) steer_to(&robot, corners[i][0], corners[i][1]);
+  for (int i = 0; i < 22; i++) robot_step(&robot, 0.3, 0);
+  steer_to(&robot, 7.5, 5);
+  store = floor_with_a_door(true);
+  EXPECT(explore(&robot, MAX_SCANS) && lists_the_room(&robot));
+
+  finish_the_next_night(&robot);
+  EXPECT(nearest_to_the_door < 2 && lists_the_room(&robot));
+  place(&robot, robot.truth);
+  EXPECT(is_found_by_turning(&robot) && lists_the_room(&robot));
+
+  // A door that's open can fade while the robot is still on its way down the passage.
+  store = floor_with_a_door(false);
+  finish_the_next_night(&robot);
+  EXPECT(nearest_to_the_door < 3 && !lists_the_room(&robot) && robot.least_clearance > 0);
+  for (double y = 4.7; y < 5.35; y += 0.1) {
+    for (double x = 5.9; x < 6.3; x += 0.05) EXPECT(robot_ground_at(&robot, x, y) == scrubmap_Ground_open);
+  }
+  robot_free(&robot);
+}
+
+static const struct {
+  const char *name;
+  void (*test)(int run);
+} tests[] = {
+  {"exact", the_usual_night_comes_back_exactly_or_is_refused},
+  {"changed", it_is_found_near_its_dock_in_a_changed_store},
+  {"strange-room", it_is_lost_in_a_strange_room_until_it_is_placed_in_the_store},
+  {"carried", a_robot_that_was_carried_off_is_placed_and_keeps_its_map},
+  {"unfinished", an_unfinished_map_is_carried_on},
+  {"door", a_shut_door_gets_a_fresh_look_each_night},
+};
+
+// Runs one test from one heading, or with no arguments, lists the tests.
+int main(int argc, char **argv) {
+  for (size_t i = 0; i < sizeof tests / sizeof *tests; i++) {
+    if (argc == 1) puts(tests[i].name);
+    if (argc != 3 || strcmp(argv[1], tests[i].name) != 0) continue;
+    printf("%s, run %s\n", argv[1], argv[2]);
+    tests[i].test(atoi(argv[2]));
+    return 0;
+  }
+  return argc == 1 ? 0 : 2;
+}

@@ -39,8 +39,11 @@ None.
   beyond it. Placing keeps the looks that have ended, and one that's under way starts again.
 - A load begins a new night, with no looks and no visits. Where the robot has driven is kept from every
   night, so a door that it once drove through gets a look whenever it's shut.
-- A new cell is open after 2 scans see through it, and blocked after 3 hit it. It never goes back to
-  unknown.
+- A new cell is open after 2 scans see through it, and blocked after 3 hit it. It only goes back to
+  unknown by the next rule.
+- After a load or a placing, a face that's well seen from within 4 m replaces what's left of older ones
+  up to 30 cm in front of it, which become open, or behind it, which become unknown if no open
+  floor touches them.
 - Well-known floor is blocked after 7 scans in a row hit it. An obstacle that has gone fades within 20
   scans that see right through where it was, and at least 15 cm beyond.
 - A range of `max_range` or more clears the floor that far. NaN, zero or less is ignored.

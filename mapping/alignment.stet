@@ -21,7 +21,9 @@ pub data Alignment { pose: Pose, heading_spread: F64, misfit: F64 }
 // bend a little with every scan.
 pub fn align(grid: Grid, view: View, guess: Guess, start: Pose) -> Alignment {
   var pose = start
-  for reach in [3, 2, 1] { fit_patches(edit pose, grid, view.patches, guess, reach) }
+  for reach in [3, 2, 1] {
+    fit_patches(edit pose, grid, view.patches, guess, reach, reach)
+  }
 
   heading_spread = fit_hits(edit pose, grid, view, guess)
   facing = unit_vector(pose.heading)
@@ -32,9 +34,17 @@ pub fn align(grid: Grid, view: View, guess: Guess, start: Pose) -> Alignment {
   }
 }
 
-// Takes one step toward the surfaces that are within `reach` cells of the patches.
-pub fn fit_patches(edit pose: Pose, grid: Grid, patches: [Patch], guess: Guess, reach: Int) {
-  _ = improve(edit pose, patches, guess, patch => pull_on_patch(grid, patch, reach))
+// Takes one step toward the surfaces that are within `reach` cells of the patches. Those that are
+// beyond `slack` cells count for little.
+pub fn fit_patches(
+  edit pose: Pose,
+  grid: Grid,
+  patches: [Patch],
+  guess: Guess,
+  reach: Int,
+  slack: Int,
+) {
+  _ = improve(edit pose, patches, guess, patch => pull_on_patch(grid, patch, reach, slack))
 }
 
 // Improves a pose that's already within a few centimeters, and returns its heading's spread.
@@ -111,9 +121,9 @@ const patch_noise = 0.015
 const hit_noise = 0.02
 
 // Pulls a patch toward the surface that's within `reach` cells of it.
-fn pull_on_patch(grid: Grid, patch: Patch, reach: Int) -> Pull? {
+fn pull_on_patch(grid: Grid, patch: Patch, reach: Int, slack: Int) -> Pull? {
   gap = try gap_to_surface(grid, patch, reach)
-  Pull { normal: patch.normal, gap, variance: patch_noise.powi(2) * doubt(gap, reach) }
+  Pull { normal: patch.normal, gap, variance: patch_noise.powi(2) * doubt(gap, slack) }
 }
 
 // A cell counts for less the further it is from a hit, and for nothing at this many meters.
@@ -162,7 +172,7 @@ pub inline fn surface_near(grid: Grid, hit: Patch, radius: F64) -> Line? {
 
 // Returns how far in front of the patch the map's surface is. Noise spreads a wall's hits over the
 // cells on both sides of it, so they're all averaged.
-fn gap_to_surface(grid: Grid, patch: Patch, reach: Int) -> F64? {
+pub fn gap_to_surface(grid: Grid, patch: Patch, reach: Int) -> F64? {
   var total = 0.0, hits = 0.0, has_surface = false
   for_hits_in_line(grid, patch, reach, (spot, gap) => {
     total += F64(spot.hits) * gap
@@ -174,7 +184,7 @@ fn gap_to_surface(grid: Grid, patch: Patch, reach: Int) -> F64? {
 }
 
 // A surface within this many cells of a patch is taken for the same wall.
-const same_wall_reach = 8
+pub const same_wall_reach = 8
 
 // A gap of this many meters is a complete misfit.
 const misfit_gap = 0.15

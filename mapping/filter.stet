@@ -1,20 +1,44 @@
 // A particle filter in which each particle is a guess at the robot's whole path, with the map that
 // follows from it. When the robot comes back to a place, those whose maps agree with it take over.
+//
+// After a load or a placing, the map may be out of date. So each particle follows the robot on a
+// second map of just what it has seen since, and the earlier map's faces keep that from drifting.
 
 import random { Rng }
 import ../geometry { Motion, Pose, normalized }
 import ./alignment { Alignment, Guess, align, shows_distance }
+import ./anchor { Anchor }
 import ./clash { Clash, clash_of }
 import ./compass { Compass }
 import ./grid { Grid }
 import ./move { Move }
+import ./outline { Outline }
 import ./patch { Patch, View }
 import ./placing { find_placed }
 import ./scan { Beam }
 import ./shove { clash_per_meter, likeliest_pose }
 import ./wheels { WheelScale }
 
-pub type Particle { pub readonly pose: Pose, pub readonly grid: Grid, log_weight: F64 }
+pub type Particle {
+  pub readonly pose: Pose,
+  pub readonly grid: Grid,
+  // This has only the scans since the robot was last placed, if it has been.
+  recent: Grid? = none,
+  log_weight: F64,
+}
+
+// Returns the map that scans are aligned with and judged by.
+fn Particle.guide(self) -> read Grid { @recent else @grid }
+
+fn Particle.draw_recent(edit self, beams: [Beam]) {
+  if edit @recent is some(recent) { recent.draw(@pose, beams) }
+}
+
+fn Particle.draw(edit self, beams: [Beam], view: View) {
+  @grid.draw(@pose, beams)
+  @draw_recent(beams)
+  if @recent is some(recent) { @grid.forget_old_faces(recent, view, @pose) }
+}
 
 pub type Filter {
   particles: List<Particle>,
@@ -24,6 +48,8 @@ pub type Filter {
   pub readonly is_lost: Bool = false,
   // This is true if the robot has been put down, and no scan has yet borne out where.
   pub readonly is_placed: Bool = false,
+  // The map as it was when the robot was last placed, if it has been.
+  anchor: Anchor? = none,
   // How much the latest scan that was drawn contradicted the leader's map.
   usual_clash: Clash = Clash {},
   compass: Compass = Compass.new(),
@@ -48,10 +74,11 @@ pub fn Filter.expected_pose(self, reported: Motion) -> Pose {
 // Puts the robot at a pose on `grid`. That replaces every particle's map, since on the others the
 // same pose may be somewhere else.
 pub fn Filter.place(edit self, grid: Grid, pose: Pose) {
-  placed = Particle { pose, grid, log_weight: 0.0 }
+  placed = Particle { pose, grid, recent: Grid.new(), log_weight: 0.0 }
   for edit particle in @particles { particle = placed }
   @is_lost = true
   @is_placed = true
+  @anchor = Anchor.new(grid)
   @usual_clash = Clash {}
   @compass = Compass.new()
 }
@@ -104,6 +131,7 @@ pub fn Filter.update(edit self, beams: [Beam], reported: Motion) {
     return
   }
 
+  @hold_to_anchor(edit steps, beams, view, wheels)
   if slip is none and shove is none {
     @learn_wheel_scale(view, steps[@leader_index].alignment.pose, wheels)
   }
@@ -115,10 +143,10 @@ pub fn Filter.update(edit self, beams: [Beam], reported: Motion) {
 
   @choose_survivors()
   if not view.hits.is_empty() or not view.clear_beams.is_empty() {
-    @usual_clash = clash_of(@leader().grid, view, @leader().pose)
+    @usual_clash = clash_of(@leader().guide(), view, @leader().pose)
   }
 
-  for edit particle in @particles { particle.grid.draw(particle.pose, beams) }
+  for edit particle in @particles { particle.draw(beams, view) }
 }
 
 // Follows a robot that has been placed, until a scan bears the map out near where it should be.
@@ -126,7 +154,11 @@ fn Filter.seek_pose(edit self, beams: [Beam], view: View, wheels: Motion) {
   turn = @compass.measure_turn(beams, view, wheels) else wheels.turn
   expected = @leader().pose.after(Motion { ..wheels, turn })
   found = find_placed(@leader().grid, beams, expected)
-  for edit particle in @particles { particle.pose = found else expected }
+  for edit particle in @particles {
+    particle.pose = found else expected
+    if found is not none { particle.draw_recent(beams) }
+  }
+
   @is_placed = found is none
   @set_lost(found is none)
 }
@@ -139,7 +171,7 @@ fn Filter.set_lost(edit self, is_lost: Bool) {
 
 // Returns how much worse than the last scan this one fits, if the leader has made `motion`.
 fn Filter.new_clash(self, view: View, motion: Motion) -> Clash {
-  clash_of(@leader().grid, view, @leader().pose.after(motion)).above(@usual_clash)
+  clash_of(@leader().guide(), view, @leader().pose.after(motion)).above(@usual_clash)
 }
 
 // Returns how the robot really moved, if the scan doesn't fit after `aligned` but does fit nearby.
@@ -149,7 +181,7 @@ fn Filter.find_shove(self, view: View, wheels: Motion, aligned: Motion) -> Motio
   if clash.is_slight() or (clash.is_on_one_side() and not @is_lost) { return none }
 
   leader = @leader()
-  shove = leader.pose.motion_to(likeliest_pose(leader.grid, view, leader.pose.after(wheels)))
+  shove = leader.pose.motion_to(likeliest_pose(leader.guide(), view, leader.pose.after(wheels)))
   if @new_clash(view, shove).is_slight() { shove } else { none }
 }
 
@@ -170,7 +202,7 @@ fn Filter.fits_some_map(self, view: View, steps: [Step], aligned: Motion) -> Boo
     if fits_nowhere(step.alignment, view.patches) { continue }
     if is_in_place { return true }
 
-    clash = clash_of(@particles[index].grid, view, step.alignment.pose).above(@usual_clash)
+    clash = clash_of(@particles[index].guide(), view, step.alignment.pose).above(@usual_clash)
     fits = if @is_lost {
       clash.is_slight() and clash.confirms_the_map(@usual_clash)
     } else {
@@ -191,12 +223,26 @@ fn fits_nowhere(alignment: Alignment, patches: [Patch]) -> Bool {
 // In a plain aisle, an alignment only gives back the wheels' own distance, with a slight lean.
 // Learning from that would add the lean up.
 fn Filter.learn_wheel_scale(edit self, view: View, aligned: Pose, wheels: Motion) {
-  if not shows_distance(@leader().grid, view, aligned) { return }
+  if not shows_distance(@leader().guide(), view, aligned) { return }
   @wheel_scale.learn(wheels.forward, @leader().pose.motion_to(aligned).forward)
 }
 
 // Where a scan puts a particle, and what that takes off its log-weight.
 type Step { alignment: Alignment, cost: F64 }
+
+// Moves each step to where the earlier map's faces put it. Along a plain aisle the particles spread
+// out, and those that don't find the next landmark where it was pay for that.
+fn Filter.hold_to_anchor(edit self, edit steps: [Step], beams: [Beam], view: View, wheels: Motion) {
+  if @anchor is none { return }
+
+  is_sure = shows_distance(@leader().guide(), view, steps[@leader_index].alignment.pose)
+  edit anchor = @anchor else return
+  outline = anchor.outline_of(beams, wheels.distance(), is_sure)
+  for edit step in steps {
+    step.alignment.pose = anchor.held(outline, step.alignment.pose)
+    step.cost += weight_after(wheels) * outline.misfit(anchor.grid, step.alignment.pose)
+  }
+}
 
 // Scans from nearly the same place repeat each other's errors, so a scan's weight grows with the
 // motion before it. This is the log-weight that one misfit patch costs in a meter or a radian.
@@ -227,8 +273,8 @@ fn Particle.propose(self, view: View, wheels: Move, slip: Move?) -> Step {
 // Returns the step after a shove, if that explains the scan better on this particle's own map.
 fn Particle.reconsider(self, view: View, step: Step, wheels: Motion, shove: Move) -> Step {
   shoved = @align_after(view, shove)
-  gain =
-    clash_of(@grid, view, step.alignment.pose).total() - clash_of(@grid, view, shoved.pose).total()
+  gain = clash_of(@guide(), view, step.alignment.pose).total()
+    - clash_of(@guide(), view, shoved.pose).total()
   distance = @pose.after(wheels).motion_to(shoved.pose).distance()
   if gain <= shove_margin + clash_per_meter * distance { return step }
   Step { alignment: shoved, cost: weight_after(wheels) * shoved.misfit + slip_cost }
@@ -239,7 +285,7 @@ const shove_margin = 0.3
 
 fn Particle.align_after(self, view: View, move: Move) -> Alignment {
   guess = move.guess_from(@pose)
-  align(@grid, view, guess, guess.pose)
+  align(@guide(), view, guess, guess.pose)
 }
 
 // How many more patches a slip has to explain than the wheels do, before it's believed. A worker
@@ -270,7 +316,7 @@ fn Particle.find_slip(self, view: View, wheels: Motion, gripped: Alignment) -> M
         turn: wheels.turn * grip + skid,
       })
 
-      alignment = align(@grid, view, loose, start)
+      alignment = align(@guide(), view, loose, start)
       if alignment.misfit < misfit_to_beat {
         best = alignment.pose
         misfit_to_beat = alignment.misfit
@@ -280,7 +326,7 @@ fn Particle.find_slip(self, view: View, wheels: Motion, gripped: Alignment) -> M
 
   // A near pallet has more patches than a far wall, so a slip mustn't make the hits fit worse.
   slipped = try best
-  harm = clash_of(@grid, view, slipped).total() - clash_of(@grid, view, gripped.pose).total()
+  harm = clash_of(@guide(), view, slipped).total() - clash_of(@guide(), view, gripped.pose).total()
   if harm > clash_noise { none } else { @pose.motion_to(slipped) }
 }
 

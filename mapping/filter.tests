@@ -1,4 +1,4 @@
-import ../floor { Block, Goods, Sensor, room, stocked_shelf }
+import ../floor { Block, Goods, Sensor, room, stocked_aisle, stocked_shelf }
 
 test "each particle gets its share of copies, to within one" (
   first: u8,
@@ -238,4 +238,35 @@ test "a compass that's a little off for one scan doesn't lose the robot" {
   _ = filter.compass.measure_turn(turned, View.new(turned), Motion { turn: 0.022 })
   filter.update(sensor.beams([hall], Pose {}), Motion {})
   expect not filter.is_lost
+}
+
+// Drives 10 m along the x axis, with wheels that cover `grip` of what they report. Returns how far
+// out the estimate is at the end.
+fn Filter.drive_down(edit self, floor: [Block], grip: F64, seed: u64) -> F64 {
+  var sensor = Sensor { max_range: 4.0, noise: 0.02, rng: random.new(seed) }, truth = Pose {}
+  for step in -4..=66 {
+    forward = if step > 0 { 0.15 } else { 0.0 }
+    truth.x += forward
+    @update(sensor.beams(floor, truth), Motion { forward: forward / grip })
+    expect not @is_lost
+  }
+
+  truth.motion_to(@leader().pose).distance()
+}
+
+test "on a later night, new goods don't drag the robot along an aisle" {
+  seed = u64(each(1..=4))
+  var filter = Filter.new(1, seed)
+  _ = filter.drive_down(stocked_aisle(seed), 1.0, seed)
+  filter.place(filter.leader().grid, Pose {})
+  expect filter.drive_down(stocked_aisle(10 + seed), 1.0, 10 + seed) < 0.15
+}
+
+test "on a later night, the end of a plain aisle or of a shelf takes out the wheels' drift" {
+  aisle = Block { left: -50.0, bottom: -0.93, right: 50.0, top: 2.0 }
+  landmark = Block { left: 12.0, bottom: each(-0.93, 0.9), right: 20.0, top: 2.0 }
+  var filter = Filter.new(1, 1)
+  _ = filter.drive_down([aisle, landmark], 1.0, 1)
+  filter.place(filter.leader().grid, Pose {})
+  expect filter.drive_down([aisle, landmark], 0.98, 2) < 0.08
 }

@@ -4,7 +4,7 @@
 import arrays
 import ../geometry { Area, Cell, Point, Pose, cell_size, unit_vector }
 import ../raster { Raster }
-import ./patch { Patch }
+import ./patch { Patch, View }
 import ./scan { Beam }
 import ./spot { Spot, unseen }
 
@@ -141,6 +141,51 @@ fn Grid.draw_misses(
     is_counted.at(cell) = true
     if not spot.is_clear() { @edit_spot(cell, (edit changed) => changed.add_miss()) }
   })
+}
+
+// A face is well seen from this near, in meters, once this many beams have ended in one cell of it.
+const well_seen_range = 4.0
+const well_seen_hits = 20
+
+// Where a scan from `pose` is on a face that `recent` has seen well, this takes off what's left of
+// older faces just in front of it or behind it. Those are too near it to fade, so a shelf would
+// grow thicker each time that it was restocked.
+pub fn Grid.forget_old_faces(edit self, recent: Grid, view: View, pose: Pose) {
+  facing = unit_vector(pose.heading)
+  for seen in view.hits {
+    hit = seen.placed(pose.position(), facing)
+    face = recent.spot(hit.center.cell())
+    is_well_seen = face.ground == :blocked and face.hits >= well_seen_hits
+    if not is_well_seen or seen.center.length() > well_seen_range { continue }
+
+    for step in -4..=4 {
+      cell = hit.center.plus(hit.normal.times(0.07 * F64(step))).cell()
+      spot = @spot(cell)
+      if not spot.has_surface() and spot.ground != :blocked { continue }
+
+      lately = recent.spot(cell)
+      is_old = if step > 0 {
+        lately.is_clear()
+      } else {
+        lately.ground == :unknown and spot != lately and spot.faces(hit.normal) and @is_buried(cell)
+      }
+
+      if is_old {
+        @edit_spot(cell, (edit changed) => { changed = lately })
+      }
+    }
+  }
+}
+
+// Returns true if no open floor touches the cell, even at a corner.
+fn Grid.is_buried(self, cell: Cell) -> Bool {
+  for y in cell.y - 1..=cell.y + 1 {
+    for x in cell.x - 1..=cell.x + 1 {
+      if @spot(Cell { x, y }).ground == :open { return false }
+    }
+  }
+
+  true
 }
 
 // Returns true if a beam from `sensor` would have to go right through a wall to reach the patch.

@@ -101,6 +101,40 @@ test "a wall stays on the map, from wherever it's then seen" (along: Distance, o
   for x in -10..=10 { expect grid.spot(Cell { x, y: 0 }).ground == :blocked }
 }
 
+// Counts the blocked cells on a line across a wall that runs along x.
+fn Grid.thickness_at(self, x: Int) -> Int {
+  List.filled_by(19, row => @spot(Cell { x, y: row - 9 })).count(spot => spot.ground == :blocked)
+}
+
+// Draws a later night's scans, and forgets the faces that they replace.
+fn Grid.look_again(edit self, floor: [Block], pose: Pose) {
+  var recent = Grid.new(), sensor = Sensor {}
+  for _ in 0..30 {
+    beams = sensor.beams(floor, pose)
+    @draw(pose, beams)
+    recent.draw(pose, beams)
+    @forget_old_faces(recent, View.new(beams), pose)
+  }
+}
+
+test "a face that has moved a little, either way, replaces the old one" {
+  (before, after) = each((0.0, 0.1), (0.0, 0.2), (0.1, 0.0))
+  var grid = Grid.new()
+  grid.look([Block { left: -9.0, bottom: before, right: 9.0, top: 1.0 }], Pose { y: -1.0 }, 30)
+  grid.look_again([Block { left: -9.0, bottom: after, right: 9.0, top: 1.0 }], Pose { y: -1.0 })
+  for x in -5..=5 {
+    expect grid.thickness_at(x) == 1 and grid.ground_at(0.1 * F64(x), after) == :blocked
+  }
+}
+
+test "the far face of a thin wall isn't forgotten" {
+  wall = Block { left: -9.0, bottom: 0.0, right: 9.0, top: each(0.1, 0.2) }
+  var grid = Grid.new()
+  grid.look([wall], Pose { y: 1.0 }, 30)
+  grid.look_again([wall], Pose { y: -1.0 })
+  for x in -5..=5 { expect grid.ground_at(0.1 * F64(x), wall.top) == :blocked }
+}
+
 test "a ray visits the cells that it crosses, and no others" (x: i8, y: i8, angle: u8, length: u8) {
   origin = Point { x: F64(x) / 100.0, y: F64(y) / 100.0 }
   ray = Beam { direction: unit_vector(F64(angle)), length: F64(length) / 100.0, is_hit: true }

@@ -3,8 +3,8 @@
 // Matched hit by hit, tonight's goods would catch on last night's and drag the robot along the
 // aisle. So a shelf is taken as one straight face, which says how far off it is and nothing else.
 
-import ../geometry { Point, Pose }
-import ./alignment { Guess, fit_patches }
+import ../geometry { Point, Pose, unit_vector }
+import ./alignment { Guess, fit_patches, gap_to_surface, same_wall_reach }
 import ./grid { Grid }
 import ./line { LineFit }
 import ./patch { Patch, facing_sensor, runs_of, widest_hit_gap }
@@ -42,6 +42,8 @@ pub fn Outline.new(beams: [Beam]) -> Outline {
 
   outline
 }
+
+pub fn Outline.without_short_faces(self) -> Outline { Outline { ..self, patches: @on_long_faces } }
 
 // Returns the hit that's furthest from the straight way between the run's ends, if goods can't
 // account for that.
@@ -93,12 +95,47 @@ fn centers_along(hits: [Point]) -> List<Point> {
 // can move the pose, since patches are weighed as if they were on flat walls.
 const position_spread = 0.02
 
+// In cells. The near reach allows for new goods, and the far one for drift too.
+const near_reach = 2
+const far_reach = 5
+
 // Returns the pose near `start` from which the outline lies on the map's surfaces. Only long faces
 // are looked for from afar, so that a pallet isn't taken for one that stood near there before.
 pub fn Outline.lined_up(self, grid: Grid, start: Pose, heading_spread: F64) -> Pose {
   guess = Guess { pose: start, position_spread, heading_spread }
   var pose = start
-  for reach in [5, 3] { fit_patches(edit pose, grid, @on_long_faces, guess, reach) }
-  for reach in [2, 2] { fit_patches(edit pose, grid, @patches, guess, reach) }
-  pose
+  for _ in 0..2 {
+    fit_patches(edit pose, grid, @on_long_faces, guess, far_reach, near_reach)
+  }
+
+  for _ in 0..2 {
+    fit_patches(edit pose, grid, @patches, guess, near_reach, near_reach)
+  }
+
+  // Faces that are a little askew would otherwise nudge the robot along the aisle at every scan.
+  aisle = (@aisle() else return pose).turned(unit_vector(pose.heading))
+  nudge = aisle.times(aisle.dot(pose.position().minus(start.position())))
+  Pose { ..pose, x: pose.x - nudge.x, y: pose.y - nudge.y }
+}
+
+// Returns the direction that all the faces run in, if they do.
+fn Outline.aisle(self) -> Point? {
+  var fit = LineFit.new()
+  for patch in @patches {
+    for side in [-1.0, 1.0] { fit.add(patch.normal.times(side), 1.0) }
+  }
+
+  // The variance is the share of the patches that face that way.
+  line = try fit.line()
+  if line.variance_across * F64(@patches.size) < 1.0 { line.normal } else { none }
+}
+
+// Returns how many patches are off the map's surfaces, but near enough to one to be the same wall.
+pub fn Outline.misfit(self, grid: Grid, pose: Pose) -> F64 {
+  facing = unit_vector(pose.heading)
+  F64(@patches.count(seen => {
+    patch = seen.placed(pose.position(), facing)
+    gap_to_surface(grid, patch, near_reach) is none
+      and gap_to_surface(grid, patch, same_wall_reach) is not none
+  }))
 }

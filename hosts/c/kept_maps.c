@@ -7,6 +7,7 @@
 #include "driver.h"
 #include "expect.h"
 #include "report.h"
+#include "walls.h"
 
 enum { HEADINGS = 16, SCANS_TO_FIND = 20, MAX_SCANS = 4000 };
 
@@ -275,6 +276,86 @@ static void a_shut_door_gets_a_fresh_look_each_night(int run) {
   robot_free(&robot);
 }
 
+enum { NIGHTS = 11, PALLETS = 4 };
+
+// Draws new goods, and new places for two pallets against each of the first two shelves.
+static Store restocked(uint64_t *random_state, Box pallets[PALLETS]) {
+  uniform(random_state);
+  Store store = three_rows(*random_state);
+  for (int i = 0; i < PALLETS; i++) {
+    double left;
+    do left = 2.4 + 24 * uniform(random_state);
+    while (i % 2 && fabs(left - pallets[i - 1].left) < 1.2);
+    add_pallet(&store, left, i < 2 ? 3.9 : 7.5);
+    pallets[i] = store.fixtures[store.fixture_count - 1].outline;
+  }
+  return store;
+}
+
+static bool is_on_a_pallet(Mark mark, const Box pallets[PALLETS]) {
+  for (int i = 0; i < PALLETS; i++) {
+    Box box = pallets[i];
+    if (mark.x >= box.left && mark.x <= box.right && mark.y > box.bottom && mark.y <= box.top) return true;
+  }
+  return false;
+}
+
+// Counts the points under a pallet that has gone that aren't open, apart from those beside something.
+static int count_leftovers(const Robot *robot, Box gone) {
+  int count = 0;
+  for (double y = gone.bottom; y < gone.top + 0.15; y += 0.05) {
+    for (double x = gone.left - 0.1; x < gone.right + 0.15; x += 0.05) {
+      count += store_clearance(robot->store, x, y) > 0.45 && robot_ground_at(robot, x, y) != scrubmap_Ground_open;
+    }
+  }
+  return count;
+}
+
+// Prints how the last map came out, and returns false if it's spoiled.
+static bool tour_for_many_nights(int run, int particle_count) {
+  uint64_t random_state = 1000 + run;
+  Box pallets[NIGHTS][PALLETS];
+  Store store = restocked(&random_state, pallets[0]);
+  Robot robot = robot_at_dock(&store, run);
+  tour(&robot);
+  robot.settings.particle_count = particle_count;
+  long lost_count = 0;
+  for (int night = 1; night < NIGHTS; night++) {
+    store = restocked(&random_state, pallets[night]);
+    robot.settings.seed += HEADINGS;
+    begin_next_night(&robot);
+    EXPECT(is_found_by_turning(&robot));
+    robot.lost_count = 0;
+    tour(&robot);
+    lost_count += robot.lost_count;
+  }
+  EXPECT(robot.least_clearance > 0);
+
+  static Mark marks[MAX_MARKS];
+  int doubled = 0, undrawn = 0, leftovers = 0;
+  double furthest_out = 0;
+  for (int i = 0, count = judge_walls(&robot, marks); i < count; i++) {
+    Mark mark = marks[i];
+    bool is_outer = mark.x <= 0 || mark.x >= store.width || mark.y <= 0 || mark.y >= store.depth;
+    doubled += mark.verdict == DRAWN_TWICE && !is_on_a_pallet(mark, pallets[NIGHTS - 1]);
+    undrawn += mark.verdict == NOT_DRAWN;
+    if (is_outer) furthest_out = fmax(furthest_out, mark.displacement);
+  }
+  for (int night = 0; night < NIGHTS; night++) {
+    for (int i = 0; i < PALLETS; i++) leftovers += count_leftovers(&robot, pallets[night][i]);
+  }
+
+  bool is_sound = lost_count == 0 && doubled == 0 && undrawn == 0 && leftovers == 0 && furthest_out <= 0.3;
+  printf("%s: run %d was lost for %ld scans, and has %d points drawn twice, %d not drawn and %d left by old pallets. "
+         "Outer walls are up to %.2f m out.\n",
+         is_sound ? "Sound" : "Spoiled", run, lost_count, doubled, undrawn, leftovers, furthest_out);
+  robot_free(&robot);
+  return is_sound;
+}
+
+// With so few particles on the later nights, it's quick enough for the gate.
+static void walls_stay_put_through_ten_restockings(int run) { EXPECT(tour_for_many_nights(run, 2)); }
+
 static const struct {
   const char *name;
   void (*test)(int run);
@@ -285,10 +366,17 @@ static const struct {
   {"carried", a_robot_that_was_carried_off_is_placed_and_keeps_its_map},
   {"unfinished", an_unfinished_map_is_carried_on},
   {"door", a_shut_door_gets_a_fresh_look_each_night},
+  {"restocked", walls_stay_put_through_ten_restockings},
 };
 
-// Runs one test from one heading, or with no arguments, lists the tests.
+// Runs one test from one heading, or with no arguments, lists the tests. `ten-nights RUN` is for
+// slow/restocking.sh, which counts the runs that are spoiled.
 int main(int argc, char **argv) {
+  if (argc == 3 && strcmp(argv[1], "ten-nights") == 0) {
+    tour_for_many_nights(atoi(argv[2]), 30);
+    return 0;
+  }
+
   for (size_t i = 0; i < sizeof tests / sizeof *tests; i++) {
     if (argc == 1) puts(tests[i].name);
     if (argc != 3 || strcmp(argv[1], tests[i].name) != 0) continue;

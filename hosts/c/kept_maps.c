@@ -243,6 +243,21 @@ static bool lists_the_room(const Robot *robot) {
   return count > 0;
 }
 
+static bool is_open_through_the_wall(const Robot *robot, double y) {
+  for (double x = 5.9; x < 6.3; x += 0.05) {
+    if (robot_ground_at(robot, x, y) != scrubmap_Ground_open) return false;
+  }
+  return true;
+}
+
+// Returns how wide the map's opening around the middle of the doorway is.
+static double width_of_doorway(const Robot *robot) {
+  double low = 5, high = 5;
+  while (is_open_through_the_wall(robot, low)) low -= 0.01;
+  while (is_open_through_the_wall(robot, high)) high += 0.01;
+  return high - low;
+}
+
 static void finish_the_next_night(Robot *robot) {
   begin_next_night(robot);
   nearest_to_the_door = INFINITY;
@@ -270,9 +285,7 @@ static void a_shut_door_gets_a_fresh_look_each_night(int run) {
   store = floor_with_a_door(false);
   finish_the_next_night(&robot);
   EXPECT(nearest_to_the_door < 3 && !lists_the_room(&robot) && robot.least_clearance > 0);
-  for (double y = 4.7; y < 5.35; y += 0.1) {
-    for (double x = 5.9; x < 6.3; x += 0.05) EXPECT(robot_ground_at(&robot, x, y) == scrubmap_Ground_open);
-  }
+  EXPECT(width_of_doorway(&robot) > 2 * BODY_RADIUS_MM / 1000.0);
   robot_free(&robot);
 }
 

@@ -1,0 +1,7 @@
+#!/bin/sh
+# Runs the C tests of saving, loading and placing from 8 headings. That takes about 8 minutes on four
+# cores. Run it from the package's folder.
+set -e
+
+test/kept_maps.sh 8
+echo "All passed."

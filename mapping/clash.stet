@@ -90,7 +90,9 @@ pub fn clash_of(grid: Grid, view: View, pose: Pose) -> Clash {
 // agreed, since open floor looks the same anywhere.
 pub fn rough_clash_of(grid: Grid, view: View, pose: Pose) -> Clash {
   (sensor, facing) = (pose.position(), unit_vector(pose.heading))
-  var tally = Tally { beam_angle: view.beam_angle }
+
+  // Counted at its full width, the far end of an aisle is too wide to pass for a pallet.
+  var tally = Tally { beam_angle: view.beam_angle, longest_clash: F64.infinity() }
   for hit in view.hits {
     side = rough_side_of(grid, sensor, hit.placed(sensor, facing))
     length = hit.center.length()
@@ -116,13 +118,16 @@ pub fn rough_clash_of(grid: Grid, view: View, pose: Pose) -> Clash {
 // The clash so far, and how much of it is in each direction.
 type Tally {
   beam_angle: F64,
+  // No beam that clashes counts for more than one of this length.
+  longest_clash: F64 = surest_range,
   clash: Clash = Clash {},
   sectors: [F64; sector_count] = [0.0; sector_count],
 }
 
 // Counts one beam, whose width is measured at `place`, as the robot sees it.
 fn Tally.add(edit self, side: Side, place: Point) {
-  width = min(place.length(), surest_range) * @beam_angle
+  is_clash = side is :nearer | :further
+  width = min(place.length(), if is_clash { @longest_clash } else { surest_range }) * @beam_angle
   match side {
     :nearer => @clash.nearer += width
     :further => @clash.further += width
@@ -130,7 +135,7 @@ fn Tally.add(edit self, side: Side, place: Point) {
     :unmapped => @clash.unmapped += width
   }
 
-  if side is :nearer | :further { @sectors[sector_of(place)] += width }
+  if is_clash { @sectors[sector_of(place)] += width }
 }
 
 fn Tally.total(self) -> Clash {

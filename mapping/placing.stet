@@ -70,7 +70,7 @@ fn settled(grid: Grid, outline: Outline, start: Pose) -> Pose {
 // These are in meters of surface. A glimpse of one wall is less than the first. A pallet is up to
 // 1.5 m across, and the second leaves room for a worker too.
 const least_agreed = 3.0
-const widest_change = 2.2
+const widest_change = 2.0
 
 // A corner is like any other corner, so it isn't enough that part of the scan fits.
 fn bears_out(clash: Clash) -> Bool {

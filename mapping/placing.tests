@@ -59,6 +59,11 @@ test "a smaller room isn't taken for the corner of this one" {
   expect found_from(Pose {}, [room], [closet]) is none
 }
 
+test "a place is wrong if the aisle's end is a meter from where it should be, though it's far off" {
+  floor = stocked_aisle(1) + [Block { ..aisle_end, left: 5.5, right: 5.7 }]
+  expect found_from(Pose { x: each(-1.0, 1.0) }, floor, floor) is none
+}
+
 test "the robot isn't looked for across the room" {
   expect found_from(each(Pose { x: 1.0 }, Pose { y: -1.0 }, Pose { heading: 1.0 }), [room], [room])
     is none

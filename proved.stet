@@ -1,10 +1,10 @@
-// Rules about a scan and the plan that follows it, in terms of what the firmware gave and was told.
+// Rules about one call and the next, in terms of what the firmware gave and was told.
 
 import ./geometry { Motion }
 import ./mapping/scan { Scan }
 import ./planning/planner { Plan }
 import ./planning/rules { can_overlap }
-import ./scrubmap { Estimate, Mapper }
+import ./scrubmap { Estimate, Mapper, Settings }
 
 pub fn update_and_plan(edit mapper: Mapper, scan: Scan, wheels: Motion) -> (Estimate, Plan) {
   // The robot is held as lost just when it was told that it is.
@@ -31,4 +31,11 @@ pub fn update_and_plan(edit mapper: Mapper, scan: Scan, wheels: Motion) -> (Esti
 
   estimate = mapper.update(scan, wheels)
   (estimate, mapper.plan())
+}
+
+// Saves a map, and starts a new night from those bytes.
+pub fn save_and_load(mapper: Mapper, settings: Settings) -> Mapper {
+  claim if succeeds { result.has_map_of(mapper) }
+
+  Mapper.load(settings, mapper.save())
 }

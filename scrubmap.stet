@@ -5,6 +5,7 @@
 import math { tau }
 import ./geometry { Area, Cell, Ground, Motion, Point, Pose, normalized }
 import ./mapping/filter { Filter }
+import ./mapping/placing { is_borne_out }
 import ./mapping/scan { Scan }
 import ./planning/chart { Chart, Footprint, Radius }
 import ./planning/looks { Looks }
@@ -85,6 +86,16 @@ export fn Mapper.new(settings: Settings) -> Mapper fails BadSettings {
 // Starts a new night on a map that `save` returned. The robot is placed where the first night
 // began, so it's lost until a scan bears that out.
 export fn Mapper.load(settings: Settings, stored: [u8]) -> Mapper fails BadLoad {
+  claim if succeeds { result.is_placed() and result.filter.is_lost }
+  claim if succeeds { result.footprint.radius == settings.body_radius_mm }
+
+  // Every way is owed a look again, and no edge has been visited.
+  claim if succeeds {
+    result.looks.done.is_empty()
+      and not result.looks.is_under_way()
+      and every cell: Cell { result.visits.count_at(cell) == 0 }
+  }
+
   var mapper = Mapper.new(settings) catch reason { fail :bad_settings(reason) }
   saved = SavedMap.from_bytes(stored) catch reason {
     fail match reason {
@@ -110,6 +121,15 @@ export fn Mapper.update(edit self, scan: Scan, wheels: Motion) -> Estimate fails
       @ground(cell) == (old self).ground(cell)
         and identical(@blocked_chance(cell), (old self).blocked_chance(cell))
     }
+  }
+
+  // So does one that has been placed, and it stays lost unless this scan bears the map out.
+  claim if (old self).is_placed() { @has_map_of(old self) }
+  claim if succeeds and (old self).is_placed() {
+    @is_placed() == result.is_lost
+      and (result.is_lost
+        or scan.beams() is some(beams)
+          and is_borne_out((old self).filter.leader().grid, beams, result.pose))
   }
 
   // Plans go by the estimate that the caller was given, and by every hit in this scan.
@@ -163,6 +183,16 @@ fn is_within_limit(pose: Pose) -> Bool {
 // Says where on the map the robot has been put, to within 0.3 m and 0.3 radians. The next scan's
 // motion counts from there. The robot is lost until a scan bears the map out.
 export fn Mapper.place(edit self, pose: Pose) fails BadPlace {
+  claim succeeds == (pose.heading.is_finite() and pose.x.abs() <= 200.0 and pose.y.abs() <= 200.0)
+  claim if fails { identical(self, old self) }
+  claim if succeeds { @is_placed() and @filter.is_lost }
+  claim if succeeds { identical(@filter.leader().pose.position(), pose.position()) }
+  claim @has_map_of(old self)
+
+  // Looks that have ended stay ended, and one that's under way starts again.
+  claim @looks.done == old @looks.done
+  claim if succeeds { not @looks.is_under_way() }
+
   if not [pose.x, pose.y, pose.heading].all(n => n.is_finite()) { fail :not_finite }
   if not is_within_limit(pose) { fail :too_far }
 
@@ -227,6 +257,17 @@ export fn Mapper.save(self) -> List<u8> {
 
 // The body's radius in millimeters, as the settings gave it.
 pub spec fn Mapper.radius(self) -> Int { @footprint.radius }
+
+// The robot has been placed, or the map loaded, and no scan has yet borne out where the robot is.
+pub spec fn Mapper.is_placed(self) -> Bool { @filter.is_placed }
+
+// Every cell has the same ground and the same chance in both.
+pub spec fn Mapper.has_map_of(self, other: Mapper) -> Bool {
+  every cell: Cell {
+    @ground(cell) == other.ground(cell)
+      and identical(@blocked_chance(cell), other.blocked_chance(cell))
+  }
+}
 
 fn Mapper.cell(self) -> Cell { @filter.leader().pose.position().cell() }
 

@@ -14,7 +14,7 @@ import ./grid { Grid }
 import ./move { Move }
 import ./outline { Outline }
 import ./patch { Patch, View }
-import ./placing { find_placed }
+import ./placing { find_placed, is_borne_out }
 import ./scan { Beam }
 import ./shove { clash_per_meter, likeliest_pose }
 import ./wheels { WheelScale }
@@ -22,7 +22,7 @@ import ./wheels { WheelScale }
 pub type Particle {
   pub readonly pose: Pose,
   pub readonly grid: Grid,
-  // This has only the scans since the robot was last placed, if it has been.
+  // If the robot has been placed, this has only the scans since it found its pose.
   recent: Grid? = none,
   log_weight: F64,
 }
@@ -30,14 +30,21 @@ pub type Particle {
 // Returns the map that scans are aligned with and judged by.
 fn Particle.guide(self) -> read Grid { @recent else @grid }
 
-fn Particle.draw_recent(edit self, beams: [Beam]) {
-  if edit @recent is some(recent) { recent.draw(@pose, beams) }
+// Begins the recent map with the scan that bore out where the robot was placed.
+fn Particle.start_at(edit self, pose: Pose, beams: [Beam]) {
+  claim identical(@pose, pose) and identical(@grid, old @grid)
+
+  var recent = Grid.new()
+  recent.draw(pose, beams)
+  @pose = pose
+  @recent = recent
 }
 
 fn Particle.draw(edit self, beams: [Beam], view: View) {
   @grid.draw(@pose, beams)
-  @draw_recent(beams)
-  if @recent is some(recent) { @grid.forget_old_faces(recent, view, @pose) }
+  edit recent = @recent else return
+  recent.draw(@pose, beams)
+  @grid.forget_old_faces(recent, view, @pose)
 }
 
 pub type Filter {
@@ -55,6 +62,7 @@ pub type Filter {
   compass: Compass = Compass.new(),
   rng: Rng,
 } where leader_index < particles.size
+  claim if @is_placed { @is_lost }
 
 pub fn Filter.new(particle_count: Size, seed: u64) -> Filter {
   require particle_count > 0
@@ -74,7 +82,7 @@ pub fn Filter.expected_pose(self, reported: Motion) -> Pose {
 // Puts the robot at a pose on `grid`. That replaces every particle's map, since on the others the
 // same pose may be somewhere else.
 pub fn Filter.place(edit self, grid: Grid, pose: Pose) {
-  placed = Particle { pose, grid, recent: Grid.new(), log_weight: 0.0 }
+  placed = Particle { pose, grid, log_weight: 0.0 }
   for edit particle in @particles { particle = placed }
   @is_lost = true
   @is_placed = true
@@ -85,6 +93,12 @@ pub fn Filter.place(edit self, grid: Grid, pose: Pose) {
 
 pub fn Filter.update(edit self, beams: [Beam], reported: Motion) {
   claim if @is_lost { identical(@leader().grid, (old self).leader().grid) }
+
+  claim if old @is_placed {
+    identical(@leader().grid, (old self).leader().grid)
+      and @is_placed == @is_lost
+      and (@is_lost or is_borne_out(@leader().grid, beams, @leader().pose))
+  }
 
   // Any of the others may be the leader later, so their maps mustn't be spoiled either.
   claim if @is_lost {
@@ -151,15 +165,24 @@ pub fn Filter.update(edit self, beams: [Beam], reported: Motion) {
 
 // Follows a robot that has been placed, until a scan bears the map out near where it should be.
 fn Filter.seek_pose(edit self, beams: [Beam], view: View, wheels: Motion) {
+  proved require @is_placed
+  claim @is_placed == @is_lost and @leader_index == old @leader_index
+  claim @is_lost or is_borne_out(@leader().grid, beams, @leader().pose)
+  claim @particles.size == (old @particles).size and every index in 0..@particles.size {
+    identical(@particles[index].grid, (old @particles)[index].grid)
+  }
+
   turn = @compass.measure_turn(beams, view, wheels) else wheels.turn
   expected = @leader().pose.after(Motion { ..wheels, turn })
   found = find_placed(@leader().grid, beams, expected)
   for edit particle in @particles {
-    particle.pose = found else expected
-    if found is not none { particle.draw_recent(beams) }
+    if found is some(pose) { particle.start_at(pose, beams) } else { particle.pose = expected }
   }
 
-  @is_placed = found is none
+  prove if found is some(pose) {
+    identical(@leader().pose, pose) and identical(@leader().grid, (old self).leader().grid)
+  }
+
   @set_lost(found is none)
 }
 
@@ -167,6 +190,7 @@ fn Filter.seek_pose(edit self, beams: [Beam], view: View, wheels: Motion) {
 fn Filter.set_lost(edit self, is_lost: Bool) {
   if is_lost != @is_lost { @compass = Compass.new() }
   @is_lost = is_lost
+  if not is_lost { @is_placed = false }
 }
 
 // Returns how much worse than the last scan this one fits, if the leader has made `motion`.

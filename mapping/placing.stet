@@ -21,6 +21,8 @@ const cost_per_meter = 3.0
 
 // Returns the pose near `placed` from which the scan bears the map out, if there is one.
 pub fn find_placed(grid: Grid, beams: [Beam], placed: Pose) -> Pose? {
+  claim if result is some(pose) { is_borne_out(grid, beams, pose) }
+
   (view, outline) = (View.new(beams), Outline.new(beams))
   var best: Pose? = none, least_cost = F64.infinity()
   for turn in -3..=3 {
@@ -71,6 +73,10 @@ fn settled(grid: Grid, outline: Outline, start: Pose) -> Pose {
 // 1.5 m across, and the second leaves room for a worker too.
 const least_agreed = 3.0
 const widest_change = 2.0
+
+pub spec fn is_borne_out(grid: Grid, beams: [Beam], pose: Pose) -> Bool {
+  bears_out(rough_clash_of(grid, View.new(beams), pose))
+}
 
 // A corner is like any other corner, so it isn't enough that part of the scan fits.
 fn bears_out(clash: Clash) -> Bool {

@@ -282,6 +282,20 @@ test "a map that's been changed, and given a new checksum, is refused or can be 
   _ = loaded.plan()
 }
 
+test "no numbers make it panic on a later night" (ranges: List<F64>, moves: List<Motion>) {
+  set_time_limit(120s)
+  var mapper = Mapper.new(Settings { ..settings, particle_count: 1 })
+  mapper.look([closet], 3)
+  var loaded = Mapper.load(settings, mapper.save())
+  loaded.look([closet], 1)
+  expect loaded.plan() != :lost
+  for motion in [Motion {}] + moves {
+    _ = loaded.update(Scan { ..no_readings, ranges }, motion) catch _ {}
+  }
+
+  expect Mapper.load(settings, loaded.save()).save() == loaded.save()
+}
+
 test "a new night begins at the first one's start, with its floor and without its visits" {
   var mapper = Mapper.new(settings)
   mapper.look([room], 12)

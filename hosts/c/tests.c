@@ -2,6 +2,7 @@
 #include <math.h>
 #include <stdio.h>
 #include <string.h>
+#include <time.h>
 
 #include "driver.h"
 #include "expect.h"
@@ -213,7 +214,7 @@ static void it_maps_all_that_it_can_reach_and_touches_nothing(Sensor sensor, uin
 }
 
 // The longest and densest scans, from the furthest corners, make the largest map there can be.
-static void the_largest_map_can_be_planned_on(void) {
+static void the_largest_map_can_be_planned_on_and_kept(void) {
   enum { BEAMS = 7200 };
   static double ranges[BEAMS];
   for (int i = 0; i < BEAMS; i++) ranges[i] = INFINITY;
@@ -232,6 +233,18 @@ static void the_largest_map_can_be_planned_on(void) {
   scrubmap_Plan plan = scrubmap_Mapper_plan(&mapper);
   EXPECT(plan.kind == scrubmap_Plan_explore && plan.explore.data[0].cells.size > 300);
   scrubmap_drop_Plan(&plan);
+
+  // It has over twice the floor of a 100 by 60 m store, which gets a second for each of these.
+  clock_t start = clock();
+  scrubmap_U8List stored = scrubmap_Mapper_save(&mapper);
+  scrubmap_MapperOrBadLoad loaded = scrubmap_Mapper_load(&settings, (scrubmap_Bytes){stored.data, stored.size});
+  EXPECT(loaded.kind == scrubmap_MapperOrBadLoad_ok && clock() - start < 2 * CLOCKS_PER_SEC);
+  EXPECT(scrubmap_Mapper_place(&loaded.ok, &(scrubmap_Pose){corner, corner, 0}).kind == scrubmap_NothingOrBadPlace_ok);
+  scrubmap_EstimateOrRefusal answer = scrubmap_Mapper_update(&loaded.ok, &scan, &(scrubmap_Motion){0});
+  EXPECT(answer.kind == scrubmap_EstimateOrRefusal_ok && answer.ok.is_lost);
+
+  scrubmap_drop_U8List(&stored);
+  scrubmap_drop_Mapper(&loaded.ok);
   scrubmap_drop_Mapper(&mapper);
 }
 
@@ -272,7 +285,7 @@ static void run_carries(void) {
 }
 
 static void run_the_rest(void) {
-  the_largest_map_can_be_planned_on();
+  the_largest_map_can_be_planned_on_and_kept();
   a_parked_robot_maps_only_what_it_sees();
   goods_are_set_back_from_both_faces_of_a_shelf();
   a_row_with_no_cross_aisle_is_in_one_piece();

@@ -1,7 +1,9 @@
 # Notes
 
 ## Open questions
-None.
+1. Should a robot that's placed in the middle of a plain or restocked aisle be believed? It has to find
+   its pose from 0.3 m out, but with no end in sight, no scan says how far along it is. It's believed, and
+   is that far out until an end comes into view. Otherwise it couldn't be placed there at all.
 
 ## Rules that must always hold
 1. The robot is only sent to places that it can reach through known open floor, wide enough for its
@@ -63,6 +65,11 @@ None.
   it does, with the sensor uncovered and nothing large changed nearby.
 - A placed robot finds its pose from 0.3 m and 0.3 radians out, though the goods have been restocked,
   one pallet has gone and another has come. A blank scan doesn't find it, nor does one of unmapped floor.
+- A scan bears a place out if, from a pose within 0.6 m and 0.6 radians of it, at least 3 m and at least
+  half of the surface that it sees is within 20 cm of the map's. No more than 2 m may have come, and no
+  more than 2 m gone. That scan isn't drawn.
+- Placing keeps only the likeliest particle's map, which is the one that the firmware sees.
+- A saved map that reaches beyond 400 m is refused as damaged. Bad settings are reported before bad bytes.
 - The wheels' steady error is learned over about the last 40 m for which scans showed the distance. A
   step that's off by over a quarter is left out.
 - A route can lead to an edge that's beyond 200 m, where scans are refused.

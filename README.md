@@ -1,7 +1,8 @@
 # scrubmap
 
 A library, called from C, that maps a floor from a scrubbing robot's noisy range scans, tracks the
-robot with a particle filter, and returns routes to the unexplored edges most worth visiting.
+robot with a particle filter, and returns routes to the unexplored edges most worth visiting. The
+map can be kept from night to night.
 
 ## Try it
 
@@ -29,6 +30,11 @@ closet, that's listed by its place in the store, as in `Cut off: 3.02 square met
 | `--stocked` | Puts goods on the shelves. Each half meter is set back by up to 13.5 cm, in a pattern that repeats |
 | `--random-goods` | Sets each face of each half meter back by its own amount, from 0 to 15 cm |
 | `--no-cross-aisles` | Leaves each row in one piece, 9 m shorter than the store is wide |
+| `--save FILE` | Saves the map at the night's end |
+| `--load FILE` | Starts from a map that was saved with the same seed and size |
+
+If a file can't be read or written, or is refused, the demo says why and exits with 2. If 100 scans don't
+bear a loaded map out, it gives up and exits with 1.
 
 ## Call it
 
@@ -70,7 +76,7 @@ int main(void) {
 }
 ```
 
-Positions are in meters and radians from where the robot started, with x ahead and y to its left. The
+Positions are in meters and radians from where the robot started its first night, with x ahead and y to its left. The
 map has 10 cm cells and grows as needed, for a robot that stays within 200 m along each axis. Read it
 with `Mapper_area`, `Mapper_ground` and `Mapper_blocked_chance`. dist/c/scrubmap.h describes every
 call, and hosts/c/driver.c handles each kind of plan:
@@ -81,13 +87,13 @@ call, and hosts/c/driver.c handles each kind of plan:
 | `finished` | No edge that the robot can reach is unexplored, and each closed way has had a second look. It lists the floor that's cut off | Stop, and report the list |
 | `wait` | Something that was just seen is in the way | Scan again |
 | `cramped` | The robot isn't on enough known open floor | Scan again, turn or edge away |
-| `lost` | The latest scan doesn't fit the map | Turn and scan again. If that goes on, have it put back, or start a new map |
+| `lost` | The latest scan doesn't fit the map, or none has yet borne out a load or a placing | Turn and scan again. If that goes on, have it put somewhere known, and place it |
 
 Someone who stands still is an obstacle until the robot sees that they've gone. So once no edge
 remains, the robot is sent for a second look at whatever closes the way to floor that it has seen.
 That's an `explore` plan with one route, whose `edge_width` is 0. At its end, keep turning on the spot
 and scanning until the plan changes, which takes about 46 scans with a sensor that sees all around. If
-the way opens, exploring goes on. If not, the robot isn't sent there again.
+the way opens, exploring goes on. If not, the robot isn't sent there again that night.
 
 `plan.finished` lists the patches that are still cut off, largest first, each with its `area` in square
 meters and a `cell` near its middle. Floor is cut off if it's further than the body's radius and half a
@@ -104,6 +110,45 @@ When the robot has stayed in one place for 16 scans, one update also takes up to
 whether a look should begin, and then at longer intervals of up to 128 scans. A 100 by 60 m store took
 about 80 MB. Running out of memory aborts the process, unless the call is inside `scrubmap_TRY`.
 
+## Keep the map
+
+```c
+// At any time, even when lost. Keep last night's copy until this one is safely written.
+scrubmap_U8List saved = scrubmap_Mapper_save(&mapper);
+write_to_flash(saved.data, saved.size);
+scrubmap_drop_U8List(&saved);
+
+// The next night, in place of Mapper_new. The settings can differ.
+scrubmap_Bytes stored = read_from_flash();
+scrubmap_MapperOrBadLoad loaded = scrubmap_Mapper_load(&settings, stored);
+if (loaded.kind != scrubmap_MapperOrBadLoad_ok) {
+  switch (loaded.failed.kind) {
+    case scrubmap_BadLoad_bad_settings: return report("the settings are wrong");
+    case scrubmap_BadLoad_damaged: return report("the map is damaged");
+    case scrubmap_BadLoad_later_format: return report("the map needs newer firmware");
+  }
+}
+scrubmap_Mapper tonight = loaded.ok;
+
+// Loading places the robot where its first night began. If it has been put anywhere else, say where.
+scrubmap_Pose pose = {.x = 12.5, .y = -3, .heading = M_PI / 2};
+if (scrubmap_Mapper_place(&tonight, &pose).kind != scrubmap_NothingOrBadPlace_ok) return report("no such place");
+```
+
+After a load or a placing, the plan is `lost` until a scan bears the map out there, so turn on the spot
+and scan. The robot can be 0.3 m and 0.3 radians from where it was said to be. Put it down within 7 m of
+an aisle's end if you can (see Limits). A map with no walls on it can't be borne out, so start a new one
+instead.
+
+Floor from earlier nights counts as known, so an unfinished map carries on and a finished one isn't
+explored afresh. After a load, each way to cut-off floor gets a fresh look, including a shut door that
+the robot drove through on any earlier night. Placing isn't a new night, and keeps the looks that have
+ended.
+
+The demo's usual night saves as 200 KB. A 100 by 60 m store is 2 MB, and takes about 20 ms to save or to
+load. After a load or a placing, each particle keeps two maps, so an update takes about twice as long.
+The scan that finds the pose takes about 250 ms.
+
 ## What's proved
 These are about the map as the library has it, and where it believes the robot is. They cover every
 call that returns.
@@ -119,14 +164,23 @@ call that returns.
   within 2 m of each. Finding the patches and their ways is only tested. Room is counted in whole cells,
   so a gap with less than 10 to 30 cm to spare on the map counts as closed. A real doorway needs more
   (see Limits).
-- **A look only begins once no edge remains,** and one that has ended is never forgotten. Scans that
-  are refused, or taken while the robot is lost, are no part of it. That it's long enough for something
+- **A look only begins once no edge remains,** and one that has ended stays ended all night. Scans
+  that are refused, or taken while the robot is lost, are no part of it. That it's long enough for something
   to fade, and that it ends, are only tested.
 - **The cell that's given for a patch is cut off.** Where no floor is cut off, there's no look, and the
   map is finished as soon as no edge remains. The areas, and that no patch is left out, are only tested.
 - **A refused scan changes nothing.** Which scans are refused is only tested.
 - **A robot that's lost is sent nowhere, and its scan doesn't change the map,** nor any other
   particle's. Noticing that it's lost, and that it's been put back, is only tested.
+- **A saved map comes back exactly, or is refused.** If the bytes that a save returned load, with any
+  settings, every cell has the ground and the chance that it had. That they do load, that damaged ones
+  don't, and that the robot's trail is kept, are only tested.
+- **After a load or a placing, the robot is sent nowhere and the map doesn't change** until a scan has
+  borne out its pose. Each pose that's found is checked by that rule. That the rule lets right places
+  through, and not wrong ones, is only tested.
+- **A placing is refused exactly when** a number isn't finite or the position is beyond 200 m, and then
+  it changes nothing. Otherwise it keeps the looks that have ended, and stops one that's under way. A
+  load begins with no looks and no visits.
 - **Each scan counts as a visit** to the square meter that the robot is in. That this lowers an edge's
   rank is only tested.
 
@@ -146,8 +200,11 @@ call that returns.
 - That a room is mapped if whatever closed its doorway has gone, and listed if that stays or the doorway
   is too narrow. slow/doorways.sh tries that from 12 headings, and the patches are compared with a plain
   search on drawn maps.
+- That a placed robot finds its pose in a restocked store, that walls stay put from night to night, and
+  that a shut door gets its fresh look. slow/kept_maps.sh and slow/restocking.sh try those, and the
+  rates are under Limits.
 - That routes are the cheapest and are ranked well, that exploring comes to an end, and that no input
-  makes a call panic.
+  makes a call panic, including the bytes for a load.
 
 ## Limits
 ### Long rows
@@ -197,6 +254,8 @@ there for hundreds of scans. With 1 cm of noise, the drawn tests meet it on a fe
   that only closes later, or that it sees from too far to the side for an obstacle to fade.
 - A door that has shut with no gap looks like wall, unless the robot had driven through it. Then the
   look is at any gap that leads to the same floor, or if there's none, where the wall seems thinnest.
+- A door that has opened can start to fade while the robot is on its way. The map is finished as soon as
+  the body fits through, so part of the door may stay on it until the robot next passes.
 - A narrow sensor's look goes by the number of scans, so it counts on the robot turning. Scans with no
   readings don't count at all.
 - Someone who was drawn where they close no way gets no look. They stay on the map until the robot
@@ -223,10 +282,45 @@ leave the view much as it was. And if a pallet is the only landmark in a plain a
 move the robot's position with it. A sensor that sees 240 degrees or less notices a quarter turn, but
 missed 3 m along random goods on 6 runs of 6.
 
+### Placing
+The robot isn't searched for beyond 0.6 m and 0.6 radians, and a wrong place that looks the same is
+believed, which spoils the map. It was put down 200 times for each line here, at random places in a 30 by
+14 m store with three rows of random goods, and turned for 20 scans. Apart from the first line, the
+goods had been restocked and one of four pallets moved. The ends are within 7.5 m of an end wall.
+
+| It was really | Near the ends | In the middle of an aisle |
+|-|-|-|
+| 0.3 m and 0.3 radians out, with nothing changed | All within 0.11 m | All within 0.14 m |
+| 0.3 m and 0.3 radians out | All within 0.12 m | All believed, and up to 0.3 m out along it |
+| In the next aisle | 66 of 110 believed | 54 of 90 believed |
+| 1 m along | 1 of 96 believed | 95 of 104 believed |
+| 3 m along | 9 of 77 believed | 99 of 123 believed |
+| Turned by a quarter | None believed | None believed |
+| Turned by a half | None believed | 31 of 100 believed |
+| Anywhere else | 1 of 109 believed | 3 of 91 believed |
+
+Those distances include the map's own error. In the middle of an aisle that's plain or has been
+restocked, nothing says how far along the robot is, so the firmware's word is taken. On 12 runs that began
+up to 0.3 m out, the error was 0.1 m or less once the aisle's end had come into view.
+
+The robot stays lost if over 2 m of surface in sight has come, or has gone, which is more than a pallet
+and a worker. It also does if most of what it sees is unmapped. Place it somewhere else then.
+
+### From night to night
+One map of that store was toured through ten restockings, with four pallets moved each night, from 16
+headings (slow/restocking.sh). The robot was never lost, and no outer wall ended over 0.15 m out of place.
+**1 run of 16 was spoiled,** by a single point of a shelf that was drawn twice.
+
+On a later night, the robot is held to the earlier map by flat faces that are within about half a meter
+of where that has them. So the first night's errors are kept, and not mended. If something over 1.5 m
+long is put up to half a meter in front of a wall, or taken from there, the robot can take it for the wall
+and be out by as much until other walls come into view. After shelves have been moved, start a new map.
+
 ## Where things are
 | Path | What it has |
 |-|-|
 | scrubmap.stet | What C calls |
-| mapping/ | Scans, the grid, alignment, shoves and the particle filter |
+| saved_map.stet | The bytes that a map is saved as. saved/ records their types, so that old maps go on loading |
+| mapping/ | Scans, the grid, alignment, shoves, placing and the particle filter |
 | planning/ | The search for edges and their ranking, floor that's cut off, and second looks. rules.stet defines the words in the claims |
 | hosts/c/ | The simulated store and robot, the driving, the printout and the C tests |

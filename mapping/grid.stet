@@ -204,15 +204,17 @@ pub fn Grid.forget_old_faces(edit self, recent: Grid, view: View, pose: Pose) {
   }
 }
 
-// Returns true if no open floor touches the cell, even at a corner.
+// Returns true if no open floor touches the cell. New goods can shut a few open cells in, and those
+// aren't floor.
 fn Grid.is_buried(self, cell: Cell) -> Bool {
-  for y in cell.y - 1..=cell.y + 1 {
-    for x in cell.x - 1..=cell.x + 1 {
-      if @spot(Cell { x, y }).ground == :open { return false }
-    }
-  }
+  not around(cell).any(near => @is_open(near) and around(near).count(next => @is_open(next)) > 3)
+}
 
-  true
+fn Grid.is_open(self, cell: Cell) -> Bool { @spot(cell).ground == :open }
+
+// Returns the cell, and the eight that touch it.
+fn around(cell: Cell) -> [Cell; 9] {
+  arrays.filled_by(index => Cell { x: cell.x + index % 3 - 1, y: cell.y + index / 3 - 1 })
 }
 
 // Returns true if a beam from `sensor` would have to go right through a wall to reach the patch.

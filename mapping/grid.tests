@@ -127,6 +127,17 @@ test "a face that has moved a little, either way, replaces the old one" {
   }
 }
 
+test "an old face is forgotten, though the new one has shut an open cell in with it" {
+  var grid = Grid.new()
+  grid.look([Block { left: -9.0, bottom: 0.1, right: 9.0, top: 1.0 }], Pose { y: -1.0 }, 30)
+  for _ in 0..20 {
+    grid.edit_spot(Cell { x: 0, y: 2 }, (edit spot) => spot.add_miss())
+  }
+
+  grid.look_again([Block { left: -9.0, bottom: 0.0, right: 9.0, top: 1.0 }], Pose { y: -1.0 })
+  for x in -5..=5 { expect grid.thickness_at(x) == 1 }
+}
+
 test "the far face of a thin wall isn't forgotten" {
   wall = Block { left: -9.0, bottom: 0.0, right: 9.0, top: each(0.1, 0.2) }
   var grid = Grid.new()

@@ -1,7 +1,6 @@
 // A map that scans are drawn on. It grows as they reach further, and its copies share the tiles
 // that they haven't changed, which is what lets every particle have its own.
 
-import arrays
 import ../geometry { Area, Cell, Point, Pose, cell_size, unit_vector }
 import ../raster { Raster }
 import ./patch { Patch, View }
@@ -115,7 +114,13 @@ pub fn PackedGrid.unpacked(self) -> Grid {
   Grid { tiles }
 }
 
-fn PackedTile.unpacked(self) -> Tile { arrays.filled_by(index => @kinds[@cells[index]]) }
+fn PackedTile.unpacked(self) -> Tile {
+  claim every place in 0..tile_size { result[place] == @kinds[@cells[place]] }
+
+  var tile = [unseen; tile_size]
+  for place in 0..tile_size { tile[place] = @kinds[@cells[place]] }
+  tile
+}
 
 // Returns true if it's all within `reach` cells of the origin, along each axis.
 pub fn PackedGrid.is_within(self, reach: Size) -> Bool {
@@ -214,7 +219,12 @@ fn Grid.is_open(self, cell: Cell) -> Bool { @spot(cell).ground == :open }
 
 // Returns the cell, and the eight that touch it.
 fn around(cell: Cell) -> [Cell; 9] {
-  arrays.filled_by(index => Cell { x: cell.x + index % 3 - 1, y: cell.y + index / 3 - 1 })
+  var cells = [cell; 9]
+  for index in 0..9 {
+    cells[index] = Cell { x: cell.x + index % 3 - 1, y: cell.y + index / 3 - 1 }
+  }
+
+  cells
 }
 
 // Returns true if a beam from `sensor` would have to go right through a wall to reach the patch.

@@ -324,8 +324,8 @@ static int count_leftovers(const Robot *robot, Box gone) {
   return count;
 }
 
-// Prints how the last map came out, and returns false if it's spoiled.
-static bool tour_for_many_nights(int run, int particle_count) {
+// Prints how the last map came out. The first night always has the usual number of particles.
+static void tour_for_many_nights(int run, int particle_count) {
   uint64_t random_state = 1000 + run;
   Box pallets[NIGHTS][PALLETS];
   Store store = restocked(&random_state, pallets[0]);
@@ -363,11 +363,7 @@ static bool tour_for_many_nights(int run, int particle_count) {
          "Outer walls are up to %.2f m out.\n",
          is_sound ? "Sound" : "Spoiled", run, lost_count, doubled, undrawn, leftovers, furthest_out);
   robot_free(&robot);
-  return is_sound;
 }
-
-// With so few particles on the later nights, it's quick enough for the gate.
-static void walls_stay_put_through_ten_restockings(int run) { EXPECT(tour_for_many_nights(run, 2)); }
 
 static const struct {
   const char *name;
@@ -379,14 +375,13 @@ static const struct {
   {"carried", a_robot_that_was_carried_off_is_placed_and_keeps_its_map},
   {"unfinished", an_unfinished_map_is_carried_on},
   {"door", a_shut_door_gets_a_fresh_look_each_night},
-  {"restocked", walls_stay_put_through_ten_restockings},
 };
 
-// Runs one test from one heading, or with no arguments, lists the tests. `ten-nights RUN` is for
-// slow/restocking.sh, which counts the runs that are spoiled.
+// Runs one test from one heading, or with no arguments, lists the tests. `restocked RUN PARTICLES`
+// only prints its verdict, since a script counts the runs that are spoiled.
 int main(int argc, char **argv) {
-  if (argc == 3 && strcmp(argv[1], "ten-nights") == 0) {
-    tour_for_many_nights(atoi(argv[2]), 30);
+  if (argc == 4 && strcmp(argv[1], "restocked") == 0) {
+    tour_for_many_nights(atoi(argv[2]), atoi(argv[3]));
     return 0;
   }
 

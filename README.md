@@ -309,7 +309,7 @@ and a worker. It also does if most of what it sees is unmapped. Place it somewhe
 ### From night to night
 One map of that store was toured through ten restockings, with four pallets moved each night, from 16
 headings (slow/restocking.sh). The robot was never lost, and no outer wall ended over 0.15 m out of place.
-**1 run of 16 was spoiled,** by a single point of a shelf that was drawn twice.
+**0 runs of 16 were spoiled,** where one point of a wall or a shelf that's drawn twice spoils a run.
 
 On a later night, the robot is held to the earlier map by flat faces that are within about half a meter
 of where that has them. So the first night's errors are kept, and not mended. If something over 1.5 m

@@ -1,9 +1,10 @@
 # Notes
 
 ## Open questions
-1. Should a robot that's placed in the middle of a plain or restocked aisle be believed? It has to find
-   its pose from 0.3 m out, but with no end in sight, no scan says how far along it is. It's believed, and
-   is that far out until an end comes into view. Otherwise it couldn't be placed there at all.
+1. Has a lost robot arrived, if the cell that it seems to be in is near enough? It's told that it's lost.
+   Otherwise every load would say that it's at the dock, wherever it had been left.
+2. Should a way home that's closed on the map get a second look? It gets none, and the answer is that
+   there's no route, even if what closed it was a worker who stood there and has since gone.
 
 ## Rules that must always hold
 1. The robot is only sent to places that it can reach through known open floor, wide enough for its
@@ -21,6 +22,9 @@
 10. After a load or a placing, the robot is sent nowhere and the map doesn't change, until a scan has
     borne out where it is.
 11. Walls don't creep from night to night. At most 1 run in 16 of ten restocked nights ends spoiled.
+12. A route to a position begins in the robot's cell, has no jumps, and ends near enough: in the cell
+    that holds the position, or one whose center is within the slack of it.
+13. Asking for a route changes nothing.
 
 ## Other rules
 - The body is a circle, with the sensor at its center. A scan is taken as made at one instant, with
@@ -72,7 +76,14 @@
 - A saved map that reaches beyond 400 m is refused as damaged. Bad settings are reported before bad bytes.
 - The wheels' steady error is learned over about the last 40 m for which scans showed the distance. A
   step that's off by over a quarter is left out.
-- A route can lead to an edge that's beyond 200 m, where scans are refused.
+- A route can lead beyond 200 m, where scans are refused.
+- A center that's exactly the slack away is near enough. A nanometer is allowed for rounding.
+- A robot that's near enough has arrived, even where its body has no room.
+- The slack is measured in a straight line, so a route can end across a shelf or a wall from the position.
+- When a route is asked for, a number that isn't finite is reported first, then a position that's too
+  far, and then a slack that's out of range. Those are refused even while the robot is lost.
 - The map and the position are those of the likeliest particle, so both can shift when a lap closes.
 - In the demo's printout, a face is drawn twice if its blocked cells have a gap of over 15 cm between
   them, or are over 35 cm thick. One line that's over 30 cm from the truth is out of place.
+- With `--go-home`, the demo lists what was cut off when the map was finished. The rest of its printout
+  includes the drive home. It saves the map whether or not the robot got there.

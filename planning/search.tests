@@ -1,3 +1,4 @@
+import ./plain_search { cost_of, plain_costs }
 import ./sketch { sketch }
 import ./tolls { tolls_for }
 
@@ -47,30 +48,6 @@ test "a route leaves the wall for the middle of an aisle" {
   expect found.route_to(found.edges[0].cell)[8..].all(cell => cell.y == 6)
 }
 
-// The cheapest cost to each cell, by trying every step until nothing changes. The body covers three
-// cells by three.
-fn plain_costs(chart: Chart, tolls: Raster<u8>, start: Cell) -> Map<Cell, Int> {
-  around = [(-1, -1), (0, -1), (1, -1), (-1, 0), (0, 0), (1, 0), (-1, 1), (0, 1), (1, 1)]
-  var costs = Map.of_pairs([(start, 0)]), has_changed = true
-  while replace(edit has_changed, false) {
-    for cell, cost in copy costs {
-      for (dx, dy) in around {
-        next = Cell { x: cell.x + dx, y: cell.y + dy }
-        if around.any(((x, y)) => chart.ground(Cell { x: next.x + x, y: next.y + y }) != :open) {
-          continue
-        }
-
-        total = cost + (1 + Int(tolls.at(next))) * if dx != 0 and dy != 0 { 14 } else { 10 }
-        if costs.get(next) is some(best) and best <= total { continue }
-        costs[next] = total
-        has_changed = true
-      }
-    }
-  }
-
-  costs
-}
-
 type Place = Int where 0 <= it < 16
 
 test "each route is the cheapest, and the search reaches what a plain one does" (
@@ -93,13 +70,7 @@ test "each route is the cheapest, and the search reaches what a plain one does" 
 
   expect found.edges.map(edge => edge.cost).is_sorted()
   for edge in found.edges {
-    route = found.route_to(edge.cell)
-    var total = 0
-    for i in 1..route.size {
-      is_diagonal = route[i].x != route[i - 1].x and route[i].y != route[i - 1].y
-      total += (1 + Int(tolls.at(route[i]))) * if is_diagonal { 14 } else { 10 }
-    }
-
+    total = cost_of(found.route_to(edge.cell), tolls)
     expect edge.cost == total and costs.get(edge.cell) == total
   }
 }

@@ -1,6 +1,6 @@
-// Maps a floor from a robot's range scans, tracks the robot, and suggests where to explore next.
-// Positions are in meters and radians. The robot starts its first night at (0, 0), facing along x,
-// with y to its left.
+// Maps a floor from a robot's range scans, tracks the robot, and gives it routes, for exploring or
+// to a position. Positions are in meters and radians. The robot starts its first night at (0, 0),
+// facing along x, with y to its left.
 
 import math { tau }
 import ./geometry { Area, Cell, Ground, Motion, Point, Pose, normalized }
@@ -8,11 +8,13 @@ import ./mapping/filter { Filter }
 import ./mapping/placing { is_borne_out }
 import ./mapping/scan { Scan }
 import ./planning/chart { Chart, Footprint, Radius }
+import ./planning/directions { Directions, directions }
 import ./planning/looks { Looks }
 import ./planning/planner { Plan }
 import ./planning/ranking { Visits }
 import ./planning/rules { fits, is_cut_off, is_fully_explored, is_good_route }
 import ./planning/survey { survey }
+import ./planning/target { Target, max_slack }
 import ./raster { Raster }
 import ./saved_map { SavedMap }
 
@@ -53,6 +55,14 @@ pub type BadPlace =
   | not_finite
   // The position is beyond `max_distance`.
   | too_far
+
+pub type BadTarget =
+  // The position or the slack has a number that isn't finite.
+  | not_finite
+  // The position is beyond `max_distance`.
+  | too_far
+  // The slack is under 0, or over `max_slack`.
+  | bad_slack
 
 pub data Estimate {
   pose: Pose,
@@ -163,7 +173,7 @@ export fn Mapper.update(edit self, scan: Scan, wheels: Motion) -> Estimate fails
   beams = scan.beams() else fail :bad_scan
   if not [wheels.forward, wheels.left, wheels.turn].all(n => n.is_finite()) { fail :bad_motion }
   motion = Motion { ..wheels, turn: normalized(wheels.turn) }
-  if not is_within_limit(@filter.expected_pose(motion)) { fail :too_far }
+  if not is_within_limit(@filter.expected_pose(motion).position()) { fail :too_far }
 
   @filter.update(beams, motion)
   pose = @filter.leader().pose
@@ -176,8 +186,8 @@ export fn Mapper.update(edit self, scan: Scan, wheels: Motion) -> Estimate fails
   Estimate { pose, is_lost: @filter.is_lost }
 }
 
-fn is_within_limit(pose: Pose) -> Bool {
-  pose.x.abs() <= max_distance and pose.y.abs() <= max_distance
+fn is_within_limit(position: Point) -> Bool {
+  position.x.abs() <= max_distance and position.y.abs() <= max_distance
 }
 
 // Says where on the map the robot has been put, to within 0.3 m and 0.3 radians. The next scan's
@@ -194,7 +204,7 @@ export fn Mapper.place(edit self, pose: Pose) fails BadPlace {
   claim if succeeds { not @looks.is_under_way() }
 
   if not [pose.x, pose.y, pose.heading].all(n => n.is_finite()) { fail :not_finite }
-  if not is_within_limit(pose) { fail :too_far }
+  if not is_within_limit(pose.position()) { fail :too_far }
 
   @filter.place(@filter.leader().grid, Pose { ..pose, heading: normalized(pose.heading) })
   @looks.break_off()
@@ -248,6 +258,18 @@ export fn Mapper.plan(self) -> Plan {
 
   if @filter.is_lost { return :lost }
   planner.plan(@chart(), @in_view, @footprint, @cell(), @visits, @looks)
+}
+
+// Gives the cheapest route to a position, such as the dock at (0, 0), or says why there's none. A
+// cell is near enough if it holds the position, or its center is within `slack` meters of it. A
+// route is for the map as it is now, so ask again as the robot drives.
+export fn Mapper.route_to(self, position: Point, slack: F64) -> Directions fails BadTarget {
+  if not [position.x, position.y, slack].all(n => n.is_finite()) { fail :not_finite }
+  if not is_within_limit(position) { fail :too_far }
+  if not 0.0 <= slack <= max_slack { fail :bad_slack }
+
+  if @filter.is_lost { return :lost }
+  directions(@chart(), @in_view, @footprint, @cell(), Target { position, slack })
 }
 
 // Returns the map as bytes, for the firmware to store. It can be called at any time.

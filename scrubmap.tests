@@ -280,6 +280,7 @@ test "a map that's been changed, and given a new checksum, is refused or can be 
   var loaded = Mapper.load(settings, stored) catch _ { return }
   loaded.look([closet], 2)
   _ = loaded.plan()
+  _ = loaded.route_to(Point { x: 1.0, y: 0.5 }, 0.3)
 }
 
 test "no numbers make it panic on a later night" (ranges: List<F64>, moves: List<Motion>) {
@@ -305,6 +306,74 @@ test "a new night begins at the first one's start, with its floor and without it
   expect loaded.visits.count_at(Cell { x: 0, y: 0 }) == 0
   loaded.look([room], 1)
   expect loaded.plan() == :finished([]) and loaded.cell() == Cell { x: 0, y: 0 }
+}
+
+const dock = Point { x: 0.0, y: 0.0 }
+
+test "a position or a slack that's impossible is refused, even while the robot is lost" {
+  var mapper = Mapper.new(settings)
+  if each(false, true) { mapper.place(Pose {}) }
+  for bad in [nan, F64.infinity(), -F64.infinity()] {
+    expect mapper.route_to(Point { x: bad, y: 0.0 }, 0.3) fails :not_finite
+    expect mapper.route_to(Point { x: 0.0, y: bad }, 0.3) fails :not_finite
+    expect mapper.route_to(dock, bad) fails :not_finite
+  }
+
+  expect mapper.route_to(Point { x: 200.1, y: 0.0 }, 0.3) fails :too_far
+  expect mapper.route_to(Point { x: 0.0, y: -200.1 }, 2.1) fails :too_far
+  expect mapper.route_to(dock, each(-0.1, 2.1)) fails :bad_slack
+}
+
+test "a position at the limit isn't refused, and has no route" {
+  var mapper = Mapper.new(settings)
+  mapper.look(each(List<Block>(), [room]), 4)
+  expect mapper.route_to(Point { x: 200.0, y: each(0.0, -200.0) }, 2.0) == :no_route
+}
+
+test "a route can be asked for before the first scan" (position: Point, slack: F64) {
+  mapper = Mapper.new(settings)
+  expect mapper.route_to(dock, 0.0) == :arrived
+  answer = mapper.route_to(position, slack) catch _ { return }
+  expect answer is :arrived | :cramped
+}
+
+test "a route to an edge is the one that exploring takes, and waits for a worker too" {
+  aisle = Block { left: -1.0, bottom: -0.5, right: 50.0, top: 1.1 }
+  var mapper = Mapper.new(settings)
+  mapper.look([aisle], 12)
+  goal = mapper.goals()[0]
+  expect mapper.plan() is :explore([best, ..]) and mapper.route_to(goal, 0.0) == :route(best.cells)
+
+  mapper.look([aisle, Block { left: 1.0, bottom: 0.1, right: 1.3, top: 0.5 }], 1)
+  expect mapper.route_to(goal, 0.3) == :wait
+  mapper.look([aisle], 1)
+  expect mapper.route_to(goal, 0.3) is :route(_)
+}
+
+test "something that stays in the way doesn't keep the robot waiting" {
+  aisle = Block { left: -1.0, bottom: -0.6, right: 50.0, top: 0.6 }
+  spill = Point { x: 3.0, y: 0.0 }
+  var mapper = Mapper.new(settings)
+  mapper.look([aisle], 12)
+  mapper.look([aisle, Block { left: 1.0, bottom: -0.2, right: 1.3, top: 0.2 }], 7)
+  expect mapper.route_to(spill, 0.3) == :no_route
+  mapper.look([aisle], 20)
+  expect mapper.route_to(spill, 0.3) is :route(_)
+}
+
+test "a robot that's lost, placed or just loaded gets no route, and hasn't arrived" {
+  spill = Point { x: 2.0, y: 1.0 }
+  var mapper = Mapper.new(settings)
+  mapper.look([room], 12)
+  match each(0..3) {
+    0 => mapper.look([closet], 1)
+    1 => mapper.place(Pose {})
+    else => mapper = Mapper.load(settings, mapper.save())
+  }
+
+  expect mapper.route_to(dock, 0.3) == :lost and mapper.route_to(spill, 0.3) == :lost
+  mapper.look([room], 1)
+  expect mapper.route_to(dock, 0.3) == :arrived and mapper.route_to(spill, 0.3) is :route(_)
 }
 
 // A robot that goes where its plans say, with perfect wheels.

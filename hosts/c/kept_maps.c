@@ -7,33 +7,15 @@
 #include "driver.h"
 #include "expect.h"
 #include "report.h"
+#include "three_rows.h"
 #include "walls.h"
 
-enum { HEADINGS = 16, SCANS_TO_FIND = 20, MAX_SCANS = 4000 };
+enum { SCANS_TO_FIND = 20, MAX_SCANS = 4000 };
 
 static const Sensor usual_sensor = {.max_range = 8, .field_of_view = 360};
 
-// Each run starts a little further round than the last.
-static scrubmap_Pose facing_for_run(double x, double y, int run) {
-  return (scrubmap_Pose){x, y, run * 2 * M_PI / HEADINGS};
-}
-
-static Store three_rows(uint64_t stocking) {
-  Store store = store_empty(30, 14);
-  for (int row = 0; row < 3; row++) {
-    store_add_fixture(&store, 2.4, 2.8 + 3.6 * row, 27.6, 3.9 + 3.6 * row);
-    store.fixtures[store.fixture_count - 1].is_shelf = true;
-  }
-  store_stock(&store, GOODS_RANDOM, stocking);
-  return store;
-}
-
 static void add_pallet(Store *store, double left, double bottom) {
   store_add_fixture(store, left, bottom, left + 1.2, bottom + 0.8);
-}
-
-static Robot robot_at_dock(Store *store, int run) {
-  return robot_new_at(store, usual_sensor, 1 + run, facing_for_run(1.2, 1.4, run));
 }
 
 static void tour(Robot *robot) {
@@ -43,14 +25,6 @@ static void tour(Robot *robot) {
 }
 
 static scrubmap_Bytes bytes_of(scrubmap_U8List list) { return (scrubmap_Bytes){list.data, list.size}; }
-
-// Saves the map and loads it, with the robot where its first night began.
-static void begin_next_night(Robot *robot) {
-  scrubmap_U8List stored = scrubmap_Mapper_save(&robot->mapper);
-  EXPECT(robot_load(robot, bytes_of(stored), &(scrubmap_BadLoad){0}));
-  scrubmap_drop_U8List(&stored);
-  robot->truth = robot->start;
-}
 
 // Tells the library that the robot is at a pose in the store.
 static void place(Robot *robot, scrubmap_Pose pose) {
@@ -208,12 +182,7 @@ static void an_unfinished_map_is_carried_on(int run) {
   place(&robot, stop);
   EXPECT(is_found_by_turning(&robot));
   EXPECT(explore(&robot, MAX_SCANS) && robot.least_clearance > 0);
-
-  for (double y = 0; y < store.depth; y += 0.1) {
-    for (double x = 0; x < store.width; x += 0.1) {
-      EXPECT(store_clearance(&store, x, y) < 0.45 || robot_ground_at(&robot, x, y) == scrubmap_Ground_open);
-    }
-  }
+  expect_all_floor_open(&robot);
   EXPECT(compare_with_truth(&robot).doubled_walls == 0);
   robot_free(&robot);
 }

@@ -56,6 +56,23 @@ bool explore(Robot *robot, long max_scans) {
   return false;
 }
 
+bool drive_to(Robot *robot, scrubmap_Point position, double slack, long max_scans) {
+  while (robot->scan_count < max_scans) {
+    scrubmap_DirectionsOrBadTarget answer = scrubmap_Mapper_route_to(&robot->mapper, &position, slack);
+    if (answer.kind != scrubmap_DirectionsOrBadTarget_ok) return false;
+    switch (answer.ok.kind) {
+      case scrubmap_Directions_arrived: return true;
+      case scrubmap_Directions_route: follow(robot, answer.ok.route); break;
+      case scrubmap_Directions_wait:
+      case scrubmap_Directions_lost: look_around(robot); break;
+      case scrubmap_Directions_cramped: make_room(robot); break;
+      case scrubmap_Directions_no_route: return false;
+    }
+    scrubmap_drop_Directions(&answer.ok);
+  }
+  return false;
+}
+
 bool get_bearings(Robot *robot, int scan_count) {
   for (int i = 0; i < scan_count; i++) {
     look_around(robot);

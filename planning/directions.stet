@@ -2,6 +2,7 @@
 
 import ../geometry { Cell }
 import ./chart { Chart, Footprint }
+import ./flood { has_way }
 import ./search { Search, search }
 import ./target { Target }
 import ./tolls { tolls_for }
@@ -36,17 +37,15 @@ pub fn directions(
 ) -> Directions {
   if target.is_near(start) { return :arrived }
   if chart.room_at(start, footprint) != :open { return :cramped }
+  if target.cells().all(cell => chart.room_at(cell, footprint) != :open) { return :no_route }
 
   obstructed = chart.with_blocked(in_view)
-  tolls = tolls_for(obstructed, footprint.radius)
-  if search(obstructed, footprint, tolls, start) is some(found)
-      and cheapest_end(found, target) is some(end) {
+  reach = search(obstructed, footprint, tolls_for(obstructed, footprint.radius), start)
+  if reach is some(found) and cheapest_end(found, target) is some(end) {
     return :route(found.route_to(end))
   }
 
-  is_on_map = search(chart, footprint, tolls, start) is some(found)
-    and cheapest_end(found, target) is not none
-  if is_on_map { :wait } else { :no_route }
+  if has_way(chart, footprint, start, target, reach) { :wait } else { :no_route }
 }
 
 fn cheapest_end(found: Search, target: Target) -> Cell? {

@@ -234,6 +234,13 @@ static void the_largest_map_can_be_planned_on_and_kept(void) {
   EXPECT(plan.kind == scrubmap_Plan_explore && plan.explore.data[0].cells.size > 300);
   scrubmap_drop_Plan(&plan);
 
+  // Only unknown floor lies between the two corners.
+  scrubmap_Directions near = scrubmap_Mapper_route_to(&mapper, &(scrubmap_Point){corner - 40, corner}, 2).ok;
+  EXPECT(near.kind == scrubmap_Directions_route && near.route.size > 300);
+  scrubmap_drop_Directions(&near);
+  scrubmap_Directions far = scrubmap_Mapper_route_to(&mapper, &(scrubmap_Point){-corner, -corner}, 2).ok;
+  EXPECT(far.kind == scrubmap_Directions_no_route);
+
   // It has over twice the floor of a 100 by 60 m store, which gets a second for each of these.
   clock_t start = clock();
   scrubmap_U8List stored = scrubmap_Mapper_save(&mapper);

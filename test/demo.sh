@@ -29,3 +29,4 @@ expect_trouble 2 "can't read" --load dist/demo/no_map 1
 expect_trouble 2 "can't read" --load dist/demo 1
 expect_trouble 2 "can't write" --load dist/demo/map --save dist/demo/no_folder/map 1
 expect_trouble 1 "couldn't find where it is" --load dist/demo/map 2
+expect_trouble 1 "couldn't get home" --go-home --load dist/demo/map 2

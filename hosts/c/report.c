@@ -1,6 +1,5 @@
 #include "report.h"
 
-#include <assert.h>
 #include <math.h>
 #include <stdio.h>
 
@@ -100,15 +99,12 @@ void print_report(const Robot *robot) {
          TOLERANCE, counts.widest_displacement);
 }
 
-void print_cut_off(const Robot *robot) {
-  scrubmap_Plan plan = scrubmap_Mapper_plan(&robot->mapper);
-  assert(plan.kind == scrubmap_Plan_finished);
-  if (plan.finished.size == 0) puts("Nothing is cut off.");
-  for (size_t i = 0; i < plan.finished.size; i++) {
-    scrubmap_Point at = robot_to_store(robot, scrubmap_center_of(&plan.finished.data[i].cell));
-    printf("Cut off: %.2f square meters, at (%.1f, %.1f).\n", plan.finished.data[i].area, at.x, at.y);
+void print_cut_off(const Robot *robot, scrubmap_CutOffPatchList patches) {
+  if (patches.size == 0) puts("Nothing is cut off.");
+  for (size_t i = 0; i < patches.size; i++) {
+    scrubmap_Point at = robot_to_store(robot, scrubmap_center_of(&patches.data[i].cell));
+    printf("Cut off: %.2f square meters, at (%.1f, %.1f).\n", patches.data[i].area, at.x, at.y);
   }
-  scrubmap_drop_Plan(&plan);
 }
 
 uint64_t digest_of_map(const Robot *robot) {

@@ -21,7 +21,7 @@ Comparison compare_with_truth(const Robot *robot);
 void print_report(const Robot *robot);
 
 // Prints the floor that a finished map leaves out, by its place in the store.
-void print_cut_off(const Robot *robot);
+void print_cut_off(const Robot *robot, scrubmap_CutOffPatchList patches);
 
 // Returns a number that changes if any cell of the map does.
 uint64_t digest_of_map(const Robot *robot);

@@ -1,5 +1,6 @@
 // Leaves the robot in a store overnight, and prints its map against the truth.
 #include <errno.h>
+#include <math.h>
 #include <stdio.h>
 #include <stdlib.h>
 #include <string.h>
@@ -13,12 +14,16 @@ enum { SCANS_PER_NIGHT = 8 * 3600 * 3 };
 // If this many scans don't bear a loaded map out, it's of some other place.
 enum { SCANS_TO_GET_BEARINGS = 100 };
 
+// How near to where it began the robot has to get, in meters.
+#define HOME_SLACK 0.3
+
 static int usage(void) {
   fputs("usage: scrubber [OPTIONS] [SEED [WIDTH DEPTH]], for a store from 16 by 12 to 100 by 60 meters\n"
         "  --stocked          put goods on the shelves, in a pattern that repeats\n"
         "  --random-goods     put goods on the shelves, each set back by its own amount\n"
         "  --no-cross-aisles  leave each row of shelves in one piece\n"
         "  --load FILE        start from a map that was saved with the same seed and size\n"
+        "  --go-home          drive back to the start once the map is finished\n"
         "  --save FILE        save the map at the night's end\n",
         stderr);
   return 2;
@@ -62,12 +67,13 @@ static void save_map(const Robot *robot, const char *path) {
 
 int main(int argc, char **argv) {
   Goods goods = GOODS_NONE;
-  bool has_cross_aisles = true;
+  bool has_cross_aisles = true, goes_home = false;
   const char *load_path = NULL, *save_path = NULL;
   for (; argc > 1 && strncmp(argv[1], "--", 2) == 0; argc--, argv++) {
     if (strcmp(argv[1], "--stocked") == 0) goods = GOODS_REPEATING;
     else if (strcmp(argv[1], "--random-goods") == 0) goods = GOODS_RANDOM;
     else if (strcmp(argv[1], "--no-cross-aisles") == 0) has_cross_aisles = false;
+    else if (strcmp(argv[1], "--go-home") == 0) goes_home = true;
     else if (strcmp(argv[1], "--load") == 0 && argc > 2) load_path = argv[2], argc--, argv++;
     else if (strcmp(argv[1], "--save") == 0 && argc > 2) save_path = argv[2], argc--, argv++;
     else return usage();
@@ -86,11 +92,23 @@ int main(int argc, char **argv) {
   if (load_path) load_map(&robot, load_path);
   bool has_bearings = !load_path || get_bearings(&robot, SCANS_TO_GET_BEARINGS);
   bool is_finished = has_bearings && explore(&robot, SCANS_PER_NIGHT);
+
+  // The drive home changes the map, so a later plan might not be `finished`.
+  scrubmap_Plan last_plan = scrubmap_Mapper_plan(&robot.mapper);
+  bool is_home = goes_home && is_finished && drive_to(&robot, (scrubmap_Point){0, 0}, HOME_SLACK, SCANS_PER_NIGHT);
+  bool is_stranded = goes_home && !is_home;
+
   print_report(&robot);
-  if (is_finished) print_cut_off(&robot);
+  if (is_finished) print_cut_off(&robot, last_plan.finished);
+  scrubmap_drop_Plan(&last_plan);
   if (!has_bearings) puts("The robot couldn't find where it is. Is the map from the same seed and size?");
   puts(is_finished ? "The map is finished." : "The night ended before the map was finished.");
+  if (is_stranded) puts("The robot couldn't get home.");
+  if (goes_home) {
+    double distance = hypot(robot.truth.x - robot.start.x, robot.truth.y - robot.start.y);
+    printf("The robot ended %.2f m from where it began.\n", distance);
+  }
   if (save_path) save_map(&robot, save_path);
   robot_free(&robot);
-  return is_finished ? 0 : 1;
+  return is_finished && !is_stranded ? 0 : 1;
 }

@@ -108,6 +108,15 @@ pub spec fn is_fully_explored(chart: Chart, radius: Int, start: Cell) -> Bool {
   }
 }
 
+// The robot can be driven from `start` to `end`, on known open floor all the way.
+pub spec fn can_reach(chart: Chart, radius: Int, start: Cell, end: Cell) -> Bool {
+  any walk: Walk {
+    is_walk(walk.cells, start)
+      and walk.cells[walk.cells.size - 1] == end
+      and every cell in walk.cells { fits(chart, radius, cell) }
+  }
+}
+
 // The cells' centers are further apart than the body's radius and half a meter.
 pub spec fn is_out_of_range(radius: Int, a: Cell, b: Cell) -> Bool {
   ((a.x - b.x) * (a.x - b.x) + (a.y - b.y) * (a.y - b.y)) * 10_000 > (radius + 500) * (radius + 500)
@@ -124,6 +133,26 @@ pub spec fn is_cut_off(chart: Chart, radius: Int, start: Cell, cell: Cell) -> Bo
 
 // Unlike a list in the code, this can be of any length.
 pub spec data Walk { cells: List<Cell> }
+
+pub proof fn reaches_end_of(chart: Chart, radius: Int, start: Cell, walk: Walk) {
+  require is_walk(walk.cells, start), every cell in walk.cells { fits(chart, radius, cell) }
+  claim can_reach(chart, radius, start, walk.cells[walk.cells.size - 1])
+}
+
+pub proof fn reaches_next(chart: Chart, radius: Int, start: Cell, cell: Cell, next: Cell) {
+  require can_reach(chart, radius, start, cell), touches(cell, next), fits(chart, radius, next)
+  claim can_reach(chart, radius, start, next)
+
+  prove every walk: Walk {
+    if is_walk(walk.cells, start)
+        and walk.cells[walk.cells.size - 1] == cell
+        and every passed in walk.cells { fits(chart, radius, passed) } {
+      can_reach(chart, radius, start, next)
+    }
+  } by {
+    reaches_end_of(chart, radius, start, Walk { cells: walk.cells + [next] })
+  }
+}
 
 pub proof fn explored_from_next(chart: Chart, radius: Int, cell: Cell, next: Cell) {
   require is_fully_explored(chart, radius, cell), fits(chart, radius, cell), touches(cell, next)

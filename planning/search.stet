@@ -4,7 +4,7 @@
 import ../geometry { Cell, Ground }
 import ../raster { Raster }
 import ./chart { Chart, Footprint }
-import ./rules { fits, is_at_edge, is_fully_explored, is_walk, Walk, might_fit, touches }
+import ./rules { can_reach, fits, is_at_edge, is_fully_explored, is_walk, Walk, might_fit, touches }
 
 part search_proof
 
@@ -60,8 +60,12 @@ pub fn search(chart: Chart, footprint: Footprint, tolls: Raster<u8>, start: Cell
       and found.edges.is_empty() == is_fully_explored(chart, radius, start)
   }
 
-  // If there's no edge, it has found everywhere that the robot can go.
-  claim if result is some(found) and found.edges.is_empty() {
+  // It has found everywhere that the robot can go, and nowhere else.
+  claim if result is some(found) {
+    every cell: Cell { found.reaches(cell) == can_reach(chart, radius, start, cell) }
+  }
+
+  claim if result is some(found) {
     every walk: Walk {
       if is_walk(walk.cells, start) and every cell in walk.cells { fits(chart, radius, cell) } {
         every cell in walk.cells { found.reaches(cell) }
@@ -71,6 +75,7 @@ pub fn search(chart: Chart, footprint: Footprint, tolls: Raster<u8>, start: Cell
 
   if chart.room_at(start, footprint) != :open { return none }
 
+  proof rules.reaches_end_of(chart, radius, start, Walk { cells: [start] })
   var nodes = Raster.filled(chart.grounds.area, Node {})
   var edges = List<Edge>()
   var queue = Heap<Entry>()
@@ -86,6 +91,10 @@ pub fn search(chart: Chart, footprint: Footprint, tolls: Raster<u8>, start: Cell
       if state_at(nodes, cell) == :settled and edges.is_empty() { is_enclosed(nodes, cell) }
     }
 
+    invariant every cell: Cell {
+      if state_at(nodes, cell) == :settled { has_tried_around(nodes, cell) }
+    }
+
     invariant every edge in edges {
       is_reached(nodes, edge.cell) and is_at_edge(chart, radius, edge.cell)
     }
@@ -97,9 +106,8 @@ pub fn search(chart: Chart, footprint: Footprint, tolls: Raster<u8>, start: Cell
     }
   }
 
-  prove if edges.is_empty() {
-    is_fully_explored(chart, radius, start) and holds_every_walk(nodes, chart, radius, start)
-  } by {
+  proof nothing_is_missed(nodes, chart, radius, start)
+  prove if edges.is_empty() { is_fully_explored(chart, radius, start) } by {
     no_way_out(nodes, chart, radius, start)
   }
 
@@ -151,7 +159,7 @@ fn settle(
   claim is_sound(nodes, chart, radius, start), leads_back(nodes, start)
   claim is_all_queued(nodes, queue.items())
 
-  claim is_settled_from(old nodes, nodes, from.cell)
+  claim is_settled_from(old nodes, nodes, from.cell), has_tried_around(nodes, from.cell)
   claim if result { is_at_edge(chart, radius, from.cell) } else { is_enclosed(nodes, from.cell) }
 
   set_node(edit nodes, from.cell, Node { ..node_at(nodes, from.cell), state: :settled })
@@ -159,10 +167,10 @@ fn settle(
   for index in 0..9 {
     invariant is_all_queued(nodes, queue.items()) and is_settled_from(old nodes, nodes, from.cell)
     invariant if is_edge { is_at_edge(chart, radius, from.cell) }
-    invariant is_edge or every next: Cell {
+    invariant every next: Cell {
       if touches(from.cell, next)
           and (next.y - from.cell.y + 1) * 3 + next.x - from.cell.x + 1 < index {
-        state_at(nodes, next) is :queued | :settled | :blocked
+        state_at(nodes, next) != :untried and (is_edge or state_at(nodes, next) != :unknown)
       }
     }
 
@@ -203,6 +211,12 @@ fn try_step(
     is_fully_explored(chart, footprint.radius, to.cell)
   } by {
     rules.explored_from_next(chart, footprint.radius, from, to.cell)
+  }
+
+  prove if fits(chart, footprint.radius, to.cell) {
+    can_reach(chart, footprint.radius, start, to.cell)
+  } by {
+    rules.reaches_next(chart, footprint.radius, start, from, to.cell)
   }
 
   node = node_at(nodes, to.cell)

@@ -26,6 +26,7 @@ spec fn is_sound(nodes: Raster<Node>, chart: Chart, radius: Int, start: Cell) ->
       :blocked => not might_fit(chart, radius, cell)
       :unknown => might_fit(chart, radius, cell) and not fits(chart, radius, cell)
       :queued | :settled => fits(chart, radius, cell)
+        and can_reach(chart, radius, start, cell)
         and if is_fully_explored(chart, radius, start) { is_fully_explored(chart, radius, cell) }
     }
   }
@@ -53,6 +54,12 @@ spec fn is_enclosed(nodes: Raster<Node>, cell: Cell) -> Bool {
   }
 }
 
+spec fn has_tried_around(nodes: Raster<Node>, cell: Cell) -> Bool {
+  every next: Cell {
+    if touches(cell, next) { state_at(nodes, next) != :untried }
+  }
+}
+
 // An untried cell may be looked at, and no other changes its state.
 spec fn is_kept(before: State, after: State) -> Bool {
   if before == :untried { after != :settled } else { after == before }
@@ -73,6 +80,22 @@ spec fn holds_every_walk(nodes: Raster<Node>, chart: Chart, radius: Int, start: 
   }
 }
 
+// If each step from each cell that's reached has been tried, no walk on open floor leaves them.
+proof fn nothing_is_missed(nodes: Raster<Node>, chart: Chart, radius: Int, start: Cell) {
+  require is_sound(nodes, chart, radius, start), is_reached(nodes, start)
+  require every cell: Cell {
+    if is_reached(nodes, cell) { has_tried_around(nodes, cell) }
+  }
+
+  claim holds_every_walk(nodes, chart, radius, start)
+
+  prove every walk: Walk {
+    if is_walk(walk.cells, start) and every cell in walk.cells { fits(chart, radius, cell) } {
+      every i in 0..walk.cells.size { is_reached(nodes, walk.cells[i]) }
+    }
+  }
+}
+
 // If every cell that's reached is enclosed, a walk can't leave them without meeting an obstacle.
 proof fn no_way_out(nodes: Raster<Node>, chart: Chart, radius: Int, start: Cell) {
   require is_sound(nodes, chart, radius, start), is_reached(nodes, start)
@@ -80,7 +103,7 @@ proof fn no_way_out(nodes: Raster<Node>, chart: Chart, radius: Int, start: Cell)
     if is_reached(nodes, cell) { is_enclosed(nodes, cell) }
   }
 
-  claim is_fully_explored(chart, radius, start), holds_every_walk(nodes, chart, radius, start)
+  claim is_fully_explored(chart, radius, start)
 
   prove every walk: Walk {
     if is_walk(walk.cells, start) and every cell in walk.cells { might_fit(chart, radius, cell) } {

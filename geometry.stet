@@ -8,6 +8,9 @@ pub const cell_millimeters = 100
 // The length of a cell's side, in meters.
 export const cell_size: F64 = F64(cell_millimeters) / 1000.0
 
+// How far from its start the robot may go along each axis, in meters. It bounds the map's memory.
+export const max_distance: F64 = 200.0
+
 // A position or a direction, in meters.
 pub data Point { x: F64, y: F64 }
 

@@ -1,9 +1,10 @@
 // Rules about one call and the next, in terms of what the firmware gave and was told.
 
-import ./geometry { Motion }
+import ./geometry { Motion, Point }
 import ./mapping/scan { Scan }
+import ./planning/directions { Directions }
 import ./planning/planner { Plan }
-import ./planning/rules { can_overlap }
+import ./planning/rules { can_overlap, is_near_enough }
 import ./scrubmap { Estimate, Mapper, Settings }
 
 pub fn update_and_plan(edit mapper: Mapper, scan: Scan, wheels: Motion) -> (Estimate, Plan) {
@@ -31,6 +32,36 @@ pub fn update_and_plan(edit mapper: Mapper, scan: Scan, wheels: Motion) -> (Esti
 
   estimate = mapper.update(scan, wheels)
   (estimate, mapper.plan())
+}
+
+pub fn update_and_ask(
+  edit mapper: Mapper,
+  scan: Scan,
+  wheels: Motion,
+  position: Point,
+  slack: F64,
+) -> (Estimate, Directions) {
+  // The robot never stops short, or parks where it only seems to be.
+  claim if succeeds {
+    (result.1 is :arrived)
+      == (not result.0.is_lost and is_near_enough(position, slack, result.0.pose.position().cell()))
+  }
+
+  // A route starts where the robot was told that it is, and keeps the body off all that the scan
+  // hit.
+  claim if succeeds and result is (estimate, :route(cells)) {
+    cells[0] == estimate.pose.position().cell() and every index in 0..scan.ranges.size {
+      if scan.is_hit(index) {
+        hit = scan.hit_at(index).end_from(estimate.pose).cell()
+        every cell in cells {
+          not can_overlap(mapper.radius(), hit.x - cell.x, hit.y - cell.y)
+        }
+      }
+    }
+  }
+
+  estimate = mapper.update(scan, wheels)
+  (estimate, mapper.route_to(position, slack))
 }
 
 // Saves a map, and starts a new night from those bytes.

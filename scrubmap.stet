@@ -3,7 +3,7 @@
 // facing along x, with y to its left.
 
 import math { tau }
-import ./geometry { Area, Cell, Ground, Motion, Point, Pose, normalized }
+import ./geometry { Area, Cell, Ground, Motion, Point, Pose, max_distance, normalized }
 import ./mapping/filter { Filter }
 import ./mapping/placing { is_borne_out }
 import ./mapping/scan { Scan }
@@ -12,14 +12,13 @@ import ./planning/directions { Directions, directions }
 import ./planning/looks { Looks }
 import ./planning/planner { Plan }
 import ./planning/ranking { Visits }
-import ./planning/rules { fits, is_cut_off, is_fully_explored, is_good_route }
+import ./planning/rules {
+  can_get_near, fits, is_cut_off, is_fully_explored, is_good_route, is_near_enough, is_safe_route,
+}
 import ./planning/survey { survey }
 import ./planning/target { Target, max_slack }
 import ./raster { Raster }
 import ./saved_map { SavedMap }
-
-// How far from its start the robot may go along each axis, in meters. It bounds the map's memory.
-export const max_distance: F64 = 200.0
 
 pub type Refusal =
   // One of the scan's angles, or its `max_range`, is out of range.
@@ -264,6 +263,35 @@ export fn Mapper.plan(self) -> Plan {
 // cell is near enough if it holds the position, or its center is within `slack` meters of it. A
 // route is for the map as it is now, so ask again as the robot drives.
 export fn Mapper.route_to(self, position: Point, slack: F64) -> Directions fails BadTarget {
+  spec chart = @chart()
+  spec radius = @footprint.radius
+
+  claim succeeds
+    == (position.x.abs() <= 200.0 and position.y.abs() <= 200.0 and 0.0 <= slack <= 2.0)
+
+  // A route is as safe as a plan's, and ends near enough.
+  claim if succeeds and result is :route(cells) {
+    is_safe_route(cells, chart, @in_view, radius, @cell())
+      and is_near_enough(position, slack, cells[cells.size - 1])
+  }
+
+  // Each other answer is given just when it's the first that's true.
+  claim if succeeds {
+    if @filter.is_lost {
+      result is :lost
+    } else if is_near_enough(position, slack, @cell()) {
+      result is :arrived
+    } else if not fits(chart, radius, @cell()) {
+      result is :cramped
+    } else if not can_get_near(chart, radius, @cell(), position, slack) {
+      result is :no_route
+    } else if not can_get_near(chart.with_blocked(@in_view), radius, @cell(), position, slack) {
+      result is :wait
+    } else {
+      result is :route(_)
+    }
+  }
+
   if not [position.x, position.y, slack].all(n => n.is_finite()) { fail :not_finite }
   if not is_within_limit(position) { fail :too_far }
   if not 0.0 <= slack <= max_slack { fail :bad_slack }

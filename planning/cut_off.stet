@@ -101,7 +101,7 @@ fn cut_off_cells(chart: Chart, reach: Search, radius: Radius) -> Raster<Bool> {
   is_cut_off
 }
 
-spec fn is_on_rim(reach: Search, cell: Cell) -> Bool {
+pub spec fn is_on_rim(reach: Search, cell: Cell) -> Bool {
   reach.reaches(cell) and any side: Cell {
     (side.x - cell.x).abs() + (side.y - cell.y).abs() == 1 and not reach.reaches(side)
   }
@@ -128,6 +128,7 @@ proof fn rim_is_nearest(reach: Search, radius: Int, cell: Cell, from: Cell) {
 
 // Returns the cells that the robot can reach, and that have a side against one that it can't.
 pub fn rim_of(chart: Chart, reach: Search) -> List<Cell> {
+  claim every cell in result { reach.reaches(cell) }
   claim every cell: Cell {
     if chart.grounds.area.has(cell) and is_on_rim(reach, cell) { result.has(cell) }
   }

@@ -3,6 +3,7 @@
 import ../geometry { Cell }
 import ./chart { Chart, Footprint }
 import ./flood { has_way }
+import ./rules { blocking_only_narrows, can_get_near, fits, is_near_enough, is_safe_route }
 import ./search { Search, search }
 import ./target { Target }
 import ./tolls { tolls_for }
@@ -35,11 +36,33 @@ pub fn directions(
   start: Cell,
   target: Target,
 ) -> Directions {
+  spec radius = footprint.radius
+  spec position = target.position
+  spec slack = target.slack
+
+  claim if result is :route(cells) {
+    is_safe_route(cells, chart, in_view, radius, start)
+      and is_near_enough(position, slack, cells[cells.size - 1])
+  }
+
+  claim if is_near_enough(position, slack, start) {
+    result is :arrived
+  } else if not fits(chart, radius, start) {
+    result is :cramped
+  } else if not can_get_near(chart, radius, start, position, slack) {
+    result is :no_route
+  } else if not can_get_near(chart.with_blocked(in_view), radius, start, position, slack) {
+    result is :wait
+  } else {
+    result is :route(_)
+  }
+
   if target.is_near(start) { return :arrived }
   if chart.room_at(start, footprint) != :open { return :cramped }
-  if target.cells().all(cell => chart.room_at(cell, footprint) != :open) { return :no_route }
+  if not has_room_near(chart, footprint, target) { return :no_route }
 
   obstructed = chart.with_blocked(in_view)
+  proof blocking_only_narrows(chart, obstructed, in_view, radius, start)
   reach = search(obstructed, footprint, tolls_for(obstructed, footprint.radius), start)
   if reach is some(found) and cheapest_end(found, target) is some(end) {
     return :route(found.route_to(end))
@@ -48,7 +71,25 @@ pub fn directions(
   if has_way(chart, footprint, start, target, reach) { :wait } else { :no_route }
 }
 
+fn has_room_near(chart: Chart, footprint: Footprint, target: Target) -> Bool {
+  claim result or every cell: Cell {
+    if is_near_enough(target.position, target.slack, cell) {
+      not fits(chart, footprint.radius, cell)
+    }
+  }
+
+  target.cells().any(cell => chart.room_at(cell, footprint) == :open)
+}
+
 fn cheapest_end(found: Search, target: Target) -> Cell? {
+  claim if result is some(end) {
+    found.reaches(end) and is_near_enough(target.position, target.slack, end)
+  } else {
+    every cell: Cell {
+      not (found.reaches(cell) and is_near_enough(target.position, target.slack, cell))
+    }
+  }
+
   ends = target.cells().filter_map(cell => found.cost_to(cell).map(cost => (cost, cell)))
   ends.min_by(end => end.0).map(end => end.1)
 }

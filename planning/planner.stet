@@ -6,7 +6,7 @@ import ./cut_off { CutOffPatch }
 import ./looks { Looks }
 import ./ranking { Visits, rank }
 import ./rules {
-  fits, is_at_edge, is_clear_of, is_fully_explored, is_good_route, is_within_2_m, might_fit,
+  blocking_only_narrows, fits, is_at_edge, is_fully_explored, is_good_route, is_within_2_m,
 }
 import ./search { Search, search }
 import ./survey { survey }
@@ -123,36 +123,4 @@ fn best_routes(found: Search, visits: Visits) -> List<Route> {
     cells: found.route_to(destination.edge.cell),
     edge_width: F64(destination.size) * cell_size,
   })
-}
-
-// What the search finds with `in_view` blocked is true of the chart without it too.
-proof fn blocking_only_narrows(
-  chart: Chart,
-  obstructed: Chart,
-  in_view: [Cell],
-  radius: Int,
-  start: Cell,
-) {
-  require every cell: Cell {
-    obstructed.ground(cell) == chart.ground(cell) or obstructed.ground(cell) == :blocked
-  }
-
-  require every cell in in_view { obstructed.ground(cell) != :open }
-  claim every cell: Cell {
-    if fits(obstructed, radius, cell) {
-      fits(chart, radius, cell) and is_clear_of(in_view, radius, cell)
-    }
-  }
-
-  claim every cell: Cell {
-    if is_at_edge(obstructed, radius, cell) { is_at_edge(chart, radius, cell) }
-  }
-
-  claim if is_fully_explored(chart, radius, start) { is_fully_explored(obstructed, radius, start) }
-
-  prove every cell: Cell {
-    if might_fit(obstructed, radius, cell) {
-      might_fit(chart, radius, cell) and fits(chart, radius, cell) == fits(obstructed, radius, cell)
-    }
-  }
 }

@@ -1,6 +1,6 @@
 // What the planner's claims mean. None of this is built, and it calls none of the planner's code.
 
-import ../geometry { Cell }
+import ../geometry { Cell, Point }
 import ./chart { Chart }
 
 // Returns the millimeters between the nearest sides of two columns, or two rows, that are `offset`
@@ -73,7 +73,20 @@ pub spec fn is_at_edge(chart: Chart, radius: Int, cell: Cell) -> Bool {
 }
 
 // A route that the robot may be sent on: from where it is, on open floor all the way, and clear of
-// each cell in `in_view`. It ends at an edge, unless there's none left.
+// each cell in `in_view`.
+pub spec fn is_safe_route(
+  cells: [Cell],
+  chart: Chart,
+  in_view: [Cell],
+  radius: Int,
+  start: Cell,
+) -> Bool {
+  is_walk(cells, start) and every cell in cells {
+    fits(chart, radius, cell) and is_clear_of(in_view, radius, cell)
+  }
+}
+
+// A route for exploring also ends at an edge, unless there's none left.
 pub spec fn is_good_route(
   cells: [Cell],
   chart: Chart,
@@ -81,12 +94,9 @@ pub spec fn is_good_route(
   radius: Int,
   start: Cell,
 ) -> Bool {
-  is_walk(cells, start)
+  is_safe_route(cells, chart, in_view, radius, start)
     and (is_at_edge(chart, radius, cells[cells.size - 1])
       or is_fully_explored(chart, radius, start))
-    and every cell in cells {
-      fits(chart, radius, cell) and is_clear_of(in_view, radius, cell)
-    }
 }
 
 pub spec fn is_clear_of(cells: [Cell], radius: Int, center: Cell) -> Bool {
@@ -110,10 +120,31 @@ pub spec fn is_fully_explored(chart: Chart, radius: Int, start: Cell) -> Bool {
 
 // The robot can be driven from `start` to `end`, on known open floor all the way.
 pub spec fn can_reach(chart: Chart, radius: Int, start: Cell, end: Cell) -> Bool {
+  claim if result { fits(chart, radius, start) and fits(chart, radius, end) }
+
   any walk: Walk {
     is_walk(walk.cells, start)
       and walk.cells[walk.cells.size - 1] == end
       and every cell in walk.cells { fits(chart, radius, cell) }
+  }
+}
+
+// The cell holds the position, or its center is within the slack of it, give or take a nanometer.
+pub spec fn is_near_enough(position: Point, slack: F64, cell: Cell) -> Bool {
+  dx = F64(cell.x) * 0.1 - position.x
+  dy = F64(cell.y) * 0.1 - position.y
+  cell == position.cell() or (dx * dx + dy * dy).sqrt() <= slack + 1e-9
+}
+
+pub spec fn can_get_near(
+  chart: Chart,
+  radius: Int,
+  start: Cell,
+  position: Point,
+  slack: F64,
+) -> Bool {
+  any end: Cell {
+    is_near_enough(position, slack, end) and can_reach(chart, radius, start, end)
   }
 }
 
@@ -183,4 +214,40 @@ proof fn stays_on_open_floor(chart: Chart, radius: Int, start: Cell, walk: Walk)
   require is_fully_explored(chart, radius, start), is_walk(walk.cells, start)
   require every cell in walk.cells { might_fit(chart, radius, cell) }
   claim every cell in walk.cells { fits(chart, radius, cell) }
+}
+
+// What the search finds with `in_view` blocked is true of the chart without it too.
+pub proof fn blocking_only_narrows(
+  chart: Chart,
+  obstructed: Chart,
+  in_view: [Cell],
+  radius: Int,
+  start: Cell,
+) {
+  require every cell: Cell {
+    obstructed.ground(cell) == chart.ground(cell) or obstructed.ground(cell) == :blocked
+  }
+
+  require every cell in in_view { obstructed.ground(cell) != :open }
+  claim every cell: Cell {
+    if fits(obstructed, radius, cell) {
+      fits(chart, radius, cell) and is_clear_of(in_view, radius, cell)
+    }
+  }
+
+  claim every cell: Cell {
+    if is_at_edge(obstructed, radius, cell) { is_at_edge(chart, radius, cell) }
+  }
+
+  claim every cell: Cell {
+    if can_reach(obstructed, radius, start, cell) { can_reach(chart, radius, start, cell) }
+  }
+
+  claim if is_fully_explored(chart, radius, start) { is_fully_explored(obstructed, radius, start) }
+
+  prove every cell: Cell {
+    if might_fit(obstructed, radius, cell) {
+      might_fit(chart, radius, cell) and fits(chart, radius, cell) == fits(obstructed, radius, cell)
+    }
+  }
 }

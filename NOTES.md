@@ -78,8 +78,6 @@
   step that's off by over a quarter is left out.
 - A route can lead beyond 200 m, where scans are refused.
 - A center that's exactly the slack away is near enough. A nanometer is allowed for rounding.
-- A robot that's near enough has arrived, even where its body has no room.
-- The slack is measured in a straight line, so a route can end across a shelf or a wall from the position.
 - When a route is asked for, a number that isn't finite is reported first, then a position that's too
   far, and then a slack that's out of range. Those are refused even while the robot is lost.
 - The map and the position are those of the likeliest particle, so both can shift when a lap closes.

@@ -1,8 +1,8 @@
 # scrubmap
 
 A library, called from C, that maps a floor from a scrubbing robot's noisy range scans, tracks the
-robot with a particle filter, and returns routes to the unexplored edges most worth visiting. The
-map can be kept from night to night.
+robot with a particle filter, and returns routes to the unexplored edges most worth visiting, or
+back to the dock. The map can be kept from night to night.
 
 ## Try it
 
@@ -30,11 +30,12 @@ closet, that's listed by its place in the store, as in `Cut off: 3.02 square met
 | `--stocked` | Puts goods on the shelves. Each half meter is set back by up to 13.5 cm, in a pattern that repeats |
 | `--random-goods` | Sets each face of each half meter back by its own amount, from 0 to 15 cm |
 | `--no-cross-aisles` | Leaves each row in one piece, 9 m shorter than the store is wide |
-| `--save FILE` | Saves the map at the night's end |
+| `--go-home` | Once the map is finished, drives back to the start with a slack of 0.3 m, and prints how far from there the robot really ended |
+| `--save FILE` | Saves the map at the night's end, after any drive home |
 | `--load FILE` | Starts from a map that was saved with the same seed and size |
 
 If a file can't be read or written, or is refused, the demo says why and exits with 2. If 100 scans don't
-bear a loaded map out, it gives up and exits with 1.
+bear a loaded map out, it gives up and exits with 1. It also says so and exits with 1 if it can't get home.
 
 ## Call it
 
@@ -110,6 +111,54 @@ When the robot has stayed in one place for 16 scans, one update also takes up to
 whether a look should begin, and then at longer intervals of up to 128 scans. A 100 by 60 m store took
 about 80 MB. Running out of memory aborts the process, unless the call is inside `scrubmap_TRY`.
 
+## Go home
+
+`Mapper_route_to` gives the cheapest route to any position on the map, such as the dock or a spill,
+whether or not the map is finished. A cell is near enough if it holds the position, or its center is within
+the slack of it, which can be from 0 to 2 m.
+
+```c
+// Returns true once the robot is by the dock. Each of the three moves hands its scans to Mapper_update.
+bool go_home(scrubmap_Mapper *mapper) {
+  scrubmap_Point dock = {0, 0};
+  while (has_battery()) {
+    scrubmap_DirectionsOrBadTarget answer = scrubmap_Mapper_route_to(mapper, &dock, 0.3);
+    if (answer.kind != scrubmap_DirectionsOrBadTarget_ok) return false;
+    switch (answer.ok.kind) {
+      case scrubmap_Directions_arrived: return true;
+      case scrubmap_Directions_route: drive_a_few_steps(mapper, answer.ok.route); break;
+      case scrubmap_Directions_wait:
+      case scrubmap_Directions_lost: turn_on_the_spot(mapper); break;
+      case scrubmap_Directions_cramped: edge_away(mapper); break;
+      case scrubmap_Directions_no_route: return false;
+    }
+    scrubmap_drop_Directions(&answer.ok);  // Only a route holds memory.
+  }
+  return false;
+}
+```
+
+The answer is the first of these that's true:
+
+| Answer | It means | The firmware should |
+|-|-|-|
+| `lost` | The latest scan doesn't fit the map, or none has yet borne out a load or a placing | Turn and scan again, as for a plan |
+| `arrived` | The robot's cell is near enough | Stop |
+| `cramped` | The robot isn't on enough known open floor | Scan again, turn or edge away |
+| `no_route` | No known open floor that's wide enough leads near enough | Give up, allow more slack, or explore if the map isn't finished |
+| `wait` | The map has a way, but something in the latest scan closes it, if only dust | Scan again |
+| `route` | Here are its cells, in the same form as an exploring route's | Follow it, and ask again soon |
+
+A number that isn't finite, a position beyond 200 m or a slack that's out of range is refused, as
+`not_finite`, `too_far` or `bad_slack`.
+
+The body has to fit where a route ends, so give a position that's against a wall a slack of at least the
+body's radius and 0.3 m. Arriving says nothing of the heading, and a load expects the robot within 0.3 m
+and 0.3 radians of how it first stood. So the firmware does the docking itself, or places the robot after
+the load.
+
+At worst, a call takes about as long as a plan with nothing in its way, or half of one on a finished map.
+
 ## Keep the map
 
 ```c
@@ -153,11 +202,18 @@ The scan that finds the pose takes about 250 ms.
 These are about the map as the library has it, and where it believes the robot is. They cover every
 call that returns.
 
-- **Routes are safe.** Each one starts in the cell of the pose that the latest update returned, and has
+- **Exploring routes are safe.** Each one starts in the cell of the pose that the latest update returned, and has
   no jumps. It ends at an unexplored edge, or once none is left, within 2 m of a way that needs a look.
   Wherever in a route's cells the robot's center is, its whole body is on cells that the map calls open,
   and on none that the latest scan hit, however far away. The trigonometry that places a hit is only
   tested.
+- **A route to a position is just as safe, and ends near enough.** It too starts in the robot's cell and
+  has no jumps. Asking changes nothing, since the call can only read the mapper. That the route is the
+  cheapest, and that only its last cell is near enough, are only tested.
+- **The robot gets a route to a position whenever it has one,** with room counted in whole cells. The
+  answer is always the first that's true in the table above, so nothing that's only in the latest scan
+  makes it give up. The call is refused exactly when a number is out of range or isn't finite. Which
+  reason a refusal gives is only tested.
 - **Finished means finished.** The plan is `finished` exactly when the robot isn't lost, has room where
   it stands, couldn't get any part of itself onto an unknown cell, even if all of them were open, and
   has had a look at each way that was found. Every listed patch has at least one way, and a look from
@@ -203,6 +259,8 @@ call that returns.
 - That a placed robot finds its pose in a restocked store, that walls stay put from night to night, and
   that a shut door gets its fresh look. slow/kept_maps.sh and slow/restocking.sh try those, and the
   rates are under Limits.
+- That a robot that follows routes really gets to the dock or a spill without touching anything, on a
+  finished, unfinished or restocked map. slow/routes.sh tries that from 8 headings.
 - That routes are the cheapest and are ranked well, that exploring comes to an end, and that no input
   makes a call panic, including the bytes for a load.
 
@@ -260,6 +318,16 @@ there for hundreds of scans. With 1 cm of noise, the drawn tests meet it on a fe
   readings don't count at all.
 - Someone who was drawn where they close no way gets no look. They stay on the map until the robot
   happens to see through the place.
+
+### Going home
+On 40 of the demo's nights, in stores of up to 30 by 20 m, the robot always got home, and really ended
+0.24 to 0.35 m from where it began.
+
+Someone who stands in the only way for 7 scans is on the map, and `wait` becomes `no_route`. That lasts
+until the robot has seen through the place, for up to 20 scans, and it isn't sent there to look. Firmware
+with battery to spare can go on scanning and asking.
+
+The slack is measured in a straight line, so a large one can end a route in the next aisle.
 
 ### Shoves
 The robot was moved in an aisle of a 20 by 14 m store, with its wheels reporting nothing. Each kind of
@@ -322,5 +390,5 @@ and be out by as much until other walls come into view. After shelves have been 
 | scrubmap.stet | What C calls |
 | saved_map.stet | The bytes that a map is saved as. saved/ records their types, so that old maps go on loading |
 | mapping/ | Scans, the grid, alignment, shoves, placing and the particle filter |
-| planning/ | The search for edges and their ranking, floor that's cut off, and second looks. rules.stet defines the words in the claims |
+| planning/ | The search for edges and their ranking, floor that's cut off, second looks, and routes to a position. rules.stet defines the words in the claims |
 | hosts/c/ | The simulated store and robot, the driving, the printout and the C tests |

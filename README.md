@@ -199,46 +199,44 @@ load. After a load or a placing, each particle keeps two maps, so an update take
 The scan that finds the pose takes about 250 ms.
 
 ## What's proved
-These are about the map as the library has it, and where it believes the robot is. They cover every
-call that returns.
+These rules hold for every call that returns. They're about the library's map, and where it believes the
+robot is. Either can be wrong without the robot being lost (see Limits and REVIEWS.md).
 
-- **Exploring routes are safe.** Each one starts in the cell of the pose that the latest update returned, and has
-  no jumps. It ends at an unexplored edge, or once none is left, within 2 m of a way that needs a look.
-  Wherever in a route's cells the robot's center is, its whole body is on cells that the map calls open,
-  and on none that the latest scan hit, however far away. The trigonometry that places a hit is only
-  tested.
-- **A route to a position is just as safe, and ends near enough.** It too starts in the robot's cell and
-  has no jumps. Asking changes nothing, since the call can only read the mapper. That the route is the
-  cheapest, and that only its last cell is near enough, are only tested.
-- **The robot gets a route to a position whenever it has one,** with room counted in whole cells. The
-  answer is always the first that's true in the table above, so nothing that's only in the latest scan
-  makes it give up. The call is refused exactly when a number is out of range or isn't finite. Which
-  reason a refusal gives is only tested.
-- **Finished means finished.** The plan is `finished` exactly when the robot isn't lost, has room where
-  it stands, couldn't get any part of itself onto an unknown cell, even if all of them were open, and
-  has had a look at each way that was found. Every listed patch has at least one way, and a look from
-  within 2 m of each. Finding the patches and their ways is only tested. Room is counted in whole cells,
-  so a gap with less than 10 to 30 cm to spare on the map counts as closed. A real doorway needs more
-  (see Limits).
-- **A look only begins once no edge remains,** and one that has ended stays ended all night. Scans
-  that are refused, or taken while the robot is lost, are no part of it. That it's long enough for something
-  to fade, and that it ends, are only tested.
-- **The cell that's given for a patch is cut off.** Where no floor is cut off, there's no look, and the
-  map is finished as soon as no edge remains. The areas, and that no patch is left out, are only tested.
-- **A refused scan changes nothing.** Which scans are refused is only tested.
-- **A robot that's lost is sent nowhere, and its scan doesn't change the map,** nor any other
-  particle's. Noticing that it's lost, and that it's been put back, is only tested.
+"The latest scan" is the last one that wasn't refused, even if it had no readings. Room is counted in whole
+cells, so a gap has to be 10 to 30 cm wider than the body on the map, and a real doorway needs more.
+
+- **Every route is safe on the map.** It starts in the cell of the pose that the latest update returned, and
+  has no jumps. Wherever in its cells the robot's center is, the whole body is on open cells, and on none
+  that the latest scan hit. Working out where a beam's hit lies is only tested.
+- **An exploring route ends at an unexplored edge,** or once none is left, within 2 m of a closed way that
+  needs a second look.
+- **A route to a position ends near enough,** and asking for one changes nothing. That it's the cheapest,
+  and that only its last cell is near enough, are only tested.
+- **`Mapper_route_to` gives the first answer that's true** in the table under Go home. So it only says
+  `no_route` when the map itself has no way.
+- **The plan is `finished` exactly when** the robot isn't lost, has room where it stands, can reach no
+  unexplored edge, and has a second look on record for each closed way that was found. Every listed patch
+  has at least one such way.
+- **The cell that's given for a patch is cut off.** Where no floor is cut off, the map is finished as soon as
+  no edge remains. Finding every patch, its area and the ways to it is only tested.
+- **A second look only begins once no edge remains,** and one that has ended stays on record all night.
+  Scans that are taken while the robot is lost are no part of it. The rest is only tested: that the robot
+  is sent to look, that it stays within 2 m of the way for long enough for something to fade, and that
+  it's then done with that way.
+- **A refused scan or placing changes nothing.** Which scans are refused is only tested.
+- **A placing, or a request for a route, is refused exactly when** a number is out of range or isn't
+  finite. Which reason it gives is only tested.
+- **A robot that's lost is sent nowhere, and its scans don't change the map.** Noticing that it's lost, and
+  that it's been put back, is only tested.
 - **A saved map comes back exactly, or is refused.** If the bytes that a save returned load, with any
   settings, every cell has the ground and the chance that it had. That they do load, that damaged ones
-  don't, and that the robot's trail is kept, are only tested.
-- **After a load or a placing, the robot is sent nowhere and the map doesn't change** until a scan has
-  borne out its pose. Each pose that's found is checked by that rule. That the rule lets right places
-  through, and not wrong ones, is only tested.
-- **A placing is refused exactly when** a number isn't finite or the position is beyond 200 m, and then
-  it changes nothing. Otherwise it keeps the looks that have ended, and stops one that's under way. A
-  load begins with no looks and no visits.
-- **Each scan counts as a visit** to the square meter that the robot is in. That this lowers an edge's
-  rank is only tested.
+  don't, and that they keep where the robot has driven, are only tested.
+- **After a load or a placing, the robot is lost until a scan bears out its pose.** That's checked on every
+  call, by how well the scan matches the map. That the check passes right places is only tested, and it
+  passes some wrong ones (see Limits).
+- **Placing keeps the looks that have ended,** and stops one that's under way. A load begins with none.
+- **Each scan that isn't refused counts as a visit** to the square meter that the robot is in, and a load
+  begins with no visits. That visits lower an edge's rank is only tested.
 
 ## What's only tested
 - That the map and the position match the real floor, and that one wall is still one wall after a lap.

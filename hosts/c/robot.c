@@ -75,7 +75,7 @@ static double measure(Robot *robot, double angle) {
   double luck = uniform(&robot->random_state);
   if (luck < 0.01) return NAN;
   if (luck < 0.012) return fmin(range, robot->sensor.max_range) * uniform(&robot->random_state);
-  return range + 0.02 * normal(robot);
+  return robot->sensor.is_dead ? NAN : range + 0.02 * normal(robot);
 }
 
 // Dust stops only one beam, so this goes by pairs of them.

@@ -12,6 +12,7 @@ typedef struct {
   double max_range;      // In meters.
   double field_of_view;  // In degrees, with one beam for each.
   bool is_clockwise;
+  bool is_dead;  // Only dust gives a reading.
 } Sensor;
 
 typedef struct Robot {

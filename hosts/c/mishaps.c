@@ -1,0 +1,111 @@
+// Tests of what can befall the robot in a store that it has mapped, through the library's C interface.
+#include <math.h>
+#include <stdio.h>
+#include <sys/wait.h>
+#include <unistd.h>
+
+#include "driver.h"
+#include "expect.h"
+#include "report.h"
+#include "three_rows.h"
+
+enum { SCANS_TO_FIND = 20, MAX_SCANS = 4000 };
+
+// On the map, which is where the first night began.
+static const scrubmap_Point dock = {0, 0};
+
+static void drive_into_the_aisle(Robot *robot, double x) {
+  EXPECT(drive_to(robot, robot_to_map(robot, x, 5.15), 0.3, MAX_SCANS));
+}
+
+static void expect_to_get_home(Robot *robot) {
+  EXPECT(drive_to(robot, dock, 0.3, MAX_SCANS) && robot->least_clearance > 0);
+  EXPECT(hypot(robot->truth.x - robot->start.x, robot->truth.y - robot->start.y) < 0.5);
+}
+
+// The latest update, the plan and the route home all have to agree.
+static bool is_lost(const Robot *robot) {
+  scrubmap_Plan plan = scrubmap_Mapper_plan(&robot->mapper);
+  scrubmap_Directions home = scrubmap_Mapper_route_to(&robot->mapper, &dock, 0.3).ok;
+  EXPECT((plan.kind == scrubmap_Plan_lost) == robot->is_lost);
+  EXPECT((home.kind == scrubmap_Directions_lost) == robot->is_lost);
+  scrubmap_drop_Plan(&plan);
+  scrubmap_drop_Directions(&home);
+  return robot->is_lost;
+}
+
+static int blind_count;
+
+static void expect_lost_from_the_third_scan(Robot *robot) { EXPECT(is_lost(robot) == (++blind_count >= 3)); }
+
+static void set_off_home_blind(Robot *robot, Sensor broken) {
+  drive_into_the_aisle(robot, 15);
+  robot->sensor = broken;
+  robot->after_scan = expect_lost_from_the_third_scan;
+  EXPECT(!drive_to(robot, dock, 0.3, robot->scan_count + 300));
+  EXPECT(blind_count >= 300 && robot->least_clearance > 0);
+}
+
+static void a_dead_sensor_stops_the_robot(Robot *robot) {
+  set_off_home_blind(robot, (Sensor){.max_range = 8, .field_of_view = 360, .is_dead = true});
+}
+
+static void scans_with_no_beams_stop_the_robot(Robot *robot) { set_off_home_blind(robot, (Sensor){.max_range = 8}); }
+
+static void it_carries_on_when_the_sensor_comes_back(Robot *robot) {
+  drive_into_the_aisle(robot, 15);
+  robot->sensor.is_dead = true;
+  for (int i = 0; i < 10; i++) {
+    robot_step(robot, 0.3, 0);
+    expect_lost_from_the_third_scan(robot);
+  }
+  robot->sensor.is_dead = false;
+  EXPECT(get_bearings(robot, SCANS_TO_FIND));
+  expect_to_get_home(robot);
+}
+
+static void a_new_robot_can_wait_for_its_sensor_to_start(Robot *earlier) {
+  Sensor starting = {.max_range = 8, .field_of_view = 360, .is_dead = true};
+  Robot robot = robot_new_at(earlier->store, starting, earlier->settings.seed, earlier->start);
+  while (robot.scan_count < 10) robot_step(&robot, 0, 0);
+  EXPECT(is_lost(&robot));
+  robot.sensor.is_dead = false;
+  EXPECT(explore(&robot, MAX_SCANS) && robot.lost_count == 8 && robot.least_clearance > 0);
+  EXPECT(compare_with_truth(&robot).doubled_walls == 0);
+  robot_free(&robot);
+}
+
+static const struct {
+  const char *name;
+  void (*test)(Robot *robot);
+} tests[] = {
+  {"dead-sensor", a_dead_sensor_stops_the_robot},
+  {"no-beams", scans_with_no_beams_stop_the_robot},
+  {"sensor-returns", it_carries_on_when_the_sensor_comes_back},
+  {"late-sensor", a_new_robot_can_wait_for_its_sensor_to_start},
+};
+
+// Runs every test from one heading. Exploring takes most of the time, so it's done once, and each test
+// gets a copy of the process.
+int main(int argc, char **argv) {
+  if (argc != 2) return 2;
+  int run = atoi(argv[1]);
+  Store store = three_rows(run);
+  Robot robot = robot_at_dock(&store, run);
+  EXPECT(explore(&robot, MAX_SCANS) && robot.lost_count == 0);
+
+  bool has_failed = false;
+  for (size_t i = 0; i < sizeof tests / sizeof *tests; i++) {
+    if (fork() == 0) {
+      tests[i].test(&robot);
+      return 0;
+    }
+    int status;
+    EXPECT(wait(&status) > 0);
+    printf("%s, run %d: %s\n", tests[i].name, run, status == 0 ? "passed" : "FAILED");
+    fflush(stdout);
+    has_failed |= status != 0;
+  }
+  robot_free(&robot);
+  return has_failed;
+}

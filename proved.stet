@@ -64,6 +64,24 @@ pub fn update_and_ask(
   (estimate, mapper.route_to(position, slack))
 }
 
+pub fn update_three_times(
+  edit mapper: Mapper,
+  scans: (Scan, Scan, Scan),
+  wheels: (Motion, Motion, Motion),
+  position: Point,
+  slack: F64,
+) -> (Estimate, Plan, Directions) {
+  // Whatever came before, a robot whose sensor has gone blind is sent nowhere.
+  claim if succeeds and scans.0.is_blind() and scans.1.is_blind() and scans.2.is_blind() {
+    result.0.is_lost and result.1 is :lost and result.2 is :lost
+  }
+
+  _ = mapper.update(scans.0, wheels.0)
+  _ = mapper.update(scans.1, wheels.1)
+  estimate = mapper.update(scans.2, wheels.2)
+  (estimate, mapper.plan(), mapper.route_to(position, slack))
+}
+
 // Saves a map, and starts a new night from those bytes.
 pub fn save_and_load(mapper: Mapper, settings: Settings) -> Mapper {
   claim if succeeds { result.has_map_of(mapper) }

@@ -39,6 +39,11 @@ pub spec fn Scan.is_hit(self, index: Size) -> Bool {
   index < @ranges.size and 0.0 < @ranges[index] < @max_range
 }
 
+// It has no beams, or under a tenth of them have a reading.
+pub spec fn Scan.is_blind(self) -> Bool {
+  @ranges.is_empty() or 10 * @ranges.count(range => range > 0.0) < @ranges.size
+}
+
 pub spec fn Scan.hit_at(self, index: Size) -> Beam {
   direction = unit_vector(@first_angle + F64(index) * @angle_step)
   Beam { direction, length: @ranges.get(index) else 0.0, is_hit: true }

@@ -25,6 +25,7 @@
 12. A route to a position begins in the robot's cell, has no jumps, and ends near enough: in the cell
     that holds the position, or one whose center is within the slack of it.
 13. Asking for a route changes nothing.
+14. A robot whose sensor has gone blind is sent nowhere.
 
 ## Other rules
 - The body is a circle, with the sensor at its center. A scan is taken as made at one instant, with
@@ -53,6 +54,8 @@
 - Well-known floor is blocked after 7 scans in a row hit it. An obstacle that has gone fades within 20
   scans that see right through where it was, and at least 15 cm beyond.
 - A range of `max_range` or more clears the floor that far. NaN, zero or less is ignored.
+- A blind scan's few readings may all be dust. Routes avoid them, but they aren't drawn, don't move, lose
+  or find the robot, and add nothing to a look. A placing doesn't break a row of blind scans.
 - Routes keep about half a meter between the body and obstacles where there's room, or 0.7 m
   on the way to a second look.
 - Near edges rank above far ones, and wide ones above narrow ones, with distance counting for more. An

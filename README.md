@@ -88,7 +88,12 @@ call, and hosts/c/driver.c handles each kind of plan:
 | `finished` | No edge that the robot can reach is unexplored, and each closed way has had a second look. It lists the floor that's cut off | Stop, and report the list |
 | `wait` | Something that was just seen is in the way | Scan again |
 | `cramped` | The robot isn't on enough known open floor | Scan again, turn or edge away |
-| `lost` | The latest scan doesn't fit the map, or none has yet borne out a load or a placing | Turn and scan again. If that goes on, have it put somewhere known, and place it |
+| `lost` | The latest scan doesn't fit the map, the last three were blind, or none has yet borne out a load or a placing | Stop, turn and scan again. If that goes on, have the sensor seen to, or have it put somewhere known and place it |
+
+A scan is blind if it has no beams, or under a tenth of them have a reading. A beam that met nothing within
+range has one. A refused scan neither counts toward the three nor breaks the row. When readings return, the
+robot carries on unless they contradict the map. Until then only the wheels say which way it faces, so after
+a lot of blind turning it may have to be placed. Stop following a route as soon as an update says `is_lost`.
 
 Someone who stands still is an obstacle until the robot sees that they've gone. So once no edge
 remains, the robot is sent for a second look at whatever closes the way to floor that it has seen.
@@ -142,7 +147,7 @@ The answer is the first of these that's true:
 
 | Answer | It means | The firmware should |
 |-|-|-|
-| `lost` | The latest scan doesn't fit the map, or none has yet borne out a load or a placing | Turn and scan again, as for a plan |
+| `lost` | The latest scan doesn't fit the map, the last three were blind, or none has yet borne out a load or a placing | Turn and scan again, as for a plan |
 | `arrived` | The robot's cell is near enough | Stop |
 | `cramped` | The robot isn't on enough known open floor | Scan again, turn or edge away |
 | `no_route` | No known open floor that's wide enough leads near enough | Give up, allow more slack, or explore if the map isn't finished |
@@ -228,6 +233,8 @@ cells, so a gap has to be 10 to 30 cm wider than the body on the map, and a real
   finite. Which reason it gives is only tested.
 - **A robot that's lost is sent nowhere, and its scans don't change the map.** Noticing that it's lost, and
   that it's been put back, is only tested.
+- **After three blind scans in a row, the robot is lost,** in the update, the plan and any route. That it
+  carries on when readings return is only tested.
 - **A saved map comes back exactly, or is refused.** If the bytes that a save returned load, with any
   settings, every cell has the ground and the chance that it had. That they do load, that damaged ones
   don't, and that they keep where the robot has driven, are only tested.

@@ -65,10 +65,14 @@ pub type BadTarget =
 
 pub data Estimate {
   pose: Pose,
-  // If this is true, the scan contradicted the map, or didn't bear out where the robot was placed.
-  // It wasn't added to the map, and the pose has only followed the robot's own driving and turning.
+  // If this is true, the scan contradicted the map, didn't bear out where the robot was placed, or
+  // was blind like the two before it. It wasn't added to the map, and the pose has only followed
+  // the robot's own driving and turning.
   is_lost: Bool,
 }
+
+// This many blind scans in a row make the robot lost.
+const blind_scans_to_lose = 3
 
 // The map, and where the robot is on it.
 pub type Mapper {
@@ -76,6 +80,8 @@ pub type Mapper {
   footprint: Footprint,
   // The cells where the latest scan hit something.
   in_view: List<Cell> = [],
+  // How many of the latest scans were blind, in a row.
+  blind_count: Size = 0,
   visits: Visits = Visits.new(),
   looks: Looks = Looks.new(),
 }
@@ -141,9 +147,13 @@ export fn Mapper.update(edit self, scan: Scan, wheels: Motion) -> Estimate fails
           and is_borne_out((old self).filter.leader().grid, beams, result.pose))
   }
 
+  claim if succeeds {
+    @blind_count == if scan.is_blind() { old @blind_count + 1 } else { 0 }
+  }
+
   // Plans go by the estimate that the caller was given, and by every hit in this scan.
   claim if succeeds {
-    @cell() == result.pose.position().cell() and @filter.is_lost == result.is_lost
+    @cell() == result.pose.position().cell() and @is_lost() == result.is_lost
   }
 
   claim if succeeds {
@@ -174,16 +184,25 @@ export fn Mapper.update(edit self, scan: Scan, wheels: Motion) -> Estimate fails
   motion = Motion { ..wheels, turn: normalized(wheels.turn) }
   if not is_within_limit(@filter.expected_pose(motion).position()) { fail :too_far }
 
-  @filter.update(beams, motion)
+  // A blind scan's few readings may all be dust, so only routes go by them.
+  is_blind = scan.is_blind()
+  @blind_count = if is_blind { @blind_count + 1 } else { 0 }
+  if is_blind { @filter.follow_wheels(motion) } else { @filter.update(beams, motion) }
+
   pose = @filter.leader().pose
   @in_view = beams.filter(beam => beam.is_hit).map(beam => beam.end_from(pose).cell())
   @visits.add(pose.position().cell())
-  if not @filter.is_lost {
-    @count_toward_look(min(F64(beams.size) * scan.angle_step.abs() / tau, 1.0))
+  if not @is_lost() {
+    share = min(F64(beams.size) * scan.angle_step.abs() / tau, 1.0)
+    @count_toward_look(if is_blind { 0.0 } else { share })
   }
 
-  Estimate { pose, is_lost: @filter.is_lost }
+  Estimate { pose, is_lost: @is_lost() }
 }
+
+// The filter isn't told of blindness, since it takes a scan that bears the map out to find a robot
+// that it has lost. There may be none on a new map.
+fn Mapper.is_lost(self) -> Bool { @filter.is_lost or @blind_count >= blind_scans_to_lose }
 
 fn is_within_limit(position: Point) -> Bool {
   position.x.abs() <= max_distance and position.y.abs() <= max_distance
@@ -234,7 +253,7 @@ export fn Mapper.plan(self) -> Plan {
   // The map is finished just when the robot has room, no edge that it can reach remains, and each
   // way to floor that's cut off has had its look.
   claim (result is :finished(_))
-    == (not @filter.is_lost
+    == (not @is_lost()
       and fits(chart, radius, @cell())
       and is_fully_explored(chart, radius, @cell())
       and every way in survey(chart, @footprint, @cell(), @looks.trail).ways() {
@@ -248,14 +267,14 @@ export fn Mapper.plan(self) -> Plan {
 
   claim if every cell: Cell { not is_cut_off(chart, radius, @cell(), cell) } {
     (result is :finished([]))
-      == (not @filter.is_lost
+      == (not @is_lost()
         and fits(chart, radius, @cell())
         and is_fully_explored(chart, radius, @cell()))
   }
 
-  claim (result is :lost) == @filter.is_lost
+  claim (result is :lost) == @is_lost()
 
-  if @filter.is_lost { return :lost }
+  if @is_lost() { return :lost }
   planner.plan(@chart(), @in_view, @footprint, @cell(), @visits, @looks)
 }
 
@@ -277,7 +296,7 @@ export fn Mapper.route_to(self, position: Point, slack: F64) -> Directions fails
 
   // Each other answer is given just when it's the first that's true.
   claim if succeeds {
-    if @filter.is_lost {
+    if @is_lost() {
       result is :lost
     } else if is_near_enough(position, slack, @cell()) {
       result is :arrived
@@ -296,7 +315,7 @@ export fn Mapper.route_to(self, position: Point, slack: F64) -> Directions fails
   if not is_within_limit(position) { fail :too_far }
   if not 0.0 <= slack <= max_slack { fail :bad_slack }
 
-  if @filter.is_lost { return :lost }
+  if @is_lost() { return :lost }
   directions(@chart(), @in_view, @footprint, @cell(), Target { position, slack })
 }
 

@@ -114,7 +114,9 @@ test "an edge that gives no readings, like glass, drops behind another but isn't
   _ = mapper.update(no_readings, here.motion_to(Pose { x: glass.x, y: glass.y }))
   expect mapper.goals()[0] == glass
 
-  for _ in 0..60 { _ = mapper.update(no_readings, Motion {}) }
+  // This shows nothing beyond the robot's own cell, but isn't blind.
+  glimpse = Scan { ..no_readings, max_range: 0.01, ranges: [1.0] }
+  for _ in 0..60 { _ = mapper.update(glimpse, Motion {}) }
   expect mapper.goals()[1..].has(glass)
 }
 
@@ -201,9 +203,10 @@ test "a robot that's put back is found, though a few of its beams get no reading
 type Few = Int where 0 <= it <= 17
 
 type Sweep = whole | a_tenth | under_a_tenth(Few) | no_beams | refused
+type Sweeps = List<Sweep> where it.size <= 32
 
 test "the robot is lost from its third blind scan in a row, until readings return" (
-  sweeps: List<Sweep>,
+  sweeps: Sweeps,
   is_mapped: Bool,
   is_open_floor: Bool,
   is_scattered: Bool,

@@ -163,6 +163,15 @@ pub fn Filter.update(edit self, beams: [Beam], reported: Motion) {
   for edit particle in @particles { particle.draw(beams, view) }
 }
 
+// Moves the robot when there's no scan to go by.
+pub fn Filter.follow_wheels(edit self, reported: Motion) {
+  claim identical(@leader().grid, (old self).leader().grid)
+
+  wheels = @wheel_scale.applied_to(reported)
+  _ = @compass.measure_turn([], View.new([]), wheels)
+  for edit particle in @particles { particle.pose = particle.pose.after(wheels) }
+}
+
 // Follows a robot that has been placed, until a scan bears the map out near where it should be.
 fn Filter.seek_pose(edit self, beams: [Beam], view: View, wheels: Motion) {
   proved require @is_placed

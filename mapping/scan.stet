@@ -15,7 +15,8 @@ pub data Scan {
   // How far the sensor can see, in meters.
   max_range: F64,
   // What each beam measured, in meters. `max_range` or more says that the way is clear that far.
-  // NaN, zero or less says that the beam measured nothing.
+  // NaN, zero or less says that the beam measured nothing. The scan is blind if it has no beams,
+  // or under a tenth of them measured something.
   ranges: [F64],
 }
 
@@ -39,8 +40,8 @@ pub spec fn Scan.is_hit(self, index: Size) -> Bool {
   index < @ranges.size and 0.0 < @ranges[index] < @max_range
 }
 
-// It has no beams, or under a tenth of them have a reading.
-pub spec fn Scan.is_blind(self) -> Bool {
+// Returns true if it has no beams, or under a tenth of them have a reading.
+pub fn Scan.is_blind(self) -> Bool {
   @ranges.is_empty() or 10 * @ranges.count(range => range > 0.0) < @ranges.size
 }
 

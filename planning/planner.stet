@@ -37,8 +37,9 @@ pub type Plan =
   // The robot is too close to something, or hasn't yet seen the floor all around it. Scan again,
   // turn on the spot or edge away.
   | cramped
-  // The latest scan doesn't fit the map, or none has borne out where the robot was placed, so it
-  // may not be where it seems to be. Turn on the spot and scan again. If that goes on, place it.
+  // The latest scan doesn't fit the map, the last three were blind, or none has borne out where the
+  // robot was placed, so it may not be where it seems to be. Turn on the spot and scan again. If
+  // that goes on, see to the sensor or place it.
   | lost
 
 // `in_view` has the cells where the latest scan hit something. Routes avoid them, whatever the

@@ -26,7 +26,7 @@ static void follow(Robot *robot, scrubmap_CellList route) {
 
     size_t ahead = at + LOOKAHEAD_CELLS < last ? at + LOOKAHEAD_CELLS : last;
     robot_step_toward(robot, scrubmap_center_of(&route.data[ahead]));
-    if (robot->nearest_range < CAUTION_RANGE) return;
+    if (robot->is_lost || robot->nearest_range < CAUTION_RANGE) return;
   }
 }
 

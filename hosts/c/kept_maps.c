@@ -26,13 +26,6 @@ static void tour(Robot *robot) {
 
 static scrubmap_Bytes bytes_of(scrubmap_U8List list) { return (scrubmap_Bytes){list.data, list.size}; }
 
-// Tells the library that the robot is at a pose in the store.
-static void place(Robot *robot, scrubmap_Pose pose) {
-  scrubmap_Point at = robot_to_map(robot, pose.x, pose.y);
-  scrubmap_Pose on_map = {at.x, at.y, pose.heading - robot->start.heading};
-  EXPECT(scrubmap_Mapper_place(&robot->mapper, &on_map).kind == scrubmap_NothingOrBadPlace_ok);
-}
-
 // Returns a pose that's `distance` away in a direction, and turned.
 static scrubmap_Pose beside(scrubmap_Pose pose, double distance, double direction, double turn) {
   return (scrubmap_Pose){pose.x + distance * cos(direction), pose.y + distance * sin(direction), pose.heading + turn};

@@ -75,6 +75,35 @@ static void a_new_robot_can_wait_for_its_sensor_to_start(Robot *earlier) {
   robot_free(&robot);
 }
 
+static void expect_to_be_followed_or_lost(Robot *robot) {
+  EXPECT(robot->is_lost || robot_error(robot) < 0.5);
+  if (robot->is_lost) place(robot, robot->truth);
+  expect_to_get_home(robot);
+  EXPECT(compare_with_truth(robot).doubled_walls == 0);
+}
+
+static void spin_wheels(Robot *robot, double forward, bool is_exact) {
+  drive_into_the_aisle(robot, 12);
+  steer_to(robot, 15, 5.15);
+  robot->sensor.is_exact = is_exact;
+  for (int i = 0; i < 60; i++) robot_scan(robot, (scrubmap_Motion){.forward = forward});
+  robot->sensor.is_exact = false;
+  expect_to_be_followed_or_lost(robot);
+}
+
+static void wheels_that_spin_slowly_are_not_believed(Robot *robot) { spin_wheels(robot, 0.05, true); }
+
+static void wheels_that_spin_fast_are_not_believed(Robot *robot) { spin_wheels(robot, 0.15, false); }
+
+static void a_steady_push_is_noticed(Robot *robot) {
+  drive_into_the_aisle(robot, 12);
+  for (int i = 0; i < 30; i++) {
+    robot->truth.x += 0.1;
+    robot_step(robot, 0, 0);
+  }
+  expect_to_be_followed_or_lost(robot);
+}
+
 static const struct {
   const char *name;
   void (*test)(Robot *robot);
@@ -83,6 +112,9 @@ static const struct {
   {"no-beams", scans_with_no_beams_stop_the_robot},
   {"sensor-returns", it_carries_on_when_the_sensor_comes_back},
   {"late-sensor", a_new_robot_can_wait_for_its_sensor_to_start},
+  {"slow-spin", wheels_that_spin_slowly_are_not_believed},
+  {"fast-spin", wheels_that_spin_fast_are_not_believed},
+  {"push", a_steady_push_is_noticed},
 };
 
 // Runs every test from one heading. Exploring takes most of the time, so it's done once, and each test

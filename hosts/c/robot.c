@@ -72,6 +72,8 @@ static void turn_wheels(Robot *robot, double turn, double forward) {
 // A few beams get no reading, and a few bounce off dust.
 static double measure(Robot *robot, double angle) {
   double range = store_range(robot->store, robot->truth.x, robot->truth.y, robot->truth.heading + angle);
+  if (robot->sensor.is_exact) return range;
+
   double luck = uniform(&robot->random_state);
   if (luck < 0.01) return NAN;
   if (luck < 0.012) return fmin(range, robot->sensor.max_range) * uniform(&robot->random_state);
@@ -102,6 +104,10 @@ static void keep_score(Robot *robot) {
 
 void robot_step(Robot *robot, double turn, double forward) {
   turn_wheels(robot, turn, forward);
+  robot_scan(robot, (scrubmap_Motion){.forward = forward * cos(turn), .left = forward * sin(turn), .turn = turn});
+}
+
+void robot_scan(Robot *robot, scrubmap_Motion wheels) {
   store_move_worker(robot->store, robot->truth.x, robot->truth.y);
 
   double ranges[360];
@@ -114,7 +120,6 @@ void robot_step(Robot *robot, double turn, double forward) {
   };
   for (size_t i = 0; i < scan.ranges.size; i++) ranges[i] = measure(robot, scan.first_angle + i * scan.angle_step);
 
-  scrubmap_Motion wheels = {.forward = forward * cos(turn), .left = forward * sin(turn), .turn = turn};
   scrubmap_EstimateOrRefusal answer = scrubmap_Mapper_update(&robot->mapper, &scan, &wheels);
   if (answer.kind != scrubmap_EstimateOrRefusal_ok) {
     fprintf(stderr, "The library refused a scan, with reason %d.\n", answer.failed);

@@ -12,7 +12,8 @@ typedef struct {
   double max_range;      // In meters.
   double field_of_view;  // In degrees, with one beam for each.
   bool is_clockwise;
-  bool is_dead;  // Only dust gives a reading.
+  bool is_dead;   // Only dust gives a reading.
+  bool is_exact;  // There's no noise or dust, and every beam has a reading.
 } Sensor;
 
 typedef struct Robot {
@@ -49,6 +50,9 @@ bool robot_load(Robot *robot, scrubmap_Bytes stored, scrubmap_BadLoad *reason);
 
 // Turns, then drives, and then scans.
 void robot_step(Robot *robot, double turn, double forward);
+
+// Scans from where the robot is, whatever its wheels report.
+void robot_scan(Robot *robot, scrubmap_Motion wheels);
 
 // Takes one step toward a point on the map, and returns how far away that was.
 double robot_step_toward(Robot *robot, scrubmap_Point target);

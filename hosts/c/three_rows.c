@@ -29,6 +29,12 @@ void begin_next_night(Robot *robot) {
   robot->truth = robot->start;
 }
 
+void place(Robot *robot, scrubmap_Pose pose) {
+  scrubmap_Point at = robot_to_map(robot, pose.x, pose.y);
+  scrubmap_Pose on_map = {at.x, at.y, pose.heading - robot->start.heading};
+  EXPECT(scrubmap_Mapper_place(&robot->mapper, &on_map).kind == scrubmap_NothingOrBadPlace_ok);
+}
+
 void expect_all_floor_open(const Robot *robot) {
   for (double y = 0; y < robot->store->depth; y += 0.1) {
     for (double x = 0; x < robot->store->width; x += 0.1) {

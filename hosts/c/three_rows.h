@@ -18,6 +18,9 @@ Robot robot_at_dock(Store *store, int run);
 // Saves the map and loads it, with the robot where its first night began.
 void begin_next_night(Robot *robot);
 
+// Tells the library that the robot is at a pose in the store.
+void place(Robot *robot, scrubmap_Pose pose);
+
 // The map has to be open wherever the robot could stand.
 void expect_all_floor_open(const Robot *robot);
 

@@ -175,6 +175,34 @@ test "goods that rise in steps, or go in and out, don't bend an aisle" {
   expect is_true_to_the_aisle(drift_down_aisle(left, right, each(false, true), 1))
 }
 
+// In centimeters a scan.
+type Pace = Int where -30 <= it <= 30
+
+test "among goods, the robot is followed or lost, whatever its wheels say" (
+  real: Pace,
+  reported: Pace,
+  is_later_night: Bool,
+  seed: u64,
+) {
+  set_time_limit(120s)
+  floor = stocked_aisle(seed)
+  var sensor = Sensor { max_range: 8.0, noise: 0.02, rng: random.new(seed) }
+  var filter = Filter.new(1, seed), truth = Pose { x: 6.0, heading: 6.3 * sensor.rng.float() }
+  for step in 0..8 {
+    if is_later_night and step == 4 { filter.place(filter.leader().grid, filter.leader().pose) }
+    filter.update(sensor.beams(floor, truth), Motion {})
+  }
+
+  start = truth
+  for _ in 0..20 {
+    wheels = truth.motion_to(Pose { ..truth, x: truth.x + F64(reported) / 100.0 })
+    truth.x += F64(real) / 100.0
+    filter.update(sensor.beams(floor, truth), wheels)
+    error = Pose {}.after(start.motion_to(truth)).motion_to(filter.leader().pose)
+    expect filter.is_lost or error.distance() < 0.5
+  }
+}
+
 // Where along the aisle a pallet is, in decimeters from the robot.
 type Parking = Int where -25 <= it <= 25
 

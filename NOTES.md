@@ -77,6 +77,8 @@
   more than 2 m gone. That scan isn't drawn.
 - Placing keeps only the likeliest particle's map, which is the one that the firmware sees.
 - A saved map that reaches beyond 400 m is refused as damaged. Bad settings are reported before bad bytes.
+- Among goods that show how far the robot has moved, its position stays within 0.5 m whatever its wheels
+  say, or it's lost. One or two things that move don't count as such goods.
 - The wheels' steady error is learned over about the last 40 m for which scans showed the distance. A
   step that's off by over a quarter is left out.
 - A route can lead beyond 200 m, where scans are refused.

@@ -256,6 +256,8 @@ cells, so a gap has to be 10 to 30 cm wider than the body on the map, and a real
 - That the robot finds its pose again after a shove in a stocked aisle, and is lost when it's carried
   further, to a different room or to open floor, until it's put back. A scan that's blank or mostly
   hidden doesn't end that. The sizes are under Limits.
+- That among random goods, the position stays within 0.5 m when the wheels spin or the robot is pushed
+  along, or else the robot is lost. slow/mishaps.sh tries that, and a dead sensor, from 8 headings.
 - That a pallet that comes, goes or is pushed by doesn't make the robot lost, and nor does an ordinary
   night.
 - That a room is mapped if whatever closed its doorway has gone, and listed if that stays or the doorway
@@ -354,6 +356,12 @@ a move along it looks like the far wall coming or going. A half turn, or a move 
 leave the view much as it was. And if a pallet is the only landmark in a plain aisle, pushing it can
 move the robot's position with it. A sensor that sees 240 degrees or less notices a quarter turn, but
 missed 3 m along random goods on 6 runs of 6.
+
+### Spinning wheels and steady pushes
+Among random goods, the scans overrule wheels that are wrong by up to 0.6 m a scan. The position is
+usually out by about 0.1 m before that's noticed, or 0.2 m with goods on one side only. In a plain aisle,
+nothing shows it, so the position follows the wheels and the robot isn't lost. Goods that repeat can be
+matched in the wrong place.
 
 ### Placing
 The robot isn't searched for beyond 0.6 m and 0.6 radians, and a wrong place that looks the same is

@@ -170,6 +170,13 @@ pub inline fn surface_near(grid: Grid, hit: Patch, radius: F64) -> Line? {
   if not has_surface or line.variance_along < least_spread.powi(2) { none } else { line }
 }
 
+// Returns about the square of how many standard deviations a hit is from the surface by it.
+pub fn misfit_of_hit(grid: Grid, hit: Patch) -> F64? {
+  line = try surface_near(grid, hit, hit_radius)
+  gap = line.normal.dot(line.center)
+  (gap / hit_noise).powi(2) / doubt(gap, 1)
+}
+
 // Returns how far in front of the patch the map's surface is. Noise spreads a wall's hits over the
 // cells on both sides of it, so they're all averaged.
 pub fn gap_to_surface(grid: Grid, patch: Patch, reach: Int) -> F64? {

@@ -115,16 +115,24 @@ pub fn Filter.update(edit self, beams: [Beam], reported: Motion) {
   }
 
   gripped = @leader().align_after(view, Move.new(wheels))
-  slip = @leader().find_slip(view, wheels, gripped)
+  var slip = @leader().find_slip(view, wheels, gripped)
   aligned = slip else @leader().pose.motion_to(gripped.pose)
-  shove = @find_shove(view, wheels, aligned)
+  var shove = @find_shove(view, wheels, aligned)
   likely = if @is_lost { wheels } else { shove else slip else wheels }
-  measured = @compass.measure_turn(beams, view, likely)
-  turn = @trusted_turn(measured, shove else aligned)
+  slide = @find_slide(view, wheels, shove else aligned)
+
+  // A particle gains by doing without a slip or a shove, so those that lagged would take over.
+  if slide is not none {
+    slip = none
+    shove = none
+  }
+
+  measured = @compass.measure_turn(beams, view, slide else likely)
+  turn = @trusted_turn(measured, slide else shove else aligned)
   var steps = List<Step>()
   for index, particle in @particles {
     // The leader keeps to the likeliest path, and the others try what else could have happened.
-    move = Move.new(wheels, turn)
+    move = Move.new(slide else wheels, turn)
     tried = if index == @leader_index { move } else { move.jittered(edit @rng) }
     var step = particle.propose(view, tried, slip.map(motion => Move.new(motion, turn)))
     if shove is some(motion) {
@@ -146,7 +154,7 @@ pub fn Filter.update(edit self, beams: [Beam], reported: Motion) {
   }
 
   @hold_to_anchor(edit steps, beams, view, wheels)
-  if slip is none and shove is none {
+  if slip is none and shove is none and slide is none {
     @learn_wheel_scale(view, steps[@leader_index].alignment.pose, wheels)
   }
 
@@ -216,6 +224,22 @@ fn Filter.find_shove(self, view: View, wheels: Motion, aligned: Motion) -> Motio
   leader = @leader()
   shove = leader.pose.motion_to(likeliest_pose(leader.guide(), view, leader.pose.after(wheels)))
   if @new_clash(view, shove).is_slight() { shove } else { none }
+}
+
+// Two fits that are within this many meters have matched the same goods.
+const same_place_reach = 0.25
+
+// Returns how the robot really moved, if goods show that it has slid along an aisle, and `other`
+// doesn't lead to a place that explains the scan better.
+fn Filter.find_slide(edit self, view: View, wheels: Motion, other: Motion) -> Motion? {
+  if @is_lost { return none }
+
+  // If the robot has gone further than was searched, some place still fits best by chance.
+  slide = try @compass.find_slide(view, wheels)
+  clash = @new_clash(view, slide)
+  is_elsewhere = (slide.forward - other.forward).hypot(slide.left - other.left) > same_place_reach
+  is_beaten = is_elsewhere and @new_clash(view, other).total() + clash_noise < clash.total()
+  if clash.is_slight() and not is_beaten { slide } else { none }
 }
 
 // A seam in the map turns a scan by less than this many radians.

@@ -39,7 +39,7 @@ pub fn likeliest_pose(grid: Grid, view: View, expected: Pose) -> Pose {
   best.pose
 }
 
-fn fitted_by_hits(grid: Grid, view: View, guess: Guess, start: Pose) -> Pose {
+pub fn fitted_by_hits(grid: Grid, view: View, guess: Guess, start: Pose) -> Pose {
   var pose = start
   for _ in 0..2 { _ = fit_hits(edit pose, grid, view, guess) }
   pose

@@ -104,6 +104,29 @@ static void a_steady_push_is_noticed(Robot *robot) {
   expect_to_be_followed_or_lost(robot);
 }
 
+static void carry_off_once_found(Robot *robot, bool is_loaded) {
+  for (int scan_count = 0; scan_count <= 2; scan_count++) {
+    robot->truth = robot->start;
+    if (is_loaded) begin_next_night(robot);
+    else place(robot, robot->start);
+    EXPECT(get_bearings(robot, SCANS_TO_FIND));
+    for (int i = 0; i < scan_count; i++) robot_step(robot, 0.3, 0);
+    EXPECT(!is_lost(robot));
+
+    uint64_t before = digest_of_map(robot);
+    robot->truth.x = 15;
+    robot->truth.y = 5.15;
+    for (int i = 0; i < 20; i++) robot_step(robot, 0.3, 0);
+    EXPECT(is_lost(robot) && digest_of_map(robot) == before);
+    place(robot, robot->truth);
+    expect_to_get_home(robot);
+  }
+}
+
+static void it_is_lost_if_carried_off_just_after_a_load(Robot *robot) { carry_off_once_found(robot, true); }
+
+static void it_is_lost_if_carried_off_just_after_a_placing(Robot *robot) { carry_off_once_found(robot, false); }
+
 static const struct {
   const char *name;
   void (*test)(Robot *robot);
@@ -115,6 +138,8 @@ static const struct {
   {"slow-spin", wheels_that_spin_slowly_are_not_believed},
   {"fast-spin", wheels_that_spin_fast_are_not_believed},
   {"push", a_steady_push_is_noticed},
+  {"carried-after-load", it_is_lost_if_carried_off_just_after_a_load},
+  {"carried-after-placing", it_is_lost_if_carried_off_just_after_a_placing},
 };
 
 // Runs every test from one heading. Exploring takes most of the time, so it's done once, and each test

@@ -299,6 +299,28 @@ test "a robot that's placed is lost until a scan bears the map out, and moves fr
   expect mapper.plan() == :finished([])
 }
 
+test "however soon after finding its pose a robot is carried off, it's lost until it's put back" {
+  var mapper = Mapper.new(Settings { ..settings, particle_count: 1 })
+  mapper.look([room], 4)
+  if each(false, true) {
+    mapper.place(Pose {})
+  } else {
+    mapper = Mapper.load(settings, mapper.save())
+  }
+
+  mapper.look([room], each(1..=3))
+  for _ in 0..each(0, 4) { _ = mapper.update(no_readings, Motion {}) }
+
+  // The last of these has the room's own corner.
+  hall = Block { left: -3.5, bottom: -3.0, right: 4.5, top: 4.0 }
+  elsewhere: List<Block> = each([], [closet], [hall], [Block { ..room, right: 1.0, top: 1.0 }])
+  before = mapper.save()
+  mapper.look(elsewhere, 2)
+  expect mapper.route_to(dock, 0.3) == :lost and mapper.save() == before
+  mapper.look([room], 1)
+  expect mapper.route_to(dock, 0.3) == :arrived
+}
+
 test "a map is saved at any time, and loads as it was with other settings" {
   var mapper = Mapper.new(settings)
   mapper.look([room], each(0, 1, 12))

@@ -75,6 +75,8 @@
 - A scan bears a place out if, from a pose within 0.6 m and 0.6 radians of it, at least 3 m and at least
   half of the surface that it sees is within 20 cm of the map's. No more than 2 m may have come, and no
   more than 2 m gone. That scan isn't drawn.
+- From the scan that finds its pose on, a robot that's carried off is lost as at any other time. On a
+  new map, that takes three scans, since no wall is known before then.
 - Placing keeps only the likeliest particle's map, which is the one that the firmware sees.
 - A saved map that reaches beyond 400 m is refused as damaged. Bad settings are reported before bad bytes.
 - Among goods that show how far the robot has moved, its position stays within 0.5 m whatever its wheels

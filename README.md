@@ -254,8 +254,8 @@ cells, so a gap has to be 10 to 30 cm wider than the body on the map, and a real
 - That a passing worker fades and a wall doesn't, and that particles differ where a scan can't tell
   them apart.
 - That the robot finds its pose again after a shove in a stocked aisle, and is lost when it's carried
-  further, to a different room or to open floor, until it's put back. A scan that's blank or mostly
-  hidden doesn't end that. The sizes are under Limits.
+  further, to a different room or to open floor, until it's put back, even just after a load or a placing.
+  A scan that's blank or mostly hidden doesn't end that. The sizes are under Limits.
 - That among random goods, the position stays within 0.5 m when the wheels spin or the robot is pushed
   along, or else the robot is lost. slow/mishaps.sh tries that, and a dead sensor, from 8 headings.
 - That a pallet that comes, goes or is pushed by doesn't make the robot lost, and nor does an ordinary

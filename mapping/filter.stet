@@ -17,6 +17,7 @@ import ./patch { Patch, View }
 import ./placing { find_placed, is_borne_out }
 import ./scan { Beam }
 import ./shove { clash_per_meter, likeliest_pose }
+import ./spot { scans_to_know }
 import ./wheels { WheelScale }
 
 pub type Particle {
@@ -34,8 +35,10 @@ fn Particle.guide(self) -> read Grid { @recent else @grid }
 fn Particle.start_at(edit self, pose: Pose, beams: [Beam]) {
   claim identical(@pose, pose) and identical(@grid, old @grid)
 
+  // A cell that's still unknown contradicts nothing, so the next scan would fit wherever it was
+  // from.
   var recent = Grid.new()
-  recent.draw(pose, beams)
+  for _ in 0..scans_to_know { recent.draw(pose, beams) }
   @pose = pose
   @recent = recent
 }
@@ -200,6 +203,7 @@ fn Filter.seek_pose(edit self, beams: [Beam], view: View, wheels: Motion) {
     identical(@leader().pose, pose) and identical(@leader().grid, (old self).leader().grid)
   }
 
+  if found is some(pose) { @usual_clash = clash_of(@leader().guide(), view, pose) }
   @set_lost(found is none)
 }
 

@@ -15,6 +15,9 @@ const miss_evidence = -1
 const open_evidence = -2
 const blocked_evidence = 7
 
+// After this many scans that agree, a new cell is open or blocked.
+pub const scans_to_know = blocked_evidence.ceil_div(hit_evidence)
+
 // These set how long it takes to believe that the floor has changed.
 const least_evidence = -12
 const most_evidence = 18

@@ -327,6 +327,28 @@ static void tour_for_many_nights(int run, int particle_count) {
   robot_free(&robot);
 }
 
+// Stops partway through the demo's usual night, loads or places, and prints how the map came out.
+static void carry_on_the_usual_night(uint64_t seed, bool is_loaded) {
+  Store store = store_new(30, 20);
+  Robot robot = robot_new(&store, usual_sensor, seed);
+  EXPECT(!explore(&robot, 500));
+  if (is_loaded) begin_next_night(&robot);
+  else EXPECT(scrubmap_Mapper_place(&robot.mapper, &robot.estimate).kind == scrubmap_NothingOrBadPlace_ok);
+  EXPECT(get_bearings(&robot, SCANS_TO_FIND));
+  robot.lost_count = 0;
+  EXPECT(explore(&robot, MAX_SCANS));
+
+  int doubled = compare_with_truth(&robot).doubled_walls;
+  bool has_arrived = drive_to(&robot, (scrubmap_Point){0, 0}, 0.3, robot.scan_count + 1000);
+  double distance = hypot(robot.truth.x - robot.start.x, robot.truth.y - robot.start.y);
+  doubled = fmax(doubled, compare_with_truth(&robot).doubled_walls);
+  EXPECT(robot.least_clearance > 0);
+  printf("%s: seed %d, after a %s, was lost for %ld scans, has %d points drawn twice, and ended %.2f m from its start.\n",
+         doubled == 0 && has_arrived && distance < 0.5 ? "Sound" : "Spoiled", (int)seed, is_loaded ? "load" : "placing",
+         robot.lost_count, doubled, distance);
+  robot_free(&robot);
+}
+
 static const struct {
   const char *name;
   void (*test)(int run);
@@ -339,9 +361,13 @@ static const struct {
   {"door", a_shut_door_gets_a_fresh_look_each_night},
 };
 
-// Runs one test from one heading, or with no arguments, lists the tests. `restocked RUN PARTICLES`
-// only prints its verdict, since a script counts the runs that are spoiled.
+// Runs one test from one heading, or with no arguments, lists the tests. `restocked RUN PARTICLES` and
+// `carried-on SEED load|placing` only print a verdict, since a script counts the runs that are spoiled.
 int main(int argc, char **argv) {
+  if (argc == 4 && strcmp(argv[1], "carried-on") == 0) {
+    carry_on_the_usual_night(atoi(argv[2]), strcmp(argv[3], "load") == 0);
+    return 0;
+  }
   if (argc == 4 && strcmp(argv[1], "restocked") == 0) {
     tour_for_many_nights(atoi(argv[2]), atoi(argv[3]));
     return 0;

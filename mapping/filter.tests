@@ -22,6 +22,19 @@ test "the heaviest particle leads, and replaces those that are far lighter" {
   expect filter.particles.all(particle => particle.pose.x == 7.0)
 }
 
+test "weights that differ by chance don't hand the map that would be saved to a far particle" (
+  seed: u64,
+) {
+  var filter = Filter.new(31, seed), rng = random.new(seed)
+  for index, edit particle in filter.particles {
+    particle.pose.x = 0.02 * F64((index + 15) % 31 - 15)
+    particle.log_weight = -3.0 * rng.float()
+  }
+
+  filter.choose_survivors()
+  expect filter.leader().pose.x.abs() < 0.15
+}
+
 // Returns the standard deviation.
 fn spread_of(numbers: [F64]) -> F64 {
   mean = numbers.sum() / F64(numbers.size)
@@ -324,4 +337,32 @@ test "on a later night, the end of a plain aisle or of a shelf takes out the whe
   _ = filter.drive_down([aisle, landmark], 1.0, 1)
   filter.place(filter.leader().grid, Pose {})
   expect filter.drive_down([aisle, landmark], 0.98, 2) < 0.08
+}
+
+// How far the kept map's second part is to the left of its first, in centimeters.
+type SeamWidth = Int where -20 <= it <= 20
+
+// How far ahead of the robot that part begins, in meters. It's out of sight at first.
+type SeamPlace = Int where 5 <= it <= 8
+
+test "on a later night, a seam in the kept map doesn't turn the robot" (
+  width: SeamWidth,
+  place: SeamPlace,
+  seed: u64,
+) {
+  set_time_limit(120s)
+  aisle = Block { left: -1.0, bottom: -0.93, right: 50.0, top: 0.88 }
+  var kept = Grid.new(), sensor = Sensor { max_range: 2.0 }
+  for x in 0..=14 {
+    if (x - place).abs() < 2 { continue }
+    believed = Pose { x: F64(x), y: if x > place { F64(width) / 100.0 } else { 0.0 } }
+    for _ in 0..3 {
+      kept.draw(believed, sensor.beams([aisle], Pose { x: F64(x) }))
+    }
+  }
+
+  var filter = Filter.new(1, seed)
+  filter.place(kept, Pose {})
+  _ = filter.drive_down([aisle], 1.0, seed)
+  expect filter.leader().pose.heading.abs() < 0.005
 }

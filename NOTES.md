@@ -13,7 +13,8 @@
 3. The map is called finished only when no unexplored edge that the robot can reach remains, and the
    way to each cut-off patch has had its second look.
 4. After a lap around the shelves, one wall still shows as one wall, for rows of up to 30 m, whatever
-   goods are on them. For longer rows, README.md's measured rate is the limit.
+   goods are on them. For longer rows, README.md's measured rate is the limit. That's also so when the
+   map takes two nights, or the robot is placed partway, on at least 31 runs in 32.
 5. A worker who walks past doesn't stay on the map, and a wall doesn't fade from it.
 6. A scan that's refused changes neither the map nor the robot's position.
 7. A robot that's lost is sent nowhere, and its scans don't change the map.
@@ -77,7 +78,7 @@
   more than 2 m gone. That scan isn't drawn.
 - From the scan that finds its pose on, a robot that's carried off is lost as at any other time. On a
   new map, that takes three scans, since no wall is known before then.
-- Placing keeps only the likeliest particle's map, which is the one that the firmware sees.
+- Placing keeps only the map that the firmware sees.
 - A saved map that reaches beyond 400 m is refused as damaged. Bad settings are reported before bad bytes.
 - Among goods that show how far the robot has moved, its position stays within 0.5 m whatever its wheels
   say, or it's lost. One or two things that move don't count as such goods.
@@ -87,7 +88,8 @@
 - A center that's exactly the slack away is near enough. A nanometer is allowed for rounding.
 - When a route is asked for, a number that isn't finite is reported first, then a position that's too
   far, and then a slack that's out of range. Those are refused even while the robot is lost.
-- The map and the position are those of the likeliest particle, so both can shift when a lap closes.
+- The map and the position are those of one of the likeliest particles, so both can shift when a lap
+  closes. One that's near the last is preferred.
 - In the demo's printout, a face is drawn twice if its blocked cells have a gap of over 15 cm between
   them, or are over 35 cm thick. One line that's over 30 cm from the truth is out of place.
 - With `--go-home`, the demo lists what was cut off when the map was finished. The rest of its printout

@@ -266,6 +266,8 @@ cells, so a gap has to be 10 to 30 cm wider than the body on the map, and a real
 - That a placed robot finds its pose in a restocked store, that walls stay put from night to night, and
   that a shut door gets its fresh look. slow/kept_maps.sh and slow/restocking.sh try those, and the
   rates are under Limits.
+- That an unfinished map that's carried on, after a load or a placing, has each wall once.
+  slow/carrying_on.sh tries that 32 times.
 - That a robot that follows routes really gets to the dock or a spill without touching anything, on a
   finished, unfinished or restocked map. slow/routes.sh tries that from 8 headings.
 - That routes are the cheapest and are ranked well, that exploring comes to an end, and that no input

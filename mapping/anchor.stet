@@ -11,6 +11,8 @@ pub type Anchor {
   // How many meters the robot has lately driven by its wheels alone. Each meter for which scans
   // show the distance takes one off.
   unsure_distance: F64 = 0.0,
+  // How many meters it has driven since it was placed.
+  driven: F64 = 0.0,
 }
 
 pub fn Anchor.new(grid: Grid) -> Anchor { Anchor { grid } }
@@ -25,6 +27,7 @@ const least_unsure_distance = 2.0
 // goods, the robot follows its own motion better than that. But down a plain aisle, the end of a
 // shelf may be all that there is to go by.
 pub fn Anchor.outline_of(edit self, beams: [Beam], distance: F64, shows_distance: Bool) -> Outline {
+  @driven += distance
   change = if shows_distance { -distance } else { distance }
   @unsure_distance = (@unsure_distance + change).clamp(0.0, most_unsure_distance)
 
@@ -32,10 +35,17 @@ pub fn Anchor.outline_of(edit self, beams: [Beam], distance: F64, shows_distance
   if @unsure_distance < least_unsure_distance { outline.without_short_faces() } else { outline }
 }
 
-// New goods turn an outline a little, so it may only turn the robot gradually. This is in radians.
-const heading_spread = 0.0005
+// New goods turn an outline a little, so it may only turn the robot gradually. These are in
+// radians. The first mends the heading that a single scan found. After that the robot is held more
+// firmly, since a seam in the earlier map would turn it, and each new aisle would be drawn askew.
+const first_heading_spread = 0.0005
+const later_heading_spread = 0.00003
+
+// In meters.
+const settling_distance = 1.0
 
 // Returns the pose near `pose` that the earlier map's faces agree with.
 pub fn Anchor.held(self, outline: Outline, pose: Pose) -> Pose {
-  outline.lined_up(@grid, pose, heading_spread)
+  spread = if @driven < settling_distance { first_heading_spread } else { later_heading_spread }
+  outline.lined_up(@grid, pose, spread)
 }

@@ -5,7 +5,7 @@
 // second map of just what it has seen since, and the earlier map's faces keep that from drifting.
 
 import random { Rng }
-import ../geometry { Motion, Pose, normalized }
+import ../geometry { Motion, Point, Pose, normalized }
 import ./alignment { Alignment, Guess, align, shows_distance }
 import ./anchor { Anchor }
 import ./clash { Clash, clash_of }
@@ -31,15 +31,19 @@ pub type Particle {
 // Returns the map that scans are aligned with and judged by.
 fn Particle.guide(self) -> read Grid { @recent else @grid }
 
-// Begins the recent map with the scan that bore out where the robot was placed.
+// Takes the scan that bore out where the robot was placed.
 fn Particle.start_at(edit self, pose: Pose, beams: [Beam]) {
   claim identical(@pose, pose) and identical(@grid, old @grid)
 
-  // A cell that's still unknown contradicts nothing, so the next scan would fit wherever it was
-  // from.
+  @pose = pose
+  @start_recent(pose, beams)
+}
+
+// A cell that's still unknown contradicts nothing, so if this scan counted only once, the next
+// would fit wherever it was from.
+fn Particle.start_recent(edit self, pose: Pose, beams: [Beam]) {
   var recent = Grid.new()
   for _ in 0..scans_to_know { recent.draw(pose, beams) }
-  @pose = pose
   @recent = recent
 }
 
@@ -74,7 +78,7 @@ pub fn Filter.new(particle_count: Size, seed: u64) -> Filter {
   Filter { particles: List.filled(particle_count, first), leader_index: 0, rng: random.new(seed) }
 }
 
-// Returns the most likely particle.
+// Returns the particle whose pose and map are given out, which is one of the likeliest.
 pub fn Filter.leader(self) -> read Particle { @particles[@leader_index] }
 
 // Returns where the robot would be if there were only the wheels to go by.
@@ -299,10 +303,26 @@ fn Filter.hold_to_anchor(edit self, edit steps: [Step], beams: [Beam], view: Vie
   is_sure = shows_distance(@leader().guide(), view, steps[@leader_index].alignment.pose)
   edit anchor = @anchor else return
   outline = anchor.outline_of(beams, wheels.distance(), is_sure)
-  for edit step in steps {
-    step.alignment.pose = anchor.held(outline, step.alignment.pose)
-    step.cost += weight_after(wheels) * outline.misfit(anchor.grid, step.alignment.pose)
+  for index, edit step in steps {
+    held = anchor.held(outline, step.alignment.pose)
+    if tears(view, step.alignment.pose.motion_to(held)) {
+      @particles[index].start_recent(held, beams)
+    }
+
+    step.alignment.pose = held
+    step.cost += weight_after(wheels) * outline.misfit(anchor.grid, held)
   }
+}
+
+// The recent map can follow the earlier one across a seam at up to this many meters from it.
+const widest_stretch = 0.08
+
+// Returns true if a shift takes most of the scan off the recent map. That would come to have its
+// walls twice, and then turn the robot or lose it.
+fn tears(view: View, shift: Motion) -> Bool {
+  offset = Point { x: shift.forward, y: shift.left }
+  torn_count = view.patches.count(patch => patch.normal.dot(offset).abs() > widest_stretch)
+  2 * torn_count > view.patches.size
 }
 
 // Scans from nearly the same place repeat each other's errors, so a scan's weight grows with the
@@ -397,21 +417,36 @@ const leader_margin = 2.0
 
 // Picks the leader. If a few particles have most of the weight, copies of them replace the rest.
 fn Filter.choose_survivors(edit self) {
-  heaviest =
-    @particles.find_max_by(particle => particle.log_weight) else panic("there's a particle")
-  top = @particles[heaviest].log_weight
-  if @leader().log_weight < top - leader_margin { @leader_index = heaviest }
+  top = @particles.map(particle => particle.log_weight).max() else panic("there's a particle")
+  everyone = List.filled_by(@particles.size, index => Size(index))
+  @leader_index =
+    @leader_among(everyone.filter(index => @particles[index].log_weight >= top - leader_margin))
 
   weights = @particles.map(particle => (particle.log_weight - top).exp())
   effective_count = weights.sum().powi(2) / weights.sum(weight => weight * weight)
   if effective_count >= F64(weights.size) / 2.0 { return }
 
   parents = resample(weights, @rng.float())
-  leader_index = parents.find(@leader_index)
-    else parents.find(heaviest)
-    else panic("the heaviest particle survives")
+  leader_index = parents.find(@leader_among(parents)) else panic("the leader is a parent")
   @particles = parents.map(parent => Particle { ..@particles[parent], log_weight: 0.0 })
   @leader_index = leader_index
+}
+
+// A particle that's this many meters from the leader needs one more log-weight to take over.
+const usual_handover = 0.05
+
+// Returns the leader if it's one of the candidates, and otherwise a heavy one that's near it.
+//
+// Until a lap closes, weights differ by chance, and the heaviest particle is as far out as any. The
+// leader has kept to the likeliest path, and its map is the only one that a save or a placing
+// keeps.
+fn Filter.leader_among(self, candidates: [Size]) -> Size {
+  if candidates.has(@leader_index) { return @leader_index }
+
+  candidates.max_by(index => {
+    jump = @leader().pose.motion_to(@particles[index].pose).distance()
+    @particles[index].log_weight - (jump / usual_handover).powi(2)
+  }) else panic("there's a candidate")
 }
 
 // Picks as many indexes as there are weights, at even steps through their running total. `phase`,

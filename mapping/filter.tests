@@ -340,17 +340,12 @@ test "on a later night, the end of a plain aisle or of a shelf takes out the whe
 }
 
 // How far the kept map's second part is to the left of its first, in centimeters.
-type SeamWidth = Int where -20 <= it <= 20
+type SeamWidth = Int where -30 <= it <= 30
 
 // How far ahead of the robot that part begins, in meters. It's out of sight at first.
 type SeamPlace = Int where 5 <= it <= 8
 
-test "on a later night, a seam in the kept map doesn't turn the robot" (
-  width: SeamWidth,
-  place: SeamPlace,
-  seed: u64,
-) {
-  set_time_limit(120s)
+fn turn_across_seam(width: SeamWidth, place: SeamPlace, seed: u64) -> F64 {
   aisle = Block { left: -1.0, bottom: -0.93, right: 50.0, top: 0.88 }
   var kept = Grid.new(), sensor = Sensor { max_range: 2.0 }
   for x in 0..=14 {
@@ -364,5 +359,18 @@ test "on a later night, a seam in the kept map doesn't turn the robot" (
   var filter = Filter.new(1, seed)
   filter.place(kept, Pose {})
   _ = filter.drive_down([aisle], 1.0, seed)
-  expect filter.leader().pose.heading.abs() < 0.005
+  filter.leader().pose.heading.abs()
+}
+
+test "on a later night, a seam in the kept map doesn't turn the robot" (
+  width: SeamWidth,
+  place: SeamPlace,
+  seed: u64,
+) {
+  set_time_limit(120s)
+  expect turn_across_seam(width, place, seed) < 0.005
+}
+
+test "a seam that's too wide for the recent map to follow doesn't lose the robot" {
+  expect turn_across_seam(-20, 5, 3) < 0.005
 }

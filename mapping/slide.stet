@@ -58,14 +58,19 @@ fn best_along(grid: Grid, view: View, aisle: Point, start: Pose, misfits: [F64?]
   fitted_by_hits(grid, view, loose, best)
 }
 
-// Returns the direction that most of the surface runs in, as the robot sees it.
+// More patches than this across the way are a room's wall, which overrules the wheels by itself.
+const most_patches_across = 12
+
+// Returns the direction that the aisle runs in, as the robot sees it, if it's in one.
 fn aisle_in(view: View) -> Point? {
   var fit = LineFit.new()
   for hit in view.hits {
     for side in [-1.0, 1.0] { fit.add(hit.normal.times(side), 1.0) }
   }
 
-  fit.line().map(line => line.normal)
+  aisle = (try fit.line()).normal
+  across_count = view.patches.count(patch => patch.normal.dot(aisle).abs() > 0.9)
+  if across_count <= most_patches_across { aisle } else { none }
 }
 
 fn misfits_from(grid: Grid, view: View, pose: Pose) -> List<F64?> {

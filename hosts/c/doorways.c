@@ -5,8 +5,9 @@
 
 #include "driver.h"
 #include "expect.h"
+#include "three_rows.h"
 
-enum { HEADINGS = 12, MAX_SCANS = 1500 };
+enum { DOORWAY_HEADINGS = 12, MAX_SCANS = 1500 };
 
 static const Sensor usual_sensor = {.max_range = 8, .field_of_view = 360};
 
@@ -26,7 +27,7 @@ static Worker standing_at(double x, double y) {
 
 // Each run starts 30 degrees round from the last, and has its own noise.
 static Robot robot_at(Store *store, double x, double y, int run) {
-  return robot_new_at(store, usual_sensor, 1 + run, (scrubmap_Pose){x, y, run * 2 * M_PI / HEADINGS});
+  return robot_new_at(store, usual_sensor, 1 + run, (scrubmap_Pose){x, y, run * 2 * M_PI / DOORWAY_HEADINGS});
 }
 
 // Returns true if the map calls all the floor between two values of x open, apart from beside walls.
@@ -143,7 +144,7 @@ static void a_room_behind_a_tight_doorway_is_mapped_or_listed(int run) {
 
 static void an_empty_room_needs_no_second_look(int run) {
   // These are from the library as it was before it had second looks.
-  static const long scan_counts[HEADINGS] = {183, 200, 98, 79, 139, 107, 135, 87, 102, 284, 169, 186};
+  static const long scan_counts[DOORWAY_HEADINGS] = {183, 200, 98, 79, 139, 107, 135, 87, 102, 284, 169, 186};
   Store store = store_empty(10, 8);
   Robot robot = robot_at(&store, 3, 3, run);
 
@@ -226,7 +227,7 @@ static void a_look_is_long_enough_for_a_narrow_sensor(int run) {
   Store store = split_floor(18, 8, 14, 1.2);
   store.worker = standing_at(14.07, 4);
   Sensor sensor = {.max_range = 8, .field_of_view = 180};
-  Robot robot = robot_new_at(&store, sensor, 1 + run, (scrubmap_Pose){13, 4, run * 2 * M_PI / HEADINGS});
+  Robot robot = robot_new_at(&store, sensor, 1 + run, (scrubmap_Pose){13, 4, run * 2 * M_PI / DOORWAY_HEADINGS});
   for (int i = 0; i < 120; i++) robot_step(&robot, 0.3, 0);
   explore_until_it_arrives_to_look(&robot);
   store.worker.is_present = false;
@@ -248,6 +249,21 @@ static void a_door_that_shuts_behind_the_robot_is_looked_at(int run) {
   robot_free(&robot);
 }
 
+// Prints whether the robot went through.
+static void it_gets_home_whether_or_not_it_goes_through(double doorway, int run) {
+  Store store = two_rooms(doorway);
+  Robot robot = robot_at_dock(&store, run);
+  printf("%.2f m, run %d: ", doorway, run);
+  EXPECT(explore(&robot, MAX_SCANS));
+  bool went_through = is_mapped(&robot, 8.15, 16);
+  EXPECT(went_through || (doorway < 1.1 && lists_just_the_second_room(&robot)));
+
+  EXPECT(drive_to(&robot, (scrubmap_Point){0, 0}, 0.3, robot.scan_count + 500));
+  EXPECT(hypot(robot.truth.x - robot.start.x, robot.truth.y - robot.start.y) < 0.5 && robot.least_clearance > 0);
+  puts(went_through ? "went through" : "stayed out");
+  robot_free(&robot);
+}
+
 static const struct {
   const char *name;
   void (*test)(int run);
@@ -264,8 +280,14 @@ static const struct {
   {"shut", a_door_that_shuts_behind_the_robot_is_looked_at},
 };
 
-// Runs one test from one heading, or with no arguments, lists the tests.
+// Runs one test from one heading, or with no arguments, lists the tests. `and-back WIDTH RUN` takes a
+// doorway's width too.
 int main(int argc, char **argv) {
+  if (argc == 4 && strcmp(argv[1], "and-back") == 0) {
+    it_gets_home_whether_or_not_it_goes_through(atof(argv[2]), atoi(argv[3]));
+    return 0;
+  }
+
   for (size_t i = 0; i < sizeof tests / sizeof *tests; i++) {
     if (argc == 1) puts(tests[i].name);
     if (argc != 3 || strcmp(argv[1], tests[i].name) != 0) continue;

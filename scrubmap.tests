@@ -1,4 +1,5 @@
 import crc
+import random
 import ./floor { Block, Sensor, room }
 
 const settings = Settings { body_radius_mm: 300, particle_count: 3, seed: 1 }
@@ -518,12 +519,12 @@ fn Rover.position_of(self, cell: Cell) -> Point {
   @truth.after(@estimate.motion_to(Pose { x, y })).position()
 }
 
-// A floor of 6 by 4 m, with a doorway 1 m wide in a wall at x = 3.
-fn two_rooms(doorway_y: F64) -> List<Block> {
+// A floor of 6 by 4 m, with a doorway in a wall at x = 3.
+fn two_rooms(doorway_y: F64, width: F64 = 1.0) -> List<Block> {
   [
     Block { left: 0.0, bottom: 0.0, right: 6.0, top: 4.0 },
-    Block { left: 3.0, bottom: 0.0, right: 3.15, top: doorway_y - 0.5 },
-    Block { left: 3.0, bottom: doorway_y + 0.5, right: 3.15, top: 4.0 },
+    Block { left: 3.0, bottom: 0.0, right: 3.15, top: doorway_y - width / 2.0 },
+    Block { left: 3.0, bottom: doorway_y + width / 2.0, right: 3.15, top: 4.0 },
   ]
 }
 
@@ -590,4 +591,41 @@ test "whatever stays in a doorway gets one look from close by, and the room is l
   doorway = Point { x: 3.0, y: between(1.0, 3.0, scene.place) }
   expect rover.mapper.looks.done is [place]
     and rover.position_of(place).minus(doorway).length() < 2.0
+}
+
+// Follows up to 60 answers toward a point on the floor, and returns true if the robot arrived.
+fn Rover.go_to(edit self, floor: [Block], x: F64, y: F64) -> Bool {
+  position = @estimate.after(@truth.motion_to(Pose { x, y })).position()
+  for _ in 0..60 {
+    match @mapper.route_to(position, 0.3) catch _ { panic("the position is valid") } {
+      :arrived => return true
+      :no_route => return false
+      :route(cells) => @drive(floor, cells.first_items(4))
+      :cramped => @edge_away(floor)
+      :wait | :lost => @turn(floor, 1)
+    }
+  }
+
+  false
+}
+
+// In centimeters. The body is 40 wide.
+type DoorwayWidth = Int where 50 <= it <= 90
+
+test "a robot that's sent through a doorway gets back through it, and a wide one lets it in" (
+  width: DoorwayWidth,
+  place: Percent,
+  heading: Percent,
+  seed: u64,
+) {
+  set_time_limit(300s)
+  y = between(1.8, 2.2, place)
+  floor = two_rooms(y, F64(width) / 100.0)
+  var rover = Rover.new(Pose { x: 1.5, y: 2.0, heading: between(-3.0, 3.0, heading) })
+  rover.sensor = Sensor { noise: 0.02, rng: random.new(seed) }
+  rover.turn(floor, 8)
+  expect rover.go_to(floor, 4.0, y) or width < 85
+
+  rover.turn(floor, 20)
+  expect rover.go_to(floor, 1.5, 2.0)
 }

@@ -27,6 +27,7 @@
     that holds the position, or one whose center is within the slack of it.
 13. Asking for a route changes nothing.
 14. A robot whose sensor has gone blind is sent nowhere.
+15. If nothing has moved, a robot that's sent through a doorway gets back through it.
 
 ## Other rules
 - The body is a circle, with the sensor at its center. A scan is taken as made at one instant, with
@@ -34,6 +35,10 @@
 - An edge is a place where only unknown floor stops the robot's next step. Unknown floor behind a gap
   that's too narrow for it isn't one.
 - A gap has to be wider than the body by 10 to 30 cm on the map, since cells are counted whole.
+- A tight gap (README.md, Doorways) is barred for 25 cm to each side, whatever makes it: a door's frame, a
+  narrow aisle, a pallet or a worker. What's behind it is out of reach, for exploring and for routes.
+- The way home ends as near as it can to where the first night began, within 2 m. A robot that has strayed
+  into a tight gap can only leave toward home. If there's no way home, it can leave either way.
 - An open cell is cut off if it's further than the body's radius plus half a meter from every cell that
   the robot can reach, between centers. Those that touch, by a side or a corner, make a patch. A patch
   of under half a square meter doesn't count.

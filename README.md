@@ -150,7 +150,7 @@ The answer is the first of these that's true:
 | `lost` | The latest scan doesn't fit the map, the last three were blind, or none has yet borne out a load or a placing | Turn and scan again, as for a plan |
 | `arrived` | The robot's cell is near enough | Stop |
 | `cramped` | The robot isn't on enough known open floor | Scan again, turn or edge away |
-| `no_route` | No known open floor that's wide enough leads near enough | Give up, allow more slack, or explore if the map isn't finished |
+| `no_route` | No known open floor that's wide enough leads near enough (see Doorways) | Give up, allow more slack, or explore if the map isn't finished |
 | `wait` | The map has a way, but something in the latest scan closes it, if only dust | Scan again |
 | `route` | Here are its cells, in the same form as an exploring route's | Follow it, and ask again soon |
 
@@ -209,6 +209,8 @@ robot is. Either can be wrong without the robot being lost (see Limits and REVIE
 
 "The latest scan" is the last one that wasn't refused, even if it had no readings. Room is counted in whole
 cells, so a gap has to be 10 to 30 cm wider than the body on the map, and a real doorway needs more.
+A tight gap that's barred (see Doorways) counts as closed in all of these rules. That just the tight gaps
+are barred, and that the robot gets back through the others, are only tested.
 
 - **Every route is safe on the map.** It starts in the cell of the pose that the latest update returned, and
   has no jumps. Wherever in its cells the robot's center is, the whole body is on open cells, and on none
@@ -218,7 +220,8 @@ cells, so a gap has to be 10 to 30 cm wider than the body on the map, and a real
 - **A route to a position ends near enough,** and asking for one changes nothing. That it's the cheapest,
   and that only its last cell is near enough, are only tested.
 - **`Mapper_route_to` gives the first answer that's true** in the table under Go home. So it only says
-  `no_route` when the map itself has no way.
+  `no_route` when the map itself has no way, or none but by a barred gap.
+- **Barring gaps never costs the robot its way to the dock's cell,** if the map has one.
 - **The plan is `finished` exactly when** the robot isn't lost, has room where it stands, can reach no
   unexplored edge, and has a second look on record for each closed way that was found. Every listed patch
   has at least one such way.
@@ -301,12 +304,25 @@ Walls that were only seen from afar can keep some unknown cells, at up to 5% of 
 
 ### Doorways
 A wall's cells reach a little beyond the wall, by an amount that depends on how it lies across the
-grid. A body 0.6 m wide was started at 12 headings, with a second room behind each of these doorways.
-When it doesn't go through, that room is listed as cut off.
+grid, and that can grow as it's seen again. So the robot keeps out of a *tight* gap, which it fits through
+now but might not later. That goes by the measured distance between the two sides. For a body 0.6 m wide,
+it's under 0.91 m in a wall that runs along the grid, rising to 1.07 m on a slant. For one of 0.4 m, those
+are 0.71 and 0.79 m. What was seen behind it is listed as cut off.
 
-| Doorway | 0.8 m | 0.9 m | 1.0 m | 1.1 m | 1.2 m |
-|-|-|-|-|-|-|
-| Runs that went through | 1 | 6 | 10 | 12 | 12 |
+A tight gap is still used if the way to the dock needs it, or would otherwise be about 100 m longer. So a
+dock can be in a narrow bay, and a robot that was pushed through a tight doorway gets out if it fits.
+
+A body 0.6 m wide was started 48 times, at 16 headings, with a second room behind each of these doorways
+(slow/ways_back.sh).
+
+| Doorway | 0.8 m | 0.9 m | 1.0 m | 1.1 m |
+|-|-|-|-|-|
+| Runs that went through | 0 | 0 | 0 | 48 |
+| Runs that got home | 48 | 48 | 48 | 48 |
+
+A doorway that's only just wide enough can still close on the map, if its wall is at about 45 degrees to the
+grid. At random headings with one particle, that shut the robot in on 1 run of 48 at 1.07 m, 1 of 80 at
+1.08 m, and none of 140 at 1.1 m.
 
 ### An edge beside a plain wall
 A cell that noise has hit once or twice stays unknown until it's hit again, which can hold the robot
@@ -405,5 +421,5 @@ and be out by as much until other walls come into view. After shelves have been 
 | scrubmap.stet | What C calls |
 | saved_map.stet | The bytes that a map is saved as. saved/ records their types, so that old maps go on loading |
 | mapping/ | Scans, the grid, alignment, shoves, placing and the particle filter |
-| planning/ | The search for edges and their ranking, floor that's cut off, second looks, and routes to a position. rules.stet defines the words in the claims |
+| planning/ | The search for edges and their ranking, floor that's cut off, second looks, tight gaps, and routes to a position. rules.stet defines the words in the claims |
 | hosts/c/ | The simulated store and robot, the driving, the printout and the C tests |

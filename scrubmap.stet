@@ -9,11 +9,13 @@ import ./mapping/placing { is_borne_out }
 import ./mapping/scan { Scan }
 import ./planning/chart { Chart, Footprint, Radius }
 import ./planning/directions { Directions, directions }
+import ./planning/gaps { bar_tight_gaps }
 import ./planning/looks { Looks }
 import ./planning/planner { Plan }
 import ./planning/ranking { Visits }
 import ./planning/rules {
-  can_get_near, fits, is_cut_off, is_fully_explored, is_good_route, is_near_enough, is_safe_route,
+  can_get_near, can_reach, fits, is_cut_off, is_fully_explored, is_good_route, is_near_enough,
+  is_safe_route,
 }
 import ./planning/survey { survey }
 import ./planning/target { Target, max_slack }
@@ -344,7 +346,18 @@ fn Mapper.chart(self) -> Chart {
   // Plans are made on the same map that the caller sees.
   claim every cell: Cell { result.ground(cell) == @ground(cell) }
 
-  Chart { grounds: Raster.filled_by(@area(), cell => @ground(cell)) }
+  // Barring tight gaps doesn't keep the robot from its dock.
+  claim if can_reach(Chart { grounds: result.grounds }, @footprint.radius, @cell(), Cell {
+    x: 0,
+    y: 0,
+  }) {
+    can_reach(result, @footprint.radius, @cell(), Cell { x: 0, y: 0 })
+  }
+
+  var chart = Chart { grounds: Raster.filled_by(@area(), cell => @ground(cell)) }
+  grid = @filter.leader().grid
+  bar_tight_gaps(edit chart, @footprint, @cell(), cell => grid.surface_in(cell))
+  chart
 }
 
 // Returns an area outside which every cell is unknown.

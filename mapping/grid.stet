@@ -263,6 +263,24 @@ fn Grid.wall_in(self, cell: Cell) -> Point? {
   if spot.ground == :blocked { cell.center().plus(spot.surface_offset()) } else { none }
 }
 
+// Noise spills a surface's hits into cells whose own hits are up to this many meters from it.
+const widest_spill = 0.07
+
+// Returns where the surface is that has blocked a cell, which may be just outside the cell.
+pub fn Grid.surface_in(self, cell: Cell) -> Point {
+  own = cell.center().plus(@spot(cell).surface_offset())
+  var total = Point { x: 0.0, y: 0.0 }, hits = 0.0
+  for near in around(cell) {
+    spot = @spot(near)
+    offset = near.center().plus(spot.surface_offset()).minus(own)
+    if offset.length() > widest_spill { continue }
+    total = total.plus(offset.times(F64(spot.hits)))
+    hits += F64(spot.hits)
+  }
+
+  if hits == 0.0 { own } else { own.plus(total.times(1.0 / hits)) }
+}
+
 // Returns true if there's wall on both sides of the ray at this cell. At a corner, a ray can cross
 // a blocked cell and miss what's in it.
 fn Grid.is_astride(self, cell: Cell, origin: Point, ray: Beam) -> Bool {

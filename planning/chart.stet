@@ -1,6 +1,6 @@
 // The map as the planner sees it, and where on it the robot's body fits.
 
-import ../geometry { Cell, Ground, cell_millimeters }
+import ../geometry { Cell, Ground, Point, cell_millimeters, cell_size }
 import ../raster { Raster }
 import ./rules { can_overlap, fits, might_fit }
 
@@ -8,7 +8,11 @@ import ./rules { can_overlap, fits, might_fit }
 pub type Radius = Int where 1 <= it <= 2000
 
 // Every cell outside the raster is unknown.
-pub data Chart { grounds: Raster<Ground> }
+pub data Chart {
+  grounds: Raster<Ground>,
+  // The body is taken not to fit with its center in these cells, which are in tight gaps.
+  barred: Set<Cell> = Set(),
+}
 
 pub fn Chart.ground(self, cell: Cell) -> Ground { @grounds.get(cell) else :unknown }
 
@@ -19,12 +23,14 @@ pub fn Chart.with_blocked(self, cells: [Cell]) -> Chart {
       == if cells.has(cell) and @grounds.area.has(cell) { :blocked } else { @ground(cell) }
   }
 
+  claim identical(result.barred, @barred)
+
   var grounds = copy @grounds
   for cell in cells {
     if grounds.area.has(cell) { grounds.at(cell) = :blocked }
   }
 
-  Chart { grounds }
+  Chart { grounds, barred: @barred }
 }
 
 // The cells that the body can overlap while its center is anywhere in one cell.
@@ -49,6 +55,27 @@ pub fn Footprint.new(radius: Radius) -> Footprint {
   Footprint { radius, half_widths: List.filled_by(reach + 1, row => half_width_of(radius, row)) }
 }
 
+// Returns the meters between its furthest corners.
+pub fn Footprint.diagonal(self) -> F64 {
+  var longest = 0.0
+  for row, half_width in @half_widths {
+    longest = max(longest, F64(2 * row + 1).hypot(F64(2 * half_width + 1)))
+  }
+
+  longest * cell_size
+}
+
+// Returns how many meters it spans along a direction that's one unit long.
+pub fn Footprint.span(self, direction: Point) -> F64 {
+  var longest = 0.0
+  for row, half_width in @half_widths {
+    span = F64(2 * half_width + 1) * direction.x.abs() + F64(2 * row + 1) * direction.y.abs()
+    longest = max(longest, span)
+  }
+
+  longest * cell_size
+}
+
 fn half_width_of(radius: Radius, row: Size) -> Int {
   require row <= radius.ceil_div(cell_millimeters)
   claim is_half_width(radius, row, result)
@@ -66,11 +93,13 @@ fn half_width_of(radius: Radius, row: Size) -> Int {
 // Returns the millimeters between the nearest sides of two cells that are `cells` apart.
 fn gap(cells: Int) -> Int { max(cells - 1, 0) * cell_millimeters }
 
-// Says whether the body fits at `center`. It's blocked if any cell under it is, open if they all
-// are, and otherwise unknown.
+// Says whether the body fits at `center`. It's blocked if that's barred or any cell under it is
+// blocked, open if they're all open, and otherwise unknown.
 pub fn Chart.room_at(self, center: Cell, footprint: Footprint) -> Ground {
   claim (result == :open) == fits(self, footprint.radius, center)
   claim (result != :blocked) == might_fit(self, footprint.radius, center)
+
+  if @barred.has(center) { return :blocked }
 
   proof covers_exactly(footprint, center)
   var room = Ground.open

@@ -16,16 +16,16 @@ pub spec fn can_overlap(radius: Int, dx: Int, dy: Int) -> Bool {
   across * across + up * up < radius * radius
 }
 
-// The body is on known open floor, wherever in `center` its center is.
+// The body is on known open floor, wherever in `center` its center is, and that isn't barred.
 pub spec fn fits(chart: Chart, radius: Int, center: Cell) -> Bool {
-  every cell: Cell {
+  not chart.barred.has(center) and every cell: Cell {
     if can_overlap(radius, cell.x - center.x, cell.y - center.y) { chart.ground(cell) == :open }
   }
 }
 
 // The body would fit if all the unknown floor turned out to be open.
 pub spec fn might_fit(chart: Chart, radius: Int, center: Cell) -> Bool {
-  every cell: Cell {
+  not chart.barred.has(center) and every cell: Cell {
     if can_overlap(radius, cell.x - center.x, cell.y - center.y) { chart.ground(cell) != :blocked }
   }
 }
@@ -228,6 +228,7 @@ pub proof fn blocking_only_narrows(
     obstructed.ground(cell) == chart.ground(cell) or obstructed.ground(cell) == :blocked
   }
 
+  require identical(obstructed.barred, chart.barred)
   require every cell in in_view { obstructed.ground(cell) != :open }
   claim every cell: Cell {
     if fits(obstructed, radius, cell) {

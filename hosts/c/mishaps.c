@@ -69,7 +69,11 @@ static void a_new_robot_can_wait_for_its_sensor_to_start(Robot *earlier) {
   Robot robot = robot_new_at(earlier->store, starting, earlier->settings.seed, earlier->start);
   while (robot.scan_count < 10) robot_step(&robot, 0, 0);
   EXPECT(is_lost(&robot));
+
+  // A turn before the first readings would turn the whole map by the wheels' error, and the comparison
+  // with the truth can't allow for that.
   robot.sensor.is_dead = false;
+  robot_step(&robot, 0, 0);
   EXPECT(explore(&robot, MAX_SCANS) && robot.lost_count == 8 && robot.least_clearance > 0);
   EXPECT(compare_with_truth(&robot).doubled_walls == 0);
   robot_free(&robot);

@@ -1,10 +1,9 @@
 # Notes
 
 ## Open questions
-1. Has a lost robot arrived, if the cell that it seems to be in is near enough? It's told that it's lost.
-   Otherwise every load would say that it's at the dock, wherever it had been left.
-2. Should a way home that's closed on the map get a second look? It gets none, and the answer is that
-   there's no route, even if what closed it was a worker who stood there and has since gone.
+1. A doorway of about 1.1 m, in a wall at 45 degrees to the map's cells, has almost no room to spare for
+   noise. The robot goes through it, and rarely it can still close on the map (README.md has the rates).
+   Should it stay out of those up to 1.15 m, to make rule 15 certain?
 
 ## Rules that must always hold
 1. The robot is only sent to places that it can reach through known open floor, wide enough for its
@@ -90,6 +89,8 @@
 - The wheels' steady error is learned over about the last 40 m for which scans showed the distance. A
   step that's off by over a quarter is left out.
 - A route can lead beyond 200 m, where scans are refused.
+- A lost robot is never told that it has arrived.
+- A way home that's closed on the map gives no route. Asking for one doesn't send the robot to look.
 - A center that's exactly the slack away is near enough. A nanometer is allowed for rounding.
 - When a route is asked for, a number that isn't finite is reported first, then a position that's too
   far, and then a slack that's out of range. Those are refused even while the robot is lost.

@@ -86,7 +86,7 @@ call, and hosts/c/driver.c handles each kind of plan:
 |-|-|-|
 | `explore` | Here are up to five routes, best first | Follow one, and ask again soon |
 | `finished` | No edge that the robot can reach is unexplored, and each closed way has had a second look. It lists the floor that's cut off | Stop, and report the list |
-| `wait` | Something that was just seen is in the way | Scan again |
+| `wait` | Something that was just seen is in the way | Turn on the spot and scan again |
 | `cramped` | The robot isn't on enough known open floor | Scan again, turn or edge away |
 | `lost` | The latest scan doesn't fit the map, the last three were blind, or none has yet borne out a load or a placing | Stop, turn and scan again. If that goes on, have the sensor seen to, or have it put somewhere known and place it |
 
@@ -123,9 +123,10 @@ whether or not the map is finished. A cell is near enough if it holds the positi
 the slack of it, which can be from 0 to 2 m.
 
 ```c
-// Returns true once the robot is by the dock. Each of the three moves hands its scans to Mapper_update.
+// Returns true once the robot is by the dock. Each of the four moves hands its scans to Mapper_update.
 bool go_home(scrubmap_Mapper *mapper) {
   scrubmap_Point dock = {0, 0};
+  bool has_explored = false;
   while (has_battery()) {
     scrubmap_DirectionsOrBadTarget answer = scrubmap_Mapper_route_to(mapper, &dock, 0.3);
     if (answer.kind != scrubmap_DirectionsOrBadTarget_ok) return false;
@@ -135,7 +136,11 @@ bool go_home(scrubmap_Mapper *mapper) {
       case scrubmap_Directions_wait:
       case scrubmap_Directions_lost: turn_on_the_spot(mapper); break;
       case scrubmap_Directions_cramped: edge_away(mapper); break;
-      case scrubmap_Directions_no_route: return false;
+      case scrubmap_Directions_no_route:
+        if (has_explored) return false;
+        follow_plans_until_finished(mapper);
+        has_explored = true;
+        break;
     }
     scrubmap_drop_Directions(&answer.ok);  // Only a route holds memory.
   }
@@ -150,8 +155,8 @@ The answer is the first of these that's true:
 | `lost` | The latest scan doesn't fit the map, the last three were blind, or none has yet borne out a load or a placing | Turn and scan again, as for a plan |
 | `arrived` | The robot's cell is near enough | Stop |
 | `cramped` | The robot isn't on enough known open floor | Scan again, turn or edge away |
-| `no_route` | No known open floor that's wide enough leads near enough (see Doorways) | Give up, allow more slack, or explore if the map isn't finished |
-| `wait` | The map has a way, but something in the latest scan closes it, if only dust | Scan again |
+| `no_route` | No known open floor that's wide enough leads near enough (see Doorways) | Follow the plan until it's `finished`, even if it was before, and ask again. Only then give up, or allow more slack |
+| `wait` | The map has a way, but something in the latest scan closes it, if only dust | Turn on the spot and scan again |
 | `route` | Here are its cells, in the same form as an exploring route's | Follow it, and ask again soon |
 
 A number that isn't finite, a position beyond 200 m or a slack that's out of range is refused, as
@@ -349,8 +354,9 @@ On 40 of the demo's nights, in stores of up to 30 by 20 m, the robot always got 
 0.24 to 0.35 m from where it began.
 
 Someone who stands in the only way for 7 scans is on the map, and `wait` becomes `no_route`. That lasts
-until the robot has seen through the place, for up to 20 scans, and it isn't sent there to look. Firmware
-with battery to spare can go on scanning and asking.
+until the robot has seen through the place, for up to 20 scans. So turn while you wait, since the beams of
+a robot that stands still can keep missing it. A route doesn't send the robot there to look, but a plan does,
+so follow the plan until it's finished and ask again before giving up.
 
 The slack is measured in a straight line, so a large one can end a route in the next aisle.
 
@@ -420,6 +426,6 @@ and be out by as much until other walls come into view. After shelves have been 
 |-|-|
 | scrubmap.stet | What C calls |
 | saved_map.stet | The bytes that a map is saved as. saved/ records their types, so that old maps go on loading |
-| mapping/ | Scans, the grid, alignment, shoves, placing and the particle filter |
+| mapping/ | Scans, the grid, alignment, shoves, slides, placing and the particle filter |
 | planning/ | The search for edges and their ranking, floor that's cut off, second looks, tight gaps, and routes to a position. rules.stet defines the words in the claims |
 | hosts/c/ | The simulated store and robot, the driving, the printout and the C tests |

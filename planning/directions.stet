@@ -14,8 +14,8 @@ pub type Directions =
   // The cheapest route to a cell that's near enough. The first is the cell that the robot is in,
   // and each touches the one before. The body fits while its center is anywhere in any of them.
   | route(List<Cell>)
-  // The map has a way, but something that was just seen closes it. Scan again, and it will move on
-  // or become part of the map.
+  // The map has a way, but something that was just seen closes it. Turn and scan again, and it will
+  // move on or become part of the map.
   | wait
   // The robot is too close to something, or hasn't yet seen the floor all around it. Scan again,
   // turn on the spot or edge away.
@@ -23,8 +23,8 @@ pub type Directions =
   // The robot may not be where it seems to be. Turn on the spot and scan again. If that goes on,
   // place it.
   | lost
-  // No known open floor that's wide enough leads near enough. Give up, allow more slack, or if the
-  // map isn't finished, explore.
+  // No known open floor that's wide enough leads near enough. Follow the plan until it's finished
+  // and ask again, before giving up or allowing more slack.
   | no_route
 
 // `in_view` has the cells where the latest scan hit something. A route avoids them, whatever the

@@ -31,8 +31,8 @@ pub type Plan =
   // No unexplored edge that the robot can reach remains, and each way that's closed has had its
   // second look. It lists the floor that's still cut off, with the largest patch first.
   | finished(List<CutOffPatch>)
-  // Something that was just seen is in the way of every route. Scan again, and it will move on or
-  // become part of the map.
+  // Something that was just seen is in the way of every route. Turn and scan again, and it will
+  // move on or become part of the map.
   | wait
   // The robot is too close to something, or hasn't yet seen the floor all around it. Scan again,
   // turn on the spot or edge away.

@@ -112,6 +112,7 @@ the map unfinished. The firmware decides when to stop.
 On one desktop core, with 30 particles and 360 beams, an update takes about 17 ms, or 75 ms while the
 robot is lost or just after a shove. A plan takes about 25 ms for each 1,000 m² of open floor. Listing
 what's cut off adds about a tenth to that, or doubles it if the robot is shut out of most of the floor.
+Looking for tight gaps (see Doorways) adds about a sixth to a plan or a route, or doubles it if there's one.
 When the robot has stayed in one place for 16 scans, one update also takes up to a plan's time, to see
 whether a look should begin, and then at longer intervals of up to 128 scans. A 100 by 60 m store took
 about 80 MB. Running out of memory aborts the process, unless the call is inside `scrubmap_TRY`.

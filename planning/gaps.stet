@@ -91,29 +91,20 @@ fn Gap.cells_within(self, reach: F64) -> List<Cell> {
 
 // Returns the tight gaps that the body fits in now.
 fn tight_gaps(chart: Chart, footprint: Footprint, surface_in: fn(Cell) -> Point) -> List<Gap> {
-  offsets = offsets_between(
-    2 * footprint.radius / cell_millimeters + 1,
-    whole_cells(widest_tight_gap(footprint)) + 1,
-  )
-  area = chart.grounds.area
+  shortest = 2 * footprint.radius / cell_millimeters + 1
+  longest = whole_cells(widest_tight_gap(footprint)) + 1
   var gaps = List<Gap>()
-  for y in area.bottom..area.bottom + area.height {
-    for x in area.left..area.left + area.width {
-      if chart.ground(Cell { x, y }) != :blocked { continue }
-      for offset in offsets {
-        other = Cell { x: x + offset.x, y: y + offset.y }
-        middle = Cell { x: x + offset.x / 2, y: y + offset.y / 2 }
-        if chart.ground(other) != :blocked { continue }
-        if middle.sides().any(cell => chart.ground(cell) != :open) { continue }
+  for_blocked_pairs(chart, longest, (one, other) => {
+    if not shortest * shortest <= one.squared_distance(other) <= longest * longest { return }
+    middle = Cell { x: one.x + (other.x - one.x) / 2, y: one.y + (other.y - one.y) / 2 }
+    if middle.sides().any(cell => chart.ground(cell) != :open) { return }
 
-        gap = Gap { from: surface_in(Cell { x, y }), to: surface_in(other) }
-        is_tight = gap.is_tight(footprint)
-          and gap.cells_within(line_reach).any(cell => chart.room_at(cell, footprint) == :open)
-          and not is_corner(chart, gap, surface_in)
-        if is_tight { gaps.push(gap) }
-      }
-    }
-  }
+    gap = Gap { from: surface_in(one), to: surface_in(other) }
+    is_tight = gap.is_tight(footprint)
+      and gap.cells_within(line_reach).any(cell => chart.room_at(cell, footprint) == :open)
+      and not is_corner(chart, gap, surface_in)
+    if is_tight { gaps.push(gap) }
+  })
 
   gaps
 }
@@ -127,13 +118,32 @@ fn is_corner(chart: Chart, gap: Gap, surface_in: fn(Cell) -> Point) -> Bool {
   })
 }
 
-// Returns the offsets whose lengths are in a range. Of two that are opposite, it has only one.
-fn offsets_between(shortest: Int, longest: Int) -> List<Cell> {
-  origin = Cell { x: 0, y: 0 }
-  square_around(origin, longest).filter(offset => {
-    (offset.y, offset.x) > (0, 0)
-      and shortest.pow(2) <= offset.squared_distance(origin) <= longest.pow(2)
-  })
+// Visits each pair of blocked cells that are within `reach` cells along both axes, once.
+inline fn for_blocked_pairs(chart: Chart, reach: Int, visit: fn(Cell, Cell)) {
+  area = chart.grounds.area
+  rows = List.filled_by(area.height, index => blocked_in_row(chart, area.bottom + index))
+  for index, row in rows {
+    for others in rows[index..].first_items(reach + 1) {
+      var first = 0
+      for one in row {
+        while first < others.size and others[first].x < one.x - reach { first += 1 }
+        for other in others[first..] {
+          if other.x > one.x + reach { break }
+          if other.y > one.y or other.x > one.x { visit(one, other) }
+        }
+      }
+    }
+  }
+}
+
+fn blocked_in_row(chart: Chart, y: Int) -> List<Cell> {
+  area = chart.grounds.area
+  var cells = List<Cell>()
+  for x in area.left..area.left + area.width {
+    if chart.ground(Cell { x, y }) == :blocked { cells.push(Cell { x, y }) }
+  }
+
+  cells
 }
 
 fn square_around(center: Cell, reach: Int) -> List<Cell> {

@@ -8,7 +8,7 @@ import ./patch { View }
 
 // The largest shove that's looked for, in meters and radians. Aisles are much alike, so further
 // than this, a pose that fits is too likely to be the wrong one.
-const longest_shove = 1.2
+pub const longest_shove = 1.2
 const widest_shove = 0.9
 
 // How many meters of clash a shove has to explain for each meter that it moves the robot. Without

@@ -8,7 +8,7 @@ import ./alignment { Guess, misfit_of_hit, shows_distance }
 import ./grid { Grid }
 import ./line { LineFit }
 import ./patch { View }
-import ./shove { fitted_by_hits }
+import ./shove { fitted_by_hits, longest_shove }
 
 // Places are tried this many meters apart, with this many to each side.
 const spacing = 0.15
@@ -35,6 +35,7 @@ pub fn slid_pose(grid: Grid, view: View, expected: Pose, is_sliding: Bool) -> Po
   // Where the goods didn't match, aligning may have turned the scan, and spoiled the first search.
   has_moved = expected.motion_to(slid).distance() >= shortest_slide
   if has_moved { slid = best_along(grid, view, aisle, slid, misfits) }
+  if expected.motion_to(slid).distance() > longest_shove { return none }
   if is_sliding and shows_distance(grid, view, slid) { return slid }
   if not has_moved { return none }
 

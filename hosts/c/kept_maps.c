@@ -243,10 +243,12 @@ static void a_shut_door_gets_a_fresh_look_each_night(int run) {
   place(&robot, robot.truth);
   EXPECT(is_found_by_turning(&robot) && lists_the_room(&robot));
 
-  // A door that's open can fade while the robot is still on its way down the passage.
+  // A door that's open can fade while the robot is still on its way down the passage, which begins
+  // at the end of the second wall.
   store = floor_with_a_door(false);
   finish_the_next_night(&robot);
-  EXPECT(nearest_to_the_door < 3 && !lists_the_room(&robot) && robot.least_clearance > 0);
+  EXPECT(nearest_to_the_door < hypot(9 - 6.15, 7.6 - 5) && robot.truth.x < 9);
+  EXPECT(!lists_the_room(&robot) && robot.least_clearance > 0);
   EXPECT(width_of_doorway(&robot) > 2 * BODY_RADIUS_MM / 1000.0);
   robot_free(&robot);
 }

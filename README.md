@@ -323,7 +323,7 @@ A body 0.6 m wide was started 48 times, at 16 headings, with a second room behin
 
 | Doorway | 0.8 m | 0.9 m | 1.0 m | 1.1 m |
 |-|-|-|-|-|
-| Runs that went through | 0 | 0 | 0 | 48 |
+| Runs that went through | 0 | 0 | 12 | 48 |
 | Runs that got home | 48 | 48 | 48 | 48 |
 
 A doorway that's only just wide enough can still close on the map, if its wall is at about 45 degrees to the

@@ -1,6 +1,6 @@
 #!/bin/sh
 # Explores behind four widths of doorway and goes home, 48 times each, and counts the runs that went
-# through. That takes about 6 minutes on four cores. Run it from the package's folder.
+# through. That takes about 3 minutes on four cores. Run it from the package's folder.
 set -e
 
 hosts/c/build.sh dist/ways_back

@@ -93,7 +93,8 @@ call, and hosts/c/driver.c handles each kind of plan:
 A scan is blind if it has no beams, or under a tenth of them have a reading. A beam that met nothing within
 range has one. A refused scan neither counts toward the three nor breaks the row. When readings return, the
 robot carries on unless they contradict the map. Until then only the wheels say which way it faces, so after
-a lot of blind turning it may have to be placed. Stop following a route as soon as an update says `is_lost`.
+more than about 40 blind scans of turning it may have to be placed. Stop following a route as soon as an
+update says `is_lost`.
 
 Someone who stands still is an obstacle until the robot sees that they've gone. So once no edge
 remains, the robot is sent for a second look at whatever closes the way to floor that it has seen.
@@ -242,8 +243,8 @@ are barred, and that the robot gets back through the others, are only tested.
   finite. Which reason it gives is only tested.
 - **A robot that's lost is sent nowhere, and its scans don't change the map.** Noticing that it's lost, and
   that it's been put back, is only tested.
-- **After three blind scans in a row, the robot is lost,** in the update, the plan and any route. That it
-  carries on when readings return is only tested.
+- **After three blind scans in a row, the robot is lost,** in the update, the plan and any route. Which scans
+  are blind, and that it carries on when readings return, are only tested.
 - **A saved map comes back exactly, or is refused.** If the bytes that a save returned load, with any
   settings, every cell has the ground and the chance that it had. That they do load, that damaged ones
   don't, and that they keep where the robot has driven, are only tested.
@@ -416,6 +417,9 @@ and a worker. It also does if most of what it sees is unmapped. Place it somewhe
 One map of that store was toured through ten restockings, with four pallets moved each night, from 16
 headings (slow/restocking.sh). The robot was never lost, and no outer wall ended over 0.15 m out of place.
 **0 runs of 16 were spoiled,** where one point of a wall or a shelf that's drawn twice spoils a run.
+
+The demo's store was explored for 500 scans with 16 seeds, and carried on after a load, or a placing
+(slow/carrying_on.sh). **0 runs of 32** had anything drawn twice, or failed to get home.
 
 On a later night, the robot is held to the earlier map by flat faces that are within about half a meter
 of where that has them. So the first night's errors are kept, and not mended. If something over 1.5 m

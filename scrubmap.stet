@@ -347,11 +347,9 @@ fn Mapper.chart(self) -> Chart {
   claim every cell: Cell { result.ground(cell) == @ground(cell) }
 
   // Barring tight gaps doesn't keep the robot from its dock.
-  claim if can_reach(Chart { grounds: result.grounds }, @footprint.radius, @cell(), Cell {
-    x: 0,
-    y: 0,
-  }) {
-    can_reach(result, @footprint.radius, @cell(), Cell { x: 0, y: 0 })
+  spec home = Cell { x: 0, y: 0 }
+  claim if can_reach(Chart { grounds: result.grounds }, @footprint.radius, @cell(), home) {
+    can_reach(result, @footprint.radius, @cell(), home)
   }
 
   var chart = Chart { grounds: Raster.filled_by(@area(), cell => @ground(cell)) }

@@ -294,18 +294,17 @@ had the 8 m sensor:
 | 14 m | 55 by 35 m | Flat | 0 of 8 | 0.3 m |
 | 21 m | 30 by 20 m | Flat | 0 of 6 | 0.1 m |
 | 30 m | 39 by 35 m | Flat | 0 of 4 | 0.2 m |
-| 46 m | 55 by 35 m | Flat | 2 of 16 | 1.2 m |
-| 14 m | 55 by 35 m | Goods | 0 of 12 | 0.4 m |
+| 46 m | 55 by 35 m | Flat | 5 of 16 | 1.4 m |
+| 14 m | 55 by 35 m | Goods | 0 of 12 | 0.3 m |
 | 30 m | 39 by 35 m | Goods | 0 of 8 | 0.3 m |
-| 46 m | 55 by 35 m | Goods | 1 of 8 | 0.3 m |
+| 46 m | 55 by 35 m | Goods | 0 of 8 | 0.3 m |
 
 A plain corridor, such as the stockroom, counts too. One night in a flat 100 by 60 m store doubled
 nothing, and had walls up to 0.4 m out of place.
 
-On the two flat nights that doubled, seeds 15 and 16, a particle that was about a meter out took the
-lead where a lap closed. On the one with goods, an aisle was entered 0.004 radians askew, which is 20 cm
-at its far end. That's `--stocked --no-cross-aisles 4 55 35`. slow/nights.sh lets up to 4 of its 16
-nights with 46 m rows have doubled walls or misplaced floor, and names them.
+The flat nights that doubled are seeds 2, 8, 13, 14 and 16, with 3 to 23 points each. On 2 and 13, the
+robot ended over a meter out. slow/nights.sh lets up to 4 of its 16 nights with 46 m rows have doubled walls
+or misplaced floor, and names them.
 
 Walls that were only seen from afar can keep some unknown cells, at up to 5% of their points.
 

@@ -155,16 +155,22 @@ int main(int argc, char **argv) {
   Robot robot = robot_at_dock(&store, run);
   EXPECT(explore(&robot, MAX_SCANS) && robot.lost_count == 0);
 
-  bool has_failed = false;
-  for (size_t i = 0; i < sizeof tests / sizeof *tests; i++) {
-    if (fork() == 0) {
+  enum { TEST_COUNT = sizeof tests / sizeof *tests };
+  pid_t copies[TEST_COUNT];
+  for (int i = 0; i < TEST_COUNT; i++) {
+    copies[i] = fork();
+    EXPECT(copies[i] >= 0);
+    if (copies[i] == 0) {
       tests[i].test(&robot);
       return 0;
     }
+  }
+
+  bool has_failed = false;
+  for (int i = 0; i < TEST_COUNT; i++) {
     int status;
-    EXPECT(wait(&status) > 0);
+    EXPECT(waitpid(copies[i], &status, 0) == copies[i]);
     printf("%s, run %d: %s\n", tests[i].name, run, status == 0 ? "passed" : "FAILED");
-    fflush(stdout);
     has_failed |= status != 0;
   }
   robot_free(&robot);

@@ -10,13 +10,16 @@ pub data Block { left: F64, bottom: F64, right: F64, top: F64 }
 
 pub const room = Block { left: -2.02, bottom: -1.53, right: 3.01, top: 2.48 }
 
-const beam_count = 180
-
-pub data Sensor { max_range: F64 = 6.0, noise: F64 = 0.01, rng: random.Rng = random.new(1) }
+pub data Sensor {
+  beam_count: Size = 180,
+  max_range: F64 = 6.0,
+  noise: F64 = 0.01,
+  rng: random.Rng = random.new(1),
+}
 
 pub fn Sensor.ranges(edit self, floor: [Block], pose: Pose) -> List<F64> {
-  List.filled_by(beam_count, index => {
-    direction = unit_vector(pose.heading - pi + tau * F64(index) / F64(beam_count))
+  List.filled_by(@beam_count, index => {
+    direction = unit_vector(pose.heading - pi + tau * F64(index) / F64(@beam_count))
     var nearest = F64.infinity()
     for block in floor {
       nearest = min(nearest, block.distance_along(pose.position(), direction))
@@ -27,7 +30,7 @@ pub fn Sensor.ranges(edit self, floor: [Block], pose: Pose) -> List<F64> {
 }
 
 pub fn Sensor.scan_of(self, ranges: [F64]) -> Scan {
-  Scan { first_angle: -pi, angle_step: tau / F64(beam_count), max_range: @max_range, ranges }
+  Scan { first_angle: -pi, angle_step: tau / F64(@beam_count), max_range: @max_range, ranges }
 }
 
 pub fn Sensor.beams(edit self, floor: [Block], pose: Pose) -> List<Beam> {

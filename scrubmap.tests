@@ -347,6 +347,16 @@ test "a load says whether it's the bytes or the settings that are wrong" {
   expect Mapper.load(settings, later) fails :later_format
 }
 
+test "bad settings are reported before bad bytes" {
+  expect Mapper.load(Settings { ..settings, body_radius_mm: 0 }, []) fails :bad_settings(
+    :body_radius
+  )
+  expect Mapper.load(Settings { ..settings, particle_count: 0 }, []) fails :bad_settings(
+    :particle_count
+  )
+  expect Mapper.load(Settings { ..settings, particle_count: 30 }, []) fails :damaged
+}
+
 test "a map that's been changed, and given a new checksum, is refused or can be used" (
   changes: List<(u16, u8)>,
 ) {

@@ -30,3 +30,11 @@ expect_trouble 2 "can't read" --load dist/demo 1
 expect_trouble 2 "can't write" --load dist/demo/map --save dist/demo/no_folder/map 1
 expect_trouble 1 "couldn't find where it is" --load dist/demo/map 2
 expect_trouble 1 "couldn't get home" --go-home --load dist/demo/map 2
+
+for arguments in --load --wrong "1 16" "1 15 12" "1 101 60"; do
+  status=0
+  dist/demo/scrubber $arguments > dist/demo/report.txt 2> dist/demo/trouble.txt || status=$?
+  [ $status = 2 ]
+  [ ! -s dist/demo/report.txt ]
+  grep -q '^usage: scrubber' dist/demo/trouble.txt
+done

@@ -103,7 +103,7 @@ export fn Mapper.new(settings: Settings) -> Mapper fails BadSettings {
 // Starts a new night on a map that `save` returned. The robot is placed where the first night
 // began, so it's lost until a scan bears that out.
 export fn Mapper.load(settings: Settings, stored: [u8]) -> Mapper fails BadLoad {
-  claim if succeeds { result.is_placed() and result.filter.is_lost }
+  claim if succeeds { result.is_placed() and result.filter.is_lost() }
   claim if succeeds { result.footprint.radius == settings.body_radius_mm }
 
   // Every way is owed a look again, and no edge has been visited.
@@ -204,7 +204,7 @@ export fn Mapper.update(edit self, scan: Scan, wheels: Motion) -> Estimate fails
 
 // The filter isn't told of blindness, since it takes a scan that bears the map out to find a robot
 // that it has lost. There may be none on a new map.
-fn Mapper.is_lost(self) -> Bool { @filter.is_lost or @blind_count >= blind_scans_to_lose }
+fn Mapper.is_lost(self) -> Bool { @filter.is_lost() or @blind_count >= blind_scans_to_lose }
 
 fn is_within_limit(position: Point) -> Bool {
   position.x.abs() <= max_distance and position.y.abs() <= max_distance
@@ -215,7 +215,7 @@ fn is_within_limit(position: Point) -> Bool {
 export fn Mapper.place(edit self, pose: Pose) fails BadPlace {
   claim succeeds == (pose.heading.is_finite() and pose.x.abs() <= 200.0 and pose.y.abs() <= 200.0)
   claim if fails { identical(self, old self) }
-  claim if succeeds { @is_placed() and @filter.is_lost }
+  claim if succeeds { @is_placed() and @filter.is_lost() }
   claim if succeeds { identical(@filter.leader().pose.position(), pose.position()) }
   claim @has_map_of(old self)
 
@@ -330,7 +330,7 @@ export fn Mapper.save(self) -> List<u8> {
 pub spec fn Mapper.radius(self) -> Int { @footprint.radius }
 
 // The robot has been placed, or the map loaded, and no scan has yet borne out where the robot is.
-pub spec fn Mapper.is_placed(self) -> Bool { @filter.is_placed }
+pub spec fn Mapper.is_placed(self) -> Bool { @filter.status == :placed }
 
 // Every cell has the same ground and the same chance in both.
 pub spec fn Mapper.has_map_of(self, other: Mapper) -> Bool {

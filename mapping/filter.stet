@@ -54,14 +54,18 @@ fn Particle.draw(edit self, beams: [Beam], view: View) {
   @grid.forget_old_faces(recent, view, @pose)
 }
 
+pub type Status =
+  | tracking
+  // The latest scan contradicted every particle's map.
+  | contradicted
+  // The robot has been put down, and no scan has yet borne out where.
+  | placed
+
 pub type Filter {
   particles: List<Particle>,
   leader_index: Size,
   wheel_scale: WheelScale = WheelScale.new(),
-  // This is true if the latest scan contradicted every particle's map, or if `is_placed` is.
-  pub readonly is_lost: Bool = false,
-  // This is true if the robot has been put down, and no scan has yet borne out where.
-  pub readonly is_placed: Bool = false,
+  pub readonly status: Status = :tracking,
   // The map as it was when the robot was last placed, if it has been.
   anchor: Anchor? = none,
   // How much the latest scan that was drawn contradicted the leader's map.
@@ -69,7 +73,6 @@ pub type Filter {
   compass: Compass = Compass.new(),
   rng: Rng,
 } where leader_index < particles.size
-  claim if @is_placed { @is_lost }
 
 pub fn Filter.new(particle_count: Size, seed: u64) -> Filter {
   require particle_count > 0
@@ -77,6 +80,8 @@ pub fn Filter.new(particle_count: Size, seed: u64) -> Filter {
   first = Particle { pose: Pose {}, grid: Grid.new(), log_weight: 0.0 }
   Filter { particles: List.filled(particle_count, first), leader_index: 0, rng: random.new(seed) }
 }
+
+pub fn Filter.is_lost(self) -> Bool { @status != :tracking }
 
 // Returns the particle whose pose and map are given out, which is one of the likeliest.
 pub fn Filter.leader(self) -> read Particle { @particles[@leader_index] }
@@ -91,24 +96,23 @@ pub fn Filter.expected_pose(self, reported: Motion) -> Pose {
 pub fn Filter.place(edit self, grid: Grid, pose: Pose) {
   placed = Particle { pose, grid, log_weight: 0.0 }
   for edit particle in @particles { particle = placed }
-  @is_lost = true
-  @is_placed = true
+  @status = :placed
   @anchor = Anchor.new(grid)
   @usual_clash = Clash {}
   @compass = Compass.new()
 }
 
 pub fn Filter.update(edit self, beams: [Beam], reported: Motion) {
-  claim if @is_lost { identical(@leader().grid, (old self).leader().grid) }
+  claim if @is_lost() { identical(@leader().grid, (old self).leader().grid) }
 
-  claim if old @is_placed {
+  claim if old @status == :placed {
     identical(@leader().grid, (old self).leader().grid)
-      and @is_placed == @is_lost
-      and (@is_lost or is_borne_out(@leader().grid, beams, @leader().pose))
+      and @status != :contradicted
+      and (@is_lost() or is_borne_out(@leader().grid, beams, @leader().pose))
   }
 
   // Any of the others may be the leader later, so their maps mustn't be spoiled either.
-  claim if @is_lost {
+  claim if @is_lost() {
     @particles.size == (old @particles).size and every index in 0..@particles.size {
       identical(@particles[index].grid, (old @particles)[index].grid)
     }
@@ -116,7 +120,7 @@ pub fn Filter.update(edit self, beams: [Beam], reported: Motion) {
 
   view = View.new(beams)
   wheels = @wheel_scale.applied_to(reported)
-  if @is_placed {
+  if @status == :placed {
     @seek_pose(beams, view, wheels)
     return
   }
@@ -125,7 +129,7 @@ pub fn Filter.update(edit self, beams: [Beam], reported: Motion) {
   var slip = @leader().find_slip(view, wheels, gripped)
   aligned = slip else @leader().pose.motion_to(gripped.pose)
   var shove = @find_shove(view, wheels, aligned)
-  likely = if @is_lost { wheels } else { shove else slip else wheels }
+  likely = if @is_lost() { wheels } else { shove else slip else wheels }
   slide = @find_slide(view, wheels, shove else aligned)
 
   // A particle gains by doing without a slip or a shove, so those that lagged would take over.
@@ -150,9 +154,9 @@ pub fn Filter.update(edit self, beams: [Beam], reported: Motion) {
   }
 
   // Drawing a scan that fits nowhere would spoil the map.
-  was_lost = @is_lost
-  @set_lost(not @fits_some_map(view, steps, aligned))
-  if @is_lost {
+  was_lost = @is_lost()
+  @set_status(if @fits_some_map(view, steps, aligned) { :tracking } else { :contradicted })
+  if @is_lost() {
     // A lost robot turns on the spot. By the wheels, its heading would drift until the aisle fitted
     // the other way round.
     motion = if was_lost { Motion { ..wheels, turn: measured else wheels.turn } } else { wheels }
@@ -189,9 +193,9 @@ pub fn Filter.follow_wheels(edit self, reported: Motion) {
 
 // Follows a robot that has been placed, until a scan bears the map out near where it should be.
 fn Filter.seek_pose(edit self, beams: [Beam], view: View, wheels: Motion) {
-  proved require @is_placed
-  claim @is_placed == @is_lost and @leader_index == old @leader_index
-  claim @is_lost or is_borne_out(@leader().grid, beams, @leader().pose)
+  proved require @status == :placed
+  claim @status != :contradicted and @leader_index == old @leader_index
+  claim @is_lost() or is_borne_out(@leader().grid, beams, @leader().pose)
   claim @particles.size == (old @particles).size and every index in 0..@particles.size {
     identical(@particles[index].grid, (old @particles)[index].grid)
   }
@@ -207,15 +211,15 @@ fn Filter.seek_pose(edit self, beams: [Beam], view: View, wheels: Motion) {
     identical(@leader().pose, pose) and identical(@leader().grid, (old self).leader().grid)
   }
 
-  if found is some(pose) { @usual_clash = clash_of(@leader().guide(), view, pose) }
-  @set_lost(found is none)
+  pose = found else return
+  @usual_clash = clash_of(@leader().guide(), view, pose)
+  @set_status(:tracking)
 }
 
 // The compass's own map is no use once the robot has been picked up, or put back.
-fn Filter.set_lost(edit self, is_lost: Bool) {
-  if is_lost != @is_lost { @compass = Compass.new() }
-  @is_lost = is_lost
-  if not is_lost { @is_placed = false }
+fn Filter.set_status(edit self, status: Status) {
+  if status != @status { @compass = Compass.new() }
+  @status = status
 }
 
 // Returns how much worse than the last scan this one fits, if the leader has made `motion`.
@@ -227,7 +231,7 @@ fn Filter.new_clash(self, view: View, motion: Motion) -> Clash {
 fn Filter.find_shove(self, view: View, wheels: Motion, aligned: Motion) -> Motion? {
   // In a plain aisle, a pallet that's pushed one way looks like the robot being pushed the other.
   clash = @new_clash(view, aligned)
-  if clash.is_slight() or (clash.is_on_one_side() and not @is_lost) { return none }
+  if clash.is_slight() or (clash.is_on_one_side() and not @is_lost()) { return none }
 
   leader = @leader()
   shove = leader.pose.motion_to(likeliest_pose(leader.guide(), view, leader.pose.after(wheels)))
@@ -240,7 +244,7 @@ const same_place_reach = 0.25
 // Returns how the robot really moved, if goods show that it has slid along an aisle, and `other`
 // doesn't lead to a place that explains the scan better.
 fn Filter.find_slide(edit self, view: View, wheels: Motion, other: Motion) -> Motion? {
-  if @is_lost { return none }
+  if @is_lost() { return none }
 
   // If the robot has gone further than was searched, some place still fits best by chance.
   slide = try @compass.find_slide(view, wheels)
@@ -256,19 +260,19 @@ const widest_seam_turn = 0.025
 // The compass only tells how the heading has changed. It's no help if the last heading was wrong.
 fn Filter.trusted_turn(self, measured: F64?, on_map: Motion) -> F64? {
   turn = try measured
-  if @is_lost or normalized(turn - on_map.turn).abs() > widest_seam_turn { none } else { turn }
+  if @is_lost() or normalized(turn - on_map.turn).abs() > widest_seam_turn { none } else { turn }
 }
 
 // A robot that's lost tries scan after scan, so it takes one that fits well to find it again.
 fn Filter.fits_some_map(self, view: View, steps: [Step], aligned: Motion) -> Bool {
   // The compass can hold every step a little askew, so the leader's own alignment counts too.
-  is_in_place = not @is_lost and @new_clash(view, aligned).is_slight()
+  is_in_place = not @is_lost() and @new_clash(view, aligned).is_slight()
   for index, step in steps {
     if fits_nowhere(step.alignment, view.patches) { continue }
     if is_in_place { return true }
 
     clash = clash_of(@particles[index].guide(), view, step.alignment.pose).above(@usual_clash)
-    fits = if @is_lost {
+    fits = if @is_lost() {
       clash.is_slight() and clash.confirms_the_map(@usual_clash)
     } else {
       clash.is_slight() or (clash.could_be_a_change() and not clash.has_shut_in(view))

@@ -206,7 +206,7 @@ fn is_followed_or_lost(real: Pace, reported: Pace, is_later_night: Bool, seed: u
     truth.x += F64(real) / 100.0
     filter.update(sensor.beams(floor, truth), wheels)
     error = Pose {}.after(start.motion_to(truth)).motion_to(filter.leader().pose)
-    if not filter.is_lost and error.distance() >= 0.5 { return false }
+    if not filter.is_lost() and error.distance() >= 0.5 { return false }
   }
 
   true
@@ -257,7 +257,7 @@ fn drift_beside_pallet(floor: [Block], from: Parking?, to: Parking?) -> F64? {
   var filter = Filter.new(2, 1), sensor = Sensor {}, place = from
   for step in 0..18 {
     filter.update(sensor.beams(floor + pallet_at(place), Pose {}), Motion {})
-    if filter.is_lost { return none }
+    if filter.is_lost() { return none }
     if step < 3 { continue }
     place = if (place, to) is (some(here), some(goal)) {
       goal.clamp(here - 4, here + 4)
@@ -305,7 +305,7 @@ test "a compass that's a little off for one scan doesn't lose the robot" {
   turned = sensor.beams([hall], Pose { heading: 0.022 })
   _ = filter.compass.measure_turn(turned, View.new(turned), Motion { turn: 0.022 })
   filter.update(sensor.beams([hall], Pose {}), Motion {})
-  expect not filter.is_lost
+  expect not filter.is_lost()
 }
 
 // Drives 10 m along the x axis, with wheels that cover `grip` of what they report. Returns how far
@@ -316,7 +316,7 @@ fn Filter.drive_down(edit self, floor: [Block], grip: F64, seed: u64) -> F64 {
     forward = if step > 0 { 0.15 } else { 0.0 }
     truth.x += forward
     @update(sensor.beams(floor, truth), Motion { forward: forward / grip })
-    expect not @is_lost
+    expect not @is_lost()
   }
 
   truth.motion_to(@leader().pose).distance()

@@ -25,6 +25,9 @@ pub data Clash {
 
 pub fn Clash.total(self) -> F64 { @nearer + @further }
 
+// Two poses that fit equally well can differ by a far hit or two, which is this much clash.
+pub const clash_noise = 0.15
+
 // Returns true if noise or a worker could add this much from one scan to the next.
 pub fn Clash.is_slight(self) -> Bool { @total() <= 0.8 }
 

@@ -1,58 +1,20 @@
 // A particle filter in which each particle is a guess at the robot's whole path, with the map that
 // follows from it. When the robot comes back to a place, those whose maps agree with it take over.
-//
-// After a load or a placing, the map may be out of date. So each particle follows the robot on a
-// second map of just what it has seen since, and the earlier map's faces keep that from drifting.
 
 import random { Rng }
-import ../geometry { Motion, Point, Pose, normalized }
-import ./alignment { Alignment, Guess, align, shows_distance }
+import ../geometry { Motion, Pose, normalized }
+import ./alignment { Alignment, shows_distance }
 import ./anchor { Anchor }
-import ./clash { Clash, clash_of }
+import ./clash { Clash, clash_noise, clash_of }
 import ./compass { Compass }
 import ./grid { Grid }
 import ./move { Move }
-import ./outline { Outline }
+import ./particle { Particle, Step }
 import ./patch { Patch, View }
 import ./placing { find_placed, is_borne_out }
 import ./scan { Beam }
-import ./shove { clash_per_meter, likeliest_pose }
-import ./spot { scans_to_know }
+import ./shove { likeliest_pose }
 import ./wheels { WheelScale }
-
-pub type Particle {
-  pub readonly pose: Pose,
-  pub readonly grid: Grid,
-  // If the robot has been placed, this has only the scans since it found its pose.
-  recent: Grid? = none,
-  log_weight: F64,
-}
-
-// Returns the map that scans are aligned with and judged by.
-fn Particle.guide(self) -> read Grid { @recent else @grid }
-
-// Takes the scan that bore out where the robot was placed.
-fn Particle.start_at(edit self, pose: Pose, beams: [Beam]) {
-  claim identical(@pose, pose) and identical(@grid, old @grid)
-
-  @pose = pose
-  @start_recent(pose, beams)
-}
-
-// A cell that's still unknown contradicts nothing, so if this scan counted only once, the next
-// would fit wherever it was from.
-fn Particle.start_recent(edit self, pose: Pose, beams: [Beam]) {
-  var recent = Grid.new()
-  for _ in 0..scans_to_know { recent.draw(pose, beams) }
-  @recent = recent
-}
-
-fn Particle.draw(edit self, beams: [Beam], view: View) {
-  @grid.draw(@pose, beams)
-  edit recent = @recent else return
-  recent.draw(@pose, beams)
-  @grid.forget_old_faces(recent, view, @pose)
-}
 
 pub type Status =
   | tracking
@@ -77,7 +39,7 @@ pub type Filter {
 pub fn Filter.new(particle_count: Size, seed: u64) -> Filter {
   require particle_count > 0
 
-  first = Particle { pose: Pose {}, grid: Grid.new(), log_weight: 0.0 }
+  first = Particle.new(Pose {}, Grid.new())
   Filter { particles: List.filled(particle_count, first), leader_index: 0, rng: random.new(seed) }
 }
 
@@ -94,7 +56,7 @@ pub fn Filter.expected_pose(self, reported: Motion) -> Pose {
 // Puts the robot at a pose on `grid`. That replaces every particle's map, since on the others the
 // same pose may be somewhere else.
 pub fn Filter.place(edit self, grid: Grid, pose: Pose) {
-  placed = Particle { pose, grid, log_weight: 0.0 }
+  placed = Particle.new(pose, grid)
   for edit particle in @particles { particle = placed }
   @status = :placed
   @anchor = Anchor.new(grid)
@@ -164,7 +126,10 @@ pub fn Filter.update(edit self, beams: [Beam], reported: Motion) {
     return
   }
 
-  @hold_to_anchor(edit steps, beams, view, wheels)
+  if edit @anchor is some(anchor) {
+    anchor.hold(edit @particles, edit steps, @leader_index, beams, view, wheels)
+  }
+
   if slip is none and shove is none and slide is none {
     @learn_wheel_scale(view, steps[@leader_index].alignment.pose, wheels)
   }
@@ -296,125 +261,6 @@ fn Filter.learn_wheel_scale(edit self, view: View, aligned: Pose, wheels: Motion
   @wheel_scale.learn(wheels.forward, @leader().pose.motion_to(aligned).forward)
 }
 
-// Where a scan puts a particle, and what that takes off its log-weight.
-type Step { alignment: Alignment, cost: F64 }
-
-// Moves each step to where the earlier map's faces put it. Along a plain aisle the particles spread
-// out, and those that don't find the next landmark where it was pay for that.
-fn Filter.hold_to_anchor(edit self, edit steps: [Step], beams: [Beam], view: View, wheels: Motion) {
-  if @anchor is none { return }
-
-  is_sure = shows_distance(@leader().guide(), view, steps[@leader_index].alignment.pose)
-  edit anchor = @anchor else return
-  outline = anchor.outline_of(beams, wheels.distance(), is_sure)
-  for index, edit step in steps {
-    held = anchor.held(outline, step.alignment.pose)
-    if tears(view, step.alignment.pose.motion_to(held)) {
-      @particles[index].start_recent(held, beams)
-    }
-
-    step.alignment.pose = held
-    step.cost += weight_after(wheels) * outline.misfit(anchor.grid, held)
-  }
-}
-
-// The recent map can follow the earlier one across a seam at up to this many meters from it.
-const widest_stretch = 0.08
-
-// Returns true if a shift takes most of the scan off the recent map. That would come to have its
-// walls twice, and then turn the robot or lose it.
-fn tears(view: View, shift: Motion) -> Bool {
-  offset = Point { x: shift.forward, y: shift.left }
-  torn_count = view.patches.count(patch => patch.normal.dot(offset).abs() > widest_stretch)
-  2 * torn_count > view.patches.size
-}
-
-// Scans from nearly the same place repeat each other's errors, so a scan's weight grows with the
-// motion before it. This is the log-weight that one misfit patch costs in a meter or a radian.
-const weight_per_patch = 0.6
-
-fn weight_after(wheels: Motion) -> F64 {
-  weight_per_patch * min(wheels.distance() + wheels.turn.abs(), 1.0)
-}
-
-const slip_cost = 1.0
-
-fn Particle.propose(self, view: View, wheels: Move, slip: Move?) -> Step {
-  weight = weight_after(wheels.motion)
-  gripped = @align_after(view, wheels)
-
-  // What looks like a slip may be drift in the leader's map, so each particle judges for itself,
-  // and those that don't need the excuse gain on those that do.
-  if slip is some(motion) {
-    slipped = @align_after(view, motion)
-    if slipped.misfit < gripped.misfit - slip_margin {
-      return Step { alignment: slipped, cost: weight * slipped.misfit + slip_cost }
-    }
-  }
-
-  Step { alignment: gripped, cost: weight * gripped.misfit }
-}
-
-// Returns the step after a shove, if that explains the scan better on this particle's own map.
-fn Particle.reconsider(self, view: View, step: Step, wheels: Motion, shove: Move) -> Step {
-  shoved = @align_after(view, shove)
-  gain = clash_of(@guide(), view, step.alignment.pose).total()
-    - clash_of(@guide(), view, shoved.pose).total()
-  distance = @pose.after(wheels).motion_to(shoved.pose).distance()
-  if gain <= shove_margin + clash_per_meter * distance { return step }
-  Step { alignment: shoved, cost: weight_after(wheels) * shoved.misfit + slip_cost }
-}
-
-// How many meters of clash even the shortest shove has to explain.
-const shove_margin = 0.3
-
-fn Particle.align_after(self, view: View, move: Move) -> Alignment {
-  guess = move.guess_from(@pose)
-  align(@guide(), view, guess, guess.pose)
-}
-
-// How many more patches a slip has to explain than the wheels do, before it's believed. A worker
-// can account for one or two.
-const slip_margin = 3.0
-
-// Two poses that fit equally well can differ by a far hit or two, which is this much clash.
-const clash_noise = 0.15
-
-// Returns how the robot really moved, if the scan shows that its wheels slipped or it was pushed.
-fn Particle.find_slip(self, view: View, wheels: Motion, gripped: Alignment) -> Motion? {
-  guess = Move.new(wheels).guess_from(@pose)
-  loose = Guess {
-    ..guess,
-    position_spread: guess.position_spread + 0.1,
-    heading_spread: guess.heading_spread + 0.2,
-  }
-
-  var best: Pose? = none
-  var misfit_to_beat = gripped.misfit - slip_margin
-  if misfit_to_beat <= 0.0 { return none }
-
-  for grip in [1.0, 0.5, 0.0] {
-    for skid in [0.0, 0.15, -0.15] {
-      start = @pose.after(Motion {
-        forward: wheels.forward * grip,
-        left: wheels.left * grip,
-        turn: wheels.turn * grip + skid,
-      })
-
-      alignment = align(@guide(), view, loose, start)
-      if alignment.misfit < misfit_to_beat {
-        best = alignment.pose
-        misfit_to_beat = alignment.misfit
-      }
-    }
-  }
-
-  // A near pallet has more patches than a far wall, so a slip mustn't make the hits fit worse.
-  slipped = try best
-  harm = clash_of(@guide(), view, slipped).total() - clash_of(@guide(), view, gripped.pose).total()
-  if harm > clash_noise { none } else { @pose.motion_to(slipped) }
-}
-
 // How far the leader's log-weight may trail before it's replaced. Without this, noise would keep
 // switching the map that the firmware sees.
 const leader_margin = 2.0
@@ -432,7 +278,8 @@ fn Filter.choose_survivors(edit self) {
 
   parents = resample(weights, @rng.float())
   leader_index = parents.find(@leader_among(parents)) else panic("the leader is a parent")
-  @particles = parents.map(parent => Particle { ..@particles[parent], log_weight: 0.0 })
+  @particles = parents.map(parent => @particles[parent])
+  for edit particle in @particles { particle.log_weight = 0.0 }
   @leader_index = leader_index
 }
 

@@ -12,6 +12,7 @@ import ./move { Move }
 import ./particle { Particle, Step }
 import ./patch { Patch, View }
 import ./placing { find_placed, is_borne_out }
+import ./resampling { choose_survivors }
 import ./scan { Beam }
 import ./shove { likeliest_pose }
 import ./wheels { WheelScale }
@@ -139,7 +140,7 @@ pub fn Filter.update(edit self, beams: [Beam], reported: Motion) {
     @particles[index].log_weight -= step.cost
   }
 
-  @choose_survivors()
+  @leader_index = choose_survivors(edit @particles, @leader_index, edit @rng)
   if not view.hits.is_empty() or not view.clear_beams.is_empty() {
     @usual_clash = clash_of(@leader().guide(), view, @leader().pose)
   }
@@ -259,60 +260,4 @@ fn fits_nowhere(alignment: Alignment, patches: [Patch]) -> Bool {
 fn Filter.learn_wheel_scale(edit self, view: View, aligned: Pose, wheels: Motion) {
   if not shows_distance(@leader().guide(), view, aligned) { return }
   @wheel_scale.learn(wheels.forward, @leader().pose.motion_to(aligned).forward)
-}
-
-// How far the leader's log-weight may trail before it's replaced. Without this, noise would keep
-// switching the map that the firmware sees.
-const leader_margin = 2.0
-
-// Picks the leader. If a few particles have most of the weight, copies of them replace the rest.
-fn Filter.choose_survivors(edit self) {
-  top = @particles.map(particle => particle.log_weight).max() else panic("there's a particle")
-  everyone = List.filled_by(@particles.size, index => Size(index))
-  @leader_index =
-    @leader_among(everyone.filter(index => @particles[index].log_weight >= top - leader_margin))
-
-  weights = @particles.map(particle => (particle.log_weight - top).exp())
-  effective_count = weights.sum().powi(2) / weights.sum(weight => weight * weight)
-  if effective_count >= F64(weights.size) / 2.0 { return }
-
-  parents = resample(weights, @rng.float())
-  leader_index = parents.find(@leader_among(parents)) else panic("the leader is a parent")
-  @particles = parents.map(parent => @particles[parent])
-  for edit particle in @particles { particle.log_weight = 0.0 }
-  @leader_index = leader_index
-}
-
-// A particle that's this many meters from the leader needs one more log-weight to take over.
-const usual_handover = 0.05
-
-// Returns the leader if it's one of the candidates, and otherwise a heavy one that's near it.
-//
-// Until a lap closes, weights differ by chance, and the heaviest particle is as far out as any. The
-// leader has kept to the likeliest path, and its map is the only one that a save or a placing
-// keeps.
-fn Filter.leader_among(self, candidates: [Size]) -> Size {
-  if candidates.has(@leader_index) { return @leader_index }
-
-  candidates.max_by(index => {
-    jump = @leader().pose.motion_to(@particles[index].pose).distance()
-    @particles[index].log_weight - (jump / usual_handover).powi(2)
-  }) else panic("there's a candidate")
-}
-
-// Picks as many indexes as there are weights, at even steps through their running total. `phase`,
-// from 0 up to 1, says where in the first step to begin.
-fn resample(weights: [F64], phase: F64) -> List<Size> {
-  step = weights.sum() / F64(weights.size)
-  var parents = List<Size>(), index = 0, running_total = weights[0]
-  for pick in 0..weights.size {
-    while running_total <= (F64(pick) + phase) * step and index + 1 < weights.size {
-      index += 1
-      running_total += weights[index]
-    }
-
-    parents.push(index)
-  }
-
-  parents
 }

@@ -1,40 +1,5 @@
 import ../floor { Block, Goods, Sensor, room, stocked_aisle, stocked_shelf }
 
-test "each particle gets its share of copies, to within one" (
-  first: u8,
-  rest: List<u8>,
-  phase: u8,
-) {
-  weights = [F64(first) + 1.0] + rest.map(weight => F64(weight))
-  parents = resample(weights, F64(phase) / 256.0)
-  expect parents.size == weights.size
-  for index, weight in weights {
-    share = weight / weights.sum() * F64(weights.size)
-    expect (F64(parents.count(parent => parent == index)) - share).abs() < 1.0 + 1e-9
-  }
-}
-
-test "the heaviest particle leads, and replaces those that are far lighter" {
-  var filter = Filter.new(4, 1)
-  filter.particles[2].pose.x = 7.0
-  filter.particles[2].log_weight = 30.0
-  filter.choose_survivors()
-  expect filter.particles.all(particle => particle.pose.x == 7.0)
-}
-
-test "weights that differ by chance don't hand the map that would be saved to a far particle" (
-  seed: u64,
-) {
-  var filter = Filter.new(31, seed), rng = random.new(seed)
-  for index, edit particle in filter.particles {
-    particle.pose.x = 0.02 * F64((index + 15) % 31 - 15)
-    particle.log_weight = -3.0 * rng.float()
-  }
-
-  filter.choose_survivors()
-  expect filter.leader().pose.x.abs() < 0.15
-}
-
 // Returns the standard deviation.
 fn spread_of(numbers: [F64]) -> F64 {
   mean = numbers.sum() / F64(numbers.size)

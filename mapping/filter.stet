@@ -6,7 +6,7 @@ import ../geometry { Motion, Pose, normalized }
 import ./alignment { Alignment, shows_distance }
 import ./anchor { Anchor }
 import ./clash { Clash, clash_noise, clash_of }
-import ./compass { Compass }
+import ./scan_odometer { ScanOdometer }
 import ./grid { Grid }
 import ./move { Move }
 import ./particle { Particle, Step }
@@ -33,7 +33,7 @@ pub type Filter {
   anchor: Anchor? = none,
   // How much the latest scan that was drawn contradicted the leader's map.
   usual_clash: Clash = Clash {},
-  compass: Compass = Compass.new(),
+  odometer: ScanOdometer = ScanOdometer.new(),
   rng: Rng,
 } where leader_index < particles.size
 
@@ -62,7 +62,7 @@ pub fn Filter.place(edit self, grid: Grid, pose: Pose) {
   @status = :placed
   @anchor = Anchor.new(grid)
   @usual_clash = Clash {}
-  @compass = Compass.new()
+  @odometer = ScanOdometer.new()
 }
 
 pub fn Filter.update(edit self, beams: [Beam], reported: Motion) {
@@ -101,7 +101,7 @@ pub fn Filter.update(edit self, beams: [Beam], reported: Motion) {
     shove = none
   }
 
-  measured = @compass.measure_turn(beams, view, slide else likely)
+  measured = @odometer.measure_turn(beams, view, slide else likely)
   turn = @trusted_turn(measured, slide else shove else aligned)
   var steps = List<Step>()
   for index, particle in @particles {
@@ -153,7 +153,7 @@ pub fn Filter.follow_wheels(edit self, reported: Motion) {
   claim identical(@leader().grid, (old self).leader().grid)
 
   wheels = @wheel_scale.applied_to(reported)
-  _ = @compass.measure_turn([], View.new([]), wheels)
+  _ = @odometer.measure_turn([], View.new([]), wheels)
   for edit particle in @particles { particle.pose = particle.pose.after(wheels) }
 }
 
@@ -166,7 +166,7 @@ fn Filter.seek_pose(edit self, beams: [Beam], view: View, wheels: Motion) {
     identical(@particles[index].grid, (old @particles)[index].grid)
   }
 
-  turn = @compass.measure_turn(beams, view, wheels) else wheels.turn
+  turn = @odometer.measure_turn(beams, view, wheels) else wheels.turn
   expected = @leader().pose.after(Motion { ..wheels, turn })
   found = find_placed(@leader().grid, beams, expected)
   for edit particle in @particles {
@@ -182,9 +182,9 @@ fn Filter.seek_pose(edit self, beams: [Beam], view: View, wheels: Motion) {
   @set_status(:tracking)
 }
 
-// The compass's own map is no use once the robot has been picked up, or put back.
+// The scan odometer's own map is no use once the robot has been picked up, or put back.
 fn Filter.set_status(edit self, status: Status) {
-  if status != @status { @compass = Compass.new() }
+  if status != @status { @odometer = ScanOdometer.new() }
   @status = status
 }
 
@@ -213,7 +213,7 @@ fn Filter.find_slide(edit self, view: View, wheels: Motion, other: Motion) -> Mo
   if @is_lost() { return none }
 
   // If the robot has gone further than was searched, some place still fits best by chance.
-  slide = try @compass.find_slide(view, wheels)
+  slide = try @odometer.find_slide(view, wheels)
   clash = @new_clash(view, slide)
   is_elsewhere = (slide.forward - other.forward).hypot(slide.left - other.left) > same_place_reach
   is_beaten = is_elsewhere and @new_clash(view, other).total() + clash_noise < clash.total()
@@ -223,7 +223,8 @@ fn Filter.find_slide(edit self, view: View, wheels: Motion, other: Motion) -> Mo
 // A seam in the map turns a scan by less than this many radians.
 const widest_seam_turn = 0.025
 
-// The compass only tells how the heading has changed. It's no help if the last heading was wrong.
+// The scan odometer only tells how the heading has changed. It's no help if the last heading was
+// wrong.
 fn Filter.trusted_turn(self, measured: F64?, on_map: Motion) -> F64? {
   turn = try measured
   if @is_lost() or normalized(turn - on_map.turn).abs() > widest_seam_turn { none } else { turn }
@@ -231,7 +232,7 @@ fn Filter.trusted_turn(self, measured: F64?, on_map: Motion) -> F64? {
 
 // A robot that's lost tries scan after scan, so it takes one that fits well to find it again.
 fn Filter.fits_some_map(self, view: View, steps: [Step], aligned: Motion) -> Bool {
-  // The compass can hold every step a little askew, so the leader's own alignment counts too.
+  // The scan odometer can hold every step a little askew, so the leader's own alignment counts too.
   is_in_place = not @is_lost() and @new_clash(view, aligned).is_slight()
   for index, step in steps {
     if fits_nowhere(step.alignment, view.patches) { continue }

@@ -195,7 +195,7 @@ test "so is one that creeps, or whose wheels spin just after a placing" {
 
 test "two pallets that are pushed down a plain aisle together aren't taken for a slide" {
   aisle = Block { left: -50.0, bottom: -0.71, right: 50.0, top: 1.66 }
-  var compass = Compass.new(), sensor = Sensor { noise: 0.02 }
+  var odometer = ScanOdometer.new(), sensor = Sensor { noise: 0.02 }
   for step in -16..20 {
     pallets = [-3.0, 1.0].map(start => {
       left = start + 0.05 * F64(max(step, 0))
@@ -203,8 +203,8 @@ test "two pallets that are pushed down a plain aisle together aren't taken for a
     })
 
     beams = sensor.beams(pallets + [aisle], Pose {})
-    expect compass.find_slide(View.new(beams), Motion {}) is none
-    _ = compass.measure_turn(beams, View.new(beams), Motion {})
+    expect odometer.find_slide(View.new(beams), Motion {}) is none
+    _ = odometer.measure_turn(beams, View.new(beams), Motion {})
   }
 }
 
@@ -261,14 +261,14 @@ test "a pallet that's pushed a little way isn't taken for a slip, when the aisle
   expect drift_beside_pallet(shelves + [aisle_end], 2, 16) is some(drift) and drift < 0.1
 }
 
-test "a compass that's a little off for one scan doesn't lose the robot" {
+test "a scan odometer that's a little off for one scan doesn't lose the robot" {
   hall = Block { left: -5.02, bottom: -4.53, right: 5.01, top: 4.48 }
   var filter = Filter.new(2, 1), sensor = Sensor { max_range: 8.0, noise: 0.02 }
   for _ in 0..6 { filter.update(sensor.beams([hall], Pose {}), Motion {}) }
 
-  // Only the compass sees this turn, so it will report a turn back.
+  // Only the scan odometer sees this turn, so it will report a turn back.
   turned = sensor.beams([hall], Pose { heading: 0.022 })
-  _ = filter.compass.measure_turn(turned, View.new(turned), Motion { turn: 0.022 })
+  _ = filter.odometer.measure_turn(turned, View.new(turned), Motion { turn: 0.022 })
   filter.update(sensor.beams([hall], Pose {}), Motion {})
   expect not filter.is_lost()
 }

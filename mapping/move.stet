@@ -13,17 +13,17 @@ pub type Move {
   turn_jitter: F64,
 }
 
-// The doubt that a meter of driving by the compass adds to the heading, in radians. It's so small
-// that a map can only turn a particle gradually.
-const compass_drift = 0.0002
+// The doubt that a meter of driving by the scan odometer adds to the heading, in radians. It's so
+// small that a map can only turn a particle gradually.
+const odometer_drift = 0.0002
 
-// Goes by wheels that are gripping the floor, and by the compass's turn if there is one.
-pub fn Move.new(wheels: Motion, compass_turn: F64? = none) -> Move {
+// Goes by wheels that are gripping the floor, and by the scan odometer's turn if there is one.
+pub fn Move.new(wheels: Motion, measured_turn: F64? = none) -> Move {
   // Doubt stops growing after 2 m, since by then it's as much as aligning a scan can correct.
   distance = min(wheels.distance(), 2.0)
   position_spread = 0.002 + 0.1 * distance + 0.02 * wheels.turn.abs()
-  if compass_turn is some(turn) {
-    drift = compass_drift * (distance + 0.001).sqrt()
+  if measured_turn is some(turn) {
+    drift = odometer_drift * (distance + 0.001).sqrt()
     return Move {
       motion: Motion { ..wheels, turn },
       position_spread,

@@ -13,7 +13,7 @@ import ./patch { View }
 import ./scan { Beam }
 import ./slide { slid_pose }
 
-pub type Compass {
+pub type ScanOdometer {
   pose: Pose = Pose {},
   // This has the scans of the stretch that's being driven, and of the one before.
   grid: Grid = Grid.new(),
@@ -31,7 +31,7 @@ pub type Compass {
 // The map just after a scan from `pose`.
 type Snapshot { pose: Pose, grid: Grid }
 
-pub fn Compass.new() -> Compass { Compass {} }
+pub fn ScanOdometer.new() -> ScanOdometer { ScanOdometer {} }
 
 // In meters.
 const stretch_length = 8.0
@@ -40,7 +40,7 @@ const stretch_length = 8.0
 const most_doubt = 0.004
 
 // Returns the turn since the last scan, or none if either scan had too little to go by.
-pub fn Compass.measure_turn(edit self, beams: [Beam], view: View, motion: Motion) -> F64? {
+pub fn ScanOdometer.measure_turn(edit self, beams: [Beam], view: View, motion: Motion) -> F64? {
   alignment = @align_after(view, motion)
   before = replace(edit @pose, alignment.pose)
   had_heading = replace(edit @has_heading, alignment.heading_spread < most_doubt)
@@ -53,7 +53,7 @@ const slowest_slide = 0.004
 
 // Returns how the robot really moved, if goods show that the wheels are wrong. On a particle's
 // map, a seam would look like that too.
-pub fn Compass.find_slide(edit self, view: View, wheels: Motion) -> Motion? {
+pub fn ScanOdometer.find_slide(edit self, view: View, wheels: Motion) -> Motion? {
   is_sliding = @slide_pace.length() > slowest_slide
   slid = slid_pose((try @snapshots.first()).grid, view, @align_after(view, wheels).pose, is_sliding)
   expected = @pose.after(wheels)
@@ -62,7 +62,7 @@ pub fn Compass.find_slide(edit self, view: View, wheels: Motion) -> Motion? {
   slid.map(pose => @pose.motion_to(pose))
 }
 
-fn Compass.align_after(self, view: View, motion: Motion) -> Alignment {
+fn ScanOdometer.align_after(self, view: View, motion: Motion) -> Alignment {
   var guess = Move.new(motion).guess_from(@pose)
 
   // Wheels that stand still are sure of the heading too, but only the scan should count.
@@ -70,7 +70,7 @@ fn Compass.align_after(self, view: View, motion: Motion) -> Alignment {
   align(@grid, view, guess, guess.pose)
 }
 
-fn Compass.remember(edit self, beams: [Beam], distance: F64) {
+fn ScanOdometer.remember(edit self, beams: [Beam], distance: F64) {
   @grid.draw(@pose, beams)
   @next_grid.draw(@pose, beams)
   @take_snapshot()
@@ -86,7 +86,7 @@ fn Compass.remember(edit self, beams: [Beam], distance: F64) {
 const most_snapshots = 16
 const furthest_snapshot = 0.8
 
-fn Compass.take_snapshot(edit self) {
+fn ScanOdometer.take_snapshot(edit self) {
   @snapshots.retain(earlier => earlier.pose.motion_to(@pose).distance() <= furthest_snapshot)
   if @snapshots.size == most_snapshots { _ = @snapshots.pop_front() }
   @snapshots.push_back(Snapshot { pose: @pose, grid: @grid })

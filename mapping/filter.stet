@@ -17,6 +17,8 @@ import ./scan { Beam }
 import ./shove { likeliest_pose }
 import ./wheels { WheelScale }
 
+part travel
+
 pub type Status =
   | tracking
   // The latest scan contradicted every particle's map.
@@ -88,64 +90,57 @@ pub fn Filter.update(edit self, beams: [Beam], reported: Motion) {
     return
   }
 
-  gripped = @leader().align_after(view, Move.new(wheels))
-  var slip = @leader().find_slip(view, wheels, gripped)
-  aligned = slip else @leader().pose.motion_to(gripped.pose)
-  var shove = @find_shove(view, wheels, aligned)
-  likely = if @is_lost() { wheels } else { shove else slip else wheels }
-  slide = @find_slide(view, wheels, shove else aligned)
-
-  // A particle gains by doing without a slip or a shove, so those that lagged would take over.
-  if slide is not none {
-    slip = none
-    shove = none
-  }
-
-  measured = @odometer.measure_turn(beams, view, slide else likely)
-  turn = @trusted_turn(measured, slide else shove else aligned)
-  var steps = List<Step>()
-  for index, particle in @particles {
-    // The leader keeps to the likeliest path, and the others try what else could have happened.
-    move = Move.new(slide else wheels, turn)
-    tried = if index == @leader_index { move } else { move.jittered(edit @rng) }
-    var step = particle.propose(view, tried, slip.map(motion => Move.new(motion, turn)))
-    if shove is some(motion) {
-      step = particle.reconsider(view, step, wheels, Move.new(motion, turn))
-    }
-
-    steps.push(step)
-  }
+  travel = @find_travel(view, wheels)
+  measured = @odometer.measure_turn(beams, view, if @is_lost() { wheels } else { travel.guess() })
+  var steps = @propose_steps(view, travel, @trusted_turn(measured, travel.motion))
 
   // Drawing a scan that fits nowhere would spoil the map.
-  was_lost = @is_lost()
-  @set_status(if @fits_some_map(view, steps, aligned) { :tracking } else { :contradicted })
-  if @is_lost() {
-    // A lost robot turns on the spot. By the wheels, its heading would drift until the aisle fitted
-    // the other way round.
-    motion = if was_lost { Motion { ..wheels, turn: measured else wheels.turn } } else { wheels }
-    for edit particle in @particles { particle.pose = particle.pose.after(motion) }
+  if not @fits_some_map(view, steps, travel.aligned) {
+    @go_on_lost(wheels, measured)
     return
   }
 
+  @set_status(:tracking)
   if edit @anchor is some(anchor) {
     anchor.hold(edit @particles, edit steps, @leader_index, beams, view, wheels)
   }
 
-  if slip is none and shove is none and slide is none {
+  if travel.cause is :wheels {
     @learn_wheel_scale(view, steps[@leader_index].alignment.pose, wheels)
   }
 
+  @take_steps(steps)
+  @draw(beams, view)
+}
+
+fn Filter.take_steps(edit self, steps: [Step]) {
   for index, step in steps {
     @particles[index].pose = step.alignment.pose
     @particles[index].log_weight -= step.cost
   }
 
   @leader_index = choose_survivors(edit @particles, @leader_index, edit @rng)
+}
+
+fn Filter.draw(edit self, beams: [Beam], view: View) {
   if not view.hits.is_empty() or not view.clear_beams.is_empty() {
     @usual_clash = clash_of(@leader().guide(), view, @leader().pose)
   }
 
   for edit particle in @particles { particle.draw(beams, view) }
+}
+
+// Moves the robot after a scan that fits nowhere.
+fn Filter.go_on_lost(edit self, wheels: Motion, measured_turn: F64?) {
+  // A lost robot turns on the spot. By the wheels, its heading would drift until the aisle fitted
+  // the other way round.
+  turn = if @is_lost() { measured_turn else wheels.turn } else { wheels.turn }
+  @move_all(Motion { ..wheels, turn })
+  @set_status(:contradicted)
+}
+
+fn Filter.move_all(edit self, motion: Motion) {
+  for edit particle in @particles { particle.pose = particle.pose.after(motion) }
 }
 
 // Moves the robot when there's no scan to go by.
@@ -154,7 +149,7 @@ pub fn Filter.follow_wheels(edit self, reported: Motion) {
 
   wheels = @wheel_scale.applied_to(reported)
   _ = @odometer.measure_turn([], View.new([]), wheels)
-  for edit particle in @particles { particle.pose = particle.pose.after(wheels) }
+  @move_all(wheels)
 }
 
 // Follows a robot that has been placed, until a scan bears the map out near where it should be.
@@ -191,33 +186,6 @@ fn Filter.set_status(edit self, status: Status) {
 // Returns how much worse than the last scan this one fits, if the leader has made `motion`.
 fn Filter.new_clash(self, view: View, motion: Motion) -> Clash {
   clash_of(@leader().guide(), view, @leader().pose.after(motion)).above(@usual_clash)
-}
-
-// Returns how the robot really moved, if the scan doesn't fit after `aligned` but does fit nearby.
-fn Filter.find_shove(self, view: View, wheels: Motion, aligned: Motion) -> Motion? {
-  // In a plain aisle, a pallet that's pushed one way looks like the robot being pushed the other.
-  clash = @new_clash(view, aligned)
-  if clash.is_slight() or (clash.is_on_one_side() and not @is_lost()) { return none }
-
-  leader = @leader()
-  shove = leader.pose.motion_to(likeliest_pose(leader.guide(), view, leader.pose.after(wheels)))
-  if @new_clash(view, shove).is_slight() { shove } else { none }
-}
-
-// Two fits that are within this many meters have matched the same goods.
-const same_place_reach = 0.25
-
-// Returns how the robot really moved, if goods show that it has slid along an aisle, and `other`
-// doesn't lead to a place that explains the scan better.
-fn Filter.find_slide(edit self, view: View, wheels: Motion, other: Motion) -> Motion? {
-  if @is_lost() { return none }
-
-  // If the robot has gone further than was searched, some place still fits best by chance.
-  slide = try @odometer.find_slide(view, wheels)
-  clash = @new_clash(view, slide)
-  is_elsewhere = (slide.forward - other.forward).hypot(slide.left - other.left) > same_place_reach
-  is_beaten = is_elsewhere and @new_clash(view, other).total() + clash_noise < clash.total()
-  if clash.is_slight() and not is_beaten { slide } else { none }
 }
 
 // A seam in the map turns a scan by less than this many radians.

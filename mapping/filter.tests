@@ -1,4 +1,4 @@
-import ../floor { Block, Goods, Sensor, room, stocked_aisle, stocked_shelf }
+import ../floor { Block, Goods, Sensor, room, stocked_shelf }
 
 // Returns the standard deviation.
 fn spread_of(numbers: [F64]) -> F64 {
@@ -151,114 +151,6 @@ test "goods that rise in steps, or go in and out, don't bend an aisle" {
     ([0, 15], [0, 15]),
   )
   expect is_true_to_the_aisle(drift_down_aisle(left, right, each(false, true), 1))
-}
-
-// In centimeters a scan.
-type Pace = Int where -30 <= it <= 30
-
-fn is_followed_or_lost(real: Pace, reported: Pace, is_later_night: Bool, seed: u64) -> Bool {
-  floor = stocked_aisle(seed)
-  var sensor = Sensor { max_range: 8.0, noise: 0.02, rng: random.new(seed) }
-  var filter = Filter.new(1, seed), truth = Pose { x: 6.0, heading: 6.3 * sensor.rng.float() }
-  for step in 0..8 {
-    if is_later_night and step == 4 { filter.place(filter.leader().grid, filter.leader().pose) }
-    filter.update(sensor.beams(floor, truth), Motion {})
-  }
-
-  start = truth
-  for _ in 0..20 {
-    wheels = truth.motion_to(Pose { ..truth, x: truth.x + F64(reported) / 100.0 })
-    truth.x += F64(real) / 100.0
-    filter.update(sensor.beams(floor, truth), wheels)
-    error = Pose {}.after(start.motion_to(truth)).motion_to(filter.leader().pose)
-    if not filter.is_lost() and error.distance() >= 0.5 { return false }
-  }
-
-  true
-}
-
-test "among goods, the robot is followed or lost, whatever its wheels say" (
-  real: Pace,
-  reported: Pace,
-  is_later_night: Bool,
-  seed: u64,
-) {
-  set_time_limit(120s)
-  expect is_followed_or_lost(real, reported, is_later_night, seed)
-}
-
-test "so is one that creeps, or whose wheels spin just after a placing" {
-  expect is_followed_or_lost(3, 0, false, 0) and is_followed_or_lost(-3, 0, false, 0)
-  expect is_followed_or_lost(0, 4, false, 0)
-  expect is_followed_or_lost(-1, 23, true, 5742423312942732628)
-}
-
-test "two pallets that are pushed down a plain aisle together aren't taken for a slide" {
-  aisle = Block { left: -50.0, bottom: -0.71, right: 50.0, top: 1.66 }
-  var odometer = ScanOdometer.new(), sensor = Sensor { noise: 0.02 }
-  for step in -16..20 {
-    pallets = [-3.0, 1.0].map(start => {
-      left = start + 0.05 * F64(max(step, 0))
-      Block { left, bottom: 0.6, right: left + 1.2, top: 1.4 }
-    })
-
-    beams = sensor.beams(pallets + [aisle], Pose {})
-    expect odometer.find_slide(View.new(beams), Motion {}) is none
-    _ = odometer.measure_turn(beams, View.new(beams), Motion {})
-  }
-}
-
-// Where along the aisle a pallet is, in decimeters from the robot.
-type Parking = Int where -25 <= it <= 25
-
-fn pallet_at(place: Parking?) -> List<Block> {
-  left = F64(place else return []) / 10.0
-  [Block { left, bottom: 0.6, right: left + 1.2, top: 1.4 }]
-}
-
-// Parks the robot while a pallet is pushed by at 40 cm a scan. Returns how far it then thinks that
-// it has moved, or none if it was ever lost.
-fn drift_beside_pallet(floor: [Block], from: Parking?, to: Parking?) -> F64? {
-  var filter = Filter.new(2, 1), sensor = Sensor {}, place = from
-  for step in 0..18 {
-    filter.update(sensor.beams(floor + pallet_at(place), Pose {}), Motion {})
-    if filter.is_lost() { return none }
-    if step < 3 { continue }
-    place = if (place, to) is (some(here), some(goal)) {
-      goal.clamp(here - 4, here + 4)
-    } else {
-      to
-    }
-  }
-
-  filter.leader().pose.position().length()
-}
-
-const aisle_end = Block { left: 5.0, bottom: -5.0, right: 5.2, top: 5.0 }
-
-test "a pallet that comes, goes or is pushed along neither loses the robot nor moves it" (
-  from: Parking?,
-  to: Parking?,
-  goods: Goods,
-) {
-  set_time_limit(120s)
-  shelves = stocked_shelf(1.6, goods) + stocked_shelf(-1.7, goods)
-
-  // If the pallet is the only landmark, a shove can give the very same scans. So it may move the
-  // robot then, but not once the aisle's end is in view.
-  expect drift_beside_pallet(shelves, from, to) is not none
-  expect drift_beside_pallet(shelves + [aisle_end], from, to) is some(drift) and drift < 0.1
-}
-
-test "a pallet that's pushed down a plain aisle isn't taken for a shove" {
-  aisle = Block { left: -50.0, bottom: -0.71, right: 50.0, top: 1.66 }
-  (from, to): (Parking, Parking) = each((-1, -5), (25, 0))
-  expect drift_beside_pallet([aisle], from, to) is some(drift) and drift < 0.1
-}
-
-test "a pallet that's pushed a little way isn't taken for a slip, when the aisle's end says no" {
-  shelves = stocked_shelf(1.6, [3, 0]) + stocked_shelf(-1.7, [3, 0])
-  expect drift_beside_pallet(shelves + [aisle_end], 2, 16) is some(drift) and drift < 0.1
 }
 
 test "a scan odometer that's a little off for one scan doesn't lose the robot" {

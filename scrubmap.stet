@@ -354,7 +354,7 @@ fn Mapper.chart(self) -> Chart {
 
   var chart = Chart { grounds: Raster.filled_by(@area(), cell => @ground(cell)) }
   grid = @filter.leader().grid
-  bar_tight_gaps(edit chart, @footprint, @cell(), cell => grid.surface_in(cell))
+  bar_tight_gaps(edit chart, @footprint, @cell(), cell => grid.smoothed_surface(cell))
   chart
 }
 

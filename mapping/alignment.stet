@@ -159,7 +159,7 @@ pub inline fn surface_near(grid: Grid, hit: Patch, radius: F64) -> Line? {
       spot = grid.spot(cell)
       if spot.hits == 0 or not spot.faces(hit.normal) { continue }
 
-      offset = cell.center().plus(spot.surface_offset()).minus(hit.center)
+      offset = spot.surface_point(cell).minus(hit.center)
       nearness = max(1.0 - offset.dot(offset) / radius.powi(2), 0.0)
       fit.add(offset, F64(spot.hits) * nearness.powi(2))
       has_surface = has_surface or spot.has_surface()
@@ -216,7 +216,7 @@ inline fn for_hits_in_line(grid: Grid, patch: Patch, reach: Int, visit: fn(Spot,
     cell = patch.center.plus(patch.normal.times(F64(step) * cell_size)).cell()
     spot = grid.spot(cell)
     if spot.hits > 0 and spot.faces(patch.normal) {
-      visit(spot, patch.normal.dot(cell.center().plus(spot.surface_offset()).minus(patch.center)))
+      visit(spot, patch.normal.dot(spot.surface_point(cell).minus(patch.center)))
     }
   }
 }

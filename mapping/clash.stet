@@ -189,8 +189,7 @@ fn rough_side_of(grid: Grid, sensor: Point, hit: Patch) -> Side {
       cell = Cell { x, y }
       spot = grid.spot(cell)
       if not spot.has_surface() or not spot.faces(hit.normal) { continue }
-      surface = cell.center().plus(spot.surface_offset())
-      if surface.minus(hit.center).length() <= most_relief { return :same }
+      if spot.surface_point(cell).minus(hit.center).length() <= most_relief { return :same }
     }
   }
 

@@ -68,13 +68,14 @@ fn around(cell: Cell) -> [Cell; 9] {
 // Noise spills a surface's hits into cells whose own hits are up to this many meters from it.
 const widest_spill = 0.07
 
-// Returns where the surface is that has blocked a cell, which may be just outside the cell.
-pub fn Grid.surface_in(self, cell: Cell) -> Point {
-  own = cell.center().plus(@spot(cell).surface_offset())
+// Returns a cell's surface point, averaged with the hits that have spilled into its neighbors. That
+// may be just outside the cell.
+pub fn Grid.smoothed_surface(self, cell: Cell) -> Point {
+  own = @spot(cell).surface_point(cell)
   var total = Point { x: 0.0, y: 0.0 }, hits = 0.0
   for near in around(cell) {
     spot = @spot(near)
-    offset = near.center().plus(spot.surface_offset()).minus(own)
+    offset = spot.surface_point(near).minus(own)
     if offset.length() > widest_spill { continue }
     total = total.plus(offset.times(F64(spot.hits)))
     hits += F64(spot.hits)

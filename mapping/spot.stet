@@ -1,7 +1,7 @@
 // What the scans have said about one cell.
 
 import bytes { Bytes }
-import ../geometry { Ground, Point, cell_size }
+import ../geometry { Cell, Ground, Point, cell_size }
 
 // Evidence is the log-odds that a cell is blocked, in steps of this size. A cell gets at most one
 // hit or one miss from each scan.
@@ -58,9 +58,9 @@ pub fn Spot.blocked_chance(self) -> F64 {
 // Returns true if the cell is more likely blocked than not.
 pub fn Spot.has_surface(self) -> Bool { @evidence > 0 }
 
-// Returns where beams have ended on average, from the cell's center.
-pub fn Spot.surface_offset(self) -> Point {
-  Point { x: F64(@mean_x), y: F64(@mean_y) }.times(cell_size / parts_per_cell)
+// Returns where on the floor beams have ended on average, if this is the spot for `cell`.
+pub inline fn Spot.surface_point(self, cell: Cell) -> Point {
+  cell.center().plus(Point { x: F64(@mean_x), y: F64(@mean_y) }.times(cell_size / parts_per_cell))
 }
 
 // Returns true if the surface was seen from the side that `normal` points to.

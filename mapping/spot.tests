@@ -29,7 +29,7 @@ test "the surface is at the mean of the beams' ends, and faces the sensor" {
     spot.add_surface_point(Point { x, y: -0.02 }, Point { x: 1.0, y: 0.0 })
   }
 
-  expect spot.surface_offset().minus(Point { x: 0.01, y: -0.02 }).length() < 1e-4
+  expect spot.surface_point(Cell { x: 10, y: 0 }).minus(Point { x: 1.01, y: -0.02 }).length() < 1e-4
   expect spot.faces(Point { x: -1.0, y: 0.0 }) and not spot.faces(Point { x: 1.0, y: 0.0 })
 }
 
@@ -39,7 +39,7 @@ test "a robot can be parked by a wall for longer than hits can be counted" {
     spot.add_surface_point(Point { x: 0.01, y: 0.0 }, Point { x: 1.0, y: 0.0 })
   }
 
-  expect spot.surface_offset().x.is_near(0.01, 1e-4)
+  expect spot.surface_point(Cell { x: 0, y: 0 }).x.is_near(0.01, 1e-4)
 }
 
 test "a wall that's first seen at a graze still faces the floor, and not what's behind it" {

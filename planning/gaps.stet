@@ -11,13 +11,13 @@ import ./search { search }
 import ./target { Target, max_slack }
 import ./tolls { tolls_for }
 
-// Bars each tight gap, unless the robot at `start` needs it to get home. `surface_in` says where
+// Bars each tight gap, unless the robot at `start` needs it to get home. `surface_of` says where
 // the surface is that has blocked a cell.
 pub fn bar_tight_gaps(
   edit chart: Chart,
   footprint: Footprint,
   start: Cell,
-  surface_in: fn(Cell) -> Point,
+  surface_of: fn(Cell) -> Point,
 ) {
   spec radius = footprint.radius
 
@@ -32,7 +32,7 @@ pub fn bar_tight_gaps(
     }
   }
 
-  gaps = tight_gaps(chart, footprint, surface_in)
+  gaps = tight_gaps(chart, footprint, surface_of)
   if gaps.is_empty() { return }
 
   var barred = Set.of(gaps.flat_map(gap => gap.cells_within(bar_reach)))
@@ -90,7 +90,7 @@ fn Gap.cells_within(self, reach: F64) -> List<Cell> {
 }
 
 // Returns the tight gaps that the body fits in now.
-fn tight_gaps(chart: Chart, footprint: Footprint, surface_in: fn(Cell) -> Point) -> List<Gap> {
+fn tight_gaps(chart: Chart, footprint: Footprint, surface_of: fn(Cell) -> Point) -> List<Gap> {
   shortest = 2 * footprint.radius / cell_millimeters + 1
   longest = whole_cells(widest_tight_gap(footprint)) + 1
   var gaps = List<Gap>()
@@ -99,10 +99,10 @@ fn tight_gaps(chart: Chart, footprint: Footprint, surface_in: fn(Cell) -> Point)
     middle = Cell { x: one.x + (other.x - one.x) / 2, y: one.y + (other.y - one.y) / 2 }
     if middle.sides().any(cell => chart.ground(cell) != :open) { return }
 
-    gap = Gap { from: surface_in(one), to: surface_in(other) }
+    gap = Gap { from: surface_of(one), to: surface_of(other) }
     is_tight = gap.is_tight(footprint)
       and gap.cells_within(line_reach).any(cell => chart.room_at(cell, footprint) == :open)
-      and not is_corner(chart, gap, surface_in)
+      and not is_corner(chart, gap, surface_of)
     if is_tight { gaps.push(gap) }
   })
 
@@ -110,10 +110,10 @@ fn tight_gaps(chart: Chart, footprint: Footprint, surface_in: fn(Cell) -> Point)
 }
 
 // Returns true if the line only cuts across a corner, or passes close by a shorter one.
-fn is_corner(chart: Chart, gap: Gap, surface_in: fn(Cell) -> Point) -> Bool {
+fn is_corner(chart: Chart, gap: Gap, surface_of: fn(Cell) -> Point) -> Bool {
   gap.surroundings().any(cell => {
     if chart.ground(cell) != :blocked { return false }
-    surface = surface_in(cell)
+    surface = surface_of(cell)
     gap.from.minus(surface).dot(gap.to.minus(surface)) < 0.0
   })
 }

@@ -41,7 +41,7 @@ fn Grid.draw_misses(
   for_cells_before_end(origin, rays[index], cell => {
     if is_counted.at(cell) { return }
     spot = @spot(cell)
-    surface = cell.center().plus(spot.surface_offset()).minus(origin)
+    surface = spot.surface_point(cell).minus(origin)
     if spot.has_surface() and not pierces(rays, index, surface) { return }
 
     is_counted.at(cell) = true

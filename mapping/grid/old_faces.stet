@@ -6,6 +6,14 @@ part of grid
 const well_seen_range = 4.0
 const well_seen_hits = 20
 
+// Old faces are probed for along a hit's normal, this many meters apart. A line of cells at 45
+// degrees is only that thick, so a longer step could pass over one.
+const probe_spacing = 0.07
+
+// This many probes to each side reach 28 cm. That covers goods that were set back by 15 cm, with
+// about a cell to spare for noise and the pose's error.
+const probe_count = 4
+
 // Where a scan from `pose` is on a face that `recent` has seen well, this takes off what's left of
 // older faces just in front of it or behind it. Those are too near it to fade, so a shelf would
 // grow thicker each time that it was restocked.
@@ -17,8 +25,8 @@ pub fn Grid.forget_old_faces(edit self, recent: Grid, view: View, pose: Pose) {
     is_well_seen = face.ground == :blocked and face.hits >= well_seen_hits
     if not is_well_seen or seen.center.length() > well_seen_range { continue }
 
-    for step in -4..=4 {
-      cell = hit.center.plus(hit.normal.times(0.07 * F64(step))).cell()
+    for step in -probe_count..=probe_count {
+      cell = hit.center.plus(hit.normal.times(probe_spacing * F64(step))).cell()
       spot = @spot(cell)
       if not spot.has_surface() and spot.ground != :blocked { continue }
 

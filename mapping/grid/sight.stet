@@ -11,7 +11,7 @@ pub fn Grid.hides(self, patch: Patch, sensor: Point) -> Bool {
   ray = Beam { direction: end.times(1.0 / end.length()), length: end.length(), is_hit: true }
   var is_hidden = false
   for_cells_before_end(sensor, ray, cell => {
-    surface = @wall_in(cell) else return
+    surface = @point_if_blocked(cell) else return
     if surface.minus(patch.center).dot(patch.normal) > 0.15 and @is_astride(cell, sensor, ray) {
       is_hidden = true
     }
@@ -27,7 +27,9 @@ const ungrazed_share = 0.85
 pub fn Grid.wall_across(self, origin: Point, ray: Beam) -> F64? {
   var distance: F64? = none
   for_cells_before_end(origin, Beam { ..ray, length: ungrazed_share * ray.length }, cell => {
-    if distance is none and @wall_in(cell) is some(surface) and @is_astride(cell, origin, ray) {
+    if distance is none
+        and @point_if_blocked(cell) is some(surface)
+        and @is_astride(cell, origin, ray) {
       distance = surface.minus(origin).length()
     }
   })
@@ -41,7 +43,7 @@ fn Grid.is_astride(self, cell: Cell, origin: Point, ray: Beam) -> Bool {
   var has_left = false, has_right = false
   for y in cell.y - 1..=cell.y + 1 {
     for x in cell.x - 1..=cell.x + 1 {
-      surface = @wall_in(Cell { x, y }) else continue
+      surface = @point_if_blocked(Cell { x, y }) else continue
       if ray.direction.cross(surface.minus(origin)) > 0.0 {
         has_left = true
       } else {
@@ -53,10 +55,10 @@ fn Grid.is_astride(self, cell: Cell, origin: Point, ray: Beam) -> Bool {
   has_left and has_right
 }
 
-// Returns where on the floor a blocked cell's surface is.
-fn Grid.wall_in(self, cell: Cell) -> Point? {
+// Returns the cell's surface point, or none if the cell isn't blocked.
+fn Grid.point_if_blocked(self, cell: Cell) -> Point? {
   spot = @spot(cell)
-  if spot.ground == :blocked { cell.center().plus(spot.surface_offset()) } else { none }
+  if spot.ground == :blocked { spot.surface_point(cell) } else { none }
 }
 
 // Visits each cell that a ray crosses, in order, apart from the one that it ends in.

@@ -7,6 +7,6 @@ out=${1:-dist}
 stet build --lib c scrubmap.stet -o "$out/c"
 for program in scrubber tests doorways kept_maps routes mishaps; do
   cc -O2 -Wall -Wextra -Werror -I"$out/c" -o "$out/$program" "hosts/c/$program.c" \
-    hosts/c/store.c hosts/c/robot.c hosts/c/driver.c hosts/c/walls.c hosts/c/report.c hosts/c/three_rows.c \
-    "$out/c/scrubmap_rt.c" "$out/c/libscrubmap.a" -pthread -lm
+    hosts/c/store.c hosts/c/robot.c hosts/c/driver.c hosts/c/walls.c hosts/c/report.c \
+    hosts/c/floors.c hosts/c/testing.c "$out/c/scrubmap_rt.c" "$out/c/libscrubmap.a" -pthread -lm
 done

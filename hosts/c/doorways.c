@@ -4,20 +4,10 @@
 #include <string.h>
 
 #include "driver.h"
-#include "expect.h"
-#include "three_rows.h"
+#include "floors.h"
+#include "testing.h"
 
 enum { DOORWAY_HEADINGS = 12, MAX_SCANS = 1500 };
-
-static const Sensor usual_sensor = {.max_range = 8, .field_of_view = 360};
-
-// Splits the floor with a wall from `x` to 15 cm beyond it, with a doorway halfway along.
-static Store split_floor(double width, double depth, double x, double doorway) {
-  Store store = store_empty(width, depth);
-  store_add_fixture(&store, x, 0, x + 0.15, (depth - doorway) / 2);
-  store_add_fixture(&store, x, (depth + doorway) / 2, x + 0.15, depth);
-  return store;
-}
 
 static Store two_rooms(double doorway) { return split_floor(16, 8, 8, doorway); }
 
@@ -28,16 +18,6 @@ static Worker standing_at(double x, double y) {
 // Each run starts 30 degrees round from the last, and has its own noise.
 static Robot robot_at(Store *store, double x, double y, int run) {
   return robot_new_at(store, usual_sensor, 1 + run, (scrubmap_Pose){x, y, run * 2 * M_PI / DOORWAY_HEADINGS});
-}
-
-// Returns true if the map calls all the floor between two values of x open, apart from beside walls.
-static bool is_mapped(const Robot *robot, double left, double right) {
-  for (double y = 0; y < robot->store->depth; y += 0.1) {
-    for (double x = left; x < right; x += 0.1) {
-      if (store_clearance(robot->store, x, y) > 0.45 && robot_ground_at(robot, x, y) != scrubmap_Ground_open) return false;
-    }
-  }
-  return true;
 }
 
 typedef struct {
@@ -82,8 +62,7 @@ static void worker_goes_once_out_of_sight(Robot *robot) {
 }
 
 static void it_comes_back_for_a_worker_who_left_unseen(int run) {
-  Store store = split_floor(26, 10, 6, 1.2);
-  store_add_fixture(&store, 9, 0, 9.2, 7.6);
+  Store store = room_off_a_passage();
   store.worker = standing_at(6.07, 5);
   Robot robot = robot_at(&store, 7.5, 5, run);
   robot.after_scan = worker_goes_once_out_of_sight;
@@ -153,13 +132,6 @@ static void an_empty_room_needs_no_second_look(int run) {
   robot_free(&robot);
 }
 
-static int kind_of_plan(const Robot *robot) {
-  scrubmap_Plan plan = scrubmap_Mapper_plan(&robot->mapper);
-  int kind = plan.kind;
-  scrubmap_drop_Plan(&plan);
-  return kind;
-}
-
 static bool has_arrived_to_look(const Robot *robot) {
   scrubmap_Plan plan = scrubmap_Mapper_plan(&robot->mapper);
   bool has_arrived =
@@ -170,7 +142,7 @@ static bool has_arrived_to_look(const Robot *robot) {
 
 static void explore_until_it_arrives_to_look(Robot *robot) {
   while (!has_arrived_to_look(robot)) {
-    EXPECT(robot->scan_count < MAX_SCANS && kind_of_plan(robot) != scrubmap_Plan_finished);
+    EXPECT(robot->scan_count < MAX_SCANS && kind_of_plan(&robot->mapper) != scrubmap_Plan_finished);
     explore(robot, robot->scan_count + 1);
   }
 }
@@ -193,7 +165,7 @@ static void refused_and_lost_scans_are_no_part_of_a_look(int run) {
   robot.truth = (scrubmap_Pose){0.9, 0.8, 0};
   for (int i = 0; i < 100; i++) {
     robot_step(&robot, 0, 0);
-    EXPECT(kind_of_plan(&robot) == scrubmap_Plan_lost);
+    EXPECT(kind_of_plan(&robot.mapper) == scrubmap_Plan_lost);
   }
 
   // Dust beside the robot can make it wait for a scan.
@@ -201,8 +173,8 @@ static void refused_and_lost_scans_are_no_part_of_a_look(int run) {
   robot.truth = arrival;
   long resumed_at = robot.scan_count;
   do robot_step(&robot, 0, 0);
-  while (kind_of_plan(&robot) == scrubmap_Plan_wait);
-  EXPECT(kind_of_plan(&robot) == scrubmap_Plan_explore);
+  while (kind_of_plan(&robot.mapper) == scrubmap_Plan_wait);
+  EXPECT(kind_of_plan(&robot.mapper) == scrubmap_Plan_explore);
 
   EXPECT(explore(&robot, MAX_SCANS) && robot.scan_count > resumed_at + 20);
   EXPECT(lists_just_the_second_room(&robot));
@@ -226,7 +198,8 @@ static void a_worker_who_sways_does_not_keep_the_robot(int run) {
 static void a_look_is_long_enough_for_a_narrow_sensor(int run) {
   Store store = split_floor(18, 8, 14, 1.2);
   store.worker = standing_at(14.07, 4);
-  Sensor sensor = {.max_range = 8, .field_of_view = 180};
+  Sensor sensor = usual_sensor;
+  sensor.field_of_view = 180;
   Robot robot = robot_new_at(&store, sensor, 1 + run, (scrubmap_Pose){13, 4, run * 2 * M_PI / DOORWAY_HEADINGS});
   for (int i = 0; i < 120; i++) robot_step(&robot, 0.3, 0);
   explore_until_it_arrives_to_look(&robot);
@@ -270,16 +243,12 @@ static void it_gets_home_whether_or_not_it_goes_through(double doorway, int run)
   // The robot can finish from its dock, with too little of the room seen for it to be listed.
   EXPECT(went_through || lists_just_the_second_room(&robot) || open_area_beyond(&robot, 8.65) < 0.5);
 
-  EXPECT(drive_to(&robot, (scrubmap_Point){0, 0}, 0.3, robot.scan_count + 500));
-  EXPECT(hypot(robot.truth.x - robot.start.x, robot.truth.y - robot.start.y) < 0.5 && robot.least_clearance > 0);
+  EXPECT(gets_home(&robot, robot.scan_count + 500));
   puts(went_through ? "went through" : "stayed out");
   robot_free(&robot);
 }
 
-static const struct {
-  const char *name;
-  void (*test)(int run);
-} tests[] = {
+static const Test tests[] = {
   {"left-early", a_worker_who_left_the_doorway_early_costs_no_room},
   {"left-unseen", it_comes_back_for_a_worker_who_left_unseen},
   {"stays", a_worker_who_stays_is_looked_at_and_the_room_is_listed},
@@ -300,12 +269,5 @@ int main(int argc, char **argv) {
     return 0;
   }
 
-  for (size_t i = 0; i < sizeof tests / sizeof *tests; i++) {
-    if (argc == 1) puts(tests[i].name);
-    if (argc != 3 || strcmp(argv[1], tests[i].name) != 0) continue;
-    printf("%s, run %s\n", argv[1], argv[2]);
-    tests[i].test(atoi(argv[2]));
-    return 0;
-  }
-  return argc == 1 ? 0 : 2;
+  return run_or_list(tests, sizeof tests / sizeof *tests, argc, argv);
 }

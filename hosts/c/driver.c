@@ -73,6 +73,8 @@ bool drive_to(Robot *robot, scrubmap_Point position, double slack, long max_scan
   return false;
 }
 
+bool drive_home(Robot *robot, long max_scans) { return drive_to(robot, dock, 0.3, max_scans); }
+
 bool get_bearings(Robot *robot, int scan_count) {
   for (int i = 0; i < scan_count; i++) {
     look_around(robot);

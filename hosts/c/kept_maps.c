@@ -5,14 +5,12 @@
 
 #include "chance.h"
 #include "driver.h"
-#include "expect.h"
+#include "floors.h"
 #include "report.h"
-#include "three_rows.h"
+#include "testing.h"
 #include "walls.h"
 
-enum { SCANS_TO_FIND = 20, MAX_SCANS = 4000 };
-
-static const Sensor usual_sensor = {.max_range = 8, .field_of_view = 360};
+enum { MAX_SCANS = 4000 };
 
 static void add_pallet(Store *store, double left, double bottom) {
   store_add_fixture(store, left, bottom, left + 1.2, bottom + 0.8);
@@ -31,17 +29,8 @@ static scrubmap_Pose beside(scrubmap_Pose pose, double distance, double directio
   return (scrubmap_Pose){pose.x + distance * cos(direction), pose.y + distance * sin(direction), pose.heading + turn};
 }
 
-static int kind_of_plan(const scrubmap_Mapper *mapper) {
-  scrubmap_Plan plan = scrubmap_Mapper_plan(mapper);
-  int kind = plan.kind;
-  scrubmap_drop_Plan(&plan);
-  return kind;
-}
-
 static bool is_found_by_turning(Robot *robot) {
-  if (!get_bearings(robot, SCANS_TO_FIND)) return false;
-  double turn = robot->start.heading + robot->estimate.heading - robot->truth.heading;
-  return robot_error(robot) < 0.1 && fabs(remainder(turn, 2 * M_PI)) < 0.03;
+  return get_bearings(robot, SCANS_TO_FIND) && robot_error(robot) < 0.1 && robot_heading_error(robot) < 0.03;
 }
 
 static void expect_to_stay_lost(Robot *robot, int scan_count) {
@@ -175,18 +164,9 @@ static void an_unfinished_map_is_carried_on(int run) {
   place(&robot, stop);
   EXPECT(is_found_by_turning(&robot));
   EXPECT(explore(&robot, MAX_SCANS) && robot.least_clearance > 0);
-  expect_all_floor_open(&robot);
+  EXPECT(is_mapped(&robot, 0, store.width));
   EXPECT(compare_with_truth(&robot).doubled_walls == 0);
   robot_free(&robot);
-}
-
-static Store floor_with_a_door(bool is_shut) {
-  Store store = store_empty(26, 10);
-  store_add_fixture(&store, 6, 0, 6.15, 4.4);
-  store_add_fixture(&store, 6, 5.6, 6.15, 10);
-  store_add_fixture(&store, 9, 0, 9.2, 7.6);
-  if (is_shut) store_add_fixture(&store, 6, 4.4, 6.15, 5.6);
-  return store;
 }
 
 static double nearest_to_the_door;
@@ -228,14 +208,15 @@ static void finish_the_next_night(Robot *robot) {
 }
 
 static void a_shut_door_gets_a_fresh_look_each_night(int run) {
-  Store store = floor_with_a_door(false);
-  Sensor sensor = {.max_range = 8, .field_of_view = 360, .is_clockwise = true};
+  Store store = room_off_a_passage();
+  Sensor sensor = usual_sensor;
+  sensor.is_clockwise = true;
   Robot robot = robot_new_at(&store, sensor, 1 + run, facing_for_run(24, 2, run));
   double corners[][2] = {{10.5, 8.8}, {7.5, 8.8}, {7.5, 5}, {3, 5}};
   for (int i = 0; i < 4; i++) steer_to(&robot, corners[i][0], corners[i][1]);
   for (int i = 0; i < 22; i++) robot_step(&robot, 0.3, 0);
   steer_to(&robot, 7.5, 5);
-  store = floor_with_a_door(true);
+  store_add_fixture(&store, 6, 4.4, 6.15, 5.6);  // The door shuts.
   EXPECT(explore(&robot, MAX_SCANS) && lists_the_room(&robot));
 
   finish_the_next_night(&robot);
@@ -245,7 +226,7 @@ static void a_shut_door_gets_a_fresh_look_each_night(int run) {
 
   // A door that's open can fade while the robot is still on its way down the passage, which begins
   // at the end of the second wall.
-  store = floor_with_a_door(false);
+  store = room_off_a_passage();
   finish_the_next_night(&robot);
   EXPECT(nearest_to_the_door < hypot(9 - 6.15, 7.6 - 5) && robot.truth.x < 9);
   EXPECT(!lists_the_room(&robot) && robot.least_clearance > 0);
@@ -341,20 +322,15 @@ static void carry_on_the_usual_night(uint64_t seed, bool is_loaded) {
   EXPECT(explore(&robot, MAX_SCANS));
 
   int doubled = compare_with_truth(&robot).doubled_walls;
-  bool has_arrived = drive_to(&robot, (scrubmap_Point){0, 0}, 0.3, robot.scan_count + 1000);
-  double distance = hypot(robot.truth.x - robot.start.x, robot.truth.y - robot.start.y);
+  bool is_home = gets_home(&robot, robot.scan_count + 1000);
   doubled = fmax(doubled, compare_with_truth(&robot).doubled_walls);
-  EXPECT(robot.least_clearance > 0);
   printf("%s: seed %d, after a %s, was lost for %ld scans, has %d points drawn twice, and ended %.2f m from its start.\n",
-         doubled == 0 && has_arrived && distance < 0.5 ? "Sound" : "Spoiled", (int)seed, is_loaded ? "load" : "placing",
-         robot.lost_count, doubled, distance);
+         doubled == 0 && is_home ? "Sound" : "Spoiled", (int)seed, is_loaded ? "load" : "placing",
+         robot.lost_count, doubled, robot_distance_from_start(&robot));
   robot_free(&robot);
 }
 
-static const struct {
-  const char *name;
-  void (*test)(int run);
-} tests[] = {
+static const Test tests[] = {
   {"exact", the_usual_night_comes_back_exactly_or_is_refused},
   {"changed", it_is_found_near_its_dock_in_a_changed_store},
   {"strange-room", it_is_lost_in_a_strange_room_until_it_is_placed_in_the_store},
@@ -375,12 +351,5 @@ int main(int argc, char **argv) {
     return 0;
   }
 
-  for (size_t i = 0; i < sizeof tests / sizeof *tests; i++) {
-    if (argc == 1) puts(tests[i].name);
-    if (argc != 3 || strcmp(argv[1], tests[i].name) != 0) continue;
-    printf("%s, run %s\n", argv[1], argv[2]);
-    tests[i].test(atoi(argv[2]));
-    return 0;
-  }
-  return argc == 1 ? 0 : 2;
+  return run_or_list(tests, sizeof tests / sizeof *tests, argc, argv);
 }

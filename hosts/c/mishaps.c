@@ -1,26 +1,17 @@
 // Tests of what can befall the robot in a store that it has mapped, through the library's C interface.
-#include <math.h>
 #include <stdio.h>
 #include <sys/wait.h>
 #include <unistd.h>
 
 #include "driver.h"
-#include "expect.h"
+#include "floors.h"
 #include "report.h"
-#include "three_rows.h"
+#include "testing.h"
 
-enum { SCANS_TO_FIND = 20, MAX_SCANS = 4000 };
-
-// On the map, which is where the first night began.
-static const scrubmap_Point dock = {0, 0};
+enum { MAX_SCANS = 4000 };
 
 static void drive_into_the_aisle(Robot *robot, double x) {
   EXPECT(drive_to(robot, robot_to_map(robot, x, 5.15), 0.3, MAX_SCANS));
-}
-
-static void expect_to_get_home(Robot *robot) {
-  EXPECT(drive_to(robot, dock, 0.3, MAX_SCANS) && robot->least_clearance > 0);
-  EXPECT(hypot(robot->truth.x - robot->start.x, robot->truth.y - robot->start.y) < 0.5);
 }
 
 // The latest update, the plan and the route home all have to agree.
@@ -32,6 +23,12 @@ static bool is_lost(const Robot *robot) {
   scrubmap_drop_Plan(&plan);
   scrubmap_drop_Directions(&home);
   return robot->is_lost;
+}
+
+static Sensor dead_sensor(void) {
+  Sensor sensor = usual_sensor;
+  sensor.is_dead = true;
+  return sensor;
 }
 
 static int blind_count;
@@ -46,9 +43,7 @@ static void set_off_home_blind(Robot *robot, Sensor broken) {
   EXPECT(blind_count >= 300 && robot->least_clearance > 0);
 }
 
-static void a_dead_sensor_stops_the_robot(Robot *robot) {
-  set_off_home_blind(robot, (Sensor){.max_range = 8, .field_of_view = 360, .is_dead = true});
-}
+static void a_dead_sensor_stops_the_robot(Robot *robot) { set_off_home_blind(robot, dead_sensor()); }
 
 static void scans_with_no_beams_stop_the_robot(Robot *robot) { set_off_home_blind(robot, (Sensor){.max_range = 8}); }
 
@@ -61,12 +56,11 @@ static void it_carries_on_when_the_sensor_comes_back(Robot *robot) {
   }
   robot->sensor.is_dead = false;
   EXPECT(get_bearings(robot, SCANS_TO_FIND));
-  expect_to_get_home(robot);
+  EXPECT(gets_home(robot, MAX_SCANS));
 }
 
 static void a_new_robot_can_wait_for_its_sensor_to_start(Robot *earlier) {
-  Sensor starting = {.max_range = 8, .field_of_view = 360, .is_dead = true};
-  Robot robot = robot_new_at(earlier->store, starting, earlier->settings.seed, earlier->start);
+  Robot robot = robot_new_at(earlier->store, dead_sensor(), earlier->settings.seed, earlier->start);
   while (robot.scan_count < 10) robot_step(&robot, 0, 0);
   EXPECT(is_lost(&robot));
 
@@ -82,7 +76,7 @@ static void a_new_robot_can_wait_for_its_sensor_to_start(Robot *earlier) {
 static void expect_to_be_followed_or_lost(Robot *robot) {
   EXPECT(robot->is_lost || robot_error(robot) < 0.5);
   if (robot->is_lost) place(robot, robot->truth);
-  expect_to_get_home(robot);
+  EXPECT(gets_home(robot, MAX_SCANS));
   EXPECT(compare_with_truth(robot).doubled_walls == 0);
 }
 
@@ -123,7 +117,7 @@ static void carry_off_once_found(Robot *robot, bool is_loaded) {
     for (int i = 0; i < 20; i++) robot_step(robot, 0.3, 0);
     EXPECT(is_lost(robot) && digest_of_map(robot) == before);
     place(robot, robot->truth);
-    expect_to_get_home(robot);
+    EXPECT(gets_home(robot, MAX_SCANS));
   }
 }
 

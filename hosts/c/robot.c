@@ -162,3 +162,11 @@ double robot_error(const Robot *robot) {
   scrubmap_Point truth = robot_to_map(robot, robot->truth.x, robot->truth.y);
   return hypot(truth.x - robot->estimate.x, truth.y - robot->estimate.y);
 }
+
+double robot_heading_error(const Robot *robot) {
+  return fabs(remainder(robot->start.heading + robot->estimate.heading - robot->truth.heading, 2 * M_PI));
+}
+
+double robot_distance_from_start(const Robot *robot) {
+  return hypot(robot->truth.x - robot->start.x, robot->truth.y - robot->start.y);
+}

@@ -16,6 +16,8 @@ typedef struct {
   bool is_exact;  // There's no noise or dust, and every beam has a reading.
 } Sensor;
 
+static const Sensor usual_sensor = {.max_range = 8, .field_of_view = 360};
+
 typedef struct Robot {
   Store *store;
   Sensor sensor;
@@ -68,5 +70,11 @@ scrubmap_Ground robot_ground_at(const Robot *robot, double x, double y);
 
 // Returns how far the library's estimate is from the truth.
 double robot_error(const Robot *robot);
+
+// Returns how far its heading is from the truth, in radians.
+double robot_heading_error(const Robot *robot);
+
+// Returns how far the robot really is from where it began.
+double robot_distance_from_start(const Robot *robot);
 
 #endif

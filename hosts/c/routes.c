@@ -4,13 +4,10 @@
 #include <string.h>
 
 #include "driver.h"
-#include "expect.h"
-#include "three_rows.h"
+#include "floors.h"
+#include "testing.h"
 
 enum { MAX_SCANS = 4000 };
-
-// On the map, which is where the first night began.
-static const scrubmap_Point dock = {0, 0};
 
 static scrubmap_Directions ask(const Robot *robot, scrubmap_Point position, double slack) {
   scrubmap_DirectionsOrBadTarget answer = scrubmap_Mapper_route_to(&robot->mapper, &position, slack);
@@ -110,7 +107,7 @@ static void it_goes_to_a_spill_and_back_after_restocking(Robot *robot, int run) 
   *robot->store = three_rows(100 + run);
   begin_next_night(robot);
   EXPECT(ask(robot, dock, 0.3).kind == scrubmap_Directions_lost);
-  EXPECT(get_bearings(robot, 20));
+  EXPECT(get_bearings(robot, SCANS_TO_FIND));
   expect_to_drive_to(robot, 15, 9.15);
   expect_to_drive_to(robot, 1.2, 1.4);
 }
@@ -133,7 +130,7 @@ static void exploring_carries_on_after_going_home(int run) {
   EXPECT(!explore(&robot, 300));
   expect_to_drive_to(&robot, 1.2, 1.4);
   EXPECT(explore(&robot, MAX_SCANS) && robot.least_clearance > 0);
-  expect_all_floor_open(&robot);
+  EXPECT(is_mapped(&robot, 0, store.width));
   robot_free(&robot);
 }
 
@@ -209,10 +206,7 @@ static void asking_changes_nothing(int run) {
   EXPECT(history_of_night(run, ask_and_record) == without_asking && route_count > 0);
 }
 
-static const struct {
-  const char *name;
-  void (*test)(int run);
-} tests[] = {
+static const Test tests[] = {
   {"finished", routes_on_a_finished_map},
   {"unfinished", exploring_carries_on_after_going_home},
   {"door", a_shut_door_makes_it_wait_and_then_give_up},
@@ -221,12 +215,5 @@ static const struct {
 
 // Runs one test from one heading, or with no arguments, lists the tests.
 int main(int argc, char **argv) {
-  for (size_t i = 0; i < sizeof tests / sizeof *tests; i++) {
-    if (argc == 1) puts(tests[i].name);
-    if (argc != 3 || strcmp(argv[1], tests[i].name) != 0) continue;
-    printf("%s, run %s\n", argv[1], argv[2]);
-    tests[i].test(atoi(argv[2]));
-    return 0;
-  }
-  return argc == 1 ? 0 : 2;
+  return run_or_list(tests, sizeof tests / sizeof *tests, argc, argv);
 }

@@ -14,9 +14,6 @@ enum { SCANS_PER_NIGHT = 8 * 3600 * 3 };
 // If this many scans don't bear a loaded map out, it's of some other place.
 enum { SCANS_TO_GET_BEARINGS = 100 };
 
-// How near to where it began the robot has to get, in meters.
-#define HOME_SLACK 0.3
-
 static int usage(void) {
   fputs("usage: scrubber [OPTIONS] [SEED [WIDTH DEPTH]], for a store from 16 by 12 to 100 by 60 meters\n"
         "  --stocked          put goods on the shelves, in a pattern that repeats\n"
@@ -87,15 +84,14 @@ int main(int argc, char **argv) {
 
   Store store = has_cross_aisles ? store_new(width, depth) : store_without_cross_aisles(width, depth);
   store_stock(&store, goods, seed);
-  Sensor sensor = {.max_range = 8, .field_of_view = 360};
-  Robot robot = robot_new(&store, sensor, seed);
+  Robot robot = robot_new(&store, usual_sensor, seed);
   if (load_path) load_map(&robot, load_path);
   bool has_bearings = !load_path || get_bearings(&robot, SCANS_TO_GET_BEARINGS);
   bool is_finished = has_bearings && explore(&robot, SCANS_PER_NIGHT);
 
   // The drive home changes the map, so a later plan might not be `finished`.
   scrubmap_Plan last_plan = scrubmap_Mapper_plan(&robot.mapper);
-  bool is_home = goes_home && is_finished && drive_to(&robot, (scrubmap_Point){0, 0}, HOME_SLACK, SCANS_PER_NIGHT);
+  bool is_home = goes_home && is_finished && drive_home(&robot, SCANS_PER_NIGHT);
   bool is_stranded = goes_home && !is_home;
 
   print_report(&robot);
@@ -104,10 +100,7 @@ int main(int argc, char **argv) {
   if (!has_bearings) puts("The robot couldn't find where it is. Is the map from the same seed and size?");
   puts(is_finished ? "The map is finished." : "The night ended before the map was finished.");
   if (is_stranded) puts("The robot couldn't get home.");
-  if (goes_home) {
-    double distance = hypot(robot.truth.x - robot.start.x, robot.truth.y - robot.start.y);
-    printf("The robot ended %.2f m from where it began.\n", distance);
-  }
+  if (goes_home) printf("The robot ended %.2f m from where it began.\n", robot_distance_from_start(&robot));
   if (save_path) save_map(&robot, save_path);
   robot_free(&robot);
   return is_finished && !is_stranded ? 0 : 1;

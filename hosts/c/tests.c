@@ -5,10 +5,8 @@
 #include <time.h>
 
 #include "driver.h"
-#include "expect.h"
 #include "report.h"
-
-static const Sensor usual_sensor = {.max_range = 8, .field_of_view = 360};
+#include "testing.h"
 
 static void a_parked_robot_maps_only_what_it_sees(void) {
   Store store = store_new(16, 12);
@@ -132,10 +130,7 @@ static void push(Robot *robot, Shove shove, int scan_count) {
   for (int i = 0; i < scan_count; i++) robot_step(robot, 0, 0);
 }
 
-static bool knows_its_pose(const Robot *robot) {
-  double turn = robot->start.heading + robot->estimate.heading - robot->truth.heading;
-  return robot_error(robot) < 0.1 && fabs(remainder(turn, 2 * M_PI)) < 0.02;
-}
+static bool knows_its_pose(const Robot *robot) { return robot_error(robot) < 0.1 && robot_heading_error(robot) < 0.02; }
 
 static void it_recovers_from_a_shove(Shove shove, Goods goods, uint64_t seed) {
   Store store;

@@ -1,12 +1,11 @@
 #!/bin/sh
-# Carries on 16 unfinished maps of the demo's store, after a load and after a placing, and lets one run
-# be spoiled. That takes about 6 minutes on four cores. Run it from the package's folder.
-set -e
+# Carries on 16 unfinished maps of the demo's store, after a load and after a placing, and lets one
+# run be spoiled. That takes about 6 minutes on four cores. Run it from the package's folder.
+. test/support/setup.sh
 
-hosts/c/build.sh dist/carrying_on
-report=dist/carrying_on/report.txt
+report=$out/report.txt
 for seed in $(seq 1 16); do printf "$seed %s\n" load placing; done |
-  xargs -L 1 -P "$(nproc)" dist/carrying_on/kept_maps carried-on > $report || { cat $report; exit 1; }
+  in_parallel $out/kept_maps carried-on > $report || { cat $report; exit 1; }
 cat $report
 [ "$(grep -c '^Sound' $report)" -ge 31 ]
 echo "All passed."

@@ -1,12 +1,11 @@
 #!/bin/sh
 # Explores behind four widths of doorway and goes home, 48 times each, and counts the runs that went
 # through. That takes about 3 minutes on four cores. Run it from the package's folder.
-set -e
+. test/support/setup.sh
 
-hosts/c/build.sh dist/ways_back
-report=dist/ways_back/report.txt
+report=$out/report.txt
 widths="0.80 0.90 1.00 1.10"
 for width in $widths; do printf "$width %s\n" $(seq 0 47); done |
-  xargs -L 1 -P "$(nproc)" dist/ways_back/doorways and-back > $report || { cat $report; exit 1; }
+  in_parallel $out/doorways and-back > $report || { cat $report; exit 1; }
 for width in $widths; do echo "$width m: $(grep -c "^$width.*went through" $report) went through."; done
 echo "All passed."

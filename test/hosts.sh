@@ -1,6 +1,5 @@
 #!/bin/sh
-# Runs the C tests that have no script of their own. It runs in the package's folder.
-set -e
+# Runs the C tests that have no script of their own.
+. test/support/setup.sh
 
-hosts/c/build.sh
-dist/tests
+$out/tests

@@ -1,9 +1,6 @@
 #!/bin/sh
 # Runs the C tests of saving, loading and placing, from the first heading, or as many as are asked
-# for. It runs in the package's folder, beside hosts.sh, so it has a build of its own.
-set -e
+# for.
+. test/support/setup.sh
 
-hosts/c/build.sh dist/keeping
-for name in $(dist/keeping/kept_maps); do
-  for run in $(seq 0 $((${1:-1} - 1))); do echo "$name $run"; done
-done | xargs -L 1 -P "$(nproc)" dist/keeping/kept_maps
+run_every_test $out/kept_maps "${1:-1}"

@@ -3,12 +3,16 @@
 import math { pi, tau }
 import random
 import ./geometry { Point, Pose, unit_vector }
+import ./mapping/grid { Grid }
 import ./mapping/scan { Beam, Scan }
 
 // A rectangle, in meters. A beam stops at its outline, so it can be a room as well as a shelf.
 pub data Block { left: F64, bottom: F64, right: F64, top: F64 }
 
 pub const room = Block { left: -2.02, bottom: -1.53, right: 3.01, top: 2.48 }
+
+// Its ends are out of any test sensor's range.
+pub const plain_aisle = Block { left: -50.0, bottom: -0.93, right: 50.0, top: 0.88 }
 
 pub data Sensor {
   beam_count: Size = 180,
@@ -36,6 +40,21 @@ pub fn Sensor.scan_of(self, ranges: [F64]) -> Scan {
 pub fn Sensor.beams(edit self, floor: [Block], pose: Pose) -> List<Beam> {
   ranges = @ranges(floor, pose)
   @scan_of(ranges).beams() else panic("the sensor's settings are valid")
+}
+
+// Returns a map with one scan from each pose.
+pub fn Sensor.map_of(edit self, floor: [Block], poses: [Pose] = [Pose {}; 5]) -> Grid {
+  var grid = Grid.new()
+  for pose in poses { grid.draw(pose, @beams(floor, pose)) }
+  grid
+}
+
+// Returns the map that a noisy sensor makes, as it spins past the origin along x in steps of
+// `pace`.
+pub fn map_in_passing(floor: [Block], pace: F64) -> Grid {
+  var sensor = Sensor { noise: 0.02 }
+  steps = List.filled_by(13, index => F64(index - 6))
+  sensor.map_of(floor, steps.map(step => Pose { x: pace * step, heading: step }))
 }
 
 fn Block.distance_along(self, origin: Point, direction: Point) -> F64 {

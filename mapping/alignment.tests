@@ -1,9 +1,9 @@
-import ../floor { Block, Sensor, room }
+import ../floor { Block, Sensor, plain_aisle, room }
 
 // Maps the floor from the origin, and returns where a scan from `truth` is then aligned.
 fn aligned_pose(floor: [Block], truth: Pose, expected: Pose, spread: F64) -> Pose {
-  var grid = Grid.new(), sensor = Sensor {}
-  for _ in 0..5 { grid.draw(Pose {}, sensor.beams(floor, Pose {})) }
+  var sensor = Sensor {}
+  grid = sensor.map_of(floor)
   guess = Guess { pose: expected, position_spread: spread, heading_spread: spread }
   align(grid, View.new(sensor.beams(floor, truth)), guess, expected).pose
 }
@@ -21,8 +21,7 @@ test "a room's walls correct a guess to within a centimeter" {
 }
 
 test "a plain aisle corrects the guess across it, and not along it" {
-  aisle = Block { left: -50.0, bottom: -0.93, right: 50.0, top: 0.88 }
-  pose = aligned_pose([aisle], Pose { x: 0.3 }, Pose { x: 0.5, y: 0.1 }, 0.03)
+  pose = aligned_pose([plain_aisle], Pose { x: 0.3 }, Pose { x: 0.5, y: 0.1 }, 0.03)
   expect pose.x.is_near(0.5, 0.01) and pose.y.is_near(0.0, 0.01)
 }
 

@@ -3,8 +3,8 @@ import ../floor { Block, Sensor, room }
 const pallet = Block { left: 1.5, bottom: -0.5, right: 2.0, top: 0.5 }
 
 fn clash_between(mapped: [Block], seen: [Block]) -> Clash {
-  var grid = Grid.new(), sensor = Sensor {}
-  for _ in 0..5 { grid.draw(Pose {}, sensor.beams(mapped, Pose {})) }
+  var sensor = Sensor {}
+  grid = sensor.map_of(mapped)
   clash_of(grid, View.new(sensor.beams(seen, Pose {})), Pose {})
 }
 

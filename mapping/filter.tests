@@ -1,4 +1,4 @@
-import ../floor { Block, Goods, Sensor, room, stocked_shelf }
+import ../floor { Block, Goods, Sensor, plain_aisle, room, stocked_shelf }
 
 // Returns the standard deviation.
 fn spread_of(numbers: [F64]) -> F64 {
@@ -7,11 +7,15 @@ fn spread_of(numbers: [F64]) -> F64 {
 }
 
 test "particles spread out along a plain aisle, where the wheels may be wrong, and not across it" {
-  aisle = Block { left: -50.0, bottom: -0.93, right: 50.0, top: 0.88 }
   var filter = Filter.new(20, each(1, 2)), sensor = Sensor {}
-  for _ in 0..4 { filter.update(sensor.beams([aisle], Pose {}), Motion {}) }
+  for _ in 0..4 {
+    filter.update(sensor.beams([plain_aisle], Pose {}), Motion {})
+  }
+
   for step in 1..=40 {
-    filter.update(sensor.beams([aisle], Pose { x: 0.15 * F64(step) }), Motion { forward: 0.15 })
+    filter.update(sensor.beams([plain_aisle], Pose { x: 0.15 * F64(step) }), Motion {
+      forward: 0.15,
+    })
   }
 
   // Each of the 40 steps is in doubt by 1.7 cm, which makes 11 cm in all.
@@ -40,12 +44,11 @@ test "the scan wins when the wheels are wrong" {
 }
 
 test "a worker who walks down a plain aisle doesn't drag the robot along" {
-  aisle = Block { left: -50.0, bottom: -0.93, right: 50.0, top: 0.88 }
   var filter = Filter.new(4, 1), sensor = Sensor {}
   for step in 0..30 {
     x = 1.0 + 0.05 * F64(step)
     worker = Block { left: x, bottom: -0.25, right: x + 0.3, top: 0.25 }
-    filter.update(sensor.beams([aisle, worker], Pose {}), Motion {})
+    filter.update(sensor.beams([plain_aisle, worker], Pose {}), Motion {})
   }
 
   expect filter.leader().pose.position().length() < 0.05

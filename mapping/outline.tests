@@ -1,21 +1,11 @@
-import ../floor { Block, Sensor, room, stocked_aisle }
-
-fn map_of(floor: [Block]) -> Grid {
-  var grid = Grid.new(), sensor = Sensor { noise: 0.02 }
-  for step in -6..=6 {
-    pose = Pose { x: 0.25 * F64(step), heading: F64(step) }
-    grid.draw(pose, sensor.beams(floor, pose))
-  }
-
-  grid
-}
+import ../floor { Block, Sensor, map_in_passing, room, stocked_aisle }
 
 // The robot is really at the origin.
 fn lined_up_from(start: Pose, mapped: [Block], seen: [Block], is_clockwise: Bool = false) -> Pose {
   var sensor = Sensor { noise: 0.02 }
   var beams = sensor.beams(seen, Pose {})
   if is_clockwise { beams.reverse() }
-  Outline.new(beams).lined_up(map_of(mapped), start, 0.1)
+  Outline.new(beams).lined_up(map_in_passing(mapped, 0.25), start, 0.1)
 }
 
 test "a room's walls put the robot right, whichever way the sensor sweeps" {

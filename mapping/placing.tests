@@ -1,21 +1,11 @@
 import random
-import ../floor { Block, Sensor, room, stocked_aisle }
+import ../floor { Block, Sensor, map_in_passing, room, stocked_aisle }
 import ../geometry { unit_vector }
-
-fn map_of(floor: [Block]) -> Grid {
-  var grid = Grid.new(), sensor = Sensor { noise: 0.02 }
-  for step in -6..=6 {
-    pose = Pose { x: 0.2 * F64(step), heading: F64(step) }
-    grid.draw(pose, sensor.beams(floor, pose))
-  }
-
-  grid
-}
 
 // The robot is really at the origin.
 fn found_from(placed: Pose, mapped: [Block], seen: [Block]) -> Pose? {
   var sensor = Sensor { noise: 0.02, rng: random.new(2) }
-  find_placed(map_of(mapped), sensor.beams(seen, Pose {}), placed)
+  find_placed(map_in_passing(mapped, 0.2), sensor.beams(seen, Pose {}), placed)
 }
 
 fn is_right(found: Pose?) -> Bool {
@@ -70,7 +60,7 @@ test "the robot isn't looked for across the room" {
 }
 
 test "a blank scan bears nothing out, and nor does one of unmapped floor" {
-  expect find_placed(map_of([room]), [], Pose {}) is none
+  expect find_placed(map_in_passing([room], 0.2), [], Pose {}) is none
   expect found_from(Pose {}, [], []) is none
   expect found_from(Pose { x: 100.0, y: 100.0 }, [room], each([room], [])) is none
 }

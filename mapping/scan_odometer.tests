@@ -1,4 +1,4 @@
-import ../floor { Block, Sensor, room }
+import ../floor { Block, Sensor, plain_aisle, room }
 import ../geometry { Cell }
 
 fn ScanOdometer.look(edit self, floor: [Block], truth: Pose, wheels: Motion) -> F64? {
@@ -23,11 +23,10 @@ test "it gives no turn to or from a scan that saw nothing" {
 }
 
 test "it forgets where it has been, and goes on measuring as it does" {
-  aisle = Block { left: -50.0, bottom: -0.93, right: 50.0, top: 0.88 }
   var odometer = ScanOdometer.new()
-  for _ in 0..3 { _ = odometer.look([aisle], Pose {}, Motion {}) }
+  for _ in 0..3 { _ = odometer.look([plain_aisle], Pose {}, Motion {}) }
   for step in 1..=70 {
-    measured = odometer.look([aisle], Pose { x: 0.25 * F64(step) }, Motion { forward: 0.25 })
+    measured = odometer.look([plain_aisle], Pose { x: 0.25 * F64(step) }, Motion { forward: 0.25 })
     expect measured is some(turn) and turn.abs() < 0.002
   }
 

@@ -1,10 +1,13 @@
 import crc
-import random
 import ./floor { Block, Sensor, room }
 
 const settings = Settings { body_radius_mm: 300, particle_count: 3, seed: 1 }
 const nan = F64.nan()
 const no_readings = Scan { first_angle: 0.0, angle_step: 0.1, max_range: 6.0, ranges: [] }
+
+// These show the tests in tests/ what the firmware can't see.
+pub fn chart_of(mapper: Mapper) -> Chart { mapper.chart() }
+pub fn ended_looks_of(mapper: Mapper) -> List<Cell> { mapper.looks.done }
 
 test "settings that are out of range are refused" {
   expect Mapper.new(Settings { ..settings, body_radius_mm: each(0, 2001) }) fails :body_radius
@@ -465,177 +468,4 @@ test "a robot that's lost, placed or just loaded gets no route, and hasn't arriv
   expect mapper.route_to(dock, 0.3) == :lost and mapper.route_to(spill, 0.3) == :lost
   mapper.look([room], 1)
   expect mapper.route_to(dock, 0.3) == :arrived and mapper.route_to(spill, 0.3) is :route(_)
-}
-
-// A robot that goes where its plans say, with perfect wheels.
-type Rover { mapper: Mapper, truth: Pose, estimate: Pose = Pose {}, sensor: Sensor = Sensor {} }
-
-fn Rover.new(truth: Pose) -> Rover {
-  mapper = Mapper.new(Settings { ..settings, body_radius_mm: 200, particle_count: 1 }) catch _ {
-    panic("the settings are valid")
-  }
-
-  Rover { mapper, truth }
-}
-
-fn Rover.step(edit self, floor: [Block], motion: Motion) {
-  @truth = @truth.after(motion)
-  ranges = @sensor.ranges(floor, @truth)
-  estimate = @mapper.update(@sensor.scan_of(ranges), motion) catch _ { panic("the scan is valid") }
-  @estimate = estimate.pose
-}
-
-fn Rover.turn(edit self, floor: [Block], times: Int) {
-  for _ in 0..times { @step(floor, Motion { turn: 0.3 }) }
-}
-
-// Follows up to 100 plans, until the map is finished or the robot has got as far as wanted.
-fn Rover.explore(edit self, floor: [Block], is_enough: fn(Rover) -> Bool) {
-  for _ in 0..100 {
-    if is_enough(self) { return }
-    match @mapper.plan() {
-      :finished(_) => return
-      :explore([route, ..]) if route.cells.size > 1 => @drive(floor, route.cells)
-      :cramped => @edge_away(floor)
-      else => @turn(floor, 4)
-    }
-  }
-}
-
-// Drives up to a meter of a route.
-fn Rover.drive(edit self, floor: [Block], cells: [Cell]) {
-  for stretch in cells[1..].first_items(9).chunks(3) {
-    Point { x, y } = stretch[stretch.size - 1].center()
-    @step(floor, @estimate.motion_to(Pose { x, y, heading: @estimate.heading + 0.1 }))
-  }
-}
-
-fn Rover.edge_away(edit self, floor: [Block]) {
-  (chart, here) = (@mapper.chart(), @mapper.cell())
-  around =
-    List.filled_by(25, index => Cell { x: here.x + index % 5 - 2, y: here.y + index / 5 - 2 })
-  roomy = around.filter(cell => chart.room_at(cell, @mapper.footprint) == :open)
-  @drive(floor, [here, roomy.min_by(cell => cell.squared_distance(here)) else here])
-}
-
-// Returns what the map says about a point on the floor.
-fn Rover.ground_at(self, x: F64, y: F64) -> Ground {
-  @mapper.ground(@estimate.after(@truth.motion_to(Pose { x, y })).position().cell())
-}
-
-// Returns where on the floor a cell of the map is.
-fn Rover.position_of(self, cell: Cell) -> Point {
-  Point { x, y } = cell.center()
-  @truth.after(@estimate.motion_to(Pose { x, y })).position()
-}
-
-// A floor of 6 by 4 m, with a doorway in a wall at x = 3.
-fn two_rooms(doorway_y: F64, width: F64 = 1.0) -> List<Block> {
-  [
-    Block { left: 0.0, bottom: 0.0, right: 6.0, top: 4.0 },
-    Block { left: 3.0, bottom: 0.0, right: 3.15, top: doorway_y - width / 2.0 },
-    Block { left: 3.0, bottom: doorway_y + width / 2.0, right: 3.15, top: 4.0 },
-  ]
-}
-
-// Returns something that stands in that doorway, or at a width of 1 m, seals it.
-fn in_doorway(doorway_y: F64, width: F64) -> Block {
-  Block { left: 2.95, bottom: doorway_y - width / 2.0, right: 3.2, top: doorway_y + width / 2.0 }
-}
-
-// Not all of these places can be seen from the near room.
-fn has_mapped_the_far_room(rover: Rover) -> Bool {
-  [0.5, 2.0, 3.5].all(y => rover.ground_at(3.6, y) == :open)
-}
-
-// From none of a range to all of it.
-type Percent = Int where 0 <= it <= 100
-
-fn between(low: F64, high: F64, percent: Percent) -> F64 {
-  low + (high - low) * F64(percent) / 100.0
-}
-
-// Where the doorway is, how much of it is closed, and the robot's first x, y and heading.
-type Scene { place: Percent, width: Percent, start: (Percent, Percent, Percent) }
-
-fn Scene.open_floor(self) -> List<Block> { two_rooms(between(1.0, 3.0, @place)) }
-
-fn Scene.closed_floor(self) -> List<Block> {
-  @open_floor() + [in_doorway(between(1.0, 3.0, @place), between(0.3, 1.0, @width))]
-}
-
-// Returns a robot that has seen through the doorway, and then seen it close.
-fn Scene.rover(self) -> Rover {
-  var rover = Rover.new(Pose {
-    x: between(0.6, 1.8, @start.0),
-    y: between(1.5, 2.5, @start.1),
-    heading: between(-3.0, 3.0, @start.2),
-  })
-
-  rover.turn(@open_floor(), 4)
-  rover.turn(@closed_floor(), 12)
-  rover
-}
-
-test "no room that was seen into is lost to something that has left its doorway" (scene: Scene) {
-  set_time_limit(300s)
-  var rover = scene.rover()
-  rover.explore(scene.open_floor(), has_mapped_the_far_room)
-  expect has_mapped_the_far_room(rover)
-}
-
-test "whatever stays in a doorway gets one look from close by, and the room is listed" (
-  scene: Scene,
-) {
-  set_time_limit(300s)
-  var rover = scene.rover()
-  rover.explore(scene.closed_floor(), _ => false)
-  plan = rover.mapper.plan()
-
-  // An edge beside a plain wall can take any number of scans to settle (README.md).
-  if plan is :explore([route, ..]) and route.edge_width > 0.0 and route.cells.size == 1 { return }
-
-  :finished(patches) = plan else panic("the map isn't finished")
-  expect not patches.is_empty() and patches.all(patch => rover.position_of(patch.cell).x > 3.15)
-
-  doorway = Point { x: 3.0, y: between(1.0, 3.0, scene.place) }
-  expect rover.mapper.looks.done is [place]
-    and rover.position_of(place).minus(doorway).length() < 2.0
-}
-
-// Follows up to 60 answers toward a point on the floor, and returns true if the robot arrived.
-fn Rover.go_to(edit self, floor: [Block], x: F64, y: F64) -> Bool {
-  position = @estimate.after(@truth.motion_to(Pose { x, y })).position()
-  for _ in 0..60 {
-    match @mapper.route_to(position, 0.3) catch _ { panic("the position is valid") } {
-      :arrived => return true
-      :no_route => return false
-      :route(cells) => @drive(floor, cells.first_items(4))
-      :cramped => @edge_away(floor)
-      :wait | :lost => @turn(floor, 1)
-    }
-  }
-
-  false
-}
-
-// In centimeters. The body is 40 wide.
-type DoorwayWidth = Int where 50 <= it <= 90
-
-test "a robot that's sent through a doorway gets back through it, and a wide one lets it in" (
-  width: DoorwayWidth,
-  place: Percent,
-  heading: Percent,
-  seed: u64,
-) {
-  set_time_limit(300s)
-  y = between(1.8, 2.2, place)
-  floor = two_rooms(y, F64(width) / 100.0)
-  var rover = Rover.new(Pose { x: 1.5, y: 2.0, heading: between(-3.0, 3.0, heading) })
-  rover.sensor = Sensor { noise: 0.02, rng: random.new(seed) }
-  rover.turn(floor, 8)
-  expect rover.go_to(floor, 4.0, y) or width < 85
-
-  rover.turn(floor, 20)
-  expect rover.go_to(floor, 1.5, 2.0)
 }

@@ -62,6 +62,11 @@ pub fn Cell.squared_distance(self, other: Cell) -> Int {
   (@x - other.x) * (@x - other.x) + (@y - other.y) * (@y - other.y)
 }
 
+// Returns true if their centers are no more than `radius` cells apart.
+pub fn Cell.is_within(self, radius: Size, other: Cell) -> Bool {
+  @squared_distance(other) <= radius * radius
+}
+
 // Returns the four cells that share a side with this one.
 pub fn Cell.sides(self) -> [Cell; 4] {
   [

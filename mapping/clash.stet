@@ -52,11 +52,11 @@ pub fn Clash.has_shut_in(self, view: View) -> Bool {
 // Returns true if the scan bears the map out about as well as usual. One that shows little has
 // little clash wherever the robot is.
 pub fn Clash.confirms_the_map(self, usual: Clash) -> Bool {
-  @agreed >= max(least_agreed, usual.agreed * 2.0 / 3.0)
+  @agreed >= max(least_to_confirm, usual.agreed * 2.0 / 3.0)
 }
 
 // A hand over the sensor has less surface than this.
-const least_agreed = 1.0
+const least_to_confirm = 1.0
 
 // Returns what's left after allowing for the usual amount, and half as much again.
 pub fn Clash.above(self, usual: Clash) -> Clash {

@@ -7,7 +7,7 @@ import ../geometry { Point, Pose, unit_vector }
 import ./alignment { Guess, fit_patches, gap_to_surface, same_wall_reach }
 import ./grid { Grid }
 import ./line { LineFit }
-import ./patch { Patch, facing_sensor, runs_of, widest_hit_gap }
+import ./patch { Patch, facing_sensor, fit_normals, runs_of, widest_hit_gap }
 import ./scan { Beam }
 
 // Patches along a scan's faces. Each has the normal of its whole face.
@@ -26,7 +26,7 @@ const shortest_long_face = 1.5
 const patch_length = 0.3
 
 // With fewer hits than this, a face may be only the gap between one thing and what's behind it.
-const least_hits = 5
+const least_face_hits = 5
 
 pub fn Outline.new(beams: [Beam]) -> Outline {
   ends = beams.filter(beam => beam.is_hit).map(beam => beam.end())
@@ -62,7 +62,7 @@ fn distance_from_segment(point: Point, start: Point, end: Point) -> F64 {
 
 fn Outline.add_face(edit self, hits: [Point]) {
   length = hits[hits.size - 1].minus(hits[0]).length()
-  if length < shortest_face or hits.size < least_hits { return }
+  if length < shortest_face or hits.size < least_face_hits { return }
 
   // Near hits crowd together, so each counts for the width of its beam.
   var fit = LineFit.new()
@@ -120,13 +120,7 @@ pub fn Outline.lined_up(self, grid: Grid, start: Pose, heading_spread: F64) -> P
 
 // Returns the direction that all the faces run in, if they do.
 fn Outline.aisle(self) -> Point? {
-  var fit = LineFit.new()
-  for patch in @patches {
-    for side in [-1.0, 1.0] { fit.add(patch.normal.times(side), 1.0) }
-  }
-
-  // The variance is the share of the patches that face that way.
-  line = try fit.line()
+  line = try fit_normals(@patches)
   if line.variance_across * F64(@patches.size) < 1.0 { line.normal } else { none }
 }
 

@@ -3,7 +3,7 @@
 // shape, such as a shelf with goods on it.
 
 import ../geometry { Point }
-import ./line { LineFit }
+import ./line { Line, LineFit }
 import ./scan { Beam }
 
 // The normal is one unit long, and points to the sensor's side of the surface.
@@ -12,6 +12,18 @@ pub data Patch { center: Point, normal: Point }
 // Returns where the patch is on the floor, if the robot is at `position` and faces along `facing`.
 pub fn Patch.placed(self, position: Point, facing: Point) -> Patch {
   Patch { center: position.plus(@center.turned(facing)), normal: @normal.turned(facing) }
+}
+
+// Fits a line to the patches' normals, taken both ways. Its own normal is the direction that most
+// of their surfaces run in, and its variance across is the share of them that face that way
+// instead.
+pub fn fit_normals(patches: [Patch]) -> Line? {
+  var fit = LineFit.new()
+  for patch in patches {
+    for side in [-1.0, 1.0] { fit.add(patch.normal.times(side), 1.0) }
+  }
+
+  fit.line()
 }
 
 pub data View {
@@ -60,7 +72,7 @@ pub fn runs_of(hits: [Point], widest_gap: F64) -> List<[Point]> {
 
 // Lengths are in meters.
 const least_length = 0.3
-const least_hits = 4
+const least_patch_hits = 4
 const widest_patch_gap = 0.4
 const most_roughness = 0.035
 
@@ -75,7 +87,7 @@ const least_span = 3
 fn patches_along(run: [Point]) -> List<Patch> {
   var patches = List<Patch>(), start = 0
   for index, hit in run {
-    if index + 1 - start >= least_hits and hit.minus(run[start]).length() >= least_length {
+    if index + 1 - start >= least_patch_hits and hit.minus(run[start]).length() >= least_length {
       if fit_patch(run[start..index + 1]) is some(patch) { patches.push(patch) }
       start = index + 1
     }

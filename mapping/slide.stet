@@ -6,8 +6,7 @@
 import ../geometry { Motion, Point, Pose, unit_vector }
 import ./alignment { Guess, misfit_of_hit, shows_distance }
 import ./grid { Grid }
-import ./line { LineFit }
-import ./patch { View }
+import ./patch { View, fit_normals }
 import ./shove { fitted_by_hits, longest_shove }
 
 // Places are tried this many meters apart, with this many to each side.
@@ -64,12 +63,7 @@ const most_patches_across = 12
 
 // Returns the direction that the aisle runs in, as the robot sees it, if it's in one.
 fn aisle_in(view: View) -> Point? {
-  var fit = LineFit.new()
-  for hit in view.hits {
-    for side in [-1.0, 1.0] { fit.add(hit.normal.times(side), 1.0) }
-  }
-
-  aisle = (try fit.line()).normal
+  aisle = (try fit_normals(view.hits)).normal
   across_count = view.patches.count(patch => patch.normal.dot(aisle).abs() > 0.9)
   if across_count <= most_patches_across { aisle } else { none }
 }

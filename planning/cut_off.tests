@@ -59,7 +59,7 @@ test "the cell that's listed is in its patch, though the patch's middle isn't" {
   expect listed(arms) is [patch] and arms.any(arm => arm.has(patch.cell))
 }
 
-// The patches as the ticket words them, by trying every pair of cells.
+// Finds the patches straight from their definition, by trying every pair of cells.
 fn plain_patches(chart: Chart, reach: Search, radius: Int) -> List<Set<Cell>> {
   all = List.filled_by(side * side, index => Cell { x: index % side - 1, y: index / side - 1 })
   reached = all.filter(cell => reach.cost_to(cell) is not none)

@@ -61,7 +61,7 @@ pub fn Looks.add_scan(edit self, cell: Cell, share: F64) {
       and look.sweeps + share >= 30.0)
 
   @trail.add(cell)
-  if not is_within(stay_radius, cell, @place) {
+  if not cell.is_within(stay_radius, @place) {
     @place = cell
     @activity = arrived
   }
@@ -131,13 +131,11 @@ pub fn Looks.viewpoint(self, chart: Chart, ways: [Cell], found: Search) -> Cell?
   best
 }
 
-fn is_within(radius: Size, a: Cell, b: Cell) -> Bool { a.squared_distance(b) <= radius * radius }
-
 // Returns true if two cells are near, and there's only open floor between them.
 fn is_in_sight(chart: Chart, radius: Size, from: Cell, to: Cell) -> Bool {
   claim if result and radius <= 20 { is_within_2_m(from, to) }
 
-  if not is_within(radius, from, to) { return false }
+  if not from.is_within(radius, to) { return false }
 
   // It steps by sides, so as not to slip between the corners of a slanting wall.
   (dx, dy) = (to.x - from.x, to.y - from.y)

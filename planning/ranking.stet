@@ -35,7 +35,9 @@ pub fn rank(edges: [Edge], visits: Visits) -> List<Destination> {
 
   var destinations = List<Destination>()
   for edge in edges {
-    if destinations.find_where(other => is_near(other.edge.cell, edge.cell)) is some(index) {
+    near =
+      destinations.find_where(other => edge.cell.is_within(destination_radius, other.edge.cell))
+    if near is some(index) {
       destinations[index].size += 1
     } else {
       destinations.push(Destination { edge, size: 1 })
@@ -44,10 +46,6 @@ pub fn rank(edges: [Edge], visits: Visits) -> List<Destination> {
 
   destinations.sort_by(destination => -log_worth(destination, visits))
   destinations
-}
-
-fn is_near(a: Cell, b: Cell) -> Bool {
-  (a.x - b.x).pow(2) + (a.y - b.y).pow(2) <= destination_radius.pow(2)
 }
 
 // Stopping and turning cost about as much as driving this far, which is 2 m.

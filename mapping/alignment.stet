@@ -58,6 +58,13 @@ pub fn fit_hits(edit pose: Pose, grid: Grid, view: View, guess: Guess) -> F64 {
   heading_spread
 }
 
+// Aligns a scan by its hits alone, for when its patches would lead it astray.
+pub fn fitted_by_hits(grid: Grid, view: View, guess: Guess, start: Pose) -> Pose {
+  var pose = start
+  for _ in 0..2 { _ = fit_hits(edit pose, grid, view, guess) }
+  pose
+}
+
 // In meters. Goods or an aisle's end leave less doubt than this. Noise makes a plain wall seem
 // rough, but still leaves 3 cm or more.
 const most_distance_doubt = 0.02

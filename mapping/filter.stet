@@ -6,15 +6,15 @@ import ../geometry { Motion, Pose, normalized }
 import ./alignment { Alignment, shows_distance }
 import ./anchor { Anchor }
 import ./clash { Clash, clash_noise, clash_of }
-import ./scan_odometer { ScanOdometer }
 import ./grid { Grid }
 import ./move { Move }
 import ./particle { Particle, Step }
 import ./patch { Patch, View }
 import ./placing { find_placed, is_borne_out }
+import ./pose_search { likeliest_pose }
 import ./resampling { choose_survivors }
 import ./scan { Beam }
-import ./shove { likeliest_pose }
+import ./scan_odometer { ScanOdometer }
 import ./wheels { WheelScale }
 
 part travel

@@ -9,8 +9,8 @@ import ./clash { clash_noise, clash_of }
 import ./grid { Grid }
 import ./move { Move }
 import ./patch { View }
+import ./pose_search { clash_per_meter }
 import ./scan { Beam }
-import ./shove { clash_per_meter }
 import ./spot { scans_to_know }
 
 pub type Particle {

@@ -5,8 +5,8 @@ import ./clash { Clash, clash_of, rough_clash_of }
 import ./grid { Grid }
 import ./outline { Outline }
 import ./patch { View }
+import ./pose_search { likeliest_pose, poses_around }
 import ./scan { Beam }
-import ./shove { likeliest_pose, poses_around }
 
 // How far from where it was placed the robot is looked for, in meters and radians.
 const widest_miss = 0.6

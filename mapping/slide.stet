@@ -4,10 +4,10 @@
 // to overrule the wheels, and each scan that's drawn out of place blurs the goods that they go by.
 
 import ../geometry { Motion, Point, Pose, unit_vector }
-import ./alignment { Guess, misfit_of_hit, shows_distance }
+import ./alignment { Guess, fitted_by_hits, misfit_of_hit, shows_distance }
 import ./grid { Grid }
 import ./patch { View, fit_normals }
-import ./shove { fitted_by_hits, longest_shove }
+import ./pose_search { longest_jump }
 
 // Places are tried this many meters apart, with this many to each side.
 const spacing = 0.15
@@ -34,7 +34,7 @@ pub fn slid_pose(grid: Grid, view: View, expected: Pose, is_sliding: Bool) -> Po
   // Where the goods didn't match, aligning may have turned the scan, and spoiled the first search.
   has_moved = expected.motion_to(slid).distance() >= shortest_slide
   if has_moved { slid = best_along(grid, view, aisle, slid, misfits) }
-  if expected.motion_to(slid).distance() > longest_shove { return none }
+  if expected.motion_to(slid).distance() > longest_jump { return none }
   if is_sliding and shows_distance(grid, view, slid) { return slid }
   if not has_moved { return none }
 

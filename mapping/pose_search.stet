@@ -1,17 +1,18 @@
-// Finds where the robot went, when it has been pushed further than aligning a scan can correct.
+// Searches for the robot when it may be further off than aligning a scan can correct, as it is
+// after a shove or a placing.
 
 import ../geometry { Pose }
-import ./alignment { Guess, align, fit_hits }
+import ./alignment { Guess, align, fitted_by_hits }
 import ./clash { clash_of }
 import ./grid { Grid }
 import ./patch { View }
 
-// The largest shove that's looked for, in meters and radians. Aisles are much alike, so further
+// The largest jump that's looked for, in meters and radians. Aisles are much alike, so further
 // than this, a pose that fits is too likely to be the wrong one.
-pub const longest_shove = 1.2
-const widest_shove = 0.9
+pub const longest_jump = 1.2
+const widest_jump = 0.9
 
-// How many meters of clash a shove has to explain for each meter that it moves the robot. Without
+// How many meters of clash a jump has to explain for each meter that it moves the robot. Without
 // this, noise would choose a place along a plain aisle.
 pub const clash_per_meter = 1.0
 
@@ -39,12 +40,6 @@ pub fn likeliest_pose(grid: Grid, view: View, expected: Pose) -> Pose {
   best.pose
 }
 
-pub fn fitted_by_hits(grid: Grid, view: View, guess: Guess, start: Pose) -> Pose {
-  var pose = start
-  for _ in 0..2 { _ = fit_hits(edit pose, grid, view, guess) }
-  pose
-}
-
 // Returns a square of poses, with `count` to each side of the center.
 pub fn poses_around(center: Pose, count: Int, spacing: F64) -> List<Pose> {
   var poses = List<Pose>()
@@ -60,9 +55,9 @@ pub fn poses_around(center: Pose, count: Int, spacing: F64) -> List<Pose> {
 type Best { expected: Pose, pose: Pose, cost: F64 = F64.infinity() }
 
 fn Best.offer(edit self, grid: Grid, view: View, pose: Pose) {
-  shove = @expected.motion_to(pose)
-  if shove.distance() > longest_shove or shove.turn.abs() > widest_shove { return }
+  jump = @expected.motion_to(pose)
+  if jump.distance() > longest_jump or jump.turn.abs() > widest_jump { return }
 
-  cost = clash_of(grid, view, pose).total() + clash_per_meter * shove.distance()
+  cost = clash_of(grid, view, pose).total() + clash_per_meter * jump.distance()
   if cost < @cost { self = Best { ..self, pose, cost } }
 }

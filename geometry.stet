@@ -77,6 +77,15 @@ pub fn Cell.sides(self) -> [Cell; 4] {
   ]
 }
 
+// Returns the cells of the square that reaches `reach` cells to each side of this one, row by row.
+pub fn Cell.square_around(self, reach: Int) -> List<Cell> {
+  side = 2 * reach + 1
+  List.filled_by(side * side, index => Cell {
+    x: @x + index % side - reach,
+    y: @y + index / side - reach,
+  })
+}
+
 pub fn Point.cell(self) -> Cell { Cell { x: cell_number(@x), y: cell_number(@y) } }
 
 fn cell_number(meters: F64) -> Int {

@@ -7,9 +7,9 @@ import ./geometry { Area, Cell, Ground, Motion, Point, Pose, max_distance, norma
 import ./mapping/filter { Filter }
 import ./mapping/placing { is_borne_out }
 import ./mapping/scan { Scan }
+import ./planning/barring { bar_tight_gaps }
 import ./planning/chart { Chart, Footprint, Radius }
 import ./planning/directions { Directions, directions }
-import ./planning/gaps { bar_tight_gaps }
 import ./planning/looks { Looks }
 import ./planning/planner { Plan }
 import ./planning/ranking { Visits }

@@ -1,4 +1,4 @@
-// Keeps the robot out of gaps that it only just fits through on the map.
+// Finds the gaps that the robot only just fits through on the map.
 //
 // Which cells a door's frame blocks depends on noise, and on where it's seen from, so such a gap
 // can close behind the robot. Where the frame's surfaces are hardly changes, so gaps are judged by
@@ -6,54 +6,13 @@
 
 import ../geometry { Cell, Point, cell_millimeters, cell_size }
 import ./chart { Chart, Footprint }
-import ./rules { Walk, can_reach, fits, is_near_enough, is_walk }
-import ./search { search }
-import ./target { Target, max_slack }
-import ./tolls { tolls_for }
-
-// Bars each tight gap, unless the robot at `start` needs it to get home. `surface_of` says where
-// the surface is that has blocked a cell.
-pub fn bar_tight_gaps(
-  edit chart: Chart,
-  footprint: Footprint,
-  start: Cell,
-  surface_of: fn(Cell) -> Point,
-) {
-  spec radius = footprint.radius
-
-  claim identical(chart.grounds, old chart.grounds)
-
-  // The robot can get as near to the dock as it could before.
-  claim every end: Cell {
-    if is_by_dock(end) and can_reach(old chart, radius, start, end) {
-      any other: Cell {
-        from_dock(other) <= from_dock(end) and can_reach(chart, radius, start, other)
-      }
-    }
-  }
-
-  gaps = tight_gaps(chart, footprint, surface_of)
-  if gaps.is_empty() { return }
-
-  var barred = Set.of(gaps.flat_map(gap => gap.cells_within(bar_reach)))
-  route = way_home(chart, footprint, start, barred)
-  open_way(edit barred, route)
-  chart.barred = barred
-  prove if fits(old chart, radius, start) {
-    can_reach(chart, radius, start, route[route.size - 1])
-  } by {
-    rules.reaches_end_of(chart, radius, start, Walk { cells: route })
-  }
-}
 
 // In meters. No route can step over the cells that are this near a line.
 const line_reach = 0.075
 
-// A gap is barred for this far to each side, so that a robot that overshoots isn't through it.
-const bar_reach = 0.25
-
-// The straight line between two surfaces, with no other inside the circle that it spans.
-type Gap { from: Point, to: Point }
+// The straight line between two surfaces, with no other inside the circle that has it as a
+// diameter.
+pub type Gap { from: Point, to: Point }
 
 fn Gap.width(self) -> F64 { @to.minus(@from).length() }
 
@@ -75,13 +34,13 @@ fn Gap.is_tight(self, footprint: Footprint) -> Bool {
 // on top of that is rare, and allowing for it would keep a body of 0.6 m out of a doorway of 1.1 m.
 fn widest_tight_gap(footprint: Footprint) -> F64 { footprint.diagonal() + 0.8 * cell_size }
 
-// Returns the cells of a square that holds that circle.
+// Returns the cells of a square that holds the circle that has the gap as its diameter.
 fn Gap.surroundings(self) -> List<Cell> {
-  square_around(@middle().cell(), whole_cells(@width() / 2.0))
+  @middle().cell().square_around(whole_cells(@width() / 2.0))
 }
 
 // Returns the cells between the two sides whose centers are within `reach` meters of the line.
-fn Gap.cells_within(self, reach: F64) -> List<Cell> {
+pub fn Gap.cells_within(self, reach: F64) -> List<Cell> {
   across = @direction()
   @surroundings().filter(cell => {
     offset = cell.center().minus(@middle())
@@ -89,8 +48,9 @@ fn Gap.cells_within(self, reach: F64) -> List<Cell> {
   })
 }
 
-// Returns the tight gaps that the body fits in now.
-fn tight_gaps(chart: Chart, footprint: Footprint, surface_of: fn(Cell) -> Point) -> List<Gap> {
+// Returns the tight gaps that the body fits in now. `surface_of` says where the surface is that has
+// blocked a cell.
+pub fn tight_gaps(chart: Chart, footprint: Footprint, surface_of: fn(Cell) -> Point) -> List<Gap> {
   shortest = 2 * footprint.radius / cell_millimeters + 1
   longest = whole_cells(widest_tight_gap(footprint)) + 1
   var gaps = List<Gap>()
@@ -146,63 +106,6 @@ fn blocked_in_row(chart: Chart, y: Int) -> List<Cell> {
   cells
 }
 
-fn square_around(center: Cell, reach: Int) -> List<Cell> {
-  side = 2 * reach + 1
-  List.filled_by(side * side, index => Cell {
-    x: center.x + index % side - reach,
-    y: center.y + index / side - reach,
-  })
-}
-
 fn whole_cells(meters: F64) -> Int {
   (meters / cell_size).ceil().to_int() else panic("a gap is a few meters at most")
-}
-
-// The robot may not fit where it first stood, so the way home ends as near to that as it can.
-const dock = Target { position: Point { x: 0.0, y: 0.0 }, slack: max_slack }
-
-spec fn is_by_dock(cell: Cell) -> Bool { is_near_enough(dock.position, dock.slack, cell) }
-
-// Returns the square of the distance, in cells.
-fn from_dock(cell: Cell) -> Int { cell.squared_distance(Cell { x: 0, y: 0 }) }
-
-// Returns a route that goes a long way round the barred cells if it can. If there's no way home at
-// all, it has only the robot's own cell.
-fn way_home(chart: Chart, footprint: Footprint, start: Cell, barred: Set<Cell>) -> List<Cell> {
-  spec radius = footprint.radius
-
-  claim is_walk(result, start)
-  claim if fits(chart, radius, start) {
-    every cell in result { fits(chart, radius, cell) }
-  }
-
-  claim every cell: Cell {
-    if is_by_dock(cell) and can_reach(chart, radius, start, cell) {
-      from_dock(result[result.size - 1]) <= from_dock(cell)
-    }
-  }
-
-  var tolls = tolls_for(chart, footprint.radius)
-  for cell in barred {
-    if tolls.area.has(cell) { tolls.at(cell) = u8.max_value() }
-  }
-
-  found = search(chart, footprint, tolls, start) else return [start]
-  ends = dock.cells().filter(cell => found.cost_to(cell) is not none)
-  end = ends.min_by(cell => from_dock(cell)) else return [start]
-  found.route_to(end)
-}
-
-// Opens each gap that the route comes to, or ends in. Where it only leaves one that the robot has
-// strayed into, the rest of that gap stays barred.
-fn open_way(edit barred: Set<Cell>, route: [Cell]) {
-  claim every cell in route { not barred.has(cell) }
-
-  exit = route.find_where(cell => not barred.has(cell)) else (route.size - 1)
-  var front = copy route[exit..]
-  while front.pop() is some(cell) {
-    if barred.swap_remove(cell) { front.extend(square_around(cell, 1)) }
-  }
-
-  for cell in route { _ = barred.swap_remove(cell) }
 }

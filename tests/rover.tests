@@ -68,9 +68,7 @@ fn Rover.drive(edit self, floor: [Block], cells: [Cell]) {
 
 fn Rover.edge_away(edit self, floor: [Block]) {
   (chart, here) = (chart_of(@mapper), @estimate.position().cell())
-  around =
-    List.filled_by(25, index => Cell { x: here.x + index % 5 - 2, y: here.y + index / 5 - 2 })
-  roomy = around.filter(cell => chart.room_at(cell, footprint) == :open)
+  roomy = here.square_around(2).filter(cell => chart.room_at(cell, footprint) == :open)
   @drive(floor, [here, roomy.min_by(cell => cell.squared_distance(here)) else here])
 }
 

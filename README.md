@@ -1,46 +1,43 @@
 # scrubmap
 
-A library, called from C, that maps a floor from a scrubbing robot's noisy range scans, tracks the
-robot with a particle filter, and returns routes to the unexplored edges most worth visiting, or
-back to the dock. The map can be kept from night to night.
+scrubmap is a library for the C firmware of a floor scrubbing robot that's left overnight in a store.
+The firmware gives it each range scan, and what the wheels say about how far the robot has moved. The
+library builds a map, works out where the robot is, and gives routes to the unexplored floor that's most
+worth visiting, or back to the dock. The map can be kept from night to night. The firmware does the
+driving.
+
+It has only been tried in a simulated store. **It can send the robot into glass,** so read
+[Limits](#limits) before you use it on a real floor.
 
 ## Try it
+You need `stet` and a C compiler. Run these from this folder:
 
     hosts/c/build.sh
-    dist/scrubber            # or: dist/scrubber [OPTIONS] SEED WIDTH DEPTH
+    dist/scrubber
 
 This leaves a simulated robot in a 30 by 20 m supermarket, with slipping wheels, a dusty sensor and a
-worker in one aisle. After about half a minute it prints its map over the truth, and then:
+worker in one aisle. After about half a minute it prints its map over the truth, and then this:
 
-    Drove 237 m, with 1972 scans, and stayed 0.20 m clear of everything.
-    Position error: 0.00 m now, 0.16 m at worst, and 14.0 m by the wheels alone.
+    Drove 205 m, with 1748 scans, and stayed 0.28 m clear of everything.
+    Position error: 0.05 m now, 0.09 m at worst, and 18.4 m by the wheels alone.
     Lost for 0 scans.
     Floor: 100.00% open, 0.00% wrongly blocked, 0.00% unseen.
-    Points on walls: 1300 drawn once, 0 drawn twice, 16 not drawn.
-    Of those drawn once, 0 are over 0.3 m out of place, and the worst is 0.11 m out.
+    Points on walls: 1310 drawn once, 0 drawn twice, 6 not drawn.
+    Of those drawn once, 0 are over 0.3 m out of place, and the worst is 0.10 m out.
     Nothing is cut off.
     The map is finished.
 
-A face is drawn twice if the map has two lines of blocked cells for it, and the picture marks it with a
-`2`. One line in the wrong place is only out of place. On nights when the robot sees far enough into the
-closet, that's listed by its place in the store, as in `Cut off: 3.02 square meters, at (14.3, 11.2).`
-
-| Option | What it does |
-|-|-|
-| `--stocked` | Puts goods on the shelves. Each half meter is set back by up to 13.5 cm, in a pattern that repeats |
-| `--random-goods` | Sets each face of each half meter back by its own amount, from 0 to 15 cm |
-| `--no-cross-aisles` | Leaves each row in one piece, 9 m shorter than the store is wide |
-| `--go-home` | Once the map is finished, drives back to the start with a slack of 0.3 m, and prints how far from there the robot really ended |
-| `--save FILE` | Saves the map at the night's end, after any drive home |
-| `--load FILE` | Starts from a map that was saved with the same seed and size |
-
-If a file can't be read or written, or is refused, the demo says why and exits with 2. If 100 scans don't
-bear a loaded map out, it gives up and exits with 1. It also says so and exits with 1 if it can't get home.
+A point on a wall is drawn twice if the map has two lines of blocked cells for it, and the picture marks
+it with a `2`. One line in the wrong place is only out of place. [The demo's options](#the-demos-options)
+give other stores and other nights.
 
 ## Call it
+Save the program below as firmware.c. These commands build the library, link the program with it and
+run it:
 
     stet build --lib c scrubmap.stet -o dist/c
-    cc -O2 -Idist/c firmware.c dist/c/scrubmap_rt.c dist/c/libscrubmap.a -pthread -lm
+    cc -O2 -Idist/c firmware.c dist/c/scrubmap_rt.c dist/c/libscrubmap.a -pthread -lm -o dist/firmware
+    dist/firmware
 
 ```c
 #include <math.h>
@@ -77,10 +74,123 @@ int main(void) {
 }
 ```
 
-Positions are in meters and radians from where the robot started its first night, with x ahead and y to its left. The
-map has 10 cm cells and grows as needed, for a robot that stays within 200 m along each axis. Read it
-with `Mapper_area`, `Mapper_ground` and `Mapper_blocked_chance`. dist/c/scrubmap.h describes every
-call, and hosts/c/driver.c handles each kind of plan:
+It prints three positions, and then `Go to (2.7, -2.4), through 25 cells`.
+
+Positions are in meters and radians from where the robot started its first night, with x ahead and y to
+its left. The map has 10 cm cells, each of which is unknown, open or blocked. It grows as needed, for a
+robot that stays within 200 m along each axis. Read it with `Mapper_area`, `Mapper_ground` and
+`Mapper_blocked_chance`. dist/c/scrubmap.h describes every call, and hosts/c/driver.c shows how to act on
+each answer.
+
+## How a night goes
+The firmware gives each scan to `Mapper_update`, which returns the robot's *pose*: its position and its
+heading. That comes from one of the likeliest of many guesses at the robot's path, called *particles*.
+
+Every few steps, the firmware asks `Mapper_plan` where to go. A plan leads to an *edge*, where known floor
+meets unknown. It keeps out of *tight gaps*, which the body only just fits through.
+
+Floor that the robot has seen but can't get near is *cut off*, and each piece of that is a *patch*. Once no
+edge remains, the robot takes a *second look* at whatever closes the way to each patch, since it may have
+been a worker who has now left. Then the plan is `finished`, and `Mapper_route_to` gives the way home.
+
+The robot is *lost* if its scans stop fitting the map, or if three in a row are *blind*, which means that
+they have hardly any readings. The firmware can *place* the robot, by saying where on the map it has been
+put. Loading a saved map places it at the dock. Either way, it's lost until a scan *bears out* that place
+by matching the map there.
+
+## What's proved
+These rules hold for every call that returns. They're about the library's map, and where it believes the
+robot is. Either can be wrong without the robot being lost (see Limits).
+
+"The latest scan" is the last one that wasn't refused, even if it had no readings. Room is counted in whole
+cells, so a gap has to be 10 to 30 cm wider than the body on the map, and a real doorway needs more.
+A tight gap that's barred (see Doorways) counts as closed in all of these rules. That just the tight gaps
+are barred, and that the robot gets back through the others, are only tested.
+
+- **Every route is safe on the map.** It starts in the cell of the pose that the latest update returned, and
+  has no jumps. Wherever in its cells the robot's center is, the whole body is on open cells, and on none
+  that the latest scan hit. Working out where a beam's hit lies is only tested.
+- **An exploring route ends at an unexplored edge,** or once none is left, within 2 m of a closed way that
+  needs a second look.
+- **A route to a position ends near enough,** and asking for one changes nothing. That it's the cheapest,
+  and that only its last cell is near enough, are only tested.
+- **`Mapper_route_to` gives the first answer that's true** in the table under Go home. So it only says
+  `no_route` when the map itself has no way, or none but by a barred gap.
+- **Barring gaps never costs the robot its way to the dock's cell,** if the map has one.
+- **The plan is `finished` exactly when** the robot isn't lost, has room where it stands, can reach no
+  unexplored edge, and has a second look on record for each closed way that was found. Every listed patch
+  has at least one such way.
+- **The cell that's given for a patch is cut off.** Where no floor is cut off, the map is finished as soon as
+  no edge remains. Finding every patch, its area and the ways to it is only tested.
+- **A second look only begins once no edge remains,** and one that has ended stays on record all night.
+  Scans that are taken while the robot is lost are no part of it. The rest is only tested: that the robot
+  is sent to look, that it stays within 2 m of the way for long enough for something to fade, and that
+  it's then done with that way.
+- **A refused scan or placing changes nothing.** Which scans are refused is only tested.
+- **A placing, or a request for a route, is refused exactly when** a number is out of range or isn't
+  finite. Which reason it gives is only tested.
+- **A robot that's lost is sent nowhere, and its scans don't change the map.** Noticing that it's lost, and
+  that it's been put back, is only tested.
+- **After three blind scans in a row, the robot is lost,** in the update, the plan and any route. Which scans
+  are blind, and that it carries on when readings return, are only tested.
+- **A saved map comes back exactly, or is refused.** If the bytes that a save returned load, with any
+  settings, every cell has the ground and the chance that it had. That they do load, that damaged ones
+  don't, and that they keep where the robot has driven, are only tested.
+- **After a load or a placing, the robot is lost until a scan bears out its pose.** That's checked on every
+  call, by how well the scan matches the map. That the check passes right places is only tested, and it
+  passes some wrong ones (see Limits).
+- **Placing keeps the looks that have ended,** and stops one that's under way. A load begins with none.
+- **Each scan that isn't refused counts as a visit** to the square meter that the robot is in, and a load
+  begins with no visits. That visits lower an edge's rank is only tested.
+
+## What's only tested
+These hold in the tests' simulated stores, and aren't proved. No real sensor has been tried.
+
+- The map and the position match the real floor, and one wall is still one wall after a lap. The scripts
+  in test/ and slow/nights.sh compare them with the truth, with flat shelves and with stocked ones.
+- A straight aisle is mapped straight, for goods that the test draws at random, and a plain one comes out
+  the right length.
+- A passing worker fades and a wall doesn't. Particles differ where a scan can't tell them apart.
+- The robot finds its pose again after a shove in a stocked aisle. It's lost when it's carried further, to a
+  different room or to open floor, until it's put back, even just after a load or a placing. A scan that's
+  blank or mostly hidden doesn't end that. The sizes are under Limits.
+- Among random goods, the position stays within 0.5 m when the wheels spin or the robot is pushed along, or
+  else the robot is lost. slow/mishaps.sh tries that, and a dead sensor, from 8 headings.
+- A pallet that comes, goes or is pushed by doesn't make the robot lost, and nor does an ordinary night.
+- A room is mapped if whatever closed its doorway has gone, and listed if that stays or the doorway is too
+  narrow. slow/doorways.sh tries that from 12 headings, and the patches are compared with a plain search on
+  drawn maps.
+- A placed robot finds its pose from 0.3 m and 0.3 radians out, though the goods have been restocked, one
+  pallet has gone and another has come. Walls stay put from night to night, and a shut door gets its fresh
+  look. slow/kept_maps.sh and slow/restocking.sh try those, and the rates are under Limits.
+- An unfinished map that's carried on, after a load or a placing, has each wall once. slow/carrying_on.sh
+  tries that 32 times.
+- A robot that follows routes really gets to the dock or a spill without touching anything, on a finished,
+  unfinished or restocked map. slow/routes.sh tries that from 8 headings.
+- Routes are the cheapest and are ranked well, and exploring comes to an end.
+- No input makes a call panic, including the bytes for a load.
+
+## The demo's options
+The full command is `dist/scrubber [OPTIONS] [SEED [WIDTH DEPTH]]`, for a store from 16 by 12 to 100 by 60 m.
+Given another size or option, it prints its usage and exits with 2.
+
+| Option | What it does |
+|-|-|
+| `--stocked` | Puts goods on the shelves. Each half meter is set back by up to 13.5 cm, in a pattern that repeats |
+| `--random-goods` | Sets each face of each half meter back by its own amount, from 0 to 15 cm |
+| `--no-cross-aisles` | Leaves each row in one piece, 9 m shorter than the store is wide |
+| `--go-home` | Once the map is finished, drives back to the start with a slack of 0.3 m, and prints how far from there the robot really ended |
+| `--save FILE` | Saves the map at the night's end, after any drive home |
+| `--load FILE` | Starts from a map that was saved with the same seed and size |
+
+If a file can't be read or written, or is refused, the demo says why and exits with 2. If 100 scans don't
+bear a loaded map out, it gives up and exits with 1. It also says so and exits with 1 if it can't get home.
+
+The store has a closet that's too narrow to enter. If the robot sees far enough into it, it's listed by its
+place in the store. `dist/scrubber 1 16 12` prints `Cut off: 3.02 square meters, at (14.3, 11.2).`
+
+## Follow a plan
+`Mapper_plan` gives one of these:
 
 | Plan | It means | The firmware should |
 |-|-|-|
@@ -107,16 +217,8 @@ meters and a `cell` near its middle. Floor is cut off if it's further than the b
 meter from anywhere that the robot can reach, and a patch of under half a square meter doesn't count.
 The area is only what was seen, so the room may be much larger. Drop a `finished` plan like any other.
 
-An edge that the sensor can never settle, such as glass, goes to the back of the ranking, but keeps
-the map unfinished. The firmware decides when to stop.
-
-On one desktop core, with 30 particles and 360 beams, an update takes about 17 ms, or 75 ms while the
-robot is lost or just after a shove. A plan takes about 25 ms for each 1,000 m² of open floor. Listing
-what's cut off adds about a tenth to that, or doubles it if the robot is shut out of most of the floor.
-Looking for tight gaps (see Doorways) adds about a sixth to a plan or a route, or doubles it if there's one.
-When the robot has stayed in one place for 16 scans, one update also takes up to a plan's time, to see
-whether a look should begin, and then at longer intervals of up to 128 scans. A 100 by 60 m store took
-about 80 MB. Running out of memory aborts the process, unless the call is inside `scrubmap_TRY`.
+An edge that the sensor can never settle, such as glass that gives no reading, goes to the back of the
+ranking, but keeps the map unfinished. The firmware decides when to stop.
 
 ## Go home
 
@@ -165,9 +267,9 @@ A number that isn't finite, a position beyond 200 m or a slack that's out of ran
 `not_finite`, `too_far` or `bad_slack`.
 
 The body has to fit where a route ends, so give a position that's against a wall a slack of at least the
-body's radius and 0.3 m. Arriving says nothing of the heading, and a load expects the robot within 0.3 m
-and 0.3 radians of how it first stood. So the firmware does the docking itself, or places the robot after
-the load.
+body's radius and 0.3 m, and one in a corner more. Arriving says nothing of the heading, and a load expects
+the robot within 0.3 m and 0.3 radians of how it first stood. So the firmware does the docking itself, or
+places the robot after the load.
 
 At worst, a call takes about as long as a plan with nothing in its way, or half of one on a finished map.
 
@@ -206,84 +308,43 @@ explored afresh. After a load, each way to cut-off floor gets a fresh look, incl
 the robot drove through on any earlier night. Placing isn't a new night, and keeps the looks that have
 ended.
 
+## Time and memory
+These figures were measured on earlier code.
+
+On one desktop core, with 30 particles and 360 beams, an update takes about 17 ms, or 75 ms while the
+robot is lost or just after a shove. A plan takes about 25 ms for each 1,000 m² of open floor. Listing
+what's cut off adds about a tenth to that, or doubles it if the robot is shut out of most of the floor.
+Looking for tight gaps (see Doorways) adds about a sixth to a plan or a route, or doubles it if there's one.
+When the robot has stayed in one place for 16 scans, one update also takes up to a plan's time, to see
+whether a look should begin, and then at longer intervals of up to 128 scans. A 100 by 60 m store took
+about 80 MB. Running out of memory aborts the process, unless the call is inside `scrubmap_TRY`.
+
 The demo's usual night saves as 200 KB. A 100 by 60 m store is 2 MB, and takes about 20 ms to save or to
 load. After a load or a placing, each particle keeps two maps, so an update takes about twice as long.
 The scan that finds the pose takes about 250 ms.
 
-## What's proved
-These rules hold for every call that returns. They're about the library's map, and where it believes the
-robot is. Either can be wrong without the robot being lost (see Limits and REVIEWS.md).
-
-"The latest scan" is the last one that wasn't refused, even if it had no readings. Room is counted in whole
-cells, so a gap has to be 10 to 30 cm wider than the body on the map, and a real doorway needs more.
-A tight gap that's barred (see Doorways) counts as closed in all of these rules. That just the tight gaps
-are barred, and that the robot gets back through the others, are only tested.
-
-- **Every route is safe on the map.** It starts in the cell of the pose that the latest update returned, and
-  has no jumps. Wherever in its cells the robot's center is, the whole body is on open cells, and on none
-  that the latest scan hit. Working out where a beam's hit lies is only tested.
-- **An exploring route ends at an unexplored edge,** or once none is left, within 2 m of a closed way that
-  needs a second look.
-- **A route to a position ends near enough,** and asking for one changes nothing. That it's the cheapest,
-  and that only its last cell is near enough, are only tested.
-- **`Mapper_route_to` gives the first answer that's true** in the table under Go home. So it only says
-  `no_route` when the map itself has no way, or none but by a barred gap.
-- **Barring gaps never costs the robot its way to the dock's cell,** if the map has one.
-- **The plan is `finished` exactly when** the robot isn't lost, has room where it stands, can reach no
-  unexplored edge, and has a second look on record for each closed way that was found. Every listed patch
-  has at least one such way.
-- **The cell that's given for a patch is cut off.** Where no floor is cut off, the map is finished as soon as
-  no edge remains. Finding every patch, its area and the ways to it is only tested.
-- **A second look only begins once no edge remains,** and one that has ended stays on record all night.
-  Scans that are taken while the robot is lost are no part of it. The rest is only tested: that the robot
-  is sent to look, that it stays within 2 m of the way for long enough for something to fade, and that
-  it's then done with that way.
-- **A refused scan or placing changes nothing.** Which scans are refused is only tested.
-- **A placing, or a request for a route, is refused exactly when** a number is out of range or isn't
-  finite. Which reason it gives is only tested.
-- **A robot that's lost is sent nowhere, and its scans don't change the map.** Noticing that it's lost, and
-  that it's been put back, is only tested.
-- **After three blind scans in a row, the robot is lost,** in the update, the plan and any route. Which scans
-  are blind, and that it carries on when readings return, are only tested.
-- **A saved map comes back exactly, or is refused.** If the bytes that a save returned load, with any
-  settings, every cell has the ground and the chance that it had. That they do load, that damaged ones
-  don't, and that they keep where the robot has driven, are only tested.
-- **After a load or a placing, the robot is lost until a scan bears out its pose.** That's checked on every
-  call, by how well the scan matches the map. That the check passes right places is only tested, and it
-  passes some wrong ones (see Limits).
-- **Placing keeps the looks that have ended,** and stops one that's under way. A load begins with none.
-- **Each scan that isn't refused counts as a visit** to the square meter that the robot is in, and a load
-  begins with no visits. That visits lower an edge's rank is only tested.
-
-## What's only tested
-- That the map and the position match the real floor, and that one wall is still one wall after a lap.
-  The scripts in test/ and slow/nights.sh compare them with the simulated store, with flat shelves and
-  with stocked ones. No real sensor has been tried.
-- That a straight aisle is mapped straight, for goods that the test draws at random, and a plain one
-  comes out the right length.
-- That a passing worker fades and a wall doesn't, and that particles differ where a scan can't tell
-  them apart.
-- That the robot finds its pose again after a shove in a stocked aisle, and is lost when it's carried
-  further, to a different room or to open floor, until it's put back, even just after a load or a placing.
-  A scan that's blank or mostly hidden doesn't end that. The sizes are under Limits.
-- That among random goods, the position stays within 0.5 m when the wheels spin or the robot is pushed
-  along, or else the robot is lost. slow/mishaps.sh tries that, and a dead sensor, from 8 headings.
-- That a pallet that comes, goes or is pushed by doesn't make the robot lost, and nor does an ordinary
-  night.
-- That a room is mapped if whatever closed its doorway has gone, and listed if that stays or the doorway
-  is too narrow. slow/doorways.sh tries that from 12 headings, and the patches are compared with a plain
-  search on drawn maps.
-- That a placed robot finds its pose in a restocked store, that walls stay put from night to night, and
-  that a shut door gets its fresh look. slow/kept_maps.sh and slow/restocking.sh try those, and the
-  rates are under Limits.
-- That an unfinished map that's carried on, after a load or a placing, has each wall once.
-  slow/carrying_on.sh tries that 32 times.
-- That a robot that follows routes really gets to the dock or a spill without touching anything, on a
-  finished, unfinished or restocked map. slow/routes.sh tries that from 8 headings.
-- That routes are the cheapest and are ranked well, that exploring comes to an end, and that no input
-  makes a call panic, including the bytes for a load.
-
 ## Limits
+A figure that's marked "earlier code" was measured before the library last changed how it tracks the
+robot, and may differ now.
+
+### Glass
+**Warning: the robot can be sent into glass.** Glass that reads as out of range is taken for open floor,
+and routes lead into it. Cover it, or keep the robot away from it by some other means.
+
+### Sensors and settings
+The library accepts any sensor, but one with 36 beams, or one that sees only 60 degrees, maps poorly. With
+the largest settings, such as 1,000 particles and 3,600 beams of 50 m, an update takes over a minute.
+
+### Open floor and round rooms
+The sensor has to reach enough walls. With an 8 m sensor, an empty floor of 30 by 20 m had doubled walls on
+6 runs of 8, and on 5 the robot didn't get home. Four runs were fine at 24 by 16 m, and so were four with a
+12 m sensor.
+
+A round room looks the same at every heading, and can leave the position a meter out.
+
+### Slow workers
+Eight workers who walked slowly left one or two points drawn twice, on 6 runs of 16.
+
 ### Long rows
 Down a plain aisle that's longer than the sensor can see, only the wheels say how far the robot has
 come. So long, plain rows can be drawn out of place, or twice. Goods on the shelves help. These nights
@@ -299,8 +360,8 @@ had the 8 m sensor:
 | 30 m | 39 by 35 m | Goods | 0 of 8 | 0.3 m |
 | 46 m | 55 by 35 m | Goods | 0 of 8 | 0.3 m |
 
-A plain corridor, such as the stockroom, counts too. One night in a flat 100 by 60 m store doubled
-nothing, and had walls up to 0.4 m out of place.
+A plain corridor, such as the stockroom, counts too. On earlier code, one night in a flat 100 by 60 m store
+doubled nothing, and had walls up to 0.4 m out of place.
 
 The flat nights that doubled are seeds 2, 8, 13, 14 and 16, with 3 to 23 points each. On 2 and 13, the
 robot ended over a meter out. slow/nights.sh lets up to 4 of its 16 nights with 46 m rows have doubled walls
@@ -343,6 +404,8 @@ there for hundreds of scans. With 1 cm of noise, the drawn tests meet it on a fe
   that only closes later, or that it sees from too far to the side for an obstacle to fade.
 - A door that has shut with no gap looks like wall, unless the robot had driven through it. Then the
   look is at any gap that leads to the same floor, or if there's none, where the wall seems thinnest.
+- A door that was shut all the first night can hide its room on later ones. The map has it as wall, so
+  the plan can be finished with the door open and the room unmapped.
 - A door that has opened can start to fade while the robot is on its way. The map is finished as soon as
   the body fits through, so part of the door may stay on it until the robot next passes.
 - A narrow sensor's look goes by the number of scans, so it counts on the robot turning. Scans with no
@@ -352,19 +415,20 @@ there for hundreds of scans. With 1 cm of noise, the drawn tests meet it on a fe
 
 ### Going home
 On 40 of the demo's nights, in stores of up to 30 by 20 m, the robot always got home, and really ended
-0.24 to 0.35 m from where it began.
+0.24 to 0.35 m from where it began. That was measured on earlier code.
 
 Someone who stands in the only way for 7 scans is on the map, and `wait` becomes `no_route`. That lasts
 until the robot has seen through the place, for up to 20 scans. So turn while you wait, since the beams of
 a robot that stands still can keep missing it. A route doesn't send the robot there to look, but a plan does,
 so follow the plan until it's finished and ask again before giving up.
 
-The slack is measured in a straight line, so a large one can end a route in the next aisle.
+The slack is measured in a straight line, so a large one can end a route in the next aisle. A position in
+a corner needs more slack than one against a wall.
 
 ### Shoves
 The robot was moved in an aisle of a 20 by 14 m store, with its wheels reporting nothing. Each kind of
 shelf had 10 runs, with the sensor that sees all around. It has found its pose if that's right to 10 cm
-and 0.02 radians.
+and 0.02 radians. **This table, and the rate below it, were measured on earlier code.**
 
 | Move | Repeating goods | Random goods | Flat shelves |
 |-|-|-|-|
@@ -388,11 +452,14 @@ usually out by about 0.1 m before that's noticed, or 0.2 m with goods on one sid
 nothing shows it, so the position follows the wheels and the robot isn't lost. Goods that repeat can be
 matched in the wrong place.
 
+One wild reading from the wheels is believed if it leads off the map, where nothing can contradict it.
+
 ### Placing
 The robot isn't searched for beyond 0.6 m and 0.6 radians, and a wrong place that looks the same is
 believed, which spoils the map. It was put down 200 times for each line here, at random places in a 30 by
 14 m store with three rows of random goods, and turned for 20 scans. Apart from the first line, the
 goods had been restocked and one of four pallets moved. The ends are within 7.5 m of an end wall.
+**This table, and the figures below it, were measured on earlier code.**
 
 | It was really | Near the ends | In the middle of an aisle |
 |-|-|-|
@@ -408,6 +475,8 @@ goods had been restocked and one of four pallets moved. The ends are within 7.5 
 Those distances include the map's own error. In the middle of an aisle that's plain or has been
 restocked, nothing says how far along the robot is, so the firmware's word is taken. On 12 runs that began
 up to 0.3 m out, the error was 0.1 m or less once the aisle's end had come into view.
+
+A wrong placing that's believed may never be noticed, even once the aisle's end is in view.
 
 The robot stays lost if over 2 m of surface in sight has come, or has gone, which is more than a pallet
 and a worker. It also does if most of what it sees is unmapped. Place it somewhere else then.
@@ -425,11 +494,21 @@ of where that has them. So the first night's errors are kept, and not mended. If
 long is put up to half a meter in front of a wall, or taken from there, the robot can take it for the wall
 and be out by as much until other walls come into view. After shelves have been moved, start a new map.
 
+### The demo's files
+A save that fails destroys the earlier file of that name. The demo can also accept a map of another store,
+and spoil it.
+
 ## Where things are
+To check a change, run `stet prove --thorough` and then `stet test --thorough --scripts`.
+
 | Path | What it has |
 |-|-|
 | scrubmap.stet | What C calls |
 | saved_map.stet | The bytes that a map is saved as. saved/ records their types, so that old maps go on loading |
-| mapping/ | Scans, the grid, alignment, shoves, slides, placing and the particle filter |
+| proved.stet | The claims that span several calls |
+| mapping/ | The particle filter, starting at filter.stet, with scans, the grid, alignment and placing. travel.stet chooses between a slip, a shove and a slide |
 | planning/ | The search for edges and their ranking, floor that's cut off, second looks, tight gaps, and routes to a position. rules.stet defines the words in the claims |
 | hosts/c/ | The simulated store and robot, the driving, the printout and the C tests |
+| tests/ | The Stet tests of the whole library, by subject. A module's own tests are beside it |
+| test/ | The scripts that run the C tests and the demo |
+| slow/ | The scripts that take minutes, and measure many of the rates under Limits |

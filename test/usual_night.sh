@@ -7,6 +7,10 @@ map=$out/map
 $out/scrubber --save $map > $report
 grep -q '^The map is finished' $report
 
+# README.md shows what this night prints.
+sed -n '/^Drove/,$s/^/    /p' $report > $out/summary.txt
+sed -n '/^    Drove/,/^    The map is/p' README.md | diff - $out/summary.txt
+
 # Only the closet may be listed. It's from (26, 17.8) to (30, 20).
 grep -q -e '^Cut off: ' -e '^Nothing is cut off' $report
 awk -F '[(,)]' '/^Cut off: / && !($3 > 26 && $3 < 30 && $4 > 17.8 && $4 < 20) { exit 1 }' $report

@@ -2,8 +2,13 @@
 # Runs the demo in its smallest store.
 . test/support/setup.sh
 
+# The files that the demo is given are made afresh, so what exists doesn't depend on earlier runs.
+files=$out/files
+rm -rf $files
+mkdir $files $files/folder
+
 for goods in "" --stocked; do
-  $out/scrubber $goods --save $out/map 1 16 12 > $out/report.txt
+  $out/scrubber $goods --save $files/map 1 16 12 > $out/report.txt
   grep -q '^The map is finished' $out/report.txt
   grep -q ' 0 drawn twice' $out/report.txt
   grep -q '^Lost for 0 scans' $out/report.txt
@@ -21,13 +26,13 @@ expect_trouble() {
   [ $status = "$code" ] && grep -q "$words" $out/trouble.txt
 }
 
-head -c 1000 $out/map > $out/short_map
-expect_trouble 2 "can't load .*damaged" --load $out/short_map 1
-expect_trouble 2 "can't read" --load $out/no_map 1
-expect_trouble 2 "can't read" --load dist/demo 1
-expect_trouble 2 "can't write" --load $out/map --save $out/no_folder/map 1
-expect_trouble 1 "couldn't find where it is" --load $out/map 2
-expect_trouble 1 "couldn't get home" --go-home --load $out/map 2
+head -c 1000 $files/map > $files/short_map
+expect_trouble 2 "can't load .*damaged" --load $files/short_map 1
+expect_trouble 2 "can't read" --load $files/no_map 1
+expect_trouble 2 "can't read" --load $files/folder 1
+expect_trouble 2 "can't write" --load $files/map --save $files/no_folder/map 1
+expect_trouble 1 "couldn't find where it is" --load $files/map 2
+expect_trouble 1 "couldn't get home" --go-home --load $files/map 2
 
 for arguments in --load --wrong "1 16" "1 15 12" "1 101 60"; do
   status=0

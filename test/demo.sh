@@ -18,6 +18,29 @@ for goods in "" --stocked; do
   awk -F '[(,)]' '/^Cut off: / && !($3 > 12 && $3 < 16 && $4 > 9.8 && $4 < 12) { exit 1 }' $out/report.txt
 done
 
+# Takes the whole message for standard error, and the options. The message ends with the reason, so a
+# case can't pass by meeting some other trouble than the one that it's for.
+expect_file_error() {
+  message=$1 status=0
+  shift
+  $out/scrubber "$@" 1 16 12 > $out/report.txt 2> $out/trouble.txt || status=$?
+  echo "scrubber: $message" | diff - $out/trouble.txt
+  [ $status = 2 ]
+}
+
+# A map is only called damaged if it was read.
+head -c 1000 $files/map > $files/short_map
+: > $files/empty_map
+for map in $files/short_map $files/empty_map; do
+  expect_file_error "can't load $map: it's damaged, or isn't a saved map" --load $map
+done
+expect_file_error "can't read $files/no_map: No such file or directory" --load $files/no_map
+expect_file_error "can't read $files/folder: Is a directory" --load $files/folder
+
+expect_file_error "can't write $files/folder: Is a directory" --save $files/folder
+expect_file_error "can't write $files/no_folder/map: No such file or directory" \
+  --load $files/map --save $files/no_folder/map
+
 # Takes the exit code, words that should be printed, and the options.
 expect_trouble() {
   code=$1 words=$2 status=0
@@ -26,11 +49,6 @@ expect_trouble() {
   [ $status = "$code" ] && grep -q "$words" $out/trouble.txt
 }
 
-head -c 1000 $files/map > $files/short_map
-expect_trouble 2 "can't load .*damaged" --load $files/short_map 1
-expect_trouble 2 "can't read" --load $files/no_map 1
-expect_trouble 2 "can't read" --load $files/folder 1
-expect_trouble 2 "can't write" --load $files/map --save $files/no_folder/map 1
 expect_trouble 1 "couldn't find where it is" --load $files/map 2
 expect_trouble 1 "couldn't get home" --go-home --load $files/map 2
 
